@@ -1,0 +1,103 @@
+// The queue of stoppages, and the three things that an operator can do to it.
+import ./stoppage { Answer, State, Stoppage }
+
+pub type Queue { pub readonly seconds: List<State>, pub readonly stoppages: List<Stoppage> }
+  claim every stoppage in @stoppages { has_stopped_ends(stoppage, @seconds) }
+  // Together, these two say that each stopped second is in exactly one stoppage.
+  claim are_in_order(@stoppages)
+  claim cover_up_to(@stoppages, @seconds, @seconds.size)
+
+fn has_stopped_ends(stoppage: Stoppage, seconds: [State]) -> Bool {
+  stoppage.to <= seconds.size
+    and seconds[stoppage.from] != :running
+    and seconds[stoppage.to - 1] != :running
+}
+
+spec fn are_in_order(stoppages: [Stoppage]) -> Bool {
+  every later in 0..stoppages.size {
+    every earlier in 0..later { stoppages[earlier].to <= stoppages[later].from }
+  }
+}
+
+spec fn cover_up_to(stoppages: [Stoppage], seconds: [State], end: Int) -> Bool {
+  every second in 0..seconds.size {
+    if second < end and seconds[second] != :running {
+      any i in 0..stoppages.size { stoppages[i].covers(second) }
+    }
+  }
+}
+
+// Groups the stopped seconds into stoppages. A run of less than `hold` seconds is a failed restart,
+// which doesn't end its stoppage.
+pub fn Queue.group(seconds: [State], hold: Size) -> Queue {
+  require hold >= 1
+  claim result.seconds == seconds
+  claim every i in 1..result.stoppages.size {
+    result.stoppages[i].from - result.stoppages[i - 1].to >= hold
+  }
+
+  var stoppages = List<Stoppage>()
+  for second, state in seconds {
+    invariant every stoppage in stoppages {
+      stoppage.to <= second and has_stopped_ends(stoppage, seconds)
+    }
+
+    invariant are_in_order(stoppages) and cover_up_to(stoppages, seconds, second)
+    invariant every i in 1..stoppages.size { stoppages[i].from - stoppages[i - 1].to >= hold }
+
+    if state == :running { continue }
+    last = stoppages.size - 1
+    if last >= 0 and second - stoppages[last].to < hold {
+      stoppages[last].to = second + 1
+    } else {
+      stoppages.push(Stoppage { from: second, to: second + 1 })
+    }
+  }
+
+  Queue { seconds, stoppages }
+}
+
+// Takes back stoppages that were saved. Returns none if they don't fit these seconds.
+pub fn Queue.restore(seconds: [State], stoppages: [Stoppage]) -> Queue? {
+  claim if result is some(queue) { queue.seconds == seconds and queue.stoppages == stoppages }
+
+  var end: Size = 0
+  for at, stoppage in stoppages {
+    invariant end <= seconds.size
+    invariant every i in 0..at {
+      stoppages[i].to <= end and has_stopped_ends(stoppages[i], seconds)
+    }
+
+    invariant are_in_order(stoppages[..at]) and cover_up_to(stoppages, seconds, end)
+
+    if stoppage.from < end or not has_stopped_ends(stoppage, seconds) { return none }
+    if not is_running(seconds, end, stoppage.from) { return none }
+    end = stoppage.to
+  }
+
+  if not is_running(seconds, end, seconds.size) { return none }
+  Queue { seconds, stoppages }
+}
+
+fn is_running(seconds: [State], from: Size, to: Size) -> Bool {
+  require to <= seconds.size
+  claim result == every second in from..to { seconds[second] == :running }
+
+  for second in from..to {
+    if seconds[second] != :running { return false }
+  }
+
+  true
+}
+
+// The total of the downtimes that the stoppages show.
+pub fn Queue.downtime(self) -> Int { @stoppages.sum(stoppage => stoppage.downtime(@seconds)) }
+
+pub fn Queue.answer(edit self, index: Size, answer: Answer) {
+  require index < @stoppages.size
+  claim @seconds == old @seconds
+  claim @stoppages
+    == (old @stoppages).with_item_at(index, Stoppage { ..old @stoppages[index], answer })
+
+  @stoppages[index].answer = answer
+}

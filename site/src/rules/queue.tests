@@ -1,0 +1,33 @@
+// Draws a shift as text, in which "x" is a stopped second, "b" is a break and "." is running.
+fn drawn(picture: Str) -> List<State> {
+  picture.bytes.map(mark => match mark {
+    'x' => State.stopped
+    'b' => State.on_break
+    else => State.running
+  })
+}
+
+fn spans(queue: Queue) -> List<(Int, Int)> { queue.stoppages.map(it => (Int(it.from), Int(it.to))) }
+
+test "a restart that doesn't hold stays in its stoppage" {
+  queue = Queue.group(drawn(".xx..xb...x"), 3)
+  expect spans(queue) == [(1, 7), (10, 11)]
+  expect queue.downtime() == 5
+}
+
+test "a shift with no stop has an empty queue" {
+  expect spans(Queue.group(drawn(each("", "...")), 3)) == []
+}
+
+test "a queue that was saved comes back" (seconds: List<State>) {
+  queue = Queue.group(seconds, each(1, 2, 5))
+  expect Queue.restore(seconds, queue.stoppages) == queue
+}
+
+test "stoppages that miss a second, share one or overrun the shift are refused" {
+  seconds = drawn(".xxx.")
+  expect Queue.restore(seconds, []) is none
+  expect Queue.restore(seconds, [Stoppage { from: 2, to: 4 }]) is none
+  expect Queue.restore(seconds, [Stoppage { from: 1, to: 3 }, Stoppage { from: 2, to: 4 }]) is none
+  expect Queue.restore(seconds, [Stoppage { from: 1, to: 9 }]) is none
+}

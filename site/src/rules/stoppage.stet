@@ -1,0 +1,34 @@
+// The words that the other rules share. Time is counted in seconds from the log's first line.
+import json { Json }
+
+// What the palletizer was doing in one second. It's `on_break` only if it was also standing still.
+pub type State = running | stopped | on_break
+
+// `machine` is a tag from the log, and is empty for a cause such as a changeover.
+pub data Cause { machine: Text, what: Text }
+
+// A stoppage is `waiting` until the operator answers, and `unknown` if she couldn't tell.
+pub type Answer = waiting | unknown | caused_by(Cause)
+
+// The seconds from `from` up to `to`, which include the short runs of any failed restarts.
+pub data Stoppage { from: Size, to: Size, answer: Answer = :waiting } where from < to
+pub Stoppage is Json
+
+pub fn Stoppage.covers(self, second: Int) -> Bool { @from <= second < @to }
+
+pub fn Stoppage.cause(self) -> Cause? {
+  if @answer is :caused_by(cause) { cause } else { none }
+}
+
+// How many of this stoppage's seconds were spent in `state`.
+pub fn Stoppage.time_in(self, seconds: [State], state: State) -> Size {
+  require @to <= seconds.size
+
+  seconds[@from..@to].count(other => other == state)
+}
+
+pub fn Stoppage.downtime(self, seconds: [State]) -> Int {
+  require @to <= seconds.size
+
+  @time_in(seconds, :stopped) + @time_in(seconds, :on_break)
+}
