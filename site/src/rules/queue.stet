@@ -1,5 +1,7 @@
 // The queue of stoppages, and the three things that an operator can do to it.
-import ./stoppage { Answer, State, Stoppage }
+import ./stoppage { Answer, State, Stoppage, time_in }
+
+part proofs/queue
 
 pub type Queue { pub readonly seconds: List<State>, pub readonly stoppages: List<Stoppage> }
   claim every stoppage in @stoppages { has_stopped_ends(stoppage, @seconds) }
@@ -91,7 +93,15 @@ fn is_running(seconds: [State], from: Size, to: Size) -> Bool {
 }
 
 // The total of the downtimes that the stoppages show.
-pub fn Queue.downtime(self) -> Int { @stoppages.sum(stoppage => stoppage.downtime(@seconds)) }
+pub fn Queue.downtime(self) -> Int {
+  // However the queue has been cut up, that's all the time that the palletizer stood still.
+  claim result == time_in(@seconds, :stopped) + time_in(@seconds, :on_break)
+
+  proof stoppages_hold_all(self, :stopped)
+  proof stoppages_hold_all(self, :on_break)
+  @stoppages.sum(it => it.time_in(@seconds, :stopped))
+    + @stoppages.sum(it => it.time_in(@seconds, :on_break))
+}
 
 pub fn Queue.answer(edit self, index: Size, answer: Answer) {
   require index < @stoppages.size
@@ -100,4 +110,56 @@ pub fn Queue.answer(edit self, index: Size, answer: Answer) {
     == (old @stoppages).with_item_at(index, Stoppage { ..old @stoppages[index], answer })
 
   @stoppages[index].answer = answer
+}
+
+// Cuts a stoppage in two at a second inside it. The first part keeps the answer. If the palletizer
+// was running at that second, each part is trimmed to the time that it stood still.
+pub fn Queue.split(edit self, index: Size, second: Size) {
+  require index < @stoppages.size and @stoppages[index].from < second < @stoppages[index].to
+  claim @downtime() == old @downtime()
+  claim @seconds == old @seconds and @stoppages.size == old @stoppages.size + 1
+  claim every i in 0..index { @stoppages[i] == (old @stoppages)[i] }
+  claim every i in index + 2..@stoppages.size { @stoppages[i] == (old @stoppages)[i - 1] }
+  claim @stoppages[index].to <= second <= @stoppages[index + 1].from
+  claim @stoppages[index].answer == old @stoppages[index].answer
+  claim @stoppages[index + 1].answer == :waiting
+
+  whole = @stoppages[index]
+  var end = second
+  while @seconds[end - 1] == :running {
+    invariant whole.from < end <= second and is_running(@seconds, end, second)
+
+    end -= 1
+  }
+
+  var start = second
+  while @seconds[start] == :running {
+    invariant second <= start < whole.to and is_running(@seconds, end, start)
+
+    start += 1
+  }
+
+  @stoppages[index].to = end
+  @stoppages.insert(index + 1, Stoppage { from: start, to: whole.to })
+}
+
+// Makes a stoppage part of the one before it, whose answer then stands for both.
+pub fn Queue.join(edit self, index: Size) {
+  require 1 <= index < @stoppages.size
+  claim @downtime() == old @downtime()
+  claim @seconds == old @seconds and @stoppages.size == old @stoppages.size - 1
+  claim every i in 0..index - 1 { @stoppages[i] == (old @stoppages)[i] }
+  claim every i in index..@stoppages.size { @stoppages[i] == (old @stoppages)[i + 1] }
+  claim @stoppages[index - 1].answer == old @stoppages[index - 1].answer
+
+  later = @stoppages.remove(index)
+  @stoppages[index - 1].to = later.to
+}
+
+// The stoppages hold all the time that was spent in a stopped state, and none of it twice.
+pub proof fn stoppages_hold_all(queue: Queue, state: State) {
+  require state != :running
+  claim queue.stoppages.sum(it => it.time_in(queue.seconds, state)) == time_in(queue.seconds, state)
+
+  hold_all_up_to(queue.stoppages, queue.seconds, queue.seconds.size, state)
 }

@@ -31,3 +31,25 @@ test "stoppages that miss a second, share one or overrun the shift are refused" 
   expect Queue.restore(seconds, [Stoppage { from: 1, to: 3 }, Stoppage { from: 2, to: 4 }]) is none
   expect Queue.restore(seconds, [Stoppage { from: 1, to: 9 }]) is none
 }
+
+test "a split keeps the answer for the first part alone" {
+  var queue = Queue.group(drawn(".xxxx."), 3)
+  queue.answer(0, :unknown)
+  queue.split(0, 2)
+  expect spans(queue) == [(1, 2), (2, 5)]
+  expect queue.stoppages.map(it => it.answer) == [:unknown, :waiting]
+}
+
+test "a split during a failed restart leaves the run out of both parts" {
+  var queue = Queue.group(drawn("xx..xx"), 3)
+  queue.split(0, each(2, 3, 4))
+  expect spans(queue) == [(0, 2), (4, 6)]
+}
+
+test "a join keeps the earlier answer, and doesn't count the run between the two" {
+  var queue = Queue.group(drawn("xx.....xb"), 3)
+  queue.answer(1, :unknown)
+  queue.join(1)
+  expect queue.stoppages == [Stoppage { from: 0, to: 9, answer: :waiting }]
+  expect queue.downtime() == 4
+}

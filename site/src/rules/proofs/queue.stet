@@ -1,0 +1,30 @@
+part of queue
+
+// This is an induction on the last stoppage. The seconds up to `end` are those before that one,
+// those in it, and a run after it.
+proof fn hold_all_up_to(stoppages: [Stoppage], seconds: [State], end: Size, state: State) {
+  require state != :running and end <= seconds.size
+  require every stoppage in stoppages { stoppage.to <= end }
+  require are_in_order(stoppages) and cover_up_to(stoppages, seconds, end)
+  claim stoppages.sum(it => it.time_in(seconds, state)) == time_in(seconds[..end], state)
+
+  if stoppages.last() is some(last) {
+    hold_all_up_to(stoppages[..stoppages.size - 1], seconds, last.from, state)
+    time_adds_up(seconds, last.from, last.to, state)
+    time_adds_up(seconds, last.to, end, state)
+    prove every second in last.to..end { seconds[second] == :running }
+    count_range(seconds[last.to..end], other => other == state)
+  } else {
+    count_range(seconds[..end], other => other == state)
+  }
+}
+
+proof fn time_adds_up(seconds: [State], middle: Size, end: Size, state: State) {
+  require middle <= end <= seconds.size
+  claim time_in(seconds[..end], state)
+    == time_in(seconds[..middle], state) + time_in(seconds[middle..end], state)
+
+  prove seconds[..end] == seconds[..middle] + seconds[middle..end]
+
+  count_join(seconds[..middle], seconds[middle..end], other => other == state)
+}
