@@ -1,5 +1,5 @@
 // The queue of stoppages, and the three things that an operator can do to it.
-import ./stoppage { Answer, State, Stoppage, time_in }
+import ./stoppage { Answer, State, Stoppage, time_spent }
 
 part proofs/queue
 
@@ -95,7 +95,7 @@ fn is_running(seconds: [State], from: Size, to: Size) -> Bool {
 // The total of the downtimes that the stoppages show.
 pub fn Queue.downtime(self) -> Int {
   // However the queue has been cut up, that's all the time that the palletizer stood still.
-  claim result == time_in(@seconds, :stopped) + time_in(@seconds, :on_break)
+  claim result == time_spent(@seconds, :stopped) + time_spent(@seconds, :on_break)
 
   proof stoppages_hold_all(self, :stopped)
   proof stoppages_hold_all(self, :on_break)
@@ -159,7 +159,8 @@ pub fn Queue.join(edit self, index: Size) {
 // The stoppages hold all the time that was spent in a stopped state, and none of it twice.
 pub proof fn stoppages_hold_all(queue: Queue, state: State) {
   require state != :running
-  claim queue.stoppages.sum(it => it.time_in(queue.seconds, state)) == time_in(queue.seconds, state)
+  claim queue.stoppages.sum(it => it.time_in(queue.seconds, state))
+    == time_spent(queue.seconds, state)
 
   hold_all_up_to(queue.stoppages, queue.seconds, queue.seconds.size, state)
 }

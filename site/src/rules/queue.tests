@@ -1,11 +1,4 @@
-// Draws a shift as text, in which "x" is a stopped second, "b" is a break and "." is running.
-fn drawn(picture: Str) -> List<State> {
-  picture.bytes.map(mark => match mark {
-    'x' => State.stopped
-    'b' => State.on_break
-    else => State.running
-  })
-}
+import ./helpers { drawn }
 
 fn spans(queue: Queue) -> List<(Int, Int)> { queue.stoppages.map(it => (Int(it.from), Int(it.to))) }
 

@@ -4,7 +4,7 @@ import json { Json }
 // What the palletizer was doing in one second. It's `on_break` only if it was also standing still.
 pub type State = running | stopped | on_break
 
-pub fn time_in(seconds: [State], state: State) -> Size { seconds.count(other => other == state) }
+pub fn time_spent(seconds: [State], state: State) -> Size { seconds.count(other => other == state) }
 
 // `machine` is a tag from the log, and is empty for a cause such as a changeover.
 pub data Cause { machine: Text, what: Text }
@@ -26,7 +26,7 @@ pub fn Stoppage.cause(self) -> Cause? {
 pub fn Stoppage.time_in(self, seconds: [State], state: State) -> Size {
   require @to <= seconds.size
 
-  time_in(seconds[@from..@to], state)
+  time_spent(seconds[@from..@to], state)
 }
 
 pub fn Stoppage.downtime(self, seconds: [State]) -> Int {

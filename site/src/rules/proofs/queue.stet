@@ -6,7 +6,7 @@ proof fn hold_all_up_to(stoppages: [Stoppage], seconds: [State], end: Size, stat
   require state != :running and end <= seconds.size
   require every stoppage in stoppages { stoppage.to <= end }
   require are_in_order(stoppages) and cover_up_to(stoppages, seconds, end)
-  claim stoppages.sum(it => it.time_in(seconds, state)) == time_in(seconds[..end], state)
+  claim stoppages.sum(it => it.time_in(seconds, state)) == time_spent(seconds[..end], state)
 
   if stoppages.last() is some(last) {
     hold_all_up_to(stoppages[..stoppages.size - 1], seconds, last.from, state)
@@ -21,8 +21,8 @@ proof fn hold_all_up_to(stoppages: [Stoppage], seconds: [State], end: Size, stat
 
 proof fn time_adds_up(seconds: [State], middle: Size, end: Size, state: State) {
   require middle <= end <= seconds.size
-  claim time_in(seconds[..end], state)
-    == time_in(seconds[..middle], state) + time_in(seconds[middle..end], state)
+  claim time_spent(seconds[..end], state)
+    == time_spent(seconds[..middle], state) + time_spent(seconds[middle..end], state)
 
   prove seconds[..end] == seconds[..middle] + seconds[middle..end]
 

@@ -1,0 +1,14 @@
+import ./helpers { drawn }
+
+test "each stopped second goes to a cause, a break or the unexplained total" {
+  jam = Cause { machine: "PACK", what: "Jam" }
+  var queue = Queue.group(drawn("xxbbbx...x.x...xxxx...xxxxxxb"), 3)
+  queue.answer(0, :caused_by(jam))
+  queue.answer(1, :caused_by(jam))
+  queue.answer(2, :unknown)
+
+  ledger = Ledger.of(queue)
+  expect ledger.by_cause.get(jam) == 5 and ledger.explained() == 5
+  expect (ledger.breaks, ledger.unknown, ledger.waiting) == (4, 4, 6)
+  expect ledger.unexplained() == 10
+}
