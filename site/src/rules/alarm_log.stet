@@ -1,0 +1,134 @@
+// Reads the text that an operator pastes. A line has a time, a machine's tag, an event and any
+// text, as in `06:14:02 PACK ALARM Carton jam`.
+import time
+
+pub const day_ms = 86_400_000
+const separators = ascii_set(" \t,;|\"")
+
+pub type Event = alarm | clear | stop | run | failed_start | rate(cases_per_hour: u32) | note
+
+// `ms` counts from a midnight, and `tag` is in capitals.
+pub data Entry { ms: Int, tag: Text, event: Event, text: Text }
+
+pub table Flaw | advice: Str {
+  no_time      | "Begin it with a 24-hour time, such as 06:14:02 or 2027-01-08 06:14:02."
+  no_event     | "After the time, give a machine's tag and then ALARM, CLEAR, STOP, RUN, RATE or NOTE."
+  no_rate      | "After RATE, give a whole number of cases an hour, such as 1800."
+}
+
+pub data Unread { line: Size, text: Text, flaw: Flaw }
+
+pub data AlarmLog {
+  entries: List<Entry> = [],  // These are in order of time.
+  unread: List<Unread> = [],
+  is_dated: Bool = false,
+  was_jumbled: Bool = false,
+}
+
+pub fn AlarmLog.read(text: Str) -> AlarmLog {
+  var log = AlarmLog {}
+  for index, line in (text.strip_prefix("\u{feff}") else text).lines() {
+    if first_word(line).0.is_empty() { continue }
+    log.add_line(line) catch flaw {
+      log.unread.push(Unread { line: index + 1, text: line, flaw })
+    }
+  }
+
+  log.put_in_order()
+  log
+}
+
+fn AlarmLog.add_line(edit self, line: Str) {
+  (date, after_date) = read_date(line)
+  (clock, after_clock) = first_word(after_date)
+  (tag, after_tag) = first_word(after_clock)
+  (word, rest) = first_word(after_tag)
+  time_of_day = read_clock(clock) else fail Flaw.no_time
+  event = read_event(word, rest)
+  ms = @place(date, time_of_day)
+  @entries.push(Entry { ms, tag: tag.upper_ascii(), event, text: trim_end(rest) })
+}
+
+// A time with no date goes on whichever day puts it nearest to the line before. That carries a
+// night shift over midnight, whether its log runs forward or backward.
+fn AlarmLog.place(edit self, date: time.Date?, time_of_day: Int) -> Int {
+  previous = @entries.last()?.ms else time_of_day
+  ahead = (time_of_day - previous).floor_mod(day_ms)
+  nearest = previous + if ahead <= day_ms / 2 { ahead } else { ahead - day_ms }
+  day = date else return nearest
+  exact = Int(day.day_number()) * day_ms + time_of_day
+  if not @is_dated {
+    for edit entry in @entries { entry.ms += exact - nearest }
+    @is_dated = true
+  }
+
+  exact
+}
+
+// Many panels list the newest line first. Such a log is turned round before it's sorted, so that
+// lines with the same time stay in the order that they happened.
+fn AlarmLog.put_in_order(edit self) {
+  var rises = 0, falls = 0
+  for i in 1..@entries.size {
+    if @entries[i].ms > @entries[i - 1].ms { rises += 1 }
+    if @entries[i].ms < @entries[i - 1].ms { falls += 1 }
+  }
+
+  if falls > rises { @entries.reverse() }
+  @entries.sort_by(entry => entry.ms)
+  @was_jumbled = rises > 0 and falls > 0
+}
+
+fn read_date(line: Str) -> (time.Date?, Str) {
+  rest = line[line.bytes.skip(0, separators)..]
+  head = rest.first_bytes("2027-01-08".size)
+  date = time.Date.parse(head) else return (none, rest)
+  tail = rest[head.size..]
+  (date, tail.strip_prefix("T") else tail)
+}
+
+fn read_clock(word: Str) -> Int? {
+  padded = if word.bytes.find(':') == 1 { "0{word}" } else { "{word}" }
+  (try time.TimeOfDay.parse(padded)).ms_since_midnight()
+}
+
+fn read_event(word: Str, rest: Str) -> Event {
+  match word.upper_ascii() {
+    "ALARM" | "FAULT" => :alarm
+    "CLEAR" | "CLEARED" => :clear
+    "STOP" | "STOPPED" => :stop
+    "RUN" | "RUNNING" | "START" | "RESTART" => if rest.lower_ascii().starts_with("failed") {
+      :failed_start
+    } else {
+      :run
+    }
+    "RATE" => :rate(read_rate(rest) else fail Flaw.no_rate)
+    "NOTE" | "INFO" | "ACK" | "RESET" => :note
+    else => fail Flaw.no_event
+  }
+}
+
+// Commas separate columns, so "1,800" is refused. Otherwise it would be one case an hour.
+fn read_rate(text: Str) -> u32? {
+  (number, rest) = first_word(text)
+  next = first_word(rest).0
+  if number.size <= 3 and next.size == 3 and next.parse_digits(10) is not none { return none }
+  u32.of(try number.parse_digits(10))
+}
+
+// Returns the first word, and what follows its separators.
+fn first_word(text: Str) -> (Str, Str) {
+  rest = text[text.bytes.skip(0, separators)..]
+  end = rest.bytes.find_in(separators) else rest.size
+  (rest[..end], rest[rest.bytes.skip(end, separators)..])
+}
+
+fn trim_end(text: Str) -> Str {
+  last = text.bytes.find_last_where(byte => not separators.has(byte)) else return ""
+  text[..last + 1]
+}
+
+// Whether a log could give this as a machine's tag.
+pub fn is_tag(text: Str) -> Bool {
+  not text.is_empty() and text.bytes.find_in(separators) is none
+}

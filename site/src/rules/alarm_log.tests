@@ -1,0 +1,53 @@
+fn texts(log: AlarmLog) -> List<Text> { log.entries.map(entry => entry.text) }
+
+fn seconds_in(log: AlarmLog) -> List<Int> {
+  log.entries.map(entry => (entry.ms - log.entries[0].ms) / 1000)
+}
+
+test "spaces, tabs, commas and quotes all separate columns" {
+  line = each(
+    "06:14:02  PACK  ALARM  Jam, lane 2",
+    "6:14:02\tpack\tFault\tJam, lane 2\r\n",
+    "\u{feff}06:14:02;PACK;ALARM;Jam, lane 2;\n;;;\n",
+    `"06:14:02","PACK","ALARM","Jam, lane 2"`,
+  )
+  jam = Entry { ms: 22_442_000, tag: "PACK", event: :alarm, text: "Jam, lane 2" }
+  expect AlarmLog.read(line) == AlarmLog { entries: [jam] }
+}
+
+test "a restart that the log says failed isn't a run" {
+  log = AlarmLog.read("06:00:00 PAL RESTART failed: gate open\n06:00:09 PAL RESTART")
+  expect log.entries.map(entry => entry.event) == [:failed_start, :run]
+}
+
+test "a line that can't be read is reported by its number" {
+  log = AlarmLog.read(
+    "Time Tag Event\n\n06:00:00 PAL HALTED\n06:00:00 PAL RATE 1,800\n25:00:00 PAL RUN"
+  )
+  expect log.entries == []
+  expect log.unread.map(it => "{it.line} {it.flaw.name}")
+    == ["1 no_time", "3 no_event", "4 no_rate", "5 no_time"]
+}
+
+test "a night shift runs over midnight, with dates or without" {
+  first = each("", "2027-01-08 ")
+  second = each("", "2027-01-09T")
+  log = AlarmLog.read("{first}23:59:50 PAL STOP\n{second}00:00:10 PAL RUN")
+  expect seconds_in(log) == [0, 20] and not log.was_jumbled
+}
+
+test "a log with the newest line first is turned round, ties included" {
+  log = AlarmLog.read("00:00:10 PAL RUN c\n23:59:50 PAL STOP b\n23:59:50 PAL ALARM a")
+  expect texts(log) == ["a", "b", "c"] and not log.was_jumbled
+}
+
+test "lines that are out of order are sorted, to the millisecond" {
+  log = AlarmLog.read("06:00:00 PAL NOTE a\n06:00:05.900 PAL NOTE c\n06:00:05.100 PAL NOTE b")
+  expect texts(log) == ["a", "b", "c"] and log.was_jumbled
+}
+
+test "every line is either read or reported" (tail: Text) {
+  head = each("x", "2027-01-08", "06:00:00 ", "06:00:00 PAL RATE ", "06:00:00 PAL ALARM ")
+  log = AlarmLog.read("{head}{tail.replace("\n", " ")}")
+  expect log.entries.size + log.unread.size == 1
+}
