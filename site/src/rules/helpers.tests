@@ -1,3 +1,6 @@
+import ./alarm_log { AlarmLog }
+import ./layout
+import ./timeline { Shift }
 import ./stoppage { State }
 
 // Draws a shift as text, in which "x" is a stopped second, "b" is a break and "." is running.
@@ -7,4 +10,9 @@ pub fn drawn(picture: Str) -> List<State> {
     'b' => State.on_break
     else => State.running
   })
+}
+
+// The shift that these lines of a log give on the example line.
+pub fn shift_of(lines: [Str]) -> Shift {
+  Shift.replay(AlarmLog.read(lines.join("\n")), layout.example)
 }

@@ -1,0 +1,64 @@
+// What the page knows about the line, apart from the log: its machines, its speed and its breaks.
+import json { Json }
+import time
+
+// These limits keep each length of time within the day that a log may cover.
+pub type Travel = Int where 0 <= it <= 86_400, "Give from 0 to 86400 seconds."
+pub type Hold = Int where 1 <= it <= 86_400, "Give from 1 to 86400 seconds."
+pub type Minutes = Int where 1 <= it <= 1440, "Give from 1 to 1440 minutes."
+
+// Cases come from `upstream`, pallets and sheets from a `feeder`, and loads go `downstream`.
+pub type Side = upstream | feeder | downstream
+
+// `travel` is about how many seconds it takes for a stop at this machine to reach the palletizer.
+pub data Machine { tag: Text, name: Text, side: Side, travel: Travel }
+
+pub data Break { start: time.TimeOfDay, minutes: Minutes }
+
+pub data Line {
+  palletizer: Text,
+  machines: List<Machine>,
+  cases_per_hour: u32,
+  hold: Hold,  // A restart has failed unless it runs for this many seconds.
+  breaks: List<Break>,
+  // An alarm with one of these phrases says only that its machine is waiting for another.
+  starved_phrases: List<Text>,
+  blocked_phrases: List<Text>,
+}
+
+pub Line is Json
+
+pub const example = Line {
+  palletizer: "PAL",
+  machines: [
+    Machine { tag: "FILL", name: "Filler", side: :upstream, travel: 240 },
+    Machine { tag: "LABEL", name: "Labeler", side: :upstream, travel: 150 },
+    Machine { tag: "PACK", name: "Case packer", side: :upstream, travel: 60 },
+    Machine { tag: "CONV", name: "Case conveyor", side: :upstream, travel: 15 },
+    Machine { tag: "DISP", name: "Pallet dispenser", side: :feeder, travel: 30 },
+    Machine { tag: "WRAP", name: "Stretch wrapper", side: :downstream, travel: 90 },
+    Machine { tag: "DOCK", name: "Forklift bay", side: :downstream, travel: 240 },
+  ],
+  cases_per_hour: 1800,
+  hold: 60,
+  breaks: [break_at(9, 0, 15), break_at(11, 30, 30)],
+  starved_phrases: ["starved", "waiting for", "no cases", "no pallet"],
+  blocked_phrases: ["backed up", "discharge blocked", "outfeed full"],
+}
+
+pub fn break_at(hour: Int, minute: Int, minutes: Minutes) -> Break {
+  Break { start: time.TimeOfDay.of(hour, minute, 0) else panic("that's a time of day"), minutes }
+}
+
+// `clock` is in seconds from any midnight, so a break may run over one.
+pub fn Break.covers(self, clock: Int) -> Bool {
+  (clock - @start.ms_since_midnight() / 1000).floor_mod(86_400) < @minutes * 60
+}
+
+pub fn Line.machine(self, tag: Str) -> Machine? { @machines.first_where(it => it.tag == tag) }
+
+pub fn Line.knows(self, tag: Str) -> Bool { tag == @palletizer or @machine(tag) is not none }
+
+pub fn Line.name_of(self, tag: Str) -> Text {
+  if tag == @palletizer { "Palletizer" } else { @machine(tag)?.name else tag }
+}

@@ -1,0 +1,111 @@
+// Replays a log, to find what the palletizer was doing in each second and when each alarm was on.
+import time
+import unicode
+import ./alarm_log { AlarmLog, Entry, day_ms }
+import ./layout { Line }
+import ./stoppage { State, Stoppage }
+
+pub data Alarm {
+  tag: Text,
+  text: Text,
+  began: Size,
+  cleared: Size? = none,
+  // The palletizer stopped in the same second, and the log has that first.
+  follows_stop: Bool = false,
+}
+
+pub data RateChange { from: Size, cases_per_hour: u32 }
+pub data Note { at: Size, text: Text }
+
+pub data Shift {
+  start: Int = 0,  // The first line's time, in seconds from midnight.
+  date: time.Date? = none,
+  seconds: List<State> = [],
+  alarms: List<Alarm> = [],
+  restarts: List<Size> = [],  // When each was tried, whether or not it held.
+  rates: List<RateChange> = [],
+  notes: List<Note> = [],
+  ends_stopped: Bool = false,
+}
+
+pub type Unusable = empty | over_a_day | no_palletizer
+
+// The palletizer is taken to be running until the log says that it stopped.
+pub fn Shift.replay(log: AlarmLog, line: Line) -> Shift {
+  first = log.entries.first() else fail Unusable.empty
+  if log.entries.any(entry => entry.ms - first.ms > day_ms) { fail Unusable.over_a_day }
+  if not log.entries.any(entry => entry.tag == line.palletizer and entry.event is :stop | :run) {
+    fail Unusable.no_palletizer
+  }
+
+  origin = first.ms.floor_div(1000)
+  var shift = Shift { start: origin.floor_mod(86_400) }
+  if log.is_dated {
+    shift.date = Moment.checked_from_ms(first.ms).map(it => time.date(it))
+  }
+
+  var stopped_at: Size? = none
+  for entry in log.entries {
+    shift.pass_time(entry.ms.floor_div(1000) - origin, stopped_at is not none, line)
+    shift.record(entry, edit stopped_at, entry.tag == line.palletizer)
+  }
+
+  shift.ends_stopped = stopped_at is not none
+  shift
+}
+
+fn Shift.pass_time(edit self, until: Int, is_stopped: Bool, line: Line) {
+  for second in @seconds.size..until {
+    if not is_stopped {
+      @seconds.push(:running)
+    } else if line.breaks.any(it => it.covers(@start + second)) {
+      @seconds.push(:on_break)
+    } else {
+      @seconds.push(:stopped)
+    }
+  }
+}
+
+fn Shift.record(edit self, entry: Entry, edit stopped_at: Size?, is_palletizer: Bool) {
+  now = @seconds.size
+  match entry.event {
+    :alarm => @alarms.push(Alarm {
+      tag: entry.tag,
+      text: entry.text,
+      began: now,
+      follows_stop: stopped_at == now,
+    })
+    :clear => @clear_alarms(entry, now)
+    :note => @notes.push(Note { at: now, text: entry.text })
+    _ if not is_palletizer => {}
+    :stop => stopped_at = stopped_at else now
+    :run => if stopped_at.take() is not none { @restarts.push(now) }
+    :failed_start => @restarts.push(now)
+    :rate(cases_per_hour) => @rates.push(RateChange { from: now, cases_per_hour })
+  }
+}
+
+// A CLEAR with no text clears all of its machine's alarms.
+fn Shift.clear_alarms(edit self, entry: Entry, now: Size) {
+  for edit alarm in @alarms {
+    if alarm.cleared is not none or alarm.tag != entry.tag { continue }
+    if entry.text.is_empty() or unicode.equals_no_case(entry.text, alarm.text) {
+      alarm.cleared = now
+    }
+  }
+}
+
+pub fn Shift.failed_restarts(self, stoppage: Stoppage) -> List<Size> {
+  @restarts.filter(second => stoppage.covers(second))
+}
+
+// The time on the clock, as in 06:14:02.
+pub fn Shift.clock(self, second: Int) -> Text {
+  "{@minute(second)}:{(@start + second).floor_mod(60).zero_pad(2)}"
+}
+
+// The time on the clock, as in 06:14.
+pub fn Shift.minute(self, second: Int) -> Text {
+  minutes = (@start + second).floor_mod(86_400) / 60
+  "{(minutes / 60).zero_pad(2)}:{(minutes % 60).zero_pad(2)}"
+}
