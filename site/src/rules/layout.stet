@@ -1,6 +1,7 @@
 // What the page knows about the line, apart from the log: its machines, its speed and its breaks.
 import json { Json }
 import time
+import unicode
 
 // These limits keep each length of time within the day that a log may cover.
 pub type Travel = Int where 0 <= it <= 86_400, "Give from 0 to 86400 seconds."
@@ -23,6 +24,7 @@ pub data Line {
   breaks: List<Break>,
   // An alarm with one of these phrases says only that its machine is waiting for another.
   starved_phrases: List<Text>,
+  supply_phrases: List<Text>,
   blocked_phrases: List<Text>,
 }
 
@@ -42,7 +44,8 @@ pub const example = Line {
   cases_per_hour: 1800,
   hold: 60,
   breaks: [break_at(9, 0, 15), break_at(11, 30, 30)],
-  starved_phrases: ["starved", "waiting for", "no cases", "no pallet"],
+  starved_phrases: ["starved", "waiting for", "no cases"],
+  supply_phrases: ["no pallet", "no sheet", "waiting for pallet"],
   blocked_phrases: ["backed up", "discharge blocked", "outfeed full"],
 }
 
@@ -61,4 +64,17 @@ pub fn Line.knows(self, tag: Str) -> Bool { tag == @palletizer or @machine(tag) 
 
 pub fn Line.name_of(self, tag: Str) -> Text {
   if tag == @palletizer { "Palletizer" } else { @machine(tag)?.name else tag }
+}
+
+// The side that an alarm's machine says it's waiting for, or none if the fault is its own.
+pub fn Line.waits_for(self, alarm_text: Str) -> Side? {
+  if has_any(alarm_text, @supply_phrases) { return :feeder }
+  if has_any(alarm_text, @blocked_phrases) { return :downstream }
+  if has_any(alarm_text, @starved_phrases) { return :upstream }
+  none
+}
+
+fn has_any(text: Str, phrases: [Text]) -> Bool {
+  lowered = unicode.lower(text)
+  phrases.any(phrase => lowered.contains(unicode.lower(phrase)))
 }

@@ -1,0 +1,126 @@
+// Weighs the alarms round a stoppage by their order and the conveyor's layout, and suggests one.
+import ./layout { Line, Side }
+import ./stoppage { Cause, Stoppage }
+import ./timeline { Alarm }
+
+// The page looks back twice a machine's travel time, and this many seconds more.
+const look_back = 60
+
+// An alarm can flicker off this many seconds before the stop that it causes.
+const flicker = 5
+
+// How well an alarm explains a stoppage, with the best first.
+pub table Standing | is_suspect: Bool | label: Str {
+  fits             | true             | "Fits the order and the layout"
+  long_standing    | true             | "Old, but cleared during the stop"
+  too_soon         | true             | "Too recent to have reached the palletizer"
+  off_layout       | true             | "Its machine isn't in the layout"
+  knock_on         | true             | "Only waiting for another machine"
+  wrong_side       | false            | "Not what the palletizer waited for"
+  cleared          | false            | "Cleared well before the stop"
+  too_old          | false            | "Too long before the stop"
+  after_stop       | false            | "Began after the stop"
+}
+
+pub data Clue { alarm: Alarm, standing: Standing }
+
+pub fn Clue.cause(self) -> Cause { Cause { machine: @alarm.tag, what: @alarm.text } }
+
+// What the palletizer's own first alarm said as it stopped.
+pub type Complaint = silent | own_fault | waiting_for(Side)
+
+pub data Diagnosis { complaint: Complaint, clues: List<Clue>, suggestion: Clue? }
+
+pub fn Diagnosis.of(stoppage: Stoppage, alarms: [Alarm], line: Line) -> Diagnosis {
+  // An alarm that began after the stoppage is never suggested, even if it's by less than a second.
+  claim if result.suggestion is some(clue) {
+    alarms.has(clue.alarm)
+      and clue.alarm.began <= stoppage.from
+      and not (clue.alarm.began == stoppage.from and clue.alarm.follows_stop)
+  }
+
+  // That isn't kept by saying nothing. If the palletizer alarmed as it stopped, there's a
+  // suggestion.
+  claim every alarm in alarms {
+    if alarm.tag == line.palletizer
+        and alarm.began == stoppage.from
+        and not alarm.follows_stop
+        and (alarm.cleared else alarm.began) >= alarm.began {
+      result.suggestion is not none
+    }
+  }
+
+  complaint = find_complaint(stoppage, alarms, line)
+  var clues = List<Clue>(), suggestion: Clue? = none
+  for at, alarm in alarms {
+    invariant if suggestion is some(clue) {
+      alarms.has(clue.alarm) and not is_after(clue.alarm, stoppage)
+    }
+
+    invariant if suggestion is none {
+      every i in 0..at { not weigh(alarms[i], stoppage, complaint, line).is_suspect }
+    }
+
+    standing = weigh(alarm, stoppage, complaint, line)
+    if standing == :too_old or alarm.began >= stoppage.to { continue }
+    clues.push(Clue { alarm, standing })
+
+    // The alarms are in order of time, so the earliest wins a tie.
+    is_best = if suggestion is some(best) { Int(standing) < Int(best.standing) } else { true }
+    if standing.is_suspect and is_best { suggestion = Clue { alarm, standing } }
+  }
+
+  Diagnosis { complaint, clues, suggestion }
+}
+
+// An alarm on another machine that fits as well as the suggestion does.
+pub fn Diagnosis.rival(self) -> Clue? {
+  best = try @suggestion
+  @clues.first_where(clue => clue.standing == :fits and clue.alarm.tag != best.alarm.tag)
+}
+
+fn find_complaint(stoppage: Stoppage, alarms: [Alarm], line: Line) -> Complaint {
+  first = alarms.first_where(
+    alarm => alarm.tag == line.palletizer and timing(alarm, stoppage, 0) == :fits
+  ) else return :silent
+  if line.waits_for(first.text) is some(side) { :waiting_for(side) } else { :own_fault }
+}
+
+fn weigh(alarm: Alarm, stoppage: Stoppage, complaint: Complaint, line: Line) -> Standing {
+  if is_after(alarm, stoppage) { return :after_stop }
+  machine = if alarm.tag == line.palletizer { none } else { line.machine(alarm.tag) }
+  by_timing = timing(alarm, stoppage, machine?.travel else 0)
+  if not by_timing.is_suspect { return by_timing }
+  if not line.knows(alarm.tag) { return :off_layout }
+
+  waits_for = line.waits_for(alarm.text)
+  if machine is some(other) and not could_pass_on(other.side, waits_for, complaint) {
+    return :wrong_side
+  }
+
+  if waits_for is none { by_timing } else { :knock_on }
+}
+
+fn is_after(alarm: Alarm, stoppage: Stoppage) -> Bool {
+  alarm.began + Int(alarm.follows_stop) > stoppage.from
+}
+
+// An alarm's standing by the clock alone, on a machine that's `travel` seconds away.
+fn timing(alarm: Alarm, stoppage: Stoppage, travel: layout.Travel) -> Standing {
+  if is_after(alarm, stoppage) { return :after_stop }
+  lead = stoppage.from - alarm.began
+  if lead > 2 * travel + look_back {
+    ended_during = alarm.cleared is some(end) and stoppage.from < end <= stoppage.to
+    return if ended_during { :long_standing } else { :too_old }
+  }
+
+  if alarm.cleared is some(end) and end + travel + flicker < stoppage.from { return :cleared }
+  if lead < travel / 4 { :too_soon } else { :fits }
+}
+
+// Whether trouble on `side` could be what stopped the palletizer. A machine that's waiting for
+// something in the palletizer's direction is a victim of that trouble.
+fn could_pass_on(side: Side, waits_for: Side?, complaint: Complaint) -> Bool {
+  if waits_for is some(other) and (other == :downstream) != (side == :downstream) { return false }
+  complaint == :silent or complaint == :waiting_for(side)
+}

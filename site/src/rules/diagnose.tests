@@ -1,0 +1,67 @@
+import ./helpers { shift_of }
+import ./queue { Queue }
+
+// The palletizer stops from 07:00:00 to 07:05:00. These lines come before its STOP in the log.
+fn diagnosis_after(lines: [Str]) -> Diagnosis {
+  shift = shift_of(["06:00:00 PAL RUN", lines.join("\n"), "07:00:00 PAL STOP", "07:05:00 PAL RUN"])
+  Diagnosis.of(Stoppage { from: 3600, to: 3900 }, shift.alarms, layout.example)
+}
+
+fn suggested(lines: [Str]) -> Text? { diagnosis_after(lines).suggestion?.alarm.text }
+
+test "the palletizer's own alarm says which side to look on" {
+  (complaint, cause) = each(
+    ("Infeed starved", "Carton jam"),
+    ("No pallet at station", "Magazine empty"),
+    ("Discharge blocked", "Film break"),
+    ("Vacuum low", "Vacuum low"),
+  )
+  expect suggested([
+    "06:58:30 WRAP ALARM Film break", "06:59:00 PACK ALARM Carton jam",
+    "06:59:30 DISP ALARM Magazine empty", "06:59:59 PAL ALARM {complaint}",
+  ]) == cause
+}
+
+test "a chain of starved machines is followed to its fault, or else as far as it goes" {
+  chain = "06:57:30 LABEL ALARM Starved of bottles\n06:59:00 PACK ALARM Starved\n07:00:00 PAL ALARM Starved"
+  expect suggested(["06:56:00 FILL ALARM Cap jam", chain]) == "Cap jam"
+  expect suggested([chain]) == "Starved of bottles"
+}
+
+test "a fault too far away to have arrived loses to a later one that's near" {
+  expect suggested(["06:59:30 FILL ALARM Cap jam", "06:59:45 CONV ALARM Case skewed"])
+    == "Case skewed"
+}
+
+test "of two faults that fit, the earlier is suggested and the other is its rival" {
+  diagnosis = diagnosis_after(["06:57:30 LABEL ALARM Web break", "06:59:00 PACK ALARM Carton jam"])
+  expect diagnosis.suggestion?.alarm.tag == "LABEL" and diagnosis.rival()?.alarm.tag == "PACK"
+}
+
+test "a machine that's backed up behind the palletizer didn't stop it" {
+  expect suggested(["06:59:00 PACK ALARM Outfeed backed up"]) is none
+}
+
+test "an old alarm counts only if it's cleared during the stop" {
+  expect suggested(["06:10:00 WRAP ALARM Film low"]) is none
+  expect suggested(["06:10:00 WRAP ALARM Film low", "07:04:00 WRAP CLEAR"]) == "Film low"
+}
+
+test "an alarm that was over long before the stop doesn't count" {
+  expect suggested(["06:58:00 PACK ALARM Carton jam", "06:58:10 PACK CLEAR"]) is none
+}
+
+test "a machine that isn't in the layout is a last resort" {
+  expect suggested(["06:59:50 AIR ALARM Pressure low"]) == "Pressure low"
+  expect suggested(["06:59:50 AIR ALARM Pressure low", "06:59:55 PAL ALARM Vacuum low"])
+    == "Vacuum low"
+}
+
+test "an alarm after the STOP isn't suggested, even in the same second" {
+  shift =
+    shift_of(["07:00:00 PAL STOP", "07:00:0{each(0, 1)} PAL ALARM Gate open", "07:05:00 PAL RUN"])
+  diagnosis =
+    Diagnosis.of(Queue.group(shift.seconds, 60).stoppages[0], shift.alarms, layout.example)
+  expect diagnosis.suggestion is none
+  expect diagnosis.clues.map(clue => clue.standing) == [:after_stop]
+}
