@@ -1,0 +1,74 @@
+// Gathers all that the operator is shown about each stoppage.
+import ./diagnose { Diagnosis }
+import ./layout { Line }
+import ./queue { Queue }
+import ./stoppage { Cause, Stoppage }
+import ./timeline { Shift }
+
+pub const long_break = Cause { machine: "", what: "Break ran long" }
+
+pub data Review {
+  index: Size,  // Its place in the queue.
+  stoppage: Stoppage,
+  lost: Size,  // The stopped seconds that weren't in a planned break.
+  on_break: Size,
+  output: Output,
+  failed_restarts: List<Size>,
+  diagnosis: Diagnosis,
+}
+
+pub fn review_all(queue: Queue, shift: Shift, line: Line) -> List<Review> {
+  List.filled_by(queue.stoppages.size, index => {
+    stop = queue.stoppages[index]
+    Review {
+      index,
+      stoppage: stop,
+      lost: stop.time_in(queue.seconds, :stopped),
+      on_break: stop.time_in(queue.seconds, :on_break),
+      output: lost_output(stop, shift, line),
+      failed_restarts: shift.failed_restarts(stop),
+      diagnosis: Diagnosis.of(stop, shift.alarms, line),
+    }
+  })
+}
+
+pub type Status = waiting | explained | unknown | planned
+
+pub fn Review.status(self) -> Status {
+  if @lost == 0 { return :planned }
+  match @stoppage.answer {
+    :waiting => :waiting
+    :unknown => :unknown
+    :caused_by(_) => :explained
+  }
+}
+
+// The cause that she's asked to confirm. A stoppage that's mostly a break is put down to that
+// break, unless a fault fits it.
+pub fn Review.proposal(self) -> Cause? {
+  claim result is none or result == long_break or result == @diagnosis.suggestion?.cause()
+
+  if @lost == 0 { return none }
+  if @on_break > @lost and @diagnosis.suggestion?.standing != :fits { return long_break }
+  @diagnosis.suggestion?.cause()
+}
+
+// Lost output is counted in 3,600ths of a case, so that splitting a stoppage can't round any away.
+pub type Output = Int
+
+pub fn whole_cases(output: Output) -> Int { (output + 1800) / 3600 }
+
+fn lost_output(stop: Stoppage, shift: Shift, line: Line) -> Output {
+  var output = 0
+  for second in stop.from..stop.to {
+    if shift.seconds[second] != :stopped { continue }
+    changes = shift.rates.partition_point(change => change.from <= second)
+    output += if changes == 0 {
+      line.cases_per_hour
+    } else {
+      shift.rates[changes - 1].cases_per_hour
+    }
+  }
+
+  output
+}

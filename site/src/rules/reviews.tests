@@ -1,0 +1,35 @@
+import ./helpers { shift_of }
+import ./sample
+
+fn reviews_of(lines: [Str]) -> List<Review> {
+  shift = shift_of(lines)
+  review_all(Queue.group(shift.seconds, 60), shift, layout.example)
+}
+
+test "each stoppage of the sample gets the cause that it was written with" {
+  expect reviews_of([sample.log]).map(review => review.proposal()?.what else "") == [
+    "Cap chute jam", "Carton magazine jam", "Film break", "Film break", "Gripper vacuum low",
+    "Break ran long", "Carton magazine jam", "", "", "Label web break", "Carton magazine jam",
+    "Film break",
+  ]
+}
+
+test "cases are lost at the rate of the moment, and not in a break or a failed restart's run" {
+  reviews = reviews_of([
+    "08:58:00 PAL STOP", "08:58:30 PAL RUN", "08:59:00 PAL STOP", "09:10:00 PAL RATE 7200",
+    "09:10:00 FILL RATE 5", "09:16:00 PAL RUN",
+  ])
+
+  // That's 90 seconds at 1,800 an hour, and 60 at 7,200.
+  expect reviews.map(it => (it.lost, it.on_break, whole_cases(it.output))) == [(150, 900, 45 + 120)]
+}
+
+test "a fault just before a break is still the suggestion" {
+  reviews = reviews_of(["08:59:00 PAL ALARM Vacuum low", "08:59:00 PAL STOP", "09:15:00 PAL RUN"])
+  expect reviews[0].proposal()?.what == "Vacuum low"
+}
+
+test "a stoppage that's all inside a break needs no answer" {
+  expect reviews_of(["09:00:00 PAL STOP", "09:15:00 PAL RUN"])[0].status() == :planned
+  expect reviews_of(["09:00:00 PAL STOP", "09:15:01 PAL RUN"])[0].status() == :waiting
+}
