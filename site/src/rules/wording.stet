@@ -1,0 +1,38 @@
+// Puts figures and findings into the words that the page shows.
+import ./layout { Line }
+import ./reviews { Review }
+import ./stoppage { Cause }
+import ./timeline { Unusable }
+
+// As in "1h 05m 09s". Seconds are never rounded away, so the times on the page add up.
+pub fn duration(seconds: Int) -> Text {
+  (hours, minutes, rest) = (seconds / 3600, seconds / 60 % 60, seconds % 60)
+  if hours > 0 { return "{hours}h {minutes.zero_pad(2)}m {rest.zero_pad(2)}s" }
+  if minutes > 0 { "{minutes}m {rest.zero_pad(2)}s" } else { "{rest}s" }
+}
+
+expect [0, 59, 60, 3599, 3909].map(duration) == ["0s", "59s", "1m 00s", "59m 59s", "1h 05m 09s"]
+
+pub fn refusal(why: Unusable, line: Line) -> Text {
+  match why {
+    :empty => "None of these lines can be read yet."
+    :over_a_day => "This log covers more than 24 hours. Paste one shift at a time."
+    :no_palletizer => "No line has {line.palletizer} STOP or {line.palletizer} RUN. If your palletizer has another tag, change it in Line setup."
+  }
+}
+
+// As in "Case packer: Carton jam".
+pub fn cause_name(cause: Cause, line: Line) -> Text {
+  what = if cause.what.is_empty() { "Alarm with no text" } else { cause.what[..] }
+  if cause.machine.is_empty() { what } else { "{line.name_of(cause.machine)}: {what}" }
+}
+
+// What the queue calls a stoppage.
+pub fn headline(review: Review, line: Line) -> Text {
+  if review.status() == :planned { return "Planned break" }
+  match review.stoppage.answer {
+    :caused_by(cause) => cause_name(cause, line)
+    :unknown => "Unexplained"
+    :waiting => review.proposal().map(cause => "{cause_name(cause, line)}?") else "No suggestion"
+  }
+}

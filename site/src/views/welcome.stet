@@ -1,0 +1,31 @@
+// The first screen, where a shift's log is pasted.
+import icons { Icon }
+import ../rules/sample
+import ../session
+import ./log_form { LogForm, LogGuide }
+
+pub view Welcome() {
+  <main class="welcome">
+    <header>
+      <h1>"A dozen alarms. One stoppage. " <em>"What started it?"</em></h1>
+      <p>
+        "Paste the shift’s log. The page folds its alarms and failed restarts into stoppages, and "
+        "follows the conveyor back to a likely cause. You confirm each one, and get a ranking of "
+        "what cost the most."
+      </p>
+      <button on.click={session.start_shift(sample.log)}>
+        <Icon name={icons.play}/>"Try a sample shift"
+      </button>
+    </header>
+    <div class="paste">
+      <section class="panel">
+        <LogForm
+          first_text={session.log}
+          action="Find the stoppages"
+          on.accept={session.start_shift(value)}
+        />
+      </section>
+      <LogGuide/>
+    </div>
+  </main>
+}
