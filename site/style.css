@@ -19,7 +19,8 @@
 .swatch { background: var(--tone) }
 .swatch.is-planned { background: var(--hatching) }
 
-body { background: var(--floor); font-variant-numeric: tabular-nums }
+html, body { background: var(--floor); font-variant-numeric: tabular-nums }
+h1, h2, h3, h4, p, dl, dt, dd, figure { margin: 0 }
 h2 { font-size: 1.05rem }
 
 main {
@@ -37,17 +38,3 @@ main {
   border-radius: 0.75rem;
   background: var(--card);
 }
-
-.top {
-  display: flex;
-  align-items: center;
-  gap: 0.25rem;
-  min-height: 3.5rem;
-  padding: 0.4rem clamp(0.75rem, 2.5vw, 1.5rem);
-  border-bottom: 5px solid;
-  border-image: repeating-linear-gradient(135deg, var(--safety-yellow) 0 12px, #1b2327 12px 24px) 5;
-  background: #1b2327;
-  color: #fff;
-}
-.wordmark { display: flex; align-items: center; gap: 0.6rem; margin-inline-end: auto; font-size: 1rem; font-weight: 700 }
-.wordmark svg { flex: none; width: 1.5rem; height: 1.5rem; color: var(--safety-yellow) }

@@ -1,13 +1,13 @@
-import icons { Icon }
+import widgets/tooltips
 import ./session
-import ./views/queue_list { QueueList }
+import ./views/review_screen { ReviewScreen }
+import ./views/top_bar { TopBar }
 import ./views/welcome { Welcome }
 
 view Page() {
   <div class="page">
-    <header class="top dark">
-      <span class="wordmark"><Icon name={icons.boxes}/>"Why the Palletizer Stopped"</span>
-    </header>
-    if session.has_shift { <main><QueueList/></main> } else { <Welcome/> }
+    <TopBar/>
+    if session.has_shift { <ReviewScreen/> } else { <Welcome/> }
+    <tooltips.Tooltips/>
   </div>
 }

@@ -1,17 +1,24 @@
 // The page's state. Only the log, the line and the stoppages are kept, and the rest follows.
 import json { Json }
 import storage
+import extra/undo
 import ./rules/alarm_log { AlarmLog }
 import ./rules/layout { Line }
 import ./rules/queue as queues { Queue }
-import ./rules/reviews as reviewing { review_all }
-import ./rules/stoppage { Stoppage }
+import ./rules/reviews as reviewing { Review, next_waiting, review_all }
+import ./rules/stoppage { Answer, Stoppage }
 import ./rules/timeline { Shift }
 
 data Work { log: Text = "", line: Line = layout.example, stoppages: List<Stoppage> = [] }
 Work is Json
 
-live saved = storage.slot("palletizer", Work {})
+// Undo goes back to the stoppage that was open, so that she sees what it took back.
+data Step { work: Work, cursor: Int? }
+
+var history = undo.History<Step>.new(max_steps: 200)
+var cursor: Int? = none  // A second of the stoppage that she opened.
+
+live saved = storage.slot("palletizer", Work {}, on.outside_change: @history.clear())
 
 pub live log = @saved.value.log
 pub live line = @saved.value.line
@@ -24,4 +31,57 @@ pub live queue =
 
 pub live reviews = review_all(@queue, @shift, @line)
 
-pub fn start_shift(text: Str) { @saved.set(Work { log: text, line: @line }) }
+pub live waiting_count = @reviews.count(it => it.status() == :waiting)
+
+// The stoppage that's open.
+pub live current: Review? = @reviews.first_where(it => it.stoppage.covers(@cursor else -1))
+  else next_waiting(@reviews, 0)
+  else @reviews.first()
+
+pub live can_undo = @history.can_undo()
+pub live can_redo = @history.can_redo()
+
+pub fn start_shift(text: Str) {
+  save(Work { log: text, line: @line })
+  @cursor = none
+}
+
+pub fn open(index: Int) {
+  if @reviews.get(index) is some(review) { @cursor = review.stoppage.from }
+}
+
+// Answers for the open stoppage, and opens the next that's waiting.
+pub fn answer(given: Answer) {
+  index = @current?.index else return
+  change_queue(it => it.answer(index, given))
+  open(next_waiting(@reviews, index)?.index else index)
+}
+
+pub fn go_back() {
+  var step = this_step()
+  if @history.undo(edit step) { return_to(step) }
+}
+
+pub fn go_forward() {
+  var step = this_step()
+  if @history.redo(edit step) { return_to(step) }
+}
+
+fn change_queue(change: fn(edit Queue)) {
+  var changed = copy @queue
+  change(edit changed)
+  save(Work { ..@saved.value, stoppages: changed.stoppages })
+}
+
+fn save(work: Work) {
+  if work == @saved.value { return }
+  @history.record(this_step())
+  @saved.set(work)
+}
+
+fn this_step() -> Step { Step { work: @saved.value, cursor: @current?.stoppage.from } }
+
+fn return_to(step: Step) {
+  @saved.set(step.work)
+  @cursor = step.cursor
+}

@@ -72,3 +72,9 @@ fn lost_output(stop: Stoppage, shift: Shift, line: Line) -> Output {
 
   output
 }
+
+// The first stoppage from `start` on that needs an answer, going round to the top if need be.
+pub fn next_waiting(all: [Review], start: Int) -> Review? {
+  all.first_where(it => it.index >= start and it.status() == :waiting)
+    else all.first_where(it => it.status() == :waiting)
+}

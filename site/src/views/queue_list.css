@@ -14,3 +14,5 @@ li { margin: 0 }
 .headline { font-weight: 600; line-height: 1.3; overflow-wrap: anywhere }
 .is-waiting .headline { font-weight: 400 }
 .when { color: var(--muted-foreground) }
+.queue-row:hover { background: var(--secondary) }
+.queue-row[aria-current="true"] { background: var(--selected); box-shadow: inset 0 0 0 1px var(--ring) }

@@ -13,13 +13,17 @@ pub view QueueList() {
 }
 
 view QueueRow(review: Review) {
-  <div class="queue-row is-{review.status().name}">
+  <button
+    class="plain queue-row is-{review.status().name}"
+    aria-current={session.current?.index == review.index}
+    on.click={session.open(review.index)}
+  >
     <Icon name={status_icon(review.status())}/>
     <span class="headline">{wording.headline(review, session.line)}</span>
     <small class="when">
       "{session.shift.minute(review.stoppage.from)} · {wording.duration(review.lost + review.on_break)}"
     </small>
-  </div>
+  </button>
 }
 
 table status_icon(status: Status) -> icons.Drawing {

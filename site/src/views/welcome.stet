@@ -13,7 +13,7 @@ pub view Welcome() {
         "follows the conveyor back to a likely cause. You confirm each one, and get a ranking of "
         "what cost the most."
       </p>
-      <button on.click={session.start_shift(sample.log)}>
+      <button class="primary" on.click={session.start_shift(sample.log)}>
         <Icon name={icons.play}/>"Try a sample shift"
       </button>
     </header>

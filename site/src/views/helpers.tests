@@ -1,0 +1,16 @@
+import json
+import test_tabs { BrowserTab, css, open_blank_tab }
+import ../rules/sample
+
+// Opens the page as if this log had been pasted earlier.
+pub fn open_log(log: Str) -> BrowserTab {
+  tab = open_blank_tab()
+  tab.store(:local, "palletizer", json.fill(`{"log": ?}`, log))
+  tab.visit("/")
+  tab
+}
+
+pub fn open_sample() -> BrowserTab { open_log(sample.log) }
+
+// Opens the stoppage that began in this minute.
+pub fn go_to(tab: BrowserTab, minute: Str) { tab.click(css(".queue-row", showing: minute)) }

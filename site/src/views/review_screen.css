@@ -1,0 +1,6 @@
+.review { display: grid; grid-template-columns: minmax(0, 1fr); gap: 1rem; align-items: start }
+
+@media (min-width: 64rem) {
+  .review { grid-template-columns: 19.5rem minmax(0, 1fr) }
+  .review :global(.queue) { order: -1; position: sticky; top: 1rem; max-height: calc(100dvh - 2rem); overflow-y: auto }
+}

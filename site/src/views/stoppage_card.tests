@@ -1,0 +1,79 @@
+import test_tabs { css, open_tab }
+import ./helpers { go_to, open_log, open_sample }
+
+with test_tabs
+
+test "the first stoppage is open, with its figures and the reason for its suggestion" {
+  tab = open_sample()
+  expect tab.texts(css(".stoppage h2")) == ["06:23:10 to 06:30:00"]
+  expect tab.texts(css(".figures dd")) == ["6m 30s", "195", "1"]
+  expect tab.texts(css(".verdict :is(h3, .badge, p)")) == [
+    "Filler: Cap chute jam",
+    "Good fit",
+    "The palletizer ran out of cases, which points upstream. This alarm began 3m 48s before the stop, and trouble there takes about 4m 00s to arrive.",
+  ]
+}
+
+test "a close call names the other suspect" {
+  tab = open_sample()
+  go_to(tab, "12:26")
+  expect tab.is_visible("Close call")
+  expect tab.has_text(css(".verdict"), "“Case conveyor: Case skewed at turner” fits too")
+  expect tab.texts(css(".figures dd")) == ["4m 30s", "225", "0"]
+}
+
+test "only the time outside a break needs an answer" {
+  tab = open_sample()
+  go_to(tab, "09:00")
+  expect tab.texts(css(".figures dd")) == ["4m 00s", "14m 40s", "120", "0"]
+  expect tab.is_visible("Break ran long") and tab.is_visible("Can’t tell")
+  go_to(tab, "11:30")
+  expect tab.is_visible("No answer needed") and not tab.is_visible("Can’t tell")
+}
+
+test "there's nothing to confirm if every alarm came after the stop" {
+  tab = open_sample()
+  go_to(tab, "10:35")
+  expect tab.is_visible("Do you remember what happened?") and not tab.is_visible("Confirm")
+}
+
+test "an answer opens the next stoppage that's waiting, and Undo goes back to it" {
+  tab = open_sample()
+  tab.click("Confirm")
+  go_to(tab, "13:38")
+  tab.click("Can’t tell")
+  expect tab.is_visible("Stoppage 2 of 12")
+  tab.click("Undo")
+  expect tab.is_visible("Stoppage 12 of 12") and tab.is_visible("Confirm")
+  tab.click("Redo")
+  tab.reload()
+  expect tab.texts(css(".queue-row:not(.is-waiting) .headline"))
+    == ["Filler: Cap chute jam", "Planned break", "Unexplained"]
+}
+
+test "an answer can be changed" {
+  tab = open_sample()
+  tab.click("Confirm")
+  go_to(tab, "06:23")
+  tab.click("Change my answer")
+  expect tab.is_visible("Stoppage 1 of 12") and tab.is_visible("Confirm")
+}
+
+test "a double click confirms just one stoppage" {
+  tab = open_sample()
+  tab.double_click("Confirm")
+  expect tab.count(css(".queue .is-explained")) == 1
+}
+
+test "two tabs share their answers, and neither can undo the other's" {
+  first = open_sample()
+  second = open_tab("/")
+  first.click("Confirm")
+  go_to(second, "08:14")
+  second.click("Confirm")
+  expect first.count(css(".queue .is-explained")) == 2 and first.is_disabled("Undo")
+}
+
+test "a shift with no stop says so" {
+  expect open_log("06:00:00 PAL RUN").has_text(css("main"), "never stopped")
+}

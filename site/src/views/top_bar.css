@@ -1,0 +1,13 @@
+.top {
+  display: flex;
+  align-items: center;
+  gap: 0.25rem;
+  min-height: 3.5rem;
+  padding: 0.4rem clamp(0.75rem, 2.5vw, 1.5rem);
+  border-bottom: 5px solid;
+  border-image: repeating-linear-gradient(135deg, var(--safety-yellow) 0 12px, #1b2327 12px 24px) 5;
+  background: #1b2327;
+  color: #fff;
+}
+.wordmark { display: flex; align-items: center; gap: 0.6rem; margin-inline-end: auto; font-size: 1rem; font-weight: 700 }
+.wordmark svg { flex: none; width: 1.5rem; height: 1.5rem; color: var(--safety-yellow) }
