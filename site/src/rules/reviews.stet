@@ -1,5 +1,5 @@
 // Gathers all that the operator is shown about each stoppage.
-import ./diagnose { Diagnosis }
+import ./diagnose { Clue, Diagnosis }
 import ./layout { Line }
 import ./queue { Queue }
 import ./stoppage { Cause, Stoppage }
@@ -43,14 +43,21 @@ pub fn Review.status(self) -> Status {
   }
 }
 
-// The cause that she's asked to confirm. A stoppage that's mostly a break is put down to that
-// break, unless a fault fits it.
+// The cause that she's asked to confirm.
 pub fn Review.proposal(self) -> Cause? {
   claim result is none or result == long_break or result == @diagnosis.suggestion?.cause()
 
-  if @lost == 0 { return none }
-  if @on_break > @lost and @diagnosis.suggestion?.standing != :fits { return long_break }
-  @diagnosis.suggestion?.cause()
+  if @is_long_break() { long_break } else { @suspect()?.cause() }
+}
+
+// The alarm that the proposal comes from, if it comes from one.
+pub fn Review.suspect(self) -> Clue? {
+  if @lost == 0 or @is_long_break() { none } else { @diagnosis.suggestion }
+}
+
+// A stoppage that's mostly a break is put down to that break, unless a fault fits it.
+fn Review.is_long_break(self) -> Bool {
+  0 < @lost < @on_break and @diagnosis.suggestion?.standing != :fits
 }
 
 // Lost output is counted in 3,600ths of a case, so that splitting a stoppage can't round any away.

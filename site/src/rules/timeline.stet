@@ -76,7 +76,7 @@ fn Shift.record(edit self, entry: Entry, edit stopped_at: Size?, is_palletizer: 
       follows_stop: stopped_at == now,
     })
     :clear => @clear_alarms(entry, now)
-    :note => @notes.push(Note { at: now, text: entry.text })
+    :note => if not entry.text.is_empty() { @notes.push(Note { at: now, text: entry.text }) }
     _ if not is_palletizer => {}
     :stop => stopped_at = stopped_at else now
     :run => if stopped_at.take() is not none { @restarts.push(now) }

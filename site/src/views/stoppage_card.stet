@@ -5,6 +5,7 @@ import ../rules/reviews { Review, whole_cases }
 import ../rules/stoppage { Answer }
 import ../rules/wording { cause_name, duration }
 import ../session
+import ./alarm_chart { AlarmChart }
 
 pub view StoppageCard(review: Review) {
   <article class="panel stoppage" tabindex="-1">
@@ -27,6 +28,12 @@ pub view StoppageCard(review: Review) {
       </div>
       <Choices review={review}/>
     </div>
+    for i, note in session.shift.notes.filter(it => review.stoppage.covers(it.at)) key i {
+      <p class="note">
+        <Icon name={icons.sticky_note}/>"Noted at {session.shift.clock(note.at)}: {note.text}"
+      </p>
+    }
+    <AlarmChart review={review}/>
   </article>
 }
 
