@@ -78,3 +78,22 @@ fn has_any(text: Str, phrases: [Text]) -> Bool {
   lowered = unicode.lower(text)
   phrases.any(phrase => lowered.contains(unicode.lower(phrase)))
 }
+
+// The tags on one side of the palletizer, with the nearest first.
+pub fn Line.tags_on(self, side: Side) -> List<Text> {
+  @machines.filter(it => it.side == side).sorted_by(it => it.travel).map(it => it.tag)
+}
+
+// The machines that trouble at `tag` passes through, up to and including the palletizer.
+pub fn Line.trail_from(self, tag: Str) -> List<Text> {
+  side = @machine(tag)?.side else return []
+  if side == :feeder { return [tag, @palletizer] }
+  tags = @tags_on(side)
+  position = tags.find(tag) else panic("a machine is on its own side")
+  tags[..position + 1].reversed() + [@palletizer]
+}
+
+expect example.trail_from("LABEL") == ["LABEL", "PACK", "CONV", "PAL"]
+expect example.trail_from("WRAP") == ["WRAP", "PAL"]
+expect example.trail_from("DISP") == ["DISP", "PAL"]
+expect example.trail_from("PAL") == []

@@ -36,3 +36,17 @@ pub fn headline(review: Review, line: Line) -> Text {
     :waiting => review.proposal().map(cause => "{cause_name(cause, line)}?") else "No suggestion"
   }
 }
+
+// For each machine that alarmed before a stop, how long before. That's by its first alarm, or by
+// the suggested one if it has that.
+pub fn leads(review: Review) -> Map<Text, Text> {
+  var captions = Map<Text, Text>()
+  for clue in review.diagnosis.clues {
+    if clue.standing == :after_stop { continue }
+    if captions.has(clue.alarm.tag) and review.suspect() != clue { continue }
+    lead = review.stoppage.from - clue.alarm.began
+    captions[clue.alarm.tag] = if lead == 0 { "at the stop" } else { "{duration(lead)} before" }
+  }
+
+  captions
+}

@@ -6,6 +6,7 @@ import ../rules/stoppage { Answer }
 import ../rules/wording { cause_name, duration }
 import ../session
 import ./alarm_chart { AlarmChart }
+import ./line_map { LineMap }
 
 pub view StoppageCard(review: Review) {
   <article class="panel stoppage" tabindex="-1">
@@ -33,6 +34,11 @@ pub view StoppageCard(review: Review) {
         <Icon name={icons.sticky_note}/>"Noted at {session.shift.clock(note.at)}: {note.text}"
       </p>
     }
+    <LineMap
+      line={session.line}
+      captions={wording.leads(review)}
+      suspect={review.suspect()?.alarm.tag else ""}
+    />
     <AlarmChart review={review}/>
   </article>
 }

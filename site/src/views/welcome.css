@@ -1,4 +1,4 @@
-.welcome { max-width: 72rem; gap: 1.5rem }
+.welcome { --machine-width: 6.5rem; max-width: 72rem; gap: 1.25rem }
 header { display: grid; gap: 0.9rem; justify-items: start; padding-top: 1rem }
 h1 { font-size: clamp(1.7rem, 4vw, 2.5rem); font-weight: 700; line-height: 1.15 }
 em { font-style: normal; color: var(--suspect) }

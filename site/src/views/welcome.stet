@@ -2,6 +2,7 @@
 import icons { Icon }
 import ../rules/sample
 import ../session
+import ./line_map { LineMap }
 import ./log_form { LogForm, LogGuide }
 
 pub view Welcome() {
@@ -17,6 +18,7 @@ pub view Welcome() {
         <Icon name={icons.play}/>"Try a sample shift"
       </button>
     </header>
+    <LineMap line={session.line} captions={Map()}/>
     <div class="paste">
       <section class="panel">
         <LogForm
