@@ -2,7 +2,7 @@
 import ./diagnose { Clue, Standing }
 import ./reviews { Review }
 import ./stoppage { Cause, State, Stoppage }
-import ./timeline { Alarm }
+import ./timeline { Alarm, Shift }
 
 // The seconds that run across a chart.
 pub data Scale { from: Int, to: Int } where from < to
@@ -46,4 +46,13 @@ pub fn lanes(clues: [Clue]) -> List<Lane> {
   }
 
   found.values()
+}
+
+// The seconds at which to label a shift's axis: no more than nine, at round times on the clock.
+pub fn round_times(shift: Shift) -> List<Int> {
+  length = shift.seconds.size
+  step = 60 * ([1, 5, 15, 30, 60, 120].first_where(minutes => length <= 8 * 60 * minutes) else 180)
+  List
+    .filled_by(9, i => (-shift.start).floor_mod(step) + i * step)
+    .filter(second => second <= length)
 }

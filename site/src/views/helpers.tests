@@ -15,9 +15,9 @@ pub fn open_sample() -> BrowserTab { open_log(sample.log) }
 // Opens the stoppage that began in this minute.
 pub fn go_to(tab: BrowserTab, minute: Str) { tab.click(css(".queue-row", showing: minute)) }
 
-// Where a bar starts and ends, in seconds, on a track that's `seconds` long.
-pub fn span_of(tab: BrowserTab, bar: Str, track: Str, seconds: F64) -> (F64, F64) {
+// Where a bar starts and ends, on a track that stands for `length` units of time.
+pub fn span_of(tab: BrowserTab, bar: Str, track: Str, length: F64) -> (F64, F64) {
   (inner, outer) = (tab.bounding_box(css(bar)), tab.bounding_box(css(track)))
   (from, width) = ((inner.x - outer.x) / outer.width, inner.width / outer.width)
-  ((from * seconds).round(), ((from + width) * seconds).round())
+  ((from * length).round(), ((from + width) * length).round())
 }
