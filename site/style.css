@@ -38,3 +38,7 @@ main {
   border-radius: 0.75rem;
   background: var(--card);
 }
+
+dialog.roomy { width: 46rem; max-width: calc(100vw - 1rem) }
+dialog form { max-width: none }
+.fields { display: grid; grid-template-columns: repeat(auto-fit, minmax(11rem, 1fr)); gap: 0.75rem; align-items: start }

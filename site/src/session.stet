@@ -3,10 +3,11 @@ import json { Json }
 import storage
 import extra/undo
 import ./rules/alarm_log { AlarmLog }
+import ./rules/causes
 import ./rules/layout { Line }
 import ./rules/queue as queues { Queue }
 import ./rules/reviews as reviewing { Review, next_waiting, review_all }
-import ./rules/stoppage { Answer, Stoppage }
+import ./rules/stoppage { Answer, Cause, Stoppage }
 import ./rules/timeline { Shift }
 
 data Work { log: Text = "", line: Line = layout.example, stoppages: List<Stoppage> = [] }
@@ -15,10 +16,13 @@ Work is Json
 // Undo goes back to the stoppage that was open, so that she sees what it took back.
 data Step { work: Work, cursor: Int? }
 
+pub type Dialog = | cause
+
+pub var dialog: Dialog? = none
 var history = undo.History<Step>.new(max_steps: 200)
 var cursor: Int? = none  // A second of the stoppage that she opened.
 
-live saved = storage.slot("palletizer", Work {}, on.outside_change: @history.clear())
+live saved = storage.slot("palletizer", Work {}, on.outside_change: hear_other_tab())
 
 pub live log = @saved.value.log
 pub live line = @saved.value.line
@@ -57,6 +61,12 @@ pub fn answer(given: Answer) {
   open(next_waiting(@reviews, index)?.index else index)
 }
 
+pub fn blame(cause: Cause) { answer(:caused_by(causes.respell(cause, @queue.stoppages))) }
+
+pub fn show_dialog(wanted: Dialog) { @dialog = wanted }
+
+pub fn close_dialog() { @dialog = none }
+
 pub fn go_back() {
   var step = this_step()
   if @history.undo(edit step) { return_to(step) }
@@ -74,9 +84,16 @@ fn change_queue(change: fn(edit Queue)) {
 }
 
 fn save(work: Work) {
+  close_dialog()
   if work == @saved.value { return }
   @history.record(this_step())
   @saved.set(work)
+}
+
+// Undo would erase the other tab's work, and a dialog's stoppage may no longer be the open one.
+fn hear_other_tab() {
+  @history.clear()
+  if @dialog == :cause { close_dialog() }
 }
 
 fn this_step() -> Step { Step { work: @saved.value, cursor: @current?.stoppage.from } }

@@ -2,10 +2,11 @@
 import icons { Icon }
 import ../rules/reasoning
 import ../rules/reviews { Review, whole_cases }
-import ../rules/stoppage { Answer }
 import ../rules/wording { cause_name, duration }
 import ../session
 import ./alarm_chart { AlarmChart }
+import ./cause_dialog { CauseDialog }
+import ./choice { Choice }
 import ./line_map { LineMap }
 
 pub view StoppageCard(review: Review) {
@@ -40,6 +41,7 @@ pub view StoppageCard(review: Review) {
       suspect={review.suspect()?.alarm.tag else ""}
     />
     <AlarmChart review={review}/>
+    if session.dialog == :cause { <CauseDialog review={review}/> }
   </article>
 }
 
@@ -86,21 +88,19 @@ view Outcome(review: Review) {
 }
 
 view Choices(review: Review) {
-  // The first click opens the next stoppage, which a double click would then answer unseen.
-  fn answer(given: Answer, click: PointerEvent) {
-    if click.click_count <= 1 { session.answer(given) }
-  }
-
   <div class="row">
     if review.status() == :waiting {
       if review.proposal() is some(cause) {
-        <button class="primary" on.click={answer(:caused_by(cause), event)}>
+        <Choice class="primary" on.choose={session.blame(cause)}>
           <Icon name={icons.check}/>"Confirm"
-        </button>
+        </Choice>
+        <Choice on.choose={session.show_dialog(:cause)}>"Choose another"</Choice>
+      } else {
+        <Choice class="primary" on.choose={session.show_dialog(:cause)}>"Choose a cause"</Choice>
       }
-      <button on.click={answer(:unknown, event)}>"Can’t tell"</button>
+      <Choice on.choose={session.answer(:unknown)}>"Can’t tell"</Choice>
     } else if review.status() != :planned {
-      <button on.click={answer(:waiting, event)}>"Change my answer"</button>
+      <Choice on.choose={session.answer(:waiting)}>"Change my answer"</Choice>
     }
   </div>
 }
