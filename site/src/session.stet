@@ -16,7 +16,7 @@ Work is Json
 // Undo goes back to the stoppage that was open, so that she sees what it took back.
 data Step { work: Work, cursor: Int? }
 
-pub type Dialog = | cause
+pub type Dialog = cause | split
 
 pub var dialog: Dialog? = none
 var history = undo.History<Step>.new(max_steps: 200)
@@ -63,6 +63,21 @@ pub fn answer(given: Answer) {
 
 pub fn blame(cause: Cause) { answer(:caused_by(causes.respell(cause, @queue.stoppages))) }
 
+// Splits the open stoppage, and opens the first of its parts that needs an answer.
+pub fn split(second: Size) {
+  whole = @current else return
+  if not whole.stoppage.can_split_at(second) { return }
+  change_queue(it => it.split(whole.index, second))
+  open(if @reviews[whole.index].status() == :waiting { whole.index } else { whole.index + 1 })
+}
+
+pub fn join() {
+  later = @current else return
+  if not later.can_join() { return }
+  change_queue(it => it.join(later.index))
+  open(later.index - 1)
+}
+
 pub fn show_dialog(wanted: Dialog) { @dialog = wanted }
 
 pub fn close_dialog() { @dialog = none }
@@ -93,7 +108,7 @@ fn save(work: Work) {
 // Undo would erase the other tab's work, and a dialog's stoppage may no longer be the open one.
 fn hear_other_tab() {
   @history.clear()
-  if @dialog == :cause { close_dialog() }
+  if @dialog == :cause or @dialog == :split { close_dialog() }
 }
 
 fn this_step() -> Step { Step { work: @saved.value, cursor: @current?.stoppage.from } }

@@ -115,7 +115,7 @@ pub fn Queue.answer(edit self, index: Size, answer: Answer) {
 // Cuts a stoppage in two at a second inside it. The first part keeps the answer. If the palletizer
 // was running at that second, each part is trimmed to the time that it stood still.
 pub fn Queue.split(edit self, index: Size, second: Size) {
-  require index < @stoppages.size and @stoppages[index].from < second < @stoppages[index].to
+  require index < @stoppages.size and @stoppages[index].can_split_at(second)
   claim @downtime() == old @downtime()
   claim @seconds == old @seconds and @stoppages.size == old @stoppages.size + 1
   claim every i in 0..index { @stoppages[i] == (old @stoppages)[i] }

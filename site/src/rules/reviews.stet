@@ -18,19 +18,25 @@ pub data Review {
 }
 
 pub fn review_all(queue: Queue, shift: Shift, line: Line) -> List<Review> {
-  List.filled_by(queue.stoppages.size, index => {
-    stop = queue.stoppages[index]
-    Review {
-      index,
-      stoppage: stop,
-      lost: stop.time_in(queue.seconds, :stopped),
-      on_break: stop.time_in(queue.seconds, :on_break),
-      output: lost_output(stop, shift, line),
-      failed_restarts: shift.failed_restarts(stop),
-      diagnosis: Diagnosis.of(stop, shift.alarms, line),
-    }
-  })
+  List.filled_by(queue.stoppages.size, index => Review.of(queue, index, shift, line))
 }
+
+pub fn Review.of(queue: Queue, index: Size, shift: Shift, line: Line) -> Review {
+  stop = queue.stoppages[index]
+  Review {
+    index,
+    stoppage: stop,
+    lost: stop.time_in(queue.seconds, :stopped),
+    on_break: stop.time_in(queue.seconds, :on_break),
+    output: lost_output(stop, shift, line),
+    failed_restarts: shift.failed_restarts(stop),
+    diagnosis: Diagnosis.of(stop, shift.alarms, line),
+  }
+}
+
+pub fn Review.can_split(self) -> Bool { @stoppage.to - @stoppage.from >= 2 }
+
+pub fn Review.can_join(self) -> Bool { @index >= 1 }
 
 pub type Status = waiting | explained | unknown | planned
 

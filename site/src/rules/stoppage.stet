@@ -18,6 +18,8 @@ pub Stoppage is Json
 
 pub fn Stoppage.covers(self, second: Int) -> Bool { @from <= second < @to }
 
+pub fn Stoppage.can_split_at(self, second: Int) -> Bool { @from < second < @to }
+
 pub fn Stoppage.cause(self) -> Cause? {
   if @answer is :caused_by(cause) { cause } else { none }
 }

@@ -8,6 +8,7 @@ import ./alarm_chart { AlarmChart }
 import ./cause_dialog { CauseDialog }
 import ./choice { Choice }
 import ./line_map { LineMap }
+import ./split_dialog { SplitDialog }
 
 pub view StoppageCard(review: Review) {
   <article class="panel stoppage" tabindex="-1">
@@ -42,6 +43,7 @@ pub view StoppageCard(review: Review) {
     />
     <AlarmChart review={review}/>
     if session.dialog == :cause { <CauseDialog review={review}/> }
+    if session.dialog == :split { <SplitDialog review={review}/> }
   </article>
 }
 
@@ -102,5 +104,11 @@ view Choices(review: Review) {
     } else if review.status() != :planned {
       <Choice on.choose={session.answer(:waiting)}>"Change my answer"</Choice>
     }
+    <Choice class="ghost" disabled={not review.can_split()} on.choose={session.show_dialog(:split)}>
+      <Icon name={icons.scissors}/>"Split"
+    </Choice>
+    <Choice class="ghost" disabled={not review.can_join()} on.choose={session.join()}>
+      <Icon name={icons.merge}/>"Join to the last"
+    </Choice>
   </div>
 }
