@@ -1,5 +1,7 @@
+import widgets/tabs
 import widgets/tooltips
 import ./session
+import ./views/ranking_screen { RankingScreen }
 import ./views/review_screen { ReviewScreen }
 import ./views/top_bar { TopBar }
 import ./views/welcome { Welcome }
@@ -7,7 +9,16 @@ import ./views/welcome { Welcome }
 view Page() {
   <div class="page">
     <TopBar/>
-    if session.has_shift { <ReviewScreen/> } else { <Welcome/> }
+    if session.has_shift {
+      <tabs.Panel id="screens">
+        match session.screen {
+          :queue => <ReviewScreen/>
+          :ranking => <RankingScreen/>
+        }
+      </tabs.Panel>
+    } else {
+      <Welcome/>
+    }
     <tooltips.Tooltips/>
   </div>
 }

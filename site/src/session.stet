@@ -14,10 +14,16 @@ data Work { log: Text = "", line: Line = layout.example, stoppages: List<Stoppag
 Work is Json
 
 // Undo goes back to the stoppage that was open, so that she sees what it took back.
-data Step { work: Work, cursor: Int? }
+data Step { work: Work, cursor: Int?, screen: Screen }
+
+pub table Screen | label: Str {
+  queue          | "Queue"
+  ranking        | "Ranking"
+}
 
 pub type Dialog = cause | split
 
+pub var screen = Screen.queue
 pub var dialog: Dialog? = none
 var history = undo.History<Step>.new(max_steps: 200)
 var cursor: Int? = none  // A second of the stoppage that she opened.
@@ -48,17 +54,21 @@ pub live can_redo = @history.can_redo()
 pub fn start_shift(text: Str) {
   save(Work { log: text, line: @line })
   @cursor = none
+  @screen = :queue
 }
+
+pub fn show(wanted: Screen) { @screen = wanted }
 
 pub fn open(index: Int) {
   if @reviews.get(index) is some(review) { @cursor = review.stoppage.from }
 }
 
-// Answers for the open stoppage, and opens the next that's waiting.
+// Answers for the open stoppage, and opens the next that's waiting, or else the ranking.
 pub fn answer(given: Answer) {
   index = @current?.index else return
   change_queue(it => it.answer(index, given))
   open(next_waiting(@reviews, index)?.index else index)
+  if @waiting_count == 0 { @screen = :ranking }
 }
 
 pub fn blame(cause: Cause) { answer(:caused_by(causes.respell(cause, @queue.stoppages))) }
@@ -111,9 +121,12 @@ fn hear_other_tab() {
   if @dialog == :cause or @dialog == :split { close_dialog() }
 }
 
-fn this_step() -> Step { Step { work: @saved.value, cursor: @current?.stoppage.from } }
+fn this_step() -> Step {
+  Step { work: @saved.value, cursor: @current?.stoppage.from, screen: @screen }
+}
 
 fn return_to(step: Step) {
   @saved.set(step.work)
   @cursor = step.cursor
+  @screen = step.screen
 }

@@ -2,7 +2,7 @@
 import ./layout { Line }
 import ./reviews { Review }
 import ./stoppage { Cause }
-import ./timeline { Unusable }
+import ./timeline { Shift, Unusable }
 
 // As in "1h 05m 09s". Seconds are never rounded away, so the times on the page add up.
 pub fn duration(seconds: Int) -> Text {
@@ -49,4 +49,9 @@ pub fn leads(review: Review) -> Map<Text, Text> {
   }
 
   captions
+}
+
+pub fn shift_name(shift: Shift) -> Text {
+  hours = "The shift from {shift.minute(0)} to {shift.minute(shift.seconds.size)}"
+  if shift.date is some(date) { "{hours}, begun on {date}" } else { hours }
 }

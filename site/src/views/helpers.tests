@@ -21,3 +21,14 @@ pub fn span_of(tab: BrowserTab, bar: Str, track: Str, length: F64) -> (F64, F64)
   (from, width) = ((inner.x - outer.x) / outer.width, inner.width / outer.width)
   ((from * length).round(), ((from + width) * length).round())
 }
+
+// Confirms each of the sample's suggestions, and puts the stoppage that has none down to a
+// changeover.
+pub fn finish_sample() -> BrowserTab {
+  tab = open_sample()
+  for _ in 0..7 { tab.click("Confirm") }
+  tab.click("Choose a cause")
+  tab.click("Changeover")
+  for _ in 0..3 { tab.click("Confirm") }
+  tab
+}

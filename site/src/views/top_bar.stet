@@ -1,9 +1,22 @@
 import icons { Icon }
-import ../session
+import widgets/tabs { Tabs }
+import ../session { Screen }
 
 pub view TopBar() {
   <header class="top dark">
     <span class="wordmark"><Icon name={icons.boxes}/>"Why the Palletizer Stopped"</span>
+    if session.has_shift {
+      <Tabs
+        id="screens"
+        aria-label="Screens"
+        items={Screen.all}
+        selected={session.screen}
+        on.select={session.show(value)}
+      >
+        view label(screen) { {screen.label} }
+      </Tabs>
+    }
+    <span class="end"></span>
     <button
       class="ghost icon"
       aria-label="Undo"

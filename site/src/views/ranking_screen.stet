@@ -1,0 +1,129 @@
+// What the shift cost, and what's most to blame.
+import extra/data_table
+import ../rules/ranking { Report }
+import ../rules/wording { duration }
+import ../session
+import ./line_map { LineMap }
+
+pub view RankingScreen() {
+  live report = Report.of(session.queue, session.reviews, session.line)
+
+  <main class="report">
+    <header>
+      <div>
+        <h1>"Why the palletizer stopped"</h1>
+        <p class="muted">{wording.shift_name(session.shift)}</p>
+      </div>
+    </header>
+    if session.waiting_count > 0 {
+      <p class="alert warning">
+        "{session.waiting_count.with_noun("stoppage", "stoppages")} still to confirm. Until then, that time counts as unexplained."
+      </p>
+    }
+    <Totals report={@report}/>
+    <section class="panel stack">
+      <h2>"Causes, by lost time and cases"</h2>
+      <RankTable report={@report}/>
+    </section>
+    if @report.by_machine().first() is some(worst) {
+      <section class="panel stack">
+        <h2>"Where the trouble started"</h2>
+        <LineMap
+          line={session.line}
+          captions={Map.of(@report.by_machine(), it => (it.0, duration(it.1)))}
+          suspect={worst.0}
+        />
+      </section>
+    }
+  </main>
+}
+
+view Totals(report: Report) {
+  live ledger = report.ledger
+
+  <section class="panel stack">
+    <dl class="totals">
+      <div><dt>"Stopped in all"</dt><dd>{duration(report.downtime)}</dd></div>
+      <div>
+        <dt><i class="swatch is-explained"></i>"Explained"</dt>
+        <dd>{duration(@ledger.explained())}</dd>
+      </div>
+      <div>
+        <dt>
+          <i class="swatch is-unknown"></i>
+          if @ledger.waiting > 0 { <i class="swatch is-waiting"></i> }
+          "Unexplained"
+        </dt>
+        <dd>{duration(@ledger.unexplained())}</dd>
+      </div>
+      <div>
+        <dt><i class="swatch is-planned"></i>"Planned breaks"</dt>
+        <dd>{duration(@ledger.breaks)}</dd>
+      </div>
+      <div><dt>"Cases lost"</dt><dd class="cases">{report.cases.with_commas()}</dd></div>
+    </dl>
+    <div class="shares">
+      <i
+        class="swatch is-explained"
+        style.width="{percent(@ledger.explained(), report.downtime)}%"
+      ></i>
+      <i class="swatch is-unknown" style.width="{percent(@ledger.unknown, report.downtime)}%"></i>
+      <i class="swatch is-waiting" style.width="{percent(@ledger.waiting, report.downtime)}%"></i>
+      <i class="swatch is-planned" style.width="{percent(@ledger.breaks, report.downtime)}%"></i>
+    </div>
+  </section>
+}
+
+view RankTable(report: Report) {
+  // A ranking has the worst first, so a click on a header picks a column but not a direction.
+  var ranked_by = "seconds"
+
+  live columns = [
+    data_table.column("name", "Cause", sortable: false, cell_class: "wrap"),
+    data_table.column("stoppages", "Stoppages"),
+    data_table.column("seconds", "Time lost"),
+    data_table.column("cases", "Cases lost"),
+  ]
+  live table = data_table.table(
+    report.ranks,
+    rank => "{rank.id}",
+    @columns,
+    data_table.Query { sort: "-{@ranked_by}" },
+    is_paged: false,
+    on.query: @ranked_by = value.order(@ranked_by).field,
+  )
+  live most_seconds = report.ranks.map(it => it.seconds).max() else 0
+  live most_cases = report.ranks.map(it => it.cases).max() else 0
+
+  <data_table.Table table={@table} label="Causes" empty="No cause has been confirmed yet.">
+    view cell(rank, field) {
+      match field {
+        "name" => <strong class="cause">{rank.name}</strong>
+        "seconds" => <Gauge
+          label={duration(rank.seconds)}
+          width={percent(rank.seconds, @most_seconds)}
+        />
+        "cases" => <Gauge
+          class="cases"
+          label={rank.cases.with_commas()}
+          width={percent(rank.cases, @most_cases)}
+        />
+        else => "{rank.stoppages}"
+      }
+    }
+  </data_table.Table>
+  <small class="muted footnote">
+    if report.unexplained_cases > 0 {
+      "The unexplained time cost {report.unexplained_cases.with_noun("case", "cases")}. "
+    }
+    "Cases go by the line’s rate at the time, and each figure is rounded by itself."
+  </small>
+}
+
+view Gauge(label: Str, width: F64, ...span) {
+  <span class="gauge" ...><b>{label}</b><span><i style.width="{width}%"></i></span></span>
+}
+
+fn percent(part: Int, whole: Int) -> F64 {
+  if whole == 0 { 0.0 } else { 100.0 * F64(part) / F64(whole) }
+}
