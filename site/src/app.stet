@@ -1,4 +1,5 @@
 import widgets/tabs
+import widgets/toasts
 import widgets/tooltips
 import ./session
 import ./views/ranking_screen { RankingScreen }
@@ -19,6 +20,7 @@ view Page() {
     } else {
       <Welcome/>
     }
+    <toasts.ToastList/>
     <tooltips.Tooltips/>
   </div>
 }

@@ -54,9 +54,6 @@ fn rank(ledger: Ledger, all: [Review], line: Line) -> List<Rank> {
 
 fn cases_lost(group: [Review]) -> Int { whole_cases(group.sum(it => it.output)) }
 
-// The downtime that wasn't planned.
-pub fn Report.lost(self) -> Int { @downtime - @ledger.breaks }
-
 // Each machine's tag and the seconds that it cost, with the worst first.
 pub fn Report.by_machine(self) -> List<(Text, Int)> {
   var totals = Map<Text, Int>()

@@ -4,6 +4,7 @@ import ../rules/ranking { Report }
 import ../rules/wording { duration }
 import ../session
 import ./line_map { LineMap }
+import ./share_buttons { ShareButtons }
 
 pub view RankingScreen() {
   live report = Report.of(session.queue, session.reviews, session.line)
@@ -14,6 +15,7 @@ pub view RankingScreen() {
         <h1>"Why the palletizer stopped"</h1>
         <p class="muted">{wording.shift_name(session.shift)}</p>
       </div>
+      <ShareButtons report={@report}/>
     </header>
     if session.waiting_count > 0 {
       <p class="alert warning">

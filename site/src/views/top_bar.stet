@@ -3,7 +3,7 @@ import widgets/tabs { Tabs }
 import ../session { Screen }
 
 pub view TopBar() {
-  <header class="top dark">
+  <header class="top dark screen-only">
     <span class="wordmark"><Icon name={icons.boxes}/>"Why the Palletizer Stopped"</span>
     if session.has_shift {
       <Tabs
