@@ -36,6 +36,9 @@ fn rank(ledger: Ledger, all: [Review], line: Line) -> List<Rank> {
 
   var ranks = List<Rank>()
   for cause, seconds in ledger.by_cause {
+    invariant ranks.sum(it => it.seconds) + _rest.entry_list().sum(it => it.value)
+      == ledger.by_cause.values().sum()
+
     if seconds == 0 { continue }
     own = all.filter(it => it.lost > 0 and it.stoppage.cause() == cause)
     ranks.push(Rank {
