@@ -1,7 +1,9 @@
+import widgets/dialog
 import widgets/tabs
 import widgets/toasts
 import widgets/tooltips
 import ./session
+import ./views/log_dialog { LogDialog }
 import ./views/ranking_screen { RankingScreen }
 import ./views/review_screen { ReviewScreen }
 import ./views/top_bar { TopBar }
@@ -20,6 +22,8 @@ view Page() {
     } else {
       <Welcome/>
     }
+    if session.dialog == :log { <LogDialog/> }
+    <dialog.ConfirmDialog/>
     <toasts.ToastList/>
     <tooltips.Tooltips/>
   </div>

@@ -3,6 +3,7 @@ import json { Json }
 import storage
 import extra/undo
 import ./rules/alarm_log { AlarmLog }
+import ./rules/carrying { carry_over }
 import ./rules/causes
 import ./rules/layout { Line }
 import ./rules/queue as queues { Queue }
@@ -21,7 +22,7 @@ pub table Screen | label: Str {
   ranking        | "Ranking"
 }
 
-pub type Dialog = cause | split
+pub type Dialog = cause | split | log
 
 pub var screen = Screen.queue
 pub var dialog: Dialog? = none
@@ -32,7 +33,7 @@ live saved = storage.slot("palletizer", Work {}, on.outside_change: hear_other_t
 
 pub live log = @saved.value.log
 pub live line = @saved.value.line
-live replayed: Shift? = some(Shift.replay(AlarmLog.read(@log), @line)) catch _ { none }
+live replayed: Shift? = replay(@log, @line)
 pub live has_shift = @replayed is not none
 pub live shift = @replayed else Shift {}
 
@@ -55,6 +56,19 @@ pub fn start_shift(text: Str) {
   save(Work { log: text, line: @line })
   @cursor = none
   @screen = :queue
+}
+
+// Changes the log or the line, and keeps whichever of her answers, splits and joins still apply.
+pub fn revise(new_log: Str, new_line: Line) {
+  var work = Work { ..@saved.value, log: new_log, line: new_line }
+  if @has_shift and replay(new_log, new_line) is some(revised) {
+    var fresh = Queue.group(revised.seconds, new_line.hold)
+    carry_over(@queue, @line.hold, edit fresh, @shift.start - revised.start)
+    work.stoppages = fresh.stoppages
+  }
+
+  save(work)
+  @cursor = none
 }
 
 pub fn show(wanted: Screen) { @screen = wanted }
@@ -100,6 +114,11 @@ pub fn go_back() {
 pub fn go_forward() {
   var step = this_step()
   if @history.redo(edit step) { return_to(step) }
+}
+
+// If a log can't be used, the first screen shows it and says why.
+fn replay(text: Str, on_line: Line) -> Shift? {
+  some(Shift.replay(AlarmLog.read(text), on_line)) catch _ { none }
 }
 
 fn change_queue(change: fn(edit Queue)) {

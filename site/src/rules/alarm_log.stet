@@ -27,7 +27,7 @@ pub data AlarmLog {
 
 pub fn AlarmLog.read(text: Str) -> AlarmLog {
   var log = AlarmLog {}
-  for index, line in (text.strip_prefix("\u{feff}") else text).lines() {
+  for index, line in text.lines() {
     if first_word(line).0.is_empty() { continue }
     log.add_line(line) catch flaw {
       log.unread.push(Unread { line: index + 1, text: line, flaw })

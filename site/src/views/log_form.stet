@@ -16,7 +16,7 @@ const example = """
   07:06:55  PAL   RUN
   """
 
-pub view LogForm(first_text: Str, action: Str, on.accept: Text) {
+pub view LogForm(first_text: Str, action: Str, children: view(), on.accept: Text) {
   var text: Text = first_text
   var is_file_bad = false
   live preview = Preview.of(@text, session.line)
@@ -57,7 +57,7 @@ pub view LogForm(first_text: Str, action: Str, on.accept: Text) {
       <uploads.FileButton class="ghost" multiple={false} on.files={open(value)}>
         <Icon name={icons.folder_open}/>"Open a file"
       </uploads.FileButton>
-      <small class="muted end">"Your log stays in this browser."</small>
+      children()
     </div>
   </form>
 }

@@ -12,3 +12,13 @@
 .wordmark { display: flex; align-items: center; gap: 0.6rem; margin-inline-end: 2rem; font-size: 1rem; font-weight: 700 }
 .wordmark svg { flex: none; width: 1.5rem; height: 1.5rem; color: var(--safety-yellow) }
 .top :global([role="tablist"]) { margin: 0; border: 0; box-shadow: none }
+
+@media (max-width: 64rem) {
+  .tool { padding-inline: 0.5rem }
+  .tool span { display: none }
+}
+
+@media (max-width: 44rem) {
+  .top { flex-wrap: wrap; gap: 0.25rem 0 }
+  .wordmark { width: 100%; margin: 0.25rem 0 0 }
+}

@@ -1,4 +1,5 @@
 import icons { Icon }
+import widgets/dialog
 import widgets/tabs { Tabs }
 import ../session { Screen }
 
@@ -17,23 +18,38 @@ pub view TopBar() {
       </Tabs>
     }
     <span class="end"></span>
-    <button
-      class="ghost icon"
-      aria-label="Undo"
-      data-tip="Undo"
+    <Tool
+      label="Undo"
+      icon={icons.undo_2}
       disabled={not session.can_undo}
       on.click={session.go_back()}
-    >
-      <Icon name={icons.undo_2}/>
-    </button>
-    <button
-      class="ghost icon"
-      aria-label="Redo"
-      data-tip="Redo"
+    />
+    <Tool
+      label="Redo"
+      icon={icons.redo_2}
       disabled={not session.can_redo}
       on.click={session.go_forward()}
-    >
-      <Icon name={icons.redo_2}/>
-    </button>
+    />
+    if session.has_shift {
+      <Tool label="Edit log" icon={icons.scroll_text} on.click={session.show_dialog(:log)}/>
+      <Tool label="New shift" icon={icons.file_plus} on.click={new_shift()}/>
+    }
   </header>
+}
+
+view Tool(label: Str, icon: icons.Drawing, ...button) {
+  <button class="ghost tool" aria-label={label} ...><Icon name={icon}/><span>{label}</span></button>
+}
+
+action new_shift() {
+  skip if running
+
+  detail = "This clears the log and your answers, and keeps the line’s setup."
+  is_sure = await dialog.confirm(
+    "Start a new shift?",
+    detail,
+    accept: "Clear this shift",
+    is_destructive: true,
+  )
+  if is_sure { session.start_shift("") }
 }

@@ -22,10 +22,13 @@ pub view Welcome() {
     <div class="paste">
       <section class="panel">
         <LogForm
+          key={session.log}
           first_text={session.log}
           action="Find the stoppages"
           on.accept={session.start_shift(value)}
-        />
+        >
+          <small class="muted end">"Your log stays in this browser."</small>
+        </LogForm>
       </section>
       <LogGuide/>
     </div>

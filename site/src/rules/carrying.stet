@@ -1,0 +1,46 @@
+// Keeps the operator's answers, splits and joins when the log or the line is edited.
+import ./layout { Hold }
+import ./queue { Queue }
+import ./stoppage { State, Stoppage }
+
+// Repeats in `fresh` what she did to `earlier`, which was grouped by `earlier_hold`. The new log
+// begins `offset` seconds before the old. A stoppage whose stops and runs have changed is left for
+// her to answer again.
+pub fn carry_over(earlier: Queue, earlier_hold: Hold, edit fresh: Queue, offset: Int) {
+  untouched = Queue.group(earlier.seconds, earlier_hold).stoppages
+  for before in earlier.stoppages {
+    if untouched.has(before) { continue }
+    from = (before.from + offset).floor_mod(86_400)
+    after = Stoppage { ..before, from, to: from + before.to - before.from }
+    if looks_the_same(before, earlier.seconds, after, fresh.seconds) { impose(after, edit fresh) }
+  }
+}
+
+// This compares the second on either side too, wherever both logs have one.
+fn looks_the_same(
+  before: Stoppage,
+  old_seconds: [State],
+  after: Stoppage,
+  new_seconds: [State],
+) -> Bool {
+  if after.to > new_seconds.size { return false }
+  for step in -1..=after.to - after.from {
+    was = old_seconds.get(before.from + step) else continue
+    now = new_seconds.get(after.from + step) else continue
+    if (was == :running) != (now == :running) { return false }
+  }
+
+  true
+}
+
+// This only splits, joins and answers, so it can't break the queue's rules.
+fn impose(wanted: Stoppage, edit queue: Queue) {
+  for edge in [wanted.from, wanted.to] {
+    if queue.stoppages.find_where(it => it.can_split_at(edge)) is some(at) { queue.split(at, edge) }
+  }
+
+  index = queue.stoppages.find_where(it => it.covers(wanted.from))
+    else panic("that second is a stopped one")
+  while queue.stoppages[index].to < wanted.to { queue.join(index + 1) }
+  queue.answer(index, wanted.answer)
+}

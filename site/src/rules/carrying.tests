@@ -1,0 +1,45 @@
+import ./helpers { drawn }
+
+type Move = split(u8, u8) | join(u8) | answer(u8)
+
+fn play(move: Move, edit queue: Queue) {
+  count = queue.stoppages.size
+  if count == 0 { return }
+  match move {
+    :answer(pick) => queue.answer(Int(pick) % count, :unknown)
+    :join(pick) => if count > 1 { queue.join(1 + Int(pick) % (count - 1)) }
+    :split(pick, depth) => {
+      index = Int(pick) % count
+      second = queue.stoppages[index].from + 1 + depth % 3
+      if queue.stoppages[index].can_split_at(second) { queue.split(index, second) }
+    }
+  }
+}
+
+test "all of her work outlasts a log that grows at both ends" (
+  seconds: List<State>,
+  moves: List<Move>,
+) {
+  var earlier = Queue.group(seconds, 2)
+  for move in moves { play(move, edit earlier) }
+
+  var fresh = Queue.group(drawn("...") + seconds + drawn(".."), 2)
+  carry_over(earlier, 2, edit fresh, 3)
+  expect fresh.stoppages
+    == earlier.stoppages.map(it => Stoppage { ..it, from: it.from + 3, to: it.to + 3 })
+}
+
+test "any log can replace any other" (first: List<State>, second: List<State>, moves: List<Move>) {
+  var earlier = Queue.group(first, 2), fresh = Queue.group(second, 3)
+  for move in moves { play(move, edit earlier) }
+
+  carry_over(earlier, 2, edit fresh, each(-1, 0, 1))
+  expect fresh.downtime() == second.count(state => state != :running)
+}
+
+test "an answer isn't carried to a stop that's now longer" {
+  var earlier = Queue.group(drawn(".xx..."), 2), fresh = Queue.group(drawn(".xxx.."), 2)
+  earlier.answer(0, :unknown)
+  carry_over(earlier, 2, edit fresh, 0)
+  expect fresh.stoppages == [Stoppage { from: 1, to: 4 }]
+}

@@ -1,0 +1,17 @@
+// Lets the operator correct the open shift's log, or add the rest of it.
+import widgets/dialog { AlertDialog }
+import ../session
+import ./log_form { LogForm }
+
+pub view LogDialog() {
+  <AlertDialog class="roomy" aria-label="Edit the log" on.close={session.close_dialog()}>
+    <LogForm
+      first_text={session.log}
+      action="Update the queue"
+      on.accept={session.revise(value, session.line)}
+    >
+      <button type="button" class="ghost" on.click={session.close_dialog()}>"Cancel"</button>
+      <small class="muted end">"Stoppages that haven’t changed keep their answers."</small>
+    </LogForm>
+  </AlertDialog>
+}
