@@ -3,6 +3,7 @@ import widgets/tabs
 import widgets/toasts
 import widgets/tooltips
 import ./session
+import ./views/line_dialog { LineDialog }
 import ./views/log_dialog { LogDialog }
 import ./views/ranking_screen { RankingScreen }
 import ./views/review_screen { ReviewScreen }
@@ -23,6 +24,7 @@ view Page() {
       <Welcome/>
     }
     if session.dialog == :log { <LogDialog/> }
+    if session.dialog == :line { <LineDialog/> }
     <dialog.ConfirmDialog/>
     <toasts.ToastList/>
     <tooltips.Tooltips/>

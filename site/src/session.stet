@@ -22,7 +22,7 @@ pub table Screen | label: Str {
   ranking        | "Ranking"
 }
 
-pub type Dialog = cause | split | log
+pub type Dialog = cause | split | log | line
 
 pub var screen = Screen.queue
 pub var dialog: Dialog? = none
@@ -52,8 +52,8 @@ pub live current: Review? = @reviews.first_where(it => it.stoppage.covers(@curso
 pub live can_undo = @history.can_undo()
 pub live can_redo = @history.can_redo()
 
-pub fn start_shift(text: Str) {
-  save(Work { log: text, line: @line })
+pub fn start_shift(new_log: Str, new_line: Line) {
+  save(Work { log: new_log, line: new_line })
   @cursor = none
   @screen = :queue
 }

@@ -55,3 +55,12 @@ pub fn shift_name(shift: Shift) -> Text {
   hours = "The shift from {shift.minute(0)} to {shift.minute(shift.seconds.size)}"
   if shift.date is some(date) { "{hours}, begun on {date}" } else { hours }
 }
+
+// The parts of the setup that change the totals, for her to check before she pastes a log.
+pub fn assumptions(line: Line) -> Text {
+  starts = line.breaks.map(it => "{it.start.hour.zero_pad(2)}:{it.start.minute.zero_pad(2)}")
+  breaks = if starts.is_empty() { "no planned break" } else { "a break at {starts.join(" and ")}" }
+  "{Int(line.cases_per_hour).with_commas()} cases an hour, with {breaks}."
+}
+
+expect assumptions(layout.example) == "1,800 cases an hour, with a break at 09:00 and 11:30."

@@ -30,6 +30,7 @@ pub view TopBar() {
       disabled={not session.can_redo}
       on.click={session.go_forward()}
     />
+    <Tool label="Line setup" icon={icons.settings_2} on.click={session.show_dialog(:line)}/>
     if session.has_shift {
       <Tool label="Edit log" icon={icons.scroll_text} on.click={session.show_dialog(:log)}/>
       <Tool label="New shift" icon={icons.file_plus} on.click={new_shift()}/>
@@ -51,5 +52,5 @@ action new_shift() {
     accept: "Clear this shift",
     is_destructive: true,
   )
-  if is_sure { session.start_shift("") }
+  if is_sure { session.start_shift("", session.line) }
 }

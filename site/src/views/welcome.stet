@@ -1,6 +1,9 @@
 // The first screen, where a shift's log is pasted.
 import icons { Icon }
+import widgets/dialog
+import ../rules/layout
 import ../rules/sample
+import ../rules/wording
 import ../session
 import ./line_map { LineMap }
 import ./log_form { LogForm, LogGuide }
@@ -14,18 +17,23 @@ pub view Welcome() {
         "follows the conveyor back to a likely cause. You confirm each one, and get a ranking of "
         "what cost the most."
       </p>
-      <button class="primary" on.click={session.start_shift(sample.log)}>
+      <button class="primary" on.click={try_sample()}>
         <Icon name={icons.play}/>"Try a sample shift"
       </button>
     </header>
     <LineMap line={session.line} captions={Map()}/>
+    <p class="assumed">
+      {wording.assumptions(session.line)}
+      " "
+      <button class="link" on.click={session.show_dialog(:line)}>"Change this line"</button>
+    </p>
     <div class="paste">
       <section class="panel">
         <LogForm
           key={session.log}
           first_text={session.log}
           action="Find the stoppages"
-          on.accept={session.start_shift(value)}
+          on.accept={session.start_shift(value, session.line)}
         >
           <small class="muted end">"Your log stays in this browser."</small>
         </LogForm>
@@ -33,4 +41,17 @@ pub view Welcome() {
       <LogGuide/>
     </div>
   </main>
+}
+
+action try_sample() {
+  skip if running
+
+  if session.line != layout.example {
+    detail = "The sample was logged on the example line, whose setup would take the place of yours."
+    if not await dialog.confirm("Replace your line?", detail, accept: "Use the example line") {
+      return
+    }
+  }
+
+  session.start_shift(sample.log, layout.example)
 }

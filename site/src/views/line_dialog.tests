@@ -1,0 +1,65 @@
+import test_tabs { css, open_tab }
+import ./helpers { go_to, open_log, open_sample }
+
+with test_tabs
+
+test "a machine that's added to the layout can be suggested" {
+  tab = open_log(
+    "06:55:00 RINSE ALARM Jam\n07:00:00 PAL ALARM Leer\n07:00:00 PAL STOP\n07:02:00 PAL RUN"
+  )
+  expect tab.texts(css(".headline")) == ["Palletizer: Leer?"]
+  tab.click("Line setup")
+  tab.click("Remove machine 1")
+  tab.click("Add a machine")
+  tab.type("Tag of machine 7", " rinse")
+  tab.type("Name of machine 7", "Rinser")
+  tab.type("Seconds to machine 7", "300")
+  tab.type("For bottles or cases", "starved, LEER, ")
+  tab.type("Cases an hour", "900")
+  tab.click("Save the line")
+  expect tab.texts(css(".headline")) == ["Rinser: Jam?"] and tab.is_visible("Good fit")
+  expect tab.texts(css(".station b"))[..2] == ["Rinser", "Labeler"]
+  expect tab.texts(css(".figures dd")) == ["2m 00s", "30", "0"]
+}
+
+test "new breaks and a longer hold regroup the queue, and keep her answers" {
+  tab = open_sample()
+  tab.click("Confirm")
+  tab.click("Line setup")
+  tab.type("Seconds a restart has to run", "90")
+  tab.click("Add a break")
+  tab.type("Start of break 3", "06:29")
+  tab.click("Save the line")
+  go_to(tab, "06:23")
+  expect tab.is_visible("Stoppage 1 of 11") and tab.is_visible("Your answer")
+  expect tab.texts(css(".figures dd")) == ["5m 30s", "1m 00s", "165", "1"]
+}
+
+test "a half-filled setup isn't saved, and Cancel drops it" {
+  tab = open_sample()
+  tab.click("Line setup")
+  tab.click("Add a machine")
+  tab.click("Add a break")
+  for (tag, mistake) in [
+    ("AIR 2", "Give each machine a tag of one word, as in the log."),
+    ("pal", "Two machines have the tag PAL."),
+    ("AIR", "Give each break a start."),
+  ] {
+    tab.type("Tag of machine 8", tag)
+    tab.click("Save the line")
+    expect tab.texts(css(".mistake")) == [mistake]
+  }
+
+  tab.click("Cancel")
+  expect tab.count(css(".line-map b")) == 8
+}
+
+test "the sample asks before it replaces her own line" {
+  tab = open_tab("/")
+  tab.click("Line setup")
+  tab.type("The palletizer’s tag", "ROBOT")
+  tab.click("Save the line")
+  tab.click("Try a sample shift")
+  tab.click("Use the example line")
+  expect tab.is_visible("Stoppage 1 of 12")
+}
