@@ -1,5 +1,6 @@
 // One stoppage, with its suggested cause and the evidence for it.
 import icons { Icon }
+import ../rules/hints
 import ../rules/reasoning
 import ../rules/reviews { Review, whole_cases }
 import ../rules/wording { cause_name, duration }
@@ -31,6 +32,7 @@ pub view StoppageCard(review: Review) {
       </div>
       <Choices review={review}/>
     </div>
+    <Hints review={review}/>
     for i, note in session.shift.notes.filter(it => review.stoppage.covers(it.at)) key i {
       <p class="note">
         <Icon name={icons.sticky_note}/>"Noted at {session.shift.clock(note.at)}: {note.text}"
@@ -111,4 +113,13 @@ view Choices(review: Review) {
       <Icon name={icons.merge}/>"Join to the last"
     </Choice>
   </div>
+}
+
+view Hints(review: Review) {
+  if hints.to_join(review, session.reviews) is some(hint) {
+    <p class="note hint"><Icon name={icons.merge}/>{hint}</p>
+  }
+  if hints.to_split(review, session.shift, session.line) is some(hint) {
+    <p class="note hint"><Icon name={icons.scissors}/>{hint}</p>
+  }
 }

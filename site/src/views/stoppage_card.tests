@@ -77,3 +77,17 @@ test "two tabs share their answers, and neither can undo the other's" {
 test "a shift with no stop says so" {
   expect open_log("06:00:00 PAL RUN").has_text(css("main"), "never stopped")
 }
+
+test "just two of the sample's stoppages get a hint" {
+  tab = open_sample()
+  var seen = List<Text>()
+  for when in tab.texts(css(".when")) {
+    go_to(tab, when)
+    seen.append(tab.texts(css(".hint")))
+  }
+
+  expect seen == [
+    "The last stoppage had this same alarm, and ended 1m 25s earlier. You may want to join them.",
+    "When it stopped again at 09:53:50, a new fault had come up. You may want to split it there.",
+  ]
+}
