@@ -3,6 +3,7 @@ import widgets/tabs
 import widgets/toasts
 import widgets/tooltips
 import ./session
+import ./views/keys { KeysDialog }
 import ./views/line_dialog { LineDialog }
 import ./views/log_dialog { LogDialog }
 import ./views/ranking_screen { RankingScreen }
@@ -11,7 +12,7 @@ import ./views/top_bar { TopBar }
 import ./views/welcome { Welcome }
 
 view Page() {
-  <div class="page">
+  <div on.keydown={keys.press(event)}>
     <TopBar/>
     if session.has_shift {
       <tabs.Panel id="screens">
@@ -25,6 +26,7 @@ view Page() {
     }
     if session.dialog == :log { <LogDialog/> }
     if session.dialog == :line { <LineDialog/> }
+    if session.dialog == :keys { <KeysDialog/> }
     <dialog.ConfirmDialog/>
     <toasts.ToastList/>
     <tooltips.Tooltips/>

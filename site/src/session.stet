@@ -22,7 +22,7 @@ pub table Screen | label: Str {
   ranking        | "Ranking"
 }
 
-pub type Dialog = cause | split | log | line
+pub type Dialog = cause | split | log | line | keys
 
 pub var screen = Screen.queue
 pub var dialog: Dialog? = none

@@ -35,6 +35,12 @@ pub view TopBar() {
       <Tool label="Edit log" icon={icons.scroll_text} on.click={session.show_dialog(:log)}/>
       <Tool label="New shift" icon={icons.file_plus} on.click={new_shift()}/>
     }
+    <Tool
+      class="wide-only"
+      label="Keys"
+      icon={icons.keyboard}
+      on.click={session.show_dialog(:keys)}
+    />
   </header>
 }
 
