@@ -5,6 +5,7 @@ h3 { font-size: 0.95rem }
 .machine :is(input, select) { width: 100%; min-width: 0 }
 .planned input { flex: none; width: 3.75rem }
 .planned input[type="time"] { width: 8.5rem }
+footer { position: sticky; bottom: -1.5rem; margin-bottom: -1.5rem; padding-bottom: 1rem; background: var(--popover) }
 .mistake { margin-inline-end: auto }
 
 @media (max-width: 44rem) {

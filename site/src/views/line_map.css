@@ -1,5 +1,6 @@
-.line-map { display: flex; overflow-x: auto; padding-block: 0.25rem; font-size: 0.82rem; line-height: 1.3; text-align: center }
-.stand { flex: 1 0 2.9rem; min-width: 0; display: flex; flex-direction: column; align-items: center }
+.line-map { display: grid; grid: auto auto / auto-flow minmax(2.9rem, 1fr); overflow-x: auto; padding-block: 0.25rem; font-size: 0.82rem; line-height: 1.3; text-align: center }
+.stand { display: grid; grid: subgrid / minmax(0, 1fr); grid-row: span 2; align-items: start }
+.feeders { display: flex; flex-direction: column; align-items: center }
 .station { display: grid; grid-template-columns: minmax(0, 1fr); justify-items: center; width: 100% }
 b { font-weight: 500; overflow-wrap: anywhere }
 small { font-size: 0.92em; color: var(--muted-foreground) }

@@ -21,12 +21,14 @@ pub view LineMap(line: Line, captions: Map<Text, Text>, suspect: Str = "") {
           <small>{captions.get(tag) else ""}</small>
         </div>
         if tag == line.palletizer {
-          for feeder in line.tags_on(:feeder) {
-            <div class="feeder" class.lit={captions.has(feeder)} class.blamed={feeder == suspect}>
-              <b>{line.name_of(feeder)}</b>
-              <small>{captions.get(feeder) else ""}</small>
-            </div>
-          }
+          <div class="feeders">
+            for feeder in line.tags_on(:feeder) {
+              <div class="feeder" class.lit={captions.has(feeder)} class.blamed={feeder == suspect}>
+                <b>{line.name_of(feeder)}</b>
+                <small>{captions.get(feeder) else ""}</small>
+              </div>
+            }
+          </div>
         }
       </div>
     }

@@ -9,6 +9,7 @@ import ../session
 const unread_shown = 3
 
 const example = """
+  Paste it here, with lines like these:
   06:57:36  PACK  ALARM  Carton magazine jam
   06:58:38  PAL   ALARM  Infeed starved
   06:58:40  PAL   STOP
@@ -73,7 +74,7 @@ view UnreadLines(unread: [Unread]) {
 
 pub view LogGuide() {
   <aside>
-    <h2>"What goes on a line"</h2>
+    <h2>"Each line of the log"</h2>
     <p>"A time, a machine’s tag, an event and any text, with spaces, tabs or commas between."</p>
     <dl>
       <dt>"ALARM"</dt><dd>"An alarm came on."</dd>

@@ -16,3 +16,13 @@ li { margin: 0 }
 .when { color: var(--muted-foreground) }
 .queue-row:hover { background: var(--secondary) }
 .queue-row[aria-current="true"] { background: var(--selected); box-shadow: inset 0 0 0 1px var(--ring) }
+
+@media (width >= 64rem) {
+  .queue { position: sticky; top: 1rem; max-height: max(20rem, 100dvh - 14.5rem); overflow-y: auto }
+}
+
+/* With no room beside the open stoppage, the queue is a row above it. */
+@media (width < 64rem) {
+  .queue { display: flex; overflow-x: auto }
+  li { flex: none; max-width: 20rem }
+}

@@ -5,9 +5,17 @@ import ../rules/wording
 import ../session
 
 pub view QueueList() {
+  live open_from = session.current?.stoppage.from
+
+  task keep_open_row_in_view {
+    restart on @open_from
+
+    if @open_from is some(second) { Window.scroll_into_view("stoppage-{second}") }
+  }
+
   <ol class="queue panel" aria-label="Stoppages">
     for review in session.reviews key review.stoppage.from {
-      <li><QueueRow review={review}/></li>
+      <li id="stoppage-{review.stoppage.from}"><QueueRow review={review}/></li>
     }
   </ol>
 }

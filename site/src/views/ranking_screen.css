@@ -11,8 +11,16 @@ dd { font-size: 1.6rem; font-weight: 700 }
 dd.cases { color: var(--suspect) }
 .shares { display: flex; height: 1.5rem; overflow: hidden; border-radius: 0.35rem; background: var(--secondary) }
 
-.gauge { display: inline-flex; align-items: center; gap: 0.6rem }
-.gauge b { font-weight: 500 }
-.gauge span { width: clamp(5rem, 14vw, 12rem) }
+section :global(tr) { --row-background: var(--card) }
+.gauge { display: flex; flex-direction: row-reverse; align-items: center; gap: 0.5rem; min-width: 11rem; padding-inline-start: 1rem }
+.gauge b { min-width: 5rem; font-weight: 500; text-align: end }
+.gauge.cases b { min-width: 3rem }
+.gauge span { flex: 1 }
 .gauge i { display: block; height: 0.85rem; border-radius: 2px; background: var(--ring) }
 .gauge.cases i { background: var(--suspect) }
+
+/* On a phone the rows are cards, which have room for just the figures. */
+@media screen and (max-width: 44rem) {
+  .gauge { display: inline; padding: 0 }
+  .gauge span { display: none }
+}

@@ -24,7 +24,6 @@ pub view RankingScreen() {
     }
     <Totals report={@report}/>
     <section class="panel stack">
-      <h2>"Causes, by lost time and cases"</h2>
       <RankTable report={@report}/>
     </section>
     if @report.by_machine().first() is some(worst) {
@@ -77,26 +76,28 @@ view Totals(report: Report) {
 }
 
 view RankTable(report: Report) {
-  // A ranking has the worst first, so a click on a header picks a column but not a direction.
-  var ranked_by = "seconds"
+  var is_by_cases = false
 
+  // A header would sort with the least first, which a ranking never wants.
   live columns = [
     data_table.column("name", "Cause", sortable: false, cell_class: "wrap"),
-    data_table.column("stoppages", "Stoppages"),
-    data_table.column("seconds", "Time lost"),
-    data_table.column("cases", "Cases lost"),
+    data_table.column("stoppages", "Stoppages", sortable: false, width: 100),
+    data_table.column("seconds", "Time lost", sortable: false),
+    data_table.column("cases", "Cases lost", sortable: false),
   ]
-  live table = data_table.table(
-    report.ranks,
-    rank => "{rank.id}",
-    @columns,
-    data_table.Query { sort: "-{@ranked_by}" },
-    is_paged: false,
-    on.query: @ranked_by = value.order(@ranked_by).field,
-  )
+
+  live rows = if @is_by_cases { report.ranks.sorted_by(it => -it.cases) } else { report.ranks }
+  live table = data_table.table(@rows, rank => "{rank.id}", @columns, is_paged: false)
   live most_seconds = report.ranks.map(it => it.seconds).max() else 0
   live most_cases = report.ranks.map(it => it.cases).max() else 0
 
+  <header>
+    <h2>"What cost the most"</h2>
+    <div class="segmented screen-only" role="group" aria-label="Order">
+      <button aria-pressed={not @is_by_cases} on.click={@is_by_cases = false}>"By time"</button>
+      <button aria-pressed={@is_by_cases} on.click={@is_by_cases = true}>"By cases"</button>
+    </div>
+  </header>
   <data_table.Table table={@table} label="Causes" empty="No cause has been confirmed yet.">
     view cell(rank, field) {
       match field {

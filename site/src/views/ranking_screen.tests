@@ -1,4 +1,4 @@
-import test_tabs { css, role }
+import test_tabs { css }
 import ./helpers { finish_sample, go_to, open_log, open_sample, span_of }
 
 with test_tabs
@@ -21,7 +21,7 @@ test "the last answer opens the ranking" {
 
 test "ranked by cases, the faster afternoon's causes move up, and the bars are to scale" {
   tab = finish_sample()
-  tab.click(role(:button, "Cases lost"))
+  tab.click("By cases")
   expect tab.texts(css(".gauge.cases")) == ["880", "405", "360", "225", "195", "150", "120"]
   expect span_of(tab, ".shares .is-planned", ".shares", 670.0) == (411.0, 670.0)
 }

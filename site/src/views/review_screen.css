@@ -6,5 +6,4 @@ h1 { font-size: 1.15rem; font-weight: 700 }
 
 @media (min-width: 64rem) {
   .review { grid-template-columns: 19.5rem minmax(0, 1fr) }
-  .review :global(.queue) { order: -1; position: sticky; top: 1rem; max-height: calc(100dvh - 2rem); overflow-y: auto }
 }

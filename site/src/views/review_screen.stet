@@ -19,8 +19,8 @@ pub view ReviewScreen() {
     </section>
     if session.current is some(review) {
       <div class="review">
-        <StoppageCard review={review}/>
         <QueueList/>
+        <StoppageCard review={review}/>
       </div>
     } else {
       <p class="panel empty">"The palletizer never stopped, so there’s nothing to explain."</p>

@@ -11,3 +11,7 @@ time { position: absolute; translate: -50%; font-size: 0.75rem; color: var(--mut
 li { display: flex; align-items: center; gap: 0.3rem; margin: 0 }
 li i { width: 0.7rem; height: 0.7rem; border-radius: 2px }
 li .tick { width: 2px; background: var(--suspect) }
+
+@media (max-width: 44rem) {
+  time:nth-child(even) { display: none }
+}

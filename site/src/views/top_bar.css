@@ -10,7 +10,7 @@
   color: #fff;
 }
 .wordmark { display: flex; align-items: center; gap: 0.6rem; margin-inline-end: 2rem; font-size: 1rem; font-weight: 700 }
-.wordmark svg { flex: none; width: 1.5rem; height: 1.5rem; color: var(--safety-yellow) }
+.wordmark :global(svg) { flex: none; width: 1.5rem; height: 1.5rem; color: var(--safety-yellow) }
 .top :global([role="tablist"]) { margin: 0; border: 0; box-shadow: none }
 
 @media (max-width: 64rem) {
