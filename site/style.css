@@ -41,7 +41,12 @@ main {
 
 dialog.roomy { width: 46rem; max-width: calc(100vw - 1rem) }
 dialog form { max-width: none }
-.fields { display: grid; grid-template-columns: repeat(auto-fit, minmax(11rem, 1fr)); gap: 0.75rem; align-items: start }
+.fields {
+  display: grid;
+  grid-template-columns: repeat(auto-fit, minmax(11rem, 1fr));
+  gap: 0.75rem;
+  align-items: start;
+}
 
 @media print {
   :root { --floor: #fff; print-color-adjust: exact }

@@ -15,14 +15,24 @@ i { position: absolute }
 }
 .lane time { padding-inline-start: 0.4rem }
 .track { position: relative; height: 0.55rem }
-.alarm-bar { inset-block: 0; min-width: 3px; border-radius: 3px; background: var(--muted-foreground) }
+.alarm-bar {
+  inset-block: 0;
+  min-width: 3px;
+  border-radius: 3px;
+  background: var(--muted-foreground);
+}
 .after { color: var(--muted-foreground) }
 .after .alarm-bar { background: var(--steel); opacity: 0.6 }
 .suspect { background: var(--suspect-soft) }
 .suspect .alarm-name { font-weight: 700; color: var(--suspect) }
 .suspect .alarm-bar { background: var(--suspect) }
 
-.halt { margin-block: 0.35rem; padding-block: 0.45rem; border-block: 1px solid var(--border); border-radius: 0 }
+.halt {
+  margin-block: 0.35rem;
+  padding-block: 0.45rem;
+  border-block: 1px solid var(--border);
+  border-radius: 0;
+}
 .halt .track { height: 1.4rem }
 .standstill { inset-block: 0; min-width: 2px; border-radius: 2px }
 .restart {
@@ -37,7 +47,13 @@ i { position: absolute }
 }
 .restart :global(svg) { width: 0.75rem; height: 0.75rem }
 
-.overlay { position: absolute; inset: 0 0 0 auto; z-index: 1; width: var(--track); pointer-events: none }
+.overlay {
+  position: absolute;
+  inset: 0 0 0 auto;
+  z-index: 1;
+  width: var(--track);
+  pointer-events: none;
+}
 .stop-line { inset-block: 0; border-left: 1.5px solid var(--foreground) }
 
 @media (max-width: 44rem) {

@@ -15,7 +15,10 @@ li { margin: 0 }
 .is-waiting .headline { font-weight: 400 }
 .when { color: var(--muted-foreground) }
 .queue-row:hover { background: var(--secondary) }
-.queue-row[aria-current="true"] { background: var(--selected); box-shadow: inset 0 0 0 1px var(--ring) }
+.queue-row[aria-current="true"] {
+  background: var(--selected);
+  box-shadow: inset 0 0 0 1px var(--ring);
+}
 
 @media (width >= 64rem) {
   .queue { position: sticky; top: 1rem; max-height: max(20rem, 100dvh - 14.5rem); overflow-y: auto }

@@ -1,5 +1,11 @@
 .report { max-width: 68rem }
-header { display: flex; flex-wrap: wrap; align-items: center; justify-content: space-between; gap: 0.75rem }
+header {
+  display: flex;
+  flex-wrap: wrap;
+  align-items: center;
+  justify-content: space-between;
+  gap: 0.75rem;
+}
 h1 { font-weight: 700 }
 section { break-inside: avoid }
 
@@ -9,10 +15,23 @@ dt { display: flex; align-items: center; gap: 0.35rem; color: var(--muted-foregr
 dt i { width: 0.75rem; height: 0.75rem; border-radius: 2px }
 dd { font-size: 1.6rem; font-weight: 700 }
 dd.cases { color: var(--suspect) }
-.shares { display: flex; height: 1.5rem; overflow: hidden; border-radius: 0.35rem; background: var(--secondary) }
+.shares {
+  display: flex;
+  height: 1.5rem;
+  overflow: hidden;
+  border-radius: 0.35rem;
+  background: var(--secondary);
+}
 
 section :global(tr) { --row-background: var(--card) }
-.gauge { display: flex; flex-direction: row-reverse; align-items: center; gap: 0.5rem; min-width: 11rem; padding-inline-start: 1rem }
+.gauge {
+  display: flex;
+  flex-direction: row-reverse;
+  align-items: center;
+  gap: 0.5rem;
+  min-width: 11rem;
+  padding-inline-start: 1rem;
+}
 .gauge b { min-width: 5rem; font-weight: 500; text-align: end }
 .gauge.cases b { min-width: 3rem }
 .gauge span { flex: 1 }

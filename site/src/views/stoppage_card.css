@@ -18,5 +18,14 @@ small, dt { display: block; font-size: 0.8rem; color: var(--muted-foreground) }
 /* Room for two lines keeps the buttons still from one stoppage to the next. */
 .verdict p { min-height: 2lh; max-width: 44rem; margin-top: 0.3rem }
 
-.note { display: flex; align-items: center; gap: 0.5rem; padding: 0.4rem 0.6rem; border-radius: var(--radius); background: var(--secondary); margin-top: -0.6rem; overflow-wrap: anywhere }
+.note {
+  display: flex;
+  align-items: center;
+  gap: 0.5rem;
+  padding: 0.4rem 0.6rem;
+  border-radius: var(--radius);
+  background: var(--secondary);
+  margin-top: -0.6rem;
+  overflow-wrap: anywhere;
+}
 .note.hint { background: var(--selected) }

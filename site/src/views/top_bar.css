@@ -9,7 +9,14 @@
   background: #1b2327;
   color: #fff;
 }
-.wordmark { display: flex; align-items: center; gap: 0.6rem; margin-inline-end: 2rem; font-size: 1rem; font-weight: 700 }
+.wordmark {
+  display: flex;
+  align-items: center;
+  gap: 0.6rem;
+  margin-inline-end: 2rem;
+  font-size: 1rem;
+  font-weight: 700;
+}
 .wordmark :global(svg) { flex: none; width: 1.5rem; height: 1.5rem; color: var(--safety-yellow) }
 .top :global([role="tablist"]) { margin: 0; border: 0; box-shadow: none }
 
