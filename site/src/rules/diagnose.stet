@@ -26,7 +26,7 @@ pub data Clue { alarm: Alarm, standing: Standing }
 
 pub fn Clue.cause(self) -> Cause { Cause { machine: @alarm.tag, what: @alarm.text } }
 
-// What the palletizer's own first alarm said as it stopped.
+// What the palletizer's own alarms said as it stopped.
 pub type Complaint = silent | own_fault | waiting_for(Side)
 
 pub data Diagnosis { complaint: Complaint, clues: List<Clue>, suggestion: Clue? }
@@ -79,11 +79,12 @@ pub fn Diagnosis.rival(self) -> Clue? {
   @clues.first_where(clue => clue.standing == :fits and clue.alarm.tag != best.alarm.tag)
 }
 
+// Waiting comes before a fault of its own, or a stray warning would rule out every other machine.
 fn find_complaint(stoppage: Stoppage, alarms: [Alarm], line: Line) -> Complaint {
-  first = alarms.first_where(
-    alarm => alarm.tag == line.palletizer and timing(alarm, stoppage, 0) == :fits
-  ) else return :silent
-  if line.waits_for(first.text) is some(side) { :waiting_for(side) } else { :own_fault }
+  own = alarms.filter(it => it.tag == line.palletizer and timing(it, stoppage, 0) == :fits)
+  if own.is_empty() { return :silent }
+  side = own.filter_map(it => line.waits_for(it.text)).first() else return :own_fault
+  :waiting_for(side)
 }
 
 fn weigh(alarm: Alarm, stoppage: Stoppage, complaint: Complaint, line: Line) -> Standing {

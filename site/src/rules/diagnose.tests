@@ -65,3 +65,11 @@ test "an alarm after the STOP isn't suggested, even in the same second" {
   expect diagnosis.suggestion is none
   expect diagnosis.clues.map(clue => clue.standing) == [:after_stop]
 }
+
+test "a stray warning on the palletizer doesn't hide the fault that starved it" {
+  expect suggested([
+    "06:59:00 PACK ALARM Carton jam",
+    "06:59:30 PAL ALARM Grease due",
+    "06:59:59 PAL ALARM Starved",
+  ]) == "Carton jam"
+}

@@ -29,7 +29,7 @@ pub fn explain(review: Review, line: Line) -> Text {
 
 table opening(complaint: Complaint) -> Str {
   :silent                   => "The palletizer gave no reason as it stopped."
-  :own_fault                => "The palletizer’s first alarm was about itself."
+  :own_fault                => "The palletizer wasn’t waiting for another machine."
   :waiting_for(:upstream)   => "The palletizer ran out of cases, which points upstream."
   :waiting_for(:feeder)     => "The palletizer was waiting for supplies."
   :waiting_for(:downstream) => "The palletizer had nowhere to send its load, which points downstream."
