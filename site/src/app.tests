@@ -1,5 +1,5 @@
 import test_tabs { css }
-import ./views/helpers { open_sample }
+import ./views/helpers { open_log, open_sample }
 
 with test_tabs
 
@@ -17,4 +17,49 @@ test "every screen fits a phone, and the open stoppage's row stays in view" {
   }
 
   expect not tab.overflows_horizontally(css("dialog"))
+}
+
+test "a long run of splits, joins, answers and undos leaves the totals alone" {
+  set_time_limit(240s)
+  tab = open_sample()
+  for key in "s c j n j s x n j j ctrl+z n n j s c n n j n j s x n j n j s c".split(' ') {
+    tab.press(key)
+    if tab.count(css("dialog")) == 1 { tab.click(css("dialog .primary")) }
+  }
+
+  tab.click("Ranking")
+  totals = tab.texts(css(".totals dd"))
+  expect (totals[0], totals[3], totals[4]) == ("1h 51m 40s", "43m 10s", "2,335")
+}
+
+test "the page survives being used at random" {
+  set_time_limit(240s)
+  open_sample().run_random_steps(60)
+}
+
+test "saved stoppages that don't fit the log are grouped afresh" {
+  tab = open_sample()
+  tab.store(
+    :local,
+    "palletizer",
+    `{"log": "06:00:00 PAL STOP\n06:02:00 PAL RUN", "stoppages": [{"from": 5, "to": 999}]}`,
+  )
+  expect tab.texts(css(".queue .when")) == ["06:00 · 2m 00s"]
+}
+
+test "a whole day with thousands of alarms can be worked" {
+  set_time_limit(240s)
+  var log = ""
+  for minute in 0..1440 by 6 {
+    clock = "{minute / 60}:{(minute % 60).zero_pad(2)}"
+    log.add("{clock}:10 PAL STOP\n{clock}:50 PAL RUN\n{clock}:50 PAL CLEAR\n")
+    for second in 0..20 {
+      log.add("{clock}:{second.zero_pad(2)} PAL ALARM Fault {second}\n")
+    }
+  }
+
+  tab = open_log(log)
+  expect tab.texts(css("h1")) == ["4,800 alarms, 240 stoppages, 232 to confirm"]
+  tab.click(css(".verdict .primary"))
+  expect tab.texts(css("h1")) == ["4,800 alarms, 240 stoppages, 231 to confirm"]
 }

@@ -1,0 +1,78 @@
+// These follow a log from its text to the report, through the steps that aren't proved.
+import ./alarm_log { AlarmLog }
+import ./timeline { Shift }
+
+table Happening | words: Str {
+  stop          | "PAL STOP"
+  run           | "PAL RUN"
+  fault         | "PAL ALARM Vacuum low"
+  starved       | "PAL ALARM Starved"
+  jam           | "CONV ALARM Jam"
+  other         | "CONV STOP"
+  faster        | "PAL RATE 7200"
+}
+
+type Pause = Int where 0 <= it <= 20
+
+// The log begins at 23:59:30, so this break is from 30 to 90 seconds into it.
+const night_line = Line {
+  ..layout.example,
+  hold: 10,
+  cases_per_hour: 3600,
+  breaks: [layout.break_at(0, 0, 1)],
+}
+
+// Each line ends with its own number, so that a suggestion can be traced to its line.
+fn night_shift(script: [(Pause, Happening)]) -> Shift {
+  var text = "23:59:30 PAL RUN", clock = 86_370
+  for number, (pause, happening) in script {
+    clock = (clock + pause) % 86_400
+    time = [clock / 3600, clock / 60 % 60, clock % 60].map(it => it.zero_pad(2)).join(":")
+    text.add("\n{time} {happening.words} #{number}")
+  }
+
+  Shift.replay(AlarmLog.read(text), night_line)
+}
+
+test "the report agrees with a count made second by second" (script: List<(Pause, Happening)>) {
+  var now = 0, is_stopped = false, cases_a_second = 1, lost = 0, breaks = 0, cases = 0
+  for (pause, happening) in script {
+    for second in now..now + pause {
+      if not is_stopped { continue }
+      if 30 <= second < 90 {
+        breaks += 1
+      } else {
+        lost += 1
+        cases += cases_a_second
+      }
+    }
+
+    now += pause
+    if happening is :stop | :run { is_stopped = happening == :stop }
+    if happening == :faster { cases_a_second = 2 }
+  }
+
+  shift = night_shift(script)
+  var answered = Queue.group(shift.seconds, night_line.hold)
+  for review in reviews.review_all(answered, shift, night_line) {
+    if review.proposal() is some(cause) { answered.answer(review.index, :caused_by(cause)) }
+  }
+
+  report = Report.of(answered, reviews.review_all(answered, shift, night_line), night_line)
+  expect (report.downtime, report.ledger.breaks, report.cases) == (lost + breaks, breaks, cases)
+  expect report.ranks.sum(it => it.seconds) + report.ledger.unexplained() == lost
+  expect report.ranks.sum(it => it.cases) + report.unexplained_cases == cases
+}
+
+test "a suggested alarm is never logged after its stoppage's STOP" (
+  before: List<(Pause, Happening)>,
+  after: List<(Pause, Happening)>,
+) {
+  lead_up = before.filter(it => it.1 != :stop)
+  shift = night_shift(lead_up + [(0, :stop)] + after.filter(it => it.1 != :run) + [(1, :run)])
+  review = reviews.review_all(Queue.group(shift.seconds, 10), shift, night_line)[0]
+  if review.suspect() is some(clue) {
+    number = clue.alarm.text.cut('#').1?.to_int() else panic("each line has a number")
+    expect number < lead_up.size
+  }
+}
