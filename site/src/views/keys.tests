@@ -25,3 +25,14 @@ test "a key doesn't answer from behind a dialog or the ranking, or replace an an
   tab.click("Queue")
   expect tab.texts(css(answered)) == ["Unexplained"]
 }
+
+test "a key that's held down confirms just one stoppage" {
+  key = each("c", "enter")
+  tab = open_sample()
+  tab.focus("Confirm")
+  tab.key_down(key)
+  for _ in 0..3 { tab.key_repeat(key) }
+
+  tab.key_up(key)
+  expect tab.count(css(answered)) == 1
+}
