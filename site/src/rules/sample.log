@@ -1,5 +1,4 @@
 06:00:00  PAL    NOTE     Day shift, 1.5 L still water
-06:00:00  PAL    RATE     1800
 06:00:00  PAL    RUN
 06:04:31  PAL    ALARM    Axis 2 grease due
 06:07:51  PAL    CLEAR    Axis 2 grease due

@@ -24,6 +24,7 @@ pub view LineDialog() {
         <label>"The palletizer’s tag" <input value={edit @draft.palletizer}/></label>
         <label>
           "Cases an hour" <input inputmode="numeric" value={edit @draft.cases_per_hour}/>
+          <small>"Until the log gives a RATE"</small>
         </label>
         <label>
           "Seconds a restart has to run" <input inputmode="numeric" value={edit @draft.hold}/>

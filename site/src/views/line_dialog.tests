@@ -15,7 +15,7 @@ test "a machine that's added to the layout can be suggested" {
   tab.type("Name of machine 7", "Rinser")
   tab.type("Seconds to machine 7", "300")
   tab.type("For bottles or cases", "starved, LEER, ")
-  tab.type("Cases an hour", "900")
+  tab.type("Cases an hour Until the log gives a RATE", "900")
   tab.click("Save the line")
   expect tab.texts(css(".headline")) == ["Rinser: Jam?"] and tab.is_visible("Good fit")
   expect tab.texts(css(".station b"))[..2] == ["Rinser", "Labeler"]
