@@ -22,6 +22,17 @@ pub fn review_all(queue: Queue, shift: Shift, line: Line) -> List<Review> {
 }
 
 pub fn Review.of(queue: Queue, index: Size, shift: Shift, line: Line) -> Review {
+  // The cause that she's asked to confirm never comes from an alarm that began after the stoppage.
+  claim result.stoppage == queue.stoppages[index]
+  claim if result.proposal() is some(cause) and cause != long_break {
+    any alarm in shift.alarms {
+      alarm.tag == cause.machine
+        and alarm.text == cause.what
+        and (alarm.began < result.stoppage.from
+          or (alarm.began == result.stoppage.from and not alarm.follows_stop))
+    }
+  }
+
   stop = queue.stoppages[index]
   Review {
     index,

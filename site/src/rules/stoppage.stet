@@ -30,9 +30,3 @@ pub fn Stoppage.time_in(self, seconds: [State], state: State) -> Size {
 
   time_spent(seconds[@from..@to], state)
 }
-
-pub fn Stoppage.downtime(self, seconds: [State]) -> Int {
-  require @to <= seconds.size
-
-  @time_in(seconds, :stopped) + @time_in(seconds, :on_break)
-}
