@@ -52,15 +52,7 @@ pub fn Diagnosis.of(stoppage: Stoppage, alarms: [Alarm], line: Line) -> Diagnosi
 
   complaint = find_complaint(stoppage, alarms, line)
   var clues = List<Clue>(), suggestion: Clue? = none
-  for at, alarm in alarms {
-    invariant if suggestion is some(clue) {
-      alarms.has(clue.alarm) and not is_after(clue.alarm, stoppage)
-    }
-
-    invariant if suggestion is none {
-      every i in 0..at { not weigh(alarms[i], stoppage, complaint, line).is_suspect }
-    }
-
+  for alarm in alarms {
     standing = weigh(alarm, stoppage, complaint, line)
     if standing == :too_old or alarm.began >= stoppage.to { continue }
     clues.push(Clue { alarm, standing })

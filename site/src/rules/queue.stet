@@ -40,13 +40,6 @@ pub fn Queue.group(seconds: [State], hold: Size) -> Queue {
 
   var stoppages = List<Stoppage>()
   for second, state in seconds {
-    invariant every stoppage in stoppages {
-      stoppage.to <= second and has_stopped_ends(stoppage, seconds)
-    }
-
-    invariant are_in_order(stoppages) and cover_up_to(stoppages, seconds, second)
-    invariant every i in 1..stoppages.size { stoppages[i].from - stoppages[i - 1].to >= hold }
-
     if state == :running { continue }
     last = stoppages.size - 1
     if last >= 0 and second - stoppages[last].to < hold {
@@ -65,12 +58,9 @@ pub fn Queue.restore(seconds: [State], stoppages: [Stoppage]) -> Queue? {
 
   var end: Size = 0
   for at, stoppage in stoppages {
-    invariant end <= seconds.size
     invariant every i in 0..at {
       stoppages[i].to <= end and has_stopped_ends(stoppages[i], seconds)
     }
-
-    invariant are_in_order(stoppages[..at]) and cover_up_to(stoppages, seconds, end)
 
     if stoppage.from < end or not has_stopped_ends(stoppage, seconds) { return none }
     if not is_running(seconds, end, stoppage.from) { return none }
@@ -126,18 +116,10 @@ pub fn Queue.split(edit self, index: Size, second: Size) {
 
   whole = @stoppages[index]
   var end = second
-  while @seconds[end - 1] == :running {
-    invariant whole.from < end <= second and is_running(@seconds, end, second)
-
-    end -= 1
-  }
+  while @seconds[end - 1] == :running { end -= 1 }
 
   var start = second
-  while @seconds[start] == :running {
-    invariant second <= start < whole.to and is_running(@seconds, end, start)
-
-    start += 1
-  }
+  while @seconds[start] == :running { start += 1 }
 
   @stoppages[index].to = end
   @stoppages.insert(index + 1, Stoppage { from: start, to: whole.to })

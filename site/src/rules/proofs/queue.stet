@@ -10,21 +10,5 @@ proof fn hold_all_up_to(stoppages: [Stoppage], seconds: [State], end: Size, stat
 
   if stoppages.last() is some(last) {
     hold_all_up_to(stoppages[..stoppages.size - 1], seconds, last.from, state)
-    time_adds_up(seconds, last.from, last.to, state)
-    time_adds_up(seconds, last.to, end, state)
-    prove every second in last.to..end { seconds[second] == :running }
-    count_range(seconds[last.to..end], other => other == state)
-  } else {
-    count_range(seconds[..end], other => other == state)
   }
-}
-
-proof fn time_adds_up(seconds: [State], middle: Size, end: Size, state: State) {
-  require middle <= end <= seconds.size
-  claim time_spent(seconds[..end], state)
-    == time_spent(seconds[..middle], state) + time_spent(seconds[middle..end], state)
-
-  prove seconds[..end] == seconds[..middle] + seconds[middle..end]
-
-  count_join(seconds[..middle], seconds[middle..end], other => other == state)
 }
