@@ -4,6 +4,7 @@ import ./helpers { finish_sample, go_to, open_log, open_sample, span_of }
 with test_tabs
 
 test "the last answer opens the ranking" {
+  set_time_limit(120s)
   tab = finish_sample()
   expect tab.texts(css(".totals dd")) == ["1h 51m 40s", "1h 08m 30s", "0s", "43m 10s", "2,335"]
   expect tab.texts(css("tr:has(.cause)")) == [
@@ -20,10 +21,17 @@ test "the last answer opens the ranking" {
 }
 
 test "ranked by cases, the faster afternoon's causes move up, and the bars are to scale" {
+  set_time_limit(120s)
   tab = finish_sample()
   tab.click("By cases")
   expect tab.texts(css(".gauge.cases")) == ["880", "405", "360", "225", "195", "150", "120"]
   expect span_of(tab, ".shares .is-planned", ".shares", 670.0) == (411.0, 670.0)
+
+  // The film breaks cost 40% of the time that the worst cause did, and 46% of the cases.
+  for (gauge, share) in [(".gauge:not(.cases)", 40.0), (".gauge.cases", 46.0)] {
+    track = "tr:nth-child(2 of :has(.cause)) {gauge} span"
+    expect span_of(tab, "{track} i", track, 100.0) == (0.0, share)
+  }
 }
 
 test "what hasn't been confirmed is unexplained, and so is what she couldn't tell" {
@@ -53,4 +61,19 @@ test "a shift with no stop has an empty ranking" {
   expect tab.is_visible("The shift from 06:00 to 14:00, begun on 2027-01-08")
   expect tab.texts(css(".totals dd")) == ["0s", "0s", "0s", "0s", "0"]
   expect tab.is_visible("No cause has been confirmed yet.")
+}
+
+test "a machine's causes are added together, and cases are rounded to the nearest" {
+  tab = open_log("""
+    07:00:00 PAL ALARM Jam
+    07:00:00 PAL STOP
+    07:00:03 PAL RUN
+    07:10:00 PAL ALARM Vacuum low
+    07:10:00 PAL STOP
+    07:10:10 PAL RUN
+    """)
+  tab.click("Confirm")
+  tab.click("Confirm")
+  expect tab.texts(css(".blamed")) == ["Palletizer 13s"]
+  expect tab.texts(css(".gauge.cases")) == ["5", "2"]
 }

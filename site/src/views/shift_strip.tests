@@ -19,3 +19,10 @@ test "a night shift's axis has round times" {
   tab = open_log("21:47:00 PAL RUN\n06:10:00 PAL NOTE")
   expect tab.texts(css(".hours time")) == ["22:00", "00:00", "02:00", "04:00", "06:00"]
 }
+
+test "an alarm's tick is where it began" {
+  tab = open_log("06:00:00 PAL RUN\n07:00:00 PAL ALARM Grease due\n10:00:00 PAL CLEAR")
+  for end in ["x1", "x2"] {
+    expect tab.attribute(css(".strip line"), end)?.to_float() == 25.0
+  }
+}

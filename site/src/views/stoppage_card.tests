@@ -91,3 +91,13 @@ test "just two of the sample's stoppages get a hint" {
     "When it stopped again at 09:53:50, a new fault had come up. You may want to split it there.",
   ]
 }
+
+test "a suggestion that doesn't quite fit is called a guess" {
+  tab = open_sample()
+  go_to(tab, "07:36")
+  expect tab.is_visible("Only a guess")
+  expect tab.has_text(
+    css(".verdict"),
+    "That’s early, but it was only cleared during this stoppage.",
+  )
+}
