@@ -31,11 +31,11 @@ Spaces, tabs, commas, semicolons or bars separate the columns. A date such as 20
 
 **Every stopped second belongs to exactly one cause, a planned break or the unexplained total.** It's proved that each stopped second is in exactly one stoppage, that a cause gets just the time of the stoppages that it was given, that no break is charged to a cause, and that the three totals add up to the downtime (queue.stet, ledger.stet). The ranking's times are proved to add up to the explained total (ranking.stet).
 
-**An alarm that began after a stoppage is never suggested as its original cause.** That's proved for any stoppage, including one that was split or joined. So is that there's a suspect whenever the palletizer alarmed in the same second, ahead of its STOP (diagnose.stet, reviews.stet).
+**An alarm that began after a stoppage is never suggested as its original cause.** That's proved for any stoppage, including one that was split or joined. So is that the search finds an alarm whenever the palletizer raised one in the same second, ahead of its STOP (diagnose.stet, reviews.stet). When a break takes that alarm's place is only tested.
 
 **Splitting or joining stoppages never changes the total downtime.** That's proved, and so is that the other stoppages are left alone (queue.stet).
 
-The proofs start from a list of the palletizer's seconds and a list of alarms, and say nothing about a call that panics. **These are only tested:** getting those lists from the log's text, including the breaks and the order within a second; which of the earlier alarms is suggested; the count of cases; keeping answers through an edit; and all that the page draws, saves and exports.
+The proofs start from a list of the palletizer's seconds and a list of alarms, and say nothing about a call that panics. **These are only tested:** getting those lists from the log's text, including the breaks and the order within a second; which of the earlier alarms is suggested; the count of cases; keeping answers through an edit; and all that the page draws, saves and exports. Printing hasn't been tried.
 
 ## How a cause is suggested
 
