@@ -33,3 +33,34 @@ test "a stoppage that's all inside a break needs no answer" {
   expect reviews_of(["09:00:00 PAL STOP", "09:15:00 PAL RUN"])[0].status() == :planned
   expect reviews_of(["09:00:00 PAL STOP", "09:15:01 PAL RUN"])[0].status() == :waiting
 }
+
+// Each stoppage's seconds lost, cases lost and failed restarts.
+fn figures(all: [Review]) -> List<(Int, Int, Int)> {
+  all.map(it => (Int(it.lost), whole_cases(it.output), Int(it.failed_restarts.size)))
+}
+
+// The palletizer stops at 06:10:00 and runs at 06:30:00, with these lines between.
+fn reviews_with(lines: [Str]) -> List<Review> {
+  reviews_of(["06:00:00 PAL RUN", "06:10:00 PAL STOP", lines.join("\n"), "06:30:00 PAL RUN"])
+}
+
+test "a restart has failed wherever its text says so" {
+  words = each("RESTART attempt failed", "RESTART - failed", "RESTART (failed)", "START FAIL")
+  expect figures(reviews_with(["06:12:00 PAL {words}"])) == [(1200, 600, 1)]
+}
+
+test "a longer word that begins with fail leaves a run a run" {
+  words = each("RUN failsafe reset", "RUN after power failure")
+  expect figures(reviews_with(["06:12:00 PAL {words}"])) == [(120, 60, 0)]
+}
+
+test "a failure after a full minute's run is a new stoppage, and later alarms are too late" {
+  reviews = reviews_with([
+    "06:12:00 PAL RESTART",
+    "06:13:00 PAL RESTART failed",
+    "06:13:00 PAL ALARM Cycle timeout",
+  ])
+  expect reviews.map(it => it.stoppage.from) == [600, 780]
+  expect figures(reviews) == [(120, 60, 0), (1020, 510, 1)]
+  expect reviews.all(it => it.proposal() is none)
+}

@@ -62,3 +62,14 @@ test "a dropped file fills the field, unless it isn't text" {
   expect tab.value("Alarm log") == short_log
   expect tab.has_text(css(".alert.danger"), "isn’t UTF-8 text")
 }
+
+test "a failed restart will do in place of a STOP" {
+  tab = open_tab("/")
+  tab.type("Alarm log", "06:00:00 PAL RESTART failed\n06:05:00 PAL RUN")
+  expect tab.texts(css(".summary, .caution")) == ["0 alarms and 1 stoppage, from 06:00 to 06:05."]
+  tab.type("Alarm log", "06:00:00 PAL RESTART failed\n06:09:00 PAL NOTE")
+  expect tab.texts(css(".summary, .caution")) == [
+    "0 alarms and 1 stoppage, from 06:00 to 06:09.",
+    "The log ends with the palletizer stopped, which is counted up to 06:09:00.",
+  ]
+}

@@ -1,4 +1,4 @@
-import test_tabs { css, open_tab }
+import test_tabs { BrowserTab, css, open_tab }
 import ./helpers { go_to, open_log, open_sample }
 
 with test_tabs
@@ -100,4 +100,18 @@ test "a suggestion that doesn't quite fit is called a guess" {
     css(".verdict"),
     "That’s early, but it was only cleared during this stoppage.",
   )
+}
+
+fn open_after_run(lines: [Str]) -> BrowserTab { open_log("06:00:00 PAL RUN\n{lines.join("\n")}") }
+
+test "a start that fails a few seconds later is one failed restart, and the stoppage goes on" {
+  tab = open_after_run([
+    "06:10:00 PAL STOP",
+    "06:12:00 PAL RESTART",
+    "06:12:06 PAL RESTART failed",
+    "06:30:00 PAL RUN",
+  ])
+  expect tab.texts(css(".stoppage header :is(small, h2)"))
+    == ["Stoppage 1 of 1", "06:10:00 to 06:30:00"]
+  expect tab.texts(css(".figures dd")) == ["19m 54s", "597", "1"]
 }
