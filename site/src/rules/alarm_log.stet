@@ -25,7 +25,15 @@ pub data AlarmLog {
   was_jumbled: Bool = false,
 }
 
+pub spec fn AlarmLog.is_in_order(self) -> Bool {
+  every later in 0..@entries.size {
+    every earlier in 0..later { @entries[earlier].ms <= @entries[later].ms }
+  }
+}
+
 pub fn AlarmLog.read(text: Str) -> AlarmLog {
+  claim result.is_in_order()
+
   var log = AlarmLog {}
   for index, line in text.lines() {
     if first_word(line).0.is_empty() { continue }

@@ -20,6 +20,35 @@ test "a restart that the log says failed isn't a run" {
   expect log.entries.map(entry => entry.event) == [:failed_start, :run]
 }
 
+table Word     | spelling: Str | is_failure: Bool {
+  fail_lower   | "fail"        | true
+  fail_upper   | "FAIL"        | true
+  failed_lower | "failed"      | true
+  failed_mixed | "FaiLED"      | true
+  attempt      | "attempt"     | false
+  failsafe     | "failsafe"    | false
+  failure      | "Failure"     | false
+  failedover   | "failedover"  | false
+  unfailed     | "unfailed"    | false
+  accented     | "défail"      | false
+}
+
+table Gap    | spelling: Str {
+  space      | " "
+  comma      | ","
+  bracket    | "("
+  dash       | "—"
+  underscore | "_"
+  digit      | "2"
+}
+
+test "a start has failed just when one of its words is fail or failed" (words: List<(Gap, Word)>) {
+  event = each("RUN", "running", "Start", "RESTART")
+  text = words.map(((gap, word)) => "{gap.spelling}{word.spelling}").join("")
+  expected: Event = if words.any(it => it.1.is_failure) { :failed_start } else { :run }
+  expect AlarmLog.read("06:00:00 PAL {event} {text}").entries.map(it => it.event) == [expected]
+}
+
 test "a line that can't be read is reported by its number" {
   log = AlarmLog.read(
     "Time Tag Event\n\n06:00:00 PAL HALTED\n06:00:00 PAL RATE 1,800\n25:00:00 PAL RUN"

@@ -5,6 +5,7 @@ import ./timeline { Shift }
 table Happening | words: Str {
   stop          | "PAL STOP"
   run           | "PAL RUN"
+  failed        | "PAL RESTART failed"
   fault         | "PAL ALARM Vacuum low"
   starved       | "PAL ALARM Starved"
   jam           | "CONV ALARM Jam"
@@ -48,7 +49,7 @@ test "the report agrees with a count made second by second" (script: List<(Pause
     }
 
     now += pause
-    if happening is :stop | :run { is_stopped = happening == :stop }
+    if happening is :stop | :failed | :run { is_stopped = happening != :run }
     if happening == :faster { cases_a_second = 2 }
   }
 
@@ -64,12 +65,13 @@ test "the report agrees with a count made second by second" (script: List<(Pause
   expect report.ranks.sum(it => it.cases) + report.unexplained_cases == cases
 }
 
-test "a suggested alarm is never logged after its stoppage's STOP" (
+test "a suggested alarm is never logged after its stoppage's STOP or failure" (
   before: List<(Pause, Happening)>,
   after: List<(Pause, Happening)>,
 ) {
-  lead_up = before.filter(it => it.1 != :stop)
-  shift = night_shift(lead_up + [(0, :stop)] + after.filter(it => it.1 != :run) + [(1, :run)])
+  halt = each(Happening.stop, Happening.failed)
+  lead_up = before.filter(it => it.1 is not :stop | :failed)
+  shift = night_shift(lead_up + [(0, halt)] + after.filter(it => it.1 != :run) + [(1, :run)])
   review = reviews.review_all(Queue.group(shift.seconds, 10), shift, night_line)[0]
   if review.suspect() is some(clue) {
     number = clue.alarm.text.cut('#').1?.to_int() else panic("each line has a number")

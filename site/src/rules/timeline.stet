@@ -32,6 +32,18 @@ pub type Unusable = empty | over_a_day | no_palletizer
 
 // The palletizer is taken to be running until the log says that it stopped.
 pub fn Shift.replay(log: AlarmLog, line: Line) -> Shift {
+  proved require log.is_in_order()
+
+  // The shift has every second up to the log's end.
+  claim if succeeds { result.seconds.size == second_of(log.entries, log.entries.size - 1) }
+
+  // After a STOP or a failed restart, every second until the next run is downtime. No other is.
+  claim if succeeds {
+    every second, state in result.seconds {
+      (state != :running) == is_down(log.entries, line.palletizer, second)
+    }
+  }
+
   first = log.entries.first() else fail Unusable.empty
   if log.entries.any(entry => entry.ms - first.ms > day_ms) { fail Unusable.over_a_day }
   if not log.entries.any(entry => entry.tag == line.palletizer and entry.event is :stop | :run) {
@@ -52,6 +64,27 @@ pub fn Shift.replay(log: AlarmLog, line: Line) -> Shift {
 
   shift.ends_stopped = stopped_at is not none
   shift
+}
+
+// The second of the shift in which a line was logged.
+spec fn second_of(entries: [Entry], index: Int) -> Int {
+  require 0 <= index < entries.size
+
+  entries[index].ms.floor_div(1000) - entries[0].ms.floor_div(1000)
+}
+
+// Whether by this second the log has reported a stop or a failure, and no run since.
+spec fn is_down(entries: [Entry], palletizer: Str, second: Int) -> Bool {
+  any halt in 0..entries.size {
+    entries[halt].tag == palletizer
+      and entries[halt].event is :stop | :failed_start
+      and second_of(entries, halt) <= second
+      and every later in halt + 1..entries.size {
+        if entries[later].tag == palletizer and entries[later].event == :run {
+          second_of(entries, later) > second
+        }
+      }
+  }
 }
 
 fn Shift.pass_time(edit self, until: Int, is_stopped: Bool, line: Line) {
