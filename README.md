@@ -27,6 +27,10 @@ A line of the log has a 24-hour time, a machine's tag, an event and any text:
 
 Spaces, tabs, commas, semicolons or bars separate the columns. A date such as 2027-01-08 may come first, and the newest line may be at the top. FAULT, CLEARED, STOPPED, START, RESTART, RUNNING, INFO, ACK and RESET are understood too. A line that can't be read is pointed out, and left out.
 
+A RUN, RUNNING, START or RESTART line of the palletizer reports a failure if its text has the whole word "fail" or "failed" anywhere, in any capitals. A word is a run of letters, so "failsafe" and "failure" don't count. Such a line does all that a STOP would, and the palletizer is stopped until its next run. The seconds between a start and its failure are running time, and within one stoppage the two count as one failed restart.
+
+No list covers every panel's wording, and the page knows just those two words. So `RESTART aborted` is a run, and `RUN after power fail` is a failure. If your panel writes such lines, correct them in the log.
+
 ## The rules, and what's proved
 
 **Every stopped second belongs to exactly one cause, a planned break or the unexplained total.** It's proved that each stopped second is in exactly one stoppage, that a cause gets just the time of the stoppages that it was given, that no break is charged to a cause, and that the three totals add up to the downtime (queue.stet, ledger.stet). The ranking's times are proved to add up to the explained total (ranking.stet).
@@ -35,7 +39,9 @@ Spaces, tabs, commas, semicolons or bars separate the columns. A date such as 20
 
 **Splitting or joining stoppages never changes the total downtime.** That's proved, and so is that the other stoppages are left alone (queue.stet).
 
-The proofs start from a list of the palletizer's seconds and a list of alarms, and say nothing about a call that panics. **These are only tested:** getting those lists from the log's text, including the breaks and the order within a second; which of the earlier alarms is suggested; the count of cases; keeping answers through an edit; and all that the page draws, saves and exports. Printing hasn't been tried.
+**After the log reports a failed restart, every second until the next run, or the log's end, is downtime.** That's proved from the lines as they were read. So is the same for a STOP, and that no other second is downtime (timeline.stet).
+
+The other proofs start from a list of the palletizer's seconds and a list of alarms. None says anything about a call that panics. **These are only tested:** reading the log's text, including which words report a failure; which logs are refused; which downtime is in a break; the list of alarms, and their order within a second; the count of failed restarts; which of the earlier alarms is suggested; the count of cases; keeping answers through an edit; and all that the page draws, saves and exports. Printing hasn't been tried.
 
 ## How a cause is suggested
 
@@ -46,9 +52,10 @@ The palletizer's own alarms say whether it was waiting for cases, for pallets or
 - A suggestion counts as unexplained until it's confirmed.
 - Stopped time inside a planned break always goes to the break, even if a fault came first. It costs no cases.
 - A run of under 60 seconds is a failed restart, and Line setup can change that. Its seconds aren't downtime.
+- A reported failure that begins a stoppage counts as one of that stoppage's failed restarts.
 - An alarm that's logged after the STOP is too late, even in the same second. The operator can still choose it herself.
 - After a split the first part keeps the answer, and after a join the earlier stoppage's answer stands for both.
-- The shift runs from the log's first line to its last, for at most 24 hours. The palletizer is running until the log says STOP.
+- The shift runs from the log's first line to its last, for at most 24 hours. The palletizer is running until the log says STOP or reports a failure.
 - Times are taken as they're written, so correct a log in which the clocks change. Lines that are over 12 hours apart need dates.
 
 ## The code

@@ -1,6 +1,7 @@
 // Reads the text that an operator pastes. A line has a time, a machine's tag, an event and any
 // text, as in `06:14:02 PACK ALARM Carton jam`.
 import time
+import unicode
 
 pub const day_ms = 86_400_000
 const separators = ascii_set(" \t,;|\"")
@@ -9,6 +10,11 @@ pub type Event = alarm | clear | stop | run | failed_start | rate(cases_per_hour
 
 // `ms` counts from a midnight, and `tag` is in capitals.
 pub data Entry { ms: Int, tag: Text, event: Event, text: Text }
+
+// Whether this line says if the machine with this tag is running.
+pub fn Entry.gives_state_of(self, tag: Str) -> Bool {
+  @tag == tag and @event is :stop | :run | :failed_start
+}
 
 pub table Flaw | advice: Str {
   no_time      | "Begin it with a 24-hour time, such as 06:14:02 or 2027-01-08 06:14:02."
@@ -105,7 +111,7 @@ fn read_event(word: Str, rest: Str) -> Event {
     "ALARM" | "FAULT" => :alarm
     "CLEAR" | "CLEARED" => :clear
     "STOP" | "STOPPED" => :stop
-    "RUN" | "RUNNING" | "START" | "RESTART" => if rest.lower_ascii().starts_with("failed") {
+    "RUN" | "RUNNING" | "START" | "RESTART" => if reports_failure(rest) {
       :failed_start
     } else {
       :run
@@ -114,6 +120,12 @@ fn read_event(word: Str, rest: Str) -> Event {
     "NOTE" | "INFO" | "ACK" | "RESET" => :note
     else => fail Flaw.no_event
   }
+}
+
+// A word is a run of letters, so "failsafe" and "failure" don't count.
+fn reports_failure(text: Str) -> Bool {
+  lowered = text.lower_ascii()
+  unicode.split_where(lowered, it => not unicode.is_letter(it)).any(it => it is "fail" | "failed")
 }
 
 // Commas separate columns, so "1,800" is refused. Otherwise it would be one case an hour.

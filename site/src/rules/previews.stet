@@ -35,7 +35,7 @@ fn find_cautions(log: AlarmLog, shift: Shift, line: Line) -> List<Text> {
     cautions.push("Some lines are out of order, and will be sorted by their times.")
   }
 
-  first = log.entries.first_where(it => it.tag == line.palletizer and it.event is :stop | :run)
+  first = log.entries.first_where(it => it.gives_state_of(line.palletizer))
   if first is some(entry) and entry.event == :run and entry.ms - log.entries[0].ms >= 1000 {
     cautions.push(
       "A RUN comes before any STOP. If the shift began stopped, add a STOP at {shift.clock(0)}."

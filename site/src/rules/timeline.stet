@@ -14,6 +14,9 @@ pub data Alarm {
   follows_stop: Bool = false,
 }
 
+// `failed_at` is when a line that reports a failure ended this restart's run, if one did.
+pub data Restart { at: Size, failed_at: Size? = none }
+
 pub data RateChange { from: Size, cases_per_hour: u32 }
 pub data Note { at: Size, text: Text }
 
@@ -22,7 +25,7 @@ pub data Shift {
   date: time.Date? = none,
   seconds: List<State> = [],
   alarms: List<Alarm> = [],
-  restarts: List<Size> = [],  // When each was tried, whether or not it held.
+  restarts: List<Restart> = [],  // Each that was tried, whether or not it held.
   rates: List<RateChange> = [],
   notes: List<Note> = [],
   ends_stopped: Bool = false,
@@ -30,12 +33,14 @@ pub data Shift {
 
 pub type Unusable = empty | over_a_day | no_palletizer
 
-// The palletizer is taken to be running until the log says that it stopped.
+// The palletizer is taken to be running until the log says that it stopped or failed to start.
 pub fn Shift.replay(log: AlarmLog, line: Line) -> Shift {
   proved require log.is_in_order()
 
   // The shift has every second up to the log's end.
-  claim if succeeds { result.seconds.size == second_of(log.entries, log.entries.size - 1) }
+  claim if succeeds {
+    result.seconds.size == second_of(log.entries, log.entries.size - 1)
+  }
 
   // After a STOP or a failed restart, every second until the next run is downtime. No other is.
   claim if succeeds {
@@ -46,7 +51,7 @@ pub fn Shift.replay(log: AlarmLog, line: Line) -> Shift {
 
   first = log.entries.first() else fail Unusable.empty
   if log.entries.any(entry => entry.ms - first.ms > day_ms) { fail Unusable.over_a_day }
-  if not log.entries.any(entry => entry.tag == line.palletizer and entry.event is :stop | :run) {
+  if not log.entries.any(entry => entry.gives_state_of(line.palletizer)) {
     fail Unusable.no_palletizer
   }
 
@@ -57,7 +62,15 @@ pub fn Shift.replay(log: AlarmLog, line: Line) -> Shift {
   }
 
   var stopped_at: Size? = none
-  for entry in log.entries {
+  for at, entry in log.entries {
+    invariant shift.seconds.size == if at == 0 { 0 } else { second_of(log.entries, at - 1) }
+    invariant every second, state in shift.seconds {
+      (state != :running) == is_down(log.entries, line.palletizer, second)
+    }
+
+    invariant (stopped_at is not none)
+      == is_down(log.entries[..at], line.palletizer, shift.seconds.size)
+
     shift.pass_time(entry.ms.floor_div(1000) - origin, stopped_at is not none, line)
     shift.record(entry, edit stopped_at, entry.tag == line.palletizer)
   }
@@ -112,8 +125,16 @@ fn Shift.record(edit self, entry: Entry, edit stopped_at: Size?, is_palletizer: 
     :note => if not entry.text.is_empty() { @notes.push(Note { at: now, text: entry.text }) }
     _ if not is_palletizer => {}
     :stop => stopped_at = stopped_at else now
-    :run => if stopped_at.take() is not none { @restarts.push(now) }
-    :failed_start => @restarts.push(now)
+    :run => if stopped_at.take() is not none { @restarts.push(Restart { at: now }) }
+    :failed_start => {
+      if stopped_at is none and not @restarts.is_empty() {
+        @restarts[@restarts.size - 1].failed_at = now
+      } else {
+        @restarts.push(Restart { at: now })
+      }
+
+      stopped_at = stopped_at else now
+    }
     :rate(cases_per_hour) => @rates.push(RateChange { from: now, cases_per_hour })
   }
 }
@@ -128,8 +149,11 @@ fn Shift.clear_alarms(edit self, entry: Entry, now: Size) {
   }
 }
 
+// A start and the failure that ends it count once if the stoppage has both.
 pub fn Shift.failed_restarts(self, stoppage: Stoppage) -> List<Size> {
-  @restarts.filter(second => stoppage.covers(second))
+  @restarts
+    .filter_map(it => if stoppage.covers(it.at) { some(it.at) } else { it.failed_at })
+    .filter(second => stoppage.covers(second))
 }
 
 // The time on the clock, as in 06:14:02.

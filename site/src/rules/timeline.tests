@@ -5,7 +5,9 @@ test "only the palletizer's own STOP and RUN count, and a repeat changes nothing
     "06:00:00 PACK STOP", "06:00:02 PAL STOP", "06:00:03 PAL STOP", "06:00:04 PACK RUN",
     "06:00:05 PAL RUN", "06:00:07 PAL RUN",
   ])
-  expect shift.seconds == drawn("..xxx..") and shift.restarts == [5] and not shift.ends_stopped
+  expect shift.seconds == drawn("..xxx..")
+    and shift.restarts == [Restart { at: 5 }]
+    and not shift.ends_stopped
 }
 
 test "a stop that the log never ends runs to its last line" {
@@ -44,6 +46,22 @@ test "every restart but the one that ends a stoppage has failed" {
     "06:00:06 PAL RUN", "06:00:07 PAL STOP", "06:00:09 PAL RUN",
   ])
   expect shift.failed_restarts(Stoppage { from: 0, to: 9 }) == [2, 4, 6]
+}
+
+test "a start and its failure count once, however the stoppages are cut" {
+  shift = shift_of([
+    "06:00:00 PAL STOP", "06:00:02 PAL RESTART", "06:00:03 PAL RUNNING", "06:00:04 PAL RUN failed",
+    "06:00:04 PAL STOP", "06:00:06 PAL RESTART failed", "06:00:09 PAL RUN",
+  ])
+  expect shift.failed_restarts(Stoppage { from: 0, to: 9 }) == [2, 6]
+  expect shift.failed_restarts(Stoppage { from: 0, to: 2 }) == []
+  expect shift.failed_restarts(Stoppage { from: 4, to: 9 }) == [4, 6]
+}
+
+test "only the palletizer's own failure stops it" {
+  shift = shift_of(["06:00:00 PACK START failed", "06:00:02 PAL START failed", "06:00:03 PAL RUN"])
+  expect shift.seconds == drawn("..x")
+  expect shift.failed_restarts(Stoppage { from: 2, to: 3 }) == [2]
 }
 
 test "a log that can't be a shift of this line is refused" {

@@ -85,5 +85,10 @@ pub view LogGuide() {
       <dt>"RATE"</dt><dd>"Its cases an hour from now on."</dd>
       <dt>"NOTE"</dt><dd>"Anything else."</dd>
     </dl>
+    <p>
+      "A RUN, RUNNING, START or RESTART with the whole word “fail” or “failed” anywhere in its text, "
+      "in any capitals, means that the palletizer is stopped until its next run. With any other "
+      "text, it’s a run."
+    </p>
   </aside>
 }

@@ -73,3 +73,7 @@ test "a failed restart will do in place of a STOP" {
     "The log ends with the palletizer stopped, which is counted up to 06:09:00.",
   ]
 }
+
+test "the guide says which words report a failure" {
+  expect open_tab("/").has_text(css("aside"), "the whole word “fail” or “failed” anywhere")
+}
