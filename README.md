@@ -41,7 +41,7 @@ No list covers every panel's wording, and the page knows just those two words. S
 
 **After the log reports a failed restart, every second until the next run, or the log's end, is downtime.** That's proved from the lines as they were read. So is the same for a STOP, and that no other second is downtime (timeline.stet).
 
-The other proofs start from a list of the palletizer's seconds and a list of alarms. None says anything about a call that panics. **These are only tested:** reading the log's text, including which words report a failure; which logs are refused; which downtime is in a break; the list of alarms, and their order within a second; the count of failed restarts; which of the earlier alarms is suggested; the count of cases; keeping answers through an edit; and all that the page draws, saves and exports. Printing hasn't been tried.
+The other proofs start from a list of the palletizer's seconds and a list of alarms. None says anything about a call that panics. **These are only tested:** reading the log's text, including which words report a failure; which logs are refused; which downtime is in a break; the list of alarms, and their order within a second; the count of failed restarts; which of the earlier alarms is suggested; the count of cases; keeping answers through an edit or a reload; and all that the page draws, saves and exports. Printing hasn't been tried.
 
 ## How a cause is suggested
 
@@ -55,6 +55,7 @@ The palletizer's own alarms say whether it was waiting for cases, for pallets or
 - A reported failure that begins a stoppage counts as one of that stoppage's failed restarts.
 - An alarm that's logged after the STOP is too late, even in the same second. The operator can still choose it herself.
 - After a split the first part keeps the answer, and after a join the earlier stoppage's answer stands for both.
+- If a saved shift's log turns out to have more downtime than its saved stoppages, those that haven't changed keep their answers.
 - The shift runs from the log's first line to its last, for at most 24 hours. The palletizer is running until the log says STOP or reports a failure.
 - Times are taken as they're written, so correct a log in which the clocks change. Lines that are over 12 hours apart need dates.
 

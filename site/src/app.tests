@@ -1,4 +1,6 @@
+import json
 import test_tabs { css }
+import ./rules/stoppage { Cause, Stoppage }
 import ./views/helpers { open_log, open_sample }
 
 with test_tabs
@@ -45,6 +47,25 @@ test "saved stoppages that don't fit the log are grouped afresh" {
     `{"log": "06:00:00 PAL STOP\n06:02:00 PAL RUN", "stoppages": [{"from": 5, "to": 999}]}`,
   )
   expect tab.texts(css(".queue .when")) == ["06:00 · 2m 00s"]
+}
+
+test "a saved shift that lacks some downtime keeps the answers of the stoppages that it got right" {
+  tab = open_sample()
+  log = """
+    06:00:00 PAL STOP
+    06:02:00 PAL RUN
+    06:10:00 PAL STOP
+    06:12:00 PAL RESTART attempt failed
+    06:30:00 PAL RUN
+    """
+  stoppages: List<Stoppage> = [
+    Stoppage { from: 0, to: 30, answer: :caused_by(Cause { machine: "", what: "Cleaning" }) },
+    Stoppage { from: 30, to: 120, answer: :unknown },
+    Stoppage { from: 600, to: 720, answer: :unknown },
+  ]
+  tab.store(:local, "palletizer", json.fill(`{"log": ?, "stoppages": ?}`, log, stoppages))
+  expect tab.texts(css(".queue-row"))
+    == ["Cleaning 06:00 · 30s", "Unexplained 06:00 · 1m 30s", "No suggestion 06:10 · 20m 00s"]
 }
 
 test "a whole day with thousands of alarms can be worked" {

@@ -3,7 +3,7 @@ import json { Json }
 import storage
 import extra/undo
 import ./rules/alarm_log { AlarmLog }
-import ./rules/carrying { carry_over }
+import ./rules/carrying { carry_over, reopen }
 import ./rules/causes
 import ./rules/layout { Line }
 import ./rules/queue as queues { Queue }
@@ -37,8 +37,7 @@ live replayed: Shift? = replay(@log, @line)
 pub live has_shift = @replayed is not none
 pub live shift = @replayed else Shift {}
 
-pub live queue =
-  Queue.restore(@shift.seconds, @saved.value.stoppages) else Queue.group(@shift.seconds, @line.hold)
+pub live queue = reopen(@shift.seconds, @saved.value.stoppages, @line.hold)
 
 pub live reviews = review_all(@queue, @shift, @line)
 

@@ -3,6 +3,24 @@ import ./layout { Hold }
 import ./queue { Queue }
 import ./stoppage { State, Stoppage }
 
+// Takes back the stoppages that were saved. If they leave out some of the downtime, it's as if that
+// had been added to the log since, and if they don't fit at all, it's grouped afresh.
+pub fn reopen(seconds: [State], saved: [Stoppage], hold: Hold) -> Queue {
+  claim result.seconds == seconds
+
+  if Queue.restore(seconds, saved) is some(queue) { return queue }
+  var fresh = Queue.group(seconds, hold)
+  if saved.is_empty() or saved.any(it => it.to > seconds.size) { return fresh }
+
+  var known = List.filled(seconds.size, State.running)
+  for stop in saved {
+    for second in stop.from..stop.to { known[second] = seconds[second] }
+  }
+
+  if Queue.restore(known, saved) is some(earlier) { carry_over(earlier, hold, edit fresh, 0) }
+  fresh
+}
+
 // Repeats in `fresh` what she did to `earlier`, which was grouped by `earlier_hold`. The new log
 // begins `offset` seconds before the old. A stoppage whose stops and runs have changed is left for
 // her to answer again.

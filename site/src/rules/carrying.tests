@@ -43,3 +43,11 @@ test "an answer isn't carried to a stop that's now longer" {
   carry_over(earlier, 2, edit fresh, 0)
   expect fresh.stoppages == [Stoppage { from: 1, to: 4 }]
 }
+
+test "all of her saved work outlasts finding more downtime elsewhere" (seconds: List<State>, moves: List<Move>) {
+  var saved = Queue.group(seconds, 2)
+  for move in moves { play(move, edit saved) }
+
+  found = Stoppage { from: seconds.size + 2, to: seconds.size + 3 }
+  expect reopen(seconds + drawn("..x"), saved.stoppages, 2).stoppages == saved.stoppages + [found]
+}
