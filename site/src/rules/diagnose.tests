@@ -73,3 +73,11 @@ test "a stray warning on the palletizer doesn't hide the fault that starved it" 
     "06:59:59 PAL ALARM Starved",
   ]) == "Carton jam"
 }
+
+test "a palletizer that waited for two sides is followed to the first of them that has a fault" {
+  waits = "06:59:50 PAL ALARM No pallet at station\n06:59:59 PAL ALARM Starved"
+  jam = "06:59:00 PACK ALARM Carton jam"
+  expect suggested([jam, waits]) == "Carton jam"
+  expect suggested([jam, "06:59:30 DISP ALARM Magazine empty", waits]) == "Magazine empty"
+  expect diagnosis_after([waits]).complaint == :waiting_for(:feeder)
+}

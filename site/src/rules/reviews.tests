@@ -29,6 +29,16 @@ test "a fault just before a break is still the suggestion" {
   expect reviews[0].proposal()?.what == "Vacuum low"
 }
 
+test "a break doesn't take the place of the palletizer's own alarm, even if it was waiting" {
+  reviews = reviews_of([
+    "08:58:50 PAL ALARM Vacuum low",
+    "08:58:58 PAL ALARM Starved",
+    "08:59:00 PAL STOP",
+    "09:15:00 PAL RUN",
+  ])
+  expect reviews[0].proposal()?.what == "Vacuum low"
+}
+
 test "a stoppage that's all inside a break needs no answer" {
   expect reviews_of(["09:00:00 PAL STOP", "09:15:00 PAL RUN"])[0].status() == :planned
   expect reviews_of(["09:00:00 PAL STOP", "09:15:01 PAL RUN"])[0].status() == :waiting

@@ -115,3 +115,50 @@ test "a start that fails a few seconds later is one failed restart, and the stop
     == ["Stoppage 1 of 1", "06:10:00 to 06:30:00"]
   expect tab.texts(css(".figures dd")) == ["19m 54s", "597", "1"]
 }
+
+const grease = "06:09:10 PAL ALARM Axis 2 grease due"
+const jam = "06:09:40 CONV ALARM Case jam"
+const starved = "06:09:58 PAL ALARM Infeed starved"
+const five_minutes = "06:10:00 PAL STOP\n06:15:00 PAL RUN"
+
+fn verdict(tab: BrowserTab) -> List<Text> { tab.texts(css(".verdict :is(h3, .badge)")) }
+
+test "a jam that starved the palletizer beats the palletizer's earlier alarm" {
+  tab = open_after_run([grease, jam, starved, five_minutes])
+  expect verdict(tab) == ["Case conveyor: Case jam", "Good fit"]
+}
+
+test "a film break that blocked the palletizer beats the palletizer's earlier alarm" {
+  tab = open_after_run([
+    grease,
+    "06:09:30 WRAP ALARM Film break",
+    "06:09:58 PAL ALARM Discharge blocked",
+    five_minutes,
+  ])
+  expect verdict(tab) == ["Stretch wrapper: Film break", "Good fit"]
+}
+
+test "a later alarm of a waiting palletizer doesn't make a close call" {
+  tab = open_after_run([jam, "06:09:50 PAL ALARM Axis 2 grease due", starved, five_minutes])
+  expect verdict(tab) == ["Case conveyor: Case jam", "Good fit"]
+}
+
+test "a waiting palletizer's own alarm is only a guess, and the card says why" {
+  tab = open_after_run([grease, starved, five_minutes])
+  expect verdict(tab) == ["Palletizer: Axis 2 grease due", "Only a guess"]
+  expect tab.has_text(css(".verdict"), "no fault fits on the side that it was waiting for")
+  expect tab.texts(css(".lane.suspect small")) == ["Doesn’t explain why it was waiting"]
+}
+
+test "the palletizer's own fault is a good fit if it wasn't waiting" {
+  tab = open_after_run([jam, "06:09:58 PAL ALARM Gripper vacuum low", five_minutes])
+  expect verdict(tab) == ["Palletizer: Gripper vacuum low", "Good fit"]
+}
+
+test "a stray alarm isn't a reason to split, if the palletizer is still waiting" {
+  tab = open_after_run([
+    jam, starved, "06:10:00 PAL STOP", "06:11:50 PAL ALARM Axis 2 grease due", "06:12:00 PAL RUN",
+    "06:12:05 PAL ALARM Infeed starved", "06:12:06 PAL STOP", "06:15:00 PAL RUN",
+  ])
+  expect tab.texts(css(".hint")) == []
+}
