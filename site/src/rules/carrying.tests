@@ -44,7 +44,10 @@ test "an answer isn't carried to a stop that's now longer" {
   expect fresh.stoppages == [Stoppage { from: 1, to: 4 }]
 }
 
-test "all of her saved work outlasts finding more downtime elsewhere" (seconds: List<State>, moves: List<Move>) {
+test "all of her saved work outlasts finding more downtime elsewhere" (
+  seconds: List<State>,
+  moves: List<Move>,
+) {
   var saved = Queue.group(seconds, 2)
   for move in moves { play(move, edit saved) }
 

@@ -50,6 +50,22 @@ pub fn Diagnosis.of(stoppage: Stoppage, alarms: [Alarm], line: Line) -> Diagnosi
     }
   }
 
+  // If the palletizer was waiting for a side and a fault there fits, such a fault is suggested.
+  claim if any alarm in alarms { explains_wait(alarm, stoppage, alarms, line) } {
+    result.suggestion is some(clue)
+      and clue.standing == :fits
+      and explains_wait(clue.alarm, stoppage, alarms, line)
+  }
+
+  // While it was waiting, nothing else is said to fit, so nothing else is a good fit or a rival.
+  claim if any side: Side { was_waiting_for(side, stoppage, alarms, line) } {
+    every clue in result.clues {
+      if clue.standing == :fits { explains_wait(clue.alarm, stoppage, alarms, line) }
+    }
+  }
+
+  claim if result.suggestion is some(clue) { result.clues.has(clue) }
+
   complaint = find_complaint(stoppage, alarms, line)
   var clues = List<Clue>(), suggestion: Clue? = none
   for alarm in alarms {
@@ -63,6 +79,23 @@ pub fn Diagnosis.of(stoppage: Stoppage, alarms: [Alarm], line: Line) -> Diagnosi
   }
 
   Diagnosis { complaint, clues, suggestion }
+}
+
+spec fn was_waiting_for(side: Side, stoppage: Stoppage, alarms: [Alarm], line: Line) -> Bool {
+  any alarm in alarms {
+    alarm.tag == line.palletizer
+      and timing(alarm, stoppage, 0) == :fits
+      and line.waits_for(alarm.text) == side
+  }
+}
+
+// Whether this is a fault whose timing fits, on a side that the palletizer was waiting for.
+pub spec fn explains_wait(alarm: Alarm, stoppage: Stoppage, alarms: [Alarm], line: Line) -> Bool {
+  alarm.tag != line.palletizer
+    and line.machine(alarm.tag) is some(machine)
+    and was_waiting_for(machine.side, stoppage, alarms, line)
+    and line.waits_for(alarm.text) is none
+    and timing(alarm, stoppage, machine.travel) == :fits
 }
 
 // An alarm on another machine that fits as well as the suggestion does.

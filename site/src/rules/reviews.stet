@@ -1,5 +1,5 @@
 // Gathers all that the operator is shown about each stoppage.
-import ./diagnose { Clue, Diagnosis }
+import ./diagnose { Clue, Diagnosis, explains_wait }
 import ./layout { Line }
 import ./queue { Queue }
 import ./stoppage { Cause, Stoppage }
@@ -31,6 +31,15 @@ pub fn Review.of(queue: Queue, index: Size, shift: Shift, line: Line) -> Review 
         and (alarm.began < result.stoppage.from
           or (alarm.began == result.stoppage.from and not alarm.follows_stop))
     }
+  }
+
+  // If a fault fits on a side that the palletizer was waiting for, she's asked to confirm one that
+  // does.
+  claim if result.lost > 0
+      and any alarm in shift.alarms { explains_wait(alarm, result.stoppage, shift.alarms, line) } {
+    result.diagnosis.suggestion is some(clue)
+      and result.proposal() == clue.cause()
+      and explains_wait(clue.alarm, result.stoppage, shift.alarms, line)
   }
 
   stop = queue.stoppages[index]
