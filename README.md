@@ -39,13 +39,17 @@ No list covers every panel's wording, and the page knows just those two words. S
 
 **Splitting or joining stoppages never changes the total downtime.** That's proved, and so is that the other stoppages are left alone (queue.stet).
 
+**When the palletizer was waiting for one side and a fault there fits, the suggestion is a fault on that side.** That's proved for the cause that the operator is asked to confirm. So is that, while it was waiting, no other alarm is rated as fitting (diagnose.stet, reviews.stet). The claims share the code's timing thresholds and its matching of phrases, which are only tested, as is the choice of "Good fit", "Close call" or "Only a guess".
+
 **After the log reports a failed restart, every second until the next run, or the log's end, is downtime.** That's proved from the lines as they were read. So is the same for a STOP, and that no other second is downtime (timeline.stet).
 
-The other proofs start from a list of the palletizer's seconds and a list of alarms. None says anything about a call that panics. **These are only tested:** reading the log's text, including which words report a failure; which logs are refused; which downtime is in a break; the list of alarms, and their order within a second; the count of failed restarts; which of the earlier alarms is suggested; the count of cases; keeping answers through an edit or a reload; and all that the page draws, saves and exports. Printing hasn't been tried.
+The other proofs start from a list of the palletizer's seconds and a list of alarms. None says anything about a call that panics. **These are only tested:** reading the log's text, including which words report a failure; which logs are refused; which downtime is in a break; the list of alarms, and their order within a second; the count of failed restarts; any other choice among the earlier alarms; the count of cases; keeping answers through an edit or a reload; and all that the page draws, saves and exports. Printing hasn't been tried.
 
 ## How a cause is suggested
 
-The palletizer's own alarms say whether it was waiting for cases, for pallets or for room, and so which side to look on. The suggestion is the earliest fault on that side whose timing fits its machine's distance: from a quarter of its travel time before the stop, to twice that time and a minute. If none fits, the page offers the next best as a guess, or nothing. These thresholds are judgment, and haven't been tuned on a real line.
+The palletizer's own alarms say whether it was waiting for cases, for pallets or for room, and so which side to look on. The suggestion is the earliest fault on that side whose timing fits its machine's distance: from a quarter of its travel time before the stop, to twice that time and a minute. If none fits, the page offers the next best as "Only a guess", or nothing. These thresholds are judgment, and haven't been tuned on a real line.
+
+While the palletizer was waiting, its own alarms come after a fitting fault on that side, whichever began first. They don't make a "Close call", or prompt a hint to split. If it waited for several sides, the page looks on the first of them that has a fitting fault.
 
 ## Where the brief was silent
 

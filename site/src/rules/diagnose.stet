@@ -12,6 +12,7 @@ const flicker = 5
 // How well an alarm explains a stoppage, with the best first.
 pub table Standing | is_suspect: Bool | label: Str {
   fits             | true             | "Fits the order and the layout"
+  stray            | true             | "Doesn’t explain why it was waiting"
   long_standing    | true             | "Old, but cleared during the stop"
   too_soon         | true             | "Too recent to have reached the palletizer"
   off_layout       | true             | "Its machine isn't in the layout"
@@ -68,7 +69,18 @@ pub fn Diagnosis.of(stoppage: Stoppage, alarms: [Alarm], line: Line) -> Diagnosi
 
   complaint = find_complaint(stoppage, alarms, line)
   var clues = List<Clue>(), suggestion: Clue? = none
-  for alarm in alarms {
+  for at, alarm in alarms {
+    invariant every clue in clues {
+      clue.standing == weigh(clue.alarm, stoppage, complaint, line)
+    }
+
+    invariant if suggestion is some(best) { clues.has(best) }
+    invariant every seen in alarms[..at] {
+      if complaint is :waiting_for(side) and is_fitting_fault(seen, side, stoppage, line) {
+        suggestion?.standing == :fits
+      }
+    }
+
     standing = weigh(alarm, stoppage, complaint, line)
     if standing == :too_old or alarm.began >= stoppage.to { continue }
     clues.push(Clue { alarm, standing })
@@ -82,6 +94,8 @@ pub fn Diagnosis.of(stoppage: Stoppage, alarms: [Alarm], line: Line) -> Diagnosi
 }
 
 spec fn was_waiting_for(side: Side, stoppage: Stoppage, alarms: [Alarm], line: Line) -> Bool {
+  opaque
+
   any alarm in alarms {
     alarm.tag == line.palletizer
       and timing(alarm, stoppage, 0) == :fits
@@ -91,9 +105,17 @@ spec fn was_waiting_for(side: Side, stoppage: Stoppage, alarms: [Alarm], line: L
 
 // Whether this is a fault whose timing fits, on a side that the palletizer was waiting for.
 pub spec fn explains_wait(alarm: Alarm, stoppage: Stoppage, alarms: [Alarm], line: Line) -> Bool {
+  any side: Side {
+    was_waiting_for(side, stoppage, alarms, line) and is_fitting_fault(alarm, side, stoppage, line)
+  }
+}
+
+spec fn is_fitting_fault(alarm: Alarm, side: Side, stoppage: Stoppage, line: Line) -> Bool {
+  opaque
+
   alarm.tag != line.palletizer
     and line.machine(alarm.tag) is some(machine)
-    and was_waiting_for(machine.side, stoppage, alarms, line)
+    and machine.side == side
     and line.waits_for(alarm.text) is none
     and timing(alarm, stoppage, machine.travel) == :fits
 }
@@ -105,14 +127,43 @@ pub fn Diagnosis.rival(self) -> Clue? {
 }
 
 // Waiting comes before a fault of its own, or a stray warning would rule out every other machine.
+// If it waited for several sides, the first that has a fitting fault is the one that counts.
 fn find_complaint(stoppage: Stoppage, alarms: [Alarm], line: Line) -> Complaint {
+  claim match result {
+    :waiting_for(side) => was_waiting_for(side, stoppage, alarms, line)
+    else => every side: Side { not was_waiting_for(side, stoppage, alarms, line) }
+  }
+
+  claim if any alarm in alarms { explains_wait(alarm, stoppage, alarms, line) } {
+    result is :waiting_for(side)
+      and any alarm in alarms { is_fitting_fault(alarm, side, stoppage, line) }
+  }
+
   own = alarms.filter(it => it.tag == line.palletizer and timing(it, stoppage, 0) == :fits)
   if own.is_empty() { return :silent }
-  side = own.filter_map(it => line.waits_for(it.text)).first() else return :own_fault
-  :waiting_for(side)
+  sides = own.filter_map(it => line.waits_for(it.text))
+  first = sides.first() else return :own_fault
+  faulty = Side.all.filter(
+    side => sides.has(side)
+      and alarms.any(it => weigh(it, stoppage, :waiting_for(side), line) == :fits)
+  )
+  prove every side: Side {
+    sides.has(side) == was_waiting_for(side, stoppage, alarms, line)
+  }
+
+  prove every side: Side {
+    faulty.has(side)
+      == (sides.has(side) and any alarm in alarms { is_fitting_fault(alarm, side, stoppage, line) })
+  }
+
+  :waiting_for(sides.first_where(side => faulty.has(side)) else first)
 }
 
 fn weigh(alarm: Alarm, stoppage: Stoppage, complaint: Complaint, line: Line) -> Standing {
+  claim if complaint is :waiting_for(side) {
+    (result == :fits) == is_fitting_fault(alarm, side, stoppage, line)
+  }
+
   if is_after(alarm, stoppage) { return :after_stop }
   machine = if alarm.tag == line.palletizer { none } else { line.machine(alarm.tag) }
   by_timing = timing(alarm, stoppage, machine?.travel else 0)
@@ -124,7 +175,9 @@ fn weigh(alarm: Alarm, stoppage: Stoppage, complaint: Complaint, line: Line) -> 
     return :wrong_side
   }
 
-  if waits_for is none { by_timing } else { :knock_on }
+  if waits_for is not none { return :knock_on }
+  is_stray = alarm.tag == line.palletizer and complaint is :waiting_for(_)
+  if is_stray and by_timing == :fits { :stray } else { by_timing }
 }
 
 fn is_after(alarm: Alarm, stoppage: Stoppage) -> Bool {

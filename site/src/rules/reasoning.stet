@@ -43,6 +43,7 @@ fn timing(clue: Clue, stopped_at: Int, line: Line) -> Text {
 }
 
 table doubt(standing: diagnose.Standing) -> Str {
+  :stray         => " It’s the palletizer’s own, and no fault fits on the side that it was waiting for."
   :long_standing => " That’s early, but it was only cleared during this stoppage."
   :too_soon      => " So it has hardly had time to."
   :off_layout    => " Its machine isn’t in the layout, so that’s all there is to go on."

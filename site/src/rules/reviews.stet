@@ -81,9 +81,10 @@ pub fn Review.suspect(self) -> Clue? {
   if @lost == 0 or @is_long_break() { none } else { @diagnosis.suggestion }
 }
 
-// A stoppage that's mostly a break is put down to that break, unless a fault fits it.
+// A stoppage that's mostly a break is put down to that break, unless a fault fits it or the
+// palletizer had just raised one of its own.
 fn Review.is_long_break(self) -> Bool {
-  0 < @lost < @on_break and @diagnosis.suggestion?.standing != :fits
+  0 < @lost < @on_break and @diagnosis.suggestion?.standing is not some(:fits | :stray)
 }
 
 // Lost output is counted in 3,600ths of a case, so that splitting a stoppage can't round any away.
