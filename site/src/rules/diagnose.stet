@@ -142,15 +142,17 @@ fn find_complaint(stoppage: Stoppage, alarms: [Alarm], line: Line) -> Complaint 
   own = alarms.filter(it => it.tag == line.palletizer and timing(it, stoppage, 0) == :fits)
   if own.is_empty() { return :silent }
   sides = own.filter_map(it => line.waits_for(it.text))
-  first = sides.first() else return :own_fault
-  faulty = Side.all.filter(
-    side => sides.has(side)
-      and alarms.any(it => weigh(it, stoppage, :waiting_for(side), line) == :fits)
-  )
   prove every side: Side {
     sides.has(side) == was_waiting_for(side, stoppage, alarms, line)
   }
 
+  first = sides.first() else return :own_fault
+  if sides.all(side => side == first) { return :waiting_for(first) }
+
+  faulty = Side.all.filter(
+    side => sides.has(side)
+      and alarms.any(it => weigh(it, stoppage, :waiting_for(side), line) == :fits)
+  )
   prove every side: Side {
     faulty.has(side)
       == (sides.has(side) and any alarm in alarms { is_fitting_fault(alarm, side, stoppage, line) })
