@@ -57,6 +57,7 @@ While the palletizer was waiting, its own alarms come after a fitting fault on t
 - Stopped time inside a planned break always goes to the break, even if a fault came first. It costs no cases.
 - A run of under 60 seconds is a failed restart, and Line setup can change that. Its seconds aren't downtime.
 - A reported failure that begins a stoppage counts as one of that stoppage's failed restarts.
+- A stoppage that's mostly a planned break is suggested as "Break ran long", unless a fault fits or the palletizer had just raised one of its own.
 - An alarm that's logged after the STOP is too late, even in the same second. The operator can still choose it herself.
 - After a split the first part keeps the answer, and after a join the earlier stoppage's answer stands for both.
 - If a saved shift's log turns out to have more downtime than its saved stoppages, those that haven't changed keep their answers.
