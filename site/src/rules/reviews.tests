@@ -74,3 +74,24 @@ test "a failure after a full minute's run is a new stoppage, and later alarms ar
   expect figures(reviews) == [(120, 60, 0), (1020, 510, 1)]
   expect reviews.all(it => it.proposal() is none)
 }
+
+test "a restart in the STOP's own second doesn't let a later alarm be suggested" {
+  halt = each("STOP", "START failed")
+  again = each("RESTART failed", "STOP")
+  reviews = reviews_of([
+    "06:00 PAL RUN", "06:10 PAL {halt}", "06:10 PAL RESTART", "06:10 PAL ALARM Guard door open",
+    "06:10 PAL {again}", "06:15 PAL RUN",
+  ])
+  expect reviews.map(it => it.proposal()) == [none]
+  expect reviews[0].diagnosis.clues.map(it => it.standing) == [:after_stop]
+}
+
+test "a part that's split off at a STOP or a failure is explained only by an alarm ahead of that" {
+  halt = "06:12:00 PAL {each("STOP", "RESTART failed")}"
+  door = "06:12:00 PAL ALARM Guard door open"
+  (lines, expected) = each(("{door}\n{halt}", "Guard door open"), ("{halt}\n{door}", ""))
+  shift = shift_of(["06:10:00 PAL STOP", lines, "06:15:00 PAL RUN"])
+  var queue = Queue.group(shift.seconds, 60)
+  queue.split(0, 120)
+  expect (Review.of(queue, 1, shift, layout.example).proposal()?.what else "") == expected
+}

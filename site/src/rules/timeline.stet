@@ -10,7 +10,7 @@ pub data Alarm {
   text: Text,
   began: Size,
   cleared: Size? = none,
-  // The palletizer stopped in the same second, and the log has that first.
+  // The log has a STOP or a failure of the palletizer ahead of it, in the same second.
   follows_stop: Bool = false,
 }
 
@@ -61,21 +61,19 @@ pub fn Shift.replay(log: AlarmLog, line: Line) -> Shift {
     shift.date = Moment.checked_from_ms(first.ms).map(it => time.date(it))
   }
 
-  var stopped_at: Size? = none
+  var last_halt: Size? = none
   for at, entry in log.entries {
     invariant shift.seconds.size == if at == 0 { 0 } else { second_of(log.entries, at - 1) }
     invariant every second, state in shift.seconds {
       (state != :running) == is_down(log.entries, line.palletizer, second)
     }
 
-    invariant (stopped_at is not none)
-      == is_down(log.entries[..at], line.palletizer, shift.seconds.size)
+    invariant shift.ends_stopped == is_down(log.entries[..at], line.palletizer, shift.seconds.size)
 
-    shift.pass_time(entry.ms.floor_div(1000) - origin, stopped_at is not none, line)
-    shift.record(entry, edit stopped_at, entry.tag == line.palletizer)
+    shift.pass_time(entry.ms.floor_div(1000) - origin, line)
+    shift.record(entry, edit last_halt, entry.tag == line.palletizer)
   }
 
-  shift.ends_stopped = stopped_at is not none
   shift
 }
 
@@ -100,9 +98,9 @@ spec fn is_down(entries: [Entry], palletizer: Str, second: Int) -> Bool {
   }
 }
 
-fn Shift.pass_time(edit self, until: Int, is_stopped: Bool, line: Line) {
+fn Shift.pass_time(edit self, until: Int, line: Line) {
   for second in @seconds.size..until {
-    if not is_stopped {
+    if not @ends_stopped {
       @seconds.push(:running)
     } else if line.breaks.any(it => it.covers(@start + second)) {
       @seconds.push(:on_break)
@@ -112,28 +110,37 @@ fn Shift.pass_time(edit self, until: Int, is_stopped: Bool, line: Line) {
   }
 }
 
-fn Shift.record(edit self, entry: Entry, edit stopped_at: Size?, is_palletizer: Bool) {
+// `last_halt` is the second of the latest STOP or failure. A run doesn't clear it, since the
+// palletizer may stop again within that second.
+fn Shift.record(edit self, entry: Entry, edit last_halt: Size?, is_palletizer: Bool) {
   now = @seconds.size
   match entry.event {
     :alarm => @alarms.push(Alarm {
       tag: entry.tag,
       text: entry.text,
       began: now,
-      follows_stop: stopped_at == now,
+      follows_stop: last_halt == now,
     })
     :clear => @clear_alarms(entry, now)
     :note => if not entry.text.is_empty() { @notes.push(Note { at: now, text: entry.text }) }
     _ if not is_palletizer => {}
-    :stop => stopped_at = stopped_at else now
-    :run => if stopped_at.take() is not none { @restarts.push(Restart { at: now }) }
+    :stop => {
+      @ends_stopped = true
+      last_halt = now
+    }
+    :run => {
+      if @ends_stopped { @restarts.push(Restart { at: now }) }
+      @ends_stopped = false
+    }
     :failed_start => {
-      if stopped_at is none and not @restarts.is_empty() {
+      if not @ends_stopped and not @restarts.is_empty() {
         @restarts[@restarts.size - 1].failed_at = now
       } else {
         @restarts.push(Restart { at: now })
       }
 
-      stopped_at = stopped_at else now
+      @ends_stopped = true
+      last_halt = now
     }
     :rate(cases_per_hour) => @rates.push(RateChange { from: now, cases_per_hour })
   }
