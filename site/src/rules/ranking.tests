@@ -78,3 +78,28 @@ test "a suggested alarm is never logged after its stoppage's STOP or failure" (
     expect number < lead_up.size
   }
 }
+
+// With such short pauses, many lines share a second.
+type Blink = Int where 0 <= it <= 1
+
+test "an alarm after a STOP in a stoppage's first second isn't suggested, wherever it's split" (
+  script: List<(Blink, Happening)>,
+) {
+  shift = night_shift(script.map(((pause, happening)) => (Pause(pause), happening)))
+  var cut = Queue.group(shift.seconds, night_line.hold)
+  for second in 0..shift.seconds.size {
+    if cut.stoppages.find_where(it => it.can_split_at(second)) is some(at) { cut.split(at, second) }
+  }
+
+  for review in reviews.review_all(cut, shift, night_line) {
+    cause = review.proposal() else continue
+    number = cause.what.cut('#').1?.to_int() else panic("each line has a number")
+    var now = 0
+    for (pause, happening) in script[..number + 1] {
+      now += pause
+      if happening is :stop | :failed { expect now < review.stoppage.from }
+    }
+
+    expect now <= review.stoppage.from
+  }
+}

@@ -3,9 +3,11 @@ import time
 import unicode
 import ./alarm_log { AlarmLog, Entry, day_ms }
 import ./layout { Line }
+import ./logged { has_halt_in, is_down, second_of }
 import ./stoppage { State, Stoppage }
 
 pub data Alarm {
+  entry: Size,  // Its line's place among the log's entries.
   tag: Text,
   text: Text,
   began: Size,
@@ -49,6 +51,15 @@ pub fn Shift.replay(log: AlarmLog, line: Line) -> Shift {
     }
   }
 
+  // The alarms are the log's ALARM lines, each once and in the log's order.
+  claim if succeeds {
+    are_alarms_up_to(result.alarms, log.entries, log.entries.size)
+  }
+
+  claim if succeeds {
+    every alarm in result.alarms { alarm.is_as_logged(log.entries, line.palletizer) }
+  }
+
   first = log.entries.first() else fail Unusable.empty
   if log.entries.any(entry => entry.ms - first.ms > day_ms) { fail Unusable.over_a_day }
   if not log.entries.any(entry => entry.gives_state_of(line.palletizer)) {
@@ -70,32 +81,41 @@ pub fn Shift.replay(log: AlarmLog, line: Line) -> Shift {
 
     invariant shift.ends_stopped == is_down(log.entries[..at], line.palletizer, shift.seconds.size)
 
+    invariant are_alarms_up_to(shift.alarms, log.entries, at)
+    invariant every alarm in shift.alarms { alarm.is_as_logged(log.entries, line.palletizer) }
+    invariant (last_halt else 0) <= shift.seconds.size
+    invariant (last_halt == shift.seconds.size)
+      == has_halt_in(log.entries, at, line.palletizer, shift.seconds.size)
+
     shift.pass_time(entry.ms.floor_div(1000) - origin, line)
-    shift.record(entry, edit last_halt, entry.tag == line.palletizer)
+    shift.record(at, entry, edit last_halt, entry.tag == line.palletizer)
   }
 
   shift
 }
 
-// The second of the shift in which a line was logged.
-spec fn second_of(entries: [Entry], index: Int) -> Int {
-  require 0 <= index < entries.size
+// Whether each ALARM line ahead of `end` has an alarm, in the same order.
+spec fn are_alarms_up_to(alarms: [Alarm], entries: [Entry], end: Int) -> Bool {
+  require end <= entries.size
 
-  entries[index].ms.floor_div(1000) - entries[0].ms.floor_div(1000)
+  (every alarm in alarms { alarm.entry < end })
+    and (every later in 0..alarms.size {
+      every earlier in 0..later { alarms[earlier].entry < alarms[later].entry }
+    })
+    and every at in 0..end {
+      if entries[at].event == :alarm {
+        any i in 0..alarms.size { alarms[i].entry == at }
+      }
+    }
 }
 
-// Whether by this second the log has reported a stop or a failure, and no run since.
-spec fn is_down(entries: [Entry], palletizer: Str, second: Int) -> Bool {
-  any halt in 0..entries.size {
-    entries[halt].tag == palletizer
-      and entries[halt].event is :stop | :failed_start
-      and second_of(entries, halt) <= second
-      and every later in halt + 1..entries.size {
-        if entries[later].tag == palletizer and entries[later].event == :run {
-          second_of(entries, later) > second
-        }
-      }
-  }
+pub spec fn Alarm.is_as_logged(self, entries: [Entry], palletizer: Str) -> Bool {
+  @entry < entries.size
+    and entries[@entry].event == :alarm
+    and @tag == entries[@entry].tag
+    and @text == entries[@entry].text
+    and @began == second_of(entries, @entry)
+    and @follows_stop == has_halt_in(entries, @entry, palletizer, @began)
 }
 
 fn Shift.pass_time(edit self, until: Int, line: Line) {
@@ -112,10 +132,11 @@ fn Shift.pass_time(edit self, until: Int, line: Line) {
 
 // `last_halt` is the second of the latest STOP or failure. A run doesn't clear it, since the
 // palletizer may stop again within that second.
-fn Shift.record(edit self, entry: Entry, edit last_halt: Size?, is_palletizer: Bool) {
+fn Shift.record(edit self, at: Size, entry: Entry, edit last_halt: Size?, is_palletizer: Bool) {
   now = @seconds.size
   match entry.event {
     :alarm => @alarms.push(Alarm {
+      entry: at,
       tag: entry.tag,
       text: entry.text,
       began: now,

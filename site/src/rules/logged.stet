@@ -1,0 +1,37 @@
+// What the log's lines say, for claims to judge the code by. None of this is run, and it shares
+// nothing with the replay.
+import ./alarm_log { Entry }
+
+// The second of the shift in which a line was logged.
+pub spec fn second_of(entries: [Entry], index: Int) -> Int {
+  require 0 <= index < entries.size
+
+  entries[index].ms.floor_div(1000) - entries[0].ms.floor_div(1000)
+}
+
+// Whether this line is a STOP of the palletizer, or says that it failed to start.
+pub spec fn is_halt(entry: Entry, palletizer: Str) -> Bool {
+  entry.tag == palletizer and entry.event is :stop | :failed_start
+}
+
+// Whether by this second the log has reported a stop or a failure, and no run since.
+pub spec fn is_down(entries: [Entry], palletizer: Str, second: Int) -> Bool {
+  any halt in 0..entries.size {
+    is_halt(entries[halt], palletizer)
+      and second_of(entries, halt) <= second
+      and every later in halt + 1..entries.size {
+        if entries[later].tag == palletizer and entries[later].event == :run {
+          second_of(entries, later) > second
+        }
+      }
+  }
+}
+
+// Whether a line ahead of `end` reports a stop or a failure in this very second.
+pub spec fn has_halt_in(entries: [Entry], end: Int, palletizer: Str, second: Int) -> Bool {
+  require end <= entries.size
+
+  any halt in 0..end {
+    is_halt(entries[halt], palletizer) and second_of(entries, halt) == second
+  }
+}
