@@ -1,6 +1,7 @@
 // What the log's lines say, for claims to judge the code by. None of this is run, and it shares
 // nothing with the replay.
 import ./alarm_log { Entry }
+import ./layout { Line }
 
 // The second of the shift in which a line was logged.
 pub spec fn second_of(entries: [Entry], index: Int) -> Int {
@@ -33,5 +34,17 @@ pub spec fn has_halt_in(entries: [Entry], end: Int, palletizer: Str, second: Int
 
   any halt in 0..end {
     is_halt(entries[halt], palletizer) and second_of(entries, halt) == second
+  }
+}
+
+// Whether this second is in one of the day's planned breaks, or in one that began the day before.
+pub spec fn is_planned(entries: [Entry], line: Line, second: Int) -> Bool {
+  require entries.size > 0
+
+  clock = (entries[0].ms.floor_div(1000) + second).floor_mod(86_400)
+  any planned in line.breaks {
+    start = planned.start.ms_since_midnight() / 1000
+    end = start + planned.minutes * 60
+    start <= clock < end or clock + 86_400 < end
   }
 }

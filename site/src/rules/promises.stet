@@ -28,8 +28,7 @@ pub proof fn no_late_alarm_is_suggested(log: AlarmLog, line: Line, queue: Queue,
 spec fn is_ahead_of_stop(entries: [Entry], at: Int, palletizer: Str, from: Int) -> Bool {
   require 0 <= at < entries.size
 
-  second_of(entries, at) <= from
-    and every halt, entry in entries {
-      if is_halt(entry, palletizer) and second_of(entries, halt) >= from { at < halt }
-    }
+  second_of(entries, at) <= from and every halt, entry in entries {
+    if is_halt(entry, palletizer) and second_of(entries, halt) >= from { at < halt }
+  }
 }

@@ -3,7 +3,7 @@ import time
 import unicode
 import ./alarm_log { AlarmLog, Entry, day_ms }
 import ./layout { Line }
-import ./logged { has_halt_in, is_down, second_of }
+import ./logged { has_halt_in, is_down, is_planned, second_of }
 import ./stoppage { State, Stoppage }
 
 pub data Alarm {
@@ -51,6 +51,15 @@ pub fn Shift.replay(log: AlarmLog, line: Line) -> Shift {
     }
   }
 
+  // Downtime goes to a planned break just when the clock is inside one.
+  claim if succeeds {
+    every second, state in result.seconds {
+      if state != :running {
+        (state == :on_break) == is_planned(log.entries, line, second)
+      }
+    }
+  }
+
   // The alarms are the log's ALARM lines, each once and in the log's order.
   claim if succeeds {
     are_alarms_up_to(result.alarms, log.entries, log.entries.size)
@@ -77,6 +86,12 @@ pub fn Shift.replay(log: AlarmLog, line: Line) -> Shift {
     invariant shift.seconds.size == if at == 0 { 0 } else { second_of(log.entries, at - 1) }
     invariant every second, state in shift.seconds {
       (state != :running) == is_down(log.entries, line.palletizer, second)
+    }
+
+    invariant every second, state in shift.seconds {
+      if state != :running {
+        (state == :on_break) == is_planned(log.entries, line, second)
+      }
     }
 
     invariant shift.ends_stopped == is_down(log.entries[..at], line.palletizer, shift.seconds.size)
