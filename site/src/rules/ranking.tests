@@ -79,13 +79,14 @@ test "a suggested alarm is never logged after its stoppage's STOP or failure" (
   }
 }
 
-// With such short pauses, many lines share a second.
-type Blink = Int where 0 <= it <= 1
+// Only the last of these moves the clock, so many lines share a second.
+const beats: List<(Pause, Happening)> = [
+  (0, :stop), (0, :run), (0, :failed), (0, :fault), (1, :other),
+]
 
-test "an alarm after a STOP in a stoppage's first second isn't suggested, wherever it's split" (
-  script: List<(Blink, Happening)>,
-) {
-  shift = night_shift(script.map(((pause, happening)) => (Pause(pause), happening)))
+test "in no order of four lines is a late alarm suggested, wherever the stoppage is split" {
+  script: List<(Pause, Happening)> = [each(beats), each(beats), each(beats), each(beats), (1, :run)]
+  shift = night_shift(script)
   var cut = Queue.group(shift.seconds, night_line.hold)
   for second in 0..shift.seconds.size {
     if cut.stoppages.find_where(it => it.can_split_at(second)) is some(at) { cut.split(at, second) }
