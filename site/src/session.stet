@@ -35,7 +35,7 @@ pub live log = @saved.value.log
 pub live line = @saved.value.line
 live replayed: Shift? = replay(@log, @line)
 pub live has_shift = @replayed is not none
-pub live shift = @replayed else Shift {}
+pub live shift = @replayed else Shift.empty()
 
 pub live queue = reopen(@shift.seconds, @saved.value.stoppages, @line.hold)
 

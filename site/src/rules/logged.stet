@@ -48,3 +48,18 @@ pub spec fn is_planned(entries: [Entry], line: Line, second: Int) -> Bool {
     start <= clock < end or clock + 86_400 < end
   }
 }
+
+// The palletizer's cases an hour in this second, by its latest RATE ahead of the line `end`.
+pub spec fn logged_rate(entries: [Entry], end: Int, line: Line, second: Int) -> Int {
+  require 0 <= end <= entries.size
+
+  if end == 0 { return line.cases_per_hour }
+  last = entries[end - 1]
+  if last.tag == line.palletizer
+      and last.event is :rate(rate)
+      and second_of(entries, end - 1) <= second {
+    rate
+  } else {
+    logged_rate(entries, end - 1, line, second)
+  }
+}

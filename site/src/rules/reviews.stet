@@ -3,7 +3,7 @@ import ./diagnose { Clue, Diagnosis, explains_wait }
 import ./layout { Line }
 import ./queue { Queue }
 import ./stoppage { Cause, Stoppage }
-import ./timeline { Shift }
+import ./timeline { Shift, rate_in }
 
 pub const long_break = Cause { machine: "", what: "Break ran long" }
 
@@ -18,7 +18,25 @@ pub data Review {
 }
 
 pub fn review_all(queue: Queue, shift: Shift, line: Line) -> List<Review> {
+  claim are_reviews_of(result, queue, shift, line)
+
   List.filled_by(queue.stoppages.size, index => Review.of(queue, index, shift, line))
+}
+
+// Whether each stoppage has one review, with its own figures.
+pub spec fn are_reviews_of(all: [Review], queue: Queue, shift: Shift, line: Line) -> Bool {
+  all.size == queue.stoppages.size and every i, review in all {
+    review.index == i
+      and review.stoppage == queue.stoppages[i]
+      and review.has_own_figures(queue, shift, line)
+  }
+}
+
+pub spec fn Review.has_own_figures(self, queue: Queue, shift: Shift, line: Line) -> Bool {
+  @stoppage.to <= queue.seconds.size
+    and @lost == @stoppage.time_in(queue.seconds, :stopped)
+    and @on_break == @stoppage.time_in(queue.seconds, :on_break)
+    and @output == output_between(@stoppage.from, @stoppage.to, shift, line)
 }
 
 pub fn Review.of(queue: Queue, index: Size, shift: Shift, line: Line) -> Review {
@@ -41,6 +59,8 @@ pub fn Review.of(queue: Queue, index: Size, shift: Shift, line: Line) -> Review 
       and result.proposal() == clue.cause()
       and explains_wait(clue.alarm, result.stoppage, shift.alarms, line)
   }
+
+  claim result.index == index and result.has_own_figures(queue, shift, line)
 
   stop = queue.stoppages[index]
   Review {
@@ -90,18 +110,28 @@ fn Review.is_long_break(self) -> Bool {
 // Lost output is counted in 3,600ths of a case, so that splitting a stoppage can't round any away.
 pub type Output = Int
 
-pub fn whole_cases(output: Output) -> Int { (output + 1800) / 3600 }
+pub fn whole_cases(output: Output) -> Int {
+  // That's the nearest whole case, and a half is rounded up.
+  claim if output >= 0 { -1800 < result * 3600 - output <= 1800 }
+
+  (output + 1800) / 3600
+}
+
+// A stopped second costs what the palletizer would have made in it. A break or a run costs nothing.
+pub spec fn output_between(from: Int, to: Int, shift: Shift, line: Line) -> Int {
+  range_list(from, to).sum(second => if shift.seconds.get(second) == :stopped {
+    rate_in(shift.rates, line, second)
+  } else {
+    0
+  })
+}
 
 fn lost_output(stop: Stoppage, shift: Shift, line: Line) -> Output {
+  claim result == output_between(stop.from, stop.to, shift, line)
+
   var output = 0
   for second in stop.from..stop.to {
-    if shift.seconds[second] != :stopped { continue }
-    changes = shift.rates.partition_point(change => change.from <= second)
-    output += if changes == 0 {
-      line.cases_per_hour
-    } else {
-      shift.rates[changes - 1].cases_per_hour
-    }
+    if shift.seconds[second] == :stopped { output += shift.rate_at(second, line) }
   }
 
   output

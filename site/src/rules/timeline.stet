@@ -3,7 +3,7 @@ import time
 import unicode
 import ./alarm_log { AlarmLog, Entry, day_ms }
 import ./layout { Line }
-import ./logged { has_halt_in, is_down, is_planned, second_of }
+import ./logged { has_halt_in, is_down, is_planned, logged_rate, second_of }
 import ./stoppage { State, Stoppage }
 
 pub data Alarm {
@@ -22,16 +22,22 @@ pub data Restart { at: Size, failed_at: Size? = none }
 pub data RateChange { from: Size, cases_per_hour: u32 }
 pub data Note { at: Size, text: Text }
 
-pub data Shift {
-  start: Int = 0,  // The first line's time, in seconds from midnight.
-  date: time.Date? = none,
-  seconds: List<State> = [],
-  alarms: List<Alarm> = [],
-  restarts: List<Restart> = [],  // Each that was tried, whether or not it held.
-  rates: List<RateChange> = [],
-  notes: List<Note> = [],
-  ends_stopped: Bool = false,
+pub type Shift {
+  pub readonly start: Int = 0,  // The first line's time, in seconds from midnight.
+  pub readonly date: time.Date? = none,
+  pub readonly seconds: List<State> = [],
+  pub readonly alarms: List<Alarm> = [],
+  pub readonly restarts: List<Restart> = [],  // Each that was tried, whether or not it held.
+  pub readonly rates: List<RateChange> = [],
+  pub readonly notes: List<Note> = [],
+  pub readonly ends_stopped: Bool = false,
 }
+  claim every later, change in @rates {
+    change.from <= @seconds.size
+      and every earlier in 0..later { @rates[earlier].from <= change.from }
+  }
+
+pub fn Shift.empty() -> Shift { Shift {} }
 
 pub type Unusable = empty | over_a_day | no_palletizer
 
@@ -69,6 +75,14 @@ pub fn Shift.replay(log: AlarmLog, line: Line) -> Shift {
     every alarm in result.alarms { alarm.is_as_logged(log.entries, line.palletizer) }
   }
 
+  // The palletizer's rate is the line's, until one of its own RATE lines changes it.
+  claim if succeeds {
+    every second: Int {
+      rate_in(result.rates, line, second)
+        == logged_rate(log.entries, log.entries.size, line, second)
+    }
+  }
+
   first = log.entries.first() else fail Unusable.empty
   if log.entries.any(entry => entry.ms - first.ms > day_ms) { fail Unusable.over_a_day }
   if not log.entries.any(entry => entry.gives_state_of(line.palletizer)) {
@@ -98,6 +112,10 @@ pub fn Shift.replay(log: AlarmLog, line: Line) -> Shift {
 
     invariant are_alarms_up_to(shift.alarms, log.entries, at)
     invariant every alarm in shift.alarms { alarm.is_as_logged(log.entries, line.palletizer) }
+    invariant every second: Int {
+      rate_in(shift.rates, line, second) == logged_rate(log.entries, at, line, second)
+    }
+
     invariant (last_halt else 0) <= shift.seconds.size
     invariant (last_halt == shift.seconds.size)
       == has_halt_in(log.entries, at, line.palletizer, shift.seconds.size)
@@ -189,6 +207,23 @@ fn Shift.clear_alarms(edit self, entry: Entry, now: Size) {
     if entry.text.is_empty() or unicode.equals_no_case(entry.text, alarm.text) {
       alarm.cleared = now
     }
+  }
+}
+
+// The palletizer's cases an hour in this second.
+pub fn Shift.rate_at(self, second: Int, line: Line) -> u32 {
+  claim result == rate_in(@rates, line, second)
+
+  changes = @rates.partition_point(change => change.from <= second)
+  if changes == 0 { line.cases_per_hour } else { @rates[changes - 1].cases_per_hour }
+}
+
+pub spec fn rate_in(rates: [RateChange], line: Line, second: Int) -> Int {
+  last = rates.last() else return line.cases_per_hour
+  if last.from <= second {
+    last.cases_per_hour
+  } else {
+    rate_in(rates[..rates.size - 1], line, second)
   }
 }
 
