@@ -63,3 +63,18 @@ pub spec fn logged_rate(entries: [Entry], end: Int, line: Line, second: Int) -> 
     logged_rate(entries, end - 1, line, second)
   }
 }
+
+// The output lost from the second `from` up to `to`, in 3,600ths of a case.
+pub spec fn logged_output(entries: [Entry], line: Line, from: Int, to: Int) -> Int {
+  require entries.size > 0
+
+  range_list(from, to)
+    .sum(
+      second => if is_down(entries, line.palletizer, second)
+          and not is_planned(entries, line, second) {
+        logged_rate(entries, entries.size, line, second)
+      } else {
+        0
+      }
+    )
+}

@@ -2,9 +2,12 @@
 // claims its own step, and these show that the steps meet.
 import ./alarm_log { AlarmLog, Entry }
 import ./layout { Line }
-import ./logged { is_halt, second_of }
+import ./logged { is_halt, logged_output, second_of }
 import ./queue { Queue }
-import ./reviews { Review, long_break }
+import ./ranking { Report }
+import ./reviews {
+  Review, is_nearest_case, long_break, output_between, review_all, reviews_hold_all_output,
+}
 import ./timeline { Shift }
 
 // The cause that she's asked to confirm is a long break, or else an ALARM line from before the
@@ -30,5 +33,25 @@ spec fn is_ahead_of_stop(entries: [Entry], at: Int, palletizer: Str, from: Int) 
 
   second_of(entries, at) <= from and every halt, entry in entries {
     if is_halt(entry, palletizer) and second_of(entries, halt) >= from { at < halt }
+  }
+}
+
+// The cases lost follow from the log alone. This holds for any queue of the shift's seconds, so no
+// split, join or answer can change their total.
+pub proof fn cases_lost_follow_from_the_log(log: AlarmLog, line: Line, queue: Queue) {
+  require log.is_in_order()
+  claim if Shift.replay(log, line) returns shift
+      and queue.seconds == shift.seconds
+      and review_all(queue, shift, line) returns all
+      and Report.of(queue, all, line) returns report {
+    is_nearest_case(report.cases, logged_output(log.entries, line, 0, queue.seconds.size))
+  }
+
+  if Shift.replay(log, line) returns shift
+      and queue.seconds == shift.seconds
+      and review_all(queue, shift, line) returns all {
+    reviews_hold_all_output(all, queue, shift, line)
+    prove output_between(0, queue.seconds.size, shift, line)
+      == logged_output(log.entries, line, 0, queue.seconds.size)
   }
 }

@@ -146,3 +146,15 @@ pub proof fn stoppages_hold_all(queue: Queue, state: State) {
 
   hold_all_up_to(queue.stoppages, queue.seconds, queue.seconds.size, state)
 }
+
+// The same goes for any cost that only a stopped second has.
+pub proof fn stoppages_bear_all(queue: Queue, cost: fn(Int) -> Int) {
+  require every second, state in queue.seconds {
+    if state == :running { cost(second) == 0 }
+  }
+
+  claim queue.stoppages.sum(it => range_list(it.from, it.to).sum(cost))
+    == range_list(0, queue.seconds.size).sum(cost)
+
+  bear_all_up_to(queue.stoppages, queue.seconds, queue.seconds.size, cost)
+}

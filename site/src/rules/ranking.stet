@@ -4,7 +4,7 @@ import fields
 import ./layout { Line }
 import ./ledger as ledgers { Ledger }
 import ./queue { Queue }
-import ./reviews { Review, whole_cases }
+import ./reviews { Review, is_nearest_case, whole_cases }
 import ./wording { cause_name }
 
 pub data Rank { id: Int, name: Text, machine: Text, seconds: Int, cases: Int, stoppages: Int }
@@ -19,6 +19,12 @@ pub data Report {
 }
 
 pub fn Report.of(queue: Queue, all: [Review], line: Line) -> Report {
+  claim is_nearest_case(result.cases, all.sum(it => it.output))
+  claim is_nearest_case(
+    result.unexplained_cases,
+    all.sum(it => if it.stoppage.answer is :waiting | :unknown { it.output } else { 0 }),
+  )
+
   ledger = Ledger.of(queue)
   Report {
     ranks: rank(ledger, all, line),

@@ -1,7 +1,7 @@
 // Gathers all that the operator is shown about each stoppage.
 import ./diagnose { Clue, Diagnosis, explains_wait }
 import ./layout { Line }
-import ./queue { Queue }
+import ./queue { Queue, stoppages_bear_all }
 import ./stoppage { Cause, Stoppage }
 import ./timeline { Shift, rate_in }
 
@@ -111,19 +111,23 @@ fn Review.is_long_break(self) -> Bool {
 pub type Output = Int
 
 pub fn whole_cases(output: Output) -> Int {
-  // That's the nearest whole case, and a half is rounded up.
-  claim if output >= 0 { -1800 < result * 3600 - output <= 1800 }
+  claim is_nearest_case(result, output)
 
-  (output + 1800) / 3600
+  (output + 1800).floor_div(3600)
+}
+
+// A half is rounded up.
+pub spec fn is_nearest_case(cases: Int, output: Int) -> Bool {
+  -1800 < cases * 3600 - output <= 1800
+}
+
+pub spec fn output_between(from: Int, to: Int, shift: Shift, line: Line) -> Int {
+  range_list(from, to).sum(second => output_in(second, shift, line))
 }
 
 // A stopped second costs what the palletizer would have made in it. A break or a run costs nothing.
-pub spec fn output_between(from: Int, to: Int, shift: Shift, line: Line) -> Int {
-  range_list(from, to).sum(second => if shift.seconds.get(second) == :stopped {
-    rate_in(shift.rates, line, second)
-  } else {
-    0
-  })
+spec fn output_in(second: Int, shift: Shift, line: Line) -> Int {
+  if shift.seconds.get(second) == :stopped { rate_in(shift.rates, line, second) } else { 0 }
 }
 
 fn lost_output(stop: Stoppage, shift: Shift, line: Line) -> Output {
@@ -135,6 +139,16 @@ fn lost_output(stop: Stoppage, shift: Shift, line: Line) -> Output {
   }
 
   output
+}
+
+// However the queue has been cut up, its stoppages lose just what the whole shift did.
+pub proof fn reviews_hold_all_output(all: [Review], queue: Queue, shift: Shift, line: Line) {
+  require queue.seconds == shift.seconds and are_reviews_of(all, queue, shift, line)
+  claim all.sum(it => it.output) == output_between(0, queue.seconds.size, shift, line)
+
+  stoppages_bear_all(queue, second => output_in(second, shift, line))
+  prove all.map(it => it.output)
+    == queue.stoppages.map(it => output_between(it.from, it.to, shift, line))
 }
 
 // The first stoppage from `start` on that needs an answer, going round to the top if need be.

@@ -45,6 +45,14 @@ pub type Unusable = empty | over_a_day | no_palletizer
 pub fn Shift.replay(log: AlarmLog, line: Line) -> Shift {
   proved require log.is_in_order()
 
+  // A log is refused only if it's over a day long, or never says whether the palletizer is running.
+  claim succeeds
+    == (log.entries.size > 0
+      and log.entries[log.entries.size - 1].ms - log.entries[0].ms <= 24 * 3_600_000
+      and any entry in log.entries {
+        entry.tag == line.palletizer and entry.event is :stop | :run | :failed_start
+      })
+
   // The shift has every second up to the log's end.
   claim if succeeds {
     result.seconds.size == second_of(log.entries, log.entries.size - 1)
