@@ -57,7 +57,7 @@ pub fn Ledger.of(queue: Queue) -> Ledger {
   ledger
 }
 
-spec fn time_answered(queue: Queue, stoppages: [Stoppage], answer: Answer) -> Int {
+pub spec fn time_answered(queue: Queue, stoppages: [Stoppage], answer: Answer) -> Int {
   require every stoppage in stoppages { stoppage.to <= queue.seconds.size }
 
   stoppages.sum(it => if it.answer == answer { it.time_in(queue.seconds, :stopped) } else { 0 })

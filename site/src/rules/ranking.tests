@@ -1,5 +1,6 @@
-// These follow a log from its text to the report, through the steps that aren't proved.
+// These follow a log from its text to the report.
 import ./alarm_log { AlarmLog }
+import ./helpers { shift_of }
 import ./timeline { Shift }
 
 table Happening | words: Str {
@@ -103,4 +104,20 @@ test "in no order of four lines is a late alarm suggested, wherever the stoppage
 
     expect now <= review.stoppage.from
   }
+}
+
+test "the same words on two machines are two rows, and of equal times the costlier is first" {
+  shift = shift_of([
+    "06:00 PAL STOP", "06:02 PAL RUN", "06:05 PAL RATE 3600", "06:10 PAL STOP", "06:12 PAL RUN",
+    "09:00 PAL STOP", "09:15 PAL RUN",
+  ])
+  var answered = Queue.group(shift.seconds, 60)
+  for index, machine in ["PACK", "WRAP", "FILL"] {
+    answered.answer(index, :caused_by(Cause { machine, what: "Jam" }))
+  }
+
+  // The filler was given a stoppage that's all in a break, so it has no row.
+  report = Report.of(answered, reviews.review_all(answered, shift, layout.example), layout.example)
+  expect report.ranks.map(it => "{it.name}, {it.seconds}s, {it.cases}")
+    == ["Stretch wrapper: Jam, 120s, 120", "Case packer: Jam, 120s, 60"]
 }
