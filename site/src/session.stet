@@ -3,7 +3,7 @@ import json { Json }
 import storage
 import extra/undo
 import ./rules/alarm_log { AlarmLog }
-import ./rules/carrying { carry_over, reopen }
+import ./rules/carrying { reopen, requeue }
 import ./rules/causes
 import ./rules/layout { Line }
 import ./rules/queue as queues { Queue }
@@ -61,9 +61,7 @@ pub fn start_shift(new_log: Str, new_line: Line) {
 pub fn revise(new_log: Str, new_line: Line) {
   var work = Work { ..@saved.value, log: new_log, line: new_line }
   if @has_shift and replay(new_log, new_line) is some(revised) {
-    var fresh = Queue.group(revised.seconds, new_line.hold)
-    carry_over(@queue, @line.hold, edit fresh, @shift.start - revised.start)
-    work.stoppages = fresh.stoppages
+    work.stoppages = requeue(@queue, @shift, @line.hold, revised, new_line.hold).stoppages
   }
 
   save(work)

@@ -2,6 +2,7 @@
 import ./layout { Hold }
 import ./queue { Queue }
 import ./stoppage { State, Stoppage }
+import ./timeline { Shift }
 
 // Takes back the stoppages that were saved. If they leave out some of the downtime, it's as if that
 // had been added to the log since, and if they don't fit at all, it's grouped afresh.
@@ -21,15 +22,40 @@ pub fn reopen(seconds: [State], saved: [Stoppage], hold: Hold) -> Queue {
   fresh
 }
 
+// The queue for the shift `now`, with what she did to `earlier`, which was the queue for `was`.
+pub fn requeue(earlier: Queue, was: Shift, earlier_hold: Hold, now: Shift, hold: Hold) -> Queue {
+  var fresh = Queue.group(now.seconds, hold)
+  carry_over(earlier, earlier_hold, edit fresh, head_start(was, now))
+  fresh
+}
+
+// How many seconds before the old log the new one begins. Unless both have dates, the clock leaves
+// the day open, and it's the one on which they overlap the most.
+fn head_start(was: Shift, now: Shift) -> Int {
+  by_clock = was.start - now.start
+  if was.date is some(old_date) and now.date is some(new_date) {
+    return by_clock + (Int(old_date.day_number()) - Int(new_date.day_number())) * 86_400
+  }
+
+  ahead = by_clock.floor_mod(86_400)
+  behind = ahead - 86_400
+  if overlap(was, now, behind) > overlap(was, now, ahead) { behind } else { ahead }
+}
+
+fn overlap(was: Shift, now: Shift, offset: Int) -> Int {
+  min(offset + was.seconds.size, now.seconds.size) - max(offset, 0)
+}
+
 // Repeats in `fresh` what she did to `earlier`, which was grouped by `earlier_hold`. The new log
 // begins `offset` seconds before the old. A stoppage whose stops and runs have changed is left for
 // her to answer again.
-pub fn carry_over(earlier: Queue, earlier_hold: Hold, edit fresh: Queue, offset: Int) {
+fn carry_over(earlier: Queue, earlier_hold: Hold, edit fresh: Queue, offset: Int) {
   untouched = Queue.group(earlier.seconds, earlier_hold).stoppages
   for before in earlier.stoppages {
     if untouched.has(before) { continue }
-    from = (before.from + offset).floor_mod(86_400)
-    after = Stoppage { ..before, from, to: from + before.to - before.from }
+    from = before.from + offset
+    if from < 0 { continue }
+    after = Stoppage { ..before, from, to: before.to + offset }
     if looks_the_same(before, earlier.seconds, after, fresh.seconds) { impose(after, edit fresh) }
   }
 }

@@ -1,4 +1,4 @@
-import ./helpers { drawn }
+import ./helpers { drawn, shift_of }
 
 type Move = split(u8, u8) | join(u8) | answer(u8)
 
@@ -53,4 +53,30 @@ test "all of her saved work outlasts finding more downtime elsewhere" (
 
   found = Stoppage { from: seconds.size + 2, to: seconds.size + 3 }
   expect reopen(seconds + drawn("..x"), saved.stoppages, 2).stoppages == saved.stoppages + [found]
+}
+
+// Each log is given as its first time and its last.
+fn hours_ahead(old_first: Str, old_last: Str, new_first: Str, new_last: Str) -> Int {
+  was = shift_of(["{old_first} PAL RUN", "{old_last} PAL NOTE"])
+  now = shift_of(["{new_first} PAL RUN", "{new_last} PAL NOTE"])
+  head_start(was, now) / 3600
+}
+
+test hours_ahead {
+  "06:00", "14:00", "06:00", "07:00"                       => 0
+  "06:00", "14:00", "08:00", "14:00"                       => -2
+  "01:00", "06:00", "22:00", "06:00"                       => 3
+  "22:00", "06:00", "01:00", "06:00"                       => -3
+  "22:00", "06:00", "2027-01-09 01:00", "06:00"            => -3
+  "2027-01-08 22:00", "06:00", "2027-01-09 01:00", "06:00" => -3
+  "2027-01-08 22:00", "06:00", "2027-01-08 01:00", "06:00" => 21
+  "2027-01-08 06:00", "14:00", "2028-01-08 06:00", "14:00" => -8760
+}
+
+test "a stop that the old log cut short keeps its answer for just the part that she saw" {
+  var earlier = Queue.group(drawn(".xx"), 2), fresh = Queue.group(drawn(".xxxx."), 2)
+  earlier.answer(0, :unknown)
+  carry_over(earlier, 2, edit fresh, 0)
+  expect fresh.stoppages
+    == [Stoppage { from: 1, to: 3, answer: :unknown }, Stoppage { from: 3, to: 5 }]
 }

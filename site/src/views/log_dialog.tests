@@ -26,3 +26,29 @@ test "a new shift asks first, and can be undone" {
   tab.click("Undo")
   expect tab.count(css(".queue .is-explained")) == 1
 }
+
+// The queue after she puts the first stoppage of one log down as unexplained, and edits it to
+// another.
+fn queue_after_edit(log: [Str], edited: [Str]) -> List<Text> {
+  tab = open_log(log.join("\n"))
+  tab.click("Can’t tell")
+  tab.click("Edit log")
+  tab.type("Alarm log", edited.join("\n"))
+  tab.click("Update the queue")
+  tab.click("Queue")
+  tab.texts(css(".queue-row"))
+}
+
+test "an answer isn't given to a stoppage at the same time on another date" {
+  (date, headline) = each(("2027-01-08", "Unexplained"), ("2027-01-09", "No suggestion"))
+  expect queue_after_edit(
+    ["2027-01-08 06:10 PAL STOP", "06:15 PAL RUN"],
+    ["{date} 06:00 PAL RUN", "06:10 PAL STOP", "06:15 PAL RUN"],
+  ) == ["{headline} 06:10 · 5m 00s"]
+}
+
+test "an answer that's cut off the log's start doesn't come round to the next morning" {
+  stop = "06:10 PAL STOP\n06:15 PAL RUN"
+  expect queue_after_edit([stop, "14:00 PAL NOTE"], ["12:00 PAL RUN", "22:00 PAL NOTE", stop])
+    == ["No suggestion 06:10 · 5m 00s"]
+}
