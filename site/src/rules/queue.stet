@@ -38,6 +38,17 @@ pub fn Queue.group(seconds: [State], hold: Size) -> Queue {
     result.stoppages[i].from - result.stoppages[i - 1].to >= hold
   }
 
+  // No stoppage has a run of `hold` seconds inside it.
+  claim every stoppage in result.stoppages {
+    every second in stoppage.from..stoppage.to {
+      any stopped in second..stoppage.to {
+        stopped < second + hold and seconds[stopped] != :running
+      }
+    }
+  }
+
+  claim every stoppage in result.stoppages { stoppage.answer == :waiting }
+
   var stoppages = List<Stoppage>()
   for second, state in seconds {
     if state == :running { continue }
@@ -55,6 +66,7 @@ pub fn Queue.group(seconds: [State], hold: Size) -> Queue {
 // Takes back stoppages that were saved. Returns none if they don't fit these seconds.
 pub fn Queue.restore(seconds: [State], stoppages: [Stoppage]) -> Queue? {
   claim if result is some(queue) { queue.seconds == seconds and queue.stoppages == stoppages }
+  claim (result is not none) == are_stoppages_of(stoppages, seconds)
 
   var end: Size = 0
   for at, stoppage in stoppages {
@@ -69,6 +81,13 @@ pub fn Queue.restore(seconds: [State], stoppages: [Stoppage]) -> Queue? {
 
   if not is_running(seconds, end, seconds.size) { return none }
   Queue { seconds, stoppages }
+}
+
+// Whether a queue of these seconds could have just these stoppages.
+pub spec fn are_stoppages_of(stoppages: [Stoppage], seconds: [State]) -> Bool {
+  (every stoppage in stoppages { has_stopped_ends(stoppage, seconds) })
+    and are_in_order(stoppages)
+    and cover_up_to(stoppages, seconds, seconds.size)
 }
 
 fn is_running(seconds: [State], from: Size, to: Size) -> Bool {
@@ -111,6 +130,8 @@ pub fn Queue.split(edit self, index: Size, second: Size) {
   claim every i in 0..index { @stoppages[i] == (old @stoppages)[i] }
   claim every i in index + 2..@stoppages.size { @stoppages[i] == (old @stoppages)[i - 1] }
   claim @stoppages[index].to <= second <= @stoppages[index + 1].from
+  claim @stoppages[index].from == old @stoppages[index].from
+  claim @stoppages[index + 1].to == old @stoppages[index].to
   claim @stoppages[index].answer == old @stoppages[index].answer
   claim @stoppages[index + 1].answer == :waiting
 
@@ -132,6 +153,8 @@ pub fn Queue.join(edit self, index: Size) {
   claim @seconds == old @seconds and @stoppages.size == old @stoppages.size - 1
   claim every i in 0..index - 1 { @stoppages[i] == (old @stoppages)[i] }
   claim every i in index..@stoppages.size { @stoppages[i] == (old @stoppages)[i + 1] }
+  claim @stoppages[index - 1].from == old @stoppages[index - 1].from
+  claim @stoppages[index - 1].to == old @stoppages[index].to
   claim @stoppages[index - 1].answer == old @stoppages[index - 1].answer
 
   later = @stoppages.remove(index)
