@@ -1,6 +1,6 @@
 // Keeps the operator's answers, splits and joins when the log or the line is edited.
 import ./layout { Hold }
-import ./queue { Queue }
+import ./queue { Queue, are_stoppages_of, has_stopped_ends }
 import ./stoppage { State, Stoppage }
 import ./timeline { Shift }
 
@@ -8,6 +8,12 @@ import ./timeline { Shift }
 // had been added to the log since, and if they don't fit at all, it's grouped afresh.
 pub fn reopen(seconds: [State], saved: [Stoppage], hold: Hold) -> Queue {
   claim result.seconds == seconds
+
+  // A queue that was saved for these seconds comes back just as it was.
+  claim if are_stoppages_of(saved, seconds) { result.stoppages == saved }
+
+  // Whatever was saved, an answer is only ever on the stoppage that it was saved with.
+  claim every stop in result.stoppages { stop.answer == :waiting or saved.has(stop) }
 
   if Queue.restore(seconds, saved) is some(queue) { return queue }
   var fresh = Queue.group(seconds, hold)
@@ -24,14 +30,84 @@ pub fn reopen(seconds: [State], saved: [Stoppage], hold: Hold) -> Queue {
 
 // The queue for the shift `now`, with what she did to `earlier`, which was the queue for `was`.
 pub fn requeue(earlier: Queue, was: Shift, earlier_hold: Hold, now: Shift, hold: Hold) -> Queue {
+  claim result.seconds == now.seconds
+  claim has_only_answers_of(result.stoppages, now.seconds, earlier, head_start(was, now))
+  claim has_all_answers_of(result.stoppages, now.seconds, earlier, head_start(was, now))
+
   var fresh = Queue.group(now.seconds, hold)
   carry_over(earlier, earlier_hold, edit fresh, head_start(was, now))
   fresh
 }
 
+// Each answer is one that she gave to the very same seconds, whose stops and runs haven't changed.
+spec fn has_only_answers_of(
+  stoppages: [Stoppage],
+  seconds: [State],
+  earlier: Queue,
+  offset: Int,
+) -> Bool {
+  every stop in stoppages {
+    stop.answer == :waiting or any before in earlier.stoppages {
+      is_moved(before, stop, offset) and is_unchanged(before, earlier.seconds, seconds, offset)
+    }
+  }
+}
+
+// Each stoppage that she answered is still there with its answer, unless it has changed.
+spec fn has_all_answers_of(
+  stoppages: [Stoppage],
+  seconds: [State],
+  earlier: Queue,
+  offset: Int,
+) -> Bool {
+  every before in earlier.stoppages {
+    if before.answer != :waiting and is_unchanged(before, earlier.seconds, seconds, offset) {
+      any stop in stoppages { is_moved(before, stop, offset) }
+    }
+  }
+}
+
+spec fn is_moved(before: Stoppage, after: Stoppage, offset: Int) -> Bool {
+  after.from == before.from + offset
+    and after.to == before.to + offset
+    and after.answer == before.answer
+}
+
+// The new log has all of this stoppage, and the two agree on it and on the second to either side.
+spec fn is_unchanged(
+  stop: Stoppage,
+  old_seconds: [State],
+  new_seconds: [State],
+  offset: Int,
+) -> Bool {
+  opaque
+
+  stop.from + offset >= 0
+    and stop.to + offset <= new_seconds.size
+    and every second in stop.from - 1..=stop.to {
+      if 0 <= second < old_seconds.size and 0 <= second + offset < new_seconds.size {
+        (old_seconds[second] == :running) == (new_seconds[second + offset] == :running)
+      }
+    }
+}
+
 // How many seconds before the old log the new one begins. Unless both have dates, the clock leaves
 // the day open, and it's the one on which they overlap the most.
 fn head_start(was: Shift, now: Shift) -> Int {
+  // A second keeps its time on the clock, and its date if both logs have one.
+  claim (now.start + result - was.start).floor_mod(86_400) == 0
+  claim if was.date is some(old_date) and now.date is some(new_date) {
+    Int(new_date.day_number()) * 86_400 + now.start + result
+      == Int(old_date.day_number()) * 86_400 + was.start
+  }
+
+  // An edit that leaves the log's first and last times alone moves nothing.
+  claim if was.start == now.start
+      and was.date == now.date
+      and was.seconds.size == now.seconds.size {
+    result == 0
+  }
+
   by_clock = was.start - now.start
   if was.date is some(old_date) and now.date is some(new_date) {
     return by_clock + (Int(old_date.day_number()) - Int(new_date.day_number())) * 86_400
@@ -50,8 +126,28 @@ fn overlap(was: Shift, now: Shift, offset: Int) -> Int {
 // begins `offset` seconds before the old. A stoppage whose stops and runs have changed is left for
 // her to answer again.
 fn carry_over(earlier: Queue, earlier_hold: Hold, edit fresh: Queue, offset: Int) {
+  proved require every stop in fresh.stoppages { stop.answer == :waiting }
+  claim fresh.seconds == old fresh.seconds
+  claim has_only_answers_of(fresh.stoppages, fresh.seconds, earlier, offset)
+  claim has_all_answers_of(fresh.stoppages, fresh.seconds, earlier, offset)
+
   untouched = Queue.group(earlier.seconds, earlier_hold).stoppages
-  for before in earlier.stoppages {
+  for at, before in earlier.stoppages {
+    invariant fresh.seconds == old fresh.seconds
+    invariant every stop in fresh.stoppages {
+      stop.answer == :waiting or any i in 0..at {
+        is_moved(earlier.stoppages[i], stop, offset)
+          and is_unchanged(earlier.stoppages[i], earlier.seconds, old fresh.seconds, offset)
+      }
+    }
+
+    invariant every done in earlier.stoppages[..at] {
+      if done.answer != :waiting
+          and is_unchanged(done, earlier.seconds, old fresh.seconds, offset) {
+        any stop in fresh.stoppages { is_moved(done, stop, offset) }
+      }
+    }
+
     if untouched.has(before) { continue }
     from = before.from + offset
     if from < 0 { continue }
@@ -67,6 +163,10 @@ fn looks_the_same(
   after: Stoppage,
   new_seconds: [State],
 ) -> Bool {
+  proved require after.to - after.from == before.to - before.from
+  claim result == is_unchanged(before, old_seconds, new_seconds, after.from - before.from)
+  claim if result and has_stopped_ends(before, old_seconds) { has_stopped_ends(after, new_seconds) }
+
   if after.to > new_seconds.size { return false }
   for step in -1..=after.to - after.from {
     was = old_seconds.get(before.from + step) else continue
@@ -79,12 +179,44 @@ fn looks_the_same(
 
 // This only splits, joins and answers, so it can't break the queue's rules.
 fn impose(wanted: Stoppage, edit queue: Queue) {
-  for edge in [wanted.from, wanted.to] {
-    if queue.stoppages.find_where(it => it.can_split_at(edge)) is some(at) { queue.split(at, edge) }
+  proved require has_stopped_ends(wanted, queue.seconds)
+  proved require every stop in queue.stoppages { stop.answer == :waiting or stop.to <= wanted.from }
+  claim queue.seconds == old queue.seconds
+  claim queue.stoppages.has(wanted)
+  claim every stop in old queue.stoppages { stop.answer == :waiting or queue.stoppages.has(stop) }
+  claim every stop in queue.stoppages {
+    stop.answer == :waiting or stop == wanted or (old queue.stoppages).has(stop)
   }
 
+  cut_at(wanted.from, edit queue)
+  cut_at(wanted.to, edit queue)
   index = queue.stoppages.find_where(it => it.covers(wanted.from))
     else panic("that second is a stopped one")
-  while queue.stoppages[index].to < wanted.to { queue.join(index + 1) }
+  while queue.stoppages[index].to < wanted.to {
+    invariant queue.seconds == old queue.seconds
+    invariant index < queue.stoppages.size and queue.stoppages[index].from == wanted.from
+    invariant every stop in queue.stoppages { not stop.can_split_at(wanted.to) }
+    invariant have_same_answers(queue.stoppages, old queue.stoppages)
+
+    queue.join(index + 1)
+  }
+
   queue.answer(index, wanted.answer)
+}
+
+fn cut_at(edge: Size, edit queue: Queue) {
+  proved require every stop in queue.stoppages { stop.answer == :waiting or stop.to <= edge }
+  claim queue.seconds == old queue.seconds
+  claim have_same_answers(queue.stoppages, old queue.stoppages)
+  claim every stop in queue.stoppages {
+    not stop.can_split_at(edge)
+      and any whole in old queue.stoppages { whole.from <= stop.from and stop.to <= whole.to }
+  }
+
+  if queue.stoppages.find_where(it => it.can_split_at(edge)) is some(at) { queue.split(at, edge) }
+}
+
+spec fn have_same_answers(these: [Stoppage], those: [Stoppage]) -> Bool {
+  (every stop in these { stop.answer == :waiting or those.has(stop) })
+    and every stop in those { stop.answer == :waiting or these.has(stop) }
 }

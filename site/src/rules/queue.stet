@@ -9,7 +9,7 @@ pub type Queue { pub readonly seconds: List<State>, pub readonly stoppages: List
   claim are_in_order(@stoppages)
   claim cover_up_to(@stoppages, @seconds, @seconds.size)
 
-fn has_stopped_ends(stoppage: Stoppage, seconds: [State]) -> Bool {
+pub fn has_stopped_ends(stoppage: Stoppage, seconds: [State]) -> Bool {
   stoppage.to <= seconds.size
     and seconds[stoppage.from] != :running
     and seconds[stoppage.to - 1] != :running

@@ -53,6 +53,16 @@ pub fn Shift.replay(log: AlarmLog, line: Line) -> Shift {
         entry.tag == line.palletizer and entry.event is :stop | :run | :failed_start
       })
 
+  // The shift begins at its first line's time, and on that line's date.
+  claim if succeeds {
+    result.start == log.entries[0].ms.floor_div(1000).floor_mod(86_400)
+  }
+
+  claim if succeeds {
+    day = log.entries[0].ms.floor_div(86_400_000)
+    result.date?.day_number() == if log.is_dated { time.DayNumber.of(day) } else { none }
+  }
+
   // The shift has every second up to the log's end.
   claim if succeeds {
     result.seconds.size == second_of(log.entries, log.entries.size - 1)
@@ -100,7 +110,8 @@ pub fn Shift.replay(log: AlarmLog, line: Line) -> Shift {
   origin = first.ms.floor_div(1000)
   var shift = Shift { start: origin.floor_mod(86_400) }
   if log.is_dated {
-    shift.date = Moment.checked_from_ms(first.ms).map(it => time.date(it))
+    shift.date =
+      time.DayNumber.of(first.ms.floor_div(day_ms)).map(it => time.Date.from_day_number(it))
   }
 
   var last_halt: Size? = none

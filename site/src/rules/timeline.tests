@@ -72,3 +72,7 @@ test "a log that can't be a shift of this line is refused" {
     "9999-01-08 06:00:01 PAL RUN",
   ]) fails Unusable.over_a_day
 }
+
+test "a shift that begins before the calendar does has no date" {
+  expect shift_of(["23:59:59 PAL STOP", "0000-01-01 00:00:01 PAL RUN"]).date is none
+}
