@@ -40,7 +40,18 @@ pub fn Diagnosis.of(stoppage: Stoppage, alarms: [Alarm], line: Line) -> Diagnosi
       and not (clue.alarm.began == stoppage.from and clue.alarm.follows_stop)
   }
 
-  // That isn't kept by saying nothing. If the palletizer alarmed as it stopped, there's a
+  // Nor is one that was cleared so early that its trouble had passed the palletizer by the stop.
+  claim if result.suggestion is some(clue) and clue.alarm.cleared is some(end) {
+    travel = if clue.alarm.tag == line.palletizer {
+      0
+    } else {
+      line.machine(clue.alarm.tag)?.travel else 0
+    }
+
+    stoppage.from - end <= travel + 5
+  }
+
+  // Those aren't kept by saying nothing. If the palletizer alarmed as it stopped, there's a
   // suggestion.
   claim every alarm in alarms {
     if alarm.tag == line.palletizer
@@ -188,6 +199,12 @@ fn is_after(alarm: Alarm, stoppage: Stoppage) -> Bool {
 
 // An alarm's standing by the clock alone, on a machine that's `travel` seconds away.
 fn timing(alarm: Alarm, stoppage: Stoppage, travel: layout.Travel) -> Standing {
+  // These are README.md's thresholds, which all the claims about a fitting fault rest on.
+  claim (result == :fits)
+    == (travel / 4 <= stoppage.from - alarm.began <= 2 * travel + 60
+      and not (alarm.began == stoppage.from and alarm.follows_stop)
+      and stoppage.from - (alarm.cleared else stoppage.from) <= travel + 5)
+
   if is_after(alarm, stoppage) { return :after_stop }
   lead = stoppage.from - alarm.began
   if lead > 2 * travel + look_back {

@@ -81,3 +81,20 @@ test "a palletizer that waited for two sides is followed to the first of them th
   expect suggested([jam, "06:59:30 DISP ALARM Magazine empty", waits]) == "Magazine empty"
   expect diagnosis_after([waits]).complaint == :waiting_for(:feeder)
 }
+
+// How a jam at the case packer, which is 60 seconds away, stands if it's on between these times.
+fn jam_standing(began: Str, cleared: Str) -> Standing? {
+  diagnosis_after(["{began} PACK ALARM Jam", "{cleared} PACK CLEAR"]).clues.first()?.standing
+}
+
+test jam_standing {
+  "06:56:59", "07:06:00" => none
+  "06:56:59", "07:05:00" => :long_standing
+  "06:56:59", "07:00:01" => :long_standing
+  "06:56:59", "07:00:00" => none
+  "06:57:00", "07:06:00" => :fits
+  "06:59:45", "07:06:00" => :fits
+  "06:59:46", "07:06:00" => :too_soon
+  "06:58:00", "06:58:55" => :fits
+  "06:58:00", "06:58:54" => :cleared
+}

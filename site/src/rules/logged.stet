@@ -1,5 +1,6 @@
 // What the log's lines say, for claims to judge the code by. None of this is run, and it shares
 // nothing with the replay.
+import unicode
 import ./alarm_log { Entry }
 import ./layout { Line }
 
@@ -35,6 +36,25 @@ pub spec fn has_halt_in(entries: [Entry], end: Int, palletizer: Str, second: Int
   any halt in 0..end {
     is_halt(entries[halt], palletizer) and second_of(entries, halt) == second
   }
+}
+
+// The second of the first CLEAR for the alarm on the line `at`, if there's one ahead of `end`.
+pub spec fn logged_clear(entries: [Entry], end: Int, at: Int) -> Int? {
+  require 0 <= at and end <= entries.size
+
+  if end <= at + 1 { return none }
+  if logged_clear(entries, end - 1, at) is some(second) { return second }
+  if is_clear_for(entries[end - 1], entries[at].tag, entries[at].text) {
+    second_of(entries, end - 1)
+  } else {
+    none
+  }
+}
+
+pub spec fn is_clear_for(entry: Entry, tag: Str, text: Str) -> Bool {
+  entry.event == :clear
+    and entry.tag == tag
+    and (entry.text.is_empty() or unicode.equals_no_case(entry.text, text))
 }
 
 // Whether this second is in one of the day's planned breaks, or in one that began the day before.

@@ -3,7 +3,7 @@ import time
 import unicode
 import ./alarm_log { AlarmLog, Entry, day_ms }
 import ./layout { Line }
-import ./logged { has_halt_in, is_down, is_planned, logged_rate, second_of }
+import ./logged { has_halt_in, is_down, is_planned, logged_clear, logged_rate, second_of }
 import ./stoppage { State, Stoppage }
 
 pub data Alarm {
@@ -93,6 +93,13 @@ pub fn Shift.replay(log: AlarmLog, line: Line) -> Shift {
     every alarm in result.alarms { alarm.is_as_logged(log.entries, line.palletizer) }
   }
 
+  // An alarm is on until the first CLEAR for it.
+  claim if succeeds {
+    every alarm in result.alarms {
+      alarm.cleared == logged_clear(log.entries, log.entries.size, alarm.entry)
+    }
+  }
+
   // The palletizer's rate is the line's, until one of its own RATE lines changes it.
   claim if succeeds {
     every second: Int {
@@ -131,6 +138,10 @@ pub fn Shift.replay(log: AlarmLog, line: Line) -> Shift {
 
     invariant are_alarms_up_to(shift.alarms, log.entries, at)
     invariant every alarm in shift.alarms { alarm.is_as_logged(log.entries, line.palletizer) }
+    invariant every alarm in shift.alarms {
+      alarm.cleared == logged_clear(log.entries, at, alarm.entry)
+    }
+
     invariant every second: Int {
       rate_in(shift.rates, line, second) == logged_rate(log.entries, at, line, second)
     }
