@@ -1,7 +1,7 @@
 // Weighs the alarms round a stoppage by their order and the conveyor's layout, and suggests one.
 import ./layout { Line, Side }
 import ./stoppage { Cause, Stoppage }
-import ./timeline { Alarm }
+import ./timeline { Alarm, are_in_log_order }
 
 // The page looks back twice a machine's travel time, and this many seconds more.
 const look_back = 60
@@ -76,9 +76,33 @@ pub fn Diagnosis.of(stoppage: Stoppage, alarms: [Alarm], line: Line) -> Diagnosi
     }
   }
 
+  // Whatever the palletizer said, if any fault fits then the earliest that does is suggested.
+  claim every alarm in alarms {
+    if fits(alarm, stoppage, alarms, line) {
+      result.suggestion is some(clue)
+        and clue.standing == :fits
+        and if are_in_log_order(alarms)
+            and are_compared(alarm, clue.alarm, stoppage, alarms, line) {
+              clue.alarm.entry <= alarm.entry
+            }
+    }
+  }
+
+  claim every clue in result.clues {
+    if clue.standing == :fits { fits(clue.alarm, stoppage, alarms, line) }
+  }
+
   claim if result.suggestion is some(clue) { result.clues.has(clue) }
 
   complaint = find_complaint(stoppage, alarms, line)
+  prove every alarm in alarms {
+    if complaint is :waiting_for(_) {
+      fits(alarm, stoppage, alarms, line) == explains_wait(alarm, stoppage, alarms, line)
+    } else {
+      fits(alarm, stoppage, alarms, line) == fits_complaint(alarm, complaint, stoppage, line)
+    }
+  }
+
   var clues = List<Clue>(), suggestion: Clue? = none
   for at, alarm in alarms {
     invariant every clue in clues {
@@ -86,9 +110,12 @@ pub fn Diagnosis.of(stoppage: Stoppage, alarms: [Alarm], line: Line) -> Diagnosi
     }
 
     invariant if suggestion is some(best) { clues.has(best) }
+    invariant every clue in clues { alarms[..at].has(clue.alarm) }
     invariant every seen in alarms[..at] {
-      if complaint is :waiting_for(side) and is_fitting_fault(seen, side, stoppage, line) {
-        suggestion?.standing == :fits
+      if fits_complaint(seen, complaint, stoppage, line) {
+        suggestion is some(best)
+          and best.standing == :fits
+          and if are_in_log_order(alarms) { best.alarm.entry <= seen.entry }
       }
     }
 
@@ -101,7 +128,58 @@ pub fn Diagnosis.of(stoppage: Stoppage, alarms: [Alarm], line: Line) -> Diagnosi
     if standing.is_suspect and is_best { suggestion = Clue { alarm, standing } }
   }
 
+  prove every alarm in alarms {
+    if fits(alarm, stoppage, alarms, line)
+        and suggestion is some(best)
+        and best.standing == :fits
+        and are_compared(alarm, best.alarm, stoppage, alarms, line) {
+      fits_complaint(alarm, complaint, stoppage, line)
+    }
+  }
+
   Diagnosis { complaint, clues, suggestion }
+}
+
+// A fault fits if it's on a side that the palletizer was waiting for. If it wasn't waiting, its own
+// alarms fit, and if it had none, a fault on any side does.
+pub spec fn fits(alarm: Alarm, stoppage: Stoppage, alarms: [Alarm], line: Line) -> Bool {
+  opaque
+
+  if any side: Side { was_waiting_for(side, stoppage, alarms, line) } {
+    explains_wait(alarm, stoppage, alarms, line)
+  } else if any own in alarms { is_complaint(own, stoppage, line) } {
+    is_complaint(alarm, stoppage, line)
+  } else {
+    any side: Side { is_fitting_fault(alarm, side, stoppage, line) }
+  }
+}
+
+// Two fitting faults go by their order, unless the palletizer was waiting for each one's side in
+// turn.
+pub spec fn are_compared(
+  one: Alarm,
+  other: Alarm,
+  stoppage: Stoppage,
+  alarms: [Alarm],
+  line: Line,
+) -> Bool {
+  line.machine(one.tag)?.side == line.machine(other.tag)?.side
+    or every side: Side { not was_waiting_for(side, stoppage, alarms, line) }
+}
+
+spec fn fits_complaint(alarm: Alarm, complaint: Complaint, stoppage: Stoppage, line: Line) -> Bool {
+  is_own_fault = is_complaint(alarm, stoppage, line) and line.waits_for(alarm.text) is none
+  match complaint {
+    :waiting_for(side) => is_fitting_fault(alarm, side, stoppage, line)
+    :own_fault => is_own_fault
+    :silent => is_own_fault or any side: Side { is_fitting_fault(alarm, side, stoppage, line) }
+  }
+}
+
+spec fn is_complaint(alarm: Alarm, stoppage: Stoppage, line: Line) -> Bool {
+  opaque
+
+  alarm.tag == line.palletizer and timing(alarm, stoppage, 0) == :fits
 }
 
 spec fn was_waiting_for(side: Side, stoppage: Stoppage, alarms: [Alarm], line: Line) -> Bool {
@@ -150,6 +228,8 @@ fn find_complaint(stoppage: Stoppage, alarms: [Alarm], line: Line) -> Complaint 
       and any alarm in alarms { is_fitting_fault(alarm, side, stoppage, line) }
   }
 
+  claim (result != :silent) == any alarm in alarms { is_complaint(alarm, stoppage, line) }
+
   own = alarms.filter(it => it.tag == line.palletizer and timing(it, stoppage, 0) == :fits)
   if own.is_empty() { return :silent }
   sides = own.filter_map(it => line.waits_for(it.text))
@@ -173,9 +253,7 @@ fn find_complaint(stoppage: Stoppage, alarms: [Alarm], line: Line) -> Complaint 
 }
 
 fn weigh(alarm: Alarm, stoppage: Stoppage, complaint: Complaint, line: Line) -> Standing {
-  claim if complaint is :waiting_for(side) {
-    (result == :fits) == is_fitting_fault(alarm, side, stoppage, line)
-  }
+  claim (result == :fits) == fits_complaint(alarm, complaint, stoppage, line)
 
   if is_after(alarm, stoppage) { return :after_stop }
   machine = if alarm.tag == line.palletizer { none } else { line.machine(alarm.tag) }

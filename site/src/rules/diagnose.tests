@@ -98,3 +98,10 @@ test jam_standing {
   "06:58:00", "06:58:55" => :fits
   "06:58:00", "06:58:54" => :cleared
 }
+
+test "of two faults that fit in the same second, the one that's logged first is suggested" {
+  (first, second) = each(("PACK", "LABEL"), ("LABEL", "PACK"))
+  complaint = each("", "06:59:59 PAL ALARM Starved")
+  expect suggested(["06:59:00 {first} ALARM First", "06:59:00 {second} ALARM Second", complaint])
+    == "First"
+}

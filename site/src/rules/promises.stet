@@ -1,6 +1,7 @@
 // The page's rules, stated from the log's lines through to what the operator is shown. Each module
 // claims its own step, and these show that the steps meet.
 import ./alarm_log { AlarmLog, Entry }
+import ./diagnose { are_compared, fits }
 import ./layout { Line }
 import ./logged { is_halt, logged_output, second_of }
 import ./queue { Queue }
@@ -33,6 +34,26 @@ spec fn is_ahead_of_stop(entries: [Entry], at: Int, palletizer: Str, from: Int) 
 
   second_of(entries, at) <= from and every halt, entry in entries {
     if is_halt(entry, palletizer) and second_of(entries, halt) >= from { at < halt }
+  }
+}
+
+// If any fault fits, she's asked to confirm the one that the log has first.
+pub proof fn the_earliest_fit_is_suggested(log: AlarmLog, line: Line, queue: Queue, index: Size) {
+  require log.is_in_order() and index < queue.stoppages.size
+  claim if Shift.replay(log, line) returns shift
+      and Review.of(queue, index, shift, line) returns review
+      and review.lost > 0 {
+    stop = queue.stoppages[index]
+    every alarm in shift.alarms {
+      if fits(alarm, stop, shift.alarms, line) {
+        review.diagnosis.suggestion is some(clue)
+          and review.proposal() == clue.cause()
+          and fits(clue.alarm, stop, shift.alarms, line)
+          and if are_compared(alarm, clue.alarm, stop, shift.alarms, line) {
+            clue.alarm.entry <= alarm.entry and clue.alarm.began <= alarm.began
+          }
+      }
+    }
   }
 }
 

@@ -162,14 +162,18 @@ spec fn are_alarms_up_to(alarms: [Alarm], entries: [Entry], end: Int) -> Bool {
   require end <= entries.size
 
   (every alarm in alarms { alarm.entry < end })
-    and (every later in 0..alarms.size {
-      every earlier in 0..later { alarms[earlier].entry < alarms[later].entry }
-    })
+    and are_in_log_order(alarms)
     and every at in 0..end {
       if entries[at].event == :alarm {
         any i in 0..alarms.size { alarms[i].entry == at }
       }
     }
+}
+
+pub spec fn are_in_log_order(alarms: [Alarm]) -> Bool {
+  every later in 0..alarms.size {
+    every earlier in 0..later { alarms[earlier].entry < alarms[later].entry }
+  }
 }
 
 pub spec fn Alarm.is_as_logged(self, entries: [Entry], palletizer: Str) -> Bool {
