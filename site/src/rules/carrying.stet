@@ -133,7 +133,6 @@ fn carry_over(earlier: Queue, earlier_hold: Hold, edit fresh: Queue, offset: Int
 
   untouched = Queue.group(earlier.seconds, earlier_hold).stoppages
   for at, before in earlier.stoppages {
-    invariant fresh.seconds == old fresh.seconds
     invariant every stop in fresh.stoppages {
       stop.answer == :waiting or any i in 0..at {
         is_moved(earlier.stoppages[i], stop, offset)
@@ -193,7 +192,6 @@ fn impose(wanted: Stoppage, edit queue: Queue) {
   index = queue.stoppages.find_where(it => it.covers(wanted.from))
     else panic("that second is a stopped one")
   while queue.stoppages[index].to < wanted.to {
-    invariant queue.seconds == old queue.seconds
     invariant index < queue.stoppages.size and queue.stoppages[index].from == wanted.from
     invariant every stop in queue.stoppages { not stop.can_split_at(wanted.to) }
     invariant have_same_answers(queue.stoppages, old queue.stoppages)

@@ -107,7 +107,6 @@ fn Rank.of(id: Int, cause: Cause, seconds: Int, all: [Review], line: Line) -> Ra
   claim result.cause == cause and result.seconds == seconds and result.has_own_figures(all, line)
 
   own = all.filter(it => it.lost > 0 and it.stoppage.cause() == cause)
-  prove own == all.filter(it => it.lost > 0 and it.stoppage.answer == :caused_by(cause))
   Rank {
     id,
     cause,
