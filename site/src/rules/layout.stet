@@ -55,7 +55,18 @@ pub fn break_at(hour: Int, minute: Int, minutes: Minutes) -> Break {
 
 // `clock` is in seconds from any midnight, so a break may run over one.
 pub fn Break.covers(self, clock: Int) -> Bool {
+  claim result == @has_time_of_day(clock.floor_mod(86_400))
+
   (clock - @start.ms_since_midnight() / 1000).floor_mod(86_400) < @minutes * 60
+}
+
+// Whether this second of the day is in today's break, or in what's left of yesterday's.
+pub spec fn Break.has_time_of_day(self, second: Int) -> Bool {
+  opaque
+
+  start = @start.ms_since_midnight() / 1000
+  end = start + @minutes * 60
+  start <= second < end or second + 86_400 < end
 }
 
 pub fn Line.machine(self, tag: Str) -> Machine? { @machines.first_where(it => it.tag == tag) }

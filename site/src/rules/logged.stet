@@ -57,16 +57,12 @@ pub spec fn is_clear_for(entry: Entry, tag: Str, text: Str) -> Bool {
     and (entry.text.is_empty() or unicode.equals_no_case(entry.text, text))
 }
 
-// Whether this second is in one of the day's planned breaks, or in one that began the day before.
+// Whether this second of the shift is in a planned break.
 pub spec fn is_planned(entries: [Entry], line: Line, second: Int) -> Bool {
   require entries.size > 0
 
   clock = (entries[0].ms.floor_div(1000) + second).floor_mod(86_400)
-  any planned in line.breaks {
-    start = planned.start.ms_since_midnight() / 1000
-    end = start + planned.minutes * 60
-    start <= clock < end or clock + 86_400 < end
-  }
+  any planned in line.breaks { planned.has_time_of_day(clock) }
 }
 
 // The palletizer's cases an hour in this second, by its latest RATE ahead of the line `end`.
