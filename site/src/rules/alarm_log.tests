@@ -80,3 +80,9 @@ test "every line is either read or reported" (tail: Text) {
   log = AlarmLog.read("{head}{tail.replace("\n", " ")}")
   expect log.entries.size + log.unread.size == 1
 }
+
+test "a log whose times rise as often as they fall isn't turned round" {
+  expect texts(
+    AlarmLog.read("06:10 PAL STOP a\n06:10 PAL ALARM b\n06:15 PAL RUN d\n06:12 PAL NOTE c")
+  ) == ["a", "b", "c", "d"]
+}

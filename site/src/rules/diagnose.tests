@@ -105,3 +105,9 @@ test "of two faults that fit in the same second, the one that's logged first is 
   expect suggested(["06:59:00 {first} ALARM First", "06:59:00 {second} ALARM Second", complaint])
     == "First"
 }
+
+test "a second fault on the same machine is no rival" {
+  expect diagnosis_after(["06:58:30 PACK ALARM Carton jam", "06:59:00 PACK ALARM Door open"])
+      .rival()
+    is none
+}

@@ -95,3 +95,8 @@ test "a part that's split off at a STOP or a failure is explained only by an ala
   queue.split(0, 120)
   expect (Review.of(queue, 1, shift, layout.example).proposal()?.what else "") == expected
 }
+
+test "a break ran long only if it's more than half of the stoppage" {
+  expect reviews_of(["09:00:00 PAL STOP", "09:29:59 PAL RUN"])[0].proposal() == long_break
+  expect reviews_of(["09:00:00 PAL STOP", "09:30:00 PAL RUN"])[0].proposal() is none
+}

@@ -63,3 +63,13 @@ test "the sample asks before it replaces her own line" {
   tab.click("Use the example line")
   expect tab.is_visible("Stoppage 1 of 12")
 }
+
+test "a new shift is grouped by her own line's time for a restart" {
+  tab = open_tab("/")
+  tab.click("Line setup")
+  tab.type("Seconds a restart has to run", "90")
+  tab.click("Save the line")
+  tab.type("Alarm log", "06:00 PAL STOP\n06:02 PAL RUN\n06:03 PAL STOP\n06:06 PAL RUN")
+  tab.click(css(".log-form .primary"))
+  expect tab.texts(css(".queue .when")) == ["06:00 · 5m 00s"]
+}

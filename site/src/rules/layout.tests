@@ -1,0 +1,13 @@
+// The claims about suggestions share waits_for with the code, so only this checks it.
+fn side_for(alarm_text: Str) -> Side? { example.waits_for(alarm_text) }
+
+test side_for {
+  "Infeed STARVED"                        => :upstream
+  "Waiting for cases"                     => :upstream
+  "Waiting for pallet"                    => :feeder
+  "No sheet in the rack"                  => :feeder
+  "Outfeed full"                          => :downstream
+  "Outfeed full, waiting for the wrapper" => :downstream
+  "Carton jam"                            => none
+  ""                                      => none
+}
