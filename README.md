@@ -33,21 +33,38 @@ No list covers every panel's wording, and the page knows just those two words. S
 
 ## The rules, and what's proved
 
-**Every stopped second belongs to exactly one cause, a planned break or the unexplained total.** It's proved that each stopped second is in exactly one stoppage, that a cause gets just the time of the stoppages that it was given, that no break is charged to a cause, and that the three totals add up to the downtime (queue.stet, ledger.stet). The ranking's times are proved to add up to the explained total (ranking.stet).
+The proofs start from the log's lines as they were read, and end at the figures and the cause that the views are given. logged.stet says what the lines mean, and promises.stet follows three rules all the way through. No proof says anything about a call that panics.
 
-**An alarm that began after a stoppage is never suggested as its original cause.** That's proved for any stoppage, including one that was split or joined. So is that the search finds an alarm whenever the palletizer raised one in the same second, ahead of its STOP (diagnose.stet, reviews.stet). When a break takes that alarm's place is only tested.
+**Every stopped second belongs to exactly one cause, a planned break or the unexplained total.** It's proved that each stopped second is in exactly one stoppage, that a cause gets just the time of the stoppages that it was given, that no break is charged to a cause, and that the three totals add up to the downtime (queue.stet, ledger.stet). So is that downtime goes to a break just when the clock is inside one, even over midnight (timeline.stet).
 
-**Splitting or joining stoppages never changes the total downtime.** That's proved, and so is that the other stoppages are left alone (queue.stet).
+**An alarm that began after a stoppage is never suggested as its original cause.** It's proved that a suggestion is "Break ran long", or else an ALARM line from the stoppage's first second or before, ahead of every STOP or failure in that second. That holds for any stoppage, including one that was split or joined (promises.stet). It's also proved that the alarms are just the log's ALARM lines, in order, and that each ends at its first CLEAR (timeline.stet).
 
-**When the palletizer was waiting for one side and a fault there fits, the suggestion is a fault on that side.** That's proved for the cause that the operator is asked to confirm. So is that, while it was waiting, no other alarm is rated as fitting (diagnose.stet, reviews.stet). The claims share the code's timing thresholds and its matching of phrases, which are only tested, as is the choice of "Good fit", "Close call" or "Only a guess".
+**Splitting or joining stoppages never changes the total downtime.** That's proved, and so is that the other stoppages are left alone (queue.stet), and that the total of cases lost doesn't change either (promises.stet).
 
-**After the log reports a failed restart, every second until the next run, or the log's end, is downtime.** That's proved from the lines as they were read. So is the same for a STOP, and that no other second is downtime (timeline.stet).
+**After the log reports a failed restart, every second until the next run, or the log's end, is downtime.** That's proved. So is the same for a STOP, that no other second is downtime, and just which logs are refused (timeline.stet).
 
-The other proofs start from a list of the palletizer's seconds and a list of alarms. None says anything about a call that panics. **These are only tested:** reading the log's text, including which words report a failure; which logs are refused; which downtime is in a break; the list of alarms, and their order within a second; the count of failed restarts; any other choice among the earlier alarms; the count of cases; keeping answers through an edit or a reload; and all that the page draws, saves and exports. Printing hasn't been tried.
+**When the palletizer was waiting for one side and a fault there fits, the suggestion is a fault on that side.** That's proved for any stoppage that needs an answer. So is that it's the earliest that fits on its side, or if the palletizer wasn't waiting, the earliest of all that fit. It's proved that the timing is judged as below, and that an alarm cleared well before the stop is never suggested (diagnose.stet, promises.stet). The claims share the code's matching of phrases and its lookup of machines, which are only tested.
+
+**Each stopped second outside a break costs cases at the rate of that moment.** That's proved from the log's RATE lines, for each stoppage, each cause, the unexplained time and the shift. Each figure is rounded to the nearest case by itself, so the rows may not add up exactly (timeline.stet, reviews.stet, ranking.stet).
+
+**Each row of the ranking has its own cause's time, cases and count of stoppages.** That's proved. So is that each cause that cost any time has just one row, that the most time comes first, and that a machine's total is that of its rows (ranking.stet).
+
+**An answer stays with its own stoppage.** It's proved that after an edit each answer is on the same seconds by the clock, and by the date if both logs have one, and that it's kept just when that stoppage's stops and runs are unchanged. It's proved that a reload brings back saved stoppages that fit the log exactly, and never moves an answer even if they don't (carrying.stet).
+
+**These are only tested:**
+- Reading the log's text, including which words report a failure, and the order of lines with the same time.
+- The suggestion when no fault fits, including when a break takes an alarm's place; the choice among several sides that were waited for; and "Good fit", "Close call" or "Only a guess".
+- The count of failed restarts, the hints, and a cause's name.
+- Which day an edited log with no dates is lined up on; keeping a split or a join that has no answer through an edit; and which answers are kept when the saved stoppages don't fit.
+- How session.stet calls the rules, and all that the page draws, saves and exports, including the order "By cases".
+
+Printing hasn't been tried.
 
 ## How a cause is suggested
 
 The palletizer's own alarms say whether it was waiting for cases, for pallets or for room, and so which side to look on. The suggestion is the earliest fault on that side whose timing fits its machine's distance: from a quarter of its travel time before the stop, to twice that time and a minute. If none fits, the page offers the next best as "Only a guess", or nothing. These thresholds are judgment, and haven't been tuned on a real line.
+
+An alarm that was cleared well before the stop is passed over, even as a guess. That means by more than its machine's travel time and five seconds, or just five seconds for the palletizer or a machine that isn't in the layout. If the palletizer wasn't waiting, its own alarms are the ones that fit, and if it raised none, a fault on any side may.
 
 While the palletizer was waiting, its own alarms come after a fitting fault on that side, whichever began first. They don't make a "Close call", or prompt a hint to split. If it waited for several sides, the page looks on the first of them that has a fitting fault.
 
@@ -58,8 +75,11 @@ While the palletizer was waiting, its own alarms come after a fitting fault on t
 - A run of under 60 seconds is a failed restart, and Line setup can change that. Its seconds aren't downtime.
 - A reported failure that begins a stoppage counts as one of that stoppage's failed restarts.
 - A stoppage that's mostly a planned break is suggested as "Break ran long", unless a fault fits or the palletizer had just raised one of its own.
-- An alarm that's logged after the STOP is too late, even in the same second. The operator can still choose it herself.
+- An alarm that's logged after the STOP is too late, even in the same second, and even if a restart comes between. For a part that's split off, a repeated STOP or a failure in its first second counts as its STOP. The operator can still choose such an alarm herself.
+- A stop that's over within its own second has no downtime, and doesn't begin a stoppage.
 - After a split the first part keeps the answer, and after a join the earlier stoppage's answer stands for both.
+- An edited log is lined up with the old one by date if both have dates, so changing the date asks for every answer again. Otherwise it's by the clock, on the day when the two overlap the most.
+- If the old log ended partway through a stoppage, its answer is kept for that part, and the rest is asked about.
 - If a saved shift's log turns out to have more downtime than its saved stoppages, those that haven't changed keep their answers.
 - The shift runs from the log's first line to its last, for at most 24 hours. The palletizer is running until the log says STOP or reports a failure.
 - Times are taken as they're written, so correct a log in which the clocks change. Lines that are over 12 hours apart need dates.
