@@ -52,3 +52,21 @@ test "an answer that's cut off the log's start doesn't come round to the next mo
   expect queue_after_edit([stop, "14:00 PAL NOTE"], ["12:00 PAL RUN", "22:00 PAL NOTE", stop])
     == ["No suggestion 06:10 · 5m 00s"]
 }
+
+const jam = "06:09:00 PACK ALARM Carton jam\n06:09:58 PAL ALARM Starved\n06:10:00 PAL STOP"
+const gate = "06:11:00 PAL ALARM Cell gate open"
+
+test "a stoppage that the rest of the log carries on stays whole, and keeps its first cause" {
+  (pasted, rest, length) = each(
+    (gate, "06:30:00 PAL RUN", "20m 00s"),
+    ("{gate}\n06:11:20 PAL RUN", "06:11:30 PAL STOP\n06:30:00 PAL RUN", "19m 50s"),
+  )
+  expect queue_after_edit([jam, pasted], [jam, pasted, rest])
+    == ["Case packer: Carton jam? 06:10 · {length}"]
+}
+
+test "a stoppage that turns out to have begun earlier stays whole too" {
+  last_part = "{gate}\n06:11:30 PAL STOP\n06:30:00 PAL RUN"
+  expect queue_after_edit([last_part], [jam, "06:11:20 PAL RUN", last_part])
+    == ["Case packer: Carton jam? 06:10 · 19m 50s"]
+}
