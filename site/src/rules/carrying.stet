@@ -34,6 +34,12 @@ pub fn requeue(earlier: Queue, was: Shift, earlier_hold: Hold, now: Shift, hold:
   claim has_only_answers_of(result.stoppages, now.seconds, earlier, head_start(was, now))
   claim has_all_answers_of(result.stoppages, now.seconds, earlier, head_start(was, now))
 
+  // An edit never cuts a stoppage that her queue had whole. The later part would get a suggestion
+  // of its own, which could be an alarm that began after the stoppage did.
+  claim every stop in result.stoppages {
+    may_begin_at(stop.from, now.seconds, hold, earlier, head_start(was, now))
+  }
+
   var fresh = Queue.group(now.seconds, hold)
   carry_over(earlier, earlier_hold, edit fresh, head_start(was, now))
   fresh
@@ -65,6 +71,24 @@ spec fn has_all_answers_of(
       any stop in stoppages { is_moved(before, stop, offset) }
     }
   }
+}
+
+// A stoppage begins after a run that held, or else after a cut that `earlier` had too.
+spec fn may_begin_at(from: Int, seconds: [State], hold: Int, earlier: Queue, offset: Int) -> Bool {
+  not has_downtime(seconds, from - hold, from) or any edge in from - hold..=from {
+    not has_downtime(seconds, edge, from) and is_cut_at(earlier, edge - offset, hold)
+  }
+}
+
+// Whether the queue keeps apart downtime that's within `hold` seconds of this edge on both sides.
+spec fn is_cut_at(queue: Queue, edge: Int, hold: Int) -> Bool {
+  has_downtime(queue.seconds, edge - hold, edge)
+    and has_downtime(queue.seconds, edge, edge + hold)
+    and every stop in queue.stoppages { not stop.can_split_at(edge) }
+}
+
+spec fn has_downtime(seconds: [State], from: Int, to: Int) -> Bool {
+  any second in 0..seconds.size { from <= second < to and seconds[second] != :running }
 }
 
 spec fn is_moved(before: Stoppage, after: Stoppage, offset: Int) -> Bool {
