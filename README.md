@@ -49,7 +49,7 @@ The proofs start from the log's lines as they were read, and end at the figures 
 
 **Each row of the ranking has its own cause's time, cases and count of stoppages.** That's proved. So is that each cause that cost any time has just one row, that the most time comes first, and that a machine's total is that of its rows (ranking.stet).
 
-**An answer stays with its own stoppage.** It's proved that after an edit each answer is on the same seconds by the clock, and by the date if both logs have one, and that it's kept just when that stoppage's stops and runs are unchanged. It's proved that a reload brings back saved stoppages that fit the log exactly, and never moves an answer even if they don't (carrying.stet).
+**An answer stays with its own stoppage.** It's proved that after an edit each answer is on the same seconds by the clock, and by the date if both logs have one, and that it's kept just when that stoppage's stops and runs are unchanged and the log doesn't carry it on. It's proved that an edit never cuts a stoppage at a place where her queue had no cut. A reload is proved to bring back saved stoppages that fit the log exactly, and never to move an answer even if they don't (carrying.stet).
 
 **These are only tested:**
 - Reading the log's text, including which words report a failure, and the order of lines with the same time.
@@ -79,7 +79,7 @@ While the palletizer was waiting, its own alarms come after a fitting fault on t
 - A stop that's over within its own second has no downtime, and doesn't begin a stoppage.
 - After a split the first part keeps the answer, and after a join the earlier stoppage's answer stands for both.
 - An edited log is lined up with the old one by date if both have dates, so changing the date asks for every answer again. Otherwise it's by the clock, on the day when the two overlap the most.
-- If the old log ended partway through a stoppage, its answer is kept for that part, and the rest is asked about.
+- If an edited log carries a stoppage on at either end, even after a restart that failed, the whole of it is asked about again. Raising the seconds that a restart has to run doesn't join a stoppage that she has answered to another.
 - If a saved shift's log turns out to have more downtime than its saved stoppages, those that haven't changed keep their answers.
 - The shift runs from the log's first line to its last, for at most 24 hours. The palletizer is running until the log says STOP or reports a failure.
 - Times are taken as they're written, so correct a log in which the clocks change. Lines that are over 12 hours apart need dates.

@@ -1,6 +1,6 @@
 // Keeps the operator's answers, splits and joins when the log or the line is edited.
 import ./layout { Hold }
-import ./queue { Queue, are_stoppages_of, has_stopped_ends }
+import ./queue { Queue, are_stoppages_of, has_stopped_ends, is_running }
 import ./stoppage { State, Stoppage }
 import ./timeline { Shift }
 
@@ -24,15 +24,15 @@ pub fn reopen(seconds: [State], saved: [Stoppage], hold: Hold) -> Queue {
     for second in stop.from..stop.to { known[second] = seconds[second] }
   }
 
-  if Queue.restore(known, saved) is some(earlier) { carry_over(earlier, hold, edit fresh, 0) }
+  if Queue.restore(known, saved) is some(earlier) { carry_over(earlier, hold, edit fresh, hold, 0) }
   fresh
 }
 
 // The queue for the shift `now`, with what she did to `earlier`, which was the queue for `was`.
 pub fn requeue(earlier: Queue, was: Shift, earlier_hold: Hold, now: Shift, hold: Hold) -> Queue {
   claim result.seconds == now.seconds
-  claim has_only_answers_of(result.stoppages, now.seconds, earlier, head_start(was, now))
-  claim has_all_answers_of(result.stoppages, now.seconds, earlier, head_start(was, now))
+  claim has_only_answers_of(result.stoppages, now.seconds, hold, earlier, head_start(was, now))
+  claim has_all_answers_of(result.stoppages, now.seconds, hold, earlier, head_start(was, now))
 
   // An edit never cuts a stoppage that her queue had whole. The later part would get a suggestion
   // of its own, which could be an alarm that began after the stoppage did.
@@ -41,7 +41,7 @@ pub fn requeue(earlier: Queue, was: Shift, earlier_hold: Hold, now: Shift, hold:
   }
 
   var fresh = Queue.group(now.seconds, hold)
-  carry_over(earlier, earlier_hold, edit fresh, head_start(was, now))
+  carry_over(earlier, earlier_hold, edit fresh, hold, head_start(was, now))
   fresh
 }
 
@@ -49,12 +49,14 @@ pub fn requeue(earlier: Queue, was: Shift, earlier_hold: Hold, now: Shift, hold:
 spec fn has_only_answers_of(
   stoppages: [Stoppage],
   seconds: [State],
+  hold: Int,
   earlier: Queue,
   offset: Int,
 ) -> Bool {
   every stop in stoppages {
     stop.answer == :waiting or any before in earlier.stoppages {
-      is_moved(before, stop, offset) and is_unchanged(before, earlier.seconds, seconds, offset)
+      is_moved(before, stop, offset)
+        and is_unchanged(before, earlier.seconds, seconds, hold, offset)
     }
   }
 }
@@ -63,11 +65,12 @@ spec fn has_only_answers_of(
 spec fn has_all_answers_of(
   stoppages: [Stoppage],
   seconds: [State],
+  hold: Int,
   earlier: Queue,
   offset: Int,
 ) -> Bool {
   every before in earlier.stoppages {
-    if before.answer != :waiting and is_unchanged(before, earlier.seconds, seconds, offset) {
+    if before.answer != :waiting and is_unchanged(before, earlier.seconds, seconds, hold, offset) {
       any stop in stoppages { is_moved(before, stop, offset) }
     }
   }
@@ -80,11 +83,14 @@ spec fn may_begin_at(from: Int, seconds: [State], hold: Int, earlier: Queue, off
   }
 }
 
-// Whether the queue keeps apart downtime that's within `hold` seconds of this edge on both sides.
 spec fn is_cut_at(queue: Queue, edge: Int, hold: Int) -> Bool {
-  has_downtime(queue.seconds, edge - hold, edge)
-    and has_downtime(queue.seconds, edge, edge + hold)
+  is_amid_downtime(queue.seconds, edge, hold)
     and every stop in queue.stoppages { not stop.can_split_at(edge) }
+}
+
+// Whether there's downtime within `hold` seconds of this edge on both sides.
+spec fn is_amid_downtime(seconds: [State], edge: Int, hold: Int) -> Bool {
+  has_downtime(seconds, edge - hold, edge) and has_downtime(seconds, edge, edge + hold)
 }
 
 spec fn has_downtime(seconds: [State], from: Int, to: Int) -> Bool {
@@ -97,17 +103,24 @@ spec fn is_moved(before: Stoppage, after: Stoppage, offset: Int) -> Bool {
     and after.answer == before.answer
 }
 
-// The new log has all of this stoppage, and the two agree on it and on the second to either side.
+// The new log has all of this stoppage, and doesn't carry it on at either end. The two agree on it,
+// and on the second to either side.
 spec fn is_unchanged(
   stop: Stoppage,
   old_seconds: [State],
   new_seconds: [State],
+  hold: Int,
   offset: Int,
 ) -> Bool {
   opaque
 
   stop.from + offset >= 0
     and stop.to + offset <= new_seconds.size
+    and (every edge in [stop.from, stop.to] {
+      if is_amid_downtime(new_seconds, edge + offset, hold) {
+        is_amid_downtime(old_seconds, edge, hold)
+      }
+    })
     and every second in stop.from - 1..=stop.to {
       if 0 <= second < old_seconds.size and 0 <= second + offset < new_seconds.size {
         (old_seconds[second] == :running) == (new_seconds[second + offset] == :running)
@@ -146,36 +159,49 @@ fn overlap(was: Shift, now: Shift, offset: Int) -> Int {
   min(offset + was.seconds.size, now.seconds.size) - max(offset, 0)
 }
 
-// Repeats in `fresh` what she did to `earlier`, which was grouped by `earlier_hold`. The new log
-// begins `offset` seconds before the old. A stoppage whose stops and runs have changed is left for
-// her to answer again.
-fn carry_over(earlier: Queue, earlier_hold: Hold, edit fresh: Queue, offset: Int) {
+// Repeats in `fresh` what she did to `earlier`. Each was grouped by the hold that follows it, and
+// the new log begins `offset` seconds before the old. A stoppage whose stops and runs have changed
+// is left for her to answer again.
+fn carry_over(earlier: Queue, earlier_hold: Hold, edit fresh: Queue, hold: Hold, offset: Int) {
+  proved require every stop in fresh.stoppages {
+    not has_downtime(fresh.seconds, stop.from - hold, stop.from)
+  }
+
   proved require every stop in fresh.stoppages { stop.answer == :waiting }
   claim fresh.seconds == old fresh.seconds
-  claim has_only_answers_of(fresh.stoppages, fresh.seconds, earlier, offset)
-  claim has_all_answers_of(fresh.stoppages, fresh.seconds, earlier, offset)
+  claim has_only_answers_of(fresh.stoppages, fresh.seconds, hold, earlier, offset)
+  claim has_all_answers_of(fresh.stoppages, fresh.seconds, hold, earlier, offset)
+  claim every stop in fresh.stoppages {
+    may_begin_at(stop.from, fresh.seconds, hold, earlier, offset)
+  }
 
   untouched = Queue.group(earlier.seconds, earlier_hold).stoppages
   for at, before in earlier.stoppages {
     invariant every stop in fresh.stoppages {
       stop.answer == :waiting or any i in 0..at {
         is_moved(earlier.stoppages[i], stop, offset)
-          and is_unchanged(earlier.stoppages[i], earlier.seconds, old fresh.seconds, offset)
+          and is_unchanged(earlier.stoppages[i], earlier.seconds, old fresh.seconds, hold, offset)
       }
     }
 
     invariant every done in earlier.stoppages[..at] {
       if done.answer != :waiting
-          and is_unchanged(done, earlier.seconds, old fresh.seconds, offset) {
+          and is_unchanged(done, earlier.seconds, old fresh.seconds, hold, offset) {
         any stop in fresh.stoppages { is_moved(done, stop, offset) }
       }
+    }
+
+    invariant every stop in fresh.stoppages {
+      may_begin_at(stop.from, old fresh.seconds, hold, earlier, offset)
     }
 
     if untouched.has(before) { continue }
     from = before.from + offset
     if from < 0 { continue }
     after = Stoppage { ..before, from, to: before.to + offset }
-    if looks_the_same(before, earlier.seconds, after, fresh.seconds) { impose(after, edit fresh) }
+    if looks_the_same(before, earlier.seconds, after, fresh.seconds, hold) {
+      impose(after, edit fresh)
+    }
   }
 }
 
@@ -185,9 +211,10 @@ fn looks_the_same(
   old_seconds: [State],
   after: Stoppage,
   new_seconds: [State],
+  hold: Hold,
 ) -> Bool {
   proved require after.to - after.from == before.to - before.from
-  claim result == is_unchanged(before, old_seconds, new_seconds, after.from - before.from)
+  claim result == is_unchanged(before, old_seconds, new_seconds, hold, after.from - before.from)
   claim if result and has_stopped_ends(before, old_seconds) { has_stopped_ends(after, new_seconds) }
 
   if after.to > new_seconds.size { return false }
@@ -197,7 +224,17 @@ fn looks_the_same(
     if (was == :running) != (now == :running) { return false }
   }
 
-  true
+  (goes_on(old_seconds, before.from, hold) or not goes_on(new_seconds, after.from, hold))
+    and (goes_on(old_seconds, before.to, hold) or not goes_on(new_seconds, after.to, hold))
+}
+
+// Whether the downtime goes on across this edge, perhaps after a restart that failed.
+fn goes_on(seconds: [State], edge: Size, hold: Hold) -> Bool {
+  claim result == is_amid_downtime(seconds, edge, hold)
+
+  if edge > seconds.size { return false }
+  not is_running(seconds, max(0, edge - hold), edge)
+    and not is_running(seconds, edge, min(edge + hold, seconds.size))
 }
 
 // This only splits, joins and answers, so it can't break the queue's rules.
@@ -211,6 +248,12 @@ fn impose(wanted: Stoppage, edit queue: Queue) {
     stop.answer == :waiting or stop == wanted or (old queue.stoppages).has(stop)
   }
 
+  claim every stop in queue.stoppages {
+    (any whole in old queue.stoppages { whole.from == stop.from })
+      or stop.from == wanted.from
+      or is_first_after(wanted.to, stop.from, queue.seconds)
+  }
+
   cut_at(wanted.from, edit queue)
   cut_at(wanted.to, edit queue)
   index = queue.stoppages.find_where(it => it.covers(wanted.from))
@@ -219,6 +262,11 @@ fn impose(wanted: Stoppage, edit queue: Queue) {
     invariant index < queue.stoppages.size and queue.stoppages[index].from == wanted.from
     invariant every stop in queue.stoppages { not stop.can_split_at(wanted.to) }
     invariant have_same_answers(queue.stoppages, old queue.stoppages)
+    invariant every stop in queue.stoppages {
+      (any whole in old queue.stoppages { whole.from == stop.from })
+        or stop.from == wanted.from
+        or is_first_after(wanted.to, stop.from, old queue.seconds)
+    }
 
     queue.join(index + 1)
   }
@@ -235,7 +283,16 @@ fn cut_at(edge: Size, edit queue: Queue) {
       and any whole in old queue.stoppages { whole.from <= stop.from and stop.to <= whole.to }
   }
 
+  claim every stop in queue.stoppages {
+    (any whole in old queue.stoppages { whole.from == stop.from })
+      or is_first_after(edge, stop.from, queue.seconds)
+  }
+
   if queue.stoppages.find_where(it => it.can_split_at(edge)) is some(at) { queue.split(at, edge) }
+}
+
+spec fn is_first_after(edge: Int, from: Int, seconds: [State]) -> Bool {
+  edge <= from and not has_downtime(seconds, edge, from)
 }
 
 spec fn have_same_answers(these: [Stoppage], those: [Stoppage]) -> Bool {

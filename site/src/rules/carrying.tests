@@ -24,7 +24,7 @@ test "all of her work outlasts a log that grows at both ends" (
   for move in moves { play(move, edit earlier) }
 
   var fresh = Queue.group(drawn("...") + seconds + drawn(".."), 2)
-  carry_over(earlier, 2, edit fresh, 3)
+  carry_over(earlier, 2, edit fresh, 2, 3)
   expect fresh.stoppages
     == earlier.stoppages.map(it => Stoppage { ..it, from: it.from + 3, to: it.to + 3 })
 }
@@ -33,14 +33,14 @@ test "any log can replace any other" (first: List<State>, second: List<State>, m
   var earlier = Queue.group(first, 2), fresh = Queue.group(second, 3)
   for move in moves { play(move, edit earlier) }
 
-  carry_over(earlier, 2, edit fresh, each(-1, 0, 1))
+  carry_over(earlier, 2, edit fresh, 3, each(-1, 0, 1))
   expect fresh.downtime() == second.count(state => state != :running)
 }
 
 test "an answer isn't carried to a stop that's now longer" {
   var earlier = Queue.group(drawn(".xx..."), 2), fresh = Queue.group(drawn(".xxx.."), 2)
   earlier.answer(0, :unknown)
-  carry_over(earlier, 2, edit fresh, 0)
+  carry_over(earlier, 2, edit fresh, 2, 0)
   expect fresh.stoppages == [Stoppage { from: 1, to: 4 }]
 }
 
@@ -73,10 +73,27 @@ test hours_ahead {
   "2027-01-08 06:00", "14:00", "2028-01-08 06:00", "14:00" => -8760
 }
 
-test "a stop that the old log cut short keeps its answer for just the part that she saw" {
+test "a stop that the old log cut short is asked about again, as a whole" {
   var earlier = Queue.group(drawn(".xx"), 2), fresh = Queue.group(drawn(".xxxx."), 2)
   earlier.answer(0, :unknown)
-  carry_over(earlier, 2, edit fresh, 0)
+  carry_over(earlier, 2, edit fresh, 2, 0)
+  expect fresh.stoppages == [Stoppage { from: 1, to: 5 }]
+}
+
+test "an answer is kept if the restart that ended the old log turns out to have held" {
+  (picture, answer) = each((".xx..x", stoppage.Answer.unknown), (".xx.x.", stoppage.Answer.waiting))
+  var earlier = Queue.group(drawn(".xx"), 2), fresh = Queue.group(drawn(picture), 2)
+  earlier.answer(0, :unknown)
+  carry_over(earlier, 2, edit fresh, 2, 0)
+  expect fresh.stoppages[0].answer == answer
+}
+
+test "her own split outlasts more of the stoppage, and so does the answer ahead of it" {
+  var earlier = Queue.group(drawn(".xx.x"), 2), fresh = Queue.group(drawn(".xx.xxx."), 2)
+  earlier.split(0, 3)
+  for index in 0..2 { earlier.answer(index, :unknown) }
+
+  carry_over(earlier, 2, edit fresh, 2, 0)
   expect fresh.stoppages
-    == [Stoppage { from: 1, to: 3, answer: :unknown }, Stoppage { from: 3, to: 5 }]
+    == [Stoppage { from: 1, to: 3, answer: :unknown }, Stoppage { from: 4, to: 7 }]
 }

@@ -90,7 +90,7 @@ pub spec fn are_stoppages_of(stoppages: [Stoppage], seconds: [State]) -> Bool {
     and cover_up_to(stoppages, seconds, seconds.size)
 }
 
-fn is_running(seconds: [State], from: Size, to: Size) -> Bool {
+pub fn is_running(seconds: [State], from: Size, to: Size) -> Bool {
   require to <= seconds.size
   claim result == every second in from..to { seconds[second] == :running }
 
