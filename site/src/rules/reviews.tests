@@ -100,3 +100,14 @@ test "a break ran long only if it's more than half of the stoppage" {
   expect reviews_of(["09:00:00 PAL STOP", "09:29:59 PAL RUN"])[0].proposal() == long_break
   expect reviews_of(["09:00:00 PAL STOP", "09:30:00 PAL RUN"])[0].proposal() is none
 }
+
+test "a break isn't blamed for time that was mostly lost before it began" {
+  run = "{each("09:12:00", "09:15:00", "09:16:00")} PAL RUN"
+  (alarm, expected) = each(("", ""), ("08:49:55 AIR ALARM Pressure low", "Pressure low"))
+  expect (reviews_of([alarm, "08:50:00 PAL STOP", run])[0].proposal()?.what else "") == expected
+}
+
+test "a break that began a little early can still have run long" {
+  expect reviews_of(["08:59:00 PAL STOP", "09:16:01 PAL RUN"])[0].proposal() == long_break
+  expect reviews_of(["08:59:00 PAL STOP", "09:16:00 PAL RUN"])[0].proposal() is none
+}
