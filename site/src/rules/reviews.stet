@@ -2,7 +2,7 @@
 import ./diagnose { Clue, Diagnosis, explains_wait }
 import ./layout { Line }
 import ./queue { Queue, stoppages_bear_all }
-import ./stoppage { Cause, Stoppage }
+import ./stoppage { Cause, Stoppage, time_spent }
 import ./timeline { Shift, rate_in }
 
 pub const long_break = Cause { machine: "", what: "Break ran long" }
@@ -48,6 +48,15 @@ pub fn Review.of(queue: Queue, index: Size, shift: Shift, line: Line) -> Review 
         and alarm.text == cause.what
         and (alarm.began < result.stoppage.from
           or (alarm.began == result.stoppage.from and not alarm.follows_stop))
+    }
+  }
+
+  // A break is blamed only if more time was lost after it than before it.
+  claim if result.proposal() is not none and result.suspect() is none {
+    any second in result.stoppage.from..result.stoppage.to {
+      queue.seconds[second] == :on_break
+        and time_spent(queue.seconds[result.stoppage.from..second], :stopped)
+          < time_spent(queue.seconds[second..result.stoppage.to], :stopped)
     }
   }
 
