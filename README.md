@@ -37,7 +37,7 @@ The proofs start from the log's lines as they were read, and end at the figures 
 
 **Every stopped second belongs to exactly one cause, a planned break or the unexplained total.** It's proved that each stopped second is in exactly one stoppage, that a cause gets just the time of the stoppages that it was given, that no break is charged to a cause, and that the three totals add up to the downtime (queue.stet, ledger.stet). So is that downtime goes to a break just when the clock is inside one, even over midnight (timeline.stet).
 
-**An alarm that began after a stoppage is never suggested as its original cause.** It's proved that a suggestion is "Break ran long", or else an ALARM line from the stoppage's first second or before, ahead of every STOP or failure in that second. That holds for any stoppage, including one that was split or joined (promises.stet). It's also proved that the alarms are just the log's ALARM lines, in order, and that each ends at its first CLEAR (timeline.stet).
+**An alarm that began after a stoppage is never suggested as its original cause.** It's proved that a suggestion is "Break ran long", or else an ALARM line from the stoppage's first second or before, ahead of every STOP or failure in that second. That holds for any stoppage, including one that was split or joined (promises.stet). "Break ran long" is proved to need more time lost after a break than before it (reviews.stet). It's also proved that the alarms are just the log's ALARM lines, in order, and that each ends at its first CLEAR (timeline.stet).
 
 **Splitting or joining stoppages never changes the total downtime.** That's proved, and so is that the other stoppages are left alone (queue.stet), and that the total of cases lost doesn't change either (promises.stet).
 
@@ -74,7 +74,7 @@ While the palletizer was waiting, its own alarms come after a fitting fault on t
 - Stopped time inside a planned break always goes to the break, even if a fault came first. It costs no cases.
 - A run of under 60 seconds is a failed restart, and Line setup can change that. Its seconds aren't downtime.
 - A reported failure that begins a stoppage counts as one of that stoppage's failed restarts.
-- A stoppage that's mostly a planned break is suggested as "Break ran long", unless a fault fits or the palletizer had just raised one of its own.
+- A stoppage that's mostly a planned break, and lost more time after it than before, is suggested as "Break ran long", unless a fault fits or the palletizer had just raised one of its own.
 - An alarm that's logged after the STOP is too late, even in the same second, and even if a restart comes between. For a part that's split off, a repeated STOP or a failure in its first second counts as its STOP. The operator can still choose such an alarm herself.
 - A stop that's over within its own second has no downtime, and doesn't begin a stoppage.
 - After a split the first part keeps the answer, and after a join the earlier stoppage's answer stands for both.

@@ -2,7 +2,7 @@
 import ./diagnose { Clue, Diagnosis, explains_wait }
 import ./layout { Line }
 import ./queue { Queue, stoppages_bear_all }
-import ./stoppage { Cause, Stoppage, time_spent }
+import ./stoppage { Cause, State, Stoppage, time_spent }
 import ./timeline { Shift, rate_in }
 
 pub const long_break = Cause { machine: "", what: "Break ran long" }
@@ -12,6 +12,7 @@ pub data Review {
   stoppage: Stoppage,
   lost: Size,  // The stopped seconds that weren't in a planned break.
   on_break: Size,
+  overrun: Size,  // The lost seconds that came after its first break began.
   output: Output,
   failed_restarts: List<Size>,
   diagnosis: Diagnosis,
@@ -77,10 +78,16 @@ pub fn Review.of(queue: Queue, index: Size, shift: Shift, line: Line) -> Review 
     stoppage: stop,
     lost: stop.time_in(queue.seconds, :stopped),
     on_break: stop.time_in(queue.seconds, :on_break),
+    overrun: overrun(stop, queue.seconds),
     output: lost_output(stop, shift, line),
     failed_restarts: shift.failed_restarts(stop),
     diagnosis: Diagnosis.of(stop, shift.alarms, line),
   }
+}
+
+fn overrun(stop: Stoppage, seconds: [State]) -> Size {
+  ahead = seconds[stop.from..stop.to].find(:on_break) else return 0
+  time_spent(seconds[stop.from + ahead..stop.to], :stopped)
 }
 
 pub fn Review.can_split(self) -> Bool { @stoppage.to - @stoppage.from >= 2 }
@@ -110,10 +117,12 @@ pub fn Review.suspect(self) -> Clue? {
   if @lost == 0 or @is_long_break() { none } else { @diagnosis.suggestion }
 }
 
-// A stoppage that's mostly a break is put down to that break, unless a fault fits it or the
-// palletizer had just raised one of its own.
+// A stoppage that's mostly a break, and lost most of its time afterward, is put down to that break.
+// That's unless a fault fits it, or the palletizer had just raised one of its own.
 fn Review.is_long_break(self) -> Bool {
-  0 < @lost < @on_break and @diagnosis.suggestion?.standing is not some(:fits | :stray)
+  @lost < @on_break
+    and @lost - @overrun < @overrun
+    and @diagnosis.suggestion?.standing is not some(:fits | :stray)
 }
 
 // Lost output is counted in 3,600ths of a case, so that splitting a stoppage can't round any away.
