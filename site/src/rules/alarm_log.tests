@@ -86,3 +86,8 @@ test "a log whose times rise as often as they fall isn't turned round" {
     AlarmLog.read("06:10 PAL STOP a\n06:10 PAL ALARM b\n06:15 PAL RUN d\n06:12 PAL NOTE c")
   ) == ["a", "b", "c", "d"]
 }
+
+test "a rate of 1,800 with a unit after it isn't read as one case an hour" {
+  log = AlarmLog.read("06:00:00 PAL RATE {each("1,800/h", "1,800cph", "1,800.0", "1 800/h")}")
+  expect log.entries == [] and log.unread.map(it => it.flaw) == [:no_rate]
+}
