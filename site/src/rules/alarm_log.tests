@@ -91,3 +91,17 @@ test "a rate of 1,800 with a unit after it isn't read as one case an hour" {
   log = AlarmLog.read("06:00:00 PAL RATE {each("1,800/h", "1,800cph", "1,800.0", "1 800/h")}")
   expect log.entries == [] and log.unread.map(it => it.flaw) == [:no_rate]
 }
+
+type Speed = Int where 0 <= it <= 9_999_999
+
+test "a rate is read as the number that was written, or else pointed out" (speed: Speed) {
+  grouping = each("", ",", " ", ".", "'", "\u{a0}")
+  unit = each("", " cases an hour", ",auto", "/h", "cph", ".", ".0", "箱")
+  written = Int(speed).with_commas().replace(",", grouping)
+  log = AlarmLog.read("06:00:00 PAL RATE {written}{unit}")
+  if log.unread.is_empty() {
+    expect log.entries.map(it => it.event) == [:rate(u32(speed))]
+  } else {
+    expect written != "{speed}" or unit is not "" | " cases an hour" | ",auto"
+  }
+}
