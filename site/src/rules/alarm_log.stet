@@ -5,6 +5,7 @@ import unicode
 
 pub const day_ms = 86_400_000
 const separators = ascii_set(" \t,;|\"")
+const digits = ascii_set("0123456789")
 
 pub type Event = alarm | clear | stop | run | failed_start | rate(cases_per_hour: u32) | note
 
@@ -128,11 +129,11 @@ fn reports_failure(text: Str) -> Bool {
   unicode.split_where(lowered, it => not unicode.is_letter(it)).any(it => it is "fail" | "failed")
 }
 
-// Commas separate columns, so "1,800" is refused. Otherwise it would be one case an hour.
+// Commas and spaces separate columns, so "1,800" and "1 800/h" are refused. Otherwise they would be
+// one case an hour.
 fn read_rate(text: Str) -> u32? {
   (number, rest) = first_word(text)
-  next = first_word(rest).0
-  if number.size <= 3 and next.size == 3 and next.parse_digits(10) is not none { return none }
+  if number.size <= 3 and rest.bytes.skip(0, digits) == 3 { return none }
   u32.of(try number.parse_digits(10))
 }
 
