@@ -77,3 +77,10 @@ test "a failed restart will do in place of a STOP" {
 test "the guide says which words report a failure" {
   expect open_tab("/").has_text(css("aside"), "the whole word “fail” or “failed” anywhere")
 }
+
+test "a file whose lines end in a bare CR has all of its lines read" {
+  tab = open_tab("/")
+  tab.add_file("day.csv", "text/csv", "06:00,PAL,RUN,Days\r06:10,PAL,STOP\r06:30,PAL,RUN\r".bytes)
+  tab.drop_files(css(".drop-zone"), ["day.csv"])
+  expect tab.texts(css(".summary")) == ["0 alarms and 1 stoppage, from 06:00 to 06:30."]
+}
