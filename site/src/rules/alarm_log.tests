@@ -105,3 +105,22 @@ test "a rate is read as the number that was written, or else pointed out" (speed
     expect written != "{speed}" or unit is not "" | " cases an hour" | ",auto"
   }
 }
+
+table Ending | spelling: Str {
+  lf         | "\n"
+  cr_lf      | "\r\n"
+  cr         | "\r"
+}
+
+test "each line that the field shows is read by itself, however it ends" (
+  lines: List<(Bool, Ending)>,
+) {
+  var text = "", notes = List<Text>(), unread = List<Size>()
+  for index, (is_readable, ending) in lines {
+    text.add("{if is_readable { "06:00 PAL NOTE " } else { "" }}{index}{ending.spelling}")
+    if is_readable { notes.push("{index}") } else { unread.push(index + 1) }
+  }
+
+  log = AlarmLog.read(text)
+  expect texts(log) == notes and log.unread.map(it => it.line) == unread
+}
