@@ -42,7 +42,10 @@ pub fn AlarmLog.read(text: Str) -> AlarmLog {
   claim result.is_in_order()
 
   var log = AlarmLog {}
-  for index, line in text.lines() {
+
+  // The field begins a new line at a bare CR too.
+  unified = text.replace("\r\n", "\n").replace("\r", "\n")
+  for index, line in unified.lines() {
     if first_word(line).0.is_empty() { continue }
     log.add_line(line) catch flaw {
       log.unread.push(Unread { line: index + 1, text: line, flaw })

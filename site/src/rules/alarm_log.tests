@@ -77,7 +77,7 @@ test "lines that are out of order are sorted, to the millisecond" {
 
 test "every line is either read or reported" (tail: Text) {
   head = each("x", "2027-01-08", "06:00:00 ", "06:00:00 PAL RATE ", "06:00:00 PAL ALARM ")
-  log = AlarmLog.read("{head}{tail.replace("\n", " ")}")
+  log = AlarmLog.read("{head}{tail.replace("\n", " ").replace("\r", " ")}")
   expect log.entries.size + log.unread.size == 1
 }
 
