@@ -111,3 +111,11 @@ test "a second fault on the same machine is no rival" {
       .rival()
     is none
 }
+
+test "a fault on a second side that it waited for can be the guess" {
+  expect suggested([
+    "06:59:50 PAL ALARM No pallet at station",
+    "06:59:55 PACK ALARM Carton jam",
+    "06:59:59 PAL ALARM Starved",
+  ]) == "Carton jam"
+}

@@ -162,3 +162,16 @@ test "a stray alarm isn't a reason to split, if the palletizer is still waiting"
   ])
   expect tab.texts(css(".hint")) == []
 }
+
+test "a fault that fits on a second side that it waited for makes a close call" {
+  tab = open_after_run([
+    "06:09:00 PACK ALARM Carton jam",
+    "06:09:30 DISP ALARM Magazine empty",
+    "06:09:50 PAL ALARM No pallet at station",
+    starved,
+    five_minutes,
+  ])
+  expect verdict(tab) == ["Pallet dispenser: Magazine empty", "Close call"]
+  expect tab.has_text(css(".verdict"), "“Case packer: Carton jam” fits too, on another side")
+  expect tab.texts(css(".lane small"))[0] == "Fits another side that it waited for"
+}
