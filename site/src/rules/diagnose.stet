@@ -94,6 +94,13 @@ pub fn Diagnosis.of(stoppage: Stoppage, alarms: [Alarm], line: Line) -> Diagnosi
 
   claim if result.suggestion is some(clue) { result.clues.has(clue) }
 
+  // She's told of a rival just when a fault fits on another machine too, whichever side it's on.
+  claim if result.suggestion is some(clue) {
+    (result.rival() is not none) == any alarm in alarms {
+      alarm.tag != clue.alarm.tag and fits(alarm, stoppage, alarms, line)
+    }
+  }
+
   complaint = find_complaint(stoppage, alarms, line)
   prove every alarm in alarms {
     if complaint is :waiting_for(_) {

@@ -6,6 +6,7 @@ import ./layout { Line }
 import ./logged { is_halt, logged_output, second_of }
 import ./queue { Queue }
 import ./ranking { Report }
+import ./reasoning { strength }
 import ./reviews {
   Review, is_nearest_case, long_break, output_between, review_all, reviews_hold_all_output,
 }
@@ -54,6 +55,18 @@ pub proof fn the_earliest_fit_is_suggested(log: AlarmLog, line: Line, queue: Que
           }
       }
     }
+  }
+}
+
+// A suggestion is called a good fit just when a fault fits, and all that do are on its machine.
+pub proof fn a_good_fit_has_no_rival(queue: Queue, index: Size, shift: Shift, line: Line) {
+  require index < queue.stoppages.size
+  claim if Review.of(queue, index, shift, line) returns review and review.suspect() is some(clue) {
+    stop = queue.stoppages[index]
+    (strength(review) == :good)
+      == (fits(clue.alarm, stop, shift.alarms, line) and every alarm in shift.alarms {
+        if fits(alarm, stop, shift.alarms, line) { alarm.tag == clue.alarm.tag }
+      })
   }
 }
 
