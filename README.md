@@ -43,7 +43,7 @@ The proofs start from the log's lines as they were read, and end at the figures 
 
 **After the log reports a failed restart, every second until the next run, or the log's end, is downtime.** That's proved. So is the same for a STOP, that no other second is downtime, and just which logs are refused (timeline.stet).
 
-**When the palletizer was waiting for one side and a fault there fits, the suggestion is a fault on that side.** That's proved for any stoppage that needs an answer. So is that it's the earliest that fits on its side, or if the palletizer wasn't waiting, the earliest of all that fit. It's proved that the timing is judged as below, and that an alarm cleared well before the stop is never suggested (diagnose.stet, promises.stet). The claims share the code's matching of phrases and its lookup of machines, which are only tested.
+**When the palletizer was waiting for one side and a fault there fits, the suggestion is a fault on that side.** That's proved for any stoppage that needs an answer. So is that it's the earliest that fits on its side, or if the palletizer wasn't waiting, the earliest of all that fit, and that it's called a "Good fit" just when it fits and no other machine's fault does. It's proved that the timing is judged as below, and that an alarm cleared well before the stop is never suggested (diagnose.stet, promises.stet). The claims share the code's matching of phrases and its lookup of machines, which are only tested.
 
 **Each stopped second outside a break costs cases at the rate of that moment.** That's proved from the log's RATE lines, for each stoppage, each cause, the unexplained time and the shift. Each figure is rounded to the nearest case by itself, so the rows may not add up exactly (timeline.stet, reviews.stet, ranking.stet).
 
@@ -53,7 +53,7 @@ The proofs start from the log's lines as they were read, and end at the figures 
 
 **These are only tested:**
 - Reading the log's text, including which words report a failure, and the order of lines with the same time.
-- The suggestion when no fault fits, including when a break takes an alarm's place; the choice among several sides that were waited for; and "Good fit", "Close call" or "Only a guess".
+- The suggestion when no fault fits, including when a break takes an alarm's place; the choice among several sides that were waited for; and whether one that isn't a "Good fit" is a "Close call" or "Only a guess".
 - The count of failed restarts, the hints, and a cause's name.
 - Which day an edited log with no dates is lined up on; keeping a split or a join that has no answer through an edit; and which answers are kept when the saved stoppages don't fit.
 - How session.stet calls the rules, and all that the page draws, saves and exports, including the order "By cases".
@@ -66,7 +66,7 @@ The palletizer's own alarms say whether it was waiting for cases, for pallets or
 
 An alarm that was cleared well before the stop is passed over, even as a guess. That means by more than its machine's travel time and five seconds, or just five seconds for the palletizer or a machine that isn't in the layout. If the palletizer wasn't waiting, its own alarms are the ones that fit, and if it raised none, a fault on any side may.
 
-While the palletizer was waiting, its own alarms come after a fitting fault on that side, whichever began first. They don't make a "Close call", or prompt a hint to split. If it waited for several sides, the page looks on the first of them that has a fitting fault.
+While the palletizer was waiting, its own alarms come after a fitting fault on that side, whichever began first. They don't make a "Close call", or prompt a hint to split. If it waited for several sides, the page looks on the first of them that has a fitting fault, and one that fits on another of them makes a "Close call".
 
 ## Where the brief was silent
 

@@ -12,6 +12,7 @@ const flicker = 5
 // How well an alarm explains a stoppage, with the best first.
 pub table Standing | is_suspect: Bool | label: Str {
   fits             | true             | "Fits the order and the layout"
+  other_side       | true             | "Fits another side that it waited for"
   stray            | true             | "Doesn’t explain why it was waiting"
   long_standing    | true             | "Old, but cleared during the stop"
   too_soon         | true             | "Too recent to have reached the palletizer"
@@ -26,6 +27,8 @@ pub table Standing | is_suspect: Bool | label: Str {
 pub data Clue { alarm: Alarm, standing: Standing }
 
 pub fn Clue.cause(self) -> Cause { Cause { machine: @alarm.tag, what: @alarm.text } }
+
+fn Clue.is_fit(self) -> Bool { @standing is :fits | :other_side }
 
 // What the palletizer's own alarms said as it stopped.
 pub type Complaint = silent | own_fault | waiting_for(Side)
@@ -101,7 +104,8 @@ pub fn Diagnosis.of(stoppage: Stoppage, alarms: [Alarm], line: Line) -> Diagnosi
     }
   }
 
-  complaint = find_complaint(stoppage, alarms, line)
+  sides = awaited_sides(stoppage, alarms, line)
+  complaint = find_complaint(sides, stoppage, alarms, line)
   prove every alarm in alarms {
     if complaint is :waiting_for(_) {
       fits(alarm, stoppage, alarms, line) == explains_wait(alarm, stoppage, alarms, line)
@@ -113,7 +117,14 @@ pub fn Diagnosis.of(stoppage: Stoppage, alarms: [Alarm], line: Line) -> Diagnosi
   var clues = List<Clue>(), suggestion: Clue? = none
   for at, alarm in alarms {
     invariant every clue in clues {
-      clue.standing == weigh(clue.alarm, stoppage, complaint, line)
+      clue.standing == weigh_by_side(clue.alarm, stoppage, complaint, sides, line)
+    }
+
+    invariant every clue in clues { clue.is_fit() == fits(clue.alarm, stoppage, alarms, line) }
+    invariant every seen in alarms[..at] {
+      if fits(seen, stoppage, alarms, line) {
+        any clue in clues { clue.alarm == seen }
+      }
     }
 
     invariant if suggestion is some(best) { clues.has(best) }
@@ -126,7 +137,7 @@ pub fn Diagnosis.of(stoppage: Stoppage, alarms: [Alarm], line: Line) -> Diagnosi
       }
     }
 
-    standing = weigh(alarm, stoppage, complaint, line)
+    standing = weigh_by_side(alarm, stoppage, complaint, sides, line)
     if standing == :too_old or alarm.began >= stoppage.to { continue }
     clues.push(Clue { alarm, standing })
 
@@ -219,12 +230,26 @@ spec fn is_fitting_fault(alarm: Alarm, side: Side, stoppage: Stoppage, line: Lin
 // An alarm on another machine that fits as well as the suggestion does.
 pub fn Diagnosis.rival(self) -> Clue? {
   best = try @suggestion
-  @clues.first_where(clue => clue.standing == :fits and clue.alarm.tag != best.alarm.tag)
+  @clues.first_where(clue => clue.is_fit() and clue.alarm.tag != best.alarm.tag)
+}
+
+// The sides that the palletizer said it was waiting for, in the order that it said so.
+fn awaited_sides(stoppage: Stoppage, alarms: [Alarm], line: Line) -> List<Side> {
+  claim every side: Side {
+    result.has(side) == was_waiting_for(side, stoppage, alarms, line)
+  }
+
+  own = alarms.filter(it => it.tag == line.palletizer and timing(it, stoppage, 0) == :fits)
+  own.filter_map(it => line.waits_for(it.text))
 }
 
 // Waiting comes before a fault of its own, or a stray warning would rule out every other machine.
 // If it waited for several sides, the first that has a fitting fault is the one that counts.
-fn find_complaint(stoppage: Stoppage, alarms: [Alarm], line: Line) -> Complaint {
+fn find_complaint(sides: [Side], stoppage: Stoppage, alarms: [Alarm], line: Line) -> Complaint {
+  proved require every side: Side {
+    sides.has(side) == was_waiting_for(side, stoppage, alarms, line)
+  }
+
   claim match result {
     :waiting_for(side) => was_waiting_for(side, stoppage, alarms, line)
     else => every side: Side { not was_waiting_for(side, stoppage, alarms, line) }
@@ -237,14 +262,11 @@ fn find_complaint(stoppage: Stoppage, alarms: [Alarm], line: Line) -> Complaint 
 
   claim (result != :silent) == any alarm in alarms { is_complaint(alarm, stoppage, line) }
 
-  own = alarms.filter(it => it.tag == line.palletizer and timing(it, stoppage, 0) == :fits)
-  if own.is_empty() { return :silent }
-  sides = own.filter_map(it => line.waits_for(it.text))
-  prove every side: Side {
-    sides.has(side) == was_waiting_for(side, stoppage, alarms, line)
+  first = sides.first() else {
+    has_own = alarms.any(it => it.tag == line.palletizer and timing(it, stoppage, 0) == :fits)
+    return if has_own { :own_fault } else { :silent }
   }
 
-  first = sides.first() else return :own_fault
   if sides.all(side => side == first) { return :waiting_for(first) }
 
   faulty = Side.all.filter(
@@ -257,6 +279,28 @@ fn find_complaint(stoppage: Stoppage, alarms: [Alarm], line: Line) -> Complaint 
   }
 
   :waiting_for(sides.first_where(side => faulty.has(side)) else first)
+}
+
+// An alarm on any of the `sides` that the palletizer waited for is weighed as if that were the only
+// one. But a fault that fits there comes after one on the complaint's side.
+fn weigh_by_side(
+  alarm: Alarm,
+  stoppage: Stoppage,
+  complaint: Complaint,
+  sides: [Side],
+  line: Line,
+) -> Standing {
+  claim (result == :fits) == fits_complaint(alarm, complaint, stoppage, line)
+  claim (result is :fits | :other_side)
+    == (fits_complaint(alarm, complaint, stoppage, line)
+      or any side in sides { is_fitting_fault(alarm, side, stoppage, line) })
+
+  standing = weigh(alarm, stoppage, complaint, line)
+  if standing != :wrong_side { return standing }
+  side = line.machine(alarm.tag)?.side else panic("only a machine in the layout has a side")
+  if not sides.has(side) { return standing }
+  on_own_side = weigh(alarm, stoppage, :waiting_for(side), line)
+  if on_own_side == :fits { :other_side } else { on_own_side }
 }
 
 fn weigh(alarm: Alarm, stoppage: Stoppage, complaint: Complaint, line: Line) -> Standing {
