@@ -70,3 +70,12 @@ test "a stoppage that turns out to have begun earlier stays whole too" {
   expect queue_after_edit([last_part], [jam, "06:11:20 PAL RUN", last_part])
     == ["Case packer: Carton jam? 06:10 · 19m 50s"]
 }
+
+test "an edited log can be saved from the keyboard" {
+  tab = open_sample()
+  tab.click("Edit log")
+  tab.type("Alarm log", "06:00 PAL STOP\n06:10 PAL RUN")
+  for key in ["escape", "tab", "enter"] { tab.press(key) }
+
+  expect tab.texts(css(".queue .when")) == ["06:00 · 10m 00s"]
+}
