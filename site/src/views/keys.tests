@@ -1,4 +1,4 @@
-import test_tabs { css }
+import test_tabs { BrowserTab, css }
 import ./helpers { open_sample }
 
 with test_tabs
@@ -35,4 +35,32 @@ test "a key that's held down confirms just one stoppage" {
 
   tab.key_up(key)
   expect tab.count(css(answered)) == 1
+}
+
+// The log's field keeps Tab for itself until Escape is pressed.
+fn press_tab(tab: BrowserTab) {
+  if tab.count(css("textarea:focus")) == 1 { tab.press("escape") }
+  tab.press("tab")
+}
+
+test "in every form, Tab goes from the first field to the button that saves, and nothing is lost" {
+  set_time_limit(120s)
+  (clicks, field, typed) = each(
+    ("New shift/Clear this shift", "Alarm log", "06:00 PAL STOP"),
+    ("Edit log", "Alarm log", "06:00 PAL STOP"),
+    ("Line setup", "The palletizer’s tag", "ROBOT"),
+    ("Choose another", "In your own words", "Wet cartons"),
+    ("Split", "Split at", "1500"),
+  )
+  tab = open_sample()
+  for label in clicks.split('/') { tab.click(label) }
+
+  tab.type(field, typed)
+  tab.focus(field)
+  var presses = 0
+  while tab.count(css("form .primary:focus")) == 0 {
+    press_tab(tab)
+    presses += 1
+    expect presses < 80 and tab.count(field) == 1 and tab.value(field) == typed
+  }
 }
