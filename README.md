@@ -10,7 +10,7 @@ It's written in Stet, whose pages are experimental. It has only been tried in Ch
 
 ## Using it
 
-1. Paste a log, or press **Try a sample shift**. For your own plant, give its machines, speed and breaks in **Line setup**.
+1. Paste a log, or press **Try a sample shift**. For your own plant, give its machines, speed and breaks in **Line setup**. Tab indents in the log's field, so press Escape and then Tab to leave it.
 2. For each stoppage, **Confirm** the suggestion, **Choose another**, say that you **Can't tell**, **Split** it, or **Join** it to the last. Each can be undone until the page is reloaded, and `?` lists the keys.
 3. Read the **Ranking**. Copy it as a handover note, download it or print it.
 

@@ -36,11 +36,13 @@ pub view LogForm(first_text: Str, action: Str, children: view(), on.accept: Text
   <form class="log-form" on.submit={if @preview.is_usable { on.accept(@text) }}>
     <h2>"The shift’s log"</h2>
     <uploads.DropZone on.files={open(value)}>
+      // Escape lets Tab leave this field, so it mustn't close the dialog that the form is in.
       <code_view.CodeField
         aria-label="Alarm log"
         placeholder={example}
         marks={@marks}
         value={edit @text}
+        on.keydown.escape={event.prevent_default()}
       />
     </uploads.DropZone>
     if @is_file_bad {
