@@ -35,3 +35,52 @@ test "the answers to a shift that a new tag has closed aren't cleared without as
   tab.click("Clear them")
   expect tab.texts(css(".queue .headline")) == ["Case packer: Jam?"]
 }
+
+type Detour = sample | undo | reload | line_setup | other_tab
+
+test "a pasted log waits on the first screen until she uses it, wherever she goes meanwhile" {
+  set_time_limit(120s)
+  tab = open_log("06:00 PAL RUN")
+  clear_shift(tab)
+  tab.type("Alarm log", her_log)
+  match each(Detour.all) {
+    :sample => tab.click("Try a sample shift")
+    :undo => tab.click("Undo")
+    :reload => tab.reload()
+    :line_setup => set_tag(tab, "PAL")
+    :other_tab => open_tab("/").click("Try a sample shift")
+  }
+
+  if tab.is_visible("New shift") { clear_shift(tab) }
+  expect tab.value("Alarm log") == her_log
+  tab.click("Find the stoppages")
+  clear_shift(tab)
+  expect tab.value("Alarm log") == ""
+}
+
+fn clear_shift(tab: BrowserTab) {
+  tab.click("New shift")
+  tab.click("Clear this shift")
+}
+
+const buttons: List<Text> = [
+  "Try a sample shift", "Change this line", "Find the stoppages", "Open a file",
+]
+
+test "no button of the first screen clears her answers, unless she agrees to just that" {
+  set_time_limit(120s)
+  tab = open_after_new_tag()
+  tab.type("Alarm log", "08:00 ROBOT STOP\n08:05 ROBOT RUN")
+  expect tab.texts(css("main button")) == buttons
+  tab.click(each(buttons))
+  while tab.count(css("dialog")) > 0 {
+    if tab.has_text(css("dialog"), "your answers") {
+      tab.press("escape")
+    } else {
+      tab.click(css("dialog .primary"))
+    }
+  }
+
+  set_tag(tab, "PAL")
+  expect tab.texts(css(".cause")) == ["Case packer: Jam"]
+}
