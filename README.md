@@ -81,6 +81,8 @@ While the palletizer was waiting, its own alarms come after a fitting fault on t
 - An edited log is lined up with the old one by date if both have dates, so changing the date asks for every answer again. Otherwise it's by the clock, on the day when the two overlap the most.
 - If an edited log carries a stoppage on at either end, even after a restart that failed, the whole of it is asked about again. Raising the seconds that a restart has to run doesn't join a stoppage that she has answered to another.
 - If a saved shift's log turns out to have more downtime than its saved stoppages, those that haven't changed keep their answers.
+- A log that's pasted on the first screen waits there until it's used or the tab is closed.
+- If the palletizer is given a tag that the log doesn't have, the shift is closed until the tag is put back. The page asks before another log clears its answers.
 - The shift runs from the log's first line to its last, for at most 24 hours. The palletizer is running until the log says STOP or reports a failure.
 - Times are taken as they're written, so correct a log in which the clocks change. Lines that are over 12 hours apart need dates.
 

@@ -1,4 +1,5 @@
-// The page's state. Only the log, the line and the stoppages are kept, and the rest follows.
+// The page's state. Of a shift, only the log, the line and the stoppages are kept, and the rest
+// follows.
 import json { Json }
 import storage
 import extra/undo
@@ -31,6 +32,10 @@ var cursor: Int? = none  // A second of the stoppage that she opened.
 
 live saved = storage.slot("palletizer", Work {}, on.outside_change: hear_other_tab())
 
+// What she has pasted on the first screen and hasn't yet used. Each tab has its own.
+live unused = storage.slot("palletizer-pasted", "", area: :session)
+pub live pasted = @unused.value
+
 pub live log = @saved.value.log
 pub live line = @saved.value.line
 live replayed: Shift? = replay(@log, @line)
@@ -41,6 +46,9 @@ pub live queue = reopen(@shift.seconds, @saved.value.stoppages, @line.hold)
 
 pub live reviews = review_all(@queue, @shift, @line)
 
+// This can be true with no shift open, if the line's tag for the palletizer isn't in the log.
+pub live has_answers = @saved.value.stoppages.any(it => it.answer != :waiting)
+
 pub live waiting_count = @reviews.count(it => it.status() == :waiting)
 
 // The stoppage that's open.
@@ -50,6 +58,8 @@ pub live current: Review? = @reviews.first_where(it => it.stoppage.covers(@curso
 
 pub live can_undo = @history.can_undo()
 pub live can_redo = @history.can_redo()
+
+pub fn keep_pasted(text: Str) { @unused.set(text) }
 
 pub fn start_shift(new_log: Str, new_line: Line) {
   save(Work { log: new_log, line: new_line })

@@ -17,12 +17,18 @@ const example = """
   07:06:55  PAL   RUN
   """
 
-pub view LogForm(first_text: Str, action: Str, children: view(), on.accept: Text) {
+pub view LogForm(first_text: Str, action: Str, children: view(), on.accept: Text, on.revise: Text) {
   var text: Text = first_text
   var is_file_bad = false
   live preview = Preview.of(@text, session.line)
   live marks =
     @preview.unread.map(it => code_view.Mark { line: it.line, start: 0, end: it.text.size })
+
+  task report_changes {
+    restart on @text
+
+    if @text != first_text { on.revise(@text) }
+  }
 
   action open(files: List<File>) {
     restart if running

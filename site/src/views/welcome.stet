@@ -31,9 +31,10 @@ pub view Welcome() {
       <section class="panel">
         <LogForm
           key={session.log}
-          first_text={session.log}
+          first_text={if session.pasted.is_empty() { session.log } else { session.pasted }}
           action="Find the stoppages"
-          on.accept={session.start_shift(value, session.line)}
+          on.revise={session.keep_pasted(value)}
+          on.accept={use_log(value)}
         >
           <small class="muted end">"Your log stays in this browser."</small>
         </LogForm>
@@ -43,9 +44,18 @@ pub view Welcome() {
   </main>
 }
 
+action use_log(log: Text) {
+  skip if running
+
+  if not await may_clear_answers() { return }
+  session.start_shift(log, session.line)
+  session.keep_pasted("")
+}
+
 action try_sample() {
   skip if running
 
+  if not await may_clear_answers() { return }
   if session.line != layout.example {
     detail = "The sample was logged on the example line, whose setup would take the place of yours."
     if not await dialog.confirm("Replace your line?", detail, accept: "Use the example line") {
@@ -54,4 +64,10 @@ action try_sample() {
   }
 
   session.start_shift(sample.log, layout.example)
+}
+
+fn may_clear_answers() -> Bool {
+  if not session.has_answers { return true }
+  detail = "The last shift’s answers are still saved. To see them, put the palletizer’s tag back in Line setup."
+  await dialog.confirm("Clear your answers?", detail, accept: "Clear them", is_destructive: true)
 }
