@@ -1,4 +1,4 @@
-import test_tabs { css }
+import test_tabs { css, open_tab }
 import ./helpers { open_log, open_sample }
 
 with test_tabs
@@ -78,4 +78,18 @@ test "an edited log can be saved from the keyboard" {
   for key in ["escape", "tab", "enter"] { tab.press(key) }
 
   expect tab.texts(css(".queue .when")) == ["06:00 · 10m 00s"]
+}
+
+test "a log that was opened before another tab added to it doesn't silently replace that" {
+  first_part = "06:00 PAL STOP\n06:05 PAL RUN"
+  tab = open_log(first_part)
+  tab.click("Edit log")
+  other = open_tab("/")
+  other.click("Edit log")
+  other.type("Alarm log", "{first_part}\n07:00 PAL STOP\n07:10 PAL RUN")
+  other.click("Update the queue")
+  tab.click("Update the queue")
+  expect other.count(css(".queue-row")) == 2
+  tab.click("Replace it")
+  expect other.count(css(".queue-row")) == 1
 }
