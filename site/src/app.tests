@@ -1,5 +1,5 @@
 import json
-import test_tabs { css }
+import test_tabs { BrowserTab, css, open_tab }
 import ./rules/stoppage { Cause, Stoppage }
 import ./views/helpers { open_log, open_sample }
 
@@ -83,4 +83,39 @@ test "a whole day with thousands of alarms can be worked" {
   expect tab.texts(css("h1")) == ["4,800 alarms, 240 stoppages, 232 to confirm"]
   tab.click(css(".verdict .primary"))
   expect tab.texts(css("h1")) == ["4,800 alarms, 240 stoppages, 231 to confirm"]
+}
+
+type Form = log | line
+
+// Opens a form, and changes it in a way of that tab's own.
+fn fill_in(tab: BrowserTab, form: Form, number: Int) {
+  match form {
+    :log => {
+      tab.click("Edit log")
+      tab.type("Alarm log", "06:00 PAL STOP\n06:05 PAL RUN\n07:00 PAL NOTE by tab {number}")
+    }
+    :line => {
+      tab.click("Line setup")
+      tab.type("Name of machine 1", "Named by tab {number}")
+    }
+  }
+}
+
+test "when two tabs save forms at once, both changes are kept or else the later tab asks" {
+  set_time_limit(120s)
+  (mine, theirs) = (each(Form.all), each(Form.all))
+  tab = open_log("06:00 PAL STOP\n06:05 PAL RUN")
+  other = open_tab("/")
+  fill_in(tab, mine, 1)
+  fill_in(other, theirs, 2)
+  other.click(css("dialog .primary"))
+  other.click("Can’t tell")
+  tab.click(css("dialog .primary"))
+  saved = tab.stored(:local, "palletizer") else ""
+  expect saved.contains("by tab 2") and saved.contains("unknown")
+  expect saved.contains("by tab 1") == (mine != theirs)
+  if mine == theirs {
+    tab.click("Replace it")
+    expect (tab.stored(:local, "palletizer") else "").contains("by tab 1")
+  }
 }
