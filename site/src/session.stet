@@ -3,6 +3,7 @@
 import json { Json }
 import storage
 import extra/undo
+import widgets/dialog as dialogs
 import ./rules/alarm_log { AlarmLog }
 import ./rules/carrying { reopen, requeue }
 import ./rules/causes
@@ -67,8 +68,26 @@ pub fn start_shift(new_log: Str, new_line: Line) {
   @screen = :queue
 }
 
+// `opened` is what her form began with.
+pub action revise_log(opened: Text, edited: Text) {
+  skip if running
+
+  if opened == @log or await may_replace("log") { revise(edited, @line) }
+}
+
+pub action revise_line(opened: Line, edited: Line) {
+  skip if running
+
+  if opened == @line or await may_replace("line’s setup") { revise(@log, edited) }
+}
+
+fn may_replace(what: Str) -> Bool {
+  detail = "The {what} has been changed in another tab since you opened it here."
+  await dialogs.confirm("Replace the newer {what}?", detail, accept: "Replace it", is_destructive: true)
+}
+
 // Changes the log or the line, and keeps whichever of her answers, splits and joins still apply.
-pub fn revise(new_log: Str, new_line: Line) {
+fn revise(new_log: Str, new_line: Line) {
   var work = Work { ..@saved.value, log: new_log, line: new_line }
   if @has_shift and replay(new_log, new_line) is some(revised) {
     work.stoppages = requeue(@queue, @shift, @line.hold, revised, new_line.hold).stoppages

@@ -5,6 +5,7 @@ import ../rules/drafts { BreakDraft, LineDraft, MachineDraft }
 import ../session
 
 pub view LineDialog() {
+  var opened = session.line
   var draft = LineDraft.of(session.line)
   var mistake = ""
 
@@ -14,7 +15,7 @@ pub view LineDialog() {
       return
     }
 
-    session.revise(session.log, line)
+    session.revise_line(@opened, line)
   }
 
   <AlertDialog class="roomy" aria-label="Set up the line" on.close={session.close_dialog()}>

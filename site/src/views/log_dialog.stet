@@ -4,11 +4,13 @@ import ../session
 import ./log_form { LogForm }
 
 pub view LogDialog() {
+  var opened = session.log
+
   <AlertDialog class="roomy" aria-label="Edit the log" on.close={session.close_dialog()}>
     <LogForm
-      first_text={session.log}
+      first_text={@opened}
       action="Update the queue"
-      on.accept={session.revise(value, session.line)}
+      on.accept={session.revise_log(@opened, value)}
     >
       <button type="button" class="ghost" on.click={session.close_dialog()}>"Cancel"</button>
       <small class="muted end">"Stoppages that haven’t changed keep their answers."</small>
