@@ -111,3 +111,9 @@ test "a break that began a little early can still have run long" {
   expect reviews_of(["08:59:00 PAL STOP", "09:16:01 PAL RUN"])[0].proposal() == long_break
   expect reviews_of(["08:59:00 PAL STOP", "09:16:00 PAL RUN"])[0].proposal() is none
 }
+
+test "a restart that fails as its stoppage ends is counted" {
+  rest = each("06:15 PAL RUN\n07:00 PAL NOTE", "06:15 PAL RUN", "")
+  expect figures(reviews_of(["06:10 PAL STOP", "06:15 PAL RESTART failed", rest]))
+    == [(300, 150, 1)]
+}
