@@ -121,3 +121,25 @@ test "the same words on two machines are two rows, and of equal times the costli
   expect report.ranks.map(it => "{it.name}, {it.seconds}s, {it.cases}")
     == ["Stretch wrapper: Jam, 120s, 120", "Case packer: Jam, 120s, 60"]
 }
+
+type Failure = reported | start_then_stop | start_then_reported
+
+test "each failed restart is counted once, wherever its stoppage is split" (
+  tries: List<(Pause, Failure)>,
+  cut_at: u8,
+) {
+  var script: List<(Pause, Happening)> = [(0, :stop), (1, :other)]
+  for (pause, failure) in tries {
+    script.append(match failure {
+      :reported => [(pause, :failed)]
+      :start_then_stop => [(pause, :run), (0, :stop)]
+      :start_then_reported => [(pause, :run), (0, :failed)]
+    })
+  }
+
+  endings: List<List<(Pause, Happening)>> = [[], [(0, :run)], [(0, :run), (5, :other)], [(5, :run)]]
+  shift = night_shift(script + each(endings))
+  var cut = Queue.group(shift.seconds, night_line.hold)
+  if cut.stoppages[0].can_split_at(cut_at) { cut.split(0, cut_at) }
+  expect reviews.review_all(cut, shift, night_line).sum(it => it.failed_restarts.size) == tries.size
+}
