@@ -263,9 +263,20 @@ pub spec fn rate_in(rates: [RateChange], line: Line, second: Int) -> Int {
 
 // A start and the failure that ends it count once if the stoppage has both.
 pub fn Shift.failed_restarts(self, stoppage: Stoppage) -> List<Size> {
-  @restarts
+  inside = @restarts
     .filter_map(it => if stoppage.covers(it.at) { some(it.at) } else { it.failed_at })
     .filter(second => stoppage.covers(second))
+  inside + List.filled(@failures_at_end(stoppage), stoppage.to)
+}
+
+// The restarts that failed in the second that a stoppage ends, unless another begins there.
+fn Shift.failures_at_end(self, stoppage: Stoppage) -> Size {
+  tries = @restarts.count(it => it.at == stoppage.to)
+  match @seconds.get(stoppage.to) {
+    some(:stopped | :on_break) => 0
+    none if @ends_stopped => tries
+    else => max(0, tries - 1)  // The last of them ran.
+  }
 }
 
 // The time on the clock, as in 06:14:02.
