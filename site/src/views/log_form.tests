@@ -84,3 +84,11 @@ test "a file whose lines end in a bare CR has all of its lines read" {
   tab.drop_files(css(".drop-zone"), ["day.csv"])
   expect tab.texts(css(".summary")) == ["0 alarms and 1 stoppage, from 06:00 to 06:30."]
 }
+
+test "a stop of over 12 hours isn't dropped without a word about dates" {
+  tab = open_tab("/")
+  tab.type("Alarm log", "05:55 PAL STOP\n18:00 PAL RUN")
+  expect tab.has_text(css(".log-form"), "over 12 hours")
+  tab.type("Alarm log", "2027-01-08 05:55 PAL STOP\n2027-01-08 18:00 PAL RUN")
+  expect tab.texts(css(".summary, .caution")) == ["0 alarms and 1 stoppage, from 05:55 to 18:00."]
+}
