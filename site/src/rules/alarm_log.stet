@@ -30,6 +30,8 @@ pub data AlarmLog {
   unread: List<Unread> = [],
   is_dated: Bool = false,
   was_jumbled: Bool = false,
+  // A line with no date was put before the one above it, but could be over 12 hours after it.
+  may_have_long_gap: Bool = false,
 }
 
 pub spec fn AlarmLog.is_in_order(self) -> Bool {
@@ -73,6 +75,7 @@ fn AlarmLog.place(edit self, date: time.Date?, time_of_day: Int) -> Int {
   previous = @entries.last()?.ms else time_of_day
   ahead = (time_of_day - previous).floor_mod(day_ms)
   nearest = previous + if ahead <= day_ms / 2 { ahead } else { ahead - day_ms }
+  if date is none and nearest < previous { @may_have_long_gap = true }
   day = date else return nearest
   exact = Int(day.day_number()) * day_ms + time_of_day
   if not @is_dated {
@@ -86,12 +89,14 @@ fn AlarmLog.place(edit self, date: time.Date?, time_of_day: Int) -> Int {
 // Many panels list the newest line first. Such a log is turned round before it's sorted, so that
 // lines with the same time stay in the order that they happened.
 fn AlarmLog.put_in_order(edit self) {
-  var rises = 0, falls = 0
+  var rises = 0, falls = 0, length_if_in_order = 0
   for i in 1..@entries.size {
     if @entries[i].ms > @entries[i - 1].ms { rises += 1 }
     if @entries[i].ms < @entries[i - 1].ms { falls += 1 }
+    length_if_in_order += (@entries[i].ms - @entries[i - 1].ms).floor_mod(day_ms)
   }
 
+  if length_if_in_order > day_ms { @may_have_long_gap = false }
   if falls > rises { @entries.reverse() }
   @entries.sort_by(entry => entry.ms)
   @was_jumbled = rises > 0 and falls > 0

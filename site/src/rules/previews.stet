@@ -35,6 +35,12 @@ fn find_cautions(log: AlarmLog, shift: Shift, line: Line) -> List<Text> {
     cautions.push("Some lines are out of order, and will be sorted by their times.")
   }
 
+  if log.may_have_long_gap {
+    cautions.push(
+      "A line with no date is taken to be earlier than the one above it. If it’s over 12 hours later, give it a date, and the first line too."
+    )
+  }
+
   first = log.entries.first_where(it => it.gives_state_of(line.palletizer))
   if first is some(entry) and entry.event == :run and entry.ms - log.entries[0].ms >= 1000 {
     cautions.push(
