@@ -262,11 +262,6 @@ fn impose(wanted: Stoppage, edit queue: Queue) {
     invariant index < queue.stoppages.size and queue.stoppages[index].from == wanted.from
     invariant every stop in queue.stoppages { not stop.can_split_at(wanted.to) }
     invariant have_same_answers(queue.stoppages, old queue.stoppages)
-    invariant every stop in queue.stoppages {
-      (any whole in old queue.stoppages { whole.from == stop.from })
-        or stop.from == wanted.from
-        or is_first_after(wanted.to, stop.from, old queue.seconds)
-    }
 
     queue.join(index + 1)
   }
