@@ -82,8 +82,9 @@ pub action revise_line(opened: Line, edited: Line) {
 }
 
 fn may_replace(what: Str) -> Bool {
+  title = "Replace the newer {what}?"
   detail = "The {what} has been changed in another tab since you opened it here."
-  await dialogs.confirm("Replace the newer {what}?", detail, accept: "Replace it", is_destructive: true)
+  await dialogs.confirm(title, detail, accept: "Replace it", is_destructive: true)
 }
 
 // Changes the log or the line, and keeps whichever of her answers, splits and joins still apply.

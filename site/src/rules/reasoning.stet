@@ -24,7 +24,11 @@ pub fn explain(review: Review, line: Line) -> Text {
     else return "No alarm before this stop explains it, and one that came afterward can’t have started it."
   reason = "{opening(review.diagnosis.complaint)} {timing(clue, review.stoppage.from, line)}{doubt(clue.standing)}"
   rival = review.diagnosis.rival() else return reason
-  drawback = if rival.standing == :other_side { "on another side that it waited for" } else { "but came later" }
+  drawback = match rival.standing {
+    :other_side => "on another side that it waited for"
+    else => "but came later"
+  }
+
   "{reason} “{cause_name(rival.cause(), line)}” fits too, {drawback}."
 }
 
