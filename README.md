@@ -8,10 +8,19 @@ It's written in Stet, whose pages are experimental. It has only been tried in Ch
     stet prove          # proves the claims
     stet test           # runs the tests, some of which need Chromium
 
+## Open questions for the owner
+
+1. **What do your panels say when a machine is waiting?** The example line takes any "waiting for" but "waiting for pallet" to mean cases. So `PAL ALARM Waiting for wrapper` or `Waiting for sheet` points upstream, where a harmless alarm can be a "Good fit" while the real fault is passed over. Adding those phrases in Line setup puts it right. The example could drop "waiting for" instead, and would then take such alarms for faults.
+2. **Should a stop that's over within its own second begin a stoppage?** It doesn't. So after `06:10:00 STOP`, `06:10:00 RUN`, `06:10:02 ALARM` and `06:10:05 STOP`, that alarm can be a "Good fit". If it did, the alarm would be too late.
+3. **Should raising the seconds that a restart has to run join stoppages that she has answered?** It doesn't, so that no answer is lost. The later one keeps its own suggestion, which can be an alarm from during the first.
+4. **Should a join keep the later answer if the earlier stoppage has none?** It's dropped, and Undo brings it back.
+5. **Should correcting a log's date keep the answers?** They're all asked for again, since the page can't tell that from another day's log.
+6. **Is a start, a STOP and then `RESTART failed` one failed restart or two?** It's two, even if the last two lines share a second.
+
 ## Using it
 
 1. Paste a log, or press **Try a sample shift**. For your own plant, give its machines, speed and breaks in **Line setup**. Tab indents in the log's field, so press Escape and then Tab to leave it.
-2. For each stoppage, **Confirm** the suggestion, **Choose another**, say that you **Can't tell**, **Split** it, or **Join** it to the last. Each can be undone until the page is reloaded, and `?` lists the keys.
+2. For each stoppage, **Confirm** the suggestion, **Choose another**, say that you **Can't tell**, **Split** it, or **Join** it to the last. The last 200 changes can be undone, until the page is reloaded or another tab makes one. `?` lists the keys.
 3. Read the **Ranking**. Copy it as a handover note, download it or print it.
 
 A line of the log has a 24-hour time, a machine's tag, an event and any text:
@@ -25,7 +34,7 @@ A line of the log has a 24-hour time, a machine's tag, an event and any text:
     10:47:00  PAL   RATE     3000
     14:00:00  PAL   NOTE     End of shift
 
-Spaces, tabs, commas, semicolons or bars separate the columns. A date such as 2027-01-08 may come first, and the newest line may be at the top. FAULT, CLEARED, STOPPED, START, RESTART, RUNNING, INFO, ACK and RESET are understood too. A line that can't be read is pointed out, and left out.
+Spaces, tabs, commas, semicolons or bars separate the columns. A date such as 2027-01-08 may come first, and the newest line may be at the top. FAULT, CLEARED, STOPPED, START, RESTART, RUNNING, INFO, ACK and RESET are understood too. A line that can't be read is pointed out, and left out. A RATE is in plain digits, and is taken as cases an hour whatever unit follows it.
 
 A RUN, RUNNING, START or RESTART line of the palletizer reports a failure if its text has the whole word "fail" or "failed" anywhere, in any capitals. A word is a run of letters, so "failsafe" and "failure" don't count. Such a line does all that a STOP would, and the palletizer is stopped until its next run. The seconds between a start and its failure are running time, and within one stoppage the two count as one failed restart.
 
@@ -33,7 +42,7 @@ No list covers every panel's wording, and the page knows just those two words. S
 
 ## The rules, and what's proved
 
-The proofs start from the log's lines as they were read, and end at the figures and the cause that the views are given. logged.stet says what the lines mean, and promises.stet follows three rules all the way through. No proof says anything about a call that panics.
+The proofs start from the log's lines as they were read, and end at the figures and the cause that the views are given. logged.stet says what the lines mean, and promises.stet joins one module's claims to the next's. No proof says anything about a call that panics.
 
 **Every stopped second belongs to exactly one cause, a planned break or the unexplained total.** It's proved that each stopped second is in exactly one stoppage, that a cause gets just the time of the stoppages that it was given, that no break is charged to a cause, and that the three totals add up to the downtime (queue.stet, ledger.stet). So is that downtime goes to a break just when the clock is inside one, even over midnight (timeline.stet).
 
@@ -52,7 +61,7 @@ The proofs start from the log's lines as they were read, and end at the figures 
 **An answer stays with its own stoppage.** It's proved that after an edit each answer is on the same seconds by the clock, and by the date if both logs have one, and that it's kept just when that stoppage's stops and runs are unchanged and the log doesn't carry it on. It's proved that an edit never cuts a stoppage at a place where her queue had no cut. A reload is proved to bring back saved stoppages that fit the log exactly, and never to move an answer even if they don't (carrying.stet).
 
 **These are only tested:**
-- Reading the log's text, including which words report a failure, and the order of lines with the same time.
+- Reading the log's text, including which words report a failure, which day a line with no date is on, and the order of lines with the same time.
 - The suggestion when no fault fits, including when a break takes an alarm's place; the choice among several sides that were waited for; and whether one that isn't a "Good fit" is a "Close call" or "Only a guess".
 - The count of failed restarts, the hints, and a cause's name.
 - Which day an edited log with no dates is lined up on; keeping a split or a join that has no answer through an edit; and which answers are kept when the saved stoppages don't fit.
