@@ -175,3 +175,42 @@ test "a fault that fits on a second side that it waited for makes a close call" 
   expect tab.has_text(css(".verdict"), "“Case packer: Carton jam” fits too, on another side")
   expect tab.texts(css(".lane small"))[0] == "Fits another side that it waited for"
 }
+
+const glue = "06:08:00 LABEL ALARM Glue level low"
+
+test "a palletizer that waits for its operator hasn't run out of cases" {
+  tab = open_after_run([
+    glue,
+    "06:09:57 PAL ALARM Light curtain broken",
+    "06:09:58 PAL ALARM Waiting for operator reset",
+    five_minutes,
+  ])
+  expect verdict(tab) == ["Palletizer: Light curtain broken", "Good fit"]
+  expect tab.has_text(css(".verdict"), "The palletizer wasn’t waiting for another machine.")
+}
+
+test "what the palletizer is waiting for says which side to look on" {
+  (awaited, cause) = each(
+    ("wrapper", "Stretch wrapper: Film break"),
+    ("sheet", "Pallet dispenser: Sheet magazine jam"),
+    ("cases", "Labeler: Glue level low"),
+  )
+  tab = open_after_run([
+    glue,
+    "06:08:30 WRAP ALARM Film break",
+    "06:09:30 DISP ALARM Sheet magazine jam",
+    "06:09:58 PAL ALARM Waiting for {awaited}",
+    five_minutes,
+  ])
+  expect verdict(tab) == [cause, "Good fit"]
+}
+
+test "a bay that waits for a forklift has a fault of its own" {
+  tab = open_after_run([
+    "06:06:00 DOCK ALARM Waiting for forklift",
+    "06:08:30 WRAP ALARM Outfeed full",
+    "06:09:59 PAL ALARM Discharge blocked",
+    five_minutes,
+  ])
+  expect verdict(tab) == ["Forklift bay: Waiting for forklift", "Good fit"]
+}
