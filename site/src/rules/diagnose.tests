@@ -119,3 +119,32 @@ test "a fault on a second side that it waited for can be the guess" {
     "06:59:59 PAL ALARM Starved",
   ]) == "Carton jam"
 }
+
+// What a panel may say that it's waiting for, and the machine that would be to blame.
+table Awaited | words: Str       | culprit: Str {
+  cases       | "cases"          | "PACK"
+  bottles     | "bottles"        | "PACK"
+  product     | "product"        | "PACK"
+  load        | "load"           | "PACK"
+  pallet      | "pallet"         | "DISP"
+  sheets      | "sheets"         | "DISP"
+  wrapper     | "wrapper"        | "WRAP"
+  operator    | "operator reset" | "PAL"
+  forklift    | "forklift"       | "PAL"
+  air         | "air pressure"   | "PAL"
+}
+
+// The machine that's suggested after this alarm of the palletizer's, if a fault fits on every side.
+fn blamed_after(complaint: Str) -> Text? {
+  diagnosis_after([
+    "06:58:30 WRAP ALARM Film break", "06:59:00 PACK ALARM Carton jam",
+    "06:59:30 DISP ALARM Magazine jam", "06:59:59 PAL ALARM {complaint}",
+  ]).suggestion?.alarm.tag
+}
+
+test "a wait points to the side that has what it's for, and otherwise to no side" (code: u16) {
+  awaited = each(Awaited.all)
+  text = "{each("", "E{code}: ")}Waiting for {awaited.words}{each("", " at station {code}")}"
+  expect blamed_after(each(text, text.upper_ascii())) == awaited.culprit
+  expect blamed_after("Waiting for {code}") == "PAL"
+}

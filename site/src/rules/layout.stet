@@ -79,10 +79,24 @@ pub fn Line.name_of(self, tag: Str) -> Text {
 
 // The side that an alarm's machine says it's waiting for, or none if the fault is its own.
 pub fn Line.waits_for(self, alarm_text: Str) -> Side? {
+  claim if result is some(side) { @has_phrase_for(side, alarm_text) }
+  claim (result is none) == every side: Side { not @has_phrase_for(side, alarm_text) }
+
   if has_any(alarm_text, @supply_phrases) { return :feeder }
   if has_any(alarm_text, @blocked_phrases) { return :downstream }
   if has_any(alarm_text, @starved_phrases) { return :upstream }
   none
+}
+
+// Whether an alarm has, in any capitals, one of the phrases that this line gives for that side.
+pub spec fn Line.has_phrase_for(self, side: Side, alarm_text: Str) -> Bool {
+  phrases = match side {
+    :upstream => @starved_phrases
+    :feeder => @supply_phrases
+    :downstream => @blocked_phrases
+  }
+
+  any phrase in phrases { unicode.lower(alarm_text).contains(unicode.lower(phrase)) }
 }
 
 fn has_any(text: Str, phrases: [Text]) -> Bool {

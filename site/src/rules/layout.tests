@@ -1,4 +1,4 @@
-// The claims about suggestions share waits_for with the code, so only this checks it.
+// The claims hold for any line, so they say nothing of the example's phrases.
 fn side_for(alarm_text: Str) -> Side? { example.waits_for(alarm_text) }
 
 test side_for {
