@@ -10,12 +10,11 @@ It's written in Stet, whose pages are experimental. It has only been tried in Ch
 
 ## Open questions for the owner
 
-1. **What do your panels say when a machine is waiting?** The example line takes any "waiting for" but "waiting for pallet" to mean cases. So `PAL ALARM Waiting for wrapper` or `Waiting for sheet` points upstream, where a harmless alarm can be a "Good fit" while the real fault is passed over. Adding those phrases in Line setup puts it right. The example could drop "waiting for" instead, and would then take such alarms for faults.
-2. **Should a stop that's over within its own second begin a stoppage?** It doesn't. So after `06:10:00 STOP`, `06:10:00 RUN`, `06:10:02 ALARM` and `06:10:05 STOP`, that alarm can be a "Good fit". If it did, the alarm would be too late.
-3. **Should raising the seconds that a restart has to run join stoppages that she has answered?** It doesn't, so that no answer is lost. The later one keeps its own suggestion, which can be an alarm from during the first.
-4. **Should a join keep the later answer if the earlier stoppage has none?** It's dropped, and Undo brings it back.
-5. **Should correcting a log's date keep the answers?** They're all asked for again, since the page can't tell that from another day's log.
-6. **Is a start, a STOP and then `RESTART failed` one failed restart or two?** It's two, even if the last two lines share a second.
+1. **Should a stop that's over within its own second begin a stoppage?** It doesn't. So after `06:10:00 STOP`, `06:10:00 RUN`, `06:10:02 ALARM` and `06:10:05 STOP`, that alarm can be a "Good fit". If it did, the alarm would be too late.
+2. **Should raising the seconds that a restart has to run join stoppages that she has answered?** It doesn't, so that no answer is lost. The later one keeps its own suggestion, which can be an alarm from during the first.
+3. **Should a join keep the later answer if the earlier stoppage has none?** It's dropped, and Undo brings it back.
+4. **Should correcting a log's date keep the answers?** They're all asked for again, since the page can't tell that from another day's log.
+5. **Is a start, a STOP and then `RESTART failed` one failed restart or two?** It's two, even if the last two lines share a second.
 
 ## Using it
 
@@ -52,7 +51,9 @@ The proofs start from the log's lines as they were read, and end at the figures 
 
 **After the log reports a failed restart, every second until the next run, or the log's end, is downtime.** That's proved. So is the same for a STOP, that no other second is downtime, and just which logs are refused (timeline.stet).
 
-**When the palletizer was waiting for one side and a fault there fits, the suggestion is a fault on that side.** That's proved for any stoppage that needs an answer. So is that it's the earliest that fits on its side, or if the palletizer wasn't waiting, the earliest of all that fit, and that it's called a "Good fit" just when it fits and no other machine's fault does. It's proved that the timing is judged as below, and that an alarm cleared well before the stop is never suggested (diagnose.stet, promises.stet). The claims share the code's matching of phrases and its lookup of machines, which are only tested.
+**When the palletizer was waiting for one side and a fault there fits, the suggestion is a fault on that side.** That's proved for any stoppage that needs an answer. So is that it's the earliest that fits on its side, or if the palletizer wasn't waiting, the earliest of all that fit, and that it's called a "Good fit" just when it fits and no other machine's fault does. It's proved that the timing is judged as below, and that an alarm cleared well before the stop is never suggested (diagnose.stet, promises.stet). The claims share the code's lookup of machines, which is only tested.
+
+**A machine is taken to be waiting only if its alarm has one of the line's phrases, and then for that phrase's side.** That's proved for any line, and so is that an alarm with such a phrase is always taken as a wait (layout.stet). The example line's phrases, and the label that Line setup shows each list under, are only tested.
 
 **Each stopped second outside a break costs cases at the rate of that moment.** That's proved from the log's RATE lines, for each stoppage, each cause, the unexplained time and the shift. Each figure is rounded to the nearest case by itself, so the rows may not add up exactly (timeline.stet, reviews.stet, ranking.stet).
 
@@ -72,6 +73,14 @@ Printing hasn't been tried.
 ## How a cause is suggested
 
 The palletizer's own alarms say whether it was waiting for cases, for pallets or for room, and so which side to look on. The suggestion is the earliest fault on that side whose timing fits its machine's distance: from a quarter of its travel time before the stop, to twice that time and a minute. If none fits, the page offers the next best as "Only a guess", or nothing. These thresholds are judgment, and haven't been tuned on a real line.
+
+An alarm says that its machine is waiting if one of the line's phrases is anywhere in its text, in any capitals. The example line has these:
+
+- For bottles or cases: starved, no cases, waiting for case, waiting for bottle, waiting for product, waiting for load.
+- For pallets or sheets: no pallet, no sheet, waiting for pallet, waiting for sheet.
+- For room downstream: backed up, discharge blocked, outfeed full, waiting for wrapper.
+
+An alarm with none of them is a fault of its own machine, even if it says "waiting for". No list covers every panel, so other wording has to be added in **Line setup**. If an alarm has phrases from several lists, pallets or sheets come first, and then room downstream. A line that's already saved keeps its own phrases, so if Line setup shows a bare "waiting for", replace its lists with these.
 
 An alarm that was cleared well before the stop is passed over, even as a guess. That means by more than its machine's travel time and five seconds, or just five seconds for the palletizer or a machine that isn't in the layout. If the palletizer wasn't waiting, its own alarms are the ones that fit, and if it raised none, a fault on any side may.
 

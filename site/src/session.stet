@@ -13,7 +13,16 @@ import ./rules/reviews as reviewing { Review, next_waiting, review_all }
 import ./rules/stoppage { Answer, Cause, Stoppage }
 import ./rules/timeline { Shift }
 
-data Work { log: Text = "", line: Line = layout.example, stoppages: List<Stoppage> = [] }
+// What saved work means if it has no line. A saved type's default can't change, so this keeps the
+// phrases that the example line first had.
+const first_example = Line {
+  ..layout.example,
+  starved_phrases: ["starved", "waiting for", "no cases"],
+  supply_phrases: ["no pallet", "no sheet", "waiting for pallet"],
+  blocked_phrases: ["backed up", "discharge blocked", "outfeed full"],
+}
+
+data Work { log: Text = "", line: Line = first_example, stoppages: List<Stoppage> = [] }
 Work is Json
 
 // Undo goes back to the stoppage that was open, so that she sees what it took back.
@@ -31,7 +40,8 @@ pub var dialog: Dialog? = none
 var history = undo.History<Step>.new(max_steps: 200)
 var cursor: Int? = none  // A second of the stoppage that she opened.
 
-live saved = storage.slot("palletizer", Work {}, on.outside_change: hear_other_tab())
+live saved =
+  storage.slot("palletizer", Work { line: layout.example }, on.outside_change: hear_other_tab())
 
 // What she has pasted on the first screen and hasn't yet used. Each tab has its own.
 live unused = storage.slot("palletizer-pasted", "", area: :session)

@@ -44,9 +44,16 @@ pub const example = Line {
   cases_per_hour: 1800,
   hold: 60,
   breaks: [break_at(9, 0, 15), break_at(11, 30, 30)],
-  starved_phrases: ["starved", "waiting for", "no cases"],
-  supply_phrases: ["no pallet", "no sheet", "waiting for pallet"],
-  blocked_phrases: ["backed up", "discharge blocked", "outfeed full"],
+  starved_phrases: [
+    "starved",
+    "no cases",
+    "waiting for case",
+    "waiting for bottle",
+    "waiting for product",
+    "waiting for load",
+  ],
+  supply_phrases: ["no pallet", "no sheet", "waiting for pallet", "waiting for sheet"],
+  blocked_phrases: ["backed up", "discharge blocked", "outfeed full", "waiting for wrapper"],
 }
 
 pub fn break_at(hour: Int, minute: Int, minutes: Minutes) -> Break {

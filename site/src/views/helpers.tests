@@ -1,11 +1,12 @@
 import json
 import test_tabs { BrowserTab, css, open_blank_tab }
+import ../rules/layout
 import ../rules/sample
 
-// Opens the page as if this log had been pasted earlier.
+// Opens the page as if this log had been pasted earlier, on the example line.
 pub fn open_log(log: Str) -> BrowserTab {
   tab = open_blank_tab()
-  tab.store(:local, "palletizer", json.fill(`{"log": ?}`, log))
+  tab.store(:local, "palletizer", json.fill(`{"log": ?, "line": ?}`, log, layout.example))
   tab.visit("/")
   tab
 }

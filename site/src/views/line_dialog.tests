@@ -73,3 +73,34 @@ test "a new shift is grouped by her own line's time for a restart" {
   tab.click(css(".log-form .primary"))
   expect tab.texts(css(".queue .when")) == ["06:00 · 5m 00s"]
 }
+
+const phrase_labels: List<Text> = [
+  "For bottles or cases",
+  "For pallets or sheets",
+  "For room downstream",
+]
+
+test "a first visit has the example line's phrases, each under its own label" {
+  tab = open_tab("/")
+  tab.click("Line setup")
+  expect phrase_labels.map(label => tab.value(label)) == [
+    "starved, no cases, waiting for case, waiting for bottle, waiting for product, waiting for load",
+    "no pallet, no sheet, waiting for pallet, waiting for sheet",
+    "backed up, discharge blocked, outfeed full, waiting for wrapper",
+  ]
+}
+
+test "a line that's already saved keeps its own phrases" {
+  tab = open_tab("/")
+  saved = """
+    \{"log": "06:09:58 PAL ALARM Waiting for wrapper\\n06:10 PAL STOP\\n06:15 PAL RUN", "line": \{
+    "palletizer": "PAL", "machines": [], "cases_per_hour": 1800, "hold": 60, "breaks": [],
+    "starved_phrases": ["starved", "waiting for", "no cases"],
+    "supply_phrases": ["no pallet"], "blocked_phrases": []}}
+    """
+  tab.store(:local, "palletizer", saved)
+  expect tab.has_text(css(".verdict"), "The palletizer ran out of cases")
+  tab.click("Line setup")
+  expect phrase_labels.map(label => tab.value(label))
+    == ["starved, waiting for, no cases", "no pallet", ""]
+}
