@@ -1,4 +1,4 @@
-import test_tabs { css, open_tab }
+import test_tabs { BrowserTab, css, open_tab }
 
 with test_tabs
 
@@ -91,4 +91,35 @@ test "a stop of over 12 hours isn't dropped without a word about dates" {
   expect tab.has_text(css(".log-form"), "over 12 hours")
   tab.type("Alarm log", "2027-01-08 05:55 PAL STOP\n2027-01-08 18:00 PAL RUN")
   expect tab.texts(css(".summary, .caution")) == ["0 alarms and 1 stoppage, from 05:55 to 18:00."]
+}
+
+// Pastes a log with this RATE on its second line, and then a stoppage of five minutes.
+fn paste_rate(rate: Str) -> BrowserTab {
+  tab = open_tab("/")
+  tab.type(
+    "Alarm log",
+    "06:00:00 PAL RUN\n06:00:00 PAL RATE {rate}\n06:10:00 PAL STOP\n06:15:00 PAL RUN",
+  )
+  tab
+}
+
+test "a rate in cases a minute costs 60 times as many an hour" {
+  tab = paste_rate(each("40 cases/min", "40 CPM", "40 cases per minute"))
+  expect tab.count(css(".unread")) == 0
+  tab.click("Find the stoppages")
+  expect tab.texts(css(".figures dd")) == ["5m 00s", "200", "0"]
+}
+
+test "any other rate by the minute is pointed out, and the line's own rate is used" {
+  tab = paste_rate(each("40 per minute", "600 bpm"))
+  expect tab.has_text(css(".unread"), "Line 2: ") and tab.has_text(css(".unread"), "cases an hour")
+  tab.click("Find the stoppages")
+  expect tab.texts(css(".figures dd")) == ["5m 00s", "150", "0"]
+}
+
+test "a rate with no word for a minute is in cases an hour" {
+  tab = paste_rate(each("900 cases/h", "900 minimum"))
+  expect tab.count(css(".unread")) == 0
+  tab.click("Find the stoppages")
+  expect tab.texts(css(".figures dd")) == ["5m 00s", "75", "0"]
 }
