@@ -106,6 +106,60 @@ test "a rate is read as the number that was written, or else pointed out" (speed
   }
 }
 
+// What a RATE line with this text is read as, or none if it's pointed out and left out.
+fn hourly(text: Str) -> Int? {
+  log = AlarmLog.read("06:00:00 PAL RATE {text}")
+  match log.entries.first()?.event {
+    some(:rate(cases_per_hour)) if log.unread.is_empty() => Int(cases_per_hour)
+    none if log.unread[0].flaw.advice.contains("cases an hour") => none
+    else => panic("a RATE is either read, or left out with advice to give cases an hour")
+  }
+}
+
+test "cases a minute are 60 times as many an hour, unless that's too many" (speed: u32) {
+  unit = each("cpm", "cases/min", "cases/minute", "cases per min", "cases per minute")
+  (gap, end) = each((" ", ""), ("\t", "  "), (`","`, `",`))
+  expected = if Int(speed) * 60 <= 4_294_967_295 { some(Int(speed) * 60) } else { none }
+  expect hourly("{speed}{gap}{each(unit, unit.upper_ascii())}{end}") == expected
+}
+
+table RateWord | spelling: Str | is_minute: Bool {
+  min          | "min"         | true
+  minute       | "Minute"      | true
+  cpm          | "CPM"         | true
+  bpm          | "bPm"         | true
+  cases        | "cases"       | false
+  per          | "per"         | false
+  minimum      | "minimum"     | false
+  admin        | "admin"       | false
+  minutes      | "minutes"     | false
+  accented     | "miné"        | false
+}
+
+test "any other rate is left out just when one of its words is for a minute" (
+  speed: u32,
+  words: List<(Gap, RateWord)>,
+) {
+  text = words.map(((gap, word)) => "{gap.spelling}{word.spelling}").join("")
+  expected = if words.any(it => it.1.is_minute) { none } else { some(Int(speed)) }
+  expect hourly("{speed} {each("bottles{text}", "/{text}", "({text})")}") == expected
+}
+
+test hourly {
+  "71582788 cpm"       => 4_294_967_280
+  "71582789 cpm"       => none
+  "4294967295"         => 4_294_967_295
+  "4294967296"         => none
+  "40 min"             => none
+  "40 cases/min, auto" => none
+  "40 cpm cpm"         => none
+  "1,200 cpm"          => none
+  "cpm"                => none
+  // If these were read, a log that ended with one would be longer, and could have more downtime.
+  "40cpm"              => none
+  "40cases/min"        => none
+}
+
 table Ending | spelling: Str {
   lf         | "\n"
   cr_lf      | "\r\n"
