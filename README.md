@@ -33,7 +33,11 @@ A line of the log has a 24-hour time, a machine's tag, an event and any text:
     10:47:00  PAL   RATE     3000
     14:00:00  PAL   NOTE     End of shift
 
-Spaces, tabs, commas, semicolons or bars separate the columns. A date such as 2027-01-08 may come first, and the newest line may be at the top. FAULT, CLEARED, STOPPED, START, RESTART, RUNNING, INFO, ACK and RESET are understood too. A line that can't be read is pointed out, and left out. A RATE is in plain digits, and is taken as cases an hour whatever unit follows it.
+Spaces, tabs, commas, semicolons or bars separate the columns. A date such as 2027-01-08 may come first, and the newest line may be at the top. FAULT, CLEARED, STOPPED, START, RESTART, RUNNING, INFO, ACK and RESET are understood too. A line that can't be read is pointed out, and left out.
+
+A RATE is in plain digits, with a separator before any unit, and gives cases an hour. If all that follows the number is `cpm`, `cases/min`, `cases/minute`, `cases per min` or `cases per minute`, in any capitals, the rate is 60 times the number. Any other RATE line whose text has the whole word "min", "minute", "cpm" or "bpm", in any capitals, is pointed out and left out, with advice to give cases an hour. A RATE is left out too if it comes to more than 4,294,967,295 cases an hour.
+
+The page knows just those units and words. So `RATE 40 cases/m`, `RATE 40 cases/mins` and `RATE 40 cases/s` are each 40 cases an hour, with no warning. If your panel writes such lines, correct them in the log.
 
 A RUN, RUNNING, START or RESTART line of the palletizer reports a failure if its text has the whole word "fail" or "failed" anywhere, in any capitals. A word is a run of letters, so "failsafe" and "failure" don't count. Such a line does all that a STOP would, and the palletizer is stopped until its next run. The seconds between a start and its failure are running time, and within one stoppage the two count as one failed restart.
 
@@ -62,7 +66,7 @@ The proofs start from the log's lines as they were read, and end at the figures 
 **An answer stays with its own stoppage.** It's proved that after an edit each answer is on the same seconds by the clock, and by the date if both logs have one, and that it's kept just when that stoppage's stops and runs are unchanged and the log doesn't carry it on. It's proved that an edit never cuts a stoppage at a place where her queue had no cut. A reload is proved to bring back saved stoppages that fit the log exactly, and never to move an answer even if they don't (carrying.stet).
 
 **These are only tested:**
-- Reading the log's text, including which words report a failure, which day a line with no date is on, and the order of lines with the same time.
+- Reading the log's text, including which words report a failure, a RATE's unit, which day a line with no date is on, and the order of lines with the same time.
 - The suggestion when no fault fits, including when a break takes an alarm's place; the choice among several sides that were waited for; and whether one that isn't a "Good fit" is a "Close call" or "Only a guess".
 - The count of failed restarts, the hints, and a cause's name.
 - Which day an edited log with no dates is lined up on; keeping a split or a join that has no answer through an edit; and which answers are kept when the saved stoppages don't fit.
@@ -98,7 +102,7 @@ While the palletizer was waiting, its own alarms come after a fitting fault on t
 - After a split the first part keeps the answer, and after a join the earlier stoppage's answer stands for both.
 - An edited log is lined up with the old one by date if both have dates, so changing the date asks for every answer again. Otherwise it's by the clock, on the day when the two overlap the most.
 - If an edited log carries a stoppage on at either end, even after a restart that failed, the whole of it is asked about again. Raising the seconds that a restart has to run doesn't join a stoppage that she has answered to another.
-- If a saved shift's log turns out to have more downtime than its saved stoppages, those that haven't changed keep their answers.
+- If a saved shift's log turns out to have more downtime than its saved stoppages, those that haven't changed keep their answers. If a RATE that's now left out was its first or last line, and that moves the shift's start or cuts a stoppage short, every answer is asked for again.
 - A log that's pasted on the first screen waits there until it's used or the tab is closed.
 - If the palletizer is given a tag that the log doesn't have, the shift is closed until the tag is put back. The page asks before another log clears its answers.
 - Tabs share the shift. If another tab has changed the log or the line since its form was opened, saving that form asks first.

@@ -68,6 +68,25 @@ test "a saved shift that lacks some downtime keeps the answers of the stoppages 
     == ["Cleaning 06:00 · 30s", "Unexplained 06:00 · 1m 30s", "No suggestion 06:10 · 20m 00s"]
 }
 
+test "if a saved log's first line is now left out, no answer moves to another stoppage" {
+  tab = open_sample()
+  log = """
+    05:50:00 PAL RATE 600 bpm
+    06:00:00 PAL STOP
+    06:02:00 PAL RUN
+    06:10:00 PAL STOP
+    06:12:00 PAL RUN
+    07:00:00 PAL NOTE
+    """
+  stoppages: List<Stoppage> = [
+    Stoppage { from: 600, to: 720, answer: :unknown },
+    Stoppage { from: 1200, to: 1320 },
+  ]
+  tab.store(:local, "palletizer", json.fill(`{"log": ?, "stoppages": ?}`, log, stoppages))
+  expect tab.texts(css(".queue-row"))
+    == ["No suggestion 06:00 · 2m 00s", "No suggestion 06:10 · 2m 00s"]
+}
+
 test "a whole day with thousands of alarms can be worked" {
   set_time_limit(240s)
   var log = ""

@@ -21,6 +21,7 @@ pub table Flaw | advice: Str {
   no_time      | "Begin it with a 24-hour time, such as 06:14:02 or 2027-01-08 06:14:02."
   no_event     | "After the time, give a machine's tag and then ALARM, CLEAR, STOP, RUN, RATE or NOTE."
   no_rate      | "After RATE, give a whole number of cases an hour, such as 1800."
+  unclear_rate | "This RATE may be by the minute. Give cases an hour, such as 1800, with nothing after the number."
 }
 
 pub data Unread { line: Size, text: Text, flaw: Flaw }
@@ -120,29 +121,37 @@ fn read_event(word: Str, rest: Str) -> Event {
     "ALARM" | "FAULT" => :alarm
     "CLEAR" | "CLEARED" => :clear
     "STOP" | "STOPPED" => :stop
-    "RUN" | "RUNNING" | "START" | "RESTART" => if reports_failure(rest) {
+    "RUN" | "RUNNING" | "START" | "RESTART" => if has_word(rest, ["fail", "failed"]) {
       :failed_start
     } else {
       :run
     }
-    "RATE" => :rate(read_rate(rest) else fail Flaw.no_rate)
+    "RATE" => :rate(read_rate(rest))
     "NOTE" | "INFO" | "ACK" | "RESET" => :note
     else => fail Flaw.no_event
   }
 }
 
-// A word is a run of letters, so "failsafe" and "failure" don't count.
-fn reports_failure(text: Str) -> Bool {
+// A word is a run of letters, so "failsafe" doesn't have "fail", nor "minimum" "min".
+fn has_word(text: Str, words: [Str]) -> Bool {
   lowered = text.lower_ascii()
-  unicode.split_where(lowered, it => not unicode.is_letter(it)).any(it => it is "fail" | "failed")
+  unicode.split_where(lowered, it => not unicode.is_letter(it)).any(it => words.has(it))
 }
 
-// Commas and spaces separate columns, so "1,800" and "1 800/h" are refused. Otherwise they would be
-// one case an hour.
-fn read_rate(text: Str) -> u32? {
+// Returns cases an hour.
+fn read_rate(text: Str) -> u32 {
   (number, rest) = first_word(text)
-  if number.size <= 3 and rest.bytes.skip(0, digits) == 3 { return none }
-  u32.of(try number.parse_digits(10))
+  is_cases_a_minute = trim_end(rest).lower_ascii() is "cpm" | "cases/min" | "cases/minute"
+    | "cases per min" | "cases per minute"
+  if not is_cases_a_minute and has_word(text, ["min", "minute", "cpm", "bpm"]) {
+    fail Flaw.unclear_rate
+  }
+
+  // Commas and spaces separate columns, so "1,800" and "1 800/h" are refused. Otherwise they would
+  // be one case an hour.
+  if number.size <= 3 and rest.bytes.skip(0, digits) == 3 { fail Flaw.no_rate }
+  cases = number.parse_digits(10) else fail Flaw.no_rate
+  u32.of(i128(cases) * if is_cases_a_minute { 60 } else { 1 }) else fail Flaw.no_rate
 }
 
 // Returns the first word, and what follows its separators.

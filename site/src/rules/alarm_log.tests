@@ -146,18 +146,19 @@ test "any other rate is left out just when one of its words is for a minute" (
 }
 
 test hourly {
-  "71582788 cpm"       => 4_294_967_280
-  "71582789 cpm"       => none
-  "4294967295"         => 4_294_967_295
-  "4294967296"         => none
-  "40 min"             => none
-  "40 cases/min, auto" => none
-  "40 cpm cpm"         => none
-  "1,200 cpm"          => none
-  "cpm"                => none
+  "71582788 cpm"            => 4_294_967_280
+  "71582789 cpm"            => none
+  "4294967295"              => 4_294_967_295
+  "9223372036854775807 cpm" => none
+  "4294967296"              => none
+  "40 min"                  => none
+  "40 cases/min, auto"      => none
+  "40 cpm cpm"              => none
+  "1,200 cpm"               => none
+  "cpm"                     => none
   // If these were read, a log that ended with one would be longer, and could have more downtime.
-  "40cpm"              => none
-  "40cases/min"        => none
+  "40cpm"                   => none
+  "40cases/min"             => none
 }
 
 table Ending | spelling: Str {

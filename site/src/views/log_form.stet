@@ -90,7 +90,8 @@ pub view LogGuide() {
       <dt>"STOP"</dt><dd>"The palletizer stopped."</dd>
       <dt>"RUN"</dt>
       <dd>"It started. Under {session.line.hold}s of running is a failed restart."</dd>
-      <dt>"RATE"</dt><dd>"Its cases an hour from now on."</dd>
+      <dt>"RATE"</dt>
+      <dd>"Its cases an hour from now on, or by the minute as in “40 cases/min”."</dd>
       <dt>"NOTE"</dt><dd>"Anything else."</dd>
     </dl>
     <p>

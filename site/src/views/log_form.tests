@@ -78,6 +78,10 @@ test "the guide says which words report a failure" {
   expect open_tab("/").has_text(css("aside"), "the whole word “fail” or “failed” anywhere")
 }
 
+test "the guide says how to give a rate by the minute" {
+  expect open_tab("/").has_text(css("aside"), "40 cases/min")
+}
+
 test "a file whose lines end in a bare CR has all of its lines read" {
   tab = open_tab("/")
   tab.add_file("day.csv", "text/csv", "06:00,PAL,RUN,Days\r06:10,PAL,STOP\r06:30,PAL,RUN\r".bytes)
