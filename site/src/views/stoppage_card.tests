@@ -214,3 +214,21 @@ test "a bay that waits for a forklift has a fault of its own" {
   ])
   expect verdict(tab) == ["Forklift bay: Waiting for forklift", "Good fit"]
 }
+
+test "a start, its STOP and the failure that's reported just afterward are one failed restart" {
+  (failures, count) = each(
+    ("06:12:06 PAL RESTART failed", "1"),
+    ("06:12:11 PAL RESTART failed", "1"),
+    ("06:12:12 PAL RESTART failed", "2"),
+    ("06:12:07 PAL RESTART failed\n06:12:09 PAL RESTART failed", "2"),
+  )
+  tab = open_after_run([
+    "06:10:00 PAL STOP",
+    "06:12:00 PAL RESTART",
+    "06:12:06 PAL STOP",
+    failures,
+    "06:15:00 PAL RUN",
+  ])
+  expect tab.is_visible("Stoppage 1 of 1")
+  expect tab.texts(css(".figures dd")) == ["4m 54s", "147", count]
+}
