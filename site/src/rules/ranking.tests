@@ -143,3 +143,61 @@ test "each failed restart is counted once, wherever its stoppage is split" (
   if cut.stoppages[0].can_split_at(cut_at) { cut.split(0, cut_at) }
   expect reviews.review_all(cut, shift, night_line).sum(it => it.failed_restarts.size) == tries.size
 }
+
+type Signal = stop | run | failed
+type Wait = Int where 0 <= it <= 7
+
+// A start or a reported failure. `attempt` is the number of the line that its try began with.
+data Sign { second: Int, attempt: Int, has_run: Bool }
+
+// The slow model of which lines are of one try, which looks back from each failure.
+fn signs_in(lines: [(Int, Signal)]) -> List<Sign> {
+  is_start =
+    List.filled_by(lines.size, at => at > 0 and lines[at].1 == :run and lines[at - 1].1 != :run)
+  var signs = List<Sign>()
+  for at, (second, signal) in lines {
+    if is_start[at] {
+      has_run = lines[at..].all(it => it.0 > second or it.1 == :run)
+      signs.push(Sign { second, attempt: at, has_run })
+    }
+
+    if signal != :failed { continue }
+    var attempt = at
+    if is_start[..at].find_last_where(it => it) is some(start) {
+      halts = lines[start..at].filter(it => it.1 != :run)
+      if halts.is_empty() or (halts.all(it => it.1 == :stop) and second - halts[0].0 <= 5) {
+        attempt = start
+      }
+    }
+
+    signs.push(Sign { second, attempt, has_run: false })
+  }
+
+  signs
+}
+
+test "a stoppage counts each try that it has a start or a failure of, and counts it once" (
+  script: List<(Wait, Signal)>,
+  cuts: List<Pause>,
+) {
+  var lines = List<(Int, Signal)>(), happenings = List<(Pause, Happening)>()
+  for (wait, signal) in script {
+    lines.push(((lines.last()?.0 else 0) + wait, signal))
+    happenings.push((wait, Happening.from_name(signal.name) else panic("each is a happening")))
+  }
+
+  shift = night_shift(happenings)
+  var cut = Queue.group(shift.seconds, each(2, 10))
+  for second in cuts {
+    if cut.stoppages.find_where(it => it.can_split_at(second)) is some(at) { cut.split(at, second) }
+  }
+
+  signs = signs_in(lines)
+  for stop in cut.stoppages {
+    is_followed = cut.stoppages.any(it => it.from == stop.to)
+    own = signs.filter(
+      it => stop.covers(it.second) or (it.second == stop.to and not is_followed and not it.has_run)
+    )
+    expect shift.failed_restarts(stop).size == Set.of(own.map(it => it.attempt)).size
+  }
+}
