@@ -14,7 +14,6 @@ It's written in Stet, whose pages are experimental. It has only been tried in Ch
 2. **Should raising the seconds that a restart has to run join stoppages that she has answered?** It doesn't, so that no answer is lost. The later one keeps its own suggestion, which can be an alarm from during the first.
 3. **Should a join keep the later answer if the earlier stoppage has none?** It's dropped, and Undo brings it back.
 4. **Should correcting a log's date keep the answers?** They're all asked for again, since the page can't tell that from another day's log.
-5. **Is a start, a STOP and then `RESTART failed` one failed restart or two?** It's two, even if the last two lines share a second.
 
 ## Using it
 
@@ -40,6 +39,8 @@ A RATE is in plain digits, with a separator before any unit, and gives cases an 
 The page knows just those units and words. So `RATE 40 cases/m`, `RATE 40 cases/mins` and `RATE 40 cases/s` are each 40 cases an hour, with no warning. If your panel writes such lines, correct them in the log.
 
 A RUN, RUNNING, START or RESTART line of the palletizer reports a failure if its text has the whole word "fail" or "failed" anywhere, in any capitals. A word is a run of letters, so "failsafe" and "failure" don't count. Such a line does all that a STOP would, and the palletizer is stopped until its next run. The seconds between a start and its failure are running time, and within one stoppage the two count as one failed restart.
+
+When a STOP ends a start's run, the first failure that's reported within five seconds after that STOP, with no start between, belongs to that start. Within one stoppage they count as one failed restart, and if a split comes between the STOP and the failure, each part counts one. The five seconds include any fractions that the log gives, and a repeated STOP doesn't begin them again. Any other failure counts by itself.
 
 No list covers every panel's wording, and the page knows just those two words. So `RESTART aborted` is a run, and `RUN after power fail` is a failure. If your panel writes such lines, correct them in the log.
 

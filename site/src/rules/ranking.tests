@@ -140,8 +140,19 @@ test "each failed restart is counted once, wherever its stoppage is split" (
   endings: List<List<(Pause, Happening)>> = [[], [(0, :run)], [(0, :run), (5, :other)], [(5, :run)]]
   shift = night_shift(script + each(endings))
   var cut = Queue.group(shift.seconds, night_line.hold)
-  if cut.stoppages[0].can_split_at(cut_at) { cut.split(0, cut_at) }
-  expect reviews.review_all(cut, shift, night_line).sum(it => it.failed_restarts.size) == tries.size
+  is_split = cut.stoppages[0].can_split_at(cut_at)
+  if is_split { cut.split(0, cut_at) }
+
+  // A failure that's reported just after a start's STOP is the same try, unless they're split
+  // apart.
+  var now = 1, expected: Int = tries.size
+  for i, (pause, failure) in tries {
+    is_same_try = failure == :reported and pause <= 5 and tries.get(i - 1)?.1 == :start_then_stop
+    if is_same_try and not (is_split and now < cut_at <= now + pause) { expected -= 1 }
+    now += pause
+  }
+
+  expect reviews.review_all(cut, shift, night_line).sum(it => it.failed_restarts.size) == expected
 }
 
 type Signal = stop | run | failed

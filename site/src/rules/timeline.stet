@@ -6,6 +6,9 @@ import ./layout { Line }
 import ./logged { has_halt_in, is_down, is_planned, logged_clear, logged_rate, second_of }
 import ./stoppage { State, Stoppage }
 
+// A panel may report that a start failed this long after the STOP that ended its run.
+const report_lag_ms = 5000
+
 pub data Alarm {
   entry: Size,  // Its line's place among the log's entries.
   tag: Text,
@@ -16,7 +19,8 @@ pub data Alarm {
   follows_stop: Bool = false,
 }
 
-// `failed_at` is when a line that reports a failure ended this restart's run, if one did.
+// `failed_at` is when a line reported this restart's failure, if one did. That line either ended
+// its run, or came just after the STOP that did.
 pub data Restart { at: Size, failed_at: Size? = none }
 
 pub data RateChange { from: Size, cases_per_hour: u32 }
@@ -121,7 +125,7 @@ pub fn Shift.replay(log: AlarmLog, line: Line) -> Shift {
       time.DayNumber.of(first.ms.floor_div(day_ms)).map(it => time.Date.from_day_number(it))
   }
 
-  var last_halt: Size? = none
+  var last_halt: Size? = none, report_due: Int? = none
   for at, entry in log.entries {
     invariant shift.seconds.size == if at == 0 { 0 } else { second_of(log.entries, at - 1) }
     invariant every second, state in shift.seconds {
@@ -151,7 +155,7 @@ pub fn Shift.replay(log: AlarmLog, line: Line) -> Shift {
       == has_halt_in(log.entries, at, line.palletizer, shift.seconds.size)
 
     shift.pass_time(entry.ms.floor_div(1000) - origin, line)
-    shift.record(at, entry, edit last_halt, entry.tag == line.palletizer)
+    shift.record(at, entry, edit last_halt, edit report_due, entry.tag == line.palletizer)
   }
 
   shift
@@ -198,8 +202,16 @@ fn Shift.pass_time(edit self, until: Int, line: Line) {
 }
 
 // `last_halt` is the second of the latest STOP or failure. A run doesn't clear it, since the
-// palletizer may stop again within that second.
-fn Shift.record(edit self, at: Size, entry: Entry, edit last_halt: Size?, is_palletizer: Bool) {
+// palletizer may stop again within that second. If a STOP ended the last run and no failure has
+// followed, one that's reported by the millisecond `report_due` belongs to that run's start.
+fn Shift.record(
+  edit self,
+  at: Size,
+  entry: Entry,
+  edit last_halt: Size?,
+  edit report_due: Int?,
+  is_palletizer: Bool,
+) {
   now = @seconds.size
   match entry.event {
     :alarm => @alarms.push(Alarm {
@@ -213,6 +225,7 @@ fn Shift.record(edit self, at: Size, entry: Entry, edit last_halt: Size?, is_pal
     :note => if not entry.text.is_empty() { @notes.push(Note { at: now, text: entry.text }) }
     _ if not is_palletizer => {}
     :stop => {
+      if not @ends_stopped { report_due = entry.ms + report_lag_ms }
       @ends_stopped = true
       last_halt = now
     }
@@ -221,7 +234,8 @@ fn Shift.record(edit self, at: Size, entry: Entry, edit last_halt: Size?, is_pal
       @ends_stopped = false
     }
     :failed_start => {
-      if not @ends_stopped and not @restarts.is_empty() {
+      is_just_after_stop = report_due.take() is some(due) and entry.ms <= due
+      if (not @ends_stopped or is_just_after_stop) and not @restarts.is_empty() {
         @restarts[@restarts.size - 1].failed_at = now
       } else {
         @restarts.push(Restart { at: now })
@@ -261,7 +275,7 @@ pub spec fn rate_in(rates: [RateChange], line: Line, second: Int) -> Int {
   }
 }
 
-// A start and the failure that ends it count once if the stoppage has both.
+// A start and its reported failure count once if the stoppage has both.
 pub fn Shift.failed_restarts(self, stoppage: Stoppage) -> List<Size> {
   inside = @restarts
     .filter_map(it => if stoppage.covers(it.at) { some(it.at) } else { it.failed_at })
@@ -271,7 +285,9 @@ pub fn Shift.failed_restarts(self, stoppage: Stoppage) -> List<Size> {
 
 // The restarts that failed in the second that a stoppage ends, unless another begins there.
 fn Shift.failures_at_end(self, stoppage: Stoppage) -> Size {
-  tries = @restarts.count(it => it.at == stoppage.to)
+  tries = @restarts.count(
+    it => it.at == stoppage.to or (it.at < stoppage.from and it.failed_at == stoppage.to)
+  )
   match @seconds.get(stoppage.to) {
     some(:stopped | :on_break) => 0
     none if @ends_stopped => tries

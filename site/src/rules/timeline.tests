@@ -58,6 +58,32 @@ test "a start and its failure count once, however the stoppages are cut" {
   expect shift.failed_restarts(Stoppage { from: 4, to: 9 }) == [4, 6]
 }
 
+// The failed restarts of one stoppage, in which a start at 06:00:02 is followed by these lines.
+fn tries_with(lines: Str) -> List<Size> {
+  shift = shift_of(["06:00:00 PAL STOP", "06:00:02 PAL RESTART", lines, "06:00:30 PAL RUN"])
+  shift.failed_restarts(Stoppage { from: 0, to: 30 })
+}
+
+test tries_with {
+  "06:00:04.200 PAL STOP\n06:00:09.200 PAL RUN failed"            => [2]
+  "06:00:04.200 PAL STOP\n06:00:09.201 PAL RUN failed"            => [2, 9]
+  "06:00:04 PAL STOP\n06:00:08 PAL STOP\n06:00:10 PAL RUN failed" => [2, 10]
+  "06:00:04 PAL STOP\n06:00:05 PACK RUN\n06:00:06 PAL RUN failed" => [2]
+  "06:00:04 PAL STOP\n06:00:05 PAL RUN\n06:00:06 PAL RUN failed"  => [2, 5]
+}
+
+test "a failure just after the STOP of a long run is counted, even as its stoppage ends" {
+  shift = shift_of([
+    "06:00:00 PAL STOP",
+    "06:01:00 PAL RUN",
+    "06:05:00 PAL STOP",
+    "06:05:03 PAL RESTART failed",
+    each("", "06:05:03 PAL RUN\n06:09:00 PAL NOTE"),
+  ])
+  expect shift.failed_restarts(Stoppage { from: 0, to: 60 }) == []
+  expect shift.failed_restarts(Stoppage { from: 300, to: 303 }) == [303]
+}
+
 test "only the palletizer's own failure stops it" {
   shift = shift_of(["06:00:00 PACK START failed", "06:00:02 PAL START failed", "06:00:03 PAL RUN"])
   expect shift.seconds == drawn("..x")
