@@ -16,6 +16,9 @@ pub fn open_sample() -> BrowserTab { open_log(sample.log) }
 // Opens the stoppage that began in this minute.
 pub fn go_to(tab: BrowserTab, minute: Str) { tab.click(css(".queue-row", showing: minute)) }
 
+// The open stoppage's suggested cause, and how well it's said to fit.
+pub fn verdict(tab: BrowserTab) -> List<Text> { tab.texts(css(".verdict :is(h3, .badge)")) }
+
 // Where a bar starts and ends, on a track that stands for `length` units of time.
 pub fn span_of(tab: BrowserTab, bar: Str, track: Str, length: F64) -> (F64, F64) {
   (inner, outer) = (tab.bounding_box(css(bar)), tab.bounding_box(css(track)))

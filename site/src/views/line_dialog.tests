@@ -1,5 +1,5 @@
-import test_tabs { css, open_tab }
-import ./helpers { go_to, open_log, open_sample }
+import test_tabs { BrowserTab, css, open_tab }
+import ./helpers { go_to, open_log, open_sample, verdict }
 
 with test_tabs
 
@@ -103,4 +103,49 @@ test "a line that's already saved keeps its own phrases" {
   tab.click("Line setup")
   expect phrase_labels.map(label => tab.value(label))
     == ["starved, waiting for, no cases", "no pallet", ""]
+}
+
+// Opens Line setup on a shift that has these alarms, and then a stop at 06:10:00.
+fn set_up_after(alarms: [Str]) -> BrowserTab {
+  tab = open_log("06:00:00 PAL RUN\n{alarms.join("\n")}\n06:10:00 PAL STOP\n06:15:00 PAL RUN")
+  tab.click("Line setup")
+  tab
+}
+
+test "a phrase points to the side whose label it's typed under" {
+  (label, cause, strength) = each(
+    ("For room downstream", "Stretch wrapper: Film break", "Good fit"),
+    ("For pallets or sheets", "Pallet dispenser: Magazine jam", "Good fit"),
+    ("For bottles or cases", "Palletizer: Hold signal", "Only a guess"),
+  )
+  tab = set_up_after([
+    "06:08:30 WRAP ALARM Film break",
+    "06:09:30 DISP ALARM Magazine jam",
+    "06:09:58 PAL ALARM Hold signal",
+  ])
+  tab.type(label, "hold signal")
+  tab.click("Save the line")
+  expect verdict(tab) == [cause, strength]
+}
+
+test "a machine explains a wait just when it was given that side's place" {
+  set_time_limit(120s)
+  place = each("Downstream", "Pallets or sheets", "Upstream")
+  (complaint, awaited) = each(
+    ("Discharge blocked", "Downstream"),
+    ("No pallet", "Pallets or sheets"),
+    ("Starved", "Upstream"),
+  )
+  tab = set_up_after(["06:09:00 STRAP ALARM Strap jam", "06:09:58 PAL ALARM {complaint}"])
+  tab.click("Add a machine")
+  tab.type("Tag of machine 8", "STRAP")
+  tab.type("Name of machine 8", "Strapper")
+  tab.type("Seconds to machine 8", "60")
+  tab.type("Place of machine 8", place)
+  tab.click("Save the line")
+  if place == awaited {
+    expect verdict(tab) == ["Strapper: Strap jam", "Good fit"]
+  } else {
+    expect verdict(tab) == ["Palletizer: {complaint}", "Only a guess"]
+  }
 }

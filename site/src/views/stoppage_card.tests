@@ -1,5 +1,5 @@
 import test_tabs { BrowserTab, css, open_tab }
-import ./helpers { go_to, open_log, open_sample }
+import ./helpers { go_to, open_log, open_sample, verdict }
 
 with test_tabs
 
@@ -120,8 +120,6 @@ const grease = "06:09:10 PAL ALARM Axis 2 grease due"
 const jam = "06:09:40 CONV ALARM Case jam"
 const starved = "06:09:58 PAL ALARM Infeed starved"
 const five_minutes = "06:10:00 PAL STOP\n06:15:00 PAL RUN"
-
-fn verdict(tab: BrowserTab) -> List<Text> { tab.texts(css(".verdict :is(h3, .badge)")) }
 
 test "a jam that starved the palletizer beats the palletizer's earlier alarm" {
   tab = open_after_run([grease, jam, starved, five_minutes])
