@@ -8,13 +8,6 @@ It's written in Stet, whose pages are experimental. It has only been tried in Ch
     stet prove          # proves the claims
     stet test           # runs the tests, some of which need Chromium
 
-## Open questions for the owner
-
-1. **Should a stop that's over within its own second begin a stoppage?** It doesn't. So after `06:10:00 STOP`, `06:10:00 RUN`, `06:10:02 ALARM` and `06:10:05 STOP`, that alarm can be a "Good fit". If it did, the alarm would be too late.
-2. **Should raising the seconds that a restart has to run join stoppages that she has answered?** It doesn't, so that no answer is lost. The later one keeps its own suggestion, which can be an alarm from during the first.
-3. **Should a join keep the later answer if the earlier stoppage has none?** It's dropped, and Undo brings it back.
-4. **Should correcting a log's date keep the answers?** They're all asked for again, since the page can't tell that from another day's log.
-
 ## Using it
 
 1. Paste a log, or press **Try a sample shift**. For your own plant, give its machines, speed and breaks in **Line setup**. Tab indents in the log's field, so press Escape and then Tab to leave it.
@@ -99,10 +92,10 @@ While the palletizer was waiting, its own alarms come after a fitting fault on t
 - A reported failure that begins a stoppage counts as one of that stoppage's failed restarts.
 - A stoppage that's mostly a planned break, and lost more time after it than before, is suggested as "Break ran long", unless a fault fits or the palletizer had just raised one of its own.
 - An alarm that's logged after the STOP is too late, even in the same second, and even if a restart comes between. For a part that's split off, a repeated STOP or a failure in its first second counts as its STOP. The operator can still choose such an alarm herself.
-- A stop that's over within its own second has no downtime, and doesn't begin a stoppage.
-- After a split the first part keeps the answer, and after a join the earlier stoppage's answer stands for both.
+- A stop that's over within its own second has no downtime, and doesn't begin a stoppage. So an alarm just after it can explain the next stop.
+- After a split the first part keeps the answer, and after a join the earlier stoppage's answer stands for both. The later answer is dropped even if the earlier stoppage has none, and Undo brings it back.
 - An edited log is lined up with the old one by date if both have dates, so changing the date asks for every answer again. Otherwise it's by the clock, on the day when the two overlap the most.
-- If an edited log carries a stoppage on at either end, even after a restart that failed, the whole of it is asked about again. Raising the seconds that a restart has to run doesn't join a stoppage that she has answered to another.
+- If an edited log carries a stoppage on at either end, even after a restart that failed, the whole of it is asked about again. Raising the seconds that a restart has to run doesn't join a stoppage that she has answered to another. The later one keeps its own suggestion, which can be an alarm from during the first.
 - If a saved shift's log turns out to have more downtime than its saved stoppages, those that haven't changed keep their answers. If a RATE that's now left out was its first or last line, and that moves the shift's start or cuts a stoppage short, every answer is asked for again.
 - A log that's pasted on the first screen waits there until it's used or the tab is closed.
 - If the palletizer is given a tag that the log doesn't have, the shift is closed until the tag is put back. The page asks before another log clears its answers.
