@@ -33,9 +33,9 @@ The page knows just those units and words. So `RATE 40 cases/m`, `RATE 40 cases/
 
 A RUN, RUNNING, START or RESTART line of the palletizer reports a failure if its text has the whole word "fail" or "failed" anywhere, in any capitals. A word is a run of letters, so "failsafe" and "failure" don't count. Such a line does all that a STOP would, and the palletizer is stopped until its next run. The seconds between a start and its failure are running time, and within one stoppage the two count as one failed restart.
 
-When a STOP ends a start's run, the first failure that's reported within five seconds after that STOP, with no start between, belongs to that start. Within one stoppage they count as one failed restart, and if a split comes between the STOP and the failure, each part counts one. The five seconds include any fractions that the log gives, and a repeated STOP doesn't begin them again. Any other failure counts by itself.
-
 No list covers every panel's wording, and the page knows just those two words. So `RESTART aborted` is a run, and `RUN after power fail` is a failure. If your panel writes such lines, correct them in the log.
+
+When a STOP ends a start's run, the first failure that's reported within five seconds after that STOP, with no start between, belongs to that start. Within one stoppage they count as one failed restart, and if a split comes between the STOP and the failure, each part counts one. The five seconds include any fractions that the log gives, and a repeated STOP doesn't begin them again. Any other failure counts by itself.
 
 ## The rules, and what's proved
 
@@ -51,7 +51,7 @@ The proofs start from the log's lines as they were read, and end at the figures 
 
 **When the palletizer was waiting for one side and a fault there fits, the suggestion is a fault on that side.** That's proved for any stoppage that needs an answer. So is that it's the earliest that fits on its side, or if the palletizer wasn't waiting, the earliest of all that fit, and that it's called a "Good fit" just when it fits and no other machine's fault does. It's proved that the timing is judged as below, and that an alarm cleared well before the stop is never suggested (diagnose.stet, promises.stet). The claims share the code's lookup of machines, which is only tested.
 
-**A machine is taken to be waiting only if its alarm has one of the line's phrases, and then for that phrase's side.** That's proved for any line, and so is that an alarm with such a phrase is always taken as a wait (layout.stet). The example line's phrases, and the label that Line setup shows each list under, are only tested.
+**A machine is taken to be waiting only if its alarm has one of the line's phrases, and then for that phrase's side.** That's proved for any line: of the matching, which never misses a phrase either (layout.stet), of the side that the palletizer is said to have waited for, and of each alarm that's marked "Only waiting for another machine" (diagnose.stet). The example line's phrases, and the label that Line setup shows each list under, are only tested.
 
 **Each stopped second outside a break costs cases at the rate of that moment.** That's proved from the log's RATE lines, for each stoppage, each cause, the unexplained time and the shift. Each figure is rounded to the nearest case by itself, so the rows may not add up exactly (timeline.stet, reviews.stet, ranking.stet).
 

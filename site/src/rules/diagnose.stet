@@ -104,6 +104,20 @@ pub fn Diagnosis.of(stoppage: Stoppage, alarms: [Alarm], line: Line) -> Diagnosi
     }
   }
 
+  // No machine is said to be waiting without one of the line's phrases, and the palletizer is only
+  // said to wait for the side that has its phrase.
+  claim if result.complaint is :waiting_for(side) {
+    any alarm in alarms {
+      alarm.tag == line.palletizer and line.has_phrase_for(side, alarm.text)
+    }
+  }
+
+  claim every clue in result.clues {
+    if clue.standing == :knock_on {
+      any side: Side { line.has_phrase_for(side, clue.alarm.text) }
+    }
+  }
+
   sides = awaited_sides(stoppage, alarms, line)
   complaint = find_complaint(sides, stoppage, alarms, line)
   prove every alarm in alarms {
