@@ -141,6 +141,10 @@ pub fn Diagnosis.of(stoppage: Stoppage, alarms: [Alarm], line: Line) -> Diagnosi
       }
     }
 
+    invariant every seen in alarms[..at] {
+      if is_complaint(seen, stoppage, line) { suggestion is not none }
+    }
+
     invariant if suggestion is some(best) { clues.has(best) }
     invariant every clue in clues { alarms[..at].has(clue.alarm) }
     invariant every seen in alarms[..at] {
