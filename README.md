@@ -1,6 +1,6 @@
 # Why the Palletizer Stopped
 
-A page for the end of a shift at a bottling plant. It folds a flood of alarms and failed restarts into a short queue of stoppages, suggests a cause for each, and ranks the confirmed causes by lost time and cases. It has no server, and keeps one shift at a time in the browser.
+A page for the end of a shift at a bottling plant. It folds a flood of alarms and failed restarts into a short queue of stoppages, suggests a cause for each, and ranks the confirmed causes by lost time and cases. It has no server, and keeps the open shift and the finished ones in the browser.
 
 It's written in Stet, whose pages are experimental. It has only been tried in Chromium, and only on made-up logs.
 
@@ -13,6 +13,7 @@ It's written in Stet, whose pages are experimental. It has only been tried in Ch
 1. Paste a log, or press **Try a sample shift**. For your own plant, give its machines, speed and breaks in **Line setup**. Tab indents in the log's field, so press Escape and then Tab to leave it.
 2. For each stoppage, **Confirm** the suggestion, **Choose another**, say that you **Can't tell**, **Split** it, or **Join** it to the last. The last 200 changes can be undone, until the page is reloaded or another tab makes one. `?` lists the keys.
 3. Read the **Ranking**. Copy it as a handover note, download it or print it.
+4. Press **New shift**, and then **Keep this shift** or **Clear this shift**. **History** ranks the kept shifts' causes over any days.
 
 A line of the log has a 24-hour time, a machine's tag, an event and any text:
 
@@ -36,6 +37,27 @@ A RUN, RUNNING, START or RESTART line of the palletizer reports a failure if its
 No list covers every panel's wording, and the page knows just those two words. So `RESTART aborted` is a run, and `RUN after power fail` is a failure. If your panel writes such lines, correct them in the log.
 
 When a STOP ends a start's run, the first failure that's reported within five seconds after that STOP, with no start between, belongs to that start. Within one stoppage they count as one failed restart, and if a split comes between the STOP and the failure, each part counts one. The five seconds include any fractions that the log gives, and a repeated STOP doesn't begin them again. Any other failure counts by itself.
+
+## Kept shifts and History
+
+**Keeping** stores a shift's log, answers and figures, with the line's setup as it then is. Its date is the day that it began, which she gives if the log has no dates. Stoppages still to confirm count as unexplained, and she's told so first. A shift stays open if it overlaps a kept one, which is named, or if the browser can't store it. One may begin just as another ends.
+
+**History** covers the kept shifts dated From to To, inclusive: at first, the seven days that end on the latest one's date. A shift over midnight counts whole on its date. History lists those shifts, and has the Ranking's totals, rows, note and printing for all of them together. Cases are added exactly, and each figure is then rounded once. Its download has a row for each stoppage, oldest first.
+
+Causes share a row if their tags match, and their words differ only as those that a shift ranks as one may: in capitals, in spaces at the ends, or in how an accent was typed. The row is named as in the latest of these shifts that has it.
+
+Each row has its time lost per logged hour, to the nearest second, halves up. A shift's logged time runs from its first line to its last. Beside that is the same figure for as many days just before From, with "Worse", "Better" or "Same" as the two shown figures compare, or "New" if the cause cost nothing then. Causes that cost time only then are listed apart, as "Gone". If those days have no logged time, nothing is compared.
+
+- **Count as** puts one row's cause under another row, whose name stays, along with any already under it. That holds for all dates and for shifts kept later, in History alone. She can **Separate** each again.
+- **Reopen**, offered when no shift is open, moves a kept shift back to the queue, with its log, date, answers and own setup. Line setup then changes that shift alone, and the plant's setup returns when the shift is kept or cleared.
+- **Remove** asks first, and then drops a kept shift.
+
+Undo takes back each of these, and a keep. All of it survives a reload, and tabs share it.
+
+These must always hold:
+- Every stopped second of the shifts that History covers is counted exactly once: under one row, planned breaks or unexplained.
+- A kept shift's figures never change unless she reopens it, and keeping or reopening never loses or doubles it.
+- "Count as" never changes any of the five totals.
 
 ## The rules, and what's proved
 
