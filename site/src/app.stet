@@ -3,6 +3,7 @@ import widgets/tabs
 import widgets/toasts
 import widgets/tooltips
 import ./session
+import ./views/finish_dialog { FinishDialog }
 import ./views/keys { KeysDialog }
 import ./views/line_dialog { LineDialog }
 import ./views/log_dialog { LogDialog }
@@ -27,6 +28,7 @@ view Page() {
     if session.dialog == :log { <LogDialog/> }
     if session.dialog == :line { <LineDialog/> }
     if session.dialog == :keys { <KeysDialog/> }
+    if session.dialog == :finish { <FinishDialog/> }
     <dialog.ConfirmDialog/>
     <toasts.ToastList/>
     <tooltips.Tooltips/>

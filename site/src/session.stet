@@ -1,17 +1,23 @@
-// The page's state. Of a shift, only the log, the line and the stoppages are kept, and the rest
-// follows.
+// The page's state. Of the open shift, only the log, the line and the stoppages are saved, and the
+// rest follows.
 import json { Json }
+import page
 import storage
+import time
 import extra/undo
 import widgets/dialog as dialogs
+import widgets/toasts
 import ./rules/alarm_log { AlarmLog }
 import ./rules/carrying { reopen, requeue }
 import ./rules/causes
+import ./rules/kept as keeping { Kept }
 import ./rules/layout { Line }
 import ./rules/queue as queues { Queue }
 import ./rules/reviews as reviewing { Review, next_waiting, review_all }
 import ./rules/stoppage { Answer, Cause, Stoppage }
 import ./rules/timeline { Shift }
+import ./rules/wording
+import ./shelf
 
 // What saved work means if it has no line. A saved type's default can't change, so this keeps the
 // phrases that the example line first had.
@@ -22,26 +28,52 @@ const first_example = Line {
   blocked_phrases: ["backed up", "discharge blocked", "outfeed full"],
 }
 
-data Work { log: Text = "", line: Line = first_example, stoppages: List<Stoppage> = [] }
+data Work {
+  log: Text = "",
+  line: Line = first_example,
+  stoppages: List<Stoppage> = [],
+  // The shelf and this slot can't be saved together. So a shift with this id is open, and isn't in
+  // History, even if the shelf has it. Saving this slot then moves it from one to the other at
+  // once.
+  id: Text? = none,
+  date: time.Date? = none,  // This stands in if the log has no dates.
+}
+
 Work is Json
 
-// Undo goes back to the stoppage that was open, so that she sees what it took back.
-data Step { work: Work, cursor: Int?, screen: Screen }
+// What History has under one id.
+data Entry { id: Text, shift: Kept? }
+
+// Undo goes back to the stoppage that was open, so that she sees what it took back. A step has
+// an entry if going to it puts a shift in History or takes one out.
+data Step { work: Work, cursor: Int?, screen: Screen, entry: Entry? = none }
+
+// The changes that may have to wait for the shelf.
+pub type Move = start(log: Text, line: Line) | keep(time.Date?) | back | forward
+
+data Refusal { why: Text }
+
+const not_stored = Refusal {
+  why: "This browser couldn’t store that, so nothing has changed. It may be out of room.",
+}
 
 pub table Screen | label: Str {
   queue          | "Queue"
   ranking        | "Ranking"
 }
 
-pub type Dialog = cause | split | log | line | keys
+pub type Dialog = cause | split | log | line | keys | finish
 
 pub var screen = Screen.queue
 pub var dialog: Dialog? = none
 var history = undo.History<Step>.new(max_steps: 200)
 var cursor: Int? = none  // A second of the stoppage that she opened.
+pub var refusal = ""     // Why the open shift wasn't kept.
 
 live saved =
   storage.slot("palletizer", Work { line: layout.example }, on.outside_change: hear_other_tab())
+
+live shelf_watch = storage.watch(shelf.prefix, on.outside_change: hear_shelf())
 
 // What she has pasted on the first screen and hasn't yet used. Each tab has its own.
 live unused = storage.slot("palletizer-pasted", "", area: :session)
@@ -52,6 +84,11 @@ pub live line = @saved.value.line
 live replayed: Shift? = replay(@log, @line)
 pub live has_shift = @replayed is not none
 pub live shift = @replayed else Shift.empty()
+pub live date = @shift.date else @saved.value.date
+
+// The shifts in History, oldest first.
+live open_id = @saved.value.id
+pub live kept = shelf.shifts.filter(it => it.id != @open_id)
 
 pub live queue = reopen(@shift.seconds, @saved.value.stoppages, @line.hold)
 
@@ -72,10 +109,45 @@ pub live can_redo = @history.can_redo()
 
 pub fn keep_pasted(text: Str) { @unused.set(text) }
 
-pub fn start_shift(new_log: Str, new_line: Line) {
-  save(Work { log: new_log, line: new_line })
-  @cursor = none
-  @screen = :queue
+pub fn start_shift(new_log: Str, new_line: Line) { make(:start(new_log, new_line)) }
+
+pub action make(move: Move) {
+  queue if running
+
+  await carry_out(move) catch refused {
+    if @dialog == :finish { @refusal = refused.why } else { toasts.show(refused.why, kind: :error) }
+  }
+}
+
+fn carry_out(move: Move) {
+  match move {
+    :start(new_log, new_line) => await advance(on_queue(Work { log: new_log, line: new_line }))
+    :keep(given) => await keep(given)
+    :back | :forward => await retrace(move == :back)
+  }
+}
+
+fn keep(given: time.Date?) {
+  @refusal = ""
+  began_on = @shift.date
+    else given
+    else fail Refusal { why: "This log has no dates, so give the day that the shift began." }
+  await shelf.read()
+
+  // She may have canceled meanwhile, or another tab may have changed the shift.
+  if @dialog != :finish { return }
+  if shelf.status != :ready { fail not_stored }
+  id = @open_id else page.uuid()
+  finished = Kept.of(id, began_on, @log, @line, @shift, @reviews)
+  if finished.clash(@kept) is some(other) { fail Refusal { why: wording.overlap(other) } }
+
+  @saved.set(Work { ..@saved.value, id, date: began_on })
+  if @saved.has_failed { fail not_stored }
+  await advance(on_queue(Work { line: @line }, entry: Entry { id, shift: finished }))
+}
+
+fn on_queue(work: Work, entry: Entry? = none) -> Step {
+  Step { work, cursor: none, screen: :queue, entry }
 }
 
 // `opened` is what her form began with.
@@ -139,19 +211,16 @@ pub fn join() {
   open(later.index - 1)
 }
 
-pub fn show_dialog(wanted: Dialog) { @dialog = wanted }
+pub fn show_dialog(wanted: Dialog) {
+  @dialog = wanted
+  @refusal = ""
+}
 
 pub fn close_dialog() { @dialog = none }
 
-pub fn go_back() {
-  var step = this_step()
-  if @history.undo(edit step) { return_to(step) }
-}
+pub fn go_back() { make(:back) }
 
-pub fn go_forward() {
-  var step = this_step()
-  if @history.redo(edit step) { return_to(step) }
-}
+pub fn go_forward() { make(:forward) }
 
 // If a log can't be used, the first screen shows it and says why.
 fn replay(text: Str, on_line: Line) -> Shift? {
@@ -174,15 +243,68 @@ fn save(work: Work) {
 // Undo would erase the other tab's work, and a dialog's stoppage may no longer be the open one.
 fn hear_other_tab() {
   @history.clear()
-  if @dialog == :cause or @dialog == :split { close_dialog() }
+  if @dialog is some(:cause | :split | :finish) { close_dialog() }
+}
+
+fn hear_shelf() {
+  @history.clear()
+  shelf.hear_change()
 }
 
 fn this_step() -> Step {
   Step { work: @saved.value, cursor: @current?.stoppage.from, screen: @screen }
 }
 
-fn return_to(step: Step) {
-  @saved.set(step.work)
+fn advance(step: Step) {
+  way_back = await go_to(step) else return
+  close_dialog()
+  if way_back.work != step.work or way_back.entry is not none { @history.record(way_back) }
+}
+
+// Undo's history only moves on once the step has been stored.
+fn retrace(is_back: Bool) {
+  var step = this_step()
+  if not turn(edit step, is_back) { return }
+  wanted = copy step
+  turn(edit step, not is_back)
+  var way_back = await go_to(wanted) else return
+  turn(edit way_back, is_back)
+}
+
+fn turn(edit step: Step, is_back: Bool) -> ignorable Bool {
+  if is_back { @history.undo(edit step) } else { @history.redo(edit step) }
+}
+
+// Returns the step that leads back, or none if another change overtook this one. A shift's file is
+// written before the shift stops being open, so no failure or reload can lose it or double it.
+fn go_to(step: Step) -> Step? {
+  var way_back = this_step()
+  entry = step.entry else dropped_by(step.work)
+  if entry is some(wanted) {
+    way_back.entry = Entry { id: wanted.id, shift: @kept.first_where(it => it.id == wanted.id) }
+    if step.work.id != wanted.id and not await shelf.write(wanted.id, wanted.shift) {
+      fail not_stored
+    }
+
+    if @saved.value != way_back.work { return none }
+  }
+
+  if step.work != @saved.value {
+    @saved.set(step.work)
+    if @saved.has_failed and (entry?.shift is not none or way_back.entry?.shift is not none) {
+      @saved.set(way_back.work)
+      fail not_stored
+    }
+  }
+
   @cursor = step.cursor
   @screen = step.screen
+  way_back
+}
+
+// If the open shift goes without being kept, its file has to go too, or it would turn up in
+// History.
+fn dropped_by(work: Work) -> Entry? {
+  id = try @open_id
+  if work.id == id { none } else { Entry { id, shift: none } }
 }

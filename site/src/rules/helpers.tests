@@ -26,15 +26,18 @@ pub fn day(text: Str) -> time.Date { time.Date.parse(text) else panic("that's a 
 pub fn dated(date: Str, log: Str) -> Text { log.lines().map(it => "{date} {it}").join("\n") }
 
 // These three are the shifts in the cases of the ticket that asked for History.
-pub const shift_a = dated("2026-12-28", """
-  06:00:00 PAL RUN
-  06:09:00 PACK ALARM Carton jam
-  06:10:00 PAL STOP
-  06:20:00 PAL RUN
-  09:00:00 PAL STOP
-  09:18:00 PAL RUN
-  14:00:00 PAL NOTE End
-  """)
+pub const shift_a = dated(
+  "2026-12-28",
+  """
+    06:00:00 PAL RUN
+    06:09:00 PACK ALARM Carton jam
+    06:10:00 PAL STOP
+    06:20:00 PAL RUN
+    09:00:00 PAL STOP
+    09:18:00 PAL RUN
+    14:00:00 PAL NOTE End
+    """,
+)
 
 pub const shift_b = """
   22:00:00 PAL RATE 3600
@@ -47,19 +50,22 @@ pub const shift_b = """
   06:00:00 PAL NOTE End
   """
 
-pub const shift_c = dated("2027-01-04", """
-  06:00:00 PAL RUN
-  06:09:00 PACK ALARM Carton jam
-  06:10:00 PAL STOP
-  06:16:00 PAL RUN
-  06:59:59 PAL ALARM Vacuum low 41 kPa
-  07:00:00 PAL STOP
-  07:02:00 PAL RUN
-  07:59:59 PAL ALARM Vacuum low 39 kPa
-  08:00:00 PAL STOP
-  08:05:00 PAL RUN
-  10:00:00 PAL NOTE End
-  """)
+pub const shift_c = dated(
+  "2027-01-04",
+  """
+    06:00:00 PAL RUN
+    06:09:00 PACK ALARM Carton jam
+    06:10:00 PAL STOP
+    06:16:00 PAL RUN
+    06:59:59 PAL ALARM Vacuum low 41 kPa
+    07:00:00 PAL STOP
+    07:02:00 PAL RUN
+    07:59:59 PAL ALARM Vacuum low 39 kPa
+    08:00:00 PAL STOP
+    08:05:00 PAL RUN
+    10:00:00 PAL NOTE End
+    """,
+)
 
 // A shift on the example line. Each alarm that's suggested is confirmed, and she can't tell what
 // caused any other stoppage.
@@ -68,7 +74,10 @@ pub fn kept_of(date: Str, log: Str) -> Kept {
   shift = shift_of([log])
   var answered = Queue.group(shift.seconds, line.hold)
   for review in review_all(answered, shift, line) {
-    answered.answer(review.index, review.suspect().map(it => Answer.caused_by(it.cause())) else :unknown)
+    answered.answer(
+      review.index,
+      review.suspect().map(it => Answer.caused_by(it.cause())) else :unknown,
+    )
   }
 
   Kept.of("{date}-{shift.start}", day(date), log, line, shift, review_all(answered, shift, line))

@@ -295,13 +295,15 @@ fn Shift.failures_at_end(self, stoppage: Stoppage) -> Size {
   }
 }
 
-// The time on the clock, as in 06:14:02.
-pub fn Shift.clock(self, second: Int) -> Text {
-  "{@minute(second)}:{(@start + second).floor_mod(60).zero_pad(2)}"
-}
+pub fn Shift.clock(self, second: Int) -> Text { clock_at(@start + second) }
 
-// The time on the clock, as in 06:14.
-pub fn Shift.minute(self, second: Int) -> Text {
-  minutes = (@start + second).floor_mod(86_400) / 60
+pub fn Shift.minute(self, second: Int) -> Text { minute_at(@start + second) }
+
+// The time on the clock this long after a midnight, as in 06:14:02.
+pub fn clock_at(second: Int) -> Text { "{minute_at(second)}:{second.floor_mod(60).zero_pad(2)}" }
+
+// The same, as in 06:14.
+pub fn minute_at(second: Int) -> Text {
+  minutes = second.floor_mod(86_400) / 60
   "{(minutes / 60).zero_pad(2)}:{(minutes % 60).zero_pad(2)}"
 }

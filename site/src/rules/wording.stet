@@ -1,8 +1,9 @@
 // Puts figures and findings into the words that the page shows.
+import ./kept { Kept }
 import ./layout { Line }
 import ./reviews { Review }
 import ./stoppage { Cause }
-import ./timeline { Shift, Unusable }
+import ./timeline { Shift, Unusable, clock_at }
 
 // As in "1h 05m 09s". Seconds are never rounded away, so the times on the page add up.
 pub fn duration(seconds: Int) -> Text {
@@ -54,6 +55,12 @@ pub fn leads(review: Review) -> Map<Text, Text> {
 pub fn shift_name(shift: Shift) -> Text {
   hours = "The shift from {shift.minute(0)} to {shift.minute(shift.seconds.size)}"
   if shift.date is some(date) { "{hours}, begun on {date}" } else { hours }
+}
+
+// This gives the seconds, since shifts may overlap by less than a minute.
+pub fn overlap(other: Kept) -> Text {
+  hours = "{clock_at(other.begins())} to {clock_at(other.ends())}"
+  "This shift can’t be kept, since it overlaps the kept shift of {other.date}, {hours}."
 }
 
 // The parts of the setup that change the totals, for her to check before she pastes a log.

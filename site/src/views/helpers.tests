@@ -36,3 +36,30 @@ pub fn finish_sample() -> BrowserTab {
   for _ in 0..3 { tab.click("Confirm") }
   tab
 }
+
+pub fn paste(tab: BrowserTab, log: Str) {
+  tab.type("Alarm log", log)
+  tab.click("Find the stoppages")
+}
+
+// Confirms each suggestion, except that a break that ran long gets "Can't tell".
+pub fn answer_all(tab: BrowserTab) {
+  while tab.is_visible("Can’t tell") {
+    tab.click(
+      if tab.has_text(css(".verdict"), "Break ran long") { "Can’t tell" } else { "Confirm" }
+    )
+  }
+}
+
+// `date` is for a log that has none.
+pub fn keep(tab: BrowserTab, date: Str = "") {
+  tab.click("New shift")
+  if not date.is_empty() { tab.type("The day that it began", date) }
+  tab.click("Keep this shift")
+}
+
+pub fn keep_log(tab: BrowserTab, log: Str, date: Str = "") {
+  paste(tab, log)
+  answer_all(tab)
+  keep(tab, date: date)
+}

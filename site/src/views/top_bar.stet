@@ -1,5 +1,4 @@
 import icons { Icon }
-import widgets/dialog
 import widgets/tabs { Tabs }
 import ../session { Screen }
 
@@ -33,7 +32,7 @@ pub view TopBar() {
     <Tool label="Line setup" icon={icons.settings_2} on.click={session.show_dialog(:line)}/>
     if session.has_shift {
       <Tool label="Edit log" icon={icons.scroll_text} on.click={session.show_dialog(:log)}/>
-      <Tool label="New shift" icon={icons.file_plus} on.click={new_shift()}/>
+      <Tool label="New shift" icon={icons.file_plus} on.click={session.show_dialog(:finish)}/>
     }
     <Tool
       class="wide-only"
@@ -46,17 +45,4 @@ pub view TopBar() {
 
 view Tool(label: Str, icon: icons.Drawing, ...button) {
   <button class="ghost tool" aria-label={label} ...><Icon name={icon}/><span>{label}</span></button>
-}
-
-action new_shift() {
-  skip if running
-
-  detail = "This clears the log and your answers, and keeps the line’s setup."
-  is_sure = await dialog.confirm(
-    "Start a new shift?",
-    detail,
-    accept: "Clear this shift",
-    is_destructive: true,
-  )
-  if is_sure { session.start_shift("", session.line) }
 }

@@ -1,0 +1,63 @@
+// The kept shifts, with a file for each in the browser's storage. Files have far more room than the
+// open shift's slot, and answering a stoppage doesn't touch them. Unlike storage.records, a write
+// here says whether it was stored, which a keep has to know before it closes the shift.
+import browser
+import json
+import ./rules/kept { Kept }
+
+pub const prefix = "palletizer-kept/"
+
+pub type Status = unread | ready | refused
+
+// Nothing is read until History is opened or a shift is kept.
+pub var status = Status.unread
+pub var shifts = List<Kept>()
+pub var unreadable = 0
+
+// This goes up with each change to the files, by this tab or another.
+pub var version = 0
+
+pub fn hear_change() { @version += 1 }
+
+// Starts again if the files change meanwhile, so that a slow read can't bring back older ones.
+pub fn read() {
+  loop {
+    began_at = @version
+    files = await Storage.files(prefix) else {
+      @status = :refused
+      return
+    }
+
+    var found = List<Kept>()
+    for (_, file) in files {
+      if await Files.read_text(file) is some(text) and decode(text) is some(shift) {
+        found.push(shift)
+      }
+    }
+
+    if began_at == @version {
+      @unreadable = files.size - found.size
+      @shifts = found.sorted_by(it => (it.begins(), it.length))
+      @status = :ready
+      return
+    }
+  }
+}
+
+fn decode(text: Str) -> Kept? {
+  some(json.decode_saved<Kept>(text)) catch _ { none }
+}
+
+// Stores a shift, or drops it if `shift` is none. Returns true once that's on disk.
+pub fn write(id: Str, shift: Kept?) -> Bool {
+  file = if shift is some(it) { some(File([json.encode(it)], "shift.json")) } else { none }
+  if not await Storage.set_file("{prefix}{id}", file) { return false }
+  @version += 1
+  @shifts.retain(it => it.id != id)
+  if shift is some(added) {
+    @shifts.push(added)
+    @shifts.sort_by(it => (it.begins(), it.length))
+  }
+
+  true
+}

@@ -1,0 +1,35 @@
+// Ends the open shift, by keeping it for History or by clearing it.
+import widgets/dialog { AlertDialog }
+import ../session
+
+pub view FinishDialog() {
+  var date = session.date
+
+  <AlertDialog aria-label="Start a new shift?" on.close={session.close_dialog()}>
+    <form on.submit={session.make(:keep(@date))}>
+      <h2>"Start a new shift?"</h2>
+      <p>
+        "Keeping this shift adds it to History. Clearing it drops the log and your answers. "
+        "Either way, the line’s setup stays."
+      </p>
+      if session.waiting_count > 0 {
+        <p class="alert warning">
+          "{session.waiting_count.with_noun("stoppage is", "stoppages are")} still to confirm. If you keep the shift now, that time counts as unexplained."
+        </p>
+      }
+      if session.shift.date is none {
+        <label>"The day that it began" <input type="date" value={edit @date}/></label>
+      }
+      if not session.refusal.is_empty() {
+        <p class="alert danger" role="alert">{session.refusal}</p>
+      }
+      <footer>
+        <button type="button" on.click={session.close_dialog()}>"Cancel"</button>
+        <button type="button" class="danger" on.click={session.start_shift("", session.line)}>
+          "Clear this shift"
+        </button>
+        <button class="primary" aria-busy={session.make.running}>"Keep this shift"</button>
+      </footer>
+    </form>
+  </AlertDialog>
+}
