@@ -86,8 +86,9 @@ pub live has_shift = @replayed is not none
 pub live shift = @replayed else Shift.empty()
 pub live date = @shift.date else @saved.value.date
 
-// The shifts in History, oldest first.
 live open_id = @saved.value.id
+
+// The shifts in History, in no particular order.
 pub live kept = shelf.shifts.filter(it => it.id != @open_id)
 
 pub live queue = reopen(@shift.seconds, @saved.value.stoppages, @line.hold)
@@ -279,7 +280,7 @@ fn turn(edit step: Step, is_back: Bool) -> ignorable Bool {
 // written before the shift stops being open, so no failure or reload can lose it or double it.
 fn go_to(step: Step) -> Step? {
   var way_back = this_step()
-  entry = step.entry else dropped_by(step.work)
+  entry = copy step.entry else dropped_by(step.work)
   if entry is some(wanted) {
     way_back.entry = Entry { id: wanted.id, shift: @kept.first_where(it => it.id == wanted.id) }
     if step.work.id != wanted.id and not await shelf.write(wanted.id, wanted.shift) {

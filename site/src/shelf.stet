@@ -37,7 +37,7 @@ pub fn read() {
 
     if began_at == @version {
       @unreadable = files.size - found.size
-      @shifts = found.sorted_by(it => (it.begins(), it.length))
+      @shifts = found
       @status = :ready
       return
     }
@@ -54,10 +54,6 @@ pub fn write(id: Str, shift: Kept?) -> Bool {
   if not await Storage.set_file("{prefix}{id}", file) { return false }
   @version += 1
   @shifts.retain(it => it.id != id)
-  if shift is some(added) {
-    @shifts.push(added)
-    @shifts.sort_by(it => (it.begins(), it.length))
-  }
-
+  if shift is some(added) { @shifts.push(added) }
   true
 }

@@ -1,5 +1,4 @@
 // The causes that an operator can choose from, in place of the suggestion.
-import unicode
 import ./reviews { Review, long_break }
 import ./stoppage { Cause, Stoppage }
 
@@ -36,8 +35,6 @@ fn unlisted(causes: [Cause], edit listed: Set<Cause>) -> List<Cause> {
 
 // Spells a cause as it was spelled earlier in the shift, so that it's ranked once.
 pub fn respell(cause: Cause, stoppages: [Stoppage]) -> Cause {
-  key = unicode.name_key(cause.what)
-  given = stoppages.filter_map(it => it.cause())
-  given.first_where(it => it.machine == cause.machine and unicode.name_key(it.what) == key)
-    else cause
+  wanted = cause.key()
+  stoppages.filter_map(it => it.cause()).first_where(it => it.key() == wanted) else cause
 }

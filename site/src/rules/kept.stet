@@ -58,7 +58,7 @@ pub fn Kept.begins(self) -> Int { Int(@date.day_number()) * 86_400 + @start }
 
 pub fn Kept.ends(self) -> Int { @begins() + @length }
 
-// The first of `others` that this shift can't be kept beside.
+// The earliest of `others` that this shift can't be kept beside.
 pub fn Kept.clash(self, others: [Kept]) -> Kept? {
   claim if result is some(other) { others.has(other) and @overlaps(other) }
   claim (result is none) == every other in others { not @overlaps(other) }
@@ -76,7 +76,7 @@ pub fn Kept.clash(self, others: [Kept]) -> Kept? {
     @begins() != other.ends() and other.begins() != @ends()
   }
 
-  others.first_where(it => @overlaps(it))
+  others.filter(it => @overlaps(it)).min_by(it => it.begins())
 }
 
 // A log may be over within its first second, and then only its times can tell a copy of it.

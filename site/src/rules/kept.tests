@@ -17,13 +17,14 @@ test "a shift clashes with one that it overlaps, even over midnight, and not wit
     ("2026-12-28", "07:00:00", "08:00:00", some(0)),
     ("2026-12-28", "05:00:00", "15:00:00", some(0)),
     ("2026-12-27", "22:00:00", "06:00:01", some(0)),
+    ("2026-12-28", "13:00:00", "23:00:00", some(0)),
     ("2026-12-28", "14:00:00", "22:00:01", some(1)),
     ("2026-12-29", "05:00:00", "13:00:00", some(1)),
     ("2026-12-28", "14:00:00", "22:00:00", none),
     ("2026-12-29", "06:00:00", "14:00:00", none),
   )
   kept = kept_of(date, "{from} PAL RUN\n{to} PAL NOTE")
-  expect kept.clash(others) == clash.map(it => others[it])
+  expect kept.clash(others.reversed()) == clash.map(it => others[it])
 }
 
 test "a log of one line can't be kept twice, or inside another shift" {

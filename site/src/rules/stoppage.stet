@@ -1,5 +1,6 @@
 // The words that the other rules share. Time is counted in seconds from the log's first line.
 import json { Json }
+import unicode
 
 // What the palletizer was doing in one second. It's `on_break` only if it was also standing still.
 pub type State = running | stopped | on_break
@@ -8,6 +9,9 @@ pub fn time_spent(seconds: [State], state: State) -> Size { seconds.count(other 
 
 // `machine` is a tag from the log, and is empty for a cause such as a changeover.
 pub data Cause { machine: Text, what: Text }
+
+// Causes that have the same key are ranked as one.
+pub fn Cause.key(self) -> Cause { Cause { machine: @machine, what: unicode.name_key(@what) } }
 
 // A stoppage is `waiting` until the operator answers, and `unknown` if she couldn't tell.
 pub type Answer = waiting | unknown | caused_by(Cause)
