@@ -4,6 +4,7 @@ import widgets/toasts
 import widgets/tooltips
 import ./session
 import ./views/finish_dialog { FinishDialog }
+import ./views/history_screen { HistoryScreen }
 import ./views/keys { KeysDialog }
 import ./views/line_dialog { LineDialog }
 import ./views/log_dialog { LogDialog }
@@ -15,16 +16,14 @@ import ./views/welcome { Welcome }
 view Page() {
   <div on.keydown={keys.press(event)}>
     <TopBar/>
-    if session.has_shift {
-      <tabs.Panel id="screens">
-        match session.screen {
-          :queue => <ReviewScreen/>
-          :ranking => <RankingScreen/>
-        }
-      </tabs.Panel>
-    } else {
-      <Welcome/>
-    }
+    <tabs.Panel id="screens">
+      match session.screen {
+        :history => <HistoryScreen/>
+        _ if not session.has_shift => <Welcome/>
+        :queue => <ReviewScreen/>
+        :ranking => <RankingScreen/>
+      }
+    </tabs.Panel>
     if session.dialog == :log { <LogDialog/> }
     if session.dialog == :line { <LineDialog/> }
     if session.dialog == :keys { <KeysDialog/> }

@@ -60,6 +60,7 @@ const not_stored = Refusal {
 pub table Screen | label: Str {
   queue          | "Queue"
   ranking        | "Ranking"
+  history        | "History"
 }
 
 pub type Dialog = cause | split | log | line | keys | finish

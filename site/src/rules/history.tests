@@ -1,5 +1,4 @@
 import ./helpers { kept_of, shift_a, shift_b }
-import ./layout
 import ./stoppage { Answer, Stoppage }
 
 fn rows(report: Report) -> List<Text> {

@@ -1,5 +1,6 @@
 import json
 import test_tabs { BrowserTab, css, open_blank_tab }
+import ../rules/kept { Kept }
 import ../rules/layout
 import ../rules/sample
 
@@ -62,4 +63,28 @@ pub fn keep_log(tab: BrowserTab, log: Str, date: Str = "") {
   paste(tab, log)
   answer_all(tab)
   keep(tab, date: date)
+}
+
+// Opens History as if these shifts had been kept earlier.
+pub fn open_history(shifts: [Kept]) -> BrowserTab {
+  tab = open_log("")
+  for shift in shifts {
+    tab.store_file("palletizer-kept/{shift.id}", json.encode(shift).bytes)
+  }
+
+  tab.click("History")
+  tab
+}
+
+pub fn cover(tab: BrowserTab, from: Str, to: Str) {
+  tab.type("From", from)
+  tab.type("To", to)
+}
+
+pub fn totals(tab: BrowserTab) -> Text { tab.texts(css(".totals dd")).join(", ") }
+
+pub fn rows(tab: BrowserTab) -> List<Text> { tab.texts(css("tr:has(.cause)")) }
+
+pub fn listed(tab: BrowserTab) -> List<Text> {
+  tab.texts(css(".about")).chunks(3).map(it => it.join(", "))
 }

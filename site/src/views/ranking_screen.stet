@@ -39,7 +39,7 @@ pub view RankingScreen() {
   </main>
 }
 
-view Totals(report: Report) {
+pub view Totals(report: Report) {
   live ledger = report.ledger
 
   <section class="panel stack">
@@ -75,7 +75,7 @@ view Totals(report: Report) {
   </section>
 }
 
-view RankTable(report: Report) {
+pub view RankTable(report: Report) {
   var is_by_cases = false
 
   // A header would sort with the least first, which a ranking never wants.

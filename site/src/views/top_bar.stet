@@ -3,19 +3,21 @@ import widgets/tabs { Tabs }
 import ../session { Screen }
 
 pub view TopBar() {
+  live screens = Screen.all.filter(it => session.has_shift or it != :ranking)
+
   <header class="top dark screen-only">
     <span class="wordmark"><Icon name={icons.boxes}/>"Why the Palletizer Stopped"</span>
-    if session.has_shift {
-      <Tabs
-        id="screens"
-        aria-label="Screens"
-        items={Screen.all}
-        selected={session.screen}
-        on.select={session.show(value)}
-      >
-        view label(screen) { {screen.label} }
-      </Tabs>
-    }
+    <Tabs
+      id="screens"
+      aria-label="Screens"
+      items={@screens}
+      selected={if @screens.has(session.screen) { session.screen } else { :queue }}
+      on.select={session.show(value)}
+    >
+      view label(screen) {
+        if screen == :queue and not session.has_shift { "Paste a log" } else { {screen.label} }
+      }
+    </Tabs>
     <span class="end"></span>
     <Tool
       label="Undo"

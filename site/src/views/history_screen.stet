@@ -1,0 +1,87 @@
+// What the kept shifts of any days cost, all together.
+import time
+import ../rules/history { report_on }
+import ../rules/periods { Period, last_week }
+import ../session
+import ../shelf
+import ./ranking_screen { RankTable, Totals }
+import ./shift_list { ShiftList }
+
+data Dates { from: time.Date?, to: time.Date? }
+
+pub view HistoryScreen() {
+  // Until she gives a date, they follow the latest shift.
+  var chosen: Dates? = none
+  live week = last_week(session.kept)
+  live dates = @chosen else Dates { from: @week?.0, to: @week?.1 }
+
+  task read_shelf {
+    restart on shelf.version
+
+    await shelf.read()
+  }
+
+  <main class="history">
+    <h1>"History"</h1>
+    if shelf.status == :unread {
+      <p class="panel empty" role="status">"Reading the kept shifts…"</p>
+    } else if shelf.status == :refused {
+      <p class="alert danger" role="alert">"This browser wouldn’t let the kept shifts be read."</p>
+    } else {
+      if shelf.unreadable > 0 {
+        <p class="alert warning">
+          "{shelf.unreadable.with_noun("kept shift", "kept shifts")} can’t be read, and the figures are without that time."
+        </p>
+      }
+      if session.kept.is_empty() {
+        <p class="panel empty">
+          "No shifts have been kept. To keep one, press New shift when it’s finished."
+        </p>
+      } else {
+        <div class="dates screen-only">
+          <label>
+            "From"
+            <input
+              type="date"
+              value={@dates.from}
+              on.input={@chosen = Dates { ..@dates, from: value }}
+            />
+          </label>
+          <label>
+            "To"
+            <input
+              type="date"
+              value={@dates.to}
+              on.input={@chosen = Dates { ..@dates, to: value }}
+            />
+          </label>
+        </div>
+        if @dates.from is some(from) and @dates.to is some(to) {
+          if Period.of(from, to) is some(period) {
+            <Days period={period} dates="from {from} to {to}"/>
+          } else {
+            <p class="panel empty">"The dates are reversed. “From” has to be on or before “To”."</p>
+          }
+        } else {
+          <p class="panel empty">"Give both dates."</p>
+        }
+      }
+    }
+  </main>
+}
+
+view Days(period: Period, dates: Str) {
+  live shifts = period.shifts(session.kept)
+  live report = report_on(@shifts)
+
+  if @shifts.is_empty() {
+    <p class="panel empty">"There are no shifts {dates}."</p>
+  } else {
+    <header>
+      <p class="muted covered">"{@shifts.size.with_noun("shift", "shifts")} {dates}"</p>
+    </header>
+    <Totals report={@report}/>
+    <section class="panel stack"><RankTable report={@report}/></section>
+    <section class="panel stack"><ShiftList shifts={@shifts}/></section>
+  }
+}

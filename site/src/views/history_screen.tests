@@ -1,0 +1,88 @@
+import test_tabs { css, open_tab }
+import ../rules/helpers as logs { dated, kept_of, shift_a, shift_b, shift_c }
+import ./helpers { cover, keep, keep_log, listed, open_history, paste, rows, totals }
+
+with test_tabs
+
+test "History adds up the week's kept shifts, and lists them newest first" {
+  set_time_limit(120s)
+  tab = open_tab("/")
+  keep_log(tab, shift_b, date: "2026-12-28")
+  keep_log(tab, shift_a)
+  tab.click("History")
+  expect (tab.value("From"), tab.value("To")) == ("2026-12-22", "2026-12-28")
+  expect listed(tab)
+    == ["2026-12-28, 22:00 to 06:00, 26m 00s", "2026-12-28, 06:00 to 14:00, 28m 00s"]
+  expect totals(tab) == "54m 00s, 36m 00s, 3m 00s, 15m 00s, 1,950"
+  expect rows(tab)
+    == ["Case packer: CARTON JAM 2 20m 00s 900", "Stretch wrapper: Film break 1 16m 00s 960"]
+  tab.click("By cases")
+  expect tab.texts(css(".cause")) == ["Stretch wrapper: Film break", "Case packer: CARTON JAM"]
+}
+
+test "History says so if nothing is kept, or its dates are reversed, missing or have no shifts" {
+  set_time_limit(120s)
+  tab = open_history([])
+  expect tab.has_text(css(".empty"), "No shifts have been kept.")
+  _ = open_history([kept_of("2026-12-28", shift_b)])
+  for (from, to, said) in [
+    ("2026-12-29", "2026-12-29", "There are no shifts from 2026-12-29 to 2026-12-29."),
+    ("2026-12-29", "2026-12-28", "The dates are reversed. “From” has to be on or before “To”."),
+    ("", "2026-12-28", "Give both dates."),
+  ] {
+    cover(tab, from, to)
+    expect tab.texts(css(".empty")) == [said] and totals(tab) == ""
+  }
+
+  cover(tab, "2026-12-28", "2026-12-28")
+  expect totals(tab) == "26m 00s, 26m 00s, 0s, 0s, 1,560"
+}
+
+test "cases are added exactly, though each shift's own Ranking rounds them" {
+  set_time_limit(120s)
+  log = """
+    06:00:00 PAL RUN
+    06:09:00 PACK ALARM Carton jam
+    06:10:00 PAL STOP
+    06:10:01 PAL RUN
+    07:00:00 PAL NOTE End
+    """
+  tab = open_tab("/")
+  for date in ["2027-01-03", "2027-01-04"] {
+    paste(tab, log)
+    tab.click("Confirm")
+    expect rows(tab) == ["Case packer: Carton jam 1 1s 1"]
+    keep(tab, date: date)
+  }
+
+  tab.click("History")
+  expect rows(tab) == ["Case packer: Carton jam 2 2s 1"]
+}
+
+test "what wasn't answered is kept as unexplained, for every tab, and Undo takes the keep back" {
+  set_time_limit(120s)
+  tab = open_tab("/")
+  paste(tab, shift_a)
+  keep(tab)
+  other = open_tab("/")
+  for each_tab in [tab, other] {
+    each_tab.click("History")
+    expect totals(each_tab) == "28m 00s, 0s, 13m 00s, 15m 00s, 390"
+  }
+
+  tab.click("Undo")
+  expect tab.count(css(".queue .is-waiting")) == 2 and listed(other) == []
+  tab.click("History")
+  expect tab.has_text(css(".empty"), "No shifts have been kept.")
+  tab.click("Redo")
+  expect listed(tab) == ["2026-12-28, 06:00 to 14:00, 28m 00s"] and listed(other) == listed(tab)
+  expect not tab.is_visible("New shift")
+}
+
+test "a kept shift that can't be read is pointed out, and the others are still counted" {
+  set_time_limit(120s)
+  tab = open_history([kept_of("2026-12-28", shift_a)])
+  tab.store_file("palletizer-kept/torn", `{"id": "to`.bytes)
+  expect tab.has_text(css(".alert"), "1 kept shift can’t be read")
+  expect totals(tab) == "28m 00s, 10m 00s, 3m 00s, 15m 00s, 390"
+}
