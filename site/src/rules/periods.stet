@@ -17,6 +17,15 @@ pub fn last_week(all: [Kept]) -> (time.Date, time.Date)? {
   (latest.plus_days(-6) else latest.with_day(1), latest)
 }
 
+// As many days, ending on the day before the first of these.
+pub fn Period.before(self) -> Period {
+  claim result.last == @first - 1 and result.last - result.first == @last - @first
+
+  Period { first: @first - @days(), last: @first - 1 }
+}
+
+pub fn Period.days(self) -> Int { @last - @first + 1 }
+
 // The shifts that are dated in these days, oldest first.
 pub fn Period.shifts(self, all: [Kept]) -> List<Kept> {
   claim is_permutation(result, all.filter(it => @first <= it.date.day_number() <= @last))

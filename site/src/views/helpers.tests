@@ -85,6 +85,8 @@ pub fn totals(tab: BrowserTab) -> Text { tab.texts(css(".totals dd")).join(", ")
 
 pub fn rows(tab: BrowserTab) -> List<Text> { tab.texts(css("tr:has(.cause)")) }
 
+pub fn gone(tab: BrowserTab) -> List<Text> { tab.texts(css("tr:has(.gone)")) }
+
 pub fn listed(tab: BrowserTab) -> List<Text> {
   tab.texts(css(".about")).chunks(3).map(it => it.join(", "))
 }

@@ -1,11 +1,13 @@
 // What the kept shifts of any days cost, all together.
 import time
-import ../rules/history { report_on }
 import ../rules/periods { Period, last_week }
+import ../rules/trends { Span }
+import ../rules/wording { duration }
 import ../session
 import ../shelf
-import ./ranking_screen { RankTable, Totals }
+import ./ranking_screen { Totals }
 import ./shift_list { ShiftList }
+import ./trend_tables { GoneTable, TrendTable }
 
 data Dates { from: time.Date?, to: time.Date? }
 
@@ -72,16 +74,30 @@ pub view HistoryScreen() {
 
 view Days(period: Period, dates: Str) {
   live shifts = period.shifts(session.kept)
-  live report = report_on(@shifts)
+  live now = Span.of(@shifts)
+  live before = Span.of(period.before().shifts(session.kept))
+  live days_before = if period.days() == 1 {
+    "the day before"
+  } else {
+    "the {period.days().with_commas()} days before"
+  }
 
   if @shifts.is_empty() {
     <p class="panel empty">"There are no shifts {dates}."</p>
   } else {
     <header>
-      <p class="muted covered">"{@shifts.size.with_noun("shift", "shifts")} {dates}"</p>
+      <p class="muted covered">
+        "{@shifts.size.with_noun("shift", "shifts")} {dates}, with {duration(@now.logged)} logged. "
+        if @before.logged > 0 {
+          "Compared with {duration(@before.logged)} in {@days_before}."
+        } else {
+          "No time was logged in {@days_before}, so nothing is compared."
+        }
+      </p>
     </header>
-    <Totals report={@report}/>
-    <section class="panel stack"><RankTable report={@report}/></section>
+    <Totals report={@now.report}/>
+    <section class="panel stack"><TrendTable now={@now} before={@before}/></section>
+    <GoneTable now={@now} before={@before}/>
     <section class="panel stack"><ShiftList shifts={@shifts}/></section>
   }
 }

@@ -1,6 +1,6 @@
-import test_tabs { css, open_tab }
+import test_tabs { BrowserTab, css, open_tab }
 import ../rules/helpers as logs { dated, kept_of, shift_a, shift_b, shift_c }
-import ./helpers { cover, keep, keep_log, listed, open_history, paste, rows, totals }
+import ./helpers { cover, gone, keep, keep_log, listed, open_history, paste, rows, totals }
 
 with test_tabs
 
@@ -14,8 +14,15 @@ test "History adds up the week's kept shifts, and lists them newest first" {
   expect listed(tab)
     == ["2026-12-28, 22:00 to 06:00, 26m 00s", "2026-12-28, 06:00 to 14:00, 28m 00s"]
   expect totals(tab) == "54m 00s, 36m 00s, 3m 00s, 15m 00s, 1,950"
-  expect rows(tab)
-    == ["Case packer: CARTON JAM 2 20m 00s 900", "Stretch wrapper: Film break 1 16m 00s 960"]
+  expect rows(tab) == [
+    "Case packer: CARTON JAM 2 20m 00s 900 1m 15s",
+    "Stretch wrapper: Film break 1 16m 00s 960 1m 00s",
+  ]
+  expect tab.has_text(
+    css(".covered"),
+    "No time was logged in the 7 days before, so nothing is compared.",
+  )
+  expect gone(tab) == []
   tab.click("By cases")
   expect tab.texts(css(".cause")) == ["Stretch wrapper: Film break", "Case packer: CARTON JAM"]
 }
@@ -56,7 +63,7 @@ test "cases are added exactly, though each shift's own Ranking rounds them" {
   }
 
   tab.click("History")
-  expect rows(tab) == ["Case packer: Carton jam 2 2s 1"]
+  expect rows(tab) == ["Case packer: Carton jam 2 2s 1 1s"]
 }
 
 test "what wasn't answered is kept as unexplained, for every tab, and Undo takes the keep back" {
@@ -85,4 +92,53 @@ test "a kept shift that can't be read is pointed out, and the others are still c
   tab.store_file("palletizer-kept/torn", `{"id": "to`.bytes)
   expect tab.has_text(css(".alert"), "1 kept shift can’t be read")
   expect totals(tab) == "28m 00s, 10m 00s, 3m 00s, 15m 00s, 390"
+}
+
+fn open_all_three() -> BrowserTab {
+  open_history([
+    kept_of("2026-12-28", shift_a),
+    kept_of("2026-12-28", shift_b),
+    kept_of("2027-01-04", shift_c),
+  ])
+}
+
+test "a cause is worse if it cost more per logged hour than in the days before, even with less time" {
+  set_time_limit(120s)
+  tab = open_all_three()
+  expect (tab.value("From"), tab.value("To")) == ("2026-12-29", "2027-01-04")
+  expect tab.texts(css(".covered")) == [
+    "1 shift from 2026-12-29 to 2027-01-04, with 4h 00m 00s logged. Compared with 16h 00m 00s in the 7 days before.",
+  ]
+  expect totals(tab) == "13m 00s, 13m 00s, 0s, 0s, 390"
+  expect rows(tab) == [
+    "Case packer: Carton jam 1 6m 00s 180 1m 30s 1m 15s Worse",
+    "Palletizer: Vacuum low 39 kPa 1 5m 00s 150 1m 15s 0s New",
+    "Palletizer: Vacuum low 41 kPa 1 2m 00s 60 30s 0s New",
+  ]
+  expect gone(tab) == ["Stretch wrapper: Film break 1m 00s Gone"]
+
+  // The four days before these reach back to the 28th, and the four before the next don't.
+  cover(tab, "2027-01-01", "2027-01-04")
+  expect gone(tab).size == 1
+  cover(tab, "2027-01-02", "2027-01-05")
+  expect gone(tab) == [] and rows(tab)[0] == "Case packer: Carton jam 1 6m 00s 180 1m 30s"
+}
+
+test "a refused shift leaves History alone, and one with no stops that fits between two adds its hours" {
+  set_time_limit(120s)
+  tab = open_history([kept_of("2026-12-28", shift_a), kept_of("2026-12-28", shift_b)])
+  at_first = (totals(tab), rows(tab), listed(tab))
+  tab.click("Paste a log")
+  keep_log(tab, dated("2026-12-28", "13:00:00 PAL RUN\n21:00:00 PAL NOTE"))
+  tab.click("Cancel")
+  tab.click("History")
+  expect (totals(tab), rows(tab), listed(tab)) == at_first
+  tab.click("New shift")
+  tab.click("Clear this shift")
+  keep_log(tab, dated("2026-12-28", "14:00:00 PAL RUN\n22:00:00 PAL NOTE"))
+  tab.click("History")
+  expect rows(tab) == [
+    "Case packer: CARTON JAM 2 20m 00s 900 50s",
+    "Stretch wrapper: Film break 1 16m 00s 960 40s",
+  ]
 }

@@ -1,6 +1,6 @@
 // What the shift cost, and what's most to blame.
 import extra/data_table
-import ../rules/ranking { Report }
+import ../rules/ranking { Rank, Report }
 import ../rules/wording { duration }
 import ../session
 import ./line_map { LineMap }
@@ -75,7 +75,12 @@ pub view Totals(report: Report) {
   </section>
 }
 
-pub view RankTable(report: Report) {
+// `more` draws the cells of `more_columns`.
+pub view RankTable(
+  report: Report,
+  more_columns: List<data_table.Column> = [],
+  more: view(Rank, Text) = view(_, _) {},
+) {
   var is_by_cases = false
 
   // A header would sort with the least first, which a ranking never wants.
@@ -84,7 +89,7 @@ pub view RankTable(report: Report) {
     data_table.column("stoppages", "Stoppages", sortable: false, width: 100),
     data_table.column("seconds", "Time lost", sortable: false),
     data_table.column("cases", "Cases lost", sortable: false),
-  ]
+  ] + more_columns
 
   live rows = if @is_by_cases { report.ranks.sorted_by(it => -it.cases) } else { report.ranks }
   live table = data_table.table(@rows, rank => "{rank.id}", @columns, is_paged: false)
@@ -111,7 +116,8 @@ pub view RankTable(report: Report) {
           label={rank.cases.with_commas()}
           width={percent(rank.cases, @most_cases)}
         />
-        else => "{rank.stoppages}"
+        "stoppages" => "{rank.stoppages}"
+        else => more(rank, field)
       }
     }
   </data_table.Table>

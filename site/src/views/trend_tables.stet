@@ -1,0 +1,67 @@
+// History's rows, each beside what its cause cost in the days before.
+import extra/data_table
+import ../rules/trends { Span }
+import ../rules/wording { duration }
+import ./ranking_screen { RankTable }
+
+fn figure_column(field: Str, label: Str) -> data_table.Column {
+  data_table.column(field, label, sortable: false, numeric: true, has_data: false)
+}
+
+const trend_column = data_table.column("trend", "Trend", sortable: false, has_data: false)
+
+pub view TrendTable(now: Span, before: Span) {
+  live comparing: List<data_table.Column> = if before.logged > 0 {
+    [figure_column("before", "Days before"), trend_column]
+  } else {
+    []
+  }
+
+  live columns = [figure_column("now", "Per logged hour")] + @comparing
+
+  <RankTable report={now.report} more_columns={@columns}>
+    view more(rank, field) {
+      match field {
+        "now" => "{duration(now.per_hour(rank.seconds))}"
+        "before" => "{duration(before.per_hour(before.seconds(rank.cause)))}"
+        "trend" => if now.trend(rank, before) is some(trend) {
+          <span
+            class="badge"
+            class.danger={trend == :worse}
+            class.success={trend == :better}
+            class.warning={trend == :new}
+          >
+            {trend.label}
+          </span>
+        }
+        else => {}
+      }
+    }
+  </RankTable>
+}
+
+pub view GoneTable(now: Span, before: Span) {
+  live columns = [
+    data_table.column("name", "Cause", sortable: false, cell_class: "wrap"),
+    figure_column("before", "Per logged hour, days before"),
+    trend_column,
+  ]
+
+  live gone = now.gone(before)
+  live table = data_table.table(@gone, rank => "{rank.id}", @columns, is_paged: false)
+
+  if not @gone.is_empty() {
+    <section class="panel stack">
+      <h2>"What cost time only in the days before"</h2>
+      <data_table.Table table={@table} label="Causes that are gone">
+        view cell(rank, field) {
+          match field {
+            "name" => <strong class="gone">{rank.name}</strong>
+            "before" => "{duration(before.per_hour(rank.seconds))}"
+            else => <span class="badge success">"Gone"</span>
+          }
+        }
+      </data_table.Table>
+    </section>
+  }
+}
