@@ -1,13 +1,17 @@
 // The ranking in the forms that leave the page: a note for the next shift, and a spreadsheet.
 import csv
+import ./history { row_of }
+import ./kept { Kept }
 import ./ranking { Report }
-import ./timeline { Shift }
+import ./reviews { whole_cases }
+import ./timeline { clock_at }
 import ./wording { duration }
 
-pub fn note(report: Report, shift: Shift) -> Text {
+// `covered` names the shift, or the days, that the report is on.
+pub fn note(report: Report, covered: Str) -> Text {
   var lines: List<Text> = [
     "Why the palletizer stopped",
-    wording.shift_name(shift),
+    covered,
     "Stopped in all: {cost(report.downtime, report.cases)}",
     "",
   ]
@@ -39,5 +43,38 @@ pub fn spreadsheet(report: Report) -> Text {
     "",
   ])
   sheet.write_row(["Planned breaks", "{report.ledger.breaks}", "0", ""])
+  finish(edit sheet)
+}
+
+// A row for each stoppage, under the name that it's ranked by. `shifts` has the oldest first, and
+// `report` is on just those.
+pub fn stoppage_sheet(shifts: [Kept], report: Report) -> Text {
+  names = Map.of(report.ranks, it => (it.cause, it.name))
+  var sheet = csv.Writer.for_people(',')
+  sheet.write_row(["Date", "Start", "Cause", "Seconds lost", "Break seconds", "Cases"])
+  for shift in shifts {
+    for loss in shift.losses {
+      start = shift.start + loss.stoppage.from
+      cause: Text = match row_of(loss) {
+        some(row) => names.get(row) else panic("the report has each of these shifts' rows")
+        none => if loss.lost == 0 { "Planned break" } else { "Unexplained" }
+      }
+
+      sheet.write_row([
+        // A Date ends with the year 9999, which a night shift can run past.
+        shift.date.plus_days(start / 86_400).map(it => "{it}") else "10000-01-01",
+        clock_at(start),
+        cause,
+        "{loss.lost}",
+        "{loss.on_break}",
+        "{whole_cases(loss.output)}",
+      ])
+    }
+  }
+
+  finish(edit sheet)
+}
+
+fn finish(edit sheet: csv.Writer) -> Text {
   "\u{feff}{sheet.take_text()}"  // Excel needs this mark to read UTF-8.
 }

@@ -1,11 +1,14 @@
 // What the kept shifts of any days cost, all together.
+import browser
 import time
+import ../rules/handover
 import ../rules/periods { Period, last_week }
 import ../rules/trends { Span }
 import ../rules/wording { duration }
 import ../session
 import ../shelf
 import ./ranking_screen { Totals }
+import ./share_buttons { ShareButtons }
 import ./shift_list { ShiftList }
 import ./trend_tables { GoneTable, TrendTable }
 
@@ -76,10 +79,16 @@ view Days(period: Period, dates: Str) {
   live shifts = period.shifts(session.kept)
   live now = Span.of(@shifts)
   live before = Span.of(period.before().shifts(session.kept))
+  live covered = "{@shifts.size.with_noun("shift", "shifts")} {dates}"
   live days_before = if period.days() == 1 {
     "the day before"
   } else {
     "the {period.days().with_commas()} days before"
+  }
+
+  fn download() {
+    sheet = handover.stoppage_sheet(@shifts, @now.report)
+    Files.download(File([sheet], "palletizer-stoppages.csv"))
   }
 
   if @shifts.is_empty() {
@@ -87,13 +96,14 @@ view Days(period: Period, dates: Str) {
   } else {
     <header>
       <p class="muted covered">
-        "{@shifts.size.with_noun("shift", "shifts")} {dates}, with {duration(@now.logged)} logged. "
+        "{@covered}, with {duration(@now.logged)} logged. "
         if @before.logged > 0 {
           "Compared with {duration(@before.logged)} in {@days_before}."
         } else {
           "No time was logged in {@days_before}, so nothing is compared."
         }
       </p>
+      <ShareButtons report={@now.report} covered={@covered} on.download={download()}/>
     </header>
     <Totals report={@now.report}/>
     <section class="panel stack"><TrendTable now={@now} before={@before}/></section>

@@ -1,5 +1,7 @@
 // What the shift cost, and what's most to blame.
+import browser
 import extra/data_table
+import ../rules/handover
 import ../rules/ranking { Rank, Report }
 import ../rules/wording { duration }
 import ../session
@@ -8,14 +10,19 @@ import ./share_buttons { ShareButtons }
 
 pub view RankingScreen() {
   live report = Report.of(session.queue, session.reviews, session.line)
+  live covered = wording.shift_name(session.shift)
+
+  fn download() {
+    Files.download(File([handover.spreadsheet(@report)], "palletizer-causes.csv"))
+  }
 
   <main class="report">
     <header>
       <div>
         <h1>"Why the palletizer stopped"</h1>
-        <p class="muted">{wording.shift_name(session.shift)}</p>
+        <p class="muted">{@covered}</p>
       </div>
-      <ShareButtons report={@report}/>
+      <ShareButtons report={@report} covered={@covered} on.download={download()}/>
     </header>
     if session.waiting_count > 0 {
       <p class="alert warning">

@@ -1,5 +1,6 @@
 import test_tabs
-import ./helpers { open_sample }
+import ../rules/helpers as logs { kept_of, shift_a, shift_b }
+import ./helpers { open_history, open_sample }
 
 with test_tabs
 
@@ -29,5 +30,32 @@ test "the note and the spreadsheet have the ranking, and the rest of the downtim
     "Filler: Cap chute jam,390,195,1",
     "Unexplained,3240,1900,",
     "Planned breaks,2590,0,",
+  ]
+}
+
+test "History's note is for all of its shifts, and its download has each stoppage on its own date" {
+  set_time_limit(120s)
+  tab = open_history([kept_of("2026-12-28", shift_b), kept_of("2026-12-28", shift_a)])
+  tab.click("Copy handover note")
+  expect tab.copied() == """
+    Why the palletizer stopped
+    2 shifts from 2026-12-22 to 2026-12-28
+    Stopped in all: 54m 00s, 1,950 cases
+
+    1. Case packer: CARTON JAM (20m 00s, 900 cases)
+    2. Stretch wrapper: Film break (16m 00s, 960 cases)
+    Unexplained: 3m 00s, 90 cases
+    Planned breaks: 15m 00s
+    """
+
+  tab.click("Download CSV")
+  sheet = tab.downloads()[0].body.utf8_lossy()
+  expect sheet.starts_with("\u{feff}")
+  expect sheet.lines() == [
+    "Date,Start,Cause,Seconds lost,Break seconds,Cases",
+    "2026-12-28,06:10:00,Case packer: CARTON JAM,600,0,300",
+    "2026-12-28,09:00:00,Unexplained,180,900,90",
+    "2026-12-28,23:55:00,Case packer: CARTON JAM,600,0,600",
+    "2026-12-29,02:00:00,Stretch wrapper: Film break,960,0,960",
   ]
 }
