@@ -36,7 +36,8 @@ data Work {
   // History, even if the shelf has it. Saving this slot then moves it from one to the other at
   // once.
   id: Text? = none,
-  date: time.Date? = none,  // This stands in if the log has no dates.
+  date: time.Date? = none,   // This stands in if the log has no dates.
+  plant_line: Line? = none,  // This waits here while a reopened shift has its own setup.
 }
 
 Work is Json
@@ -49,7 +50,13 @@ data Entry { id: Text, shift: Kept? }
 data Step { work: Work, cursor: Int?, screen: Screen, entry: Entry? = none }
 
 // The changes that may have to wait for the shelf.
-pub type Move = start(log: Text, line: Line) | keep(time.Date?) | back | forward
+pub type Move =
+  | start(log: Text, line: Line)
+  | keep(time.Date?)
+  | reopen(id: Text)
+  | remove(id: Text)
+  | back
+  | forward
 
 data Refusal { why: Text }
 
@@ -82,12 +89,14 @@ pub live pasted = @unused.value
 
 pub live log = @saved.value.log
 pub live line = @saved.value.line
+pub live plant_line = @saved.value.plant_line else @line
 live replayed: Shift? = replay(@log, @line)
 pub live has_shift = @replayed is not none
 pub live shift = @replayed else Shift.empty()
 pub live date = @shift.date else @saved.value.date
 
 live open_id = @saved.value.id
+pub live reopened_id = if @saved.value.plant_line is none { none } else { @open_id }
 
 // The shifts in History, in no particular order.
 pub live kept = shelf.shifts.filter(it => it.id != @open_id)
@@ -97,7 +106,7 @@ pub live queue = reopen(@shift.seconds, @saved.value.stoppages, @line.hold)
 pub live reviews = review_all(@queue, @shift, @line)
 
 // This can be true with no shift open, if the line's tag for the palletizer isn't in the log.
-pub live has_answers = @saved.value.stoppages.any(it => it.answer != :waiting)
+live has_answers = @saved.value.stoppages.any(it => it.answer != :waiting)
 
 pub live waiting_count = @reviews.count(it => it.status() == :waiting)
 
@@ -125,6 +134,10 @@ fn carry_out(move: Move) {
   match move {
     :start(new_log, new_line) => await advance(on_queue(Work { log: new_log, line: new_line }))
     :keep(given) => await keep(given)
+    :reopen(id) => await take_back(id)
+    :remove(id) => if kept_as(id) is not none {
+      await advance(Step { ..this_step(), entry: Entry { id, shift: none } })
+    }
     :back | :forward => await retrace(move == :back)
   }
 }
@@ -145,8 +158,30 @@ fn keep(given: time.Date?) {
 
   @saved.set(Work { ..@saved.value, id, date: began_on })
   if @saved.has_failed { fail not_stored }
-  await advance(on_queue(Work { line: @line }, entry: Entry { id, shift: finished }))
+  await advance(on_queue(Work { line: @plant_line }, entry: Entry { id, shift: finished }))
 }
+
+// The shift's file stays as it was until the shift is kept again or cleared.
+fn take_back(id: Str) {
+  found = kept_as(id) else return
+  if @has_shift { return }
+  if replay(found.log, found.line) is none {
+    fail Refusal { why: "This shift’s log can no longer be read, so it stays in History." }
+  }
+
+  work = Work {
+    log: found.log,
+    line: found.line,
+    stoppages: found.stoppages(),
+    id,
+    date: found.date,
+    plant_line: @plant_line,
+  }
+
+  await advance(on_queue(work, entry: Entry { id, shift: none }))
+}
+
+fn kept_as(id: Str) -> Kept? { @kept.first_where(it => it.id == id) }
 
 fn on_queue(work: Work, entry: Entry? = none) -> Step {
   Step { work, cursor: none, screen: :queue, entry }
@@ -159,10 +194,18 @@ pub action revise_log(opened: Text, edited: Text) {
   if opened == @log or await may_replace("log") { revise(edited, @line) }
 }
 
-pub action revise_line(opened: Line, edited: Line) {
+// `opened_for` is the reopened shift whose own setup that was, or none if it was the plant's.
+pub action revise_line(opened: Line, opened_for: Text?, edited: Line) {
   skip if running
 
-  if opened == @line or await may_replace("line’s setup") { revise(@log, edited) }
+  is_unchanged = opened == @line and opened_for == @reopened_id
+  if is_unchanged or await may_replace("line’s setup") { revise(@log, edited) }
+}
+
+pub fn may_clear_answers() -> Bool {
+  if not @has_answers { return true }
+  detail = "The last shift’s answers are still saved. To see them, put the palletizer’s tag back in Line setup."
+  await dialogs.confirm("Clear your answers?", detail, accept: "Clear them", is_destructive: true)
 }
 
 fn may_replace(what: Str) -> Bool {
@@ -176,6 +219,13 @@ fn revise(new_log: Str, new_line: Line) {
   var work = Work { ..@saved.value, log: new_log, line: new_line }
   if @has_shift and replay(new_log, new_line) is some(revised) {
     work.stoppages = requeue(@queue, @shift, @line.hold, revised, new_line.hold).stoppages
+  } else if @reopened_id is not none {
+    // Closed, it would be neither in the queue nor in History.
+    toasts.show(
+      "This shift’s log has no {new_line.palletizer} STOP or {new_line.palletizer} RUN, so that can’t be its palletizer’s tag.",
+      kind: :error,
+    )
+    return
   }
 
   save(work)
@@ -283,7 +333,7 @@ fn go_to(step: Step) -> Step? {
   var way_back = this_step()
   entry = copy step.entry else dropped_by(step.work)
   if entry is some(wanted) {
-    way_back.entry = Entry { id: wanted.id, shift: @kept.first_where(it => it.id == wanted.id) }
+    way_back.entry = Entry { id: wanted.id, shift: kept_as(wanted.id) }
     if step.work.id != wanted.id and not await shelf.write(wanted.id, wanted.shift) {
       fail not_stored
     }

@@ -1,4 +1,5 @@
 // Puts figures and findings into the words that the page shows.
+import time
 import ./kept { Kept }
 import ./layout { Line }
 import ./reviews { Review }
@@ -52,9 +53,9 @@ pub fn leads(review: Review) -> Map<Text, Text> {
   captions
 }
 
-pub fn shift_name(shift: Shift) -> Text {
+pub fn shift_name(shift: Shift, began_on: time.Date?) -> Text {
   hours = "The shift from {shift.minute(0)} to {shift.minute(shift.seconds.size)}"
-  if shift.date is some(date) { "{hours}, begun on {date}" } else { hours }
+  if began_on is some(date) { "{hours}, begun on {date}" } else { hours }
 }
 
 // This gives the seconds, since shifts may overlap by less than a minute.

@@ -9,8 +9,13 @@ pub view FinishDialog() {
     <form on.submit={session.make(:keep(@date))}>
       <h2>"Start a new shift?"</h2>
       <p>
-        "Keeping this shift adds it to History. Clearing it drops the log and your answers. "
-        "Either way, the line’s setup stays."
+        if session.reopened_id is none {
+          "Keeping this shift adds it to History. Clearing it drops the log and your answers. "
+          "Either way, the line’s setup stays."
+        } else {
+          "Keeping this shift puts it back in History, with your changes. Clearing it drops it from "
+          "History too. Either way, the plant’s setup returns."
+        }
       </p>
       if session.waiting_count > 0 {
         <p class="alert warning">
@@ -25,7 +30,7 @@ pub view FinishDialog() {
       }
       <footer>
         <button type="button" on.click={session.close_dialog()}>"Cancel"</button>
-        <button type="button" class="danger" on.click={session.start_shift("", session.line)}>
+        <button type="button" class="danger" on.click={session.start_shift("", session.plant_line)}>
           "Clear this shift"
         </button>
         <button class="primary" aria-busy={session.make.running}>"Keep this shift"</button>

@@ -6,6 +6,7 @@ import ../session
 
 pub view LineDialog() {
   var opened = session.line
+  var opened_for = session.reopened_id
   var draft = LineDraft.of(session.line)
   var mistake = ""
 
@@ -15,12 +16,17 @@ pub view LineDialog() {
       return
     }
 
-    session.revise_line(@opened, line)
+    session.revise_line(@opened, @opened_for, line)
   }
 
   <AlertDialog class="roomy" aria-label="Set up the line" on.close={session.close_dialog()}>
     <form on.submit={save()}>
       <h2>"Set up the line"</h2>
+      if session.reopened_id is not none {
+        <p class="alert">
+          "This is the reopened shift’s own setup, and changes that shift alone. The plant’s returns when it’s kept or cleared."
+        </p>
+      }
       <div class="fields">
         <label>"The palletizer’s tag" <input value={edit @draft.palletizer}/></label>
         <label>

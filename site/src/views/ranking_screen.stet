@@ -10,7 +10,7 @@ import ./share_buttons { ShareButtons }
 
 pub view RankingScreen() {
   live report = Report.of(session.queue, session.reviews, session.line)
-  live covered = wording.shift_name(session.shift)
+  live covered = wording.shift_name(session.shift, session.date)
 
   fn download() {
     Files.download(File([handover.spreadsheet(@report)], "palletizer-causes.csv"))

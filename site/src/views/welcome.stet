@@ -47,7 +47,7 @@ pub view Welcome() {
 action use_log(log: Text) {
   skip if running
 
-  if not await may_clear_answers() { return }
+  if not await session.may_clear_answers() { return }
   session.start_shift(log, session.line)
   session.keep_pasted("")
 }
@@ -55,7 +55,7 @@ action use_log(log: Text) {
 action try_sample() {
   skip if running
 
-  if not await may_clear_answers() { return }
+  if not await session.may_clear_answers() { return }
   if session.line != layout.example {
     detail = "The sample was logged on the example line, whose setup would take the place of yours."
     if not await dialog.confirm("Replace your line?", detail, accept: "Use the example line") {
@@ -64,10 +64,4 @@ action try_sample() {
   }
 
   session.start_shift(sample.log, layout.example)
-}
-
-fn may_clear_answers() -> Bool {
-  if not session.has_answers { return true }
-  detail = "The last shift’s answers are still saved. To see them, put the palletizer’s tag back in Line setup."
-  await dialog.confirm("Clear your answers?", detail, accept: "Clear them", is_destructive: true)
 }

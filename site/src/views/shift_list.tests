@@ -1,0 +1,160 @@
+import test_tabs { BrowserTab, css, open_tab }
+import ../rules/helpers as logs { kept_of, shift_a, shift_b, shift_c }
+import ./helpers { go_to, keep, keep_log, listed, open_history, paste, totals }
+
+with test_tabs
+
+const a = "2026-12-28, 06:00 to 14:00"
+const b = "2026-12-28, 22:00 to 06:00"
+const a_totals = "28m 00s, 10m 00s, 3m 00s, 15m 00s, 390"
+const rate = "Cases an hour Until the log gives a RATE"
+
+// The rate and the number of breaks that Line setup shows.
+fn setup(tab: BrowserTab) -> (Text, Int) {
+  tab.click("Line setup")
+  shown = (tab.value(rate), Int(tab.count(css("dialog .planned"))))
+  tab.click("Cancel")
+  shown
+}
+
+fn set_up(tab: BrowserTab, field: Str, text: Str) {
+  tab.click("Line setup")
+  tab.type(field, text)
+  tab.click("Save the line")
+}
+
+fn history_totals(tab: BrowserTab) -> Text {
+  tab.click("History")
+  totals(tab)
+}
+
+test "a kept shift keeps its own setup, and can be reopened, corrected and kept again" {
+  set_time_limit(120s)
+  tab = open_tab("/")
+  keep_log(tab, shift_a)
+  tab.click("Line setup")
+  tab.type(rate, "900")
+  tab.click("Remove break 1")
+  tab.click("Save the line")
+  expect history_totals(tab) == a_totals
+
+  tab.click("Reopen {a}")
+  tab.reload()
+  expect history_totals(tab) == "" and tab.has_text(css(".empty"), "No shifts")
+  tab.click("Ranking")
+  expect totals(tab) == a_totals and setup(tab) == ("1800", 2)
+
+  tab.click("Queue")
+  go_to(tab, "09:00")
+  tab.click("Change my answer")
+  tab.click("Confirm")
+  keep(tab)
+  expect history_totals(tab) == "28m 00s, 13m 00s, 0s, 15m 00s, 390" and setup(tab) == ("900", 1)
+}
+
+test "Line setup changes a reopened shift alone, and the plant's returns when it's kept or cleared" {
+  set_time_limit(120s)
+  (ending, left) = each(
+    ("Keep this shift", "54m 00s, 36m 00s, 3m 00s, 15m 00s, 2,340"),
+    ("Clear this shift", "26m 00s, 26m 00s, 0s, 0s, 1,560"),
+  )
+  tab = open_history([kept_of("2026-12-28", shift_a), kept_of("2026-12-28", shift_b)])
+  tab.click("Reopen {a}")
+  set_up(tab, rate, "3600")
+  tab.click("History")
+  expect tab.count("Reopen {b}") == 0 and tab.count("Remove {b}") == 1
+  tab.click("New shift")
+  tab.click(ending)
+  tab.reload()
+  expect history_totals(tab) == left and setup(tab) == ("1800", 2)
+}
+
+test "a reopened shift has its date, and can be kept on another without being doubled" {
+  set_time_limit(120s)
+  tab = open_history([kept_of("2026-12-28", shift_b)])
+  tab.click("Reopen {b}")
+  tab.click("Ranking")
+  expect tab.is_visible("The shift from 22:00 to 06:00, begun on 2026-12-28")
+  tab.click("New shift")
+  expect tab.value("The day that it began") == "2026-12-28"
+  tab.type("The day that it began", "2026-12-27")
+  tab.click("Keep this shift")
+  tab.click("History")
+  expect listed(tab) == ["2026-12-27, 22:00 to 06:00, 26m 00s"]
+}
+
+test "undoing a correction and its reopening brings back the shift as it was first kept" {
+  set_time_limit(120s)
+  tab = open_history([kept_of("2026-12-28", shift_a)])
+  tab.click("Reopen {a}")
+  set_up(tab, rate, "3600")
+  keep(tab)
+  for _ in 0..3 { tab.click("Undo") }
+
+  expect totals(tab) == a_totals and history_totals(open_tab("/")) == a_totals
+  for _ in 0..3 { tab.click("Redo") }
+
+  tab.reload()
+  expect history_totals(tab) == "28m 00s, 10m 00s, 3m 00s, 15m 00s, 780"
+}
+
+test "Remove asks first, and Undo brings the shift back" {
+  set_time_limit(120s)
+  tab = open_tab("/")
+  paste(tab, shift_a)
+  keep(tab)
+  tab.click("History")
+  tab.click("Remove {a}")
+  tab.click("Cancel")
+  expect listed(tab) == ["{a}, 28m 00s"]
+  tab.click("Remove {a}")
+  tab.click("Remove it")
+  expect listed(tab) == [] and history_totals(open_tab("/")) == ""
+  tab.click("Undo")
+  tab.reload()
+  expect history_totals(tab) == "28m 00s, 0s, 13m 00s, 15m 00s, 390"
+}
+
+test "a reopened shift can't be closed by a tag that its log doesn't have" {
+  set_time_limit(120s)
+  tab = open_history([kept_of("2026-12-28", shift_a)])
+  tab.click("Reopen {a}")
+  set_up(tab, "The palletizer’s tag", "ROBOT")
+  expect tab.has_text(css(".toast"), "This shift’s log has no ROBOT STOP or ROBOT RUN")
+  tab.click("Cancel")
+  expect tab.count(css(".queue-row")) == 2
+}
+
+test "Reopen asks before it clears the answers to a shift that a new tag has closed" {
+  set_time_limit(120s)
+  tab = open_history([kept_of("2026-12-28", shift_a)])
+  tab.click("Paste a log")
+  paste(tab, shift_c)
+  tab.click("Confirm")
+  set_up(tab, "The palletizer’s tag", "ROBOT")
+  tab.click("History")
+  tab.click("Reopen {a}")
+  tab.click("Clear them")
+  expect tab.count(css(".queue-row")) == 2
+}
+
+test "a reopened shift's setup doesn't silently become the plant's if another tab keeps the shift" {
+  set_time_limit(120s)
+  tab = open_history([kept_of("2026-12-28", shift_a)])
+  tab.click("Reopen {a}")
+  tab.click("Line setup")
+  tab.type(rate, "3600")
+  other = open_tab("/")
+  keep(other)
+  tab.click("Save the line")
+  expect tab.is_visible("Replace it") and setup(other) == ("1800", 2)
+}
+
+test "a shift stays in History if the browser can't store it as the open one" {
+  set_time_limit(120s)
+  tab = open_history([kept_of("2026-12-28", shift_a)])
+  tab.set_storage_full(true)
+  tab.click("Reopen {a}")
+  expect tab.has_text(css(".toast"), "couldn’t store that") and not tab.is_visible("New shift")
+  expect totals(tab) == a_totals
+}
