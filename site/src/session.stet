@@ -12,6 +12,7 @@ import ./rules/carrying { reopen, requeue }
 import ./rules/causes
 import ./rules/kept as keeping { Kept }
 import ./rules/layout { Line }
+import ./rules/links as linking { Links, Named }
 import ./rules/queue as queues { Queue }
 import ./rules/reviews as reviewing { Review, next_waiting, review_all }
 import ./rules/stoppage { Answer, Cause, Stoppage }
@@ -47,7 +48,7 @@ data Entry { id: Text, shift: Kept? }
 
 // Undo goes back to the stoppage that was open, so that she sees what it took back. A step has
 // an entry if going to it puts a shift in History or takes one out.
-data Step { work: Work, cursor: Int?, screen: Screen, entry: Entry? = none }
+data Step { work: Work, links: Links, cursor: Int?, screen: Screen, entry: Entry? = none }
 
 // The changes that may have to wait for the shelf.
 pub type Move =
@@ -80,6 +81,9 @@ pub var refusal = ""     // Why the open shift wasn't kept.
 
 live saved =
   storage.slot("palletizer", Work { line: layout.example }, on.outside_change: hear_other_tab())
+
+live linked = storage.slot("palletizer-counted-as", Links(), on.outside_change: @history.clear())
+pub live links = @linked.value
 
 live shelf_watch = storage.watch(shelf.prefix, on.outside_change: hear_shelf())
 
@@ -184,7 +188,7 @@ fn take_back(id: Str) {
 fn kept_as(id: Str) -> Kept? { @kept.first_where(it => it.id == id) }
 
 fn on_queue(work: Work, entry: Entry? = none) -> Step {
-  Step { work, cursor: none, screen: :queue, entry }
+  Step { work, links: @links, cursor: none, screen: :queue, entry }
 }
 
 // `opened` is what her form began with.
@@ -263,6 +267,10 @@ pub fn join() {
   open(later.index - 1)
 }
 
+pub fn count_as(moved: Named, head: Named) { change_links(it => it.count_as(moved, head)) }
+
+pub fn separate(member: Named) { change_links(it => it.separate(member.cause)) }
+
 pub fn show_dialog(wanted: Dialog) {
   @dialog = wanted
   @refusal = ""
@@ -285,6 +293,14 @@ fn change_queue(change: fn(edit Queue)) {
   save(Work { ..@saved.value, stoppages: changed.stoppages })
 }
 
+fn change_links(change: fn(edit Links)) {
+  var changed = copy @links
+  change(edit changed)
+  if changed == @links { return }
+  @history.record(this_step())
+  @linked.set(changed)
+}
+
 fn save(work: Work) {
   close_dialog()
   if work == @saved.value { return }
@@ -304,7 +320,7 @@ fn hear_shelf() {
 }
 
 fn this_step() -> Step {
-  Step { work: @saved.value, cursor: @current?.stoppage.from, screen: @screen }
+  Step { work: @saved.value, links: @links, cursor: @current?.stoppage.from, screen: @screen }
 }
 
 fn advance(step: Step) {
@@ -338,7 +354,7 @@ fn go_to(step: Step) -> Step? {
       fail not_stored
     }
 
-    if @saved.value != way_back.work { return none }
+    if @saved.value != way_back.work or @links != way_back.links { return none }
   }
 
   if step.work != @saved.value {
@@ -349,6 +365,7 @@ fn go_to(step: Step) -> Step? {
     }
   }
 
+  if step.links != @links { @linked.set(step.links) }
   @cursor = step.cursor
   @screen = step.screen
   way_back

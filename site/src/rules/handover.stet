@@ -1,7 +1,8 @@
 // The ranking in the forms that leave the page: a note for the next shift, and a spreadsheet.
 import csv
-import ./history { row_of }
+import ./history { report_on, row_of }
 import ./kept { Kept }
+import ./links as linking { Links }
 import ./ranking { Report }
 import ./reviews { whole_cases }
 import ./timeline { clock_at }
@@ -46,16 +47,15 @@ pub fn spreadsheet(report: Report) -> Text {
   finish(edit sheet)
 }
 
-// A row for each stoppage, under the name that it's ranked by. `shifts` has the oldest first, and
-// `report` is on just those.
-pub fn stoppage_sheet(shifts: [Kept], report: Report) -> Text {
-  names = Map.of(report.ranks, it => (it.cause, it.name))
+// A row for each stoppage, under the name that it's ranked by. `shifts` has the oldest first.
+pub fn stoppage_sheet(shifts: [Kept], links: Links) -> Text {
+  names = Map.of(report_on(shifts, links).ranks, it => (it.cause, it.name))
   var sheet = csv.Writer.for_people(',')
   sheet.write_row(["Date", "Start", "Cause", "Seconds lost", "Break seconds", "Cases"])
   for shift in shifts {
     for loss in shift.losses {
       start = shift.start + loss.stoppage.from
-      cause: Text = match row_of(loss) {
+      cause: Text = match row_of(loss, links) {
         some(row) => names.get(row) else panic("the report has each of these shifts' rows")
         none => if loss.lost == 0 { "Planned break" } else { "Unexplained" }
       }

@@ -1,9 +1,8 @@
 import ./helpers { kept_of }
-import ./history { report_on }
 import ./stoppage { Answer, Cause }
 
 fn sheet_rows(shift: Kept) -> List<Text> {
-  stoppage_sheet([shift], report_on([shift])).lines()[1..].map(it => "{it}")
+  stoppage_sheet([shift], Links()).lines()[1..].map(it => "{it}")
 }
 
 test "a stoppage that's wholly in a break is a planned break, whatever its answer" {

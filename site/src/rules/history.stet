@@ -1,16 +1,17 @@
 // Ranks the causes of several kept shifts together.
 import ./kept { Kept, Loss }
 import ./ledger as ledgers { Ledger }
+import ./links as linking { Links }
 import ./ranking { Rank, Report }
 import ./reviews { Output, whole_cases }
 import ./stoppage { Cause }
 import ./wording { cause_name }
 
 // `shifts` has the oldest first. A row's `cause` is its key, and not as she spelled it.
-pub fn report_on(shifts: [Kept]) -> Report {
+pub fn report_on(shifts: [Kept], links: Links) -> Report {
   losses = shifts.flat_map(it => it.losses)
   Report {
-    ranks: rank(tally(losses), row_names(shifts)),
+    ranks: rank(tally(losses, links), row_names(shifts, links)),
     ledger: ledger_of(losses),
     downtime: shifts.sum(it => it.downtime()),
     cases: whole_cases(losses.sum(it => it.output)),
@@ -37,16 +38,16 @@ fn ledger_of(losses: [Loss]) -> Ledger {
 }
 
 // The row that a stoppage is counted under, unless it's unexplained or wholly in a break.
-pub fn row_of(loss: Loss) -> Cause? {
-  if loss.lost == 0 { none } else { loss.stoppage.cause()?.key() }
+pub fn row_of(loss: Loss, links: Links) -> Cause? {
+  if loss.lost == 0 { none } else { links.row_of((try loss.stoppage.cause()).key()) }
 }
 
 data Tally { seconds: Int = 0, output: Output = 0, stoppages: Int = 0 }
 
-fn tally(losses: [Loss]) -> Map<Cause, Tally> {
+fn tally(losses: [Loss], links: Links) -> Map<Cause, Tally> {
   var tallies = Map<Cause, Tally>()
   for loss in losses {
-    row = row_of(loss) else continue
+    row = row_of(loss, links) else continue
     edit total = tallies.get_or_insert(row, Tally {})
     total.seconds += loss.lost
     total.output += loss.output
@@ -73,9 +74,12 @@ fn rank(tallies: Map<Cause, Tally>, names: Map<Cause, Text>) -> List<Rank> {
   ranks
 }
 
-// Each cause's name, as in the latest shift in which it cost any time.
-fn row_names(shifts: [Kept]) -> Map<Cause, Text> {
+// Each cause's name, as in the latest shift in which it cost any time. A row may have only the
+// causes that are counted under it, and then keeps the name that she chose it by.
+fn row_names(shifts: [Kept], links: Links) -> Map<Cause, Text> {
   var names = Map<Cause, Text>()
+  for link in links.all { names[link.head.cause] = link.head.name }
+
   for shift in shifts {
     for loss in shift.losses {
       cause = loss.stoppage.cause() else continue

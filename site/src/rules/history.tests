@@ -1,4 +1,5 @@
 import ./helpers { kept_of, shift_a, shift_b }
+import ./links as linking { Named }
 import ./stoppage { Answer, Stoppage }
 
 fn rows(report: Report) -> List<Text> {
@@ -11,7 +12,7 @@ fn totals(report: Report) -> List<Int> {
 }
 
 test "shifts are added together, and a row is named as in the latest that has it" {
-  report = report_on([kept_of("2026-12-28", shift_a), kept_of("2026-12-28", shift_b)])
+  report = report_on([kept_of("2026-12-28", shift_a), kept_of("2026-12-28", shift_b)], Links())
   expect totals(report) == [54 * 60, 36 * 60, 3 * 60, 15 * 60, 1950]
   expect rows(report)
     == ["Case packer: CARTON JAM, 2, 1200s, 900", "Stretch wrapper: Film break, 1, 960s, 960"]
@@ -19,7 +20,7 @@ test "shifts are added together, and a row is named as in the latest that has it
 
 test "half a case in each of two shifts is one case" {
   log = "06:00 PAL RUN\n06:09 PACK ALARM Carton jam\n06:10 PAL STOP\n06:10:01 PAL RUN"
-  report = report_on([kept_of("2027-01-03", log), kept_of("2027-01-04", log)])
+  report = report_on([kept_of("2027-01-03", log), kept_of("2027-01-04", log)], Links())
   expect rows(report) == ["Case packer: Carton jam, 2, 2s, 1"] and report.cases == 1
 }
 
@@ -93,7 +94,7 @@ test "the report agrees with a count made second by second" (script: List<List<S
     expected.push("{names[i]}, {stoppages[i]}, {seconds[i]}s, {(output[i] + 1800) / 3600}")
   }
 
-  report = report_on(List.filled_by(script.size, it => drawn_shift(it, script[it])))
+  report = report_on(List.filled_by(script.size, it => drawn_shift(it, script[it])), Links())
   expect rows(report).sorted() == expected.sorted()
   explained = seconds.sum()
   expect totals(report) == [
@@ -103,4 +104,41 @@ test "the report agrees with a count made second by second" (script: List<List<S
     breaks,
     (all_output + 1800) / 3600,
   ]
+}
+
+fn named(reason: Reason) -> Named {
+  Named {
+    cause: Cause { machine: reason.machine, what: reason.what }.key(),
+    name: "Chosen {reason.name}",
+  }
+}
+
+test "a cause that's counted as another ranks as if she had given that one, and no total moves" (
+  script: List<List<Stop>>,
+  moved: Reason,
+  head: Reason,
+) {
+  var links = Links(), corrected = copy script
+  links.count_as(named(moved), named(head))
+  for edit stops in corrected {
+    for edit stop in stops {
+      if stop.given is :blamed(reason) and reason.family == moved.family {
+        stop.given = :blamed(head)
+      }
+    }
+  }
+
+  shifts = List.filled_by(script.size, it => drawn_shift(it, script[it]))
+  linked = report_on(shifts, links)
+  plain = report_on(List.filled_by(script.size, it => drawn_shift(it, corrected[it])), Links())
+  expect linked.ranks.map(it => Rank { ..it, name: "" })
+    == plain.ranks.map(it => Rank { ..it, name: "" })
+
+  // The row keeps the name that it had, or else the one that she chose it by.
+  unlinked = report_on(shifts, Links())
+  expect totals(linked) == totals(unlinked)
+  for row in linked.ranks {
+    expect row.name
+      == (unlinked.ranks.first_where(it => it.cause == row.cause)?.name else named(head).name)
+  }
 }

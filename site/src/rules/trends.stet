@@ -2,6 +2,7 @@
 // time lost per logged hour.
 import ./history { report_on }
 import ./kept { Kept }
+import ./links as linking { Links }
 import ./ranking { Rank, Report }
 import ./stoppage { Cause }
 
@@ -16,8 +17,8 @@ pub table Trend | label: Str {
 pub data Span { report: Report, logged: Int }
 
 // `shifts` has the oldest first.
-pub fn Span.of(shifts: [Kept]) -> Span {
-  Span { report: report_on(shifts), logged: shifts.sum(it => it.length) }
+pub fn Span.of(shifts: [Kept], links: Links) -> Span {
+  Span { report: report_on(shifts, links), logged: shifts.sum(it => it.length) }
 }
 
 // The time that a row's cause cost in these shifts, whichever span the row is from.

@@ -4,7 +4,7 @@ import ./timeline { clock_at }
 // A shift of `length` seconds, in which a jam costs `lost` of them.
 fn jammed(lost: Int, length: Int) -> Span {
   log = "00:00 PAL ALARM Jam\n00:00 PAL STOP\n{clock_at(lost)} PAL RUN\n{clock_at(length)} PAL NOTE"
-  Span.of([kept_of("2027-01-04", log)])
+  Span.of([kept_of("2027-01-04", log)], Links())
 }
 
 test "the time per logged hour is to the nearest second, and a half goes up" {
@@ -22,7 +22,7 @@ test "a trend goes by the two figures as they're shown, and a cause is new only 
     (jammed(60, 3600), jammed(1, 28_800), :worse),
     (jammed(1, 28_800), jammed(0, 3600), :new),
     (jammed(60, 3600), jammed(0, 0), none),
-    (jammed(60, 3600), Span.of([]), none),
+    (jammed(60, 3600), Span.of([], Links()), none),
   )
   expect now.trend(now.report.ranks[0], before) == trend
   expect now.gone(before) == []

@@ -77,8 +77,8 @@ pub view HistoryScreen() {
 
 view Days(period: Period, dates: Str) {
   live shifts = period.shifts(session.kept)
-  live now = Span.of(@shifts)
-  live before = Span.of(period.before().shifts(session.kept))
+  live now = Span.of(@shifts, session.links)
+  live before = Span.of(period.before().shifts(session.kept), session.links)
   live covered = "{@shifts.size.with_noun("shift", "shifts")} {dates}"
   live days_before = if period.days() == 1 {
     "the day before"
@@ -87,7 +87,7 @@ view Days(period: Period, dates: Str) {
   }
 
   fn download() {
-    sheet = handover.stoppage_sheet(@shifts, @now.report)
+    sheet = handover.stoppage_sheet(@shifts, session.links)
     Files.download(File([sheet], "palletizer-stoppages.csv"))
   }
 
