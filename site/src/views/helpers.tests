@@ -83,9 +83,14 @@ pub fn cover(tab: BrowserTab, from: Str, to: Str) {
 
 pub fn totals(tab: BrowserTab) -> Text { tab.texts(css(".totals dd")).join(", ") }
 
-pub fn rows(tab: BrowserTab) -> List<Text> { tab.texts(css("tr:has(.cause)")) }
+// These two leave out a row's last button.
+pub fn rows(tab: BrowserTab) -> List<Text> { rows_with(tab, ".cause") }
 
-pub fn gone(tab: BrowserTab) -> List<Text> { tab.texts(css("tr:has(.gone)")) }
+pub fn gone(tab: BrowserTab) -> List<Text> { rows_with(tab, ".gone") }
+
+fn rows_with(tab: BrowserTab, class: Str) -> List<Text> {
+  tab.texts(css("tr:has({class})")).map(it => it.replace(" Count as", ""))
+}
 
 pub fn listed(tab: BrowserTab) -> List<Text> {
   tab.texts(css(".about")).chunks(3).map(it => it.join(", "))

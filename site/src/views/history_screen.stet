@@ -3,10 +3,12 @@ import browser
 import time
 import ../rules/handover
 import ../rules/periods { Period, last_week }
+import ../rules/stoppage { Cause }
 import ../rules/trends { Span }
 import ../rules/wording { duration }
 import ../session
 import ../shelf
+import ./count_dialog { CountDialog }
 import ./ranking_screen { Totals }
 import ./share_buttons { ShareButtons }
 import ./shift_list { ShiftList }
@@ -76,14 +78,24 @@ pub view HistoryScreen() {
 }
 
 view Days(period: Period, dates: Str) {
+  var counting: Cause? = none  // The row whose "Count as" she pressed.
   live shifts = period.shifts(session.kept)
   live now = Span.of(@shifts, session.links)
   live before = Span.of(period.before().shifts(session.kept), session.links)
+  live rows = @now.report.ranks + @now.gone(@before)
+  live moved = @rows.first_where(it => it.cause == @counting)
   live covered = "{@shifts.size.with_noun("shift", "shifts")} {dates}"
   live days_before = if period.days() == 1 {
     "the day before"
   } else {
     "the {period.days().with_commas()} days before"
+  }
+
+  // Another tab may take the row away while she's choosing.
+  task forget_row {
+    run while @counting is not none and @moved is none
+
+    @counting = none
   }
 
   fn download() {
@@ -106,8 +118,13 @@ view Days(period: Period, dates: Str) {
       <ShareButtons report={@now.report} covered={@covered} on.download={download()}/>
     </header>
     <Totals report={@now.report}/>
-    <section class="panel stack"><TrendTable now={@now} before={@before}/></section>
-    <GoneTable now={@now} before={@before}/>
+    <section class="panel stack">
+      <TrendTable now={@now} before={@before} on.count={@counting = value}/>
+    </section>
+    <GoneTable now={@now} before={@before} on.count={@counting = value}/>
     <section class="panel stack"><ShiftList shifts={@shifts}/></section>
+    if @moved is some(moved) {
+      <CountDialog moved={moved} rows={@rows} on.close={@counting = none}/>
+    }
   }
 }

@@ -82,7 +82,7 @@ pub view Totals(report: Report) {
   </section>
 }
 
-// `more` draws the cells of `more_columns`.
+// `more` draws the cells of `more_columns`, and for the field "name", what goes below a row's name.
 pub view RankTable(
   report: Report,
   more_columns: List<data_table.Column> = [],
@@ -113,7 +113,10 @@ pub view RankTable(
   <data_table.Table table={@table} label="Causes" empty="No cause has been confirmed yet.">
     view cell(rank, field) {
       match field {
-        "name" => <strong class="cause">{rank.name}</strong>
+        "name" => {
+          <strong class="cause">{rank.name}</strong>
+          more(rank, field)
+        }
         "seconds" => <Gauge
           label={duration(rank.seconds)}
           width={percent(rank.seconds, @most_seconds)}

@@ -1,7 +1,10 @@
 // History's rows, each beside what its cause cost in the days before.
 import extra/data_table
+import ../rules/ranking { Rank }
+import ../rules/stoppage { Cause }
 import ../rules/trends { Span }
 import ../rules/wording { duration }
+import ./count_dialog { Members }
 import ./ranking_screen { RankTable }
 
 fn figure_column(field: Str, label: Str) -> data_table.Column {
@@ -9,19 +12,21 @@ fn figure_column(field: Str, label: Str) -> data_table.Column {
 }
 
 const trend_column = data_table.column("trend", "Trend", sortable: false, has_data: false)
+const actions_column = data_table.actions_column("Correct", width: 110)
 
-pub view TrendTable(now: Span, before: Span) {
+pub view TrendTable(now: Span, before: Span, on.count: Cause) {
   live comparing: List<data_table.Column> = if before.logged > 0 {
     [figure_column("before", "Days before"), trend_column]
   } else {
     []
   }
 
-  live columns = [figure_column("now", "Per logged hour")] + @comparing
+  live columns = [figure_column("now", "Per logged hour")] + @comparing + [actions_column]
 
   <RankTable report={now.report} more_columns={@columns}>
     view more(rank, field) {
       match field {
+        "name" => <Members row={rank}/>
         "now" => "{duration(now.per_hour(rank.seconds))}"
         "before" => "{duration(before.per_hour(before.seconds(rank.cause)))}"
         "trend" => if now.trend(rank, before) is some(trend) {
@@ -34,17 +39,18 @@ pub view TrendTable(now: Span, before: Span) {
             {trend.label}
           </span>
         }
-        else => {}
+        else => <CountButton row={rank} on.click={on.count(rank.cause)}/>
       }
     }
   </RankTable>
 }
 
-pub view GoneTable(now: Span, before: Span) {
+pub view GoneTable(now: Span, before: Span, on.count: Cause) {
   live columns = [
     data_table.column("name", "Cause", sortable: false, cell_class: "wrap"),
     figure_column("before", "Per logged hour, days before"),
     trend_column,
+    actions_column,
   ]
 
   live gone = now.gone(before)
@@ -56,12 +62,20 @@ pub view GoneTable(now: Span, before: Span) {
       <data_table.Table table={@table} label="Causes that are gone">
         view cell(rank, field) {
           match field {
-            "name" => <strong class="gone">{rank.name}</strong>
+            "name" => {
+              <strong class="gone">{rank.name}</strong>
+              <Members row={rank}/>
+            }
             "before" => "{duration(before.per_hour(rank.seconds))}"
-            else => <span class="badge success">"Gone"</span>
+            "trend" => <span class="badge success">"Gone"</span>
+            else => <CountButton row={rank} on.click={on.count(rank.cause)}/>
           }
         }
       </data_table.Table>
     </section>
   }
+}
+
+view CountButton(row: Rank, ...button) {
+  <button class="small screen-only" aria-label="Count {row.name} as" ...>"Count as"</button>
 }
