@@ -28,14 +28,9 @@ pub fn read() {
       return
     }
 
-    var found = List<Kept>()
-    for (_, file) in files {
-      if await Files.read_text(file) is some(text) and decode(text) is some(shift) {
-        found.push(shift)
-      }
-    }
-
+    texts = await all_of(files, it => await Files.read_text(it.1))
     if began_at == @version {
+      found = texts.filter_map(it => decode(try it))
       @unreadable = files.size - found.size
       @shifts = found
       @status = :ready

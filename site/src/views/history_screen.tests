@@ -1,5 +1,7 @@
 import test_tabs { BrowserTab, css, open_tab }
 import ../rules/helpers as logs { dated, kept_of, shift_a, shift_b, shift_c }
+import ../rules/kept { Kept }
+import ../rules/sample
 import ./helpers { cover, gone, keep, keep_log, listed, open_history, paste, rows, totals }
 
 with test_tabs
@@ -141,4 +143,31 @@ test "a refused shift leaves History alone, and one with no stops that fits betw
     "Case packer: CARTON JAM 2 20m 00s 900 50s",
     "Stretch wrapper: Film break 1 16m 00s 960 40s",
   ]
+}
+
+test "270 shifts of the sample's size add up, and fit a phone and a sheet of paper" {
+  set_time_limit(240s)
+  first = kept_of("2026-01-01", sample.log)
+  tab = open_history(List.filled_by(270, number => {
+    date = first.date.plus_days(number / 3) else panic("that's in 2026")
+    Kept { ..first, id: "{number}", date, start: number % 3 * 8 * 3600 }
+  }))
+
+  cover(tab, "2026-02-15", "2026-03-31")
+  expect rows(tab)[0]
+    == "Case packer: Carton magazine jam 405 58h 30m 00s 118,800 3m 15s 3m 15s Same"
+  for (width, is_printing) in [(1280, false), (1000, false), (390, false), (680, true)] {
+    tab.resize(width, 800)
+    tab.set_printing(is_printing)
+    expect not tab.overflows_horizontally(css("html"))
+    (row, panel) =
+      (tab.bounding_box(css(".crowded table")), tab.bounding_box(css(".panel:has(.crowded)")))
+    expect row.x + row.width <= panel.x + panel.width
+  }
+
+  // Paper has every shift, though a screen draws only those in view, and it has no controls.
+  expect listed(tab).size == 135 and tab.texts(css("button, label")) == []
+  tab.set_printing(false)
+  tab.type("From", "2026-01-01")
+  expect totals(tab) == "502h 30m 00s, 236h 15m 00s, 72h 00m 00s, 194h 15m 00s, 630,450"
 }

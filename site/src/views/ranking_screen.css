@@ -37,9 +37,11 @@ section :global(tr) { --row-background: var(--card) }
 .gauge span { flex: 1 }
 .gauge i { display: block; height: 0.85rem; border-radius: 2px; background: var(--ring) }
 .gauge.cases i { background: var(--suspect) }
+.crowded .gauge { display: block; min-width: 0; padding: 0 }
+.crowded .gauge i { height: 0.3rem }
 
 /* On a phone the rows are cards, which have room for just the figures. */
 @media screen and (max-width: 44rem) {
-  .gauge { display: inline; padding: 0 }
+  .gauge, .crowded .gauge { display: inline; padding: 0 }
   .gauge span { display: none }
 }

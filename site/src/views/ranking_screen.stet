@@ -90,12 +90,17 @@ pub view RankTable(
 ) {
   var is_by_cases = false
 
+  // Beside more columns, a bar goes under its figure.
+  live is_crowded = not more_columns.is_empty()
+  live time_width: data_table.Width? = if @is_crowded { 116 } else { none }
+  live cases_width: data_table.Width? = if @is_crowded { 92 } else { none }
+
   // A header would sort with the least first, which a ranking never wants.
   live columns = [
     data_table.column("name", "Cause", sortable: false, cell_class: "wrap"),
     data_table.column("stoppages", "Stoppages", sortable: false, width: 100),
-    data_table.column("seconds", "Time lost", sortable: false),
-    data_table.column("cases", "Cases lost", sortable: false),
+    data_table.column("seconds", "Time lost", sortable: false, width: @time_width),
+    data_table.column("cases", "Cases lost", sortable: false, width: @cases_width),
   ] + more_columns
 
   live rows = if @is_by_cases { report.ranks.sorted_by(it => -it.cases) } else { report.ranks }
@@ -110,7 +115,13 @@ pub view RankTable(
       <button aria-pressed={@is_by_cases} on.click={@is_by_cases = true}>"By cases"</button>
     </div>
   </header>
-  <data_table.Table table={@table} label="Causes" empty="No cause has been confirmed yet.">
+  <data_table.Table
+    class.crowded={@is_crowded}
+    class.in-pane={@is_crowded}
+    table={@table}
+    label="Causes"
+    empty="No cause has been confirmed yet."
+  >
     view cell(rank, field) {
       match field {
         "name" => {

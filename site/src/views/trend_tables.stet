@@ -7,21 +7,22 @@ import ../rules/wording { duration }
 import ./count_dialog { Members }
 import ./ranking_screen { RankTable }
 
-fn figure_column(field: Str, label: Str) -> data_table.Column {
-  data_table.column(field, label, sortable: false, numeric: true, has_data: false)
+fn figure_column(field: Str, label: Str, width: data_table.Width) -> data_table.Column {
+  data_table.column(field, label, sortable: false, width: width, numeric: true, has_data: false)
 }
 
-const trend_column = data_table.column("trend", "Trend", sortable: false, has_data: false)
-const actions_column = data_table.actions_column("Correct", width: 110)
+const trend_column = figure_column("trend", "Trend", 84)
+
+const actions_column = data_table.actions_column("Correct", width: 96)
 
 pub view TrendTable(now: Span, before: Span, on.count: Cause) {
   live comparing: List<data_table.Column> = if before.logged > 0 {
-    [figure_column("before", "Days before"), trend_column]
+    [figure_column("before", "Days before", 100), trend_column]
   } else {
     []
   }
 
-  live columns = [figure_column("now", "Per logged hour")] + @comparing + [actions_column]
+  live columns = [figure_column("now", "Per logged hour", 120)] + @comparing + [actions_column]
 
   <RankTable report={now.report} more_columns={@columns}>
     view more(rank, field) {
@@ -48,7 +49,7 @@ pub view TrendTable(now: Span, before: Span, on.count: Cause) {
 pub view GoneTable(now: Span, before: Span, on.count: Cause) {
   live columns = [
     data_table.column("name", "Cause", sortable: false, cell_class: "wrap"),
-    figure_column("before", "Per logged hour, days before"),
+    figure_column("before", "Per logged hour, days before", 220),
     trend_column,
     actions_column,
   ]
