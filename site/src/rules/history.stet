@@ -3,17 +3,46 @@ import ./kept { Kept, Loss }
 import ./ledger as ledgers { Ledger }
 import ./links as linking { Links }
 import ./ranking { Rank, Report }
-import ./reviews { Output, whole_cases }
-import ./stoppage { Cause }
+import ./reviews { Output, is_nearest_case, whole_cases }
+import ./stoppage { Answer, Cause }
 import ./wording { cause_name }
 
 // `shifts` has the oldest first. A row's `cause` is its key, and not as she spelled it.
 pub fn report_on(shifts: [Kept], links: Links) -> Report {
+  spec all = shifts.flat_map(it => it.losses)
+
+  // The five totals follow from the shifts alone, so "Count as" can't change them.
+  claim result.downtime == all.sum(it => it.lost) + all.sum(it => it.on_break)
+  claim result.ledger.explained() == all.sum(it => if it.is_explained() { it.lost } else { 0 })
+  claim result.ledger.unexplained() == all.sum(it => if it.is_explained() { 0 } else { it.lost })
+  claim result.ledger.breaks == all.sum(it => it.on_break)
+  claim is_nearest_case(result.cases, all.sum(it => it.output))
+
+  // Each stopped second is counted once: under a row, planned breaks or unexplained.
+  claim result.ranks.sum(it => it.seconds) == result.ledger.explained()
+  claim result.ranks.sum(it => it.seconds) + result.ledger.breaks + result.ledger.unexplained()
+    == result.downtime
+
+  // A row has the figures of just its own stoppages, and each cause that cost time has one row.
+  claim every row in result.ranks { has_own_figures(row, all, links) }
+  claim every loss in all {
+    if loss.lost > 0 and loss.stoppage.answer is :caused_by(cause) {
+      result.ranks.count(it => it.cause == links.row_of(cause.key())) == 1
+    }
+  }
+
+  claim every i in 1..result.ranks.size { result.ranks[i - 1].may_precede(result.ranks[i]) }
+  claim is_nearest_case(result.unexplained_cases, all.sum(it => if it.is_explained() {
+    0
+  } else {
+    it.output
+  }))
+
   losses = shifts.flat_map(it => it.losses)
   Report {
     ranks: rank(tally(losses, links), row_names(shifts, links)),
     ledger: ledger_of(losses),
-    downtime: shifts.sum(it => it.downtime()),
+    downtime: losses.sum(it => it.lost) + losses.sum(it => it.on_break),
     cases: whole_cases(losses.sum(it => it.output)),
     unexplained_cases: whole_cases(losses.sum(it => if it.stoppage.cause() is none {
       it.output
@@ -23,9 +52,34 @@ pub fn report_on(shifts: [Kept], links: Links) -> Report {
   }
 }
 
+spec fn is_under(loss: Loss, row: Cause, links: Links) -> Bool {
+  loss.lost > 0 and loss.stoppage.answer is :caused_by(cause) and links.row_of(cause.key()) == row
+}
+
+spec fn has_own_figures(row: Rank, all: [Loss], links: Links) -> Bool {
+  own = all.filter(it => is_under(it, row.cause, links))
+  row.stoppages == own.size
+    and row.stoppages > 0
+    and row.seconds == own.sum(it => it.lost)
+    and is_nearest_case(row.cases, own.sum(it => it.output))
+}
+
 fn ledger_of(losses: [Loss]) -> Ledger {
+  claim result.explained() == losses.sum(it => if it.is_explained() { it.lost } else { 0 })
+  claim result.unexplained() == losses.sum(it => if it.is_explained() { 0 } else { it.lost })
+  claim result.explained() + result.unexplained() == losses.sum(it => it.lost)
+  claim result.breaks == losses.sum(it => it.on_break)
+
   var ledger = Ledger {}
-  for loss in losses {
+  for at, loss in losses {
+    invariant ledger.by_cause.values().sum()
+      == losses[..at].sum(it => if it.is_explained() { it.lost } else { 0 })
+    invariant ledger.waiting + ledger.unknown
+      == losses[..at].sum(it => if it.is_explained() { 0 } else { it.lost })
+    invariant ledger.by_cause.values().sum() + ledger.waiting + ledger.unknown
+      == losses[..at].sum(it => it.lost)
+    invariant ledger.breaks == losses[..at].sum(it => it.on_break)
+
     ledger.breaks += loss.on_break
     match loss.stoppage.answer {
       :waiting => ledger.waiting += loss.lost
@@ -44,9 +98,36 @@ pub fn row_of(loss: Loss, links: Links) -> Cause? {
 
 data Tally { seconds: Int = 0, output: Output = 0, stoppages: Int = 0 }
 
+spec fn is_tally_of(found: Tally?, row: Cause, losses: [Loss], links: Links) -> Bool {
+  own = losses.filter(it => is_under(it, row, links))
+  total = found else return own.size == 0
+  own.size > 0
+    and total.stoppages == own.size
+    and total.seconds == own.sum(it => it.lost)
+    and total.output == own.sum(it => it.output)
+}
+
+spec fn have_tallies(losses: [Loss], tallies: Map<Cause, Tally>, links: Links) -> Bool {
+  every loss in losses {
+    if loss.lost > 0 and loss.stoppage.answer is :caused_by(cause) {
+      tallies.has(links.row_of(cause.key()))
+    }
+  }
+}
+
 fn tally(losses: [Loss], links: Links) -> Map<Cause, Tally> {
+  claim result.values().sum(it => it.seconds)
+    == losses.sum(it => if it.is_explained() { it.lost } else { 0 })
+  claim every row: Cause { is_tally_of(result.get(row), row, losses, links) }
+  claim have_tallies(losses, result, links)
+
   var tallies = Map<Cause, Tally>()
-  for loss in losses {
+  for at, loss in losses {
+    invariant tallies.values().sum(it => it.seconds)
+      == losses[..at].sum(it => if it.is_explained() { it.lost } else { 0 })
+    invariant every row: Cause { is_tally_of(tallies.get(row), row, losses[..at], links) }
+    invariant have_tallies(losses[..at], tallies, links)
+
     row = row_of(loss, links) else continue
     edit total = tallies.get_or_insert(row, Tally {})
     total.seconds += loss.lost
@@ -58,8 +139,26 @@ fn tally(losses: [Loss], links: Links) -> Map<Cause, Tally> {
 }
 
 fn rank(tallies: Map<Cause, Tally>, names: Map<Cause, Text>) -> List<Rank> {
+  claim result.sum(it => it.seconds) == tallies.values().sum(it => it.seconds)
+  claim every i in 1..result.size { result[i - 1].may_precede(result[i]) }
+  claim every row in result {
+    tallies.get(row.cause) is some(total)
+      and row.seconds == total.seconds
+      and row.stoppages == total.stoppages
+      and is_nearest_case(row.cases, total.output)
+  }
+
+  claim every cause, _ in tallies { result.count(it => it.cause == cause) == 1 }
+
   var ranks = List<Rank>()
   for cause, total in tallies {
+    invariant ranks.sum(it => it.seconds) + _rest.entry_list().sum(it => it.value.seconds)
+      == tallies.values().sum(it => it.seconds)
+    invariant every other: Cause {
+      ranks.count(it => it.cause == other)
+        == if tallies.has(other) and not _rest.has(other) { 1 } else { 0 }
+    }
+
     ranks.push(Rank {
       id: ranks.size,
       cause,

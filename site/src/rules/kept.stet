@@ -10,6 +10,8 @@ import ./timeline { Shift }
 // What one stoppage cost. `lost` is its stopped seconds that weren't in a planned break.
 pub data Loss { stoppage: Stoppage, lost: Size, on_break: Size, output: Output }
 
+pub spec fn Loss.is_explained(self) -> Bool { @stoppage.answer is :caused_by(_) }
+
 pub data Kept {
   key id: Text,
   date: time.Date,  // The day that it began.

@@ -30,10 +30,28 @@ pub fn Links.under(self, row: Cause) -> List<Named> {
 // Puts one row under another, along with the causes that were under it. This does nothing unless
 // they're two rows, which another tab may have seen to.
 pub fn Links.count_as(edit self, moved: Named, head: Named) {
+  spec are_rows = moved.cause != head.cause
+    and old @row_of(moved.cause) == moved.cause
+    and old @row_of(head.cause) == head.cause
+  claim every cause: Cause {
+    @row_of(cause)
+      == if are_rows and old @row_of(cause) == moved.cause {
+        head.cause
+      } else {
+        old @row_of(cause)
+      }
+  }
+
   if moved.cause == head.cause { return }
   if @all.any(it => it.member.cause == moved.cause or it.member.cause == head.cause) { return }
   @all = @all.map(it => if it.head.cause == moved.cause { Link { ..it, head } } else { it })
     + [Link { member: moved, head }]
 }
 
-pub fn Links.separate(edit self, cause: Cause) { @all.retain(it => it.member.cause != cause) }
+pub fn Links.separate(edit self, cause: Cause) {
+  claim every other: Cause {
+    @row_of(other) == if other == cause { cause } else { old @row_of(other) }
+  }
+
+  @all.retain(it => it.member.cause != cause)
+}

@@ -1,15 +1,19 @@
 // The page's rules, stated from the log's lines through to what the operator is shown. Each module
 // claims its own step, and these show that the steps meet.
+import time
 import ./alarm_log { AlarmLog, Entry }
+import ./carrying { reopen }
 import ./diagnose { are_compared, fits }
+import ./kept as keeping { Kept }
 import ./layout { Line }
 import ./logged { is_halt, logged_output, second_of }
-import ./queue { Queue }
+import ./queue { Queue, stoppages_hold_all }
 import ./ranking { Report }
 import ./reasoning { strength }
 import ./reviews {
   Review, is_nearest_case, long_break, output_between, review_all, reviews_hold_all_output,
 }
+import ./stoppage { time_spent }
 import ./timeline { Shift }
 
 // The cause that she's asked to confirm is a long break, or else an ALARM line from before the
@@ -87,5 +91,40 @@ pub proof fn cases_lost_follow_from_the_log(log: AlarmLog, line: Line, queue: Qu
     reviews_hold_all_output(all, queue, shift, line)
     prove output_between(0, queue.seconds.size, shift, line)
       == logged_output(log.entries, line, 0, queue.seconds.size)
+  }
+}
+
+// A kept shift has all of the queue's downtime and lost output. Reopened on the same seconds, it
+// has the very stoppages and answers that it was kept with.
+pub proof fn keeping_loses_nothing(
+  id: Str,
+  date: time.Date,
+  log: Str,
+  line: Line,
+  shift: Shift,
+  queue: Queue,
+) {
+  require queue.seconds == shift.seconds
+  claim if review_all(queue, shift, line) returns all
+      and Kept.of(id, date, log, line, shift, all) returns kept {
+    kept.losses.sum(it => it.lost) == time_spent(shift.seconds, :stopped)
+      and kept.losses.sum(it => it.on_break) == time_spent(shift.seconds, :on_break)
+      and kept.losses.sum(it => it.output) == output_between(0, shift.seconds.size, shift, line)
+      and if reopen(shift.seconds, kept.stoppages(), line.hold) returns again {
+        again.stoppages == queue.stoppages
+      }
+  }
+
+  if review_all(queue, shift, line) returns all
+      and Kept.of(id, date, log, line, shift, all) returns kept {
+    prove kept.stoppages() == queue.stoppages
+    prove kept.losses.map(it => it.lost)
+      == queue.stoppages.map(it => it.time_in(queue.seconds, :stopped))
+    prove kept.losses.map(it => it.on_break)
+      == queue.stoppages.map(it => it.time_in(queue.seconds, :on_break))
+    prove kept.losses.map(it => it.output) == all.map(it => it.output)
+    stoppages_hold_all(queue, :stopped)
+    stoppages_hold_all(queue, :on_break)
+    reviews_hold_all_output(all, queue, shift, line)
   }
 }

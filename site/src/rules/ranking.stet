@@ -68,7 +68,7 @@ spec fn Rank.has_own_figures(self, all: [Review], line: Line) -> Bool {
 }
 
 // The most time comes first, and in a tie the most cases.
-spec fn Rank.may_precede(self, next: Rank) -> Bool {
+pub spec fn Rank.may_precede(self, next: Rank) -> Bool {
   @seconds > next.seconds or (@seconds == next.seconds and @cases >= next.cases)
 }
 

@@ -29,6 +29,9 @@ pub fn Span.seconds(self, cause: Cause) -> Int {
 pub fn Span.per_hour(self, seconds: Int) -> Int {
   require @logged > 0
 
+  // It's to the nearest second, and a half goes up.
+  claim -@logged < 2 * (result * @logged - seconds * 3600) <= @logged
+
   (seconds * 7200 + @logged).floor_div(2 * @logged)
 }
 
@@ -43,6 +46,11 @@ pub fn Span.trend(self, row: Rank, before: Span) -> Trend? {
 
 // The rows of the days before whose causes cost nothing in these.
 pub fn Span.gone(self, before: Span) -> List<Rank> {
+  claim every row: Rank {
+    result.has(row)
+      == (before.report.ranks.has(row) and every now in @report.ranks { now.cause != row.cause })
+  }
+
   still_here = Set.of(@report.ranks.map(it => it.cause))
   before.report.ranks.filter(it => not still_here.has(it.cause))
 }
