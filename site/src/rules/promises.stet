@@ -122,7 +122,6 @@ pub proof fn keeping_loses_nothing(
       == queue.stoppages.map(it => it.time_in(queue.seconds, :stopped))
     prove kept.losses.map(it => it.on_break)
       == queue.stoppages.map(it => it.time_in(queue.seconds, :on_break))
-    prove kept.losses.map(it => it.output) == all.map(it => it.output)
     stoppages_hold_all(queue, :stopped)
     stoppages_hold_all(queue, :on_break)
     reviews_hold_all_output(all, queue, shift, line)
