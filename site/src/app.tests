@@ -13,7 +13,7 @@ test "every screen fits a phone, and the open stoppage's row stays in view" {
 
   row = tab.bounding_box(css(".queue [aria-current=true]"))
   expect 0.0 <= row.x and row.x + row.width <= 390.0
-  for step in ["Ranking", "Queue", "New shift", "Clear this shift", "Line setup"] {
+  for step in ["Ranking", "History", "Queue", "New shift", "Clear this shift", "Line setup"] {
     tab.click(step)
     expect not tab.overflows_horizontally(css("html"))
   }

@@ -33,9 +33,8 @@ data Work {
   log: Text = "",
   line: Line = first_example,
   stoppages: List<Stoppage> = [],
-  // The shelf and this slot can't be saved together. So a shift with this id is open, and isn't in
-  // History, even if the shelf has it. Saving this slot then moves it from one to the other at
-  // once.
+  // The shelf and this slot can't be saved together. So the shift with this id is open, and isn't
+  // in History even if the shelf has it. One save of this slot then moves it either way.
   id: Text? = none,
   date: time.Date? = none,   // This stands in if the log has no dates.
   plant_line: Line? = none,  // This waits here while a reopened shift has its own setup.
@@ -154,7 +153,7 @@ fn keep(given: time.Date?) {
   await shelf.read()
 
   // She may have canceled meanwhile, or another tab may have changed the shift.
-  if @dialog != :finish { return }
+  if @dialog != :finish or not @has_shift { return }
   if shelf.status != :ready { fail not_stored }
   id = @open_id else page.uuid()
   finished = Kept.of(id, began_on, @log, @line, @shift, @reviews)
@@ -347,19 +346,20 @@ fn turn(edit step: Step, is_back: Bool) -> ignorable Bool {
 // written before the shift stops being open, so no failure or reload can lose it or double it.
 fn go_to(step: Step) -> Step? {
   var way_back = this_step()
-  entry = copy step.entry else dropped_by(step.work)
-  if entry is some(wanted) {
+  if step.entry is some(wanted) {
     way_back.entry = Entry { id: wanted.id, shift: kept_as(wanted.id) }
-    if step.work.id != wanted.id and not await shelf.write(wanted.id, wanted.shift) {
-      fail not_stored
-    }
-
-    if @saved.value != way_back.work or @links != way_back.links { return none }
+    if step.work.id != wanted.id { await write(wanted) }
   }
 
+  // If the open shift goes without being kept, its file has to go too, or it would be in History.
+  if way_back.work.id is some(id) and step.work.id != id and step.entry?.id != id {
+    await write(Entry { id, shift: none })
+  }
+
+  if @saved.value != way_back.work or @links != way_back.links { return none }
   if step.work != @saved.value {
     @saved.set(step.work)
-    if @saved.has_failed and (entry?.shift is not none or way_back.entry?.shift is not none) {
+    if @saved.has_failed and step.entry is not none {
       @saved.set(way_back.work)
       fail not_stored
     }
@@ -371,9 +371,6 @@ fn go_to(step: Step) -> Step? {
   way_back
 }
 
-// If the open shift goes without being kept, its file has to go too, or it would turn up in
-// History.
-fn dropped_by(work: Work) -> Entry? {
-  id = try @open_id
-  if work.id == id { none } else { Entry { id, shift: none } }
+fn write(entry: Entry) {
+  if not await shelf.write(entry.id, entry.shift) { fail not_stored }
 }
