@@ -1,7 +1,6 @@
 // The page's state. Of the open shift, only the log, the line and the stoppages are saved, and the
 // rest follows.
 import json { Json }
-import page
 import storage
 import time
 import extra/undo
@@ -155,7 +154,7 @@ fn keep(given: time.Date?) {
   // She may have canceled meanwhile, or another tab may have changed the shift.
   if @dialog != :finish or not @has_shift { return }
   if shelf.status != :ready { fail not_stored }
-  id = @open_id else page.uuid()
+  id = @open_id else shelf.new_id(began_on, @shift.start)
   finished = Kept.of(id, began_on, @log, @line, @shift, @reviews)
   if finished.clash(@kept) is some(other) { fail Refusal { why: wording.overlap(other) } }
 

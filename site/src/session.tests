@@ -93,3 +93,28 @@ test "when two tabs are both about to keep, reopen or remove a shift, it happens
   other.click("Remove it")
   expect whereabouts(tab) == "none/" and tab.is_disabled("Undo") and tab.is_disabled("Redo")
 }
+
+test "tabs that can't hear each other give a shift the same id, so that it's kept once" {
+  set_time_limit(120s)
+  var ids = List<Text?>()
+  for browser in ["one", "another"] {
+    tab = open_tab("/", browser: browser)
+    paste(tab, shift_a)
+    helpers.keep(tab)
+    tab.click("Undo")
+    ids.push(json.decode<Work>(tab.stored(:local, "palletizer") else "").id)
+  }
+
+  expect ids[0] is not none and ids[0] == ids[1]
+}
+
+test "a new shift doesn't replace one that was first kept with the same times" {
+  set_time_limit(120s)
+  tab = open_history([kept_of("2026-12-28", shift_b)])
+  tab.click("Reopen {b}")
+  helpers.keep(tab, date: "2026-12-27")
+  paste(tab, shift_b)
+  helpers.keep(tab, date: "2026-12-28")
+  tab.click("History")
+  expect listed(tab) == ["{b}, 26m 00s", "2026-12-27, 22:00 to 06:00, 26m 00s"]
+}

@@ -3,6 +3,7 @@
 // here says whether it was stored, which a keep has to know before it closes the shift.
 import browser
 import json
+import time
 import ./rules/kept { Kept }
 
 pub const prefix = "palletizer-kept/"
@@ -13,6 +14,7 @@ pub type Status = unread | ready | refused
 pub var status = Status.unread
 pub var shifts = List<Kept>()
 pub var unreadable = 0
+var keys = List<Text>()  // The files' keys at the last read, whether or not they could be read.
 
 // This goes up with each change to the files, by this tab or another.
 pub var version = 0
@@ -33,6 +35,7 @@ pub fn read() {
       found = texts.filter_map(it => decode(try it))
       @unreadable = files.size - found.size
       @shifts = found
+      @keys = files.map(it => it.0)
       @status = :ready
       return
     }
@@ -41,6 +44,15 @@ pub fn read() {
 
 fn decode(text: Str) -> Kept? {
   some(json.decode_saved<Kept>(text)) catch _ { none }
+}
+
+// An id that no file had at the last read. It isn't random, so two tabs that keep the same shift at
+// the same moment write one file. A reopened shift keeps its id, even if its times change.
+pub fn new_id(date: time.Date, start: Int) -> Text {
+  var id = "{date}-{start}"
+  while @keys.has("{prefix}{id}") { id.add("+") }
+
+  id
 }
 
 // Stores a shift, or drops it if `shift` is none. Returns true once that's on disk.
