@@ -59,6 +59,17 @@ These must always hold:
 - A kept shift's figures never change unless she reopens it, and keeping or reopening never loses or doubles it.
 - "Count as" never changes any of the five totals.
 
+Where the ticket was silent:
+- Shifts are compared by whole seconds, and of several that a shift overlaps, the earliest is named. A log of one second's lines is refused inside a kept shift, or if it's already kept.
+- History's dates follow the latest shift until she changes one, and start afresh each time that she opens History.
+- Its download names each cause as its row does, so it follows "Count as". Each line's cases are rounded by themselves.
+- A cause that's "Gone" can be counted as another, and others as it. If these days have only the causes under a row, the row has the name that she chose it by.
+- Separating a cause takes out that one alone. Any that came along with it stay where they are.
+- Clearing a reopened shift drops it from History too. Keeping it again checks it for overlaps, and if its log has no dates, offers its old date for her to keep or change.
+- A reopened shift can't be given a palletizer's tag that its log doesn't have, since that would close it.
+- Kept shifts are in this browser alone, and go if its data for the site is cleared. One that can't be read is pointed out, and left out.
+- A browser that's killed can forget a minute of changes to the open shift. A shift that was just kept may then be open as well. History still counts it once, and refuses a second keep.
+
 ## The rules, and what's proved
 
 The proofs start from the log's lines as they were read, and end at the figures and the cause that the views are given. logged.stet says what the lines mean, and promises.stet joins one module's claims to the next's. No proof says anything about a call that panics.
@@ -81,14 +92,24 @@ The proofs start from the log's lines as they were read, and end at the figures 
 
 **An answer stays with its own stoppage.** It's proved that after an edit each answer is on the same seconds by the clock, and by the date if both logs have one, and that it's kept just when that stoppage's stops and runs are unchanged and the log doesn't carry it on. It's proved that an edit never cuts a stoppage at a place where her queue had no cut. A reload is proved to bring back saved stoppages that fit the log exactly, and never to move an answer even if they don't (carrying.stet).
 
+**Every stopped second of the shifts that History covers is counted exactly once.** It's proved that a kept shift has all of its queue's stopped time, break time and lost cases (promises.stet), that History takes just the shifts that are dated in its days (periods.stet), and that its rows, planned breaks and unexplained time add up to their downtime. So is that each cause that cost any time is in just one row, that a row has its own stoppages' time and count, and that cases are added exactly and rounded once (history.stet). The claims share the code's rule for which words are one cause, which is only tested.
+
+**"Count as" never changes any of the five totals.** That's proved, for any causes that are counted as others (history.stet). So is that it moves just the chosen row and what's under it, and that separating moves just one cause (links.stet).
+
+**A shift that shares a second with a kept one is found to overlap it, and one that begins as another ends isn't.** That's proved (kept.stet). So is that a kept shift's stoppages and answers come back unchanged when it's reopened, as long as its log is read as it was (promises.stet). Moving a shift between the queue and History is only tested.
+
+**Time lost per logged hour is rounded to the nearest second, halves up.** That's proved, and so are which days come before (periods.stet) and which rows are "Gone" (trends.stet).
+
 **These are only tested:**
 - Reading the log's text, including which words report a failure, a RATE's unit, which day a line with no date is on, and the order of lines with the same time.
 - The suggestion when no fault fits, including when a break takes an alarm's place; the choice among several sides that were waited for; and whether one that isn't a "Good fit" is a "Close call" or "Only a guess".
 - The count of failed restarts, the hints, and a cause's name.
 - Which day an edited log with no dates is lined up on; keeping a split or a join that has no answer through an edit; and which answers are kept when the saved stoppages don't fit.
+- That keeping, reopening, removing and Undo never lose or double a shift, with two tabs or with full storage, and that a kept shift's figures don't change.
+- History's first dates, its rows' names, adding up the logged time, and "Worse", "Better", "Same" and "New".
 - How session.stet calls the rules, and all that the page draws, saves and exports, including the order "By cases".
 
-Printing hasn't been tried.
+History's print styles are tested in Chromium, and nothing has been tried on a printer. With 270 shifts of the sample's size, History opened in 0.2 seconds there, and answering took no longer. That was measured by hand.
 
 ## How a cause is suggested
 
@@ -127,6 +148,6 @@ While the palletizer was waiting, its own alarms come after a fitting fault on t
 
 ## The code
 
-site/src/rules has the rules, with no vars or views. site/src/session.stet has the state, and site/src/views draws it.
+site/src/rules has the rules, with no vars or views. site/src/session.stet has the state, site/src/shelf.stet stores the kept shifts, and site/src/views draws it all.
 
-The page uses Stet's look, icons, data_table, code_view, uploads, undo, dialog, tabs, toasts, tooltips and shortcuts. It leaves out sortable, since the machines' order follows from their distances, and combobox, since a stoppage has few enough causes to show them all as buttons. The machines in Line setup are a form and not data_table's grid, so that a half-filled row can wait for Save.
+The page uses Stet's look, icons, data_table, code_view, uploads, undo, combobox, dialog, tabs, toasts, tooltips and shortcuts. It leaves out sortable, since the machines' order follows from their distances. A stoppage has few enough causes to show them all as buttons, so only "Count as" has a combobox. The machines in Line setup are a form and not data_table's grid, so that a half-filled row can wait for Save.

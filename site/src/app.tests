@@ -1,7 +1,8 @@
 import json
 import test_tabs { BrowserTab, css, open_tab }
+import ./rules/helpers as logs { kept_of, shift_a, shift_c }
 import ./rules/stoppage { Cause, Stoppage }
-import ./views/helpers { open_log, open_sample }
+import ./views/helpers { open_history, open_log, open_sample }
 
 with test_tabs
 
@@ -137,4 +138,10 @@ test "when two tabs save forms at once, both changes are kept or else the later 
     tab.click("Replace it")
     expect (tab.stored(:local, "palletizer") else "").contains("by tab 1")
   }
+}
+
+test "History survives being used at random" {
+  set_time_limit(240s)
+  open_history([kept_of("2026-12-28", shift_a), kept_of("2027-01-04", shift_c)])
+    .run_random_steps(60)
 }
