@@ -118,3 +118,19 @@ test "a new shift doesn't replace one that was first kept with the same times" {
   tab.click("History")
   expect listed(tab) == ["{b}, 26m 00s", "2026-12-27, 22:00 to 06:00, 26m 00s"]
 }
+
+test "if a shift's file can't be written, the shift stays open, and Redo can be tried again" {
+  set_time_limit(120s)
+  tab = open_tab("/")
+  paste(tab, shift_a)
+  helpers.keep(tab)
+  for label in ["Undo", "History"] { tab.click(label) }
+
+  tab.set_storage_full(true)
+  tab.click("Redo")
+  expect tab.has_text(css(".toast"), "couldn’t store that") and whereabouts(tab) == "open/"
+  tab.set_storage_full(false)
+  for label in ["Redo", "History"] { tab.click(label) }
+
+  expect whereabouts(tab) == "none/A"
+}
