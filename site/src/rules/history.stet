@@ -128,6 +128,12 @@ fn tally(losses: [Loss], links: Links) -> Map<Cause, Tally> {
     invariant every row: Cause { is_tally_of(tallies.get(row), row, losses[..at], links) }
     invariant have_tallies(losses[..at], tallies, links)
 
+    prove every other: Cause {
+      losses[..at + 1].filter(it => is_under(it, other, links))
+        == losses[..at].filter(it => is_under(it, other, links))
+          + if is_under(loss, other, links) { [loss] } else { [] }
+    }
+
     row = row_of(loss, links) else continue
     edit total = tallies.get_or_insert(row, Tally {})
     total.seconds += loss.lost
