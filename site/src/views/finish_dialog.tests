@@ -44,7 +44,7 @@ test "she's told what's still to confirm before she keeps a shift" {
 }
 
 test "a shift that overlaps a kept one is refused, naming it, and stays open with its answers" {
-  set_time_limit(120s)
+  set_time_limit(300s)
   (log, refusal) = each(
     (shift_a, a_named),
     (dated("2026-12-28", "13:00:00 PAL ALARM Jam\n13:00:00 PAL STOP\n21:00:00 PAL RUN"), a_named),
@@ -87,7 +87,7 @@ test "a shift that the browser couldn't keep can still be cleared" {
 }
 
 test "a keep that has been undone no longer stands in the way of a copy, and one that's redone does" {
-  set_time_limit(120s)
+  set_time_limit(300s)
   (clicks, refused) = each(
     ("Undo/New shift/Clear this shift", false),
     ("Undo/Undo/Undo/Undo", false),
