@@ -40,7 +40,14 @@ When a STOP ends a start's run, the first failure that's reported within five se
 
 ## Kept shifts and History
 
-**Keeping** stores a shift's log, answers and figures, with the line's setup as it then is. Its date is the day that it began, which she gives if the log has no dates. Stoppages still to confirm count as unexplained, and she's told so first. A shift stays open if it overlaps a kept one, which is named, or if the browser can't store it. One may begin just as another ends.
+**Keeping** stores a shift's log, answers and figures, with the line's setup as it then is. Its date is the day that it began, which she gives if the log has no dates. Stoppages still to confirm count as unexplained, and she's told so first. A shift stays open if the browser can't store it, or if a kept one stands in its way.
+
+A shift may overlap each kept one by up to 15 minutes. The overlap is the time that both logs cover, in whole seconds. It's refused, and the earliest kept shift that stands in its way is named, if:
+- The overlap is longer. The message gives its length and the limit.
+- Either log lies wholly within the other, however short it is. That includes the same start or the same end, and so a copy.
+- Both logs have the palletizer stopped in the same second, even in a planned break. The message gives the first such second, and she can keep the shift once she has taken that stop out of one log.
+
+**Open question for the owner:** which shift should have a stop that's in both logs? The ticket allows any overlap of up to 15 minutes, and doesn't say. Keeping both would count those seconds twice, and taking them from one would change a kept shift's figures. Either breaks a rule below, so for now that shift is refused.
 
 **History** covers the kept shifts dated From to To, inclusive: at first, the seven days that end on the latest one's date. A shift over midnight counts whole on its date. History lists those shifts, and has the Ranking's totals, rows, note and printing for all of them together. Cases are added exactly, and each figure is then rounded once. Its download has a row for each stoppage, oldest first.
 
@@ -58,9 +65,13 @@ These must always hold:
 - Every stopped second of the shifts that History covers is counted exactly once: under one row, planned breaks or unexplained.
 - A kept shift's figures never change unless she reopens it, and keeping or reopening never loses or doubles it.
 - "Count as" never changes any of the five totals.
+- A shift that overlaps any kept one by more than 15 minutes is never kept.
+- A shift that's refused stays open with its answers, and History is unchanged.
 
-Where the ticket was silent:
-- Shifts are compared by whole seconds, and of several that a shift overlaps, the earliest is named. A log of one second's lines is refused inside a kept shift, or if it's already kept.
+Where the tickets were silent:
+- A log of one second's lines lies within a shift even at that shift's very start or end.
+- If just one of two logs has a stop in their overlap, it counts for that shift.
+- Each shift keeps its whole logged time, so an overlap is in the logged hours of both.
 - History's dates follow the latest shift until she changes one, and start afresh each time that she opens History.
 - Its download names each cause as its row does, so it follows "Count as". Each line's cases are rounded by themselves.
 - A cause that's "Gone" can be counted as another, and others as it. If these days have only the causes under a row, the row has the name that she chose it by.
