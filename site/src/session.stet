@@ -156,7 +156,7 @@ fn keep(given: time.Date?) {
   if shelf.status != :ready { fail not_stored }
   id = @open_id else shelf.new_id(began_on, @shift.start)
   finished = Kept.of(id, began_on, @log, @line, @shift, @reviews)
-  if finished.clash(@kept) is some(other) { fail Refusal { why: wording.overlap(other) } }
+  if finished.clash(@kept) is some(it) { fail Refusal { why: wording.clash(finished, it) } }
 
   @saved.set(Work { ..@saved.value, id, date: began_on })
   if @saved.has_failed { fail not_stored }

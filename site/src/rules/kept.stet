@@ -2,10 +2,14 @@
 // neither a new setup nor a new way of reading logs can change them.
 import json { Json }
 import time
+import ./alarm_log { AlarmLog }
 import ./layout { Line }
 import ./reviews { Output, Review }
-import ./stoppage { Stoppage }
+import ./stoppage { State, Stoppage }
 import ./timeline { Shift }
+
+// A panel's export is seldom cut on the hour, so two shifts' logs may both cover this long.
+pub const max_overlap_minutes = 15
 
 // What one stoppage cost. `lost` is its stopped seconds that weren't in a planned break.
 pub data Loss { stoppage: Stoppage, lost: Size, on_break: Size, output: Output }
@@ -60,29 +64,98 @@ pub fn Kept.begins(self) -> Int { Int(@date.day_number()) * 86_400 + @start }
 
 pub fn Kept.ends(self) -> Int { @begins() + @length }
 
-// The earliest of `others` that this shift can't be kept beside.
-pub fn Kept.clash(self, others: [Kept]) -> Kept? {
-  claim if result is some(other) { others.has(other) and @overlaps(other) }
-  claim (result is none) == every other in others { not @overlaps(other) }
+// The seconds that both logs cover.
+pub fn Kept.overlap(self, other: Kept) -> Int {
+  max(0, min(@ends(), other.ends()) - max(@begins(), other.begins()))
+}
 
-  // If it may be kept, then no second of it is in History already, and nor is a copy of it.
+pub fn Kept.is_too_far_into(self, other: Kept) -> Bool {
+  @overlap(other) > max_overlap_minutes * 60
+}
+
+// Why a shift can't be kept beside another.
+pub type Obstacle =
+  | lies_within
+  | encloses
+  | long_overlap
+  | shared_stop(moment: Int)  // The first second that both have as downtime, counted from 1970.
+
+pub data Clash { other: Kept, why: Obstacle }
+
+// The earliest of `others` that this shift can't be kept beside.
+pub fn Kept.clash(self, others: [Kept]) -> Clash? {
+  claim (result is none) == every other in others { @may_be_beside(other) }
+  claim if result is some(found) {
+    others.has(found.other) and not @may_be_beside(found.other) and every other in others {
+      @may_be_beside(other) or found.other.begins() <= other.begins()
+    }
+  }
+
+  // If it may be kept, then none of its downtime is in History already, and nor is a copy of it.
   claim if result is none {
     every other in others {
       (other.date != @date or other.start != @start or other.length != @length)
-        and every second in @begins()..@ends() { not (other.begins() <= second < other.ends()) }
+        and every moment in @begins()..@ends() {
+          not (@is_down_at(moment) and other.is_down_at(moment))
+        }
     }
   }
 
   // One shift may begin just as another ends.
-  claim if result is some(other) and @length > 0 {
-    @begins() != other.ends() and other.begins() != @ends()
+  claim if result is some(found) and @length > 0 and found.other.length > 0 {
+    @begins() != found.other.ends() and found.other.begins() != @ends()
   }
 
-  others.filter(it => @overlaps(it)).min_by(it => it.begins())
+  other = try others.filter(it => @obstacle(it) is not none).min_by(it => it.begins())
+  Clash { other, why: try @obstacle(other) }
 }
 
-// A log may be over within its first second, and then only its times can tell a copy of it.
-fn Kept.overlaps(self, other: Kept) -> Bool {
-  (@begins() < other.ends() and other.begins() < @ends())
-    or (@begins() == other.begins() and @length == other.length)
+// One begins and ends before the other does, and ends at most 15 minutes after the other begins.
+// No second is downtime in both.
+spec fn Kept.may_be_beside(self, other: Kept) -> Bool {
+  (@leads(other) or other.leads(self))
+    and every moment: Int { not (@is_down_at(moment) and other.is_down_at(moment)) }
+}
+
+spec fn Kept.leads(self, next: Kept) -> Bool {
+  @begins() < next.begins() and @ends() < next.ends() and @ends() - next.begins() <= 900
+}
+
+pub spec fn Kept.is_down_at(self, moment: Int) -> Bool {
+  @begins() <= moment < @ends() and @is_down(@states(), moment)
+}
+
+fn Kept.obstacle(self, other: Kept) -> Obstacle? {
+  if @lies_within(other) { return :lies_within }
+  if other.lies_within(self) { return :encloses }
+  if @is_too_far_into(other) { return :long_overlap }
+
+  // History adds whole shifts together, so it would count a second that both were stopped in twice.
+  :shared_stop(try @first_shared_stop(other))
+}
+
+fn Kept.lies_within(self, other: Kept) -> Bool {
+  other.begins() <= @begins() and @ends() <= other.ends()
+}
+
+fn Kept.first_shared_stop(self, other: Kept) -> Int? {
+  if @overlap(other) == 0 { return none }
+  (ours, theirs) = (@states(), other.states())
+  for moment in max(@begins(), other.begins())..min(@ends(), other.ends()) {
+    if @is_down(ours, moment) and other.is_down(theirs, moment) { return moment }
+  }
+
+  none
+}
+
+// A stoppage may have runs inside it, and only the log says when they were. This is empty if the
+// log can no longer be read.
+fn Kept.states(self) -> List<State> {
+  Shift.replay(AlarmLog.read(@log), @line).seconds catch _ { [] }
+}
+
+// Each second of a stoppage is downtime, unless `states` has it as running.
+fn Kept.is_down(self, states: [State], moment: Int) -> Bool {
+  second = moment - @begins()
+  states.get(second) != some(:running) and @losses.any(it => it.stoppage.covers(second))
 }

@@ -8,29 +8,79 @@ test "a kept shift has each stoppage's time, its break and its exact cases" {
   expect json.decode_saved<Kept>(json.encode(kept)) == kept
 }
 
-test "a shift clashes with one that it overlaps, even over midnight, and not with one that it meets" {
+fn quiet(date: Str, from: Str, to: Str) -> Kept { kept_of(date, "{from} PAL RUN\n{to} PAL NOTE") }
+
+test "a shift may overlap each kept one by 15 minutes, even over midnight, and the earliest in its way is named" {
   others = [kept_of("2026-12-28", shift_a), kept_of("2026-12-28", shift_b)]
-  (date, from, to, clash) = each(
-    ("2026-12-28", "06:00:00", "14:00:00", some(0)),
-    ("2026-12-28", "13:00:00", "21:00:00", some(0)),
-    ("2026-12-28", "13:59:59", "22:00:00", some(0)),
-    ("2026-12-28", "07:00:00", "08:00:00", some(0)),
-    ("2026-12-28", "05:00:00", "15:00:00", some(0)),
-    ("2026-12-27", "22:00:00", "06:00:01", some(0)),
-    ("2026-12-28", "13:00:00", "23:00:00", some(0)),
-    ("2026-12-28", "14:00:00", "22:00:01", some(1)),
-    ("2026-12-29", "05:00:00", "13:00:00", some(1)),
+  (date, from, to, clash) = each<(Str, Str, Str, (Int, Obstacle)?)>(
+    ("2026-12-28", "06:00:00", "14:00:00", (0, :lies_within)),
+    ("2026-12-28", "13:00:00", "21:00:00", (0, :long_overlap)),
+    ("2026-12-28", "13:59:59", "22:00:00", none),
+    ("2026-12-28", "13:45:00", "22:15:00", none),
+    ("2026-12-28", "13:44:59", "22:00:00", (0, :long_overlap)),
+    ("2026-12-28", "07:00:00", "08:00:00", (0, :lies_within)),
+    ("2026-12-28", "05:00:00", "15:00:00", (0, :encloses)),
+    ("2026-12-27", "22:00:00", "06:00:01", none),
+    ("2026-12-27", "22:00:00", "06:15:01", (0, :long_overlap)),
+    ("2026-12-28", "13:00:00", "23:00:00", (0, :long_overlap)),
+    ("2026-12-28", "14:00:00", "22:00:01", none),
+    ("2026-12-28", "13:58:00", "22:15:01", (1, :long_overlap)),
+    ("2026-12-29", "05:00:00", "13:00:00", (1, :long_overlap)),
     ("2026-12-28", "14:00:00", "22:00:00", none),
     ("2026-12-29", "06:00:00", "14:00:00", none),
+    ("2026-12-28", "13:59:00", "14:00:01", none),
   )
-  kept = kept_of(date, "{from} PAL RUN\n{to} PAL NOTE")
-  expect kept.clash(others.reversed()) == clash.map(it => others[it])
+  expect quiet(date, from, to).clash(others.reversed())
+    == clash.map(it => Clash { other: others[it.0], why: it.1 })
 }
 
-test "a log of one line can't be kept twice, or inside another shift" {
-  (inside, at_end) =
-    (kept_of("2026-12-28", "07:00 PAL RUN"), kept_of("2026-12-28", "14:00 PAL RUN"))
+test "a log of one line can't be kept twice, or inside another shift, even at its very start or end" {
+  brief = kept_of("2026-12-28", "{each("06:00", "07:00", "14:00")} PAL RUN")
   whole = kept_of("2026-12-28", shift_a)
-  expect inside.clash([whole]) == whole and whole.clash([inside]) == inside
-  expect at_end.clash([whole]) is none and at_end.clash([whole, at_end]) == at_end
+  expect brief.clash([whole]) == Clash { other: whole, why: :lies_within }
+  expect whole.clash([brief]) == Clash { other: brief, why: :encloses }
+  expect brief.clash([brief]) == Clash { other: brief, why: :lies_within }
+  expect kept_of("2026-12-28", "14:00:01 PAL RUN").clash([whole, brief]) is none
+}
+
+// The time on the clock that a shift is refused for, if it shares a stop.
+fn shared_at(shift: Kept, other: Kept) -> Text? {
+  found = try shift.clash([other])
+  :shared_stop(moment) = found.why else panic("nothing else is in its way")
+  timeline.clock_at(moment)
+}
+
+const restarted = """
+  16:00:00 PAL RUN
+  23:59:00 PAL STOP
+  00:01:00 PAL RUN
+  00:01:30 PAL STOP
+  00:04:00 PAL NOTE End
+  """
+
+test "two shifts can't both have one second as downtime, though one may stop where the other ran" {
+  (from, to, shared) = each(
+    ("00:00:00", "00:00:01", some("00:00:00")),
+    ("00:01:00", "00:01:30", none),
+    ("00:01:00", "00:01:31", some("00:01:30")),
+    ("00:03:59", "00:10:00", some("00:03:59")),
+    ("00:04:00", "00:10:00", none),
+  )
+  first = kept_of("2027-01-04", restarted)
+  next = kept_of("2027-01-05", "00:00 PAL RUN\n{from} PAL STOP\n{to} PAL RUN\n08:00 PAL NOTE")
+  expect shared_at(next, first) == shared.map(it => "{it}")
+  expect shared_at(first, next) == shared.map(it => "{it}")
+}
+
+test "a stop in a planned break can't be in both shifts either" {
+  first = kept_of("2027-01-04", "01:00 PAL RUN\n09:01 PAL STOP\n09:05 PAL NOTE")
+  next = kept_of("2027-01-04", "09:02 PAL STOP\n09:04 PAL RUN\n17:00 PAL NOTE")
+  expect first.losses[0].lost == 0 and shared_at(next, first) == "09:02:00"
+}
+
+test "if a kept log can no longer be read, all of each stoppage is taken as downtime" {
+  first = Kept { ..kept_of("2027-01-04", restarted), log: "" }
+  next = kept_of("2027-01-05", "00:01:10 PAL STOP\n00:01:20 PAL RUN\n08:00 PAL NOTE")
+  expect shared_at(next, first) == "00:01:10"
+  expect quiet("2027-01-05", "00:00", "08:00").clash([first]) is none
 }

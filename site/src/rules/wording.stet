@@ -1,6 +1,6 @@
 // Puts figures and findings into the words that the page shows.
 import time
-import ./kept { Kept }
+import ./kept { Clash, Kept, max_overlap_minutes }
 import ./layout { Line }
 import ./reviews { Review }
 import ./stoppage { Cause }
@@ -58,10 +58,20 @@ pub fn shift_name(shift: Shift, began_on: time.Date?) -> Text {
   if began_on is some(date) { "{hours}, begun on {date}" } else { hours }
 }
 
-// This gives the seconds, since shifts may overlap by less than a minute.
-pub fn overlap(other: Kept) -> Text {
-  hours = "{clock_at(other.begins())} to {clock_at(other.ends())}"
-  "This shift can’t be kept, since it overlaps the kept shift of {other.date}, {hours}."
+// This gives the seconds, since one of them can decide whether a shift is kept.
+pub fn clash(shift: Kept, found: Clash) -> Text {
+  other = found.other
+  named = "the kept shift of {other.date}, {clock_at(other.begins())} to {clock_at(other.ends())}"
+  why = match found.why {
+    :lies_within => "its log lies wholly within {named}."
+    :encloses => "{named}, lies wholly within its log."
+    :long_overlap => "it overlaps {named}."
+    :shared_stop(moment) => "it and {named}, both have the palletizer stopped at {clock_at(moment)}. History would count that time twice, so take that stop out of one log."
+  }
+
+  refused = "This shift can’t be kept, since {why}"
+  if not shift.is_too_far_into(other) { return refused }
+  "{refused} The overlap is {duration(shift.overlap(other))}, and the limit is {max_overlap_minutes} minutes."
 }
 
 // The parts of the setup that change the totals, for her to check before she pastes a log.

@@ -10,11 +10,11 @@ fn is_on_first_screen(tab: BrowserTab) -> Bool {
 
 fn refusals(tab: BrowserTab) -> List<Text> { tab.texts(css("dialog .alert.danger")) }
 
-const a_named =
-  "This shift can’t be kept, since it overlaps the kept shift of 2026-12-28, 06:00:00 to 14:00:00."
+const copy_of_a = "This shift can’t be kept, since its log lies wholly within the kept shift of 2026-12-28, 06:00:00 to 14:00:00. The overlap is 8h 00m 00s, and the limit is 15 minutes."
 
-const b_named =
-  "This shift can’t be kept, since it overlaps the kept shift of 2026-12-28, 22:00:00 to 06:00:00."
+const a_named = "This shift can’t be kept, since it overlaps the kept shift of 2026-12-28, 06:00:00 to 14:00:00. The overlap is 1h 00m 00s, and the limit is 15 minutes."
+
+const b_named = "This shift can’t be kept, since it overlaps the kept shift of 2026-12-28, 22:00:00 to 06:00:00. The overlap is 1h 00m 00s, and the limit is 15 minutes."
 
 test "a log with no dates isn't kept until she gives the day, and one with dates doesn't ask" {
   set_time_limit(120s)
@@ -43,10 +43,10 @@ test "she's told what's still to confirm before she keeps a shift" {
   expect tab.texts(css("dialog .alert")) == []
 }
 
-test "a shift that overlaps a kept one is refused, naming it, and stays open with its answers" {
+test "a shift that overlaps a kept one by too much is refused, naming it, and stays open with its answers" {
   set_time_limit(300s)
   (log, refusal) = each(
-    (shift_a, a_named),
+    (shift_a, copy_of_a),
     (dated("2026-12-28", "13:00:00 PAL ALARM Jam\n13:00:00 PAL STOP\n21:00:00 PAL RUN"), a_named),
     (dated("2026-12-29", "05:00:00 PAL ALARM Jam\n05:00:00 PAL STOP\n13:00:00 PAL RUN"), b_named),
   )
@@ -100,7 +100,7 @@ test "a keep that has been undone no longer stands in the way of a copy, and one
 
   tab.reload()
   keep_log(tab, shift_a)
-  expect refusals(tab) == if refused { [a_named] } else { [] }
+  expect refusals(tab) == if refused { [copy_of_a] } else { [] }
 }
 
 test "a look at another tab, or opening one, doesn't cost her Undo" {
