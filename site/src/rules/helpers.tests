@@ -67,6 +67,31 @@ pub const shift_c = dated(
     """,
 )
 
+// These two are from the ticket that let shifts overlap. Both logs cover 13:58 to 14:04.
+pub const day_shift = dated(
+  "2027-01-04",
+  """
+    06:00:00 PAL RUN
+    07:09:00 PACK ALARM Carton jam
+    07:10:00 PAL STOP
+    07:20:00 PAL RUN
+    14:04:00 PAL NOTE End
+    """,
+)
+
+pub const late_shift = dated(
+  "2027-01-04",
+  """
+    13:58:00 PAL RUN
+    15:58:30 WRAP ALARM Film break
+    16:00:00 PAL STOP
+    16:05:00 PAL RUN
+    22:03:00 PAL NOTE End
+    """,
+)
+
+pub fn quiet_log(from: Str, to: Str) -> Text { "{from} PAL RUN\n{to} PAL NOTE End" }
+
 // A shift on the example line. Each alarm that's suggested is confirmed, and she can't tell what
 // caused any other stoppage.
 pub fn kept_of(date: Str, log: Str) -> Kept {

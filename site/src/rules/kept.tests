@@ -1,4 +1,4 @@
-import ./helpers { kept_of, shift_a, shift_b }
+import ./helpers { kept_of, quiet_log, shift_a, shift_b }
 
 test "a kept shift has each stoppage's time, its break and its exact cases" {
   kept = kept_of("2026-12-28", shift_a)
@@ -8,7 +8,7 @@ test "a kept shift has each stoppage's time, its break and its exact cases" {
   expect json.decode_saved<Kept>(json.encode(kept)) == kept
 }
 
-fn quiet(date: Str, from: Str, to: Str) -> Kept { kept_of(date, "{from} PAL RUN\n{to} PAL NOTE") }
+fn quiet(date: Str, from: Str, to: Str) -> Kept { kept_of(date, quiet_log(from, to)) }
 
 test "a shift may overlap each kept one by 15 minutes, even over midnight, and the earliest in its way is named" {
   others = [kept_of("2026-12-28", shift_a), kept_of("2026-12-28", shift_b)]
