@@ -52,6 +52,9 @@ pub fn stoppage_sheet(shifts: [Kept], links: Links) -> Text {
   names = Map.of(report_on(shifts, links).ranks, it => (it.cause, it.name))
   var sheet = csv.Writer.for_people(',')
   sheet.write_row(["Date", "Start", "Cause", "Seconds lost", "Break seconds", "Cases"])
+
+  // Shifts may overlap, so a later shift's stoppage can come before an earlier one's.
+  var rows = List<(Int, List<Text>)>()
   for shift in shifts {
     for loss in shift.losses {
       start = shift.start + loss.stoppage.from
@@ -60,7 +63,7 @@ pub fn stoppage_sheet(shifts: [Kept], links: Links) -> Text {
         none => if loss.lost == 0 { "Planned break" } else { "Unexplained" }
       }
 
-      sheet.write_row([
+      cells: List<Text> = [
         // A Date ends with the year 9999, which a night shift can run past.
         shift.date.plus_days(start / 86_400).map(it => "{it}") else "10000-01-01",
         clock_at(start),
@@ -68,9 +71,13 @@ pub fn stoppage_sheet(shifts: [Kept], links: Links) -> Text {
         "{loss.lost}",
         "{loss.on_break}",
         "{whole_cases(loss.output)}",
-      ])
+      ]
+      rows.push((shift.begins() + loss.stoppage.from, cells))
     }
   }
+
+  rows.sort_by(it => it.0)
+  for (_, cells) in rows { sheet.write_row(cells) }
 
   finish(edit sheet)
 }

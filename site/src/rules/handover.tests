@@ -17,3 +17,16 @@ test "a stoppage that begins at midnight is on the next day, even at the calenda
   expect sheet_rows(kept_of(date, "23:00 PAL RUN\n00:00 PAL STOP\n00:00:03 PAL RUN"))
     == ["{next},00:00:00,Unexplained,3,0,2"]
 }
+
+test "the oldest stoppage comes first, even where two shifts overlap" {
+  shifts = [
+    kept_of("2027-01-04", "07:00 PAL STOP\n07:01 PAL RUN\n14:02 PAL STOP\n14:04 PAL RUN"),
+    kept_of("2027-01-04", "13:58 PAL STOP\n14:01 PAL RUN\n22:00 PAL NOTE"),
+  ]
+  expect shifts[1].clash(shifts[..1]) is none
+  expect stoppage_sheet(shifts, Links()).lines()[1..] == [
+    "2027-01-04,07:00:00,Unexplained,60,0,30",
+    "2027-01-04,13:58:00,Unexplained,180,0,90",
+    "2027-01-04,14:02:00,Unexplained,120,0,60",
+  ]
+}
