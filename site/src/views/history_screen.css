@@ -14,6 +14,16 @@ header {
 .history :global(dl) { grid-template-columns: repeat(auto-fit, minmax(8.75rem, 1fr)) }
 .history :global(dd) { font-size: clamp(1.25rem, 2.2vw, 1.6rem) }
 
+/* The causes turn into cards below 48rem. Until there's room for all of their columns, each column
+   gives up the padding at its start. */
+@media screen {
+  @container (48rem <= width < 54rem) {
+    .history :global(.crowded table) { min-width: 0 }
+    .history :global(.crowded thead th + th) { width: calc(var(--width) - 0.75rem) }
+    .history :global(.crowded tr > * + *) { padding-inline-start: 0 }
+  }
+}
+
 /* Each table's last column has only buttons, and the rest need the sheet's whole width. */
 @media print {
   .history { padding: 0 0.75rem }

@@ -1,5 +1,5 @@
 import test_tabs { BrowserTab, css, open_tab }
-import ../rules/helpers as logs { dated, kept_of, shift_a, shift_b, shift_c }
+import ../rules/helpers as logs { dated, day_shift, kept_of, late_shift, shift_a, shift_b, shift_c }
 import ../rules/kept { Kept }
 import ../rules/sample
 import ./helpers { cover, gone, keep, keep_log, listed, open_history, paste, rows, totals }
@@ -170,4 +170,22 @@ test "270 shifts of the sample's size add up, and fit a phone and a sheet of pap
   tab.set_printing(false)
   tab.type("From", "2026-01-01")
   expect totals(tab) == "502h 30m 00s, 236h 15m 00s, 72h 00m 00s, 194h 15m 00s, 630,450"
+}
+
+test "each Count as button is wholly in view, and nothing scrolls sideways, in a window of middling width" {
+  set_time_limit(120s)
+  tab = open_history([
+    kept_of("2027-01-04", day_shift),
+    kept_of("2027-01-04", late_shift),
+    kept_of("2026-12-28", day_shift.replace("2027-01-04", "2026-12-28")),
+  ])
+  expect rows(tab)[0] == "Case packer: Carton jam 1 10m 00s 300 37s 1m 14s Better"
+  for width in [840, 850, 854, 860, 890, 920, 950, 960] {
+    tab.resize(width, 800)
+    expect not tab.overflows_horizontally(css("html, .crowded, .crowded :is(th, td)"))
+    (pane, buttons) =
+      (tab.bounding_box(css(".crowded")), tab.bounding_boxes(css(".crowded td button")))
+    expect buttons.size == 2
+    expect buttons.all(it => pane.x <= it.x and it.x + it.width <= pane.x + pane.width)
+  }
 }
