@@ -45,7 +45,7 @@ When a STOP ends a start's run, the first failure that's reported within five se
 A shift may overlap each kept one by up to 15 minutes. The overlap is the time that both logs cover, in whole seconds. It's refused, and the earliest kept shift that stands in its way is named, if:
 - The overlap is longer. The message gives its length and the limit.
 - Either log lies wholly within the other, however short it is. That includes the same start or the same end, and so a copy.
-- Both logs have the palletizer stopped in the same second, even in a planned break. The message gives the first such second, and she can keep the shift once she has taken that stop out of one log.
+- Both logs have the palletizer stopped in the same second, even in a planned break. The message gives the first such second, and she can keep the shift once no stopped time is in both logs.
 
 **Open question for the owner:** which shift should have a stop that's in both logs? The ticket allows any overlap of up to 15 minutes, and doesn't say. Keeping both would count those seconds twice, and taking them from one would change a kept shift's figures. Either breaks a rule below, so for now that shift is refused.
 

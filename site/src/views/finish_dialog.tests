@@ -245,7 +245,7 @@ test "a stop that's in both logs is refused until it's taken out of one, so Hist
   keep_log(tab, "{late_shift}\n{stop}")
   expect refusals(tab) == [
     since(
-      "it and {day_named}, both have the palletizer stopped at 14:00:00. History would count that time twice, so take that stop out of one log"
+      "it and {day_named}, both have the palletizer stopped at 14:00:00. Edit a log so that no stopped time is in both, or History would count it twice"
     ),
   ]
   for label in ["Cancel", "History"] { tab.click(label) }
