@@ -127,3 +127,17 @@ pub proof fn keeping_loses_nothing(
     reviews_hold_all_output(all, queue, shift, line)
   }
 }
+
+// The check for a shared stop sees just the downtime that a shift was kept with, however its
+// stoppages were split or joined.
+pub proof fn kept_downtime_is_the_logs(id: Str, date: time.Date, log: Str, line: Line, queue: Queue) {
+  claim if AlarmLog.read(log) returns read_log
+      and Shift.replay(read_log, line) returns shift
+      and queue.seconds == shift.seconds
+      and review_all(queue, shift, line) returns all
+      and Kept.of(id, date, log, line, shift, all) returns kept {
+    every second, state in shift.seconds {
+      kept.is_down_at(kept.begins() + second) == (state != :running)
+    }
+  }
+}
