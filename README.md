@@ -70,7 +70,7 @@ These must always hold:
 
 Where the tickets were silent:
 - A log of one second's lines lies within a shift even at that shift's very start or end.
-- If just one of two logs has a stop in their overlap, it counts for that shift.
+- If just one of two logs has a stop in their overlap, it counts for that shift. If a kept log can no longer be read, the short runs inside its stoppages are taken as stopped for this check.
 - Each shift keeps its whole logged time, so an overlap is in the logged hours of both.
 - History's dates follow the latest shift until she changes one, and start afresh each time that she opens History.
 - Its download names each cause as its row does, so it follows "Count as". Each line's cases are rounded by themselves.
@@ -103,11 +103,11 @@ The proofs start from the log's lines as they were read, and end at the figures 
 
 **An answer stays with its own stoppage.** It's proved that after an edit each answer is on the same seconds by the clock, and by the date if both logs have one, and that it's kept just when that stoppage's stops and runs are unchanged and the log doesn't carry it on. It's proved that an edit never cuts a stoppage at a place where her queue had no cut. A reload is proved to bring back saved stoppages that fit the log exactly, and never to move an answer even if they don't (carrying.stet).
 
-**Every stopped second of the shifts that History covers is counted exactly once.** It's proved that a kept shift has all of its queue's stopped time, break time and lost cases (promises.stet), that History takes just the shifts that are dated in its days (periods.stet), and that its rows, planned breaks and unexplained time add up to their downtime. So is that each cause that cost any time is in just one row, that a row has its own stoppages' time and count, and that cases are added exactly and rounded once (history.stet). The claims share the code's rule for which words are one cause, which is only tested.
+**Every stopped second of the shifts that History covers is counted exactly once.** It's proved that a kept shift has all of its queue's stopped time, break time and lost cases (promises.stet), that History takes just the shifts that are dated in its days (periods.stet), and that its rows, planned breaks and unexplained time add up to their downtime. So is that each cause that cost any time is in just one row, that a row has its own stoppages' time and count, and that cases are added exactly and rounded once (history.stet). The claims share the code's rule for which words are one cause, which is only tested. They add up whole shifts, and rely on the check below to keep one stopped second out of two.
 
 **"Count as" never changes any of the five totals.** That's proved, for any causes that are counted as others (history.stet). So is that it moves just the chosen row and what's under it, and that separating moves just one cause (links.stet).
 
-**A shift that shares a second with a kept one is found to overlap it, and one that begins as another ends isn't.** That's proved (kept.stet). So is that a kept shift's stoppages and answers come back unchanged when it's reopened, as long as its log is read as it was (promises.stet). Moving a shift between the queue and History is only tested.
+**A shift that overlaps any kept one by more than 15 minutes is never kept.** It's proved that the check finds a kept shift in its way just when they overlap by longer than that, one lies within the other, or a second is downtime in both, and that it finds the earliest (kept.stet). As long as a kept shift's log is read as it was, it's proved that the check sees just that log's downtime, and that the shift's stoppages and answers come back unchanged when it's reopened (promises.stet). That keeping obeys the check, and moving a shift between the queue and History, are only tested.
 
 **Time lost per logged hour is rounded to the nearest second, halves up.** That's proved, and so are which days come before (periods.stet) and which rows are "Gone" (trends.stet).
 
@@ -117,7 +117,8 @@ The proofs start from the log's lines as they were read, and end at the figures 
 - The count of failed restarts, the hints, and a cause's name.
 - Which day an edited log with no dates is lined up on; keeping a split or a join that has no answer through an edit; and which answers are kept when the saved stoppages don't fit.
 - That keeping, reopening, removing and Undo never lose or double a shift, with two tabs or with full storage, and that a kept shift's figures don't change.
-- History's first dates, its rows' names, adding up the logged time, and "Worse", "Better", "Same" and "New".
+- The reason, the overlap's length and the time that a refusal gives, and that a refused shift stays open and leaves History alone.
+- History's first dates, its rows' names, the order of its download, adding up the logged time, and "Worse", "Better", "Same" and "New".
 - How session.stet calls the rules, and all that the page draws, saves and exports, including the order "By cases".
 
 History's print styles are tested in Chromium, and nothing has been tried on a printer. With 270 shifts of the sample's size, History opened in 0.2 seconds there, and answering took no longer. That was measured by hand.
