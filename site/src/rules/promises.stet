@@ -130,7 +130,13 @@ pub proof fn keeping_loses_nothing(
 
 // The check for a shared stop sees just the downtime that a shift was kept with, however its
 // stoppages were split or joined.
-pub proof fn kept_downtime_is_the_logs(id: Str, date: time.Date, log: Str, line: Line, queue: Queue) {
+pub proof fn kept_downtime_is_the_logs(
+  id: Str,
+  date: time.Date,
+  log: Str,
+  line: Line,
+  queue: Queue,
+) {
   claim if AlarmLog.read(log) returns read_log
       and Shift.replay(read_log, line) returns shift
       and queue.seconds == shift.seconds
