@@ -83,43 +83,62 @@ Where the tickets were silent:
 
 ## The rules, and what's proved
 
-The proofs start from the log's lines as they were read, and end at the figures and the cause that the views are given. logged.stet says what the lines mean, and promises.stet joins one module's claims to the next's. No proof says anything about a call that panics.
+Each rule is in bold, and what follows it is proved unless it says otherwise. The files with the claims are in brackets, and promises.stet joins them up.
 
-**Every stopped second belongs to exactly one cause, a planned break or the unexplained total.** It's proved that each stopped second is in exactly one stoppage, that a cause gets just the time of the stoppages that it was given, that no break is charged to a cause, and that the three totals add up to the downtime (queue.stet, ledger.stet). So is that downtime goes to a break just when the clock is inside one, even over midnight (timeline.stet).
+The proofs begin once the log's text has been read, and end with the figures and the cause that the page is given to show. So reading, drawing and saving are only tested, as the list at the end says. No proof covers a calculation that crashes.
 
-**An alarm that began after a stoppage is never suggested as its original cause.** It's proved that a suggestion is "Break ran long", or else an ALARM line from the stoppage's first second or before, ahead of every STOP or failure in that second. That holds for any stoppage, including one that was split or joined (promises.stet). "Break ran long" is proved to need more time lost after a break than before it (reviews.stet). It's also proved that the alarms are just the log's ALARM lines, in order, and that each ends at its first CLEAR (timeline.stet).
+### One shift
 
-**Splitting or joining stoppages never changes the total downtime.** That's proved, and so is that the other stoppages are left alone (queue.stet), and that the total of cases lost doesn't change either (promises.stet).
+**Every stopped second belongs to exactly one cause, a planned break or the unexplained total.** Each stopped second is in exactly one stoppage, and a cause gets just the time of the stoppages that it was given. Stopped time goes to a break just when the clock is inside one, even over midnight, and then never to a cause. Explained time, unexplained time and breaks add up to the downtime (timeline.stet, queue.stet, ledger.stet).
 
-**After the log reports a failed restart, every second until the next run, or the log's end, is downtime.** That's proved. So is the same for a STOP, that no other second is downtime, and just which logs are refused (timeline.stet).
+**An alarm that began after a stoppage is never suggested as its original cause.** That holds after a split or a join too. A suggested alarm is an ALARM line from the stoppage's first second or before, and comes ahead of any STOP or failure in that second. The only other suggestion is "Break ran long", which needs more time lost after a break than before it (promises.stet, reviews.stet).
 
-**When the palletizer was waiting for one side and a fault there fits, the suggestion is a fault on that side.** That's proved for any stoppage that needs an answer. So is that it's the earliest that fits on its side, or if the palletizer wasn't waiting, the earliest of all that fit, and that it's called a "Good fit" just when it fits and no other machine's fault does. It's proved that the timing is judged as below, and that an alarm cleared well before the stop is never suggested (diagnose.stet, promises.stet). The claims share the code's lookup of machines, which is only tested.
+**Splitting or joining stoppages never changes the total downtime.** Nor does it change the total of cases lost, or any other stoppage (queue.stet, promises.stet).
 
-**A machine is taken to be waiting only if its alarm has one of the line's phrases, and then for that phrase's side.** That's proved for any line: of the matching, which never misses a phrase either (layout.stet), of the side that the palletizer is said to have waited for, and of each alarm that's marked "Only waiting for another machine" (diagnose.stet). The example line's phrases, and the label that Line setup shows each list under, are only tested.
+**After a STOP or a failed restart, every second until the next run, or the log's end, is downtime.** No other second is. A log is refused just when it's over 24 hours long, or never says whether the palletizer is running (timeline.stet).
 
-**Each stopped second outside a break costs cases at the rate of that moment.** That's proved from the log's RATE lines, for each stoppage, each cause, the unexplained time and the shift. Each figure is rounded to the nearest case by itself, so the rows may not add up exactly (timeline.stet, reviews.stet, ranking.stet).
+**When the palletizer was waiting for one side and a fault there fits, the suggestion is a fault on that side.** "How a cause is suggested", below, says what fits. For any stoppage that needs an answer (diagnose.stet, promises.stet):
+- The suggestion is the earliest fault that fits on its side. If the palletizer wasn't waiting, it's the earliest of all that fit.
+- It's called a "Good fit" just when it fits and no other machine's fault does.
+- An alarm that was cleared well before the stop is never suggested. Each ALARM line is an alarm, which ends at its first CLEAR (timeline.stet).
 
-**Each row of the ranking has its own cause's time, cases and count of stoppages.** That's proved. So is that each cause that cost any time has just one row, that the most time comes first, and that a machine's total is that of its rows (ranking.stet).
+Looking up a machine's side and distance by its tag is only tested.
 
-**An answer stays with its own stoppage.** It's proved that after an edit each answer is on the same seconds by the clock, and by the date if both logs have one, and that it's kept just when that stoppage's stops and runs are unchanged and the log doesn't carry it on. It's proved that an edit never cuts a stoppage at a place where her queue had no cut. A reload is proved to bring back saved stoppages that fit the log exactly, and never to move an answer even if they don't (carrying.stet).
+**A machine is taken to be waiting only if its alarm has one of the line's phrases, and then for that phrase's side.** No phrase is missed, whatever the line's setup (layout.stet, diagnose.stet). Which side wins, when an alarm has phrases for several, is neither proved nor tested.
 
-**Every stopped second of the shifts that History covers is counted exactly once.** It's proved that a kept shift has all of its queue's stopped time, break time and lost cases (promises.stet), that History takes just the shifts that are dated in its days (periods.stet), and that its rows, planned breaks and unexplained time add up to their downtime. So is that each cause that cost any time is in just one row, that a row has its own stoppages' time and count, and that cases are added exactly and rounded once (history.stet). The claims share the code's rule for which words are one cause, which is only tested. They add up whole shifts, and rely on the check below to keep one stopped second out of two.
+**Each stopped second outside a break costs cases at the rate of that moment.** That holds for each stoppage, each cause, the unexplained time and the whole shift. Each figure is rounded to the nearest case by itself, so the rows may not add up exactly (timeline.stet, reviews.stet, ranking.stet).
 
-**"Count as" never changes any of the five totals.** That's proved, for any causes that are counted as others (history.stet). So is that it moves just the chosen row and what's under it, and that separating moves just one cause (links.stet).
+**Each row of the ranking has its own cause's time, cases and count of stoppages.** Each cause that cost any time has just one row, and the most time comes first. A machine's total is that of its rows (ranking.stet).
 
-**A shift that overlaps any kept one by more than 15 minutes is never kept.** It's proved that the check finds a kept shift in its way just when they overlap by longer than that, one lies within the other, or a second is downtime in both, and that it finds the earliest (kept.stet). As long as a kept shift's log is read as it was, it's proved that the check sees just that log's downtime, and that the shift's stoppages and answers come back unchanged when it's reopened (promises.stet). That keeping obeys the check, and moving a shift between the queue and History, are only tested.
+**An answer stays with its own stoppage** (carrying.stet).
+- After the log or the line is edited, an answer is kept just when its stoppage has the same stops and runs, and doesn't now go on for longer. It stays at the same time of day, and on the same date if both logs have one.
+- An edit never cuts in two a stoppage that she had whole.
+- Saved stoppages that still fit the log come back exactly. Even if they don't fit, no answer moves to another stoppage.
 
-**Time lost per logged hour is rounded to the nearest second, halves up.** That's proved, and so are which days come before (periods.stet) and which rows are "Gone" (trends.stet).
+### History
 
-**These are only tested:**
-- Reading the log's text, including which words report a failure, a RATE's unit, which day a line with no date is on, and the order of lines with the same time.
-- The suggestion when no fault fits, including when a break takes an alarm's place; the choice among several sides that were waited for; and whether one that isn't a "Good fit" is a "Close call" or "Only a guess".
+**Every stopped second of the shifts that History covers is counted exactly once.** A kept shift has all of its queue's downtime and lost cases, and History takes just the shifts that are dated in its days. Its rows, planned breaks and unexplained time add up to those shifts' downtime. Each cause that cost any time is in just one row, which has its own stoppages' time, count and cases (promises.stet, periods.stet, history.stet). History adds up whole shifts, so it relies on the overlap check below to keep a stopped second out of two of them.
+
+**"Count as" never changes any of the five totals.** It moves just the chosen row and what's under it, and "Separate" moves just one cause (history.stet, links.stet).
+
+**A shift that overlaps any kept one by more than 15 minutes is never kept.** Only the check is proved. It objects just when the overlap is longer than that, one log lies within the other, or both have the palletizer stopped in the same second. It finds the earliest shift that's in the way (kept.stet, promises.stet). Working out each shift's start and end from its date and times is only tested, and so is that Keep obeys the check.
+
+**A reopened shift has the stoppages and answers that it was kept with** (promises.stet). This, and the check for a shared stop, assume that the page still reads the shift's log as it did then.
+
+**Time lost per logged hour is rounded to the nearest second, halves up.** The days that it's compared with are as many, and come just before. A row is "Gone" just when its cause cost time only in those days (trends.stet, periods.stet).
+
+### Only tested
+
+- Reading the log's text: which words report a failure, a RATE's unit, which day a line with no date is on, and the order of lines with the same time.
+- Which spellings count as one cause, both in a shift's ranking and in History.
+- The example line's phrases, and the label that Line setup shows each list under.
+- The suggestion when no fault fits, including when "Break ran long" takes an alarm's place. Also the choice of side when the palletizer waited for several, and "Close call" against "Only a guess".
 - The count of failed restarts, the hints, and a cause's name.
-- Which day an edited log with no dates is lined up on; keeping a split or a join that has no answer through an edit; and which answers are kept when the saved stoppages don't fit.
-- That keeping, reopening, removing and Undo never lose or double a shift, with two tabs or with full storage, and that a kept shift's figures don't change.
-- The reason, the overlap's length and the time that a refusal gives, and that a refused shift stays open and leaves History alone.
-- History's first dates, its rows' names, the order of its download, adding up the logged time, and "Worse", "Better", "Same" and "New".
-- How session.stet calls the rules, and all that the page draws, saves and exports, including the order "By cases".
+- Which day an edited log with no dates is lined up on, and that an edit keeps a split or a join that has no answer. Also which answers are kept when the saved stoppages don't fit the log.
+- That keeping, reopening, removing and Undo never lose or double a shift, even with two tabs or full storage, and that a kept shift's figures don't change. REVIEWS.md has two cases where a reopened shift's work is lost.
+- What a refusal says, and that a refused shift stays open and leaves History alone.
+- History's first dates, its rows' names, the order of its download, its logged time, and "Worse", "Better", "Same" and "New".
+- That the page hands the right things to the rules (session.stet), and all that it draws, saves and exports, including the order "By cases".
 
 History's print styles are tested in Chromium, and nothing has been tried on a printer. With 270 shifts of the sample's size, History opened in 0.2 seconds there, and answering took no longer. That was measured by hand.
 
