@@ -2,7 +2,7 @@ import test_tabs { BrowserTab, css, open_tab, role }
 import ../rules/helpers as logs {
   dated, day_shift, kept_of, late_shift, quiet_log, shift_a, shift_b,
 }
-import ./helpers { answer_all, keep, keep_log, listed, open_history, paste, rows, totals }
+import ./helpers { answer_all, edit_log, keep, keep_log, listed, open_history, paste, rows, totals }
 
 with test_tabs
 
@@ -139,13 +139,6 @@ fn try_quiet(tab: BrowserTab, from: Str, to: Str, date: Str = "2027-01-04") -> L
   said = refusals(tab)
   if not said.is_empty() { tab.click("Clear this shift") }
   said
-}
-
-fn edit_log(tab: BrowserTab, log: Str) {
-  tab.click("Queue")
-  tab.click("Edit log")
-  tab.type("Alarm log", log)
-  tab.click("Update the queue")
 }
 
 test "two shifts whose logs overlap by a few minutes are both kept, in either order" {

@@ -43,6 +43,18 @@ pub fn paste(tab: BrowserTab, log: Str) {
   tab.click("Find the stoppages")
 }
 
+pub fn edit_log(tab: BrowserTab, log: Str) {
+  tab.click("Edit log")
+  tab.type("Alarm log", log)
+  tab.click("Update the queue")
+}
+
+pub fn set_up(tab: BrowserTab, field: Str, text: Str) {
+  tab.click("Line setup")
+  tab.type(field, text)
+  tab.click("Save the line")
+}
+
 // Confirms each suggestion, except that a break that ran long gets "Can't tell".
 pub fn answer_all(tab: BrowserTab) {
   while tab.is_visible("Can’t tell") {

@@ -1,5 +1,6 @@
-import test_tabs { css, open_tab }
-import ./helpers { open_log, open_sample }
+import json
+import test_tabs { BrowserTab, css, open_tab }
+import ./helpers { edit_log, go_to, keep, open_log, open_sample, set_up, totals }
 
 with test_tabs
 
@@ -92,4 +93,84 @@ test "a log that was opened before another tab added to it doesn't silently repl
   expect other.count(css(".queue-row")) == 2
   tab.click("Replace it")
   expect other.count(css(".queue-row")) == 1
+}
+
+const still_down = """
+  06:00:00 PAL RUN
+  06:59:00 PACK ALARM Carton jam
+  07:00:00 PAL STOP
+  07:10:00 PAL RUN
+  07:11:00 WRAP ALARM Film break
+  07:12:00 PAL STOP
+  07:20:00 PAL NOTE Still down
+  """
+
+const to_the_end = "{still_down}\n07:30:00 PAL RUN\n14:00:00 PAL NOTE End"
+
+fn open_joined() -> BrowserTab {
+  tab = open_log(still_down)
+  go_to(tab, "07:12")
+  tab.click("Join to the last")
+  tab
+}
+
+fn queue_rows(tab: BrowserTab) -> List<Text> {
+  tab.click("Queue")
+  tab.texts(css(".queue-row"))
+}
+
+fn keep_and_reopen(tab: BrowserTab) {
+  keep(tab, date: "2027-01-04")
+  tab.click("History")
+  tab.click("Reopen 2027-01-04, 06:00 to 14:00")
+}
+
+test "her join outlasts the rest of the log, and the whole of it is asked about again" {
+  tab = open_joined()
+  tab.click("Confirm")
+  edit_log(tab, to_the_end)
+  for _ in 0..2 {
+    expect queue_rows(tab) == ["Case packer: Carton jam? 07:00 · 28m 00s"]
+    tab.reload()
+  }
+
+  tab.click("Confirm")
+  expect totals(tab) == "28m 00s, 28m 00s, 0s, 0s, 840"
+}
+
+test "her join outlasts a correction to a reopened shift" {
+  set_time_limit(120s)
+  (was, now, length) =
+    each(("07:30:00", "07:30:01", "28m 01s"), ("07:10:00", "07:09:00", "27m 00s"))
+  tab = open_joined()
+  edit_log(tab, to_the_end)
+  tab.click("Confirm")
+  keep_and_reopen(tab)
+  edit_log(tab, to_the_end.replace(was, now))
+  expect queue_rows(tab) == ["Case packer: Carton jam? 07:00 · {length}"]
+}
+
+test "her join outlasts a time when its two sides would have been one stoppage anyway" {
+  set_time_limit(120s)
+  tab = open_joined()
+  edit_log(tab, to_the_end.replace("07:10:00", "07:11:50"))
+  keep_and_reopen(tab)
+  edit_log(tab, to_the_end)
+  for hold in ["300", "60"] {
+    set_up(tab, "Seconds a restart has to run", hold)
+    tab.reload()
+  }
+
+  expect queue_rows(tab) == ["Case packer: Carton jam? 07:00 · 28m 00s"]
+}
+
+test "a join that was saved as just one long stoppage outlasts an edit too" {
+  tab = open_log("")
+  tab.store(
+    :local,
+    "palletizer",
+    json.fill(`{"log": ?, "stoppages": [{"from": 3600, "to": 4800}]}`, still_down),
+  )
+  edit_log(tab, to_the_end)
+  expect queue_rows(tab) == ["Case packer: Carton jam? 07:00 · 28m 00s"]
 }

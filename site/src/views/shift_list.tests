@@ -1,6 +1,6 @@
 import test_tabs { BrowserTab, css, open_tab }
 import ../rules/helpers as logs { kept_of, shift_a, shift_b, shift_c }
-import ./helpers { go_to, keep, keep_log, listed, open_history, paste, totals }
+import ./helpers { go_to, keep, keep_log, listed, open_history, paste, set_up, totals }
 
 with test_tabs
 
@@ -15,12 +15,6 @@ fn setup(tab: BrowserTab) -> (Text, Int) {
   shown = (tab.value(rate), Int(tab.count(css("dialog .planned"))))
   tab.click("Cancel")
   shown
-}
-
-fn set_up(tab: BrowserTab, field: Str, text: Str) {
-  tab.click("Line setup")
-  tab.type(field, text)
-  tab.click("Save the line")
 }
 
 fn history_totals(tab: BrowserTab) -> Text {
