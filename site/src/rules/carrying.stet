@@ -1,7 +1,7 @@
 // Keeps the operator's answers, splits and joins when the log or the line is edited.
 import ./layout { Hold }
 import ./queue { Queue, are_stoppages_of, has_stopped_ends, is_running }
-import ./stoppage { State, Stoppage }
+import ./stoppage { Join, State, Stoppage }
 import ./timeline { Shift }
 
 // Takes back the stoppages that were saved. If they leave out some of the downtime, it's as if that
@@ -34,8 +34,9 @@ pub fn requeue(earlier: Queue, was: Shift, earlier_hold: Hold, now: Shift, hold:
   claim has_only_answers_of(result.stoppages, now.seconds, hold, earlier, head_start(was, now))
   claim has_all_answers_of(result.stoppages, now.seconds, hold, earlier, head_start(was, now))
 
-  // An edit never cuts a stoppage that her queue had whole. The later part would get a suggestion
-  // of its own, which could be an alarm that began after the stoppage did.
+  // An edit never undoes a join, and cuts a stoppage elsewhere only at a run that now holds. The
+  // later part gets a suggestion of its own, which could be an alarm from during the first.
+  claim has_all_joins_of(result.joins, now.seconds, earlier, head_start(was, now))
   claim every stop in result.stoppages {
     may_begin_at(stop.from, now.seconds, hold, earlier, head_start(was, now))
   }
@@ -74,6 +75,48 @@ spec fn has_all_answers_of(
       any stop in stoppages { is_moved(before, stop, offset) }
     }
   }
+}
+
+// If each side of a join still has a stopped second, the two sides are joined at such seconds.
+spec fn has_all_joins_of(joins: [Join], seconds: [State], earlier: Queue, offset: Int) -> Bool {
+  every whole in earlier.stoppages {
+    every join in earlier.joins {
+      if whole.holds(join)
+          and has_same_stop(earlier.seconds, seconds, offset, whole.from, join.before + 1)
+          and has_same_stop(earlier.seconds, seconds, offset, join.after, whole.to) {
+        any now in joins {
+          stands_for(now, join, whole, earlier.seconds, seconds, offset)
+        }
+      }
+    }
+  }
+}
+
+spec fn has_same_stop(was: [State], now: [State], offset: Int, from: Int, to: Int) -> Bool {
+  any second in 0..was.size {
+    from <= second < to and is_down_in_both(was, now, offset, second)
+  }
+}
+
+spec fn stands_for(
+  later: Join,
+  join: Join,
+  whole: Stoppage,
+  was: [State],
+  now: [State],
+  offset: Int,
+) -> Bool {
+  whole.from <= later.before - offset <= join.before
+    and join.after <= later.after - offset < whole.to
+    and is_down_in_both(was, now, offset, later.before - offset)
+    and is_down_in_both(was, now, offset, later.after - offset)
+}
+
+spec fn is_down_in_both(was: [State], now: [State], offset: Int, second: Int) -> Bool {
+  0 <= second < was.size
+    and 0 <= second + offset < now.size
+    and was[second] != :running
+    and now[second + offset] != :running
 }
 
 // A stoppage begins after a run that held, or else after a cut that `earlier` had too.
@@ -171,6 +214,7 @@ fn carry_over(earlier: Queue, earlier_hold: Hold, edit fresh: Queue, hold: Hold,
   claim fresh.seconds == old fresh.seconds
   claim has_only_answers_of(fresh.stoppages, fresh.seconds, hold, earlier, offset)
   claim has_all_answers_of(fresh.stoppages, fresh.seconds, hold, earlier, offset)
+  claim has_all_joins_of(fresh.joins, fresh.seconds, earlier, offset)
   claim every stop in fresh.stoppages {
     may_begin_at(stop.from, fresh.seconds, hold, earlier, offset)
   }

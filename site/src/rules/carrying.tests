@@ -97,3 +97,46 @@ test "her own split outlasts more of the stoppage, and so does the answer ahead 
   expect fresh.stoppages
     == [Stoppage { from: 1, to: 3, answer: :unknown }, Stoppage { from: 4, to: 7 }]
 }
+
+// An edit of the log, which stops or starts the palletizer in some of its seconds, and of the line.
+data Edit { flips: List<u8>, hold: Short }
+type Short = Int where 1 <= it <= 4
+
+// The model marks the stopped seconds on each side of her join.
+test "however often the log and the line are edited, what's left of two joined stops is one stoppage" (
+  edits: List<Edit>,
+) {
+  var seconds = drawn(each("x..xx..x...x", ".x.xx..xx..x", "xx..x....xb."))
+  var queue = Queue.group(seconds, 2), hold: Hold = 2
+  index = each(1, 2)
+  var sides = [queue.stoppages[index - 1], queue.stoppages[index]].map(
+    stop => List.filled_by(seconds.size, it => stop.covers(it) and seconds[it] != :running)
+  )
+  queue.join(index)
+  for change in edits {
+    for flip in change.flips[..min(2, change.flips.size)] {
+      edit state = seconds[Int(flip) % seconds.size]
+      state = if state == :running { :stopped } else { :running }
+    }
+
+    var fresh = Queue.group(seconds, change.hold)
+    carry_over(queue, hold, edit fresh, change.hold, 0)
+
+    for edit side in sides {
+      for second, state in seconds { side[second] = side[second] and state != :running }
+    }
+
+    last = sides[0].find_last_where(it => it) else return
+    first = sides[1].find(true) else return
+    whole = fresh.stoppages.first_where(it => it.covers(last)) else panic("that second is stopped")
+    expect whole.covers(first)
+
+    // What a run that now holds has parted from the join is no longer on either side of it.
+    for edit side in sides {
+      for second in 0..seconds.size { side[second] = side[second] and whole.covers(second) }
+    }
+
+    queue = fresh
+    hold = change.hold
+  }
+}

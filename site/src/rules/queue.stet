@@ -1,13 +1,23 @@
 // The queue of stoppages, and the three things that an operator can do to it.
-import ./stoppage { Answer, State, Stoppage, time_spent }
+import ./stoppage { Answer, Join, State, Stoppage, time_spent }
 
 part proofs/queue
 
-pub type Queue { pub readonly seconds: List<State>, pub readonly stoppages: List<Stoppage> }
+pub type Queue {
+  pub readonly seconds: List<State>,
+  pub readonly stoppages: List<Stoppage>,
+  pub readonly joins: List<Join> = [],
+}
   claim every stoppage in @stoppages { has_stopped_ends(stoppage, @seconds) }
   // Together, these two say that each stopped second is in exactly one stoppage.
   claim are_in_order(@stoppages)
   claim cover_up_to(@stoppages, @seconds, @seconds.size)
+  // The two sides of a join are in one stoppage.
+  claim every join in @joins {
+    @seconds.get(join.before) != :running
+      and @seconds.get(join.after) != :running
+      and any stoppage in @stoppages { stoppage.holds(join) }
+  }
 
 pub fn has_stopped_ends(stoppage: Stoppage, seconds: [State]) -> Bool {
   stoppage.to <= seconds.size
@@ -115,6 +125,7 @@ pub fn Queue.downtime(self) -> Int {
 pub fn Queue.answer(edit self, index: Size, answer: Answer) {
   require index < @stoppages.size
   claim @seconds == old @seconds
+  claim @joins == old @joins
   claim @stoppages
     == (old @stoppages).with_item_at(index, Stoppage { ..old @stoppages[index], answer })
 
@@ -134,6 +145,7 @@ pub fn Queue.split(edit self, index: Size, second: Size) {
   claim @stoppages[index + 1].to == old @stoppages[index].to
   claim @stoppages[index].answer == old @stoppages[index].answer
   claim @stoppages[index + 1].answer == :waiting
+  claim every join in old @joins { @joins.has(join) == not join.is_cut_at(second) }
 
   whole = @stoppages[index]
   var end = second
@@ -144,6 +156,7 @@ pub fn Queue.split(edit self, index: Size, second: Size) {
 
   @stoppages[index].to = end
   @stoppages.insert(index + 1, Stoppage { from: start, to: whole.to })
+  @joins.retain(it => it.after < second or second <= it.before)
 }
 
 // Makes a stoppage part of the one before it, whose answer then stands for both.
@@ -156,8 +169,14 @@ pub fn Queue.join(edit self, index: Size) {
   claim @stoppages[index - 1].from == old @stoppages[index - 1].from
   claim @stoppages[index - 1].to == old @stoppages[index].to
   claim @stoppages[index - 1].answer == old @stoppages[index - 1].answer
+  claim any join in @joins {
+    join.before == old @stoppages[index - 1].to - 1 and join.after == old @stoppages[index].from
+  }
+
+  claim every join in old @joins { @joins.has(join) }
 
   later = @stoppages.remove(index)
+  @joins.push(Join { before: @stoppages[index - 1].to - 1, after: later.from })
   @stoppages[index - 1].to = later.to
 }
 

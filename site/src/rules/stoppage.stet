@@ -24,6 +24,14 @@ pub fn Stoppage.covers(self, second: Int) -> Bool { @from <= second < @to }
 
 pub fn Stoppage.can_split_at(self, second: Int) -> Bool { @from < second < @to }
 
+// Two stopped seconds that she has put in one stoppage. That stoppage's seconds up to `before` are
+// one side of the join, and those from `after` on are the other.
+pub data Join { before: Size, after: Size } where before < after
+
+pub fn Stoppage.holds(self, join: Join) -> Bool { @from <= join.before and join.after < @to }
+
+pub spec fn Join.is_cut_at(self, second: Int) -> Bool { @before < second <= @after }
+
 pub fn Stoppage.cause(self) -> Cause? {
   if @answer is :caused_by(cause) { cause } else { none }
 }
