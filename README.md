@@ -112,8 +112,8 @@ Looking up a machine's side and distance by its tag is only tested.
 
 **An answer stays with its own stoppage** (carrying.stet).
 - After the log or the line is edited, an answer is kept just when its stoppage has the same stops and runs, and doesn't now go on for longer. It stays at the same time of day, and on the same date if both logs have one.
-- An edit never cuts in two a stoppage that she had whole.
-- Saved stoppages that still fit the log come back exactly. Even if they don't fit, no answer moves to another stoppage.
+- An edit never undoes a join while each side of it still has some of its stopped time. Away from a join, it cuts a stoppage only at a run that now holds.
+- Saved stoppages that still fit the log come back exactly, with their joins. Even if they don't fit, no answer moves to another stoppage.
 
 ### History
 
@@ -123,7 +123,7 @@ Looking up a machine's side and distance by its tag is only tested.
 
 **A shift that overlaps any kept one by more than 15 minutes is never kept.** Only the check is proved. It objects just when the overlap is longer than that, one log lies within the other, or both have the palletizer stopped in the same second. It finds the earliest shift that's in the way (kept.stet, promises.stet). Working out each shift's start and end from its date and times is only tested, and so is that Keep obeys the check.
 
-**A reopened shift has the stoppages and answers that it was kept with** (promises.stet). This, and the check for a shared stop, assume that the page still reads the shift's log as it did then.
+**A reopened shift has the stoppages, answers and joins that it was kept with** (promises.stet). This, and the check for a shared stop, assume that the page still reads the shift's log as it did then.
 
 **Time lost per logged hour is rounded to the nearest second, halves up.** The days that it's compared with are as many, and come just before. A row is "Gone" just when its cause cost time only in those days (trends.stet, periods.stet).
 
@@ -134,7 +134,7 @@ Looking up a machine's side and distance by its tag is only tested.
 - The example line's phrases, and the label that Line setup shows each list under.
 - The suggestion when no fault fits, including when "Break ran long" takes an alarm's place. Also the choice of side when the palletizer waited for several, and "Close call" against "Only a guess".
 - The count of failed restarts, the hints, and a cause's name.
-- Which day an edited log with no dates is lined up on, and that an edit keeps a split or a join that has no answer. Also which answers are kept when the saved stoppages don't fit the log.
+- Which day an edited log with no dates is lined up on, that an edit keeps a split that has no answer, and that it joins nothing more than it has to. Also finding the joins of a shift that an older version saved, and which answers are kept when the saved stoppages don't fit the log.
 - That keeping, reopening, removing and Undo never lose or double a shift, even with two tabs or full storage, and that a kept shift's figures don't change. REVIEWS.md has two cases where a reopened shift's work is lost.
 - What a refusal says, and that a refused shift stays open and leaves History alone.
 - History's first dates, its rows' names, the order of its download, its logged time, and "Worse", "Better", "Same" and "New".
@@ -168,6 +168,8 @@ While the palletizer was waiting, its own alarms come after a fitting fault on t
 - An alarm that's logged after the STOP is too late, even in the same second, and even if a restart comes between. For a part that's split off, a repeated STOP or a failure in its first second counts as its STOP. The operator can still choose such an alarm herself.
 - A stop that's over within its own second has no downtime, and doesn't begin a stoppage. So an alarm just after it can explain the next stop.
 - After a split the first part keeps the answer, and after a join the earlier stoppage's answer stands for both. The later answer is dropped even if the earlier stoppage has none, and Undo brings it back.
+- A join holds through any edit of the log or the line, while each side of it still has some of its stopped time, and takes in any stop between the two. If its stops or runs have changed, the whole of it is asked about again. Away from a join, an edit may still part a stoppage at a run that now holds.
+- The sides of a join are all of its stoppage before it, and all after. A split there undoes it. A run that held inside a stoppage counts as a join, however it came to be there.
 - An edited log is lined up with the old one by date if both have dates, so changing the date asks for every answer again. Otherwise it's by the clock, on the day when the two overlap the most.
 - If an edited log carries a stoppage on at either end, even after a restart that failed, the whole of it is asked about again. Raising the seconds that a restart has to run doesn't join a stoppage that she has answered to another. The later one keeps its own suggestion, which can be an alarm from during the first.
 - If a saved shift's log turns out to have more downtime than its saved stoppages, those that haven't changed keep their answers. If a RATE that's now left out was its first or last line, and that moves the shift's start or cuts a stoppage short, every answer is asked for again.

@@ -1,5 +1,5 @@
-// The page's state. Of the open shift, only the log, the line and the stoppages are saved, and the
-// rest follows.
+// The page's state. Of the open shift, only the log, the line, the stoppages and her joins are
+// saved, and the rest follows.
 import json { Json }
 import storage
 import time
@@ -14,7 +14,7 @@ import ./rules/layout { Line }
 import ./rules/links as linking { Links, Named }
 import ./rules/queue as queues { Queue }
 import ./rules/reviews as reviewing { Review, next_waiting, review_all }
-import ./rules/stoppage { Answer, Cause, Stoppage }
+import ./rules/stoppage { Answer, Cause, Join, Stoppage }
 import ./rules/timeline { Shift }
 import ./rules/wording
 import ./shelf
@@ -32,6 +32,7 @@ data Work {
   log: Text = "",
   line: Line = first_example,
   stoppages: List<Stoppage> = [],
+  joins: List<Join> = [],
   // The shelf and this slot can't be saved together. So the shift with this id is open, and isn't
   // in History even if the shelf has it. One save of this slot then moves it either way.
   id: Text? = none,
@@ -103,7 +104,7 @@ pub live reopened_id = if @saved.value.plant_line is none { none } else { @open_
 // The shifts in History, in no particular order.
 pub live kept = shelf.shifts.filter(it => it.id != @open_id)
 
-pub live queue = reopen(@shift.seconds, @saved.value.stoppages, @line.hold)
+pub live queue = reopen(@shift.seconds, @saved.value.stoppages, @saved.value.joins, @line.hold)
 
 pub live reviews = review_all(@queue, @shift, @line)
 
@@ -155,7 +156,7 @@ fn keep(given: time.Date?) {
   if @dialog != :finish or not @has_shift { return }
   if shelf.status != :ready { fail not_stored }
   id = @open_id else shelf.new_id(began_on, @shift.start)
-  finished = Kept.of(id, began_on, @log, @line, @shift, @reviews)
+  finished = Kept.of(id, began_on, @log, @line, @shift, @reviews, @queue.joins)
   if finished.clash(@kept) is some(it) { fail Refusal { why: wording.clash(finished, it) } }
 
   @saved.set(Work { ..@saved.value, id, date: began_on })
@@ -175,6 +176,7 @@ fn take_back(id: Str) {
     log: found.log,
     line: found.line,
     stoppages: found.stoppages(),
+    joins: found.joins,
     id,
     date: found.date,
     plant_line: @plant_line,
@@ -220,7 +222,9 @@ fn may_replace(what: Str) -> Bool {
 fn revise(new_log: Str, new_line: Line) {
   var work = Work { ..@saved.value, log: new_log, line: new_line }
   if @has_shift and replay(new_log, new_line) is some(revised) {
-    work.stoppages = requeue(@queue, @shift, @line.hold, revised, new_line.hold).stoppages
+    carried = requeue(@queue, @shift, @line.hold, revised, new_line.hold)
+    work.stoppages = carried.stoppages
+    work.joins = carried.joins
   } else if @reopened_id is not none {
     // Closed, it would be neither in the queue nor in History.
     toasts.show(
@@ -288,7 +292,7 @@ fn replay(text: Str, on_line: Line) -> Shift? {
 fn change_queue(change: fn(edit Queue)) {
   var changed = copy @queue
   change(edit changed)
-  save(Work { ..@saved.value, stoppages: changed.stoppages })
+  save(Work { ..@saved.value, stoppages: changed.stoppages, joins: changed.joins })
 }
 
 fn change_links(change: fn(edit Links)) {

@@ -1,21 +1,27 @@
 // Keeps the operator's answers, splits and joins when the log or the line is edited.
 import ./layout { Hold }
-import ./queue { Queue, are_stoppages_of, has_stopped_ends, is_running }
+import ./queue {
+  Queue, are_stoppages_of, begin_as_before, has_stopped_ends, is_join_in, is_running,
+}
 import ./stoppage { Join, State, Stoppage }
 import ./timeline { Shift }
 
 // Takes back the stoppages that were saved. If they leave out some of the downtime, it's as if that
 // had been added to the log since, and if they don't fit at all, it's grouped afresh.
-pub fn reopen(seconds: [State], saved: [Stoppage], hold: Hold) -> Queue {
+pub fn reopen(seconds: [State], saved: [Stoppage], saved_joins: [Join], hold: Hold) -> Queue {
   claim result.seconds == seconds
 
   // A queue that was saved for these seconds comes back just as it was.
-  claim if are_stoppages_of(saved, seconds) { result.stoppages == saved }
+  claim if are_stoppages_of(saved, seconds) {
+    result.stoppages == saved and every join in saved_joins {
+      if is_join_in(join, saved, seconds) { result.joins.has(join) }
+    }
+  }
 
   // Whatever was saved, an answer is only ever on the stoppage that it was saved with.
   claim every stop in result.stoppages { stop.answer == :waiting or saved.has(stop) }
 
-  if Queue.restore(seconds, saved) is some(queue) { return queue }
+  if restore(seconds, saved, saved_joins, hold) is some(queue) { return queue }
   var fresh = Queue.group(seconds, hold)
   if saved.is_empty() or saved.any(it => it.to > seconds.size) { return fresh }
 
@@ -24,8 +30,29 @@ pub fn reopen(seconds: [State], saved: [Stoppage], hold: Hold) -> Queue {
     for second in stop.from..stop.to { known[second] = seconds[second] }
   }
 
-  if Queue.restore(known, saved) is some(earlier) { carry_over(earlier, hold, edit fresh, hold, 0) }
+  if restore(known, saved, saved_joins, hold) is some(earlier) {
+    carry_over(earlier, hold, edit fresh, hold, 0)
+  }
+
   fresh
+}
+
+// Older saves don't list their joins, so a run that held inside a stoppage is taken for one.
+fn restore(seconds: [State], saved: [Stoppage], saved_joins: [Join], hold: Hold) -> Queue? {
+  var joins: List<Join> = saved_joins
+  for stop in saved {
+    var before = stop.from
+    for after in stop.from + 1..min(stop.to, seconds.size) {
+      if seconds[after] == :running { continue }
+      if after - before > hold and not joins.has(Join { before, after }) {
+        joins.push(Join { before, after })
+      }
+
+      before = after
+    }
+  }
+
+  Queue.restore(seconds, saved, joins: joins)
 }
 
 // The queue for the shift `now`, with what she did to `earlier`, which was the queue for `was`.
@@ -77,16 +104,24 @@ spec fn has_all_answers_of(
   }
 }
 
-// If each side of a join still has a stopped second, the two sides are joined at such seconds.
 spec fn has_all_joins_of(joins: [Join], seconds: [State], earlier: Queue, offset: Int) -> Bool {
+  every join in earlier.joins { is_carried(join, joins, seconds, earlier, offset) }
+}
+
+// If each side of this join still has a stopped second, the two sides are joined at such seconds.
+spec fn is_carried(
+  join: Join,
+  joins: [Join],
+  seconds: [State],
+  earlier: Queue,
+  offset: Int,
+) -> Bool {
   every whole in earlier.stoppages {
-    every join in earlier.joins {
-      if whole.holds(join)
-          and has_same_stop(earlier.seconds, seconds, offset, whole.from, join.before + 1)
-          and has_same_stop(earlier.seconds, seconds, offset, join.after, whole.to) {
-        any now in joins {
-          stands_for(now, join, whole, earlier.seconds, seconds, offset)
-        }
+    if whole.holds(join)
+        and has_same_stop(earlier.seconds, seconds, offset, whole.from, join.before + 1)
+        and has_same_stop(earlier.seconds, seconds, offset, join.after, whole.to) {
+      any now in joins {
+        stands_for(now, join, whole, earlier.seconds, seconds, offset)
       }
     }
   }
@@ -219,6 +254,8 @@ fn carry_over(earlier: Queue, earlier_hold: Hold, edit fresh: Queue, hold: Hold,
     may_begin_at(stop.from, fresh.seconds, hold, earlier, offset)
   }
 
+  repeat_joins(earlier, edit fresh, offset)
+  spec repeated = fresh.joins.filter(it => is_moved_inside(it, earlier, offset))
   untouched = Queue.group(earlier.seconds, earlier_hold).stoppages
   for at, before in earlier.stoppages {
     invariant every stop in fresh.stoppages {
@@ -239,6 +276,8 @@ fn carry_over(earlier: Queue, earlier_hold: Hold, edit fresh: Queue, hold: Hold,
       may_begin_at(stop.from, old fresh.seconds, hold, earlier, offset)
     }
 
+    invariant every join in repeated { fresh.joins.has(join) }
+
     if untouched.has(before) { continue }
     from = before.from + offset
     if from < 0 { continue }
@@ -247,6 +286,63 @@ fn carry_over(earlier: Queue, earlier_hold: Hold, edit fresh: Queue, hold: Hold,
       impose(after, edit fresh)
     }
   }
+}
+
+spec fn is_moved_inside(join: Join, earlier: Queue, offset: Int) -> Bool {
+  any whole in earlier.stoppages {
+    whole.from <= join.before - offset and join.after - offset < whole.to
+  }
+}
+
+fn repeat_joins(earlier: Queue, edit fresh: Queue, offset: Int) {
+  claim fresh.seconds == old fresh.seconds
+  claim has_all_joins_of(fresh.joins, fresh.seconds, earlier, offset)
+  claim begin_as_before(fresh.stoppages, old fresh.stoppages)
+
+  for at, join in earlier.joins {
+    invariant every done in earlier.joins[..at] {
+      is_carried(done, fresh.joins, old fresh.seconds, earlier, offset)
+    }
+
+    if move_join(join, earlier, fresh.seconds, offset) is some(moved) { fresh.join_across(moved) }
+  }
+}
+
+// The same join in the new log, at the nearest stopped second that each side still has.
+fn move_join(join: Join, earlier: Queue, seconds: [State], offset: Int) -> Join? {
+  claim if result is some(moved) {
+    any whole in earlier.stoppages {
+      whole.holds(join) and stands_for(moved, join, whole, earlier.seconds, seconds, offset)
+    }
+  } else {
+    is_carried(join, [], seconds, earlier, offset)
+  }
+
+  whole =
+    earlier.stoppages.first_where(it => it.holds(join)) else panic("each join is in a stoppage")
+  var before = join.before, after = join.after
+  while not is_still_down(earlier.seconds, seconds, offset, before) {
+    invariant whole.from <= before <= join.before
+    invariant not has_same_stop(earlier.seconds, seconds, offset, before + 1, join.before + 1)
+
+    if before == whole.from { return none }
+    before -= 1
+  }
+
+  while not is_still_down(earlier.seconds, seconds, offset, after) {
+    invariant join.after <= after < whole.to
+    invariant not has_same_stop(earlier.seconds, seconds, offset, join.after, after)
+
+    after += 1
+    if after == whole.to { return none }
+  }
+
+  Join { before: before + offset, after: after + offset }
+}
+
+fn is_still_down(was: [State], now: [State], offset: Int, second: Int) -> Bool {
+  was.get(second) is some(:stopped | :on_break)
+    and now.get(second + offset) is some(:stopped | :on_break)
 }
 
 // This compares the second on either side too, wherever both logs have one.
@@ -287,6 +383,10 @@ fn impose(wanted: Stoppage, edit queue: Queue) {
   proved require every stop in queue.stoppages { stop.answer == :waiting or stop.to <= wanted.from }
   claim queue.seconds == old queue.seconds
   claim queue.stoppages.has(wanted)
+  claim every join in old queue.joins {
+    join.is_cut_at(wanted.from) or join.is_cut_at(wanted.to) or queue.joins.has(join)
+  }
+
   claim every stop in old queue.stoppages { stop.answer == :waiting or queue.stoppages.has(stop) }
   claim every stop in queue.stoppages {
     stop.answer == :waiting or stop == wanted or (old queue.stoppages).has(stop)
@@ -317,6 +417,7 @@ fn cut_at(edge: Size, edit queue: Queue) {
   proved require every stop in queue.stoppages { stop.answer == :waiting or stop.to <= edge }
   claim queue.seconds == old queue.seconds
   claim have_same_answers(queue.stoppages, old queue.stoppages)
+  claim every join in old queue.joins { join.is_cut_at(edge) or queue.joins.has(join) }
   claim every stop in queue.stoppages {
     not stop.can_split_at(edge)
       and any whole in old queue.stoppages { whole.from <= stop.from and stop.to <= whole.to }

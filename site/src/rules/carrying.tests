@@ -52,7 +52,8 @@ test "all of her saved work outlasts finding more downtime elsewhere" (
   for move in moves { play(move, edit saved) }
 
   found = Stoppage { from: seconds.size + 2, to: seconds.size + 3 }
-  expect reopen(seconds + drawn("..x"), saved.stoppages, 2).stoppages == saved.stoppages + [found]
+  expect reopen(seconds + drawn("..x"), saved.stoppages, saved.joins, 2).stoppages
+    == saved.stoppages + [found]
 }
 
 // Each log is given as its first time and its last.
@@ -139,4 +140,39 @@ test "however often the log and the line are edited, what's left of two joined s
     queue = fresh
     hold = change.hold
   }
+}
+
+// Draws the stoppages that are left if she joins the first two of one shift, and it's edited to
+// another. A restart has to run for two seconds.
+fn after_join(was: Str, now: Str) -> Text {
+  var earlier = Queue.group(drawn(was), 2), fresh = Queue.group(drawn(now), 2)
+  earlier.join(1)
+  earlier.answer(0, :unknown)
+  carry_over(earlier, 2, edit fresh, 2, 0)
+  List
+    .filled_by(now.size, second => {
+      at = fresh.stoppages.find_where(it => it.covers(second)) else return "."
+      if fresh.stoppages[at].answer == :waiting { "{at + 1}" } else { "A" }
+    })
+    .join("")
+}
+
+test after_join {
+  "xx.....xx....", "xx.....xx...x" => "AAAAAAAAA...2"
+  "xx.....xx....", "xx.....xxx..." => "1111111111..."
+  "xx.....xx....", "x.......x...." => "111111111...."
+  "xx.....xx....", "xx..x..xx...." => "111111111...."
+  "xx.....xx....", "xxxxxxxxx...." => "111111111...."
+  "xx.....xx....", "xx.......xx.." => "11.......22.."
+  "xx.....xx....", "....x..xx...." => "....1..22...."
+  "xx.x...xx....", "x..x...xx...." => "1..222222...."
+  "xx.x...xx....", "x......xx...." => "111111111...."
+}
+
+test "a join that she has split again doesn't come back" {
+  var earlier = Queue.group(drawn("xx...xx."), 2), fresh = Queue.group(drawn("x....xxx"), 2)
+  earlier.join(1)
+  earlier.split(0, each(2, 3, 5))
+  carry_over(earlier, 2, edit fresh, 2, 0)
+  expect fresh.stoppages.size == 2
 }

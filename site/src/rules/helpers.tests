@@ -105,5 +105,13 @@ pub fn kept_of(date: Str, log: Str) -> Kept {
     )
   }
 
-  Kept.of("{date}-{shift.start}", day(date), log, line, shift, review_all(answered, shift, line))
+  Kept.of(
+    "{date}-{shift.start}",
+    day(date),
+    log,
+    line,
+    shift,
+    review_all(answered, shift, line),
+    [],
+  )
 }

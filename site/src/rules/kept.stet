@@ -5,7 +5,7 @@ import time
 import ./alarm_log { AlarmLog }
 import ./layout { Line }
 import ./reviews { Output, Review }
-import ./stoppage { State, Stoppage }
+import ./stoppage { Join, State, Stoppage }
 import ./timeline { Shift }
 
 // A panel's export is seldom cut on the hour, so two shifts' logs may both cover this long.
@@ -24,6 +24,7 @@ pub data Kept {
   losses: List<Loss>,
   log: Text,
   line: Line,
+  joins: List<Join> = [],
 }
 
 pub Kept is Json
@@ -35,9 +36,12 @@ pub fn Kept.of(
   line: Line,
   shift: Shift,
   all: [Review],
+  joins: [Join],
 ) -> Kept {
   claim result.id == id and result.date == date and result.log == log and result.line == line
-  claim result.start == shift.start and result.length == shift.seconds.size
+  claim result.start == shift.start
+    and result.length == shift.seconds.size
+    and result.joins == joins
   claim result.losses.size == all.size and every i, loss in result.losses {
     loss.stoppage == all[i].stoppage
       and loss.lost == all[i].lost
@@ -52,7 +56,7 @@ pub fn Kept.of(
     output: it.output,
   })
 
-  Kept { id, date, start: shift.start, length: shift.seconds.size, losses, log, line }
+  Kept { id, date, start: shift.start, length: shift.seconds.size, losses, log, line, joins }
 }
 
 pub fn Kept.stoppages(self) -> List<Stoppage> { @losses.map(it => it.stoppage) }

@@ -95,7 +95,7 @@ pub proof fn cases_lost_follow_from_the_log(log: AlarmLog, line: Line, queue: Qu
 }
 
 // A kept shift has all of the queue's downtime and lost output. Reopened on the same seconds, it
-// has the very stoppages and answers that it was kept with.
+// has the very stoppages, answers and joins that it was kept with.
 pub proof fn keeping_loses_nothing(
   id: Str,
   date: time.Date,
@@ -106,17 +106,17 @@ pub proof fn keeping_loses_nothing(
 ) {
   require queue.seconds == shift.seconds
   claim if review_all(queue, shift, line) returns all
-      and Kept.of(id, date, log, line, shift, all) returns kept {
+      and Kept.of(id, date, log, line, shift, all, queue.joins) returns kept {
     kept.losses.sum(it => it.lost) == time_spent(shift.seconds, :stopped)
       and kept.losses.sum(it => it.on_break) == time_spent(shift.seconds, :on_break)
       and kept.losses.sum(it => it.output) == output_between(0, shift.seconds.size, shift, line)
-      and if reopen(shift.seconds, kept.stoppages(), line.hold) returns again {
-        again.stoppages == queue.stoppages
+      and if reopen(shift.seconds, kept.stoppages(), kept.joins, line.hold) returns again {
+        again.stoppages == queue.stoppages and every join in queue.joins { again.joins.has(join) }
       }
   }
 
   if review_all(queue, shift, line) returns all
-      and Kept.of(id, date, log, line, shift, all) returns kept {
+      and Kept.of(id, date, log, line, shift, all, queue.joins) returns kept {
     prove kept.stoppages() == queue.stoppages
     prove kept.losses.map(it => it.lost)
       == queue.stoppages.map(it => it.time_in(queue.seconds, :stopped))
@@ -141,7 +141,7 @@ pub proof fn kept_downtime_is_the_logs(
       and Shift.replay(read_log, line) returns shift
       and queue.seconds == shift.seconds
       and review_all(queue, shift, line) returns all
-      and Kept.of(id, date, log, line, shift, all) returns kept {
+      and Kept.of(id, date, log, line, shift, all, queue.joins) returns kept {
     every second, state in shift.seconds {
       kept.is_down_at(kept.begins() + second) == (state != :running)
     }

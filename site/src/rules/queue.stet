@@ -13,16 +13,19 @@ pub type Queue {
   claim are_in_order(@stoppages)
   claim cover_up_to(@stoppages, @seconds, @seconds.size)
   // The two sides of a join are in one stoppage.
-  claim every join in @joins {
-    @seconds.get(join.before) != :running
-      and @seconds.get(join.after) != :running
-      and any stoppage in @stoppages { stoppage.holds(join) }
-  }
+  claim every join in @joins { is_join_in(join, @stoppages, @seconds) }
 
 pub fn has_stopped_ends(stoppage: Stoppage, seconds: [State]) -> Bool {
   stoppage.to <= seconds.size
     and seconds[stoppage.from] != :running
     and seconds[stoppage.to - 1] != :running
+}
+
+pub fn is_join_in(join: Join, stoppages: [Stoppage], seconds: [State]) -> Bool {
+  join.after < seconds.size
+    and seconds[join.before] != :running
+    and seconds[join.after] != :running
+    and stoppages.any(it => it.holds(join))
 }
 
 spec fn are_in_order(stoppages: [Stoppage]) -> Bool {
@@ -73,10 +76,16 @@ pub fn Queue.group(seconds: [State], hold: Size) -> Queue {
   Queue { seconds, stoppages }
 }
 
-// Takes back stoppages that were saved. Returns none if they don't fit these seconds.
-pub fn Queue.restore(seconds: [State], stoppages: [Stoppage]) -> Queue? {
+// Takes back stoppages that were saved, with the joins that are in them. Returns none if the
+// stoppages don't fit these seconds.
+pub fn Queue.restore(seconds: [State], stoppages: [Stoppage], joins: [Join] = []) -> Queue? {
   claim if result is some(queue) { queue.seconds == seconds and queue.stoppages == stoppages }
   claim (result is not none) == are_stoppages_of(stoppages, seconds)
+  claim if result is some(queue) {
+    every join in joins {
+      queue.joins.has(join) == is_join_in(join, stoppages, seconds)
+    }
+  }
 
   var end: Size = 0
   for at, stoppage in stoppages {
@@ -90,7 +99,7 @@ pub fn Queue.restore(seconds: [State], stoppages: [Stoppage]) -> Queue? {
   }
 
   if not is_running(seconds, end, seconds.size) { return none }
-  Queue { seconds, stoppages }
+  Queue { seconds, stoppages, joins: joins.filter(it => is_join_in(it, stoppages, seconds)) }
 }
 
 // Whether a queue of these seconds could have just these stoppages.
@@ -178,6 +187,34 @@ pub fn Queue.join(edit self, index: Size) {
   later = @stoppages.remove(index)
   @joins.push(Join { before: @stoppages[index - 1].to - 1, after: later.from })
   @stoppages[index - 1].to = later.to
+}
+
+// Puts two stopped seconds in one stoppage, along with any stop between them.
+pub fn Queue.join_across(edit self, join: Join) {
+  require join.after < @seconds.size
+  require @seconds[join.before] != :running and @seconds[join.after] != :running
+  claim @seconds == old @seconds
+  claim @joins.has(join) and every other in old @joins { @joins.has(other) }
+  claim begin_as_before(@stoppages, old @stoppages)
+
+  index =
+    @stoppages.find_where(it => it.covers(join.before)) else panic("that second is a stopped one")
+  while @stoppages[index].to <= join.after {
+    invariant index < @stoppages.size and @stoppages[index].covers(join.before)
+    invariant begin_as_before(@stoppages, old @stoppages)
+    invariant every other in old @joins { @joins.has(other) }
+
+    @join(index + 1)
+  }
+
+  if not @joins.has(join) { @joins.push(join) }
+}
+
+// Each stoppage has the start and the answer that one had before.
+pub spec fn begin_as_before(stoppages: [Stoppage], earlier: [Stoppage]) -> Bool {
+  every stop in stoppages {
+    any before in earlier { before.from == stop.from and before.answer == stop.answer }
+  }
 }
 
 // The stoppages hold all the time that was spent in a stopped state, and none of it twice.

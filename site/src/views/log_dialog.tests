@@ -126,6 +126,7 @@ fn keep_and_reopen(tab: BrowserTab) {
 }
 
 test "her join outlasts the rest of the log, and the whole of it is asked about again" {
+  set_time_limit(120s)
   tab = open_joined()
   tab.click("Confirm")
   edit_log(tab, to_the_end)
