@@ -230,3 +230,53 @@ test "a start, its STOP and the failure that's reported just afterward are one f
   expect tab.is_visible("Stoppage 1 of 1")
   expect tab.texts(css(".figures dd")) == ["4m 54s", "147", count]
 }
+
+// The case packer jams, and the palletizer waits for it until it stops at 07:00.
+fn open_starved(jam_at: Str, starved_at: Str, others: Str) -> BrowserTab {
+  lines: List<Text> = [
+    "{jam_at} PACK ALARM Carton jam", "{starved_at} PAL ALARM Infeed starved", "07:00:00 PAL STOP",
+    "07:09:00 PACK CLEAR", "07:09:50 PAL CLEAR", "07:10:00 PAL RUN", "14:00:00 PAL NOTE End",
+  ]
+  tab = open_after_run([(lines + others.lines().map(it => "{it}")).sorted().join("\n")])
+  go_to(tab, "07:00")
+  tab
+}
+
+const timeout = "06:59:59 PAL ALARM Idle timeout"
+
+test "a palletizer that has been starved for over a minute is still waiting for cases" {
+  tab = open_starved("06:57:30", "06:58:30", each(timeout, "06:56:30 WRAP ALARM Film low"))
+  expect verdict(tab) == ["Case packer: Carton jam", "Good fit"]
+  expect tab.has_text(css(".verdict"), "The palletizer ran out of cases")
+}
+
+test "a wait counts for 15 minutes, unless it's cleared or the palletizer stops meanwhile" {
+  set_time_limit(120s)
+  (jam_at, starved_at, others, cause, badge) = each(
+    ("06:42:00", "06:45:00", "", "Case packer: Carton jam", "Good fit"),
+    ("06:41:59", "06:45:00", "", "Palletizer: Idle timeout", "Only a guess"),
+    ("06:42:00", "06:44:59", "", "Palletizer: Idle timeout", "Good fit"),
+    (
+      "06:42:00",
+      "06:45:00",
+      "06:59:55 PAL CLEAR Infeed starved",
+      "Case packer: Carton jam",
+      "Good fit",
+    ),
+    (
+      "06:42:00",
+      "06:45:00",
+      "06:59:54 PAL CLEAR Infeed starved",
+      "Palletizer: Idle timeout",
+      "Good fit",
+    ),
+    (
+      "06:42:00",
+      "06:45:00",
+      "06:50:00 PAL STOP\n06:51:00 PAL RUN",
+      "Palletizer: Idle timeout",
+      "Good fit",
+    ),
+  )
+  expect verdict(open_starved(jam_at, starved_at, "{timeout}\n{others}")) == [cause, badge]
+}
