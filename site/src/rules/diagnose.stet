@@ -1,7 +1,7 @@
 // Weighs the alarms round a stoppage by their order and the conveyor's layout, and suggests one.
 import ./layout { Line, Side }
 import ./stoppage { Cause, Stoppage }
-import ./timeline { Alarm, are_in_log_order }
+import ./timeline { Alarm, Shift, are_in_log_order }
 
 // The page looks back twice a machine's travel time, and this many seconds more.
 const look_back = 60
@@ -33,12 +33,17 @@ fn Clue.is_fit(self) -> Bool { @standing is :fits | :other_side }
 // What the palletizer's own alarms said as it stopped.
 pub type Complaint = silent | own_fault | waiting_for(Side)
 
+// An alarm by which the palletizer said that it was waiting for this side.
+data Wait { side: Side, alarm: Alarm }
+
 pub data Diagnosis { complaint: Complaint, clues: List<Clue>, suggestion: Clue? }
 
-pub fn Diagnosis.of(stoppage: Stoppage, alarms: [Alarm], line: Line) -> Diagnosis {
+pub fn Diagnosis.of(stoppage: Stoppage, shift: Shift, line: Line) -> Diagnosis {
+  spec awaited = waits_before(stoppage, shift, line)
+
   // An alarm that began after the stoppage is never suggested, even if it's by less than a second.
   claim if result.suggestion is some(clue) {
-    alarms.has(clue.alarm)
+    shift.alarms.has(clue.alarm)
       and clue.alarm.began <= stoppage.from
       and not (clue.alarm.began == stoppage.from and clue.alarm.follows_stop)
   }
@@ -56,7 +61,7 @@ pub fn Diagnosis.of(stoppage: Stoppage, alarms: [Alarm], line: Line) -> Diagnosi
 
   // Those aren't kept by saying nothing. If the palletizer alarmed as it stopped, there's a
   // suggestion.
-  claim every alarm in alarms {
+  claim every alarm in shift.alarms {
     if alarm.tag == line.palletizer
         and alarm.began == stoppage.from
         and not alarm.follows_stop
@@ -65,49 +70,52 @@ pub fn Diagnosis.of(stoppage: Stoppage, alarms: [Alarm], line: Line) -> Diagnosi
     }
   }
 
+  // She's never told that the palletizer wasn't waiting, if it was.
+  claim (result.complaint is :waiting_for(_)) == (awaited.size > 0)
+
   // If the palletizer was waiting for a side and a fault there fits, such a fault is suggested.
-  claim if any alarm in alarms { explains_wait(alarm, stoppage, alarms, line) } {
+  claim if any alarm in shift.alarms { explains_wait(alarm, stoppage, shift, line) } {
     result.suggestion is some(clue)
       and clue.standing == :fits
-      and explains_wait(clue.alarm, stoppage, alarms, line)
+      and explains_wait(clue.alarm, stoppage, shift, line)
   }
 
   // While it was waiting, nothing else is said to fit, so nothing else is a good fit or a rival.
-  claim if any side: Side { was_waiting_for(side, stoppage, alarms, line) } {
+  claim if awaited.size > 0 {
     every clue in result.clues {
-      if clue.standing == :fits { explains_wait(clue.alarm, stoppage, alarms, line) }
+      if clue.standing == :fits { explains_wait(clue.alarm, stoppage, shift, line) }
     }
   }
 
   // Whatever the palletizer said, if any fault fits then the earliest that does is suggested.
-  claim every alarm in alarms {
-    if fits(alarm, stoppage, alarms, line) {
+  claim every alarm in shift.alarms {
+    if fits(alarm, stoppage, shift, line) {
       result.suggestion is some(clue)
         and clue.standing == :fits
-        and if are_in_log_order(alarms)
-            and are_compared(alarm, clue.alarm, stoppage, alarms, line) {
+        and if are_in_log_order(shift.alarms)
+            and are_compared(alarm, clue.alarm, stoppage, shift, line) {
               clue.alarm.entry <= alarm.entry
             }
     }
   }
 
   claim every clue in result.clues {
-    if clue.standing == :fits { fits(clue.alarm, stoppage, alarms, line) }
+    if clue.standing == :fits { fits(clue.alarm, stoppage, shift, line) }
   }
 
   claim if result.suggestion is some(clue) { result.clues.has(clue) }
 
   // She's told of a rival just when a fault fits on another machine too, whichever side it's on.
   claim if result.suggestion is some(clue) {
-    (result.rival() is not none) == any alarm in alarms {
-      alarm.tag != clue.alarm.tag and fits(alarm, stoppage, alarms, line)
+    (result.rival() is not none) == any alarm in shift.alarms {
+      alarm.tag != clue.alarm.tag and fits(alarm, stoppage, shift, line)
     }
   }
 
   // No machine is said to be waiting without one of the line's phrases, and the palletizer is only
   // said to wait for the side that has its phrase.
   claim if result.complaint is :waiting_for(side) {
-    any alarm in alarms {
+    any alarm in shift.alarms {
       alarm.tag == line.palletizer and line.has_phrase_for(side, alarm.text)
     }
   }
@@ -118,44 +126,44 @@ pub fn Diagnosis.of(stoppage: Stoppage, alarms: [Alarm], line: Line) -> Diagnosi
     }
   }
 
-  sides = awaited_sides(stoppage, alarms, line)
-  complaint = find_complaint(sides, stoppage, alarms, line)
-  prove every alarm in alarms {
+  waits = find_waits(stoppage, shift, line)
+  complaint = find_complaint(waits, stoppage, shift.alarms, line)
+  prove every alarm in shift.alarms {
     if complaint is :waiting_for(_) {
-      fits(alarm, stoppage, alarms, line) == explains_wait(alarm, stoppage, alarms, line)
+      fits(alarm, stoppage, shift, line) == explains_wait(alarm, stoppage, shift, line)
     } else {
-      fits(alarm, stoppage, alarms, line) == fits_complaint(alarm, complaint, stoppage, line)
+      fits(alarm, stoppage, shift, line) == fits_complaint(alarm, complaint, stoppage, waits, line)
     }
   }
 
   var clues = List<Clue>(), suggestion: Clue? = none
-  for at, alarm in alarms {
+  for at, alarm in shift.alarms {
     invariant every clue in clues {
-      clue.standing == weigh_by_side(clue.alarm, stoppage, complaint, sides, line)
+      clue.standing == weigh_by_side(clue.alarm, stoppage, complaint, waits, line)
     }
 
-    invariant every clue in clues { clue.is_fit() == fits(clue.alarm, stoppage, alarms, line) }
-    invariant every seen in alarms[..at] {
-      if fits(seen, stoppage, alarms, line) {
+    invariant every clue in clues { clue.is_fit() == fits(clue.alarm, stoppage, shift, line) }
+    invariant every seen in shift.alarms[..at] {
+      if fits(seen, stoppage, shift, line) {
         any clue in clues { clue.alarm == seen }
       }
     }
 
-    invariant every seen in alarms[..at] {
+    invariant every seen in shift.alarms[..at] {
       if is_complaint(seen, stoppage, line) { suggestion is not none }
     }
 
     invariant if suggestion is some(best) { clues.has(best) }
-    invariant every clue in clues { alarms[..at].has(clue.alarm) }
-    invariant every seen in alarms[..at] {
-      if fits_complaint(seen, complaint, stoppage, line) {
+    invariant every clue in clues { shift.alarms[..at].has(clue.alarm) }
+    invariant every seen in shift.alarms[..at] {
+      if fits_complaint(seen, complaint, stoppage, waits, line) {
         suggestion is some(best)
           and best.standing == :fits
-          and if are_in_log_order(alarms) { best.alarm.entry <= seen.entry }
+          and if are_in_log_order(shift.alarms) { best.alarm.entry <= seen.entry }
       }
     }
 
-    standing = weigh_by_side(alarm, stoppage, complaint, sides, line)
+    standing = weigh_by_side(alarm, stoppage, complaint, waits, line)
     if standing == :too_old or alarm.began >= stoppage.to { continue }
     clues.push(Clue { alarm, standing })
 
@@ -164,12 +172,12 @@ pub fn Diagnosis.of(stoppage: Stoppage, alarms: [Alarm], line: Line) -> Diagnosi
     if standing.is_suspect and is_best { suggestion = Clue { alarm, standing } }
   }
 
-  prove every alarm in alarms {
-    if fits(alarm, stoppage, alarms, line)
+  prove every alarm in shift.alarms {
+    if fits(alarm, stoppage, shift, line)
         and suggestion is some(best)
         and best.standing == :fits
-        and are_compared(alarm, best.alarm, stoppage, alarms, line) {
-      fits_complaint(alarm, complaint, stoppage, line)
+        and are_compared(alarm, best.alarm, stoppage, shift, line) {
+      fits_complaint(alarm, complaint, stoppage, waits, line)
     }
   }
 
@@ -178,15 +186,16 @@ pub fn Diagnosis.of(stoppage: Stoppage, alarms: [Alarm], line: Line) -> Diagnosi
 
 // A fault fits if it's on a side that the palletizer was waiting for. If it wasn't waiting, its own
 // alarms fit, and if it had none, a fault on any side does.
-pub spec fn fits(alarm: Alarm, stoppage: Stoppage, alarms: [Alarm], line: Line) -> Bool {
+pub spec fn fits(alarm: Alarm, stoppage: Stoppage, shift: Shift, line: Line) -> Bool {
   opaque
 
-  if any side: Side { was_waiting_for(side, stoppage, alarms, line) } {
-    explains_wait(alarm, stoppage, alarms, line)
-  } else if any own in alarms { is_complaint(own, stoppage, line) } {
+  waits = waits_before(stoppage, shift, line)
+  if waits.size > 0 {
+    explains_wait(alarm, stoppage, shift, line)
+  } else if any own in shift.alarms { is_complaint(own, stoppage, line) } {
     is_complaint(alarm, stoppage, line)
   } else {
-    any side: Side { is_fitting_fault(alarm, side, stoppage, line) }
+    any side: Side { is_fitting_fault(alarm, side, stoppage, waits, line) }
   }
 }
 
@@ -196,53 +205,94 @@ pub spec fn are_compared(
   one: Alarm,
   other: Alarm,
   stoppage: Stoppage,
-  alarms: [Alarm],
+  shift: Shift,
   line: Line,
 ) -> Bool {
   line.machine(one.tag)?.side == line.machine(other.tag)?.side
-    or every side: Side { not was_waiting_for(side, stoppage, alarms, line) }
+    or waits_before(stoppage, shift, line).size == 0
 }
 
-spec fn fits_complaint(alarm: Alarm, complaint: Complaint, stoppage: Stoppage, line: Line) -> Bool {
+spec fn fits_complaint(
+  alarm: Alarm,
+  complaint: Complaint,
+  stoppage: Stoppage,
+  waits: [Wait],
+  line: Line,
+) -> Bool {
   is_own_fault = is_complaint(alarm, stoppage, line) and line.waits_for(alarm.text) is none
   match complaint {
-    :waiting_for(side) => is_fitting_fault(alarm, side, stoppage, line)
+    :waiting_for(side) => is_fitting_fault(alarm, side, stoppage, waits, line)
     :own_fault => is_own_fault
-    :silent => is_own_fault or any side: Side { is_fitting_fault(alarm, side, stoppage, line) }
+    :silent => is_own_fault
+      or any side: Side { is_fitting_fault(alarm, side, stoppage, waits, line) }
   }
 }
 
+// The spec functions from here on have README.md's thresholds, and share none with the code.
 spec fn is_complaint(alarm: Alarm, stoppage: Stoppage, line: Line) -> Bool {
   opaque
 
-  alarm.tag == line.palletizer and timing(alarm, stoppage, 0) == :fits
+  alarm.tag == line.palletizer
+    and has_arrived(alarm, stoppage, 0)
+    and stoppage.from - alarm.began <= 60
 }
 
-spec fn was_waiting_for(side: Side, stoppage: Stoppage, alarms: [Alarm], line: Line) -> Bool {
+// The alarm began early enough for its trouble to reach the palletizer, and wasn't cleared well
+// before the stop.
+spec fn has_arrived(alarm: Alarm, stoppage: Stoppage, travel: Int) -> Bool {
+  travel / 4 <= stoppage.from - alarm.began
+    and not (alarm.began == stoppage.from and alarm.follows_stop)
+    and stoppage.from - (alarm.cleared else stoppage.from) <= travel + 5
+}
+
+spec fn waits_before(stoppage: Stoppage, shift: Shift, line: Line) -> [Wait] {
   opaque
 
-  any alarm in alarms {
-    alarm.tag == line.palletizer
-      and timing(alarm, stoppage, 0) == :fits
-      and line.waits_for(alarm.text) == side
+  shift.alarms.filter_map(it => as_wait(it, stoppage, shift, line))
+}
+
+// A wait counts if it began in the last minute, or in the last 15 with no downtime since.
+spec fn as_wait(alarm: Alarm, stoppage: Stoppage, shift: Shift, line: Line) -> Wait? {
+  lead = stoppage.from - alarm.began
+  has_run_since = every second, state in shift.seconds {
+    if alarm.began <= second < stoppage.from { state == :running }
+  }
+
+  if alarm.tag == line.palletizer
+      and has_arrived(alarm, stoppage, 0)
+      and (lead <= 60 or (lead <= 900 and has_run_since))
+      and line.waits_for(alarm.text) is some(side) {
+    Wait { side, alarm }
+  } else {
+    none
   }
 }
 
 // Whether this is a fault whose timing fits, on a side that the palletizer was waiting for.
-pub spec fn explains_wait(alarm: Alarm, stoppage: Stoppage, alarms: [Alarm], line: Line) -> Bool {
-  any side: Side {
-    was_waiting_for(side, stoppage, alarms, line) and is_fitting_fault(alarm, side, stoppage, line)
-  }
+pub spec fn explains_wait(alarm: Alarm, stoppage: Stoppage, shift: Shift, line: Line) -> Bool {
+  waits = waits_before(stoppage, shift, line)
+  any wait in waits { is_fitting_fault(alarm, wait.side, stoppage, waits, line) }
 }
 
-spec fn is_fitting_fault(alarm: Alarm, side: Side, stoppage: Stoppage, line: Line) -> Bool {
+// A fault may begin twice its travel time and a minute before the stop, or before a wait for its
+// side.
+spec fn is_fitting_fault(
+  alarm: Alarm,
+  side: Side,
+  stoppage: Stoppage,
+  waits: [Wait],
+  line: Line,
+) -> Bool {
   opaque
 
   alarm.tag != line.palletizer
     and line.machine(alarm.tag) is some(machine)
     and machine.side == side
     and line.waits_for(alarm.text) is none
-    and timing(alarm, stoppage, machine.travel) == :fits
+    and has_arrived(alarm, stoppage, machine.travel)
+    and (stoppage.from - alarm.began <= 2 * machine.travel + 60 or any wait in waits {
+      wait.side == side and wait.alarm.began - alarm.began <= 2 * machine.travel + 60
+    })
 }
 
 // An alarm on another machine that fits as well as the suggestion does.
@@ -251,78 +301,95 @@ pub fn Diagnosis.rival(self) -> Clue? {
   @clues.first_where(clue => clue.is_fit() and clue.alarm.tag != best.alarm.tag)
 }
 
-// The sides that the palletizer said it was waiting for, in the order that it said so.
-fn awaited_sides(stoppage: Stoppage, alarms: [Alarm], line: Line) -> List<Side> {
-  claim every side: Side {
-    result.has(side) == was_waiting_for(side, stoppage, alarms, line)
+// What the palletizer said it was waiting for, in the order that it said so.
+fn find_waits(stoppage: Stoppage, shift: Shift, line: Line) -> List<Wait> {
+  claim result == waits_before(stoppage, shift, line)
+  claim every alarm in shift.alarms {
+    if is_complaint(alarm, stoppage, line) and line.waits_for(alarm.text) is not none {
+      result.size > 0
+    }
   }
 
-  own = alarms.filter(it => it.tag == line.palletizer and timing(it, stoppage, 0) == :fits)
-  own.filter_map(it => line.waits_for(it.text))
+  claim every wait in result {
+    shift.alarms.has(wait.alarm)
+      and wait.alarm.tag == line.palletizer
+      and line.waits_for(wait.alarm.text) == wait.side
+  }
+
+  shift.alarms.filter_map(alarm => {
+    if alarm.tag != line.palletizer or timing(alarm, stoppage, 0) != :fits { return none }
+    Wait { side: try line.waits_for(alarm.text), alarm }
+  })
 }
 
 // Waiting comes before a fault of its own, or a stray warning would rule out every other machine.
 // If it waited for several sides, the first that has a fitting fault is the one that counts.
-fn find_complaint(sides: [Side], stoppage: Stoppage, alarms: [Alarm], line: Line) -> Complaint {
-  proved require every side: Side {
-    sides.has(side) == was_waiting_for(side, stoppage, alarms, line)
-  }
-
+fn find_complaint(waits: [Wait], stoppage: Stoppage, alarms: [Alarm], line: Line) -> Complaint {
   claim match result {
-    :waiting_for(side) => was_waiting_for(side, stoppage, alarms, line)
-    else => every side: Side { not was_waiting_for(side, stoppage, alarms, line) }
+    :waiting_for(side) => any wait in waits { wait.side == side }
+    else => waits.size == 0
   }
 
-  claim if any alarm in alarms { explains_wait(alarm, stoppage, alarms, line) } {
-    result is :waiting_for(side)
-      and any alarm in alarms { is_fitting_fault(alarm, side, stoppage, line) }
+  claim every wait in waits {
+    if any alarm in alarms { is_fitting_fault(alarm, wait.side, stoppage, waits, line) } {
+      result is :waiting_for(side)
+        and any alarm in alarms { is_fitting_fault(alarm, side, stoppage, waits, line) }
+    }
   }
 
-  claim (result != :silent) == any alarm in alarms { is_complaint(alarm, stoppage, line) }
+  claim if waits.size == 0 {
+    (result != :silent) == any alarm in alarms { is_complaint(alarm, stoppage, line) }
+  }
 
-  first = sides.first() else {
+  first = waits.first()?.side else {
     has_own = alarms.any(it => it.tag == line.palletizer and timing(it, stoppage, 0) == :fits)
     return if has_own { :own_fault } else { :silent }
   }
 
-  if sides.all(side => side == first) { return :waiting_for(first) }
+  if waits.all(it => it.side == first) { return :waiting_for(first) }
 
   faulty = Side.all.filter(
-    side => sides.has(side)
-      and alarms.any(it => weigh(it, stoppage, :waiting_for(side), line) == :fits)
+    side => waits.any(it => it.side == side)
+      and alarms.any(it => weigh(it, stoppage, :waiting_for(side), waits, line) == :fits)
   )
-  prove every side: Side {
-    faulty.has(side)
-      == (sides.has(side) and any alarm in alarms { is_fitting_fault(alarm, side, stoppage, line) })
+  prove every wait in waits {
+    faulty.has(wait.side)
+      == any alarm in alarms { is_fitting_fault(alarm, wait.side, stoppage, waits, line) }
   }
 
-  :waiting_for(sides.first_where(side => faulty.has(side)) else first)
+  :waiting_for(waits.first_where(it => faulty.has(it.side))?.side else first)
 }
 
-// An alarm on any of the `sides` that the palletizer waited for is weighed as if that were the only
-// one. But a fault that fits there comes after one on the complaint's side.
+// An alarm on any side that the palletizer waited for is weighed as if that were the only one. But
+// a fault that fits there comes after one on the complaint's side.
 fn weigh_by_side(
   alarm: Alarm,
   stoppage: Stoppage,
   complaint: Complaint,
-  sides: [Side],
+  waits: [Wait],
   line: Line,
 ) -> Standing {
-  claim (result == :fits) == fits_complaint(alarm, complaint, stoppage, line)
+  claim (result == :fits) == fits_complaint(alarm, complaint, stoppage, waits, line)
   claim (result is :fits | :other_side)
-    == (fits_complaint(alarm, complaint, stoppage, line)
-      or any side in sides { is_fitting_fault(alarm, side, stoppage, line) })
+    == (fits_complaint(alarm, complaint, stoppage, waits, line)
+      or any wait in waits { is_fitting_fault(alarm, wait.side, stoppage, waits, line) })
 
-  standing = weigh(alarm, stoppage, complaint, line)
+  standing = weigh(alarm, stoppage, complaint, waits, line)
   if standing != :wrong_side { return standing }
   side = line.machine(alarm.tag)?.side else panic("only a machine in the layout has a side")
-  if not sides.has(side) { return standing }
-  on_own_side = weigh(alarm, stoppage, :waiting_for(side), line)
+  if not waits.any(it => it.side == side) { return standing }
+  on_own_side = weigh(alarm, stoppage, :waiting_for(side), waits, line)
   if on_own_side == :fits { :other_side } else { on_own_side }
 }
 
-fn weigh(alarm: Alarm, stoppage: Stoppage, complaint: Complaint, line: Line) -> Standing {
-  claim (result == :fits) == fits_complaint(alarm, complaint, stoppage, line)
+fn weigh(
+  alarm: Alarm,
+  stoppage: Stoppage,
+  complaint: Complaint,
+  waits: [Wait],
+  line: Line,
+) -> Standing {
+  claim (result == :fits) == fits_complaint(alarm, complaint, stoppage, waits, line)
 
   if is_after(alarm, stoppage) { return :after_stop }
   machine = if alarm.tag == line.palletizer { none } else { line.machine(alarm.tag) }

@@ -4,7 +4,7 @@ import ./queue { Queue }
 // The palletizer stops from 07:00:00 to 07:05:00. These lines come before its STOP in the log.
 fn diagnosis_after(lines: [Str]) -> Diagnosis {
   shift = shift_of(["06:00:00 PAL RUN", lines.join("\n"), "07:00:00 PAL STOP", "07:05:00 PAL RUN"])
-  Diagnosis.of(Stoppage { from: 3600, to: 3900 }, shift.alarms, layout.example)
+  Diagnosis.of(Stoppage { from: 3600, to: 3900 }, shift, layout.example)
 }
 
 fn suggested(lines: [Str]) -> Text? { diagnosis_after(lines).suggestion?.alarm.text }
@@ -60,8 +60,7 @@ test "a machine that isn't in the layout is a last resort" {
 test "an alarm after the STOP isn't suggested, even in the same second" {
   shift =
     shift_of(["07:00:00 PAL STOP", "07:00:0{each(0, 1)} PAL ALARM Gate open", "07:05:00 PAL RUN"])
-  diagnosis =
-    Diagnosis.of(Queue.group(shift.seconds, 60).stoppages[0], shift.alarms, layout.example)
+  diagnosis = Diagnosis.of(Queue.group(shift.seconds, 60).stoppages[0], shift, layout.example)
   expect diagnosis.suggestion is none
   expect diagnosis.clues.map(clue => clue.standing) == [:after_stop]
 }

@@ -50,11 +50,11 @@ pub proof fn the_earliest_fit_is_suggested(log: AlarmLog, line: Line, queue: Que
       and review.lost > 0 {
     stop = queue.stoppages[index]
     every alarm in shift.alarms {
-      if fits(alarm, stop, shift.alarms, line) {
+      if fits(alarm, stop, shift, line) {
         review.diagnosis.suggestion is some(clue)
           and review.proposal() == clue.cause()
-          and fits(clue.alarm, stop, shift.alarms, line)
-          and if are_compared(alarm, clue.alarm, stop, shift.alarms, line) {
+          and fits(clue.alarm, stop, shift, line)
+          and if are_compared(alarm, clue.alarm, stop, shift, line) {
             clue.alarm.entry <= alarm.entry and clue.alarm.began <= alarm.began
           }
       }
@@ -68,8 +68,8 @@ pub proof fn a_good_fit_has_no_rival(queue: Queue, index: Size, shift: Shift, li
   claim if Review.of(queue, index, shift, line) returns review and review.suspect() is some(clue) {
     stop = queue.stoppages[index]
     (strength(review) == :good)
-      == (fits(clue.alarm, stop, shift.alarms, line) and every alarm in shift.alarms {
-        if fits(alarm, stop, shift.alarms, line) { alarm.tag == clue.alarm.tag }
+      == (fits(clue.alarm, stop, shift, line) and every alarm in shift.alarms {
+        if fits(alarm, stop, shift, line) { alarm.tag == clue.alarm.tag }
       })
   }
 }

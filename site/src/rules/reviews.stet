@@ -64,10 +64,10 @@ pub fn Review.of(queue: Queue, index: Size, shift: Shift, line: Line) -> Review 
   // If a fault fits on a side that the palletizer was waiting for, she's asked to confirm one that
   // does.
   claim if result.lost > 0
-      and any alarm in shift.alarms { explains_wait(alarm, result.stoppage, shift.alarms, line) } {
+      and any alarm in shift.alarms { explains_wait(alarm, result.stoppage, shift, line) } {
     result.diagnosis.suggestion is some(clue)
       and result.proposal() == clue.cause()
-      and explains_wait(clue.alarm, result.stoppage, shift.alarms, line)
+      and explains_wait(clue.alarm, result.stoppage, shift, line)
   }
 
   claim result.index == index and result.has_own_figures(queue, shift, line)
@@ -81,7 +81,7 @@ pub fn Review.of(queue: Queue, index: Size, shift: Shift, line: Line) -> Review 
     overrun: overrun(stop, queue.seconds),
     output: lost_output(stop, shift, line),
     failed_restarts: shift.failed_restarts(stop),
-    diagnosis: Diagnosis.of(stop, shift.alarms, line),
+    diagnosis: Diagnosis.of(stop, shift, line),
   }
 }
 
