@@ -97,7 +97,8 @@ The proofs begin once the log's text has been read, and end with the figures and
 
 **After a STOP or a failed restart, every second until the next run, or the log's end, is downtime.** No other second is. A log is refused just when it's over 24 hours long, or never says whether the palletizer is running (timeline.stet).
 
-**When the palletizer was waiting for one side and a fault there fits, the suggestion is a fault on that side.** "How a cause is suggested", below, says what fits. For any stoppage that needs an answer (diagnose.stet, promises.stet):
+**When the palletizer was waiting for one side and a fault there fits, the suggestion is a fault on that side.** "How a cause is suggested", below, says which waits count, for up to 15 minutes, and what fits. For any stoppage that needs an answer (diagnose.stet, promises.stet):
+- The palletizer is said to have been waiting just when it has a wait that counts.
 - The suggestion is the earliest fault that fits on its side. If the palletizer wasn't waiting, it's the earliest of all that fit.
 - It's called a "Good fit" just when it fits and no other machine's fault does.
 - An alarm that was cleared well before the stop is never suggested. Each ALARM line is an alarm, which ends at its first CLEAR (timeline.stet).
@@ -144,7 +145,9 @@ History's print styles are tested in Chromium, and nothing has been tried on a p
 
 ## How a cause is suggested
 
-The palletizer's own alarms say whether it was waiting for cases, for pallets or for room, and so which side to look on. The suggestion is the earliest fault on that side whose timing fits its machine's distance: from a quarter of its travel time before the stop, to twice that time and a minute. If none fits, the page offers the next best as "Only a guess", or nothing. These thresholds are judgment, and haven't been tuned on a real line.
+The palletizer's own alarms say whether it was waiting for cases, for pallets or for room, and so which side to look on. The suggestion is the earliest fault on that side whose timing fits its machine's distance: from a quarter of its travel time before the stop, to twice that time and a minute before it, or before that side's earliest wait that counts. If none fits, the page offers the next best as "Only a guess", or nothing. These thresholds are judgment, and haven't been tuned on a real line.
+
+A wait of the palletizer's counts if it began in the minute before the stop, or up to 15 minutes before with no downtime between, unless it was cleared well before the stop. An older one doesn't count, even if it's still on. The palletizer's other alarms, and other machines' waits, are timed from the stop alone.
 
 An alarm says that its machine is waiting if one of the line's phrases is anywhere in its text, in any capitals. The example line has these:
 

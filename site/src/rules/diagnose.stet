@@ -1,10 +1,14 @@
 // Weighs the alarms round a stoppage by their order and the conveyor's layout, and suggests one.
-import ./layout { Line, Side }
+import ./layout { Line, Machine, Side, Travel }
+import ./queue { is_running }
 import ./stoppage { Cause, Stoppage }
 import ./timeline { Alarm, Shift, are_in_log_order }
 
 // The page looks back twice a machine's travel time, and this many seconds more.
 const look_back = 60
+
+// The palletizer may idle this many seconds before it stops for what it's waiting for.
+const longest_wait = 15 * 60
 
 // An alarm can flicker off this many seconds before the stop that it causes.
 const flicker = 5
@@ -268,6 +272,10 @@ spec fn as_wait(alarm: Alarm, stoppage: Stoppage, shift: Shift, line: Line) -> W
   }
 }
 
+spec fn are_waits(waits: [Wait], line: Line) -> Bool {
+  every wait in waits { line.waits_for(wait.alarm.text) == wait.side }
+}
+
 // Whether this is a fault whose timing fits, on a side that the palletizer was waiting for.
 pub spec fn explains_wait(alarm: Alarm, stoppage: Stoppage, shift: Shift, line: Line) -> Bool {
   waits = waits_before(stoppage, shift, line)
@@ -310,14 +318,15 @@ fn find_waits(stoppage: Stoppage, shift: Shift, line: Line) -> List<Wait> {
     }
   }
 
-  claim every wait in result {
-    shift.alarms.has(wait.alarm)
-      and wait.alarm.tag == line.palletizer
-      and line.waits_for(wait.alarm.text) == wait.side
+  claim are_waits(result, line) and every wait in result {
+    shift.alarms.has(wait.alarm) and wait.alarm.tag == line.palletizer
   }
 
   shift.alarms.filter_map(alarm => {
-    if alarm.tag != line.palletizer or timing(alarm, stoppage, 0) != :fits { return none }
+    if alarm.tag != line.palletizer { return none }
+    is_idling = 0 <= stoppage.from - alarm.began <= longest_wait
+      and is_running(shift.seconds, alarm.began, stoppage.from)
+    if timing(alarm, stoppage, 0, goes_with_wait: is_idling) != :fits { return none }
     Wait { side: try line.waits_for(alarm.text), alarm }
   })
 }
@@ -325,6 +334,7 @@ fn find_waits(stoppage: Stoppage, shift: Shift, line: Line) -> List<Wait> {
 // Waiting comes before a fault of its own, or a stray warning would rule out every other machine.
 // If it waited for several sides, the first that has a fitting fault is the one that counts.
 fn find_complaint(waits: [Wait], stoppage: Stoppage, alarms: [Alarm], line: Line) -> Complaint {
+  proved require are_waits(waits, line)
   claim match result {
     :waiting_for(side) => any wait in waits { wait.side == side }
     else => waits.size == 0
@@ -348,16 +358,21 @@ fn find_complaint(waits: [Wait], stoppage: Stoppage, alarms: [Alarm], line: Line
 
   if waits.all(it => it.side == first) { return :waiting_for(first) }
 
-  faulty = Side.all.filter(
-    side => waits.any(it => it.side == side)
-      and alarms.any(it => weigh(it, stoppage, :waiting_for(side), waits, line) == :fits)
-  )
-  prove every wait in waits {
-    faulty.has(wait.side)
-      == any alarm in alarms { is_fitting_fault(alarm, wait.side, stoppage, waits, line) }
-  }
-
+  faulty = Side.all.filter(side => has_fitting_fault(side, stoppage, alarms, waits, line))
   :waiting_for(waits.first_where(it => faulty.has(it.side))?.side else first)
+}
+
+fn has_fitting_fault(
+  side: Side,
+  stoppage: Stoppage,
+  alarms: [Alarm],
+  waits: [Wait],
+  line: Line,
+) -> Bool {
+  proved require are_waits(waits, line)
+  claim result == any alarm in alarms { is_fitting_fault(alarm, side, stoppage, waits, line) }
+
+  alarms.any(it => weigh(it, stoppage, :waiting_for(side), waits, line) == :fits)
 }
 
 // An alarm on any side that the palletizer waited for is weighed as if that were the only one. But
@@ -369,6 +384,7 @@ fn weigh_by_side(
   waits: [Wait],
   line: Line,
 ) -> Standing {
+  proved require are_waits(waits, line)
   claim (result == :fits) == fits_complaint(alarm, complaint, stoppage, waits, line)
   claim (result is :fits | :other_side)
     == (fits_complaint(alarm, complaint, stoppage, waits, line)
@@ -389,11 +405,18 @@ fn weigh(
   waits: [Wait],
   line: Line,
 ) -> Standing {
+  proved require are_waits(waits, line)
   claim (result == :fits) == fits_complaint(alarm, complaint, stoppage, waits, line)
 
   if is_after(alarm, stoppage) { return :after_stop }
   machine = if alarm.tag == line.palletizer { none } else { line.machine(alarm.tag) }
-  by_timing = timing(alarm, stoppage, machine?.travel else 0)
+  goes_with_wait = if machine is some(other) {
+    leads_to_wait(alarm, other, waits, line)
+  } else {
+    waits.any(it => it.alarm == alarm)
+  }
+
+  by_timing = timing(alarm, stoppage, machine?.travel else 0, goes_with_wait: goes_with_wait)
   if not by_timing.is_suspect { return by_timing }
   if not line.knows(alarm.tag) { return :off_layout }
 
@@ -407,21 +430,33 @@ fn weigh(
   if is_stray and by_timing == :fits { :stray } else { by_timing }
 }
 
+// Whether this is a fault that isn't too old to have begun a wait for its machine's side.
+fn leads_to_wait(alarm: Alarm, machine: Machine, waits: [Wait], line: Line) -> Bool {
+  waits.any(it => it.side == machine.side and it.alarm.began - alarm.began <= reach(machine.travel))
+    and line.waits_for(alarm.text) is none
+}
+
+fn reach(travel: Travel) -> Int { 2 * travel + look_back }
+
 fn is_after(alarm: Alarm, stoppage: Stoppage) -> Bool {
   alarm.began + Int(alarm.follows_stop) > stoppage.from
 }
 
-// An alarm's standing by the clock alone, on a machine that's `travel` seconds away.
-fn timing(alarm: Alarm, stoppage: Stoppage, travel: layout.Travel) -> Standing {
-  // These are README.md's thresholds, which all the claims about a fitting fault rest on.
+// An alarm's standing by the clock alone, on a machine that's `travel` seconds away. One that goes
+// with a wait is never too old.
+fn timing(
+  alarm: Alarm,
+  stoppage: Stoppage,
+  travel: Travel,
+  goes_with_wait: Bool = false,
+) -> Standing {
   claim (result == :fits)
-    == (travel / 4 <= stoppage.from - alarm.began <= 2 * travel + 60
-      and not (alarm.began == stoppage.from and alarm.follows_stop)
-      and stoppage.from - (alarm.cleared else stoppage.from) <= travel + 5)
+    == (has_arrived(alarm, stoppage, travel)
+      and (goes_with_wait or stoppage.from - alarm.began <= 2 * travel + 60))
 
   if is_after(alarm, stoppage) { return :after_stop }
   lead = stoppage.from - alarm.began
-  if lead > 2 * travel + look_back {
+  if lead > reach(travel) and not goes_with_wait {
     ended_during = alarm.cleared is some(end) and stoppage.from < end <= stoppage.to
     return if ended_during { :long_standing } else { :too_old }
   }

@@ -147,3 +147,32 @@ test "a wait points to the side that has what it's for, and otherwise to no side
   expect blamed_after(each(text, text.upper_ascii())) == awaited.culprit
   expect blamed_after("Waiting for {code}") == "PAL"
 }
+
+test "a fault is timed from its own side's earliest wait, however short, and a mere wait isn't" {
+  (lines, cause) = each(
+    ("06:56:58 PACK ALARM Jam\n06:59:58 PAL ALARM Starved", "Jam"),
+    ("06:56:57 PACK ALARM Jam\n06:59:58 PAL ALARM Starved", "Starved"),
+    ("06:47:00 PACK ALARM Jam\n06:50:00 PAL ALARM Starved\n06:59:58 PAL ALARM No cases", "Jam"),
+    (
+      "06:49:00 PACK ALARM Jam\n06:50:00 PAL ALARM No pallet\n06:59:58 PAL ALARM Starved",
+      "No pallet",
+    ),
+    ("06:49:00 PACK ALARM Jam\n06:50:00 PAL ALARM Starved\n06:58:54 PACK CLEAR", "Starved"),
+    ("06:49:00 PACK ALARM No cases\n06:50:00 PAL ALARM Starved", "Starved"),
+  )
+  expect suggested([lines]) == cause
+}
+
+test "downtime since a wait began, even in a break, rules it out only if it's over a minute old" {
+  (began, is_waiting) = each(("09:08:59", false), ("09:09:00", true))
+  shift = shift_of([
+    "{began} PAL ALARM Starved",
+    "09:09:10 PAL STOP",
+    "09:09:11 PAL RUN",
+    "09:10:00 PAL STOP",
+    "09:20:00 PAL RUN",
+  ])
+  stop = Queue.group(shift.seconds, 10).stoppages[1]
+  expect (Diagnosis.of(stop, shift, layout.example).complaint == :waiting_for(:upstream))
+    == is_waiting
+}

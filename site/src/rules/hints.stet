@@ -19,8 +19,7 @@ pub fn to_split(review: Review, shift: Shift, line: Line) -> Text? {
   whole = review.stoppage
   for from in whole.from + 1..whole.to {
     if shift.seconds[from - 1] != :running or shift.seconds[from] == :running { continue }
-    clue =
-      Diagnosis.of(Stoppage { from, to: whole.to }, shift, line).suggestion else continue
+    clue = Diagnosis.of(Stoppage { from, to: whole.to }, shift, line).suggestion else continue
     if clue.standing == :fits
         and clue.alarm.began > whole.from
         and review.suspect()?.alarm.tag != clue.alarm.tag {
