@@ -231,21 +231,75 @@ test "a reopened shift's overlap is checked when it's kept again" {
   expect totals(tab) == totals_of_both
 }
 
-test "a stop that's in both logs is refused until it's taken out of one, so History counts it once" {
-  set_time_limit(120s)
-  stop = dated("2027-01-04", "14:00:00 PAL ALARM Jam\n14:00:00 PAL STOP\n14:02:00 PAL RUN")
-  tab = open_after(["{day_shift}\n{stop}"])
-  keep_log(tab, "{late_shift}\n{stop}")
-  expect refusals(tab) == [
-    since(
-      "it and {day_named}, both have the palletizer stopped at 14:00:00. Edit a log so that no stopped time is in both, or History would count it twice"
-    ),
-  ]
-  for label in ["Cancel", "History"] { tab.click(label) }
+// One panel wrote both logs, so both have this stop.
+const shared_jam = dated("2027-01-04", "13:59:00 PACK ALARM Carton jam\n14:00:00 PAL STOP")
 
-  expect totals(tab) == "12m 00s, 12m 00s, 0s, 0s, 360"
-  edit_log(tab, late_shift)
-  keep(tab)
+// Adds that stop to a log, with the RUN that ends it if `run_at` isn't empty.
+fn with_shared_jam(log: Str, run_at: Str) -> Text {
+  run = if run_at.is_empty() { "" } else { "\n2027-01-04 {run_at} PAL RUN" }
+  "{log}\n{shared_jam}{run}".lines().sorted().join("\n")
+}
+
+fn downloaded(tab: BrowserTab) -> List<Text> {
+  tab.click("Download CSV")
+  tab.downloads()[0].body.utf8_lossy().lines()[1..].map(it => "{it}")
+}
+
+fn left_out(length: Str) -> Text {
+  "History has left out {length} as repeated. A second that several shifts have as stopped goes to the one that began first."
+}
+
+test "a stop that's in both logs is kept with both, and History counts it once, for the earlier" {
+  set_time_limit(300s)
+  (is_late_first, late_answer) = each((false, "Confirm"), (true, "Confirm"), (false, "Can’t tell"))
+  tab = open_tab("/")
+  for is_late in [is_late_first, not is_late_first] {
+    paste(tab, with_shared_jam(if is_late { late_shift } else { day_shift }, "14:02:00"))
+    tab.click(if is_late { late_answer } else { "Confirm" })
+    answer_all(tab)
+    keep(tab)
+    expect refusals(tab) == []
+  }
+
   tab.click("History")
+  expect listed(tab)
+    == ["2027-01-04, 13:58 to 22:03, 7m 00s", "2027-01-04, 06:00 to 14:04, 12m 00s"]
+  expect tab.texts(css(".repeated")) == [left_out("2m 00s")]
+  expect tab.has_text(css(".covered"), "with 16h 09m 00s logged")
   expect totals(tab) == "17m 00s, 17m 00s, 0s, 0s, 510"
+  expect rows(tab)
+    == ["Case packer: Carton jam 2 12m 00s 360 45s", "Stretch wrapper: Film break 1 5m 00s 150 19s"]
+  expect downloaded(tab) == [
+    "2027-01-04,07:10:00,Case packer: Carton jam,600,0,300",
+    "2027-01-04,14:00:00,Case packer: Carton jam,120,0,60",
+    "2027-01-04,16:00:00,Stretch wrapper: Film break,300,0,150",
+  ]
+
+  tab.click("Remove 2027-01-04, 06:00 to 14:04")
+  tab.click("Remove it")
+  expect tab.texts(css(".repeated")) == []
+  expect totals(tab)
+    == if late_answer == "Confirm" {
+      "7m 00s, 7m 00s, 0s, 0s, 210"
+    } else {
+      "7m 00s, 5m 00s, 2m 00s, 0s, 210"
+    }
+}
+
+test "a stop that runs on past the earlier log's end keeps its other seconds in the later shift" {
+  set_time_limit(120s)
+  tab = open_tab("/")
+  keep_log(tab, with_shared_jam(day_shift, ""))
+  keep_log(tab, with_shared_jam(late_shift, "14:20:00"))
+  expect refusals(tab) == []
+  tab.click("History")
+  expect totals(tab) == "35m 00s, 35m 00s, 0s, 0s, 1,050"
+  expect tab.texts(css(".repeated")) == [left_out("4m 00s")]
+  expect rows(tab)[0] == "Case packer: Carton jam 3 30m 00s 900 1m 51s"
+  expect downloaded(tab)[1..3] == [
+    "2027-01-04,14:00:00,Case packer: Carton jam,240,0,120",
+    "2027-01-04,14:04:00,Case packer: Carton jam,960,0,480",
+  ]
+  tab.click("Reopen 2027-01-04, 13:58 to 22:03")
+  expect tab.texts(css(".queue-row"))[0] == "Case packer: Carton jam 14:00 · 20m 00s"
 }
