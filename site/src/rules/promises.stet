@@ -4,6 +4,7 @@ import time
 import ./alarm_log { AlarmLog, Entry }
 import ./carrying { reopen }
 import ./diagnose { are_compared, fits }
+import ./halts { are_halts_of }
 import ./kept as keeping { Kept }
 import ./layout { Line }
 import ./logged { is_halt, logged_output, second_of }
@@ -144,6 +145,28 @@ pub proof fn kept_downtime_is_the_logs(
       and Kept.of(id, date, log, line, shift, all, queue.joins) returns kept {
     every second, state in shift.seconds {
       kept.is_down_at(kept.begins() + second) == (state != :running)
+    }
+  }
+}
+
+// History sees just the stopped seconds that a stoppage was kept with, each at the rate of its
+// moment, and they add up to its figures. That holds however the queue was split or joined.
+pub proof fn kept_seconds_are_the_shifts(
+  id: Str,
+  date: time.Date,
+  log: Str,
+  line: Line,
+  shift: Shift,
+  queue: Queue,
+) {
+  require queue.seconds == shift.seconds
+  claim if review_all(queue, shift, line) returns all
+      and Kept.of(id, date, log, line, shift, all, queue.joins) returns kept {
+    every loss in kept.losses {
+      if kept.halts(loss) returns halts {
+        loss.is_sum_of(halts)
+          and are_halts_of(halts, loss.stoppage.from, loss.stoppage.to, shift, line)
+      }
     }
   }
 }
