@@ -45,11 +45,10 @@ When a STOP ends a start's run, the first failure that's reported within five se
 A shift may overlap each kept one by up to 15 minutes. The overlap is the time that both logs cover, in whole seconds. It's refused, and the earliest kept shift that stands in its way is named, if:
 - The overlap is longer. The message gives its length and the limit.
 - Either log lies wholly within the other, however short it is. That includes the same start or the same end, and so a copy.
-- Both logs have the palletizer stopped in the same second, even in a planned break. The message gives the first such second, and she can keep the shift once no stopped time is in both logs.
-
-**Open question for the owner:** which shift should have a stop that's in both logs? The ticket allows any overlap of up to 15 minutes, and doesn't say. Keeping both would count those seconds twice, and taking them from one would change a kept shift's figures. Either breaks a rule below, so for now that shift is refused.
 
 **History** covers the kept shifts dated From to To, inclusive: at first, the seven days that end on the latest one's date. A shift over midnight counts whole on its date. History lists those shifts, and has the Ranking's totals, rows, note and printing for all of them together. Cases are added exactly, and each figure is then rounded once. Its download has a row for each stoppage, oldest first.
+
+A second that several of those shifts have as stopped counts once. It goes to the one that began first, with that shift's answer, rate and breaks. A later shift's stoppage keeps its other seconds, and its line in the download starts at the first of them. With none left, it isn't counted and has no line. The list of shifts still gives each one's own downtime, so History says under it how much it left out as repeated. The days that are compared with are worked out in the same way, by themselves.
 
 Causes share a row if their tags match, and their words differ only as those that a shift ranks as one may: in capitals, in spaces at the ends, or in how an accent was typed. The row is named as in the latest of these shifts that has it.
 
@@ -70,7 +69,8 @@ These must always hold:
 
 Where the tickets were silent:
 - A log of one second's lines lies within a shift even at that shift's very start or end.
-- If just one of two logs has a stop in their overlap, it counts for that shift. If a kept log can no longer be read, the short runs inside its stoppages are taken as stopped for this check.
+- If just one of two logs has a stop in their overlap, it counts for that shift. A second that three shifts have is left out twice.
+- An older version didn't store which seconds a stoppage is made of, so for its shifts they come from the log. If that no longer gives the stoppage's figures, its lost time is taken to come first, at an even rate, and then its break.
 - Each shift keeps its whole logged time, so an overlap is in the logged hours of both.
 - History's dates follow the latest shift until she changes one, and start afresh each time that she opens History.
 - Its download names each cause as its row does, so it follows "Count as". Each line's cases are rounded by themselves.
@@ -118,13 +118,13 @@ Looking up a machine's side and distance by its tag is only tested.
 
 ### History
 
-**Every stopped second of the shifts that History covers is counted exactly once.** A kept shift has all of its queue's downtime and lost cases, and History takes just the shifts that are dated in its days. Its rows, planned breaks and unexplained time add up to those shifts' downtime. Each cause that cost any time is in just one row, which has its own stoppages' time, count and cases (promises.stet, periods.stet, history.stet). History adds up whole shifts, so it relies on the overlap check below to keep a stopped second out of two of them.
+**Every stopped second of the shifts that History covers is counted exactly once.** A kept shift has all of its queue's stopped seconds and lost cases, and History takes just the shifts that are dated in its days, oldest first. Each stoppage is counted with its own answer, and with just those of its seconds that no earlier one of these shifts has as stopped. The rows, planned breaks and unexplained time add up to all that's counted. Each cause that cost any time is in just one row, which has its own stoppages' time, count and cases (promises.stet, periods.stet, repeats.stet, history.stet). Finding the seconds of a shift that an older version kept is only tested.
 
 **"Count as" never changes any of the five totals.** It moves just the chosen row and what's under it, and "Separate" moves just one cause (history.stet, links.stet).
 
-**A shift that overlaps any kept one by more than 15 minutes is never kept.** Only the check is proved. It objects just when the overlap is longer than that, one log lies within the other, or both have the palletizer stopped in the same second. It finds the earliest shift that's in the way (kept.stet, promises.stet). Working out each shift's start and end from its date and times is only tested, and so is that Keep obeys the check.
+**A shift that overlaps any kept one by more than 15 minutes is never kept.** Only the check is proved. It objects just when the overlap is longer than that, or one log lies within the other. It finds the earliest shift that's in the way (kept.stet). Working out each shift's start and end from its date and times is only tested, and so is that Keep obeys the check.
 
-**A reopened shift has the stoppages, answers and joins that it was kept with** (promises.stet). This, and the check for a shared stop, assume that the page still reads the shift's log as it did then.
+**A reopened shift has the stoppages, answers and joins that it was kept with** (promises.stet). This assumes that the page still reads the shift's log as it did then.
 
 **Time lost per logged hour is rounded to the nearest second, halves up.** The days that it's compared with are as many, and come just before. A row is "Gone" just when its cause cost time only in those days (trends.stet, periods.stet).
 
@@ -138,7 +138,7 @@ Looking up a machine's side and distance by its tag is only tested.
 - Which day an edited log with no dates is lined up on, that an edit keeps a split that has no answer, and that it joins nothing more than it has to. Also finding the joins of a shift that an older version saved, and which answers are kept when the saved stoppages don't fit the log.
 - That keeping, reopening, removing and Undo never lose or double a shift, even with two tabs or full storage, and that a kept shift's figures don't change. REVIEWS.md has two cases where a reopened shift's work is lost.
 - What a refusal says, and that a refused shift stays open and leaves History alone.
-- History's first dates, its rows' names, the order of its download, its logged time, and "Worse", "Better", "Same" and "New".
+- History's first dates, its rows' names, its download, its logged time, how much it says was repeated, and "Worse", "Better", "Same" and "New".
 - That the page hands the right things to the rules (session.stet), and all that it draws, saves and exports, including the order "By cases".
 
 History's print styles are tested in Chromium, and nothing has been tried on a printer. With 270 shifts of the sample's size, History opened in 0.2 seconds there, and answering took no longer. That was measured by hand.

@@ -4,6 +4,7 @@ import ./history { report_on, row_of }
 import ./kept { Kept }
 import ./links as linking { Links }
 import ./ranking { Report }
+import ./repeats { count_once }
 import ./reviews { whole_cases }
 import ./timeline { clock_at }
 import ./wording { duration }
@@ -47,7 +48,8 @@ pub fn spreadsheet(report: Report) -> Text {
   finish(edit sheet)
 }
 
-// A row for each stoppage, under the name that it's ranked by. `shifts` has the oldest first.
+// A row for each stoppage that's counted, under the name that it's ranked by. `shifts` has the
+// oldest first.
 pub fn stoppage_sheet(shifts: [Kept], links: Links) -> Text {
   names = Map.of(report_on(shifts, links).ranks, it => (it.cause, it.name))
   var sheet = csv.Writer.for_people(',')
@@ -55,7 +57,7 @@ pub fn stoppage_sheet(shifts: [Kept], links: Links) -> Text {
 
   // Shifts may overlap, so a later shift's stoppage can come before an earlier one's.
   var rows = List<(Int, List<Text>)>()
-  for shift in shifts {
+  for shift in count_once(shifts) {
     for loss in shift.losses {
       start = shift.start + loss.stoppage.from
       cause: Text = match row_of(loss, links) {

@@ -3,13 +3,14 @@ import ./kept { Kept, Loss }
 import ./ledger as ledgers { Ledger }
 import ./links as linking { Links }
 import ./ranking { Rank, Report }
+import ./repeats { count_once }
 import ./reviews { Output, is_nearest_case, whole_cases }
 import ./stoppage { Answer, Cause }
 import ./wording { cause_name }
 
 // `shifts` has the oldest first. A row's `cause` is its key, and not as she spelled it.
 pub fn report_on(shifts: [Kept], links: Links) -> Report {
-  spec all = shifts.flat_map(it => it.losses)
+  spec all = count_once(shifts).flat_map(it => it.losses)
 
   // The five totals follow from the shifts alone, so "Count as" can't change them.
   claim result.downtime == all.sum(it => it.lost) + all.sum(it => it.on_break)
@@ -38,9 +39,10 @@ pub fn report_on(shifts: [Kept], links: Links) -> Report {
     it.output
   }))
 
-  losses = shifts.flat_map(it => it.losses)
+  counted = count_once(shifts)
+  losses = counted.flat_map(it => it.losses)
   Report {
-    ranks: rank(tally(losses, links), row_names(shifts, links)),
+    ranks: rank(tally(losses, links), row_names(counted, links)),
     ledger: ledger_of(losses),
     downtime: losses.sum(it => it.lost) + losses.sum(it => it.on_break),
     cases: whole_cases(losses.sum(it => it.output)),

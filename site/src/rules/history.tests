@@ -41,6 +41,7 @@ data Stop { given: Given, lost: Few, on_break: Few, rate: u16 }
 // Each shift has its own name for the case packer, so that a row's name tells which it came from.
 fn drawn_shift(number: Int, stops: [Stop]) -> Kept {
   var shift = kept_of("2027-01-04", "06:00 PAL RUN")
+  shift.date = shift.date.plus_days(number) else panic("that's on the calendar")
   shift.line.machines[2].name = "Packer {number}"
   for stop in stops {
     answer: Answer = match stop.given {

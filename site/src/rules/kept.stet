@@ -6,7 +6,7 @@ import ./alarm_log { AlarmLog }
 import ./halts { Halt, Spell, are_halts_of, halts_in, pack, unpack, unpacked }
 import ./layout { Line }
 import ./reviews { Output, Review }
-import ./stoppage { Join, State, Stoppage }
+import ./stoppage { Join, Stoppage }
 import ./timeline { Shift }
 
 // A panel's export is seldom cut on the hour, so two shifts' logs may both cover this long.
@@ -121,11 +121,7 @@ pub fn Kept.is_too_far_into(self, other: Kept) -> Bool {
 }
 
 // Why a shift can't be kept beside another.
-pub type Obstacle =
-  | lies_within
-  | encloses
-  | long_overlap
-  | shared_stop(moment: Int)  // The first second that both have as downtime, counted from 1970.
+pub type Obstacle = lies_within | encloses | long_overlap
 
 pub data Clash { other: Kept, why: Obstacle }
 
@@ -138,13 +134,10 @@ pub fn Kept.clash(self, others: [Kept]) -> Clash? {
     }
   }
 
-  // If it may be kept, then none of its downtime is in History already, and nor is a copy of it.
+  // If it may be kept, then History has no copy of it.
   claim if result is none {
     every other in others {
-      (other.date != @date or other.start != @start or other.length != @length)
-        and every moment in @begins()..@ends() {
-          not (@is_down_at(moment) and other.is_down_at(moment))
-        }
+      other.date != @date or other.start != @start or other.length != @length
     }
   }
 
@@ -157,52 +150,19 @@ pub fn Kept.clash(self, others: [Kept]) -> Clash? {
   Clash { other, why: try @obstacle(other) }
 }
 
-// One begins and ends before the other does, and ends at most 15 minutes after the other begins.
-// No second is downtime in both.
-spec fn Kept.may_be_beside(self, other: Kept) -> Bool {
-  (@leads(other) or other.leads(self))
-    and every moment: Int { not (@is_down_at(moment) and other.is_down_at(moment)) }
-}
+spec fn Kept.may_be_beside(self, other: Kept) -> Bool { @leads(other) or other.leads(self) }
 
+// It begins and ends before the next does, and ends at most 15 minutes after that one begins.
 spec fn Kept.leads(self, next: Kept) -> Bool {
   @begins() < next.begins() and @ends() < next.ends() and @ends() - next.begins() <= 900
-}
-
-pub spec fn Kept.is_down_at(self, moment: Int) -> Bool {
-  @begins() <= moment < @ends() and @is_down(@states(), moment)
 }
 
 fn Kept.obstacle(self, other: Kept) -> Obstacle? {
   if @lies_within(other) { return :lies_within }
   if other.lies_within(self) { return :encloses }
-  if @is_too_far_into(other) { return :long_overlap }
-
-  // History adds whole shifts together, so it would count a second that both were stopped in twice.
-  :shared_stop(try @first_shared_stop(other))
+  if @is_too_far_into(other) { :long_overlap } else { none }
 }
 
 fn Kept.lies_within(self, other: Kept) -> Bool {
   other.begins() <= @begins() and @ends() <= other.ends()
-}
-
-fn Kept.first_shared_stop(self, other: Kept) -> Int? {
-  if @overlap(other) == 0 { return none }
-  (ours, theirs) = (@states(), other.states())
-  for moment in max(@begins(), other.begins())..min(@ends(), other.ends()) {
-    if @is_down(ours, moment) and other.is_down(theirs, moment) { return moment }
-  }
-
-  none
-}
-
-// A stoppage may have runs inside it, and only the log says when they were. This is empty if the
-// log can no longer be read.
-fn Kept.states(self) -> List<State> {
-  Shift.replay(AlarmLog.read(@log), @line).seconds catch _ { [] }
-}
-
-// Each second of a stoppage is downtime, unless `states` has it as running.
-fn Kept.is_down(self, states: [State], moment: Int) -> Bool {
-  second = moment - @begins()
-  states.get(second) != some(:running) and @losses.any(it => it.stoppage.covers(second))
 }

@@ -43,48 +43,6 @@ test "a log of one line can't be kept twice, or inside another shift, even at it
   expect kept_of("2026-12-28", "14:00:01 PAL RUN").clash([whole, brief]) is none
 }
 
-// The time on the clock that a shift is refused for, if it shares a stop.
-fn shared_at(shift: Kept, other: Kept) -> Text? {
-  found = try shift.clash([other])
-  :shared_stop(moment) = found.why else panic("nothing else is in its way")
-  timeline.clock_at(moment)
-}
-
-const restarted = """
-  16:00:00 PAL RUN
-  23:59:00 PAL STOP
-  00:01:00 PAL RUN
-  00:01:30 PAL STOP
-  00:04:00 PAL NOTE End
-  """
-
-test "two shifts can't both have one second as downtime, though one may stop where the other ran" {
-  (from, to, shared) = each(
-    ("00:00:00", "00:00:01", some("00:00:00")),
-    ("00:01:00", "00:01:30", none),
-    ("00:01:00", "00:01:31", some("00:01:30")),
-    ("00:03:59", "00:10:00", some("00:03:59")),
-    ("00:04:00", "00:10:00", none),
-  )
-  first = kept_of("2027-01-04", restarted)
-  next = kept_of("2027-01-05", "00:00 PAL RUN\n{from} PAL STOP\n{to} PAL RUN\n08:00 PAL NOTE")
-  expect shared_at(next, first) == shared.map(it => "{it}")
-  expect shared_at(first, next) == shared.map(it => "{it}")
-}
-
-test "a stop in a planned break can't be in both shifts either" {
-  first = kept_of("2027-01-04", "01:00 PAL RUN\n09:01 PAL STOP\n09:05 PAL NOTE")
-  next = kept_of("2027-01-04", "09:02 PAL STOP\n09:04 PAL RUN\n17:00 PAL NOTE")
-  expect first.losses[0].lost == 0 and shared_at(next, first) == "09:02:00"
-}
-
-test "if a kept log can no longer be read, all of each stoppage is taken as downtime" {
-  first = Kept { ..kept_of("2027-01-04", restarted), log: "" }
-  next = kept_of("2027-01-05", "00:01:10 PAL STOP\n00:01:20 PAL RUN\n08:00 PAL NOTE")
-  expect shared_at(next, first) == "00:01:10"
-  expect quiet("2027-01-05", "00:00", "08:00").clash([first]) is none
-}
-
 // Two seconds at 1,800 cases an hour, a run, one at 3,600, and two in a break.
 const patchy = """
   08:59:55 PAL STOP

@@ -129,26 +129,6 @@ pub proof fn keeping_loses_nothing(
   }
 }
 
-// The check for a shared stop sees just the downtime that a shift was kept with, however its
-// stoppages were split or joined.
-pub proof fn kept_downtime_is_the_logs(
-  id: Str,
-  date: time.Date,
-  log: Str,
-  line: Line,
-  queue: Queue,
-) {
-  claim if AlarmLog.read(log) returns read_log
-      and Shift.replay(read_log, line) returns shift
-      and queue.seconds == shift.seconds
-      and review_all(queue, shift, line) returns all
-      and Kept.of(id, date, log, line, shift, all, queue.joins) returns kept {
-    every second, state in shift.seconds {
-      kept.is_down_at(kept.begins() + second) == (state != :running)
-    }
-  }
-}
-
 // History sees just the stopped seconds that a stoppage was kept with, each at the rate of its
 // moment, and they add up to its figures. That holds however the queue was split or joined.
 pub proof fn kept_seconds_are_the_shifts(

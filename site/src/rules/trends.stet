@@ -13,12 +13,18 @@ pub table Trend | label: Str {
   new           | "New"
 }
 
-// What some shifts cost, and how many seconds their logs cover.
-pub data Span { report: Report, logged: Int }
+// What some shifts cost, and how many seconds their logs cover. `repeated` is how much of their own
+// downtime the report leaves out, since an earlier one of them has it too.
+pub data Span { report: Report, logged: Int, repeated: Int }
 
 // `shifts` has the oldest first.
 pub fn Span.of(shifts: [Kept], links: Links) -> Span {
-  Span { report: report_on(shifts, links), logged: shifts.sum(it => it.length) }
+  report = report_on(shifts, links)
+  Span {
+    report,
+    logged: shifts.sum(it => it.length),
+    repeated: shifts.sum(it => it.downtime()) - report.downtime,
+  }
 }
 
 // The time that a row's cause cost in these shifts, whichever span the row is from.

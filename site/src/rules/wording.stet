@@ -66,7 +66,6 @@ pub fn clash(shift: Kept, found: Clash) -> Text {
     :lies_within => "its log lies wholly within {named}."
     :encloses => "{named}, lies wholly within its log."
     :long_overlap => "it overlaps {named}."
-    :shared_stop(moment) => "it and {named}, both have the palletizer stopped at {clock_at(moment)}. Edit a log so that no stopped time is in both, or History would count it twice."
   }
 
   refused = "This shift can’t be kept, since {why}"

@@ -122,7 +122,15 @@ view Days(period: Period, dates: Str) {
       <TrendTable now={@now} before={@before} on.count={@counting = value}/>
     </section>
     <GoneTable now={@now} before={@before} on.count={@counting = value}/>
-    <section class="panel stack"><ShiftList shifts={@shifts}/></section>
+    <section class="panel stack">
+      <ShiftList shifts={@shifts}/>
+      if @now.repeated > 0 {
+        <p class="muted repeated">
+          "History has left out {duration(@now.repeated)} as repeated. "
+          "A second that several shifts have as stopped goes to the one that began first."
+        </p>
+      }
+    </section>
     if @moved is some(moved) {
       <CountDialog moved={moved} rows={@rows} on.close={@counting = none}/>
     }

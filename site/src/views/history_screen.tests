@@ -189,3 +189,22 @@ test "each Count as button is wholly in view, and nothing scrolls sideways, in a
     expect buttons.all(it => pane.x <= it.x and it.x + it.width <= pane.x + pane.width)
   }
 }
+
+test "a repeated second goes to the first of the shifts that are covered, and so it does in the days before" {
+  set_time_limit(120s)
+  night = "16:00:00 PAL RUN\n23:58:00 PAL ALARM Jam\n23:58:00 PAL STOP\n00:05:00 PAL NOTE"
+  morning = "00:00:00 PAL ALARM Gate\n00:00:00 PAL STOP\n00:08:00 PAL RUN\n08:00:00 PAL NOTE"
+  tab = open_history([
+    kept_of("2027-01-03", night),
+    kept_of("2027-01-04", morning),
+    kept_of("2027-01-05", shift_c.replace("2027-01-04", "2027-01-05")),
+  ])
+  cover(tab, "2027-01-03", "2027-01-04")
+  expect totals(tab) == "10m 00s, 10m 00s, 0s, 0s, 300"
+  expect tab.has_text(css(".repeated"), "left out 5m 00s as repeated")
+  cover(tab, "2027-01-04", "2027-01-04")
+  expect totals(tab) == "8m 00s, 8m 00s, 0s, 0s, 240" and tab.count(css(".repeated")) == 0
+  expect gone(tab) == ["Palletizer: Jam 52s Gone"]
+  cover(tab, "2027-01-05", "2027-01-06")
+  expect gone(tab) == ["Palletizer: Jam 26s Gone", "Palletizer: Gate 11s Gone"]
+}

@@ -1,0 +1,153 @@
+// Shifts may overlap, and one panel writes both logs, so a stop can be in several of them. History
+// gives each such second to the shift that began first.
+import ./halts { Halt, pack }
+import ./kept { Kept, Loss }
+import ./stoppage { Stoppage }
+
+// The same shifts, each with just its share of its stoppages. `shifts` has the oldest first. These
+// are only for adding up, and are never stored.
+pub fn count_once(shifts: [Kept]) -> List<Kept> {
+  claim result.size == shifts.size and every at, shift in shifts {
+    result[at] == Kept { ..shift, losses: shares(shift, shifts[..at]).filter_map(it => it) }
+  }
+
+  List.filled_by(shifts.size, at => Kept {
+    ..shifts[at],
+    losses: shares(shifts[at], shifts[..at]).filter_map(it => it),
+  })
+}
+
+// What's left of each of a shift's stoppages, if anything.
+fn shares(shift: Kept, earlier: [Kept]) -> List<Loss?> {
+  claim result.size == shift.losses.size
+    and every i, loss in shift.losses { is_share_of(result[i], loss, shift, earlier) }
+
+  begins = shift.begins()
+  near = earlier.filter(it => it.ends() > begins)
+  prove every moment: Int {
+    if moment >= begins { is_down_in(near, moment) == is_down_in(earlier, moment) }
+  }
+
+  var found = List<Loss?>()
+  for at, loss in shift.losses {
+    invariant found.size == at
+      and every i in 0..at { is_share_of(found[i], shift.losses[i], shift, earlier) }
+
+    taken = stopped_between(near, begins + loss.stoppage.from, begins + loss.stoppage.to)
+    if taken.is_empty() {
+      found.push(loss)
+      continue
+    }
+
+    halts = shift.halts(loss)
+    var left = List<Halt>()
+    for i, halt in halts {
+      invariant left == own_halts(halts[..i], begins, earlier)
+
+      if not taken.has(begins + halt.second) { left.push(halt) }
+    }
+
+    found.push(part_of(loss, left))
+  }
+
+  found
+}
+
+// A share has its stoppage's answer, and just those of its seconds that no earlier shift has as
+// stopped. It starts at the first of them.
+spec fn is_share_of(found: Loss?, loss: Loss, shift: Kept, earlier: [Kept]) -> Bool {
+  halts = shift.halts(loss)
+  (found == loss and every halt in halts { not is_down_in(earlier, shift.begins() + halt.second) })
+    or is_part_of(found, loss, own_halts(halts, shift.begins(), earlier))
+}
+
+spec fn own_halts(halts: [Halt], begins: Int, earlier: [Kept]) -> [Halt] {
+  last = halts.last() else return []
+  rest = own_halts(halts[..halts.size - 1], begins, earlier)
+  if is_down_in(earlier, begins + last.second) { rest } else { rest + [last] }
+}
+
+spec fn is_part_of(found: Loss?, loss: Loss, halts: [Halt]) -> Bool {
+  opaque
+
+  part = found else return halts.size == 0
+  halts.size > 0
+    and part.stoppage.from == halts[0].second
+    and part.stoppage.answer == loss.stoppage.answer
+    and part.lost == halts.count(it => not it.is_break)
+    and part.on_break == halts.count(it => it.is_break)
+    and part.output == halts.sum(it => it.output)
+}
+
+fn part_of(loss: Loss, halts: [Halt]) -> Loss? {
+  claim is_part_of(result, loss, halts)
+
+  Loss {
+    stoppage: Stoppage { ..loss.stoppage, from: (try halts.first()).second },
+    lost: halts.count(it => not it.is_break),
+    on_break: halts.count(it => it.is_break),
+    output: halts.sum(it => it.output),
+    spells: pack(halts),
+  }
+}
+
+// Whether one of these shifts has the palletizer stopped in this second, counted from 1970.
+spec fn is_down_in(shifts: [Kept], moment: Int) -> Bool {
+  any shift in shifts { is_down_during(shift, shift.losses, moment) }
+}
+
+spec fn is_down_during(shift: Kept, losses: [Loss], moment: Int) -> Bool {
+  moment < shift.ends() and any loss in losses {
+    any halt in shift.halts(loss) { shift.begins() + halt.second == moment }
+  }
+}
+
+// Those seconds, from `from` up to `to`.
+fn stopped_between(shifts: [Kept], from: Int, to: Int) -> Set<Int> {
+  claim every moment: Int {
+    result.has(moment) == (from <= moment < to and is_down_in(shifts, moment))
+  }
+
+  var found = Set<Int>()
+  for at, shift in shifts {
+    invariant every moment: Int {
+      found.has(moment) == (from <= moment < to and is_down_in(shifts[..at], moment))
+    }
+
+    add_stopped(shift, from, min(to, shift.ends()), edit found)
+  }
+
+  found
+}
+
+fn add_stopped(shift: Kept, from: Int, to: Int, edit found: Set<Int>) {
+  proved require to <= shift.ends()
+  claim every moment: Int {
+    found.has(moment)
+      == ((old found).has(moment)
+        or (from <= moment < to and is_down_during(shift, shift.losses, moment)))
+  }
+
+  if to <= from { return }
+  begins = shift.begins()
+  for at, loss in shift.losses {
+    invariant every moment: Int {
+      found.has(moment)
+        == ((old found).has(moment)
+          or (from <= moment < to and is_down_during(shift, shift.losses[..at], moment)))
+    }
+
+    if begins + loss.stoppage.to <= from or to <= begins + loss.stoppage.from { continue }
+    halts = shift.halts(loss)
+    spec before = found
+    for i, halt in halts {
+      invariant every moment: Int {
+        found.has(moment)
+          == (before.has(moment)
+            or (from <= moment < to and any seen in halts[..i] { begins + seen.second == moment }))
+      }
+
+      if from <= begins + halt.second < to { found.add(begins + halt.second) }
+    }
+  }
+}
