@@ -1,5 +1,6 @@
 import test_tabs { BrowserTab, css, open_tab }
-import ./helpers { open_log }
+import ../rules/helpers as logs { day_shift, kept_of, late_shift }
+import ./helpers { keep, listed, open_history, open_log, paste, set_up }
 
 with test_tabs
 
@@ -83,4 +84,39 @@ test "no button of the first screen clears her answers, unless she agrees to jus
 
   set_tag(tab, "PAL")
   expect tab.texts(css(".cause")) == ["Case packer: Jam"]
+}
+
+test "agreeing to replace her line leaves alone a shift that another tab has opened meanwhile" {
+  set_time_limit(120s)
+  is_reopened = each(true, false)
+  tab = open_history([kept_of("2027-01-04", day_shift)])
+  tab.click("Paste a log")
+  set_up(tab, "Cases an hour Until the log gives a RATE", "2000")
+  tab.click("Try a sample shift")
+  other = open_tab("/")
+  if is_reopened {
+    other.click("History")
+    other.click("Reopen 2027-01-04, 06:00 to 14:04")
+  } else {
+    paste(other, late_shift)
+    other.click("Confirm")
+    other.click("Queue")
+  }
+
+  tab.click("Use the example line")
+  answered = if is_reopened {
+    "Case packer: Carton jam 07:10 · 10m 00s"
+  } else {
+    "Stretch wrapper: Film break 16:00 · 5m 00s"
+  }
+
+  for either in [tab, other] {
+    expect either.texts(css(".queue-row")) == [answered]
+    either.reload()
+    expect either.texts(css(".queue-row")) == [answered]
+  }
+
+  if is_reopened { keep(tab) }
+  tab.click("History")
+  expect listed(tab) == ["2027-01-04, 06:00 to 14:04, 10m 00s"]
 }
