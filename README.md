@@ -179,6 +179,7 @@ While the palletizer was waiting, its own alarms come after a fitting fault on t
 - A log that's pasted on the first screen waits there until it's used or the tab is closed.
 - If the palletizer is given a tag that the log doesn't have, the shift is closed until the tag is put back. The page asks before another log clears its answers.
 - Tabs share the shift. If another tab has changed the log or the line since its form was opened, saving that form asks first.
+- If another tab opens a shift while a question waits that was asked with none open, agreeing leaves that shift as it is, and the page says so. "Remove it" still removes a kept shift, unless that's the one that was opened.
 - The shift runs from the log's first line to its last, for at most 24 hours. The palletizer is running until the log says STOP or reports a failure.
 - Times are taken as they're written, so correct a log in which the clocks change. Lines that are over 12 hours apart need dates, and the page says so if a log with its oldest line first could have such a gap.
 

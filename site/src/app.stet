@@ -10,8 +10,13 @@ import ./views/line_dialog { LineDialog }
 import ./views/log_dialog { LogDialog }
 import ./views/ranking_screen { RankingScreen }
 import ./views/review_screen { ReviewScreen }
+import ./views/shift_list
 import ./views/top_bar { TopBar }
 import ./views/welcome { Welcome }
+
+// Another tab may open a shift while a question waits, which session.ask looks out for. Removing a
+// kept shift leaves the open one alone.
+claim never uses dialog.confirm except [session.ask, shift_list.remove]
 
 view Page() {
   <div on.keydown={keys.press(event)}>

@@ -138,9 +138,7 @@ fn carry_out(move: Move) {
     :start(new_log, new_line) => await advance(on_queue(Work { log: new_log, line: new_line }))
     :keep(given) => await keep(given)
     :reopen(id) => await take_back(id)
-    :remove(id) => if kept_as(id) is not none {
-      await advance(Step { ..this_step(), entry: Entry { id, shift: none } })
-    }
+    :remove(id) => await remove(id)
     :back | :forward => await retrace(move == :back)
   }
 }
@@ -185,6 +183,14 @@ fn take_back(id: Str) {
   await advance(on_queue(work, entry: Entry { id, shift: none }))
 }
 
+// Another tab may have reopened the shift while she was being asked.
+fn remove(id: Str) {
+  @saved.read_again()
+  if kept_as(id) is not none {
+    await advance(Step { ..this_step(), entry: Entry { id, shift: none } })
+  }
+}
+
 fn kept_as(id: Str) -> Kept? { @kept.first_where(it => it.id == id) }
 
 fn on_queue(work: Work, entry: Entry? = none) -> Step {
@@ -206,16 +212,33 @@ pub action revise_line(opened: Line, opened_for: Text?, edited: Line) {
   if is_unchanged or await may_replace("line’s setup") { revise(@log, edited) }
 }
 
+// If no shift was open when she was asked, her yes doesn't go for one that's been opened since.
+pub fn ask(title: Str, detail: Str, accept: Str, is_destructive: Bool = false) -> Bool {
+  (had_shift, log_then, stoppages_then) = (@has_shift, @log, @saved.value.stoppages)
+  if not await dialogs.confirm(title, detail, accept: accept, is_destructive: is_destructive) {
+    return false
+  }
+
+  if had_shift { return true }
+  @saved.read_again()
+  if not @has_shift and @log == log_then and @saved.value.stoppages == stoppages_then {
+    return true
+  }
+
+  toasts.show("Another tab has changed the shift since you were asked, so it stays as it is.")
+  false
+}
+
 pub fn may_clear_answers() -> Bool {
   if not @has_answers { return true }
   detail = "The last shift’s answers are still saved. To see them, put the palletizer’s tag back in Line setup."
-  await dialogs.confirm("Clear your answers?", detail, accept: "Clear them", is_destructive: true)
+  await ask("Clear your answers?", detail, "Clear them", is_destructive: true)
 }
 
 fn may_replace(what: Str) -> Bool {
   title = "Replace the newer {what}?"
   detail = "The {what} has been changed in another tab since you opened it here."
-  await dialogs.confirm(title, detail, accept: "Replace it", is_destructive: true)
+  await ask(title, detail, "Replace it", is_destructive: true)
 }
 
 // Changes the log or the line, and keeps whichever of her answers, splits and joins still apply.

@@ -1,6 +1,5 @@
 // The first screen, where a shift's log is pasted.
 import icons { Icon }
-import widgets/dialog
 import ../rules/layout
 import ../rules/sample
 import ../rules/wording
@@ -58,9 +57,7 @@ action try_sample() {
   if not await session.may_clear_answers() { return }
   if session.line != layout.example {
     detail = "The sample was logged on the example line, whose setup would take the place of yours."
-    if not await dialog.confirm("Replace your line?", detail, accept: "Use the example line") {
-      return
-    }
+    if not await session.ask("Replace your line?", detail, "Use the example line") { return }
   }
 
   session.start_shift(sample.log, layout.example)
