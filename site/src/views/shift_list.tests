@@ -152,3 +152,32 @@ test "a shift stays in History if the browser can't store it as the open one" {
   expect tab.has_text(css(".toast"), "couldn’t store that") and not tab.is_visible("New shift")
   expect totals(tab) == a_totals
 }
+
+test "a shift that's reopened and kept again stays in History if the browser is then killed" {
+  set_time_limit(120s)
+  date = each("2026-12-28", "2026-12-27")
+  tab = open_history([kept_of("2026-12-28", shift_b)])
+  tab.click("Reopen {b}")
+  a_minute_ago = tab.stored(:local, "palletizer")
+  tab.click("Change my answer")
+  tab.click("Can’t tell")
+  keep(tab, date: date)
+
+  // A killed browser keeps its files, and can lose a minute of its other saves.
+  tab.store(:local, "palletizer", a_minute_ago)
+  tab.reload()
+  corrected = "26m 00s, 16m 00s, 10m 00s, 0s, 1,560"
+  expect history_totals(tab) == corrected
+  tab.reload()
+  tab.click("New shift")
+  expect tab.has_text(css("dialog"), "Clearing this one leaves History as it is")
+  tab.click("Keep this shift")
+  expect tab.texts(css("dialog .alert.danger")) == [
+    "This shift can’t be kept, since it’s an old copy of the kept shift of {date}, 22:00:00 to 06:00:00.",
+  ]
+  tab.reload()
+  tab.click("New shift")
+  tab.click("Clear this shift")
+  tab.reload()
+  expect history_totals(tab) == corrected and listed(tab) == ["{date}, 22:00 to 06:00, 26m 00s"]
+}
