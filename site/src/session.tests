@@ -1,7 +1,7 @@
 // These follow shifts between the queue and History, which must never lose one or double it.
 import test_tabs { BrowserTab, css, open_tab }
 import ./rules/helpers as logs { kept_of, shift_a, shift_b, shift_c }
-import ./views/helpers { listed, open_history, paste }
+import ./views/helpers { listed, open_history, paste, totals }
 
 with test_tabs
 
@@ -211,4 +211,41 @@ test "no answer to a question that was asked with no shift open touches one that
   expect tab.stored(:local, "palletizer") == json.encode(opened)
   is_removed = question == :remove and opening != :reopened
   expect (tab.stored_file("palletizer-kept/2026-12-28-21600") is none) == is_removed
+}
+
+// Each of these ends with shift A in History.
+const ways_to_keep: List<Text> = [
+  "New shift/Keep this shift",
+  "New shift/Keep this shift/Undo/Confirm/New shift/Keep this shift",
+  "New shift/Keep this shift/Undo/Redo",
+  "New shift/Keep this shift/History/Reopen {a}/Undo",
+  "New shift/Keep this shift/History/Reopen {a}/Confirm/New shift/Keep this shift",
+  "New shift/Keep this shift/History/Reopen {a}/Confirm/New shift/Keep this shift/Undo/Undo/Undo",
+  "New shift/Keep this shift/History/Reopen {a}/New shift/Clear this shift/Undo/New shift/Keep this shift",
+  "New shift/Keep this shift/Undo/Redo/History/Remove {a}/Remove it/Undo",
+]
+
+// A killed browser has all of its files, and the slot as it was at some earlier moment.
+test "however a shift got into History, it stays there whichever saves a killed browser loses" {
+  set_time_limit(300s)
+  tab = open_tab("/")
+  paste(tab, shift_a)
+  var saves = Set<Text?>()
+  for label in each(ways_to_keep).split('/') {
+    saves.add(tab.stored(:local, "palletizer"))
+    tab.click(label)
+  }
+
+  tab.click("History")
+  shown = totals(tab)
+  for save in saves {
+    tab.store(:local, "palletizer", save)
+    expect listed(tab) == ["{a}, 28m 00s"] and totals(tab) == shown
+    if not tab.is_visible("New shift") { continue }
+    helpers.keep(tab)
+    expect tab.has_text(css("dialog .alert.danger"), "can’t be kept")
+    for label in ["Clear this shift", "History"] { tab.click(label) }
+
+    expect listed(tab) == ["{a}, 28m 00s"] and totals(tab) == shown
+  }
 }
