@@ -63,6 +63,7 @@ Undo takes back each of these, and a keep. All of it survives a reload, and tabs
 These must always hold:
 - Every stopped second of the shifts that History covers is counted exactly once: under one row, planned breaks or unexplained.
 - A kept shift's figures never change unless she reopens it, and keeping or reopening never loses or doubles it.
+- The page never loses a kept shift unless she removes it, clears it or undoes the keep.
 - "Count as" never changes any of the five totals.
 - A shift that overlaps any kept one by more than 15 minutes is never kept.
 - A shift that's refused stays open with its answers, and History is unchanged.
@@ -79,7 +80,7 @@ Where the tickets were silent:
 - Clearing a reopened shift drops it from History too. Keeping it again checks it for overlaps, and if its log has no dates, offers its old date for her to keep or change.
 - A reopened shift can't be given a palletizer's tag that its log doesn't have, since that would close it.
 - Kept shifts are in this browser alone, and go if its data for the site is cleared. One that can't be read is pointed out, and left out.
-- A browser that's killed can forget a minute of changes to the open shift. A shift that was just kept may then be open as well. History still counts it once, and refuses a second keep.
+- A browser that's killed can forget a minute of changes to the open shift. A shift that was just kept, or kept again, may then be open as well, as it may if the tab closes during the keep. History still has it once, as it was last kept. Keeping the old copy is refused, and clearing it leaves History alone.
 
 ## The rules, and what's proved
 
@@ -136,7 +137,7 @@ Looking up a machine's side and distance by its tag is only tested.
 - The suggestion when no fault fits, including when "Break ran long" takes an alarm's place. Also the choice of side when the palletizer waited for several, and "Close call" against "Only a guess".
 - The count of failed restarts, the hints, and a cause's name.
 - Which day an edited log with no dates is lined up on, that an edit keeps a split that has no answer, and that it joins nothing more than it has to. Also finding the joins of a shift that an older version saved, and which answers are kept when the saved stoppages don't fit the log.
-- That keeping, reopening, removing and Undo never lose or double a shift, even with two tabs or full storage, and that a kept shift's figures don't change. REVIEWS.md has two cases where a reopened shift's work is lost.
+- That keeping, reopening, removing and Undo never lose or double a shift, even with two tabs, full storage or lost saves, and that a kept shift's figures don't change.
 - What a refusal says, and that a refused shift stays open and leaves History alone.
 - History's first dates, its rows' names, its download, its logged time, how much it says was repeated, and "Worse", "Better", "Same" and "New".
 - That the page hands the right things to the rules (session.stet), and all that it draws, saves and exports, including the order "By cases".

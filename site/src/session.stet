@@ -1,6 +1,7 @@
 // The page's state. Of the open shift, only the log, the line, the stoppages and her joins are
 // saved, and the rest follows.
 import json { Json }
+import page
 import storage
 import time
 import extra/undo
@@ -33,9 +34,11 @@ data Work {
   line: Line = first_example,
   stoppages: List<Stoppage> = [],
   joins: List<Join> = [],
-  // The shelf and this slot can't be saved together. So the shift with this id is open, and isn't
-  // in History even if the shelf has it. One save of this slot then moves it either way.
+  // The shelf and this slot can't be saved together. So the open shift stands in for the file with
+  // this id and stamp, which isn't in History. A killed browser can bring back an older slot, and
+  // a file that has been written since then has another stamp.
   id: Text? = none,
+  stamp: Text = "",
   date: time.Date? = none,   // This stands in if the log has no dates.
   plant_line: Line? = none,  // This waits here while a reopened shift has its own setup.
 }
@@ -99,10 +102,11 @@ pub live shift = @replayed else Shift.empty()
 pub live date = @shift.date else @saved.value.date
 
 live open_id = @saved.value.id
+live open_stamp = @saved.value.stamp
 pub live reopened_id = if @saved.value.plant_line is none { none } else { @open_id }
 
 // The shifts in History, in no particular order.
-pub live kept = shelf.shifts.filter(it => it.id != @open_id)
+pub live kept = shelf.shifts.filter(it => it.id != @open_id or it.stamp != @open_stamp)
 
 pub live queue = reopen(@shift.seconds, @saved.value.stoppages, @saved.value.joins, @line.hold)
 
@@ -154,12 +158,20 @@ fn keep(given: time.Date?) {
   if @dialog != :finish or not @has_shift { return }
   if shelf.status != :ready { fail not_stored }
   id = @open_id else shelf.new_id(began_on, @shift.start)
+  if kept_as(id) is some(newer) { fail Refusal { why: wording.old_copy(newer) } }
   finished = Kept.of(id, began_on, @log, @line, @shift, @reviews, @queue.joins)
   if finished.clash(@kept) is some(it) { fail Refusal { why: wording.clash(finished, it) } }
 
   @saved.set(Work { ..@saved.value, id, date: began_on })
   if @saved.has_failed { fail not_stored }
   await advance(on_queue(Work { line: @plant_line }, entry: Entry { id, shift: finished }))
+}
+
+// Whether the open shift has been kept since this copy of it was saved.
+pub fn is_old_copy() -> Bool {
+  id = @open_id else return false
+  found = await shelf.stamp_of(id) catch _ { return false }
+  found is not none and found != @open_stamp
 }
 
 // The shift's file stays as it was until the shift is kept again or cleared.
@@ -369,24 +381,40 @@ fn turn(edit step: Step, is_back: Bool) -> ignorable Bool {
 }
 
 // Returns the step that leads back, or none if another change overtook this one. A shift's file is
-// written before the shift stops being open, so no failure or reload can lose it or double it.
+// written before the shift stops being open, so no failure, reload or kill can lose it.
 fn go_to(step: Step) -> Step? {
-  var way_back = this_step()
+  var way_back = this_step(), work = copy step.work
+  stamp = page.uuid()
+
+  // The file may have been written again since this step was recorded.
+  if work.id == @open_id { work.stamp = @open_stamp }
   if step.entry is some(wanted) {
-    way_back.entry = Entry { id: wanted.id, shift: kept_as(wanted.id) }
-    if step.work.id != wanted.id { await write(wanted) }
+    found = kept_as(wanted.id)
+    way_back.entry = Entry { id: wanted.id, shift: found }
+    is_opening = wanted.shift is none and work.id == wanted.id and work != @saved.value
+    if not is_opening {
+      await write(wanted.id, wanted.shift.map(it => Kept { ..it, stamp }))
+    } else if found is some(opened) {
+      work.stamp = opened.stamp
+    }
   }
 
-  // If the open shift goes without being kept, its file has to go too, or it would be in History.
-  if way_back.work.id is some(id) and step.work.id != id and step.entry?.id != id {
-    await write(Entry { id, shift: none })
+  // If the open shift goes without being kept, the file that it stands in for has to go too.
+  if way_back.work.id is some(id) and work.id != id and step.entry?.id != id {
+    on_file = await shelf.stamp_of(id) catch _ { fail not_stored }
+    if on_file == way_back.work.stamp { await write(id, none) }
   }
 
-  if @saved.value != way_back.work or @links != way_back.links { return none }
-  if step.work != @saved.value {
-    @saved.set(step.work)
+  if @saved.value != way_back.work or @links != way_back.links {
+    stay_open(step, stamp)
+    return none
+  }
+
+  if work != @saved.value {
+    @saved.set(work)
     if @saved.has_failed and step.entry is not none {
       @saved.set(way_back.work)
+      stay_open(step, stamp)
       fail not_stored
     }
   }
@@ -397,6 +425,13 @@ fn go_to(step: Step) -> Step? {
   way_back
 }
 
-fn write(entry: Entry) {
-  if not await shelf.write(entry.id, entry.shift) { fail not_stored }
+// If a step that wrote the open shift's file doesn't go through, the shift stands in for that file.
+fn stay_open(step: Step, stamp: Str) {
+  if step.entry is some(wanted) and wanted.shift is not none and wanted.id == @open_id {
+    @saved.set(Work { ..@saved.value, stamp })
+  }
+}
+
+fn write(id: Str, shift: Kept?) {
+  if not await shelf.write(id, shift) { fail not_stored }
 }

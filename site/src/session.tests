@@ -51,7 +51,7 @@ test "each change of a long run can be undone and redone, with every shift in ju
   }
 }
 
-test "a keep that's cut short once its file is written leaves the shift open, to be kept once" {
+test "an open shift that an older version saved stands in for its file, and is kept once" {
   set_time_limit(120s)
   written = kept_of("2026-12-28", shift_a)
   tab = open_history([written])
@@ -248,4 +248,21 @@ test "however a shift got into History, it stays there whichever saves a killed 
 
     expect listed(tab) == ["{a}, 28m 00s"] and totals(tab) == shown
   }
+}
+
+test "a shift can be removed from History, and brought back, while an old copy of it is open" {
+  set_time_limit(120s)
+  written = Kept { ..kept_of("2026-12-28", shift_a), stamp: "newer" }
+  tab = open_history([written])
+  store(tab, Work { log: shift_a, line: layout.example, id: written.id })
+  tab.click("Remove {a}")
+  tab.click("Remove it")
+  expect whereabouts(tab) == "open/" and tab.stored_file("palletizer-kept/{written.id}") is none
+  tab.click("Undo")
+  expect whereabouts(tab) == "open/A"
+  for label in ["New shift", "Clear this shift", "History"] { tab.click(label) }
+
+  expect whereabouts(tab) == "none/A"
+  tab.click("Undo")
+  expect whereabouts(tab) == "open/A"
 }

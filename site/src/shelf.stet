@@ -42,6 +42,17 @@ pub fn read() {
   }
 }
 
+pub data Refused {}
+
+// The stamp that a shift's file has now, or none if there's no such file that can be read.
+pub fn stamp_of(id: Str) -> Text? {
+  match await Storage.get_file("{prefix}{id}") {
+    :found(file) => decode(try await Files.read_text(file))?.stamp
+    :missing => none
+    :failed(_) => fail Refused {}
+  }
+}
+
 fn decode(text: Str) -> Kept? {
   some(json.decode_saved<Kept>(text)) catch _ { none }
 }

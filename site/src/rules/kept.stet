@@ -39,6 +39,7 @@ pub data Kept {
   log: Text,
   line: Line,
   joins: List<Join> = [],
+  stamp: Text = "",  // This is different each time that the shift's file is written.
 }
 
 pub Kept is Json

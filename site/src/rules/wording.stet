@@ -59,9 +59,17 @@ pub fn shift_name(shift: Shift, began_on: time.Date?) -> Text {
 }
 
 // This gives the seconds, since one of them can decide whether a shift is kept.
+fn kept_name(shift: Kept) -> Text {
+  "the kept shift of {shift.date}, {clock_at(shift.begins())} to {clock_at(shift.ends())}"
+}
+
+pub fn old_copy(newer: Kept) -> Text {
+  "This shift can’t be kept, since it’s an old copy of {kept_name(newer)}."
+}
+
 pub fn clash(shift: Kept, found: Clash) -> Text {
   other = found.other
-  named = "the kept shift of {other.date}, {clock_at(other.begins())} to {clock_at(other.ends())}"
+  named = kept_name(other)
   why = match found.why {
     :lies_within => "its log lies wholly within {named}."
     :encloses => "{named}, lies wholly within its log."

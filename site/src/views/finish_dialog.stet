@@ -4,12 +4,18 @@ import ../session
 
 pub view FinishDialog() {
   var date = session.date
+  var is_old_copy = false
+
+  task look_on_shelf { @is_old_copy = await session.is_old_copy() }
 
   <AlertDialog aria-label="Start a new shift?" on.close={session.close_dialog()}>
     <form on.submit={session.make(:keep(@date))}>
       <h2>"Start a new shift?"</h2>
       <p>
-        if session.reopened_id is none {
+        if @is_old_copy {
+          "History has this shift as you last kept it, and the open one is an old copy. "
+          "Clearing this one leaves History as it is."
+        } else if session.reopened_id is none {
           "Keeping this shift adds it to History. Clearing it drops the log and your answers. "
           "Either way, the line’s setup stays."
         } else {
