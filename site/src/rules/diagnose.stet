@@ -272,8 +272,10 @@ spec fn as_wait(alarm: Alarm, stoppage: Stoppage, shift: Shift, line: Line) -> W
   }
 }
 
-spec fn are_waits(waits: [Wait], line: Line) -> Bool {
-  every wait in waits { line.waits_for(wait.alarm.text) == wait.side }
+spec fn are_waits(waits: [Wait], stoppage: Stoppage, line: Line) -> Bool {
+  every wait in waits {
+    line.waits_for(wait.alarm.text) == wait.side and stoppage.from - wait.alarm.began <= 900
+  }
 }
 
 // Whether this is a fault whose timing fits, on a side that the palletizer was waiting for.
@@ -318,7 +320,7 @@ fn find_waits(stoppage: Stoppage, shift: Shift, line: Line) -> List<Wait> {
     }
   }
 
-  claim are_waits(result, line) and every wait in result {
+  claim are_waits(result, stoppage, line) and every wait in result {
     shift.alarms.has(wait.alarm) and wait.alarm.tag == line.palletizer
   }
 
@@ -334,7 +336,7 @@ fn find_waits(stoppage: Stoppage, shift: Shift, line: Line) -> List<Wait> {
 // Waiting comes before a fault of its own, or a stray warning would rule out every other machine.
 // If it waited for several sides, the first that has a fitting fault is the one that counts.
 fn find_complaint(waits: [Wait], stoppage: Stoppage, alarms: [Alarm], line: Line) -> Complaint {
-  proved require are_waits(waits, line)
+  proved require are_waits(waits, stoppage, line)
   claim match result {
     :waiting_for(side) => any wait in waits { wait.side == side }
     else => waits.size == 0
@@ -369,7 +371,7 @@ fn has_fitting_fault(
   waits: [Wait],
   line: Line,
 ) -> Bool {
-  proved require are_waits(waits, line)
+  proved require are_waits(waits, stoppage, line)
   claim result == any alarm in alarms { is_fitting_fault(alarm, side, stoppage, waits, line) }
 
   alarms.any(it => weigh(it, stoppage, :waiting_for(side), waits, line) == :fits)
@@ -384,7 +386,7 @@ fn weigh_by_side(
   waits: [Wait],
   line: Line,
 ) -> Standing {
-  proved require are_waits(waits, line)
+  proved require are_waits(waits, stoppage, line)
   claim (result == :fits) == fits_complaint(alarm, complaint, stoppage, waits, line)
   claim (result is :fits | :other_side)
     == (fits_complaint(alarm, complaint, stoppage, waits, line)
@@ -405,18 +407,23 @@ fn weigh(
   waits: [Wait],
   line: Line,
 ) -> Standing {
-  proved require are_waits(waits, line)
+  proved require are_waits(waits, stoppage, line)
   claim (result == :fits) == fits_complaint(alarm, complaint, stoppage, waits, line)
 
   if is_after(alarm, stoppage) { return :after_stop }
   machine = if alarm.tag == line.palletizer { none } else { line.machine(alarm.tag) }
-  goes_with_wait = if machine is some(other) {
-    leads_to_wait(alarm, other, waits, line)
-  } else {
-    waits.any(it => it.alarm == alarm)
-  }
+  travel = machine?.travel else 0
 
-  by_timing = timing(alarm, stoppage, machine?.travel else 0, goes_with_wait: goes_with_wait)
+  // Most of a day's alarms are far too old, and needn't be compared with each wait.
+  is_recent = stoppage.from - alarm.began <= longest_wait + reach(travel)
+  goes_with_wait = is_recent
+    and if machine is some(other) {
+      leads_to_wait(alarm, other, waits, line)
+    } else {
+      waits.any(it => it.alarm == alarm)
+    }
+
+  by_timing = timing(alarm, stoppage, travel, goes_with_wait: goes_with_wait)
   if not by_timing.is_suspect { return by_timing }
   if not line.knows(alarm.tag) { return :off_layout }
 
