@@ -90,6 +90,13 @@ pub const late_shift = dated(
     """,
 )
 
+// Adds a stop that's in both of those logs, with the RUN that ends it unless `run_at` is empty.
+pub fn with_shared_jam(log: Str, run_at: Str) -> Text {
+  run = if run_at.is_empty() { "" } else { "\n{run_at} PAL RUN" }
+  stop = dated("2027-01-04", "13:59:00 PACK ALARM Carton jam\n14:00:00 PAL STOP{run}")
+  "{log}\n{stop}".lines().sorted().join("\n")
+}
+
 pub fn quiet_log(from: Str, to: Str) -> Text { "{from} PAL RUN\n{to} PAL NOTE End" }
 
 // A shift on the example line. Each alarm that's suggested is confirmed, and she can't tell what

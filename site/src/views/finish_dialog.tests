@@ -1,6 +1,6 @@
 import test_tabs { BrowserTab, css, open_tab, role }
 import ../rules/helpers as logs {
-  dated, day_shift, kept_of, late_shift, quiet_log, shift_a, shift_b,
+  dated, day_shift, kept_of, late_shift, quiet_log, shift_a, shift_b, with_shared_jam,
 }
 import ./helpers { answer_all, edit_log, keep, keep_log, listed, open_history, paste, rows, totals }
 
@@ -229,15 +229,6 @@ test "a reopened shift's overlap is checked when it's kept again" {
   keep(tab)
   tab.click("History")
   expect totals(tab) == totals_of_both
-}
-
-// One panel wrote both logs, so both have this stop.
-const shared_jam = dated("2027-01-04", "13:59:00 PACK ALARM Carton jam\n14:00:00 PAL STOP")
-
-// Adds that stop to a log, with the RUN that ends it if `run_at` isn't empty.
-fn with_shared_jam(log: Str, run_at: Str) -> Text {
-  run = if run_at.is_empty() { "" } else { "\n2027-01-04 {run_at} PAL RUN" }
-  "{log}\n{shared_jam}{run}".lines().sorted().join("\n")
 }
 
 fn downloaded(tab: BrowserTab) -> List<Text> {

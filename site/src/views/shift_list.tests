@@ -1,5 +1,5 @@
 import test_tabs { BrowserTab, css, open_tab }
-import ../rules/helpers as logs { kept_of, shift_a, shift_b, shift_c }
+import ../rules/helpers as logs { day_shift, kept_of, shift_a, shift_b, shift_c, with_shared_jam }
 import ./helpers { go_to, keep, keep_log, listed, open_history, paste, set_up, totals }
 
 with test_tabs
@@ -155,29 +155,34 @@ test "a shift stays in History if the browser can't store it as the open one" {
 
 test "a shift that's reopened and kept again stays in History if the browser is then killed" {
   set_time_limit(120s)
-  date = each("2026-12-28", "2026-12-27")
-  tab = open_history([kept_of("2026-12-28", shift_b)])
-  tab.click("Reopen {b}")
+
+  // A log with no dates can be kept on another day, where it doesn't overlap its old copy.
+  (is_dated, date) = each((true, "2027-01-04"), (false, "2027-01-03"))
+  log = with_shared_jam(day_shift, "14:02:00")
+  tab = open_history([
+    kept_of("2027-01-04", if is_dated { log } else { log.replace("2027-01-04 ", "") }),
+  ])
+  tab.click("Reopen 2027-01-04, 06:00 to 14:04")
   a_minute_ago = tab.stored(:local, "palletizer")
   tab.click("Change my answer")
   tab.click("Can’t tell")
-  keep(tab, date: date)
+  keep(tab, date: if is_dated { "" } else { date })
 
   // A killed browser keeps its files, and can lose a minute of its other saves.
   tab.store(:local, "palletizer", a_minute_ago)
   tab.reload()
-  corrected = "26m 00s, 16m 00s, 10m 00s, 0s, 1,560"
+  corrected = "12m 00s, 2m 00s, 10m 00s, 0s, 360"
   expect history_totals(tab) == corrected
   tab.reload()
   tab.click("New shift")
   expect tab.has_text(css("dialog"), "Clearing this one leaves History as it is")
   tab.click("Keep this shift")
   expect tab.texts(css("dialog .alert.danger")) == [
-    "This shift can’t be kept, since it’s an old copy of the kept shift of {date}, 22:00:00 to 06:00:00.",
+    "This shift can’t be kept, since it’s an old copy of the kept shift of {date}, 06:00:00 to 14:04:00.",
   ]
   tab.reload()
   tab.click("New shift")
   tab.click("Clear this shift")
   tab.reload()
-  expect history_totals(tab) == corrected and listed(tab) == ["{date}, 22:00 to 06:00, 26m 00s"]
+  expect history_totals(tab) == corrected and listed(tab) == ["{date}, 06:00 to 14:04, 12m 00s"]
 }

@@ -1,6 +1,6 @@
 import test_tabs { BrowserTab, css, open_tab }
-import ../rules/helpers as logs { day_shift, kept_of, late_shift }
-import ./helpers { keep, listed, open_history, open_log, paste, set_up }
+import ../rules/helpers as logs { day_shift, kept_of, late_shift, with_shared_jam }
+import ./helpers { answer_all, keep, open_history, open_log, paste, set_up, totals }
 
 with test_tabs
 
@@ -89,7 +89,7 @@ test "no button of the first screen clears her answers, unless she agrees to jus
 test "agreeing to replace her line leaves alone a shift that another tab has opened meanwhile" {
   set_time_limit(120s)
   is_reopened = each(true, false)
-  tab = open_history([kept_of("2027-01-04", day_shift)])
+  tab = open_history([kept_of("2027-01-04", with_shared_jam(day_shift, "14:02:00"))])
   tab.click("Paste a log")
   set_up(tab, "Cases an hour Until the log gives a RATE", "2000")
   tab.click("Try a sample shift")
@@ -98,25 +98,26 @@ test "agreeing to replace her line leaves alone a shift that another tab has ope
     other.click("History")
     other.click("Reopen 2027-01-04, 06:00 to 14:04")
   } else {
-    paste(other, late_shift)
-    other.click("Confirm")
+    paste(other, with_shared_jam(late_shift, "14:02:00"))
+    answer_all(other)
     other.click("Queue")
   }
 
   tab.click("Use the example line")
-  answered = if is_reopened {
-    "Case packer: Carton jam 07:10 · 10m 00s"
+  shared = "Case packer: Carton jam 14:00 · 2m 00s"
+  answered: List<Text> = if is_reopened {
+    ["Case packer: Carton jam 07:10 · 10m 00s", shared]
   } else {
-    "Stretch wrapper: Film break 16:00 · 5m 00s"
+    [shared, "Stretch wrapper: Film break 16:00 · 5m 00s"]
   }
 
   for either in [tab, other] {
-    expect either.texts(css(".queue-row")) == [answered]
+    expect either.texts(css(".queue-row")) == answered
     either.reload()
-    expect either.texts(css(".queue-row")) == [answered]
+    expect either.texts(css(".queue-row")) == answered
   }
 
   if is_reopened { keep(tab) }
   tab.click("History")
-  expect listed(tab) == ["2027-01-04, 06:00 to 14:04, 10m 00s"]
+  expect totals(tab) == "12m 00s, 12m 00s, 0s, 0s, 360"
 }
