@@ -360,8 +360,22 @@ fn find_complaint(waits: [Wait], stoppage: Stoppage, alarms: [Alarm], line: Line
 
   if waits.all(it => it.side == first) { return :waiting_for(first) }
 
-  faulty = Side.all.filter(side => has_fitting_fault(side, stoppage, alarms, waits, line))
-  :waiting_for(waits.first_where(it => faulty.has(it.side))?.side else first)
+  var tried = List<Side>()
+  for at, wait in waits {
+    invariant every seen in waits[..at] { tried.has(seen.side) }
+    invariant every side in tried {
+      every alarm in alarms { not is_fitting_fault(alarm, side, stoppage, waits, line) }
+    }
+
+    if tried.has(wait.side) { continue }
+    if has_fitting_fault(wait.side, stoppage, alarms, waits, line) {
+      return :waiting_for(wait.side)
+    }
+
+    tried.push(wait.side)
+  }
+
+  :waiting_for(first)
 }
 
 fn has_fitting_fault(
