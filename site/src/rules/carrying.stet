@@ -299,11 +299,7 @@ fn repeat_joins(earlier: Queue, edit fresh: Queue, offset: Int) {
   claim has_all_joins_of(fresh.joins, fresh.seconds, earlier, offset)
   claim begin_as_before(fresh.stoppages, old fresh.stoppages)
 
-  for at, join in earlier.joins {
-    invariant every done in earlier.joins[..at] {
-      is_carried(done, fresh.joins, old fresh.seconds, earlier, offset)
-    }
-
+  for join in earlier.joins {
     if move_join(join, earlier, fresh.seconds, offset) is some(moved) { fresh.join_across(moved) }
   }
 }

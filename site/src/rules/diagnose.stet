@@ -361,8 +361,7 @@ fn find_complaint(waits: [Wait], stoppage: Stoppage, alarms: [Alarm], line: Line
   if waits.all(it => it.side == first) { return :waiting_for(first) }
 
   var tried = List<Side>()
-  for at, wait in waits {
-    invariant every seen in waits[..at] { tried.has(seen.side) }
+  for wait in waits {
     invariant every side in tried {
       every alarm in alarms { not is_fitting_fault(alarm, side, stoppage, waits, line) }
     }

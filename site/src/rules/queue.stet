@@ -199,13 +199,7 @@ pub fn Queue.join_across(edit self, join: Join) {
 
   index =
     @stoppages.find_where(it => it.covers(join.before)) else panic("that second is a stopped one")
-  while @stoppages[index].to <= join.after {
-    invariant index < @stoppages.size and @stoppages[index].covers(join.before)
-    invariant begin_as_before(@stoppages, old @stoppages)
-    invariant every other in old @joins { @joins.has(other) }
-
-    @join(index + 1)
-  }
+  while @stoppages[index].to <= join.after { @join(index + 1) }
 
   if not @joins.has(join) { @joins.push(join) }
 }

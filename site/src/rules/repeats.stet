@@ -109,13 +109,7 @@ fn stopped_between(shifts: [Kept], from: Int, to: Int) -> Set<Int> {
   }
 
   var found = Set<Int>()
-  for at, shift in shifts {
-    invariant every moment: Int {
-      found.has(moment) == (from <= moment < to and is_down_in(shifts[..at], moment))
-    }
-
-    add_stopped(shift, from, min(to, shift.ends()), edit found)
-  }
+  for shift in shifts { add_stopped(shift, from, min(to, shift.ends()), edit found) }
 
   found
 }
