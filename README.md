@@ -142,11 +142,11 @@ Looking up a machine's side and distance by its tag is only tested.
 - History's first dates, its rows' names, its download, its logged time, how much it says was repeated, and "Worse", "Better", "Same" and "New".
 - That the page hands the right things to the rules (session.stet), and all that it draws, saves and exports, including the order "By cases".
 
-History's print styles are tested in Chromium, and nothing has been tried on a printer. With 270 shifts of the sample's size, History opened in 0.2 seconds there, and answering took no longer. That was measured by hand.
+History's print styles are tested in Chromium, and nothing has been tried on a printer. With 270 shifts of the sample's size, History opened in 0.2 seconds there, and answering took no longer. Adding up 1,096 shifts that each share a stop with the next took 0.2 seconds too. That was measured by hand, and a real kill of the browser was tried by hand.
 
 ## How a cause is suggested
 
-The palletizer's own alarms say whether it was waiting for cases, for pallets or for room, and so which side to look on. The suggestion is the earliest fault on that side whose timing fits its machine's distance: from a quarter of its travel time before the stop, to twice that time and a minute before it, or before that side's earliest wait that counts. If none fits, the page offers the next best as "Only a guess", or nothing. These thresholds are judgment, and haven't been tuned on a real line.
+The palletizer's own alarms say whether it was waiting for cases, for pallets or for room, and so which side to look on. The suggestion is the earliest fault on that side whose timing fits its machine's distance: from a quarter of its travel time before the stop, back to twice that time and a minute before that side's earliest wait that counts. If the palletizer wasn't waiting, both are measured from the stop. If none fits, the page offers the next best as "Only a guess", or nothing. These thresholds are judgment, and haven't been tuned on a real line.
 
 A wait of the palletizer's counts if it began in the minute before the stop, or up to 15 minutes before with no downtime between, unless it was cleared well before the stop. An older one doesn't count, even if it's still on. The palletizer's other alarms, and other machines' waits, are timed from the stop alone.
 
@@ -173,7 +173,7 @@ While the palletizer was waiting, its own alarms come after a fitting fault on t
 - A stop that's over within its own second has no downtime, and doesn't begin a stoppage. So an alarm just after it can explain the next stop.
 - After a split the first part keeps the answer, and after a join the earlier stoppage's answer stands for both. The later answer is dropped even if the earlier stoppage has none, and Undo brings it back.
 - A join holds through any edit of the log or the line, while each side of it still has some of its stopped time, and takes in any stop between the two. If its stops or runs have changed, the whole of it is asked about again. Away from a join, an edit may still part a stoppage at a run that now holds.
-- The sides of a join are all of its stoppage before it, and all after. A split there undoes it. A run that held inside a stoppage counts as a join, however it came to be there.
+- The sides of a join are all of its stoppage before it, and all after. A split there undoes it. If a stoppage already has a run that held inside it, that counts as a join, as when an older version saved it, or an answer kept it whole after the seconds that a restart has to run were lowered.
 - An edited log is lined up with the old one by date if both have dates, so changing the date asks for every answer again. Otherwise it's by the clock, on the day when the two overlap the most.
 - If an edited log carries a stoppage on at either end, even after a restart that failed, the whole of it is asked about again. Raising the seconds that a restart has to run doesn't join a stoppage that she has answered to another. The later one keeps its own suggestion, which can be an alarm from during the first.
 - If a saved shift's log turns out to have more downtime than its saved stoppages, those that haven't changed keep their answers. If a RATE that's now left out was its first or last line, and that moves the shift's start or cuts a stoppage short, every answer is asked for again.
