@@ -97,6 +97,19 @@ pub fn with_shared_jam(log: Str, run_at: Str) -> Text {
   "{log}\n{stop}".lines().sorted().join("\n")
 }
 
+// Two stops with no alarms, of 5m 00s and 3m 40s. The palletizer runs for 80 seconds between them.
+pub const two_stops = dated(
+  "2027-01-04",
+  """
+    06:00:00 PAL RUN
+    07:00:00 PAL STOP
+    07:05:00 PAL RUN
+    07:06:20 PAL STOP
+    07:10:00 PAL RUN
+    14:00:00 PAL NOTE End
+    """,
+)
+
 pub fn quiet_log(from: Str, to: Str) -> Text { "{from} PAL RUN\n{to} PAL NOTE End" }
 
 // A shift on the example line. Each alarm that's suggested is confirmed, and she can't tell what

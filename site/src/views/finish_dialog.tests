@@ -294,3 +294,26 @@ test "a stop that runs on past the earlier log's end keeps its other seconds in 
   tab.click("Reopen 2027-01-04, 13:58 to 22:03")
   expect tab.texts(css(".queue-row"))[0] == "Case packer: Carton jam 14:00 · 20m 00s"
 }
+
+test "a second that three shifts have as stopped counts once, and is left out twice" {
+  set_time_limit(120s)
+  tab = open_tab("/")
+  for (from, run_at, to) in [
+    ("13:58:00", "14:12:00", "22:00:00"),
+    ("13:55:00", "14:06:00", "14:10:00"),
+    ("06:00:00", "14:03:00", "14:04:00"),
+  ] {
+    log = "{from} PAL RUN\n14:00:00 PAL STOP\n{run_at} PAL RUN\n{to} PAL NOTE End"
+    paste(tab, dated("2027-01-04", log))
+    keep(tab)
+  }
+
+  tab.click("History")
+  expect totals(tab) == "12m 00s, 0s, 12m 00s, 0s, 360"
+  expect tab.texts(css(".repeated")) == [left_out("9m 00s")]
+  expect downloaded(tab) == [
+    "2027-01-04,14:00:00,Unexplained,180,0,90",
+    "2027-01-04,14:03:00,Unexplained,180,0,90",
+    "2027-01-04,14:06:00,Unexplained,360,0,180",
+  ]
+}

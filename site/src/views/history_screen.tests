@@ -1,5 +1,7 @@
 import test_tabs { BrowserTab, css, open_tab }
-import ../rules/helpers as logs { dated, day_shift, kept_of, late_shift, shift_a, shift_b, shift_c }
+import ../rules/helpers as logs {
+  dated, day_shift, kept_of, late_shift, shift_a, shift_b, shift_c, two_stops,
+}
 import ../rules/kept { Kept }
 import ../rules/sample
 import ./helpers { cover, gone, keep, keep_log, listed, open_history, paste, rows, totals }
@@ -45,6 +47,19 @@ test "History says so if nothing is kept, or its dates are reversed, missing or 
 
   cover(tab, "2026-12-28", "2026-12-28")
   expect totals(tab) == "26m 00s, 26m 00s, 0s, 0s, 1,560"
+}
+
+test "History's dates start afresh each time that she opens it" {
+  set_time_limit(120s)
+  tab = open_tab("/")
+  paste(tab, two_stops)
+  keep(tab)
+  tab.click("History")
+  tab.type("From", "2027-01-01")
+  expect tab.has_text(css(".covered"), "from 2027-01-01 to 2027-01-04")
+  for label in ["Paste a log", "History"] { tab.click(label) }
+
+  expect (tab.value("From"), tab.value("To")) == ("2026-12-29", "2027-01-04")
 }
 
 test "cases are added exactly, though each shift's own Ranking rounds them" {

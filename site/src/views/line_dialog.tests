@@ -1,5 +1,6 @@
 import test_tabs { BrowserTab, css, open_tab }
-import ./helpers { go_to, open_log, open_sample, verdict }
+import ../rules/helpers as logs { two_stops }
+import ./helpers { go_to, open_log, open_sample, set_up, verdict }
 
 with test_tabs
 
@@ -33,6 +34,19 @@ test "new breaks and a longer hold regroup the queue, and keep her answers" {
   go_to(tab, "06:23")
   expect tab.is_visible("Stoppage 1 of 11") and tab.is_visible("Your answer")
   expect tab.texts(css(".figures dd")) == ["5m 30s", "1m 00s", "165", "1"]
+}
+
+test "a longer hold makes two stoppages one, unless she has answered the first" {
+  is_answered = each(false, true)
+  tab = open_log(two_stops)
+  if is_answered { tab.click("Can’t tell") }
+  set_up(tab, "Seconds a restart has to run", "90")
+  expect tab.texts(css(".queue-row"))
+    == if is_answered {
+      ["Unexplained 07:00 · 5m 00s", "No suggestion 07:06 · 3m 40s"]
+    } else {
+      ["No suggestion 07:00 · 8m 40s"]
+    }
 }
 
 test "a half-filled setup isn't saved, and Cancel drops it" {

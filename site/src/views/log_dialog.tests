@@ -1,5 +1,6 @@
 import json
 import test_tabs { BrowserTab, css, open_tab }
+import ../rules/helpers as logs { two_stops }
 import ./helpers { edit_log, go_to, keep, open_log, open_sample, set_up, totals }
 
 with test_tabs
@@ -174,4 +175,16 @@ test "a join that was saved as just one long stoppage outlasts an edit too" {
   )
   edit_log(tab, to_the_end)
   expect queue_rows(tab) == ["Case packer: Carton jam? 07:00 · 28m 00s"]
+}
+
+test "a join is saved where an edit has moved it to, and so outlasts a reload and the next edit" {
+  set_time_limit(120s)
+  tab = open_log(two_stops)
+  go_to(tab, "07:06")
+  tab.click("Join to the last")
+  edit_log(tab, two_stops.replace("06:00:00", "05:00:00").replace("07:05:00", "07:06:00"))
+  expect queue_rows(tab) == ["No suggestion 07:00 · 9m 40s"]
+  tab.reload()
+  edit_log(tab, two_stops)
+  expect queue_rows(tab) == ["No suggestion 07:00 · 8m 40s"]
 }

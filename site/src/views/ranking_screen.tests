@@ -1,5 +1,6 @@
 import test_tabs { css }
-import ./helpers { finish_sample, go_to, open_log, open_sample, span_of }
+import ../rules/helpers as logs { two_stops }
+import ./helpers { finish_sample, go_to, open_log, open_sample, span_of, totals }
 
 with test_tabs
 
@@ -76,4 +77,15 @@ test "a machine's causes are added together, and cases are rounded to the neares
   tab.click("Confirm")
   expect tab.texts(css(".blamed")) == ["Palletizer 13s"]
   expect tab.texts(css(".gauge.cases")) == ["5", "2"]
+}
+
+test "a stop while the rate is 0 loses time and no cases" {
+  tab = open_log(
+    two_stops
+      .replace("07:00:00 PAL STOP", "07:00:00 PAL STOP\n2027-01-04 07:00:00 PAL RATE 0")
+      .replace("07:05:00 PAL RUN", "07:05:00 PAL RUN\n2027-01-04 07:05:00 PAL RATE 1800")
+  )
+  expect tab.texts(css(".figures dd")) == ["5m 00s", "0", "0"]
+  tab.click("Ranking")
+  expect totals(tab) == "8m 40s, 0s, 8m 40s, 0s, 110"
 }

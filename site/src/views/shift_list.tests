@@ -1,5 +1,9 @@
+import json
 import test_tabs { BrowserTab, css, open_tab }
-import ../rules/helpers as logs { day_shift, kept_of, shift_a, shift_b, shift_c, with_shared_jam }
+import ../rules/helpers as logs {
+  day_shift, kept_of, shift_a, shift_b, shift_c, two_stops, with_shared_jam,
+}
+import ../rules/kept { Kept }
 import ./helpers { go_to, keep, keep_log, listed, open_history, paste, set_up, totals }
 
 with test_tabs
@@ -151,6 +155,26 @@ test "a shift stays in History if the browser can't store it as the open one" {
   tab.click("Reopen {a}")
   expect tab.has_text(css(".toast"), "couldn’t store that") and not tab.is_visible("New shift")
   expect totals(tab) == a_totals
+}
+
+test "a shift whose log can no longer be read isn't reopened, and keeps its figures in History" {
+  set_time_limit(120s)
+  tab = open_tab("/")
+  paste(tab, two_stops)
+  keep(tab)
+  file = "palletizer-kept/2027-01-04-21600"
+  stored = json.decode<Kept>((tab.stored_file(file) else panic("it was kept")).body.utf8_lossy())
+  tab.store_file(
+    file,
+    json.encode(Kept { ..stored, log: stored.log.replace("PAL", "ROBOT") }).bytes,
+  )
+  for label in ["History", "Reopen 2027-01-04, 06:00 to 14:00"] { tab.click(label) }
+
+  expect tab.has_text(
+    css(".toast"),
+    "This shift’s log can no longer be read, so it stays in History.",
+  )
+  expect not tab.is_visible("New shift") and totals(tab) == "8m 40s, 0s, 8m 40s, 0s, 260"
 }
 
 test "a shift that's reopened and kept again stays in History if the browser is then killed" {

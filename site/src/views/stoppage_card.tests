@@ -280,3 +280,27 @@ test "a wait counts for 15 minutes, unless it's cleared or the palletizer stops 
   )
   expect verdict(open_starved(jam_at, starved_at, "{timeout}\n{others}")) == [cause, badge]
 }
+
+// A fault fits on each side of the palletizer, whose own alarm has this text.
+fn open_with_faults_all_round(complaint: Str) -> BrowserTab {
+  open_after_run([
+    "06:58:30 WRAP ALARM Film break", "06:59:00 PACK ALARM Carton jam",
+    "06:59:30 DISP ALARM Magazine jam", "06:59:58 PAL ALARM {complaint}", "07:00:00 PAL STOP",
+    "07:10:00 PAL RUN",
+  ])
+}
+
+test "of an alarm's phrases for several sides, pallets or sheets come first, and then room downstream" {
+  supplies = ("Pallet dispenser: Magazine jam", "was waiting for supplies")
+  (complaint, (cause, reason)) = each(
+    ("Starved, outfeed full, no pallet", supplies),
+    ("Starved, no pallet", supplies),
+    ("Starved, outfeed full", ("Stretch wrapper: Film break", "had nowhere to send its load")),
+  )
+  tab = open_with_faults_all_round(complaint)
+  expect verdict(tab) == [cause, "Good fit"] and tab.has_text(css(".verdict"), reason)
+}
+
+test "an alarm of the palletizer's with no text is a fault of its own" {
+  expect verdict(open_with_faults_all_round("")) == ["Palletizer: Alarm with no text", "Good fit"]
+}

@@ -1,5 +1,5 @@
 import test_tabs { BrowserTab, css, open_tab }
-import ../rules/helpers as logs { day_shift, kept_of, late_shift, with_shared_jam }
+import ../rules/helpers as logs { day_shift, kept_of, late_shift, two_stops, with_shared_jam }
 import ./helpers { answer_all, keep, open_history, open_log, paste, set_up, totals }
 
 with test_tabs
@@ -120,4 +120,19 @@ test "agreeing to replace her line leaves alone a shift that another tab has ope
   if is_reopened { keep(tab) }
   tab.click("History")
   expect totals(tab) == "12m 00s, 12m 00s, 0s, 0s, 360"
+}
+
+test "she's told that her yes has lapsed, and the other tab's shift stays on her own line" {
+  set_time_limit(120s)
+  tab = open_tab("/")
+  set_up(tab, "Cases an hour Until the log gives a RATE", "2000")
+  tab.click("Try a sample shift")
+  paste(open_tab("/"), two_stops)
+  tab.click("Use the example line")
+  expect tab.has_text(
+    css(".toast"),
+    "Another tab has changed the shift since you were asked, so it stays as it is.",
+  )
+  tab.click("Ranking")
+  expect totals(tab) == "8m 40s, 0s, 8m 40s, 0s, 289"
 }
