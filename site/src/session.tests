@@ -1,37 +1,40 @@
 // These follow shifts between the queue and History, which must never lose one or double it.
 import test_tabs { BrowserTab, css, open_tab }
 import ./rules/helpers as logs { kept_of, shift_a, shift_b, shift_c }
-import ./views/helpers { listed, open_history, paste, totals }
+import ./views/helpers {
+  a_label, b_label, c_label, clear_shift, cover, listed, open_history, paste, tag_field, totals,
+}
 
 with test_tabs
 
-const a = "2026-12-28, 06:00 to 14:00"
-const b = "2026-12-28, 22:00 to 06:00"
-const c = "2027-01-04, 06:00 to 10:00"
-
 // Whether a shift is open, and which are kept, as a tab that stays on History sees it.
 fn whereabouts(watcher: BrowserTab) -> Text {
-  letters = listed(watcher)
-    .map(it => if it.starts_with(a) { "A" } else if it.starts_with(b) { "B" } else { "C" })
+  letters = listed(watcher).map(it => if it.starts_with(a_label) {
+    "A"
+  } else if it.starts_with(b_label) {
+    "B"
+  } else {
+    "C"
+  })
+
   "{if watcher.count("New shift") == 1 { "open" } else { "none" }}/{letters.join("")}"
 }
 
 test "each change of a long run can be undone and redone, with every shift in just one place" {
   set_time_limit(300s)
   watcher = open_history([kept_of("2026-12-28", shift_a), kept_of("2026-12-28", shift_b)])
-  watcher.type("From", "2026-12-01")
-  watcher.type("To", "2027-01-31")
+  cover(watcher, "2026-12-01", "2027-01-31")
   tab = open_tab("/")
   tab.type("Alarm log", shift_c)
   changes = [
     ("Find the stoppages", "open/BA"),
-    ("History/Remove {b}/Remove it", "open/A"),
+    ("History/Remove {b_label}/Remove it", "open/A"),
     ("New shift/Keep this shift", "none/CA"),
-    ("History/Reopen {c}", "open/A"),
+    ("History/Reopen {c_label}", "open/A"),
     ("Confirm", "open/A"),
     ("New shift/Keep this shift", "none/CA"),
-    ("History/Reopen {c}", "open/A"),
-    ("History/Remove {a}/Remove it", "open/"),
+    ("History/Reopen {c_label}", "open/A"),
+    ("History/Remove {a_label}/Remove it", "open/"),
     ("New shift/Clear this shift", "none/"),
   ]
   for (clicks, expected) in changes {
@@ -81,15 +84,15 @@ test "when two tabs are both about to keep, reopen or remove a shift, it happens
   for either in [tab, other] { either.click("History") }
 
   expect whereabouts(other) == "none/A"
-  other.click("Remove {a}")
-  tab.click("Reopen {a}")
+  other.click("Remove {a_label}")
+  tab.click("Reopen {a_label}")
   other.click("Remove it")
   expect whereabouts(other) == "open/" and other.is_disabled("Undo")
   tab.click("Undo")
   expect whereabouts(other) == "none/A"
 
   // Her Undo would bring back a shift that the other tab has removed.
-  other.click("Remove {a}")
+  other.click("Remove {a_label}")
   other.click("Remove it")
   expect whereabouts(tab) == "none/" and tab.is_disabled("Undo") and tab.is_disabled("Redo")
 }
@@ -111,12 +114,12 @@ test "tabs that can't hear each other give a shift the same id, so that it's kep
 test "a new shift doesn't replace one that was first kept with the same times" {
   set_time_limit(120s)
   tab = open_history([kept_of("2026-12-28", shift_b)])
-  tab.click("Reopen {b}")
+  tab.click("Reopen {b_label}")
   helpers.keep(tab, date: "2026-12-27")
   paste(tab, shift_b)
   helpers.keep(tab, date: "2026-12-28")
   tab.click("History")
-  expect listed(tab) == ["{b}, 26m 00s", "2026-12-27, 22:00 to 06:00, 26m 00s"]
+  expect listed(tab) == ["{b_label}, 26m 00s", "2026-12-27, 22:00 to 06:00, 26m 00s"]
 }
 
 test "if a shift's file can't be written, the shift stays open, and Redo can be tried again" {
@@ -168,11 +171,11 @@ fn open_asking(question: Question) -> BrowserTab {
     }
     :clear_for_sample => tab.click("Try a sample shift")
     :clear_for_log => paste(tab, "08:00 ROBOT STOP\n08:05 ROBOT RUN")
-    :clear_for_reopen => tab.click("Reopen {a}")
+    :clear_for_reopen => tab.click("Reopen {a_label}")
     :replace_newer_line => {
       tab.click("Line setup")
       store(tab, Work { line: layout.example })
-      tab.type("The palletizer’s tag", "PAL")
+      tab.type(tag_field, "PAL")
       tab.type("Name of machine 1", "Rinser")
       tab.click("Save the line")
     }
@@ -182,7 +185,7 @@ fn open_asking(question: Question) -> BrowserTab {
       store(tab, Work { line: layout.example })
       tab.click("Update the queue")
     }
-    :remove => tab.click("Remove {a}")
+    :remove => tab.click("Remove {a_label}")
   }
 
   tab
@@ -218,11 +221,11 @@ const ways_to_keep: List<Text> = [
   "New shift/Keep this shift",
   "New shift/Keep this shift/Undo/Confirm/New shift/Keep this shift",
   "New shift/Keep this shift/Undo/Redo",
-  "New shift/Keep this shift/History/Reopen {a}/Undo",
-  "New shift/Keep this shift/History/Reopen {a}/Confirm/New shift/Keep this shift",
-  "New shift/Keep this shift/History/Reopen {a}/Confirm/New shift/Keep this shift/Undo/Undo/Undo",
-  "New shift/Keep this shift/History/Reopen {a}/New shift/Clear this shift/Undo/New shift/Keep this shift",
-  "New shift/Keep this shift/Undo/Redo/History/Remove {a}/Remove it/Undo",
+  "New shift/Keep this shift/History/Reopen {a_label}/Undo",
+  "New shift/Keep this shift/History/Reopen {a_label}/Confirm/New shift/Keep this shift",
+  "New shift/Keep this shift/History/Reopen {a_label}/Confirm/New shift/Keep this shift/Undo/Undo/Undo",
+  "New shift/Keep this shift/History/Reopen {a_label}/New shift/Clear this shift/Undo/New shift/Keep this shift",
+  "New shift/Keep this shift/Undo/Redo/History/Remove {a_label}/Remove it/Undo",
 ]
 
 // A killed browser has all of its files, and the slot as it was at some earlier moment.
@@ -240,13 +243,13 @@ test "however a shift got into History, it stays there whichever saves a killed 
   shown = totals(tab)
   for save in saves {
     tab.store(:local, "palletizer", save)
-    expect listed(tab) == ["{a}, 28m 00s"] and totals(tab) == shown
+    expect listed(tab) == ["{a_label}, 28m 00s"] and totals(tab) == shown
     if not tab.is_visible("New shift") { continue }
     helpers.keep(tab)
     expect tab.has_text(css("dialog .alert.danger"), "can’t be kept")
     for label in ["Clear this shift", "History"] { tab.click(label) }
 
-    expect listed(tab) == ["{a}, 28m 00s"] and totals(tab) == shown
+    expect listed(tab) == ["{a_label}, 28m 00s"] and totals(tab) == shown
   }
 }
 
@@ -255,13 +258,13 @@ test "a shift can be removed from History, and brought back, while an old copy o
   written = Kept { ..kept_of("2026-12-28", shift_a), stamp: "newer" }
   tab = open_history([written])
   store(tab, Work { log: shift_a, line: layout.example, id: written.id })
-  tab.click("Remove {a}")
+  tab.click("Remove {a_label}")
   tab.click("Remove it")
   expect whereabouts(tab) == "open/" and tab.stored_file("palletizer-kept/{written.id}") is none
   tab.click("Undo")
   expect whereabouts(tab) == "open/A"
-  for label in ["New shift", "Clear this shift", "History"] { tab.click(label) }
-
+  clear_shift(tab)
+  tab.click("History")
   expect whereabouts(tab) == "none/A"
   tab.click("Undo")
   expect whereabouts(tab) == "open/A"

@@ -110,6 +110,9 @@ pub const two_stops = dated(
     """,
 )
 
+// One stop of 1m 20s, which a jam at the case packer explains.
+pub const short_log = "06:57:36 PACK ALARM Jam\n06:58:40 PAL STOP\n07:00:00 PAL RUN"
+
 pub fn quiet_log(from: Str, to: Str) -> Text { "{from} PAL RUN\n{to} PAL NOTE End" }
 
 // A shift on the example line. Each alarm that's suggested is confirmed, and she can't tell what

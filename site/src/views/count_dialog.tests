@@ -1,6 +1,6 @@
 import test_tabs { BrowserTab, css, open_tab, role }
-import ../rules/helpers as logs { kept_of, shift_a, shift_b, shift_c }
-import ./helpers { answer_all, cover, gone, keep, open_history, paste, rows, totals }
+import ../rules/helpers as logs { shift_c }
+import ./helpers { answer_all, cover, gone, keep, open_all_three, paste, rows, totals }
 
 with test_tabs
 
@@ -8,14 +8,6 @@ const low_39 = "Palletizer: Vacuum low 39 kPa"
 const low_41 = "Palletizer: Vacuum low 41 kPa"
 const jam = "Case packer: Carton jam"
 const film = "Stretch wrapper: Film break"
-
-fn open_all_three() -> BrowserTab {
-  open_history([
-    kept_of("2026-12-28", shift_a),
-    kept_of("2026-12-28", shift_b),
-    kept_of("2027-01-04", shift_c),
-  ])
-}
 
 fn count_as(tab: BrowserTab, moved: Str, head: Str) {
   tab.click("Count {moved} as")

@@ -1,8 +1,19 @@
 import json
 import test_tabs { BrowserTab, css, open_blank_tab }
+import ../rules/helpers as logs { kept_of, shift_a, shift_b, shift_c }
 import ../rules/kept { Kept }
 import ../rules/layout
 import ../rules/sample
+
+// The labels of three fields in Line setup.
+pub const tag_field = "The palletizer’s tag"
+pub const rate_field = "Cases an hour Until the log gives a RATE"
+pub const hold_field = "Seconds a restart has to run"
+
+// What History's list of shifts calls the three that open_all_three keeps.
+pub const a_label = "2026-12-28, 06:00 to 14:00"
+pub const b_label = "2026-12-28, 22:00 to 06:00"
+pub const c_label = "2027-01-04, 06:00 to 10:00"
 
 // Opens the page as if this log had been pasted earlier, on the example line.
 pub fn open_log(log: Str) -> BrowserTab {
@@ -55,6 +66,11 @@ pub fn set_up(tab: BrowserTab, field: Str, text: Str) {
   tab.click("Save the line")
 }
 
+pub fn clear_shift(tab: BrowserTab) {
+  tab.click("New shift")
+  tab.click("Clear this shift")
+}
+
 // Confirms each suggestion, except that a break that ran long gets "Can't tell".
 pub fn answer_all(tab: BrowserTab) {
   while tab.is_visible("Can’t tell") {
@@ -86,6 +102,14 @@ pub fn open_history(shifts: [Kept]) -> BrowserTab {
 
   tab.click("History")
   tab
+}
+
+pub fn open_all_three() -> BrowserTab {
+  open_history([
+    kept_of("2026-12-28", shift_a),
+    kept_of("2026-12-28", shift_b),
+    kept_of("2027-01-04", shift_c),
+  ])
 }
 
 pub fn cover(tab: BrowserTab, from: Str, to: Str) {

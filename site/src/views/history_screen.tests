@@ -4,7 +4,10 @@ import ../rules/helpers as logs {
 }
 import ../rules/kept { Kept }
 import ../rules/sample
-import ./helpers { cover, gone, keep, keep_log, listed, open_history, paste, rows, totals }
+import ./helpers {
+  clear_shift, cover, gone, keep, keep_log, listed, open_all_three, open_history, paste, rows,
+  totals,
+}
 
 with test_tabs
 
@@ -111,14 +114,6 @@ test "a kept shift that can't be read is pointed out, and the others are still c
   expect totals(tab) == "28m 00s, 10m 00s, 3m 00s, 15m 00s, 390"
 }
 
-fn open_all_three() -> BrowserTab {
-  open_history([
-    kept_of("2026-12-28", shift_a),
-    kept_of("2026-12-28", shift_b),
-    kept_of("2027-01-04", shift_c),
-  ])
-}
-
 test "a cause is worse if it cost more per logged hour than in the days before, even with less time" {
   set_time_limit(120s)
   tab = open_all_three()
@@ -150,8 +145,7 @@ test "a refused shift leaves History alone, and one with no stops that fits betw
   tab.click("Cancel")
   tab.click("History")
   expect (totals(tab), rows(tab), listed(tab)) == at_first
-  tab.click("New shift")
-  tab.click("Clear this shift")
+  clear_shift(tab)
   keep_log(tab, dated("2026-12-28", "14:00:00 PAL RUN\n22:00:00 PAL NOTE"))
   tab.click("History")
   expect rows(tab) == [

@@ -1,5 +1,5 @@
 import test_tabs { BrowserTab, css }
-import ./helpers { open_sample }
+import ./helpers { open_sample, tag_field }
 
 with test_tabs
 
@@ -48,7 +48,7 @@ test "in every form, Tab goes from the first field to the button that saves, and
   (clicks, field, typed) = each(
     ("New shift/Clear this shift", "Alarm log", "06:00 PAL STOP"),
     ("Edit log", "Alarm log", "06:00 PAL STOP"),
-    ("Line setup", "The palletizer’s tag", "ROBOT"),
+    ("Line setup", tag_field, "ROBOT"),
     ("Choose another", "In your own words", "Wet cartons"),
     ("Split", "Split at", "1500"),
   )

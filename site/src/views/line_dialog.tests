@@ -1,6 +1,8 @@
 import test_tabs { BrowserTab, css, open_tab }
 import ../rules/helpers as logs { two_stops }
-import ./helpers { go_to, open_log, open_sample, set_up, verdict }
+import ./helpers {
+  go_to, hold_field, open_log, open_sample, paste, rate_field, set_up, tag_field, verdict,
+}
 
 with test_tabs
 
@@ -16,7 +18,7 @@ test "a machine that's added to the layout can be suggested" {
   tab.type("Name of machine 7", "Rinser")
   tab.type("Seconds to machine 7", "300")
   tab.type("For bottles or cases", "starved, LEER, ")
-  tab.type("Cases an hour Until the log gives a RATE", "900")
+  tab.type(rate_field, "900")
   tab.click("Save the line")
   expect tab.texts(css(".headline")) == ["Rinser: Jam?"] and tab.is_visible("Good fit")
   expect tab.texts(css(".station b"))[..2] == ["Rinser", "Labeler"]
@@ -27,7 +29,7 @@ test "new breaks and a longer hold regroup the queue, and keep her answers" {
   tab = open_sample()
   tab.click("Confirm")
   tab.click("Line setup")
-  tab.type("Seconds a restart has to run", "90")
+  tab.type(hold_field, "90")
   tab.click("Add a break")
   tab.type("Start of break 3", "06:29")
   tab.click("Save the line")
@@ -40,7 +42,7 @@ test "a longer hold makes two stoppages one, unless she has answered the first" 
   is_answered = each(false, true)
   tab = open_log(two_stops)
   if is_answered { tab.click("Can’t tell") }
-  set_up(tab, "Seconds a restart has to run", "90")
+  set_up(tab, hold_field, "90")
   expect tab.texts(css(".queue-row"))
     == if is_answered {
       ["Unexplained 07:00 · 5m 00s", "No suggestion 07:06 · 3m 40s"]
@@ -70,9 +72,7 @@ test "a half-filled setup isn't saved, and Cancel drops it" {
 
 test "the sample asks before it replaces her own line" {
   tab = open_tab("/")
-  tab.click("Line setup")
-  tab.type("The palletizer’s tag", "ROBOT")
-  tab.click("Save the line")
+  set_up(tab, tag_field, "ROBOT")
   tab.click("Try a sample shift")
   tab.click("Use the example line")
   expect tab.is_visible("Stoppage 1 of 12")
@@ -80,11 +80,8 @@ test "the sample asks before it replaces her own line" {
 
 test "a new shift is grouped by her own line's time for a restart" {
   tab = open_tab("/")
-  tab.click("Line setup")
-  tab.type("Seconds a restart has to run", "90")
-  tab.click("Save the line")
-  tab.type("Alarm log", "06:00 PAL STOP\n06:02 PAL RUN\n06:03 PAL STOP\n06:06 PAL RUN")
-  tab.click(css(".log-form .primary"))
+  set_up(tab, hold_field, "90")
+  paste(tab, "06:00 PAL STOP\n06:02 PAL RUN\n06:03 PAL STOP\n06:06 PAL RUN")
   expect tab.texts(css(".queue .when")) == ["06:00 · 5m 00s"]
 }
 

@@ -1,7 +1,9 @@
 import json
 import test_tabs { BrowserTab, css, open_tab }
 import ../rules/helpers as logs { two_stops }
-import ./helpers { edit_log, go_to, keep, open_log, open_sample, set_up, totals }
+import ./helpers {
+  clear_shift, edit_log, go_to, hold_field, keep, open_log, open_sample, set_up, totals,
+}
 
 with test_tabs
 
@@ -9,9 +11,7 @@ test "adding to a night shift's log keeps the answers so far" {
   middle = "00:10:00 PAL ALARM Jam\n00:10:00 PAL STOP\n00:12:00 PAL RUN"
   tab = open_log("{middle}\n01:00:00 PAL STOP\n01:01:00 PAL RUN")
   tab.click("Confirm")
-  tab.click("Edit log")
-  tab.type("Alarm log", "23:00:00 PAL STOP\n23:03:00 PAL RUN\n{middle}")
-  tab.click("Update the queue")
+  edit_log(tab, "23:00:00 PAL STOP\n23:03:00 PAL RUN\n{middle}")
   expect tab.texts(css(".queue-row"))
     == ["No suggestion 23:00 · 3m 00s", "Palletizer: Jam 00:10 · 2m 00s"]
 }
@@ -22,8 +22,7 @@ test "a new shift asks first, and can be undone" {
   tab.click("New shift")
   tab.click("Cancel")
   expect tab.is_visible("Stoppage 2 of 12")
-  tab.click("New shift")
-  tab.click("Clear this shift")
+  clear_shift(tab)
   expect tab.value("Alarm log") == ""
   tab.click("Undo")
   expect tab.count(css(".queue .is-explained")) == 1
@@ -34,11 +33,8 @@ test "a new shift asks first, and can be undone" {
 fn queue_after_edit(log: [Str], edited: [Str]) -> List<Text> {
   tab = open_log(log.join("\n"))
   tab.click("Can’t tell")
-  tab.click("Edit log")
-  tab.type("Alarm log", edited.join("\n"))
-  tab.click("Update the queue")
-  tab.click("Queue")
-  tab.texts(css(".queue-row"))
+  edit_log(tab, edited.join("\n"))
+  queue_rows(tab)
 }
 
 test "an answer isn't given to a stoppage at the same time on another date" {
@@ -87,9 +83,7 @@ test "a log that was opened before another tab added to it doesn't silently repl
   tab = open_log(first_part)
   tab.click("Edit log")
   other = open_tab("/")
-  other.click("Edit log")
-  other.type("Alarm log", "{first_part}\n07:00 PAL STOP\n07:10 PAL RUN")
-  other.click("Update the queue")
+  edit_log(other, "{first_part}\n07:00 PAL STOP\n07:10 PAL RUN")
   tab.click("Update the queue")
   expect other.count(css(".queue-row")) == 2
   tab.click("Replace it")
@@ -159,7 +153,7 @@ test "her join outlasts a time when its two sides would have been one stoppage a
   keep_and_reopen(tab)
   edit_log(tab, to_the_end)
   for hold in ["300", "60"] {
-    set_up(tab, "Seconds a restart has to run", hold)
+    set_up(tab, hold_field, hold)
     tab.reload()
   }
 

@@ -1,8 +1,7 @@
 import test_tabs { BrowserTab, css, open_tab }
+import ../rules/helpers as logs { short_log }
 
 with test_tabs
-
-const short_log = "06:57:36 PACK ALARM Jam\n06:58:40 PAL STOP\n07:00:00 PAL RUN"
 
 test "a pasted log becomes a queue, which is still there after a reload" {
   tab = open_tab("/")

@@ -4,19 +4,19 @@ import ../rules/helpers as logs {
   day_shift, kept_of, shift_a, shift_b, shift_c, two_stops, with_shared_jam,
 }
 import ../rules/kept { Kept }
-import ./helpers { go_to, keep, keep_log, listed, open_history, paste, set_up, totals }
+import ./helpers {
+  a_label, b_label, clear_shift, go_to, keep, keep_log, listed, open_history, paste, rate_field,
+  set_up, tag_field, totals,
+}
 
 with test_tabs
 
-const a = "2026-12-28, 06:00 to 14:00"
-const b = "2026-12-28, 22:00 to 06:00"
 const a_totals = "28m 00s, 10m 00s, 3m 00s, 15m 00s, 390"
-const rate = "Cases an hour Until the log gives a RATE"
 
 // The rate and the number of breaks that Line setup shows.
 fn setup(tab: BrowserTab) -> (Text, Int) {
   tab.click("Line setup")
-  shown = (tab.value(rate), Int(tab.count(css("dialog .planned"))))
+  shown = (tab.value(rate_field), Int(tab.count(css("dialog .planned"))))
   tab.click("Cancel")
   shown
 }
@@ -31,12 +31,12 @@ test "a kept shift keeps its own setup, and can be reopened, corrected and kept 
   tab = open_tab("/")
   keep_log(tab, shift_a)
   tab.click("Line setup")
-  tab.type(rate, "900")
+  tab.type(rate_field, "900")
   tab.click("Remove break 1")
   tab.click("Save the line")
   expect history_totals(tab) == a_totals
 
-  tab.click("Reopen {a}")
+  tab.click("Reopen {a_label}")
   tab.reload()
   expect history_totals(tab) == "" and tab.has_text(css(".empty"), "No shifts")
   tab.click("Ranking")
@@ -57,10 +57,10 @@ test "Line setup changes a reopened shift alone, and the plant's returns when it
     ("Clear this shift", "26m 00s, 26m 00s, 0s, 0s, 1,560"),
   )
   tab = open_history([kept_of("2026-12-28", shift_a), kept_of("2026-12-28", shift_b)])
-  tab.click("Reopen {a}")
-  set_up(tab, rate, "3600")
+  tab.click("Reopen {a_label}")
+  set_up(tab, rate_field, "3600")
   tab.click("History")
-  expect tab.count("Reopen {b}") == 0 and tab.count("Remove {b}") == 1
+  expect tab.count("Reopen {b_label}") == 0 and tab.count("Remove {b_label}") == 1
   tab.click("New shift")
   tab.click(ending)
   tab.reload()
@@ -70,7 +70,7 @@ test "Line setup changes a reopened shift alone, and the plant's returns when it
 test "a reopened shift has its date, and can be kept on another without being doubled" {
   set_time_limit(120s)
   tab = open_history([kept_of("2026-12-28", shift_b)])
-  tab.click("Reopen {b}")
+  tab.click("Reopen {b_label}")
   tab.click("Ranking")
   expect tab.is_visible("The shift from 22:00 to 06:00, begun on 2026-12-28")
   tab.click("New shift")
@@ -84,8 +84,8 @@ test "a reopened shift has its date, and can be kept on another without being do
 test "undoing a correction and its reopening brings back the shift as it was first kept" {
   set_time_limit(120s)
   tab = open_history([kept_of("2026-12-28", shift_a)])
-  tab.click("Reopen {a}")
-  set_up(tab, rate, "3600")
+  tab.click("Reopen {a_label}")
+  set_up(tab, rate_field, "3600")
   keep(tab)
   for _ in 0..3 { tab.click("Undo") }
 
@@ -102,10 +102,10 @@ test "Remove asks first, and Undo brings the shift back" {
   paste(tab, shift_a)
   keep(tab)
   tab.click("History")
-  tab.click("Remove {a}")
+  tab.click("Remove {a_label}")
   tab.click("Cancel")
-  expect listed(tab) == ["{a}, 28m 00s"]
-  tab.click("Remove {a}")
+  expect listed(tab) == ["{a_label}, 28m 00s"]
+  tab.click("Remove {a_label}")
   tab.click("Remove it")
   expect listed(tab) == [] and history_totals(open_tab("/")) == ""
   tab.click("Undo")
@@ -116,8 +116,8 @@ test "Remove asks first, and Undo brings the shift back" {
 test "a reopened shift can't be closed by a tag that its log doesn't have" {
   set_time_limit(120s)
   tab = open_history([kept_of("2026-12-28", shift_a)])
-  tab.click("Reopen {a}")
-  set_up(tab, "The palletizer’s tag", "ROBOT")
+  tab.click("Reopen {a_label}")
+  set_up(tab, tag_field, "ROBOT")
   expect tab.has_text(css(".toast"), "This shift’s log has no ROBOT STOP or ROBOT RUN")
   tab.click("Cancel")
   expect tab.count(css(".queue-row")) == 2
@@ -129,9 +129,9 @@ test "Reopen asks before it clears the answers to a shift that a new tag has clo
   tab.click("Paste a log")
   paste(tab, shift_c)
   tab.click("Confirm")
-  set_up(tab, "The palletizer’s tag", "ROBOT")
+  set_up(tab, tag_field, "ROBOT")
   tab.click("History")
-  tab.click("Reopen {a}")
+  tab.click("Reopen {a_label}")
   tab.click("Clear them")
   expect tab.count(css(".queue-row")) == 2
 }
@@ -139,9 +139,9 @@ test "Reopen asks before it clears the answers to a shift that a new tag has clo
 test "a reopened shift's setup doesn't silently become the plant's if another tab keeps the shift" {
   set_time_limit(120s)
   tab = open_history([kept_of("2026-12-28", shift_a)])
-  tab.click("Reopen {a}")
+  tab.click("Reopen {a_label}")
   tab.click("Line setup")
-  tab.type(rate, "3600")
+  tab.type(rate_field, "3600")
   other = open_tab("/")
   keep(other)
   tab.click("Save the line")
@@ -152,7 +152,7 @@ test "a shift stays in History if the browser can't store it as the open one" {
   set_time_limit(120s)
   tab = open_history([kept_of("2026-12-28", shift_a)])
   tab.set_storage_full(true)
-  tab.click("Reopen {a}")
+  tab.click("Reopen {a_label}")
   expect tab.has_text(css(".toast"), "couldn’t store that") and not tab.is_visible("New shift")
   expect totals(tab) == a_totals
 }
@@ -205,8 +205,7 @@ test "a shift that's reopened and kept again stays in History if the browser is 
     "This shift can’t be kept, since it’s an old copy of the kept shift of {date}, 06:00:00 to 14:04:00.",
   ]
   tab.reload()
-  tab.click("New shift")
-  tab.click("Clear this shift")
+  clear_shift(tab)
   tab.reload()
   expect history_totals(tab) == corrected and listed(tab) == ["{date}, 06:00 to 14:04, 12m 00s"]
 }

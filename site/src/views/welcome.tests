@@ -1,37 +1,33 @@
 import test_tabs { BrowserTab, css, open_tab }
-import ../rules/helpers as logs { day_shift, kept_of, late_shift, two_stops, with_shared_jam }
-import ./helpers { answer_all, keep, open_history, open_log, paste, set_up, totals }
+import ../rules/helpers as logs {
+  day_shift, kept_of, late_shift, short_log, two_stops, with_shared_jam,
+}
+import ./helpers {
+  answer_all, clear_shift, keep, open_history, open_log, paste, rate_field, set_up, tag_field,
+  totals,
+}
 
 with test_tabs
 
-const her_log = "06:57:36 PACK ALARM Jam\n06:58:40 PAL STOP\n07:00:00 PAL RUN"
-
 test "a pasted log is still there after a look at the sample" {
   tab = open_tab("/")
-  tab.type("Alarm log", her_log)
+  tab.type("Alarm log", short_log)
   tab.click("Try a sample shift")
   tab.click("Undo")
-  expect tab.value("Alarm log") == her_log
-}
-
-fn set_tag(tab: BrowserTab, tag: Str) {
-  tab.click("Line setup")
-  tab.type("The palletizer’s tag", tag)
-  tab.click("Save the line")
+  expect tab.value("Alarm log") == short_log
 }
 
 // Her answered shift doesn't have the palletizer's new tag, so she's back at the first screen.
 fn open_after_new_tag() -> BrowserTab {
-  tab = open_log(her_log)
+  tab = open_log(short_log)
   tab.click("Confirm")
-  set_tag(tab, "ROBOT")
+  set_up(tab, tag_field, "ROBOT")
   tab
 }
 
 test "the answers to a shift that a new tag has closed aren't cleared without asking" {
   tab = open_after_new_tag()
-  tab.type("Alarm log", her_log.replace("PAL", "ROBOT"))
-  tab.click("Find the stoppages")
+  paste(tab, short_log.replace("PAL", "ROBOT"))
   expect tab.is_visible("Clear your answers?")
   tab.click("Clear them")
   expect tab.texts(css(".queue .headline")) == ["Case packer: Jam?"]
@@ -43,25 +39,20 @@ test "a pasted log waits on the first screen until she uses it, wherever she goe
   set_time_limit(120s)
   tab = open_log("06:00 PAL RUN")
   clear_shift(tab)
-  tab.type("Alarm log", her_log)
+  tab.type("Alarm log", short_log)
   match each(Detour.all) {
     :sample => tab.click("Try a sample shift")
     :undo => tab.click("Undo")
     :reload => tab.reload()
-    :line_setup => set_tag(tab, "PAL")
+    :line_setup => set_up(tab, tag_field, "PAL")
     :other_tab => open_tab("/").click("Try a sample shift")
   }
 
   if tab.is_visible("New shift") { clear_shift(tab) }
-  expect tab.value("Alarm log") == her_log
+  expect tab.value("Alarm log") == short_log
   tab.click("Find the stoppages")
   clear_shift(tab)
   expect tab.value("Alarm log") == ""
-}
-
-fn clear_shift(tab: BrowserTab) {
-  tab.click("New shift")
-  tab.click("Clear this shift")
 }
 
 const buttons: List<Text> = [
@@ -82,7 +73,7 @@ test "no button of the first screen clears her answers, unless she agrees to jus
     }
   }
 
-  set_tag(tab, "PAL")
+  set_up(tab, tag_field, "PAL")
   expect tab.texts(css(".cause")) == ["Case packer: Jam"]
 }
 
@@ -91,7 +82,7 @@ test "agreeing to replace her line leaves alone a shift that another tab has ope
   is_reopened = each(true, false)
   tab = open_history([kept_of("2027-01-04", with_shared_jam(day_shift, "14:02:00"))])
   tab.click("Paste a log")
-  set_up(tab, "Cases an hour Until the log gives a RATE", "2000")
+  set_up(tab, rate_field, "2000")
   tab.click("Try a sample shift")
   other = open_tab("/")
   if is_reopened {
@@ -125,7 +116,7 @@ test "agreeing to replace her line leaves alone a shift that another tab has ope
 test "she's told that her yes has lapsed, and the other tab's shift stays on her own line" {
   set_time_limit(120s)
   tab = open_tab("/")
-  set_up(tab, "Cases an hour Until the log gives a RATE", "2000")
+  set_up(tab, rate_field, "2000")
   tab.click("Try a sample shift")
   paste(open_tab("/"), two_stops)
   tab.click("Use the example line")
