@@ -1,6 +1,6 @@
 import json
 import test_tabs { BrowserTab, css, open_tab }
-import ./rules/helpers as logs { kept_of, shift_a, shift_c }
+import ./rules/helpers as logs { kept_of, break_shift, vacuum_shift }
 import ./rules/stoppage { Cause, Stoppage }
 import ./views/helpers { open_history, open_log, open_sample }
 
@@ -142,6 +142,5 @@ test "when two tabs save forms at once, both changes are kept or else the later 
 
 test "History survives being used at random" {
   set_time_limit(240s)
-  open_history([kept_of("2026-12-28", shift_a), kept_of("2027-01-04", shift_c)])
-    .run_random_steps(60)
+  open_history([kept_of(break_shift), kept_of(vacuum_shift)]).run_random_steps(60)
 }

@@ -1,40 +1,37 @@
 // These follow shifts between the queue and History, which must never lose one or double it.
 import test_tabs { BrowserTab, css, open_tab }
-import ./rules/helpers as logs { kept_of, shift_a, shift_b, shift_c }
+import ./rules/helpers as logs { kept_of, break_shift, night_shift, vacuum_shift }
 import ./views/helpers {
-  a_label, b_label, c_label, clear_shift, cover, listed, open_history, paste, tag_field, totals,
+  break_label, night_label, vacuum_label, clear_shift, cover, listed, open_history, paste,
+  tag_field, totals,
 }
 
 with test_tabs
 
+const short_names = [(break_label, "break"), (night_label, "night"), (vacuum_label, "vacuum")]
+
 // Whether a shift is open, and which are kept, as a tab that stays on History sees it.
 fn whereabouts(watcher: BrowserTab) -> Text {
-  letters = listed(watcher).map(it => if it.starts_with(a_label) {
-    "A"
-  } else if it.starts_with(b_label) {
-    "B"
-  } else {
-    "C"
-  })
-
-  "{if watcher.count("New shift") == 1 { "open" } else { "none" }}/{letters.join("")}"
+  names =
+    listed(watcher).map(row => short_names.first_where(it => row.starts_with(it.0))?.1 else row)
+  "{if watcher.count("New shift") == 1 { "open" } else { "none" }}/{names.join(", ")}"
 }
 
 test "each change of a long run can be undone and redone, with every shift in just one place" {
   set_time_limit(300s)
-  watcher = open_history([kept_of("2026-12-28", shift_a), kept_of("2026-12-28", shift_b)])
+  watcher = open_history([kept_of(break_shift), kept_of(night_shift, date: "2026-12-28")])
   cover(watcher, "2026-12-01", "2027-01-31")
   tab = open_tab("/")
-  tab.type("Alarm log", shift_c)
+  tab.type("Alarm log", vacuum_shift)
   changes = [
-    ("Find the stoppages", "open/BA"),
-    ("History/Remove {b_label}/Remove it", "open/A"),
-    ("New shift/Keep this shift", "none/CA"),
-    ("History/Reopen {c_label}", "open/A"),
-    ("Confirm", "open/A"),
-    ("New shift/Keep this shift", "none/CA"),
-    ("History/Reopen {c_label}", "open/A"),
-    ("History/Remove {a_label}/Remove it", "open/"),
+    ("Find the stoppages", "open/night, break"),
+    ("History/Remove {night_label}/Remove it", "open/break"),
+    ("New shift/Keep this shift", "none/vacuum, break"),
+    ("History/Reopen {vacuum_label}", "open/break"),
+    ("Confirm", "open/break"),
+    ("New shift/Keep this shift", "none/vacuum, break"),
+    ("History/Reopen {vacuum_label}", "open/break"),
+    ("History/Remove {break_label}/Remove it", "open/"),
     ("New shift/Clear this shift", "none/"),
   ]
   for (clicks, expected) in changes {
@@ -45,7 +42,7 @@ test "each change of a long run can be undone and redone, with every shift in ju
 
   for i in reverse 0..changes.size {
     tab.click("Undo")
-    expect whereabouts(watcher) == (changes.get(i - 1)?.1 else "none/BA")
+    expect whereabouts(watcher) == (changes.get(i - 1)?.1 else "none/night, break")
   }
 
   for (_, expected) in changes {
@@ -56,10 +53,10 @@ test "each change of a long run can be undone and redone, with every shift in ju
 
 test "an open shift that an older version saved stands in for its file, and is kept once" {
   set_time_limit(120s)
-  written = kept_of("2026-12-28", shift_a)
+  written = kept_of(break_shift)
   tab = open_history([written])
   tab.store(:local, "palletizer", json.encode(Work {
-    log: shift_a,
+    log: break_shift,
     line: layout.example,
     id: written.id,
   }))
@@ -69,13 +66,13 @@ test "an open shift that an older version saved stands in for its file, and is k
   expect whereabouts(tab) == "open/"
   helpers.keep(tab)
   tab.click("History")
-  expect whereabouts(tab) == "none/A"
+  expect whereabouts(tab) == "none/break"
 }
 
 test "when two tabs are both about to keep, reopen or remove a shift, it happens once" {
   set_time_limit(120s)
   tab = open_tab("/")
-  paste(tab, shift_a)
+  paste(tab, break_shift)
   other = open_tab("/")
   for either in [tab, other] { either.click("New shift") }
 
@@ -83,16 +80,16 @@ test "when two tabs are both about to keep, reopen or remove a shift, it happens
   expect other.count(css("dialog")) == 0
   for either in [tab, other] { either.click("History") }
 
-  expect whereabouts(other) == "none/A"
-  other.click("Remove {a_label}")
-  tab.click("Reopen {a_label}")
+  expect whereabouts(other) == "none/break"
+  other.click("Remove {break_label}")
+  tab.click("Reopen {break_label}")
   other.click("Remove it")
   expect whereabouts(other) == "open/" and other.is_disabled("Undo")
   tab.click("Undo")
-  expect whereabouts(other) == "none/A"
+  expect whereabouts(other) == "none/break"
 
   // Her Undo would bring back a shift that the other tab has removed.
-  other.click("Remove {a_label}")
+  other.click("Remove {break_label}")
   other.click("Remove it")
   expect whereabouts(tab) == "none/" and tab.is_disabled("Undo") and tab.is_disabled("Redo")
 }
@@ -102,7 +99,7 @@ test "tabs that can't hear each other give a shift the same id, so that it's kep
   var ids = List<Text?>()
   for browser in ["one", "another"] {
     tab = open_tab("/", browser: browser)
-    paste(tab, shift_a)
+    paste(tab, break_shift)
     helpers.keep(tab)
     tab.click("Undo")
     ids.push(json.decode<Work>(tab.stored(:local, "palletizer") else "").id)
@@ -113,19 +110,19 @@ test "tabs that can't hear each other give a shift the same id, so that it's kep
 
 test "a new shift doesn't replace one that was first kept with the same times" {
   set_time_limit(120s)
-  tab = open_history([kept_of("2026-12-28", shift_b)])
-  tab.click("Reopen {b_label}")
+  tab = open_history([kept_of(night_shift, date: "2026-12-28")])
+  tab.click("Reopen {night_label}")
   helpers.keep(tab, date: "2026-12-27")
-  paste(tab, shift_b)
+  paste(tab, night_shift)
   helpers.keep(tab, date: "2026-12-28")
   tab.click("History")
-  expect listed(tab) == ["{b_label}, 26m 00s", "2026-12-27, 22:00 to 06:00, 26m 00s"]
+  expect listed(tab) == ["{night_label}, 26m 00s", "2026-12-27, 22:00 to 06:00, 26m 00s"]
 }
 
 test "if a shift's file can't be written, the shift stays open, and Redo can be tried again" {
   set_time_limit(120s)
   tab = open_tab("/")
-  paste(tab, shift_a)
+  paste(tab, break_shift)
   helpers.keep(tab)
   for label in ["Undo", "History"] { tab.click(label) }
 
@@ -135,7 +132,7 @@ test "if a shift's file can't be written, the shift stays open, and Redo can be 
   tab.set_storage_full(false)
   for label in ["Redo", "History"] { tab.click(label) }
 
-  expect whereabouts(tab) == "none/A"
+  expect whereabouts(tab) == "none/break"
 }
 
 // Each question that can be asked while no shift is open, and the button that agrees to it.
@@ -152,17 +149,17 @@ table Question       | accept: Str {
 const robot_line = Line { ..layout.example, palletizer: "ROBOT" }
 
 fn answered(log: Str, line: Line) -> Work {
-  Work { log, line, stoppages: kept_of("2026-12-28", log).stoppages() }
+  Work { log, line, stoppages: kept_of(log, date: "2026-12-28").stoppages() }
 }
 
 fn store(tab: BrowserTab, work: Work, is_heard: Bool = true) {
   tab.store(:local, "palletizer", json.encode(work), is_heard: is_heard)
 }
 
-// Shift A is kept. For most of these, a new tag has closed shift B, which has answers.
+// break_shift is kept. For most of these, a new tag has closed night_shift, which has answers.
 fn open_asking(question: Question) -> BrowserTab {
-  tab = open_history([kept_of("2026-12-28", shift_a)])
-  store(tab, answered(shift_b, robot_line))
+  tab = open_history([kept_of(break_shift)])
+  store(tab, answered(night_shift, robot_line))
   if question is not :clear_for_reopen | :remove { tab.click("Paste a log") }
   match question {
     :replace_line => {
@@ -171,7 +168,7 @@ fn open_asking(question: Question) -> BrowserTab {
     }
     :clear_for_sample => tab.click("Try a sample shift")
     :clear_for_log => paste(tab, "08:00 ROBOT STOP\n08:05 ROBOT RUN")
-    :clear_for_reopen => tab.click("Reopen {a_label}")
+    :clear_for_reopen => tab.click("Reopen {break_label}")
     :replace_newer_line => {
       tab.click("Line setup")
       store(tab, Work { line: layout.example })
@@ -180,12 +177,12 @@ fn open_asking(question: Question) -> BrowserTab {
       tab.click("Save the line")
     }
     :replace_newer_log => {
-      store(tab, answered(shift_b, layout.example))
+      store(tab, answered(night_shift, layout.example))
       tab.click("Edit log")
       store(tab, Work { line: layout.example })
       tab.click("Update the queue")
     }
-    :remove => tab.click("Remove {a_label}")
+    :remove => tab.click("Remove {break_label}")
   }
 
   tab
@@ -199,12 +196,12 @@ test "no answer to a question that was asked with no shift open touches one that
   (question, opening) = (each(Question.all), each(Opening.all))
   opened = match opening {
     :reopened => Work {
-      ..answered(shift_a, layout.example),
-      id: kept_of("2026-12-28", shift_a).id,
+      ..answered(break_shift, layout.example),
+      id: kept_of(break_shift).id,
       plant_line: layout.example,
     }
-    :pasted_unheard => answered(shift_c, layout.example)
-    :pasted_and_closed => answered(shift_c, robot_line)
+    :pasted_unheard => answered(vacuum_shift, layout.example)
+    :pasted_and_closed => answered(vacuum_shift, robot_line)
   }
 
   tab = open_asking(question)
@@ -216,23 +213,23 @@ test "no answer to a question that was asked with no shift open touches one that
   expect (tab.stored_file("palletizer-kept/2026-12-28-21600") is none) == is_removed
 }
 
-// Each of these ends with shift A in History.
+// Each of these ends with break_shift in History.
 const ways_to_keep: List<Text> = [
   "New shift/Keep this shift",
   "New shift/Keep this shift/Undo/Confirm/New shift/Keep this shift",
   "New shift/Keep this shift/Undo/Redo",
-  "New shift/Keep this shift/History/Reopen {a_label}/Undo",
-  "New shift/Keep this shift/History/Reopen {a_label}/Confirm/New shift/Keep this shift",
-  "New shift/Keep this shift/History/Reopen {a_label}/Confirm/New shift/Keep this shift/Undo/Undo/Undo",
-  "New shift/Keep this shift/History/Reopen {a_label}/New shift/Clear this shift/Undo/New shift/Keep this shift",
-  "New shift/Keep this shift/Undo/Redo/History/Remove {a_label}/Remove it/Undo",
+  "New shift/Keep this shift/History/Reopen {break_label}/Undo",
+  "New shift/Keep this shift/History/Reopen {break_label}/Confirm/New shift/Keep this shift",
+  "New shift/Keep this shift/History/Reopen {break_label}/Confirm/New shift/Keep this shift/Undo/Undo/Undo",
+  "New shift/Keep this shift/History/Reopen {break_label}/New shift/Clear this shift/Undo/New shift/Keep this shift",
+  "New shift/Keep this shift/Undo/Redo/History/Remove {break_label}/Remove it/Undo",
 ]
 
 // A killed browser has all of its files, and the slot as it was at some earlier moment.
 test "however a shift got into History, it stays there whichever saves a killed browser loses" {
   set_time_limit(300s)
   tab = open_tab("/")
-  paste(tab, shift_a)
+  paste(tab, break_shift)
   var saves = Set<Text?>()
   for label in each(ways_to_keep).split('/') {
     saves.add(tab.stored(:local, "palletizer"))
@@ -243,29 +240,29 @@ test "however a shift got into History, it stays there whichever saves a killed 
   shown = totals(tab)
   for save in saves {
     tab.store(:local, "palletizer", save)
-    expect listed(tab) == ["{a_label}, 28m 00s"] and totals(tab) == shown
+    expect listed(tab) == ["{break_label}, 28m 00s"] and totals(tab) == shown
     if not tab.is_visible("New shift") { continue }
     helpers.keep(tab)
     expect tab.has_text(css("dialog .alert.danger"), "can’t be kept")
     for label in ["Clear this shift", "History"] { tab.click(label) }
 
-    expect listed(tab) == ["{a_label}, 28m 00s"] and totals(tab) == shown
+    expect listed(tab) == ["{break_label}, 28m 00s"] and totals(tab) == shown
   }
 }
 
 test "a shift can be removed from History, and brought back, while an old copy of it is open" {
   set_time_limit(120s)
-  written = Kept { ..kept_of("2026-12-28", shift_a), stamp: "newer" }
+  written = Kept { ..kept_of(break_shift), stamp: "newer" }
   tab = open_history([written])
-  store(tab, Work { log: shift_a, line: layout.example, id: written.id })
-  tab.click("Remove {a_label}")
+  store(tab, Work { log: break_shift, line: layout.example, id: written.id })
+  tab.click("Remove {break_label}")
   tab.click("Remove it")
   expect whereabouts(tab) == "open/" and tab.stored_file("palletizer-kept/{written.id}") is none
   tab.click("Undo")
-  expect whereabouts(tab) == "open/A"
+  expect whereabouts(tab) == "open/break"
   clear_shift(tab)
   tab.click("History")
-  expect whereabouts(tab) == "none/A"
+  expect whereabouts(tab) == "none/break"
   tab.click("Undo")
-  expect whereabouts(tab) == "open/A"
+  expect whereabouts(tab) == "open/break"
 }

@@ -25,8 +25,8 @@ pub fn day(text: Str) -> time.Date { time.Date.parse(text) else panic("that's a 
 
 pub fn dated(date: Str, log: Str) -> Text { log.lines().map(it => "{date} {it}").join("\n") }
 
-// These three are the shifts in the cases of the ticket that asked for History.
-pub const shift_a = dated(
+// A carton jam costs 10 minutes, and a break runs 3 minutes long.
+pub const break_shift = dated(
   "2026-12-28",
   """
     06:00:00 PAL RUN
@@ -39,7 +39,9 @@ pub const shift_a = dated(
     """,
 )
 
-pub const shift_b = """
+// This has no dates, and runs over midnight at twice the line's rate. A carton jam, in capitals,
+// costs 10 minutes, and a film break 16.
+pub const night_shift = """
   22:00:00 PAL RATE 3600
   23:54:00 PACK ALARM CARTON JAM
   23:55:00 PAL STOP
@@ -50,7 +52,9 @@ pub const shift_b = """
   06:00:00 PAL NOTE End
   """
 
-pub const shift_c = dated(
+// Four hours, a week after break_shift. A carton jam costs 6 minutes, and two vacuum alarms that
+// differ only in their readings cost 2 and 5.
+pub const vacuum_shift = dated(
   "2027-01-04",
   """
     06:00:00 PAL RUN
@@ -67,7 +71,7 @@ pub const shift_c = dated(
     """,
 )
 
-// These two are from the ticket that let shifts overlap. Both logs cover 13:58 to 14:04.
+// A carton jam costs 10 minutes.
 pub const day_shift = dated(
   "2027-01-04",
   """
@@ -79,6 +83,7 @@ pub const day_shift = dated(
     """,
 )
 
+// This follows day_shift, and both logs cover 13:58 to 14:04. A film break costs 5 minutes.
 pub const late_shift = dated(
   "2027-01-04",
   """
@@ -90,7 +95,7 @@ pub const late_shift = dated(
     """,
 )
 
-// Adds a stop that's in both of those logs, with the RUN that ends it unless `run_at` is empty.
+// Adds a stop at 14:00 to either of those two logs, with a RUN to end it unless `run_at` is empty.
 pub fn with_shared_jam(log: Str, run_at: Str) -> Text {
   run = if run_at.is_empty() { "" } else { "\n{run_at} PAL RUN" }
   stop = dated("2027-01-04", "13:59:00 PACK ALARM Carton jam\n14:00:00 PAL STOP{run}")
@@ -116,10 +121,11 @@ pub const short_log = "06:57:36 PACK ALARM Jam\n06:58:40 PAL STOP\n07:00:00 PAL 
 pub fn quiet_log(from: Str, to: Str) -> Text { "{from} PAL RUN\n{to} PAL NOTE End" }
 
 // A shift on the example line. Each alarm that's suggested is confirmed, and she can't tell what
-// caused any other stoppage.
-pub fn kept_of(date: Str, log: Str) -> Kept {
+// caused any other stoppage. `date` is for a log that has none.
+pub fn kept_of(log: Str, date: Str = "") -> Kept {
   line = layout.example
   shift = shift_of([log])
+  began_on = shift.date else day(date)
   var answered = Queue.group(shift.seconds, line.hold)
   for review in review_all(answered, shift, line) {
     answered.answer(
@@ -129,8 +135,8 @@ pub fn kept_of(date: Str, log: Str) -> Kept {
   }
 
   Kept.of(
-    "{date}-{shift.start}",
-    day(date),
+    "{began_on}-{shift.start}",
+    began_on,
     log,
     line,
     shift,

@@ -1,4 +1,4 @@
-import ./helpers { kept_of, shift_a, shift_b }
+import ./helpers { kept_of, break_shift, night_shift }
 import ./links as linking { Named }
 import ./stoppage { Answer, Stoppage }
 
@@ -12,7 +12,7 @@ fn totals(report: Report) -> List<Int> {
 }
 
 test "shifts are added together, and a row is named as in the latest that has it" {
-  report = report_on([kept_of("2026-12-28", shift_a), kept_of("2026-12-28", shift_b)], Links())
+  report = report_on([kept_of(break_shift), kept_of(night_shift, date: "2026-12-28")], Links())
   expect totals(report) == [54 * 60, 36 * 60, 3 * 60, 15 * 60, 1950]
   expect rows(report)
     == ["Case packer: CARTON JAM, 2, 1200s, 900", "Stretch wrapper: Film break, 1, 960s, 960"]
@@ -20,7 +20,7 @@ test "shifts are added together, and a row is named as in the latest that has it
 
 test "half a case in each of two shifts is one case" {
   log = "06:00 PAL RUN\n06:09 PACK ALARM Carton jam\n06:10 PAL STOP\n06:10:01 PAL RUN"
-  report = report_on([kept_of("2027-01-03", log), kept_of("2027-01-04", log)], Links())
+  report = report_on([kept_of(log, date: "2027-01-03"), kept_of(log, date: "2027-01-04")], Links())
   expect rows(report) == ["Case packer: Carton jam, 2, 2s, 1"] and report.cases == 1
 }
 
@@ -40,7 +40,7 @@ data Stop { given: Given, lost: Few, on_break: Few, rate: u16 }
 
 // Each shift has its own name for the case packer, so that a row's name tells which it came from.
 fn drawn_shift(number: Int, stops: [Stop]) -> Kept {
-  var shift = kept_of("2027-01-04", "06:00 PAL RUN")
+  var shift = kept_of("06:00 PAL RUN", date: "2027-01-04")
   shift.date = shift.date.plus_days(number) else panic("that's on the calendar")
   shift.line.machines[2].name = "Packer {number}"
   for stop in stops {

@@ -1,17 +1,17 @@
-import ./helpers { kept_of, quiet_log, shift_a, shift_b }
+import ./helpers { kept_of, quiet_log, break_shift, night_shift }
 
 test "a kept shift has each stoppage's time, its break and its exact cases" {
-  kept = kept_of("2026-12-28", shift_a)
+  kept = kept_of(break_shift)
   expect kept.losses.map(it => (it.lost, it.on_break, it.output))
     == [(600, 0, 300 * 3600), (180, 900, 90 * 3600)]
   expect (kept.downtime(), kept.length) == (28 * 60, 8 * 3600)
   expect json.decode_saved<Kept>(json.encode(kept)) == kept
 }
 
-fn quiet(date: Str, from: Str, to: Str) -> Kept { kept_of(date, quiet_log(from, to)) }
+fn quiet(date: Str, from: Str, to: Str) -> Kept { kept_of(quiet_log(from, to), date: date) }
 
 test "a shift may overlap each kept one by 15 minutes, even over midnight, and the earliest in its way is named" {
-  others = [kept_of("2026-12-28", shift_a), kept_of("2026-12-28", shift_b)]
+  others = [kept_of(break_shift), kept_of(night_shift, date: "2026-12-28")]
   (date, from, to, clash) = each<(Str, Str, Str, (Int, Obstacle)?)>(
     ("2026-12-28", "06:00:00", "14:00:00", (0, :lies_within)),
     ("2026-12-28", "13:00:00", "21:00:00", (0, :long_overlap)),
@@ -35,12 +35,12 @@ test "a shift may overlap each kept one by 15 minutes, even over midnight, and t
 }
 
 test "a log of one line can't be kept twice, or inside another shift, even at its very start or end" {
-  brief = kept_of("2026-12-28", "{each("06:00", "07:00", "14:00")} PAL RUN")
-  whole = kept_of("2026-12-28", shift_a)
+  brief = kept_of("{each("06:00", "07:00", "14:00")} PAL RUN", date: "2026-12-28")
+  whole = kept_of(break_shift)
   expect brief.clash([whole]) == Clash { other: whole, why: :lies_within }
   expect whole.clash([brief]) == Clash { other: brief, why: :encloses }
   expect brief.clash([brief]) == Clash { other: brief, why: :lies_within }
-  expect kept_of("2026-12-28", "14:00:01 PAL RUN").clash([whole, brief]) is none
+  expect kept_of("14:00:01 PAL RUN", date: "2026-12-28").clash([whole, brief]) is none
 }
 
 // Two seconds at 1,800 cases an hour, a run, one at 3,600, and two in a break.
@@ -57,7 +57,7 @@ fn seconds_of(shift: Kept) -> List<(Int, Bool, Int)> {
 }
 
 test "a stoppage's seconds are stored with it, and an older shift's come from its log" {
-  var shift = kept_of("2027-01-04", patchy)
+  var shift = kept_of(patchy, date: "2027-01-04")
   expect shift.losses[0].spells.size == 3
   if each(false, true) { shift.log = "" } else { shift.losses[0].spells = [] }
   expect seconds_of(shift)
@@ -65,7 +65,7 @@ test "a stoppage's seconds are stored with it, and an older shift's come from it
 }
 
 test "if an older shift's log no longer gives its figures, they're spread over its first seconds" {
-  var shift = kept_of("2027-01-04", patchy)
+  var shift = kept_of(patchy, date: "2027-01-04")
   shift.losses[0].spells = []
   shift.log = each("", patchy.replace("3600", "60"))
   expect seconds_of(shift)

@@ -25,7 +25,7 @@ const night_line = Line {
 }
 
 // Each line ends with its own number, so that a suggestion can be traced to its line.
-fn night_shift(script: [(Pause, Happening)]) -> Shift {
+fn scripted_shift(script: [(Pause, Happening)]) -> Shift {
   var text = "23:59:30 PAL RUN", clock = 86_370
   for number, (pause, happening) in script {
     clock = (clock + pause) % 86_400
@@ -54,7 +54,7 @@ test "the report agrees with a count made second by second" (script: List<(Pause
     if happening == :faster { cases_a_second = 2 }
   }
 
-  shift = night_shift(script)
+  shift = scripted_shift(script)
   var answered = Queue.group(shift.seconds, night_line.hold)
   for review in reviews.review_all(answered, shift, night_line) {
     if review.proposal() is some(cause) { answered.answer(review.index, :caused_by(cause)) }
@@ -72,7 +72,7 @@ test "a suggested alarm is never logged after its stoppage's STOP or failure" (
 ) {
   halt = each(Happening.stop, Happening.failed)
   lead_up = before.filter(it => it.1 is not :stop | :failed)
-  shift = night_shift(lead_up + [(0, halt)] + after.filter(it => it.1 != :run) + [(1, :run)])
+  shift = scripted_shift(lead_up + [(0, halt)] + after.filter(it => it.1 != :run) + [(1, :run)])
   review = reviews.review_all(Queue.group(shift.seconds, 10), shift, night_line)[0]
   if review.suspect() is some(clue) {
     number = clue.alarm.text.cut('#').1?.to_int() else panic("each line has a number")
@@ -87,7 +87,7 @@ const beats: List<(Pause, Happening)> = [
 
 test "in no order of four lines is a late alarm suggested, wherever the stoppage is split" {
   script: List<(Pause, Happening)> = [each(beats), each(beats), each(beats), each(beats), (1, :run)]
-  shift = night_shift(script)
+  shift = scripted_shift(script)
   var cut = Queue.group(shift.seconds, night_line.hold)
   for second in 0..shift.seconds.size {
     if cut.stoppages.find_where(it => it.can_split_at(second)) is some(at) { cut.split(at, second) }
@@ -138,7 +138,7 @@ test "each failed restart is counted once, wherever its stoppage is split" (
   }
 
   endings: List<List<(Pause, Happening)>> = [[], [(0, :run)], [(0, :run), (5, :other)], [(5, :run)]]
-  shift = night_shift(script + each(endings))
+  shift = scripted_shift(script + each(endings))
   var cut = Queue.group(shift.seconds, night_line.hold)
   is_split = cut.stoppages[0].can_split_at(cut_at)
   if is_split { cut.split(0, cut_at) }
@@ -197,7 +197,7 @@ test "a stoppage counts each try that it has a start or a failure of, and counts
     happenings.push((wait, Happening.from_name(signal.name) else panic("each is a happening")))
   }
 
-  shift = night_shift(happenings)
+  shift = scripted_shift(happenings)
   var cut = Queue.group(shift.seconds, each(2, 10))
   for second in cuts {
     if cut.stoppages.find_where(it => it.can_split_at(second)) is some(at) { cut.split(at, second) }

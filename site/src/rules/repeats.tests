@@ -24,15 +24,16 @@ test "a second is repeated only if both shifts have it as downtime, even if an o
     ("00:03:59", "00:10:00", 1),
     ("00:04:00", "00:10:00", 0),
   )
-  var first = kept_of("2027-01-04", restarted)
-  var next = kept_of("2027-01-05", "00:00 PAL RUN\n{from} PAL STOP\n{to} PAL RUN\n08:00 PAL NOTE")
+  var first = kept_of(restarted, date: "2027-01-04")
+  var next =
+    kept_of("00:00 PAL RUN\n{from} PAL STOP\n{to} PAL RUN\n08:00 PAL NOTE", date: "2027-01-05")
   if each(false, true) { first.losses[0].spells = [] }
   if each(false, true) { next.losses[0].spells = [] }
   expect repeated(first, next) == seconds
 }
 
 test "a stop in a planned break is counted once too" {
-  first = kept_of("2027-01-04", "01:00 PAL RUN\n09:01 PAL STOP\n09:05 PAL NOTE")
-  next = kept_of("2027-01-04", "09:02 PAL STOP\n09:04 PAL RUN\n17:00 PAL NOTE")
+  first = kept_of("01:00 PAL RUN\n09:01 PAL STOP\n09:05 PAL NOTE", date: "2027-01-04")
+  next = kept_of("09:02 PAL STOP\n09:04 PAL RUN\n17:00 PAL NOTE", date: "2027-01-04")
   expect first.losses[0].lost == 0 and repeated(first, next) == 120
 }

@@ -4,7 +4,7 @@ import ./timeline { clock_at }
 // A shift of `length` seconds, in which a jam costs `lost` of them.
 fn jammed(lost: Int, length: Int) -> Span {
   log = "00:00 PAL ALARM Jam\n00:00 PAL STOP\n{clock_at(lost)} PAL RUN\n{clock_at(length)} PAL NOTE"
-  Span.of([kept_of("2027-01-04", log)], Links())
+  Span.of([kept_of(log, date: "2027-01-04")], Links())
 }
 
 test "the time per logged hour is to the nearest second, and a half goes up" {

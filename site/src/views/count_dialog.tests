@@ -1,5 +1,5 @@
 import test_tabs { BrowserTab, css, open_tab, role }
-import ../rules/helpers as logs { shift_c }
+import ../rules/helpers as logs { vacuum_shift }
 import ./helpers { answer_all, cover, gone, keep, open_all_three, paste, rows, totals }
 
 with test_tabs
@@ -29,7 +29,7 @@ test "a cause is counted as another after a reload and in later shifts, until sh
   expect tab.downloads()[0].body.utf8_lossy().lines()[3] == "2027-01-04,08:00:00,{low_41},300,0,150"
 
   tab.click("Paste a log")
-  paste(tab, shift_c.replace("2027-01-04", "2027-01-05"))
+  paste(tab, vacuum_shift.replace("2027-01-04", "2027-01-05"))
   answer_all(tab)
   expect tab.texts(css(".cause")) == [jam, low_39, low_41]
   keep(tab)

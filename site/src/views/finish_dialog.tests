@@ -1,6 +1,6 @@
 import test_tabs { BrowserTab, css, open_tab, role }
 import ../rules/helpers as logs {
-  dated, day_shift, kept_of, late_shift, quiet_log, shift_a, shift_b, with_shared_jam,
+  dated, day_shift, kept_of, late_shift, quiet_log, break_shift, night_shift, with_shared_jam,
 }
 import ./helpers { answer_all, edit_log, keep, keep_log, listed, open_history, paste, rows, totals }
 
@@ -12,21 +12,21 @@ fn is_on_first_screen(tab: BrowserTab) -> Bool {
 
 fn refusals(tab: BrowserTab) -> List<Text> { tab.texts(css("dialog .alert.danger")) }
 
-const copy_of_a = "This shift can’t be kept, since its log lies wholly within the kept shift of 2026-12-28, 06:00:00 to 14:00:00. The overlap is 8h 00m 00s, and the limit is 15 minutes."
+const refused_as_copy = "This shift can’t be kept, since its log lies wholly within the kept shift of 2026-12-28, 06:00:00 to 14:00:00. The overlap is 8h 00m 00s, and the limit is 15 minutes."
 
-const a_named = "This shift can’t be kept, since it overlaps the kept shift of 2026-12-28, 06:00:00 to 14:00:00. The overlap is 1h 00m 00s, and the limit is 15 minutes."
+const refused_for_break_shift = "This shift can’t be kept, since it overlaps the kept shift of 2026-12-28, 06:00:00 to 14:00:00. The overlap is 1h 00m 00s, and the limit is 15 minutes."
 
-const b_named = "This shift can’t be kept, since it overlaps the kept shift of 2026-12-28, 22:00:00 to 06:00:00. The overlap is 1h 00m 00s, and the limit is 15 minutes."
+const refused_for_night_shift = "This shift can’t be kept, since it overlaps the kept shift of 2026-12-28, 22:00:00 to 06:00:00. The overlap is 1h 00m 00s, and the limit is 15 minutes."
 
 test "a log with no dates isn't kept until she gives the day, and one with dates doesn't ask" {
   set_time_limit(120s)
   tab = open_tab("/")
-  keep_log(tab, shift_b)
+  keep_log(tab, night_shift)
   expect refusals(tab) == ["This log has no dates, so give the day that the shift began."]
   tab.type("The day that it began", "2026-12-28")
   tab.click("Keep this shift")
   expect is_on_first_screen(tab)
-  paste(tab, shift_a)
+  paste(tab, break_shift)
   tab.click("New shift")
   expect tab.count("The day that it began") == 0 and refusals(tab) == []
 }
@@ -34,7 +34,7 @@ test "a log with no dates isn't kept until she gives the day, and one with dates
 test "she's told what's still to confirm before she keeps a shift" {
   set_time_limit(120s)
   tab = open_tab("/")
-  paste(tab, shift_a)
+  paste(tab, break_shift)
   tab.click("New shift")
   expect tab.texts(css("dialog .alert")) == [
     "2 stoppages are still to confirm. If you keep the shift now, that time counts as unexplained.",
@@ -48,13 +48,19 @@ test "she's told what's still to confirm before she keeps a shift" {
 test "a shift that overlaps a kept one by too much is refused, naming it, and stays open with its answers" {
   set_time_limit(300s)
   (log, refusal) = each(
-    (shift_a, copy_of_a),
-    (dated("2026-12-28", "13:00:00 PAL ALARM Jam\n13:00:00 PAL STOP\n21:00:00 PAL RUN"), a_named),
-    (dated("2026-12-29", "05:00:00 PAL ALARM Jam\n05:00:00 PAL STOP\n13:00:00 PAL RUN"), b_named),
+    (break_shift, refused_as_copy),
+    (
+      dated("2026-12-28", "13:00:00 PAL ALARM Jam\n13:00:00 PAL STOP\n21:00:00 PAL RUN"),
+      refused_for_break_shift,
+    ),
+    (
+      dated("2026-12-29", "05:00:00 PAL ALARM Jam\n05:00:00 PAL STOP\n13:00:00 PAL RUN"),
+      refused_for_night_shift,
+    ),
   )
   tab = open_tab("/")
-  keep_log(tab, shift_a)
-  keep_log(tab, shift_b, date: "2026-12-28")
+  keep_log(tab, break_shift)
+  keep_log(tab, night_shift, date: "2026-12-28")
   tab.reload()
   keep_log(tab, log)
   expect refusals(tab) == [refusal]
@@ -65,7 +71,7 @@ test "a shift that overlaps a kept one by too much is refused, naming it, and st
 test "if the browser can't store a shift, the page says so, and it stays open until it can" {
   set_time_limit(120s)
   tab = open_tab("/")
-  paste(tab, shift_a)
+  paste(tab, break_shift)
   answer_all(tab)
   tab.set_storage_full(true)
   keep(tab)
@@ -81,7 +87,7 @@ test "if the browser can't store a shift, the page says so, and it stays open un
 test "a shift that the browser couldn't keep can still be cleared" {
   set_time_limit(120s)
   tab = open_tab("/")
-  paste(tab, shift_a)
+  paste(tab, break_shift)
   tab.set_storage_full(true)
   keep(tab)
   tab.click("Clear this shift")
@@ -97,18 +103,18 @@ test "a keep that has been undone no longer stands in the way of a copy, and one
     ("Undo/Undo/Undo/Undo/Redo/Redo/Redo/Redo", true),
   )
   tab = open_tab("/")
-  keep_log(tab, shift_a)
+  keep_log(tab, break_shift)
   for label in clicks.split('/') { tab.click(label) }
 
   tab.reload()
-  keep_log(tab, shift_a)
-  expect refusals(tab) == if refused { [copy_of_a] } else { [] }
+  keep_log(tab, break_shift)
+  expect refusals(tab) == if refused { [refused_as_copy] } else { [] }
 }
 
 test "a look at another tab, or opening one, doesn't cost her Undo" {
   set_time_limit(120s)
   tab = open_tab("/")
-  keep_log(tab, shift_a)
+  keep_log(tab, break_shift)
   tab.hide()
   expect is_on_first_screen(open_tab("/"))
   tab.show()
@@ -126,9 +132,9 @@ fn overlaps(named: Str, length: Str) -> Text {
   since("it overlaps {named}. The overlap is {length}, and the limit is 15 minutes")
 }
 
-// Opens the first screen, with these logs already kept on 2027-01-04.
+// Opens the first screen, with these logs already kept. One with no dates is kept on 2027-01-04.
 fn open_after(kept_logs: [Text]) -> BrowserTab {
-  tab = open_history(kept_logs.map(it => kept_of("2027-01-04", it)))
+  tab = open_history(kept_logs.map(it => kept_of(it, date: "2027-01-04")))
   tab.click("Paste a log")
   tab
 }
@@ -219,7 +225,7 @@ test "the shift that's named is the one in the way, and not an earlier one that 
 
 test "a reopened shift's overlap is checked when it's kept again" {
   set_time_limit(120s)
-  tab = open_history([kept_of("2027-01-04", day_shift), kept_of("2027-01-04", late_shift)])
+  tab = open_history([kept_of(day_shift), kept_of(late_shift)])
   tab.click("Reopen 2027-01-04, 06:00 to 14:04")
   edit_log(tab, day_shift.replace("14:04:00", "14:13:01"))
   keep(tab)

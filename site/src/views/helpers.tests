@@ -1,6 +1,6 @@
 import json
 import test_tabs { BrowserTab, css, open_blank_tab }
-import ../rules/helpers as logs { kept_of, shift_a, shift_b, shift_c }
+import ../rules/helpers as logs { kept_of, break_shift, night_shift, vacuum_shift }
 import ../rules/kept { Kept }
 import ../rules/layout
 import ../rules/sample
@@ -11,9 +11,9 @@ pub const rate_field = "Cases an hour Until the log gives a RATE"
 pub const hold_field = "Seconds a restart has to run"
 
 // What History's list of shifts calls the three that open_all_three keeps.
-pub const a_label = "2026-12-28, 06:00 to 14:00"
-pub const b_label = "2026-12-28, 22:00 to 06:00"
-pub const c_label = "2027-01-04, 06:00 to 10:00"
+pub const break_label = "2026-12-28, 06:00 to 14:00"
+pub const night_label = "2026-12-28, 22:00 to 06:00"
+pub const vacuum_label = "2027-01-04, 06:00 to 10:00"
 
 // Opens the page as if this log had been pasted earlier, on the example line.
 pub fn open_log(log: Str) -> BrowserTab {
@@ -106,9 +106,9 @@ pub fn open_history(shifts: [Kept]) -> BrowserTab {
 
 pub fn open_all_three() -> BrowserTab {
   open_history([
-    kept_of("2026-12-28", shift_a),
-    kept_of("2026-12-28", shift_b),
-    kept_of("2027-01-04", shift_c),
+    kept_of(break_shift),
+    kept_of(night_shift, date: "2026-12-28"),
+    kept_of(vacuum_shift),
   ])
 }
 

@@ -1,6 +1,6 @@
 import test_tabs { BrowserTab, css, open_tab }
 import ../rules/helpers as logs {
-  dated, day_shift, kept_of, late_shift, shift_a, shift_b, shift_c, two_stops,
+  dated, day_shift, kept_of, late_shift, break_shift, night_shift, vacuum_shift, two_stops,
 }
 import ../rules/kept { Kept }
 import ../rules/sample
@@ -14,8 +14,8 @@ with test_tabs
 test "History adds up the week's kept shifts, and lists them newest first" {
   set_time_limit(120s)
   tab = open_tab("/")
-  keep_log(tab, shift_b, date: "2026-12-28")
-  keep_log(tab, shift_a)
+  keep_log(tab, night_shift, date: "2026-12-28")
+  keep_log(tab, break_shift)
   tab.click("History")
   expect (tab.value("From"), tab.value("To")) == ("2026-12-22", "2026-12-28")
   expect listed(tab)
@@ -38,7 +38,7 @@ test "History says so if nothing is kept, or its dates are reversed, missing or 
   set_time_limit(120s)
   tab = open_history([])
   expect tab.has_text(css(".empty"), "No shifts have been kept.")
-  _ = open_history([kept_of("2026-12-28", shift_b)])
+  _ = open_history([kept_of(night_shift, date: "2026-12-28")])
   for (from, to, said) in [
     ("2026-12-29", "2026-12-29", "There are no shifts from 2026-12-29 to 2026-12-29."),
     ("2026-12-29", "2026-12-28", "The dates are reversed. “From” has to be on or before “To”."),
@@ -89,7 +89,7 @@ test "cases are added exactly, though each shift's own Ranking rounds them" {
 test "what wasn't answered is kept as unexplained, for every tab, and Undo takes the keep back" {
   set_time_limit(120s)
   tab = open_tab("/")
-  paste(tab, shift_a)
+  paste(tab, break_shift)
   keep(tab)
   other = open_tab("/")
   for each_tab in [tab, other] {
@@ -108,7 +108,7 @@ test "what wasn't answered is kept as unexplained, for every tab, and Undo takes
 
 test "a kept shift that can't be read is pointed out, and the others are still counted" {
   set_time_limit(120s)
-  tab = open_history([kept_of("2026-12-28", shift_a)])
+  tab = open_history([kept_of(break_shift)])
   tab.store_file("palletizer-kept/torn", `{"id": "to`.bytes)
   expect tab.has_text(css(".alert"), "1 kept shift can’t be read")
   expect totals(tab) == "28m 00s, 10m 00s, 3m 00s, 15m 00s, 390"
@@ -138,7 +138,7 @@ test "a cause is worse if it cost more per logged hour than in the days before, 
 
 test "a refused shift leaves History alone, and one with no stops that fits between two adds its hours" {
   set_time_limit(120s)
-  tab = open_history([kept_of("2026-12-28", shift_a), kept_of("2026-12-28", shift_b)])
+  tab = open_history([kept_of(break_shift), kept_of(night_shift, date: "2026-12-28")])
   at_first = (totals(tab), rows(tab), listed(tab))
   tab.click("Paste a log")
   keep_log(tab, dated("2026-12-28", "13:00:00 PAL RUN\n21:00:00 PAL NOTE"))
@@ -156,7 +156,7 @@ test "a refused shift leaves History alone, and one with no stops that fits betw
 
 test "270 shifts of the sample's size add up, and fit a phone and a sheet of paper" {
   set_time_limit(240s)
-  first = kept_of("2026-01-01", sample.log)
+  first = kept_of(sample.log, date: "2026-01-01")
   tab = open_history(List.filled_by(270, number => {
     date = first.date.plus_days(number / 3) else panic("that's in 2026")
     Kept { ..first, id: "{number}", date, start: number % 3 * 8 * 3600 }
@@ -184,9 +184,9 @@ test "270 shifts of the sample's size add up, and fit a phone and a sheet of pap
 test "each Count as button is wholly in view, and nothing scrolls sideways, in a window of middling width" {
   set_time_limit(120s)
   tab = open_history([
-    kept_of("2027-01-04", day_shift),
-    kept_of("2027-01-04", late_shift),
-    kept_of("2026-12-28", day_shift.replace("2027-01-04", "2026-12-28")),
+    kept_of(day_shift),
+    kept_of(late_shift),
+    kept_of(day_shift.replace("2027-01-04", "2026-12-28")),
   ])
   expect rows(tab)[0] == "Case packer: Carton jam 1 10m 00s 300 37s 1m 14s Better"
   for width in [840, 850, 854, 860, 890, 920, 950, 960] {
@@ -204,9 +204,9 @@ test "a repeated second goes to the first of the shifts that are covered, and so
   night = "16:00:00 PAL RUN\n23:58:00 PAL ALARM Jam\n23:58:00 PAL STOP\n00:05:00 PAL NOTE"
   morning = "00:00:00 PAL ALARM Gate\n00:00:00 PAL STOP\n00:08:00 PAL RUN\n08:00:00 PAL NOTE"
   tab = open_history([
-    kept_of("2027-01-03", night),
-    kept_of("2027-01-04", morning),
-    kept_of("2027-01-05", shift_c.replace("2027-01-04", "2027-01-05")),
+    kept_of(night, date: "2027-01-03"),
+    kept_of(morning, date: "2027-01-04"),
+    kept_of(vacuum_shift.replace("2027-01-04", "2027-01-05")),
   ])
   cover(tab, "2027-01-03", "2027-01-04")
   expect totals(tab) == "10m 00s, 10m 00s, 0s, 0s, 300"

@@ -1,5 +1,5 @@
 import test_tabs
-import ../rules/helpers as logs { kept_of, shift_a, shift_b }
+import ../rules/helpers as logs { kept_of, break_shift, night_shift }
 import ./helpers { open_history, open_sample }
 
 with test_tabs
@@ -35,7 +35,7 @@ test "the note and the spreadsheet have the ranking, and the rest of the downtim
 
 test "History's note is for all of its shifts, and its download has each stoppage on its own date" {
   set_time_limit(120s)
-  tab = open_history([kept_of("2026-12-28", shift_b), kept_of("2026-12-28", shift_a)])
+  tab = open_history([kept_of(night_shift, date: "2026-12-28"), kept_of(break_shift)])
   tab.click("Copy handover note")
   expect tab.copied() == """
     Why the palletizer stopped

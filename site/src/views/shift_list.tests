@@ -1,17 +1,17 @@
 import json
 import test_tabs { BrowserTab, css, open_tab }
 import ../rules/helpers as logs {
-  day_shift, kept_of, shift_a, shift_b, shift_c, two_stops, with_shared_jam,
+  day_shift, kept_of, break_shift, night_shift, vacuum_shift, two_stops, with_shared_jam,
 }
 import ../rules/kept { Kept }
 import ./helpers {
-  a_label, b_label, clear_shift, go_to, keep, keep_log, listed, open_history, paste, rate_field,
-  set_up, tag_field, totals,
+  break_label, night_label, clear_shift, go_to, keep, keep_log, listed, open_history, paste,
+  rate_field, set_up, tag_field, totals,
 }
 
 with test_tabs
 
-const a_totals = "28m 00s, 10m 00s, 3m 00s, 15m 00s, 390"
+const break_totals = "28m 00s, 10m 00s, 3m 00s, 15m 00s, 390"
 
 // The rate and the number of breaks that Line setup shows.
 fn setup(tab: BrowserTab) -> (Text, Int) {
@@ -29,18 +29,18 @@ fn history_totals(tab: BrowserTab) -> Text {
 test "a kept shift keeps its own setup, and can be reopened, corrected and kept again" {
   set_time_limit(120s)
   tab = open_tab("/")
-  keep_log(tab, shift_a)
+  keep_log(tab, break_shift)
   tab.click("Line setup")
   tab.type(rate_field, "900")
   tab.click("Remove break 1")
   tab.click("Save the line")
-  expect history_totals(tab) == a_totals
+  expect history_totals(tab) == break_totals
 
-  tab.click("Reopen {a_label}")
+  tab.click("Reopen {break_label}")
   tab.reload()
   expect history_totals(tab) == "" and tab.has_text(css(".empty"), "No shifts")
   tab.click("Ranking")
-  expect totals(tab) == a_totals and setup(tab) == ("1800", 2)
+  expect totals(tab) == break_totals and setup(tab) == ("1800", 2)
 
   tab.click("Queue")
   go_to(tab, "09:00")
@@ -56,11 +56,11 @@ test "Line setup changes a reopened shift alone, and the plant's returns when it
     ("Keep this shift", "54m 00s, 36m 00s, 3m 00s, 15m 00s, 2,340"),
     ("Clear this shift", "26m 00s, 26m 00s, 0s, 0s, 1,560"),
   )
-  tab = open_history([kept_of("2026-12-28", shift_a), kept_of("2026-12-28", shift_b)])
-  tab.click("Reopen {a_label}")
+  tab = open_history([kept_of(break_shift), kept_of(night_shift, date: "2026-12-28")])
+  tab.click("Reopen {break_label}")
   set_up(tab, rate_field, "3600")
   tab.click("History")
-  expect tab.count("Reopen {b_label}") == 0 and tab.count("Remove {b_label}") == 1
+  expect tab.count("Reopen {night_label}") == 0 and tab.count("Remove {night_label}") == 1
   tab.click("New shift")
   tab.click(ending)
   tab.reload()
@@ -69,8 +69,8 @@ test "Line setup changes a reopened shift alone, and the plant's returns when it
 
 test "a reopened shift has its date, and can be kept on another without being doubled" {
   set_time_limit(120s)
-  tab = open_history([kept_of("2026-12-28", shift_b)])
-  tab.click("Reopen {b_label}")
+  tab = open_history([kept_of(night_shift, date: "2026-12-28")])
+  tab.click("Reopen {night_label}")
   tab.click("Ranking")
   expect tab.is_visible("The shift from 22:00 to 06:00, begun on 2026-12-28")
   tab.click("New shift")
@@ -83,13 +83,13 @@ test "a reopened shift has its date, and can be kept on another without being do
 
 test "undoing a correction and its reopening brings back the shift as it was first kept" {
   set_time_limit(120s)
-  tab = open_history([kept_of("2026-12-28", shift_a)])
-  tab.click("Reopen {a_label}")
+  tab = open_history([kept_of(break_shift)])
+  tab.click("Reopen {break_label}")
   set_up(tab, rate_field, "3600")
   keep(tab)
   for _ in 0..3 { tab.click("Undo") }
 
-  expect totals(tab) == a_totals and history_totals(open_tab("/")) == a_totals
+  expect totals(tab) == break_totals and history_totals(open_tab("/")) == break_totals
   for _ in 0..3 { tab.click("Redo") }
 
   tab.reload()
@@ -99,13 +99,13 @@ test "undoing a correction and its reopening brings back the shift as it was fir
 test "Remove asks first, and Undo brings the shift back" {
   set_time_limit(120s)
   tab = open_tab("/")
-  paste(tab, shift_a)
+  paste(tab, break_shift)
   keep(tab)
   tab.click("History")
-  tab.click("Remove {a_label}")
+  tab.click("Remove {break_label}")
   tab.click("Cancel")
-  expect listed(tab) == ["{a_label}, 28m 00s"]
-  tab.click("Remove {a_label}")
+  expect listed(tab) == ["{break_label}, 28m 00s"]
+  tab.click("Remove {break_label}")
   tab.click("Remove it")
   expect listed(tab) == [] and history_totals(open_tab("/")) == ""
   tab.click("Undo")
@@ -115,8 +115,8 @@ test "Remove asks first, and Undo brings the shift back" {
 
 test "a reopened shift can't be closed by a tag that its log doesn't have" {
   set_time_limit(120s)
-  tab = open_history([kept_of("2026-12-28", shift_a)])
-  tab.click("Reopen {a_label}")
+  tab = open_history([kept_of(break_shift)])
+  tab.click("Reopen {break_label}")
   set_up(tab, tag_field, "ROBOT")
   expect tab.has_text(css(".toast"), "This shift’s log has no ROBOT STOP or ROBOT RUN")
   tab.click("Cancel")
@@ -125,21 +125,21 @@ test "a reopened shift can't be closed by a tag that its log doesn't have" {
 
 test "Reopen asks before it clears the answers to a shift that a new tag has closed" {
   set_time_limit(120s)
-  tab = open_history([kept_of("2026-12-28", shift_a)])
+  tab = open_history([kept_of(break_shift)])
   tab.click("Paste a log")
-  paste(tab, shift_c)
+  paste(tab, vacuum_shift)
   tab.click("Confirm")
   set_up(tab, tag_field, "ROBOT")
   tab.click("History")
-  tab.click("Reopen {a_label}")
+  tab.click("Reopen {break_label}")
   tab.click("Clear them")
   expect tab.count(css(".queue-row")) == 2
 }
 
 test "a reopened shift's setup doesn't silently become the plant's if another tab keeps the shift" {
   set_time_limit(120s)
-  tab = open_history([kept_of("2026-12-28", shift_a)])
-  tab.click("Reopen {a_label}")
+  tab = open_history([kept_of(break_shift)])
+  tab.click("Reopen {break_label}")
   tab.click("Line setup")
   tab.type(rate_field, "3600")
   other = open_tab("/")
@@ -150,11 +150,11 @@ test "a reopened shift's setup doesn't silently become the plant's if another ta
 
 test "a shift stays in History if the browser can't store it as the open one" {
   set_time_limit(120s)
-  tab = open_history([kept_of("2026-12-28", shift_a)])
+  tab = open_history([kept_of(break_shift)])
   tab.set_storage_full(true)
-  tab.click("Reopen {a_label}")
+  tab.click("Reopen {break_label}")
   expect tab.has_text(css(".toast"), "couldn’t store that") and not tab.is_visible("New shift")
-  expect totals(tab) == a_totals
+  expect totals(tab) == break_totals
 }
 
 test "a shift whose log can no longer be read isn't reopened, and keeps its figures in History" {
@@ -184,7 +184,11 @@ test "a shift that's reopened and kept again stays in History if the browser is 
   (is_dated, date) = each((true, "2027-01-04"), (false, "2027-01-03"))
   log = with_shared_jam(day_shift, "14:02:00")
   tab = open_history([
-    kept_of("2027-01-04", if is_dated { log } else { log.replace("2027-01-04 ", "") }),
+    if is_dated {
+      kept_of(log)
+    } else {
+      kept_of(log.replace("2027-01-04 ", ""), date: "2027-01-04")
+    },
   ])
   tab.click("Reopen 2027-01-04, 06:00 to 14:04")
   a_minute_ago = tab.stored(:local, "palletizer")

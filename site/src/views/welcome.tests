@@ -80,7 +80,7 @@ test "no button of the first screen clears her answers, unless she agrees to jus
 test "agreeing to replace her line leaves alone a shift that another tab has opened meanwhile" {
   set_time_limit(120s)
   is_reopened = each(true, false)
-  tab = open_history([kept_of("2027-01-04", with_shared_jam(day_shift, "14:02:00"))])
+  tab = open_history([kept_of(with_shared_jam(day_shift, "14:02:00"))])
   tab.click("Paste a log")
   set_up(tab, rate_field, "2000")
   tab.click("Try a sample shift")
