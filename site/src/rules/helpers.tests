@@ -1,7 +1,7 @@
 import time
 import ./alarm_log { AlarmLog }
 import ./kept { Kept }
-import ./layout
+import ./layout { Line }
 import ./queue { Queue }
 import ./reviews { review_all }
 import ./timeline { Shift }
@@ -143,4 +143,38 @@ pub fn kept_of(log: Str, date: Str = "") -> Kept {
     review_all(answered, shift, line),
     [],
   )
+}
+
+// What a line of a generated log says, and the seconds before it.
+pub table Happening | words: Str {
+  stop              | "PAL STOP"
+  run               | "PAL RUN"
+  failed            | "PAL RESTART failed"
+  fault             | "PAL ALARM Vacuum low"
+  starved           | "PAL ALARM Starved"
+  jam               | "CONV ALARM Jam"
+  other             | "CONV STOP"
+  faster            | "PAL RATE 7200"
+}
+
+pub type Pause = Int where 0 <= it <= 20
+
+// The log begins at 23:59:30, so this break is from 30 to 90 seconds into it.
+pub const night_line = Line {
+  ..layout.example,
+  hold: 10,
+  cases_per_hour: 3600,
+  breaks: [layout.break_at(0, 0, 1)],
+}
+
+// Each line ends with its own number, so that a suggestion can be traced to its line.
+pub fn scripted_shift(script: [(Pause, Happening)]) -> Shift {
+  var text = "23:59:30 PAL RUN", clock = 86_370
+  for number, (pause, happening) in script {
+    clock = (clock + pause) % 86_400
+    stamp = [clock / 3600, clock / 60 % 60, clock % 60].map(it => it.zero_pad(2)).join(":")
+    text.add("\n{stamp} {happening.words} #{number}")
+  }
+
+  Shift.replay(AlarmLog.read(text), night_line)
 }

@@ -1,4 +1,4 @@
-import ./helpers { shift_of }
+import ./helpers { Happening, Pause, night_line, scripted_shift, shift_of }
 import ./sample
 
 fn reviews_of(lines: [Str]) -> List<Review> {
@@ -94,6 +94,46 @@ test "a part that's split off at a STOP or a failure is explained only by an ala
   var queue = Queue.group(shift.seconds, 60)
   queue.split(0, 120)
   expect (Review.of(queue, 1, shift, layout.example).proposal()?.what else "") == expected
+}
+
+test "a suggested alarm is never logged after its stoppage's STOP or failure" (
+  before: List<(Pause, Happening)>,
+  after: List<(Pause, Happening)>,
+) {
+  halt = each(Happening.stop, Happening.failed)
+  lead_up = before.filter(it => it.1 is not :stop | :failed)
+  shift = scripted_shift(lead_up + [(0, halt)] + after.filter(it => it.1 != :run) + [(1, :run)])
+  review = review_all(Queue.group(shift.seconds, 10), shift, night_line)[0]
+  if review.suspect() is some(clue) {
+    number = clue.alarm.text.cut('#').1?.to_int() else panic("each line has a number")
+    expect number < lead_up.size
+  }
+}
+
+// Only the last of these moves the clock, so many lines share a second.
+const beats: List<(Pause, Happening)> = [
+  (0, :stop), (0, :run), (0, :failed), (0, :fault), (1, :other),
+]
+
+test "in no order of four lines is a late alarm suggested, wherever the stoppage is split" {
+  script: List<(Pause, Happening)> = [each(beats), each(beats), each(beats), each(beats), (1, :run)]
+  shift = scripted_shift(script)
+  var cut = Queue.group(shift.seconds, night_line.hold)
+  for second in 0..shift.seconds.size {
+    if cut.stoppages.find_where(it => it.can_split_at(second)) is some(at) { cut.split(at, second) }
+  }
+
+  for review in review_all(cut, shift, night_line) {
+    cause = review.proposal() else continue
+    number = cause.what.cut('#').1?.to_int() else panic("each line has a number")
+    var now = 0
+    for (pause, happening) in script[..number + 1] {
+      now += pause
+      if happening is :stop | :failed { expect now < review.stoppage.from }
+    }
+
+    expect now <= review.stoppage.from
+  }
 }
 
 test "a break ran long only if it's more than half of the stoppage" {

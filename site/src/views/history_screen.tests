@@ -1,12 +1,13 @@
 import test_tabs { BrowserTab, css, open_tab }
 import ../rules/helpers as logs {
-  dated, day_shift, kept_of, late_shift, break_shift, night_shift, vacuum_shift, two_stops,
+  break_shift, dated, day_shift, kept_of, late_shift, night_shift, two_stops, vacuum_shift,
+  with_shared_jam,
 }
 import ../rules/kept { Kept }
 import ../rules/sample
 import ./helpers {
-  clear_shift, cover, gone, keep, keep_log, listed, open_all_three, open_history, paste, rows,
-  totals,
+  answer_all, clear_shift, cover, gone, keep, keep_log, listed, open_all_three, open_history, paste,
+  rows, totals,
 }
 
 with test_tabs
@@ -197,6 +198,93 @@ test "each Count as button is wholly in view, and nothing scrolls sideways, in a
     expect buttons.size == 2
     expect buttons.all(it => pane.x <= it.x and it.x + it.width <= pane.x + pane.width)
   }
+}
+
+fn downloaded(tab: BrowserTab) -> List<Text> {
+  tab.click("Download CSV")
+  tab.downloads()[0].body.utf8_lossy().lines()[1..].map(it => "{it}")
+}
+
+fn left_out(length: Str) -> Text {
+  "History has left out {length} as repeated. A second that several shifts have as stopped goes to the one that began first."
+}
+
+test "a stop that's in both logs is kept with both, and History counts it once, for the earlier" {
+  set_time_limit(300s)
+  (is_late_first, late_answer) = each((false, "Confirm"), (true, "Confirm"), (false, "Can’t tell"))
+  tab = open_tab("/")
+  for is_late in [is_late_first, not is_late_first] {
+    paste(tab, with_shared_jam(if is_late { late_shift } else { day_shift }, "14:02:00"))
+    tab.click(if is_late { late_answer } else { "Confirm" })
+    answer_all(tab)
+    keep(tab)
+    expect tab.count(css("dialog")) == 0
+  }
+
+  tab.click("History")
+  expect listed(tab)
+    == ["2027-01-04, 13:58 to 22:03, 7m 00s", "2027-01-04, 06:00 to 14:04, 12m 00s"]
+  expect tab.texts(css(".repeated")) == [left_out("2m 00s")]
+  expect tab.has_text(css(".covered"), "with 16h 09m 00s logged")
+  expect totals(tab) == "17m 00s, 17m 00s, 0s, 0s, 510"
+  expect rows(tab)
+    == ["Case packer: Carton jam 2 12m 00s 360 45s", "Stretch wrapper: Film break 1 5m 00s 150 19s"]
+  expect downloaded(tab) == [
+    "2027-01-04,07:10:00,Case packer: Carton jam,600,0,300",
+    "2027-01-04,14:00:00,Case packer: Carton jam,120,0,60",
+    "2027-01-04,16:00:00,Stretch wrapper: Film break,300,0,150",
+  ]
+
+  tab.click("Remove 2027-01-04, 06:00 to 14:04")
+  tab.click("Remove it")
+  expect tab.texts(css(".repeated")) == []
+  expect totals(tab)
+    == if late_answer == "Confirm" {
+      "7m 00s, 7m 00s, 0s, 0s, 210"
+    } else {
+      "7m 00s, 5m 00s, 2m 00s, 0s, 210"
+    }
+}
+
+test "a stop that runs on past the earlier log's end keeps its other seconds in the later shift" {
+  set_time_limit(120s)
+  tab = open_tab("/")
+  keep_log(tab, with_shared_jam(day_shift, ""))
+  keep_log(tab, with_shared_jam(late_shift, "14:20:00"))
+  expect tab.count(css("dialog")) == 0
+  tab.click("History")
+  expect totals(tab) == "35m 00s, 35m 00s, 0s, 0s, 1,050"
+  expect tab.texts(css(".repeated")) == [left_out("4m 00s")]
+  expect rows(tab)[0] == "Case packer: Carton jam 3 30m 00s 900 1m 51s"
+  expect downloaded(tab)[1..3] == [
+    "2027-01-04,14:00:00,Case packer: Carton jam,240,0,120",
+    "2027-01-04,14:04:00,Case packer: Carton jam,960,0,480",
+  ]
+  tab.click("Reopen 2027-01-04, 13:58 to 22:03")
+  expect tab.texts(css(".queue-row"))[0] == "Case packer: Carton jam 14:00 · 20m 00s"
+}
+
+test "a second that three shifts have as stopped counts once, and is left out twice" {
+  set_time_limit(120s)
+  tab = open_tab("/")
+  for (from, run_at, to) in [
+    ("13:58:00", "14:12:00", "22:00:00"),
+    ("13:55:00", "14:06:00", "14:10:00"),
+    ("06:00:00", "14:03:00", "14:04:00"),
+  ] {
+    log = "{from} PAL RUN\n14:00:00 PAL STOP\n{run_at} PAL RUN\n{to} PAL NOTE End"
+    paste(tab, dated("2027-01-04", log))
+    keep(tab)
+  }
+
+  tab.click("History")
+  expect totals(tab) == "12m 00s, 0s, 12m 00s, 0s, 360"
+  expect tab.texts(css(".repeated")) == [left_out("9m 00s")]
+  expect downloaded(tab) == [
+    "2027-01-04,14:00:00,Unexplained,180,0,90",
+    "2027-01-04,14:03:00,Unexplained,180,0,90",
+    "2027-01-04,14:06:00,Unexplained,360,0,180",
+  ]
 }
 
 test "a repeated second goes to the first of the shifts that are covered, and so it does in the days before" {
