@@ -8,7 +8,7 @@ import extra/undo
 import widgets/dialog as dialogs
 import widgets/toasts
 import ./rules/alarm_log { AlarmLog }
-import ./rules/carrying { reopen, requeue }
+import ./rules/carrying { load_queue, requeue }
 import ./rules/causes
 import ./rules/kept as keeping { Kept }
 import ./rules/layout { Line }
@@ -108,7 +108,7 @@ pub live reopened_id = if @saved.value.plant_line is none { none } else { @open_
 // The shifts in History, in no particular order.
 pub live kept = shelf.shifts.filter(it => it.id != @open_id or it.stamp != @open_stamp)
 
-pub live queue = reopen(@shift.seconds, @saved.value.stoppages, @saved.value.joins, @line.hold)
+pub live queue = load_queue(@shift.seconds, @saved.value.stoppages, @saved.value.joins, @line.hold)
 
 pub live reviews = review_all(@queue, @shift, @line)
 

@@ -1,4 +1,12 @@
 // Keeps the operator's answers, splits and joins when the log or the line is edited.
+//
+// Whatever is called `earlier` is from before the edit, and anything else is from after it. The new
+// log begins `offset` seconds ahead of the earlier one. `before` and `after` are a join's sides.
+import ./carried {
+  has_all_answers_of, has_all_joins_of, has_downtime, has_only_answers_of, has_same_stop,
+  have_same_answers, is_amid_downtime, is_carried, is_first_after, is_moved, is_moved_inside,
+  is_unchanged, may_begin_at, stands_for,
+}
 import ./layout { Hold }
 import ./queue {
   Queue, are_stoppages_of, begin_as_before, has_stopped_ends, is_join_in, is_running,
@@ -6,240 +14,33 @@ import ./queue {
 import ./stoppage { Join, State, Stoppage }
 import ./timeline { Shift }
 
-// Takes back the stoppages that were saved. If they leave out some of the downtime, it's as if that
-// had been added to the log since, and if they don't fit at all, it's grouped afresh.
-pub fn reopen(seconds: [State], saved: [Stoppage], saved_joins: [Join], hold: Hold) -> Queue {
-  claim result.seconds == seconds
-
-  // A queue that was saved for these seconds comes back just as it was.
-  claim if are_stoppages_of(saved, seconds) {
-    result.stoppages == saved and every join in saved_joins {
-      if is_join_in(join, saved, seconds) { result.joins.has(join) }
-    }
-  }
-
-  // Whatever was saved, an answer is only ever on the stoppage that it was saved with.
-  claim every stop in result.stoppages { stop.answer == :waiting or saved.has(stop) }
-
-  if restore(seconds, saved, saved_joins, hold) is some(queue) { return queue }
-  var fresh = Queue.group(seconds, hold)
-  if saved.is_empty() or saved.any(it => it.to > seconds.size) { return fresh }
-
-  var known = List.filled(seconds.size, State.running)
-  for stop in saved {
-    for second in stop.from..stop.to { known[second] = seconds[second] }
-  }
-
-  if restore(known, saved, saved_joins, hold) is some(earlier) {
-    carry_over(earlier, hold, edit fresh, hold, 0)
-  }
-
-  fresh
-}
-
-// Older saves don't list their joins, so a run that held inside a stoppage is taken for one.
-fn restore(seconds: [State], saved: [Stoppage], saved_joins: [Join], hold: Hold) -> Queue? {
-  var joins: List<Join> = saved_joins
-  for stop in saved {
-    var before = stop.from
-    for after in stop.from + 1..min(stop.to, seconds.size) {
-      if seconds[after] == :running { continue }
-      if after - before > hold and not joins.has(Join { before, after }) {
-        joins.push(Join { before, after })
-      }
-
-      before = after
-    }
-  }
-
-  Queue.restore(seconds, saved, joins: joins)
-}
-
-// The queue for the shift `now`, with what she did to `earlier`, which was the queue for `was`.
-pub fn requeue(earlier: Queue, was: Shift, earlier_hold: Hold, now: Shift, hold: Hold) -> Queue {
-  claim result.seconds == now.seconds
-  claim has_only_answers_of(result.stoppages, now.seconds, hold, earlier, head_start(was, now))
-  claim has_all_answers_of(result.stoppages, now.seconds, hold, earlier, head_start(was, now))
+// The queue for an edited shift, with what she did to the earlier one.
+pub fn requeue(
+  earlier: Queue,
+  earlier_shift: Shift,
+  earlier_hold: Hold,
+  shift: Shift,
+  hold: Hold,
+) -> Queue {
+  spec offset = head_start(earlier_shift, shift)
+  claim result.seconds == shift.seconds
+  claim has_only_answers_of(result.stoppages, shift.seconds, hold, earlier, offset)
+  claim has_all_answers_of(result.stoppages, shift.seconds, hold, earlier, offset)
 
   // An edit never undoes a join, and cuts a stoppage elsewhere only at a run that now holds. The
   // later part gets a suggestion of its own, which could be an alarm from during the first.
-  claim has_all_joins_of(result.joins, now.seconds, earlier, head_start(was, now))
+  claim has_all_joins_of(result.joins, shift.seconds, earlier, offset)
   claim every stop in result.stoppages {
-    may_begin_at(stop.from, now.seconds, hold, earlier, head_start(was, now))
+    may_begin_at(stop.from, shift.seconds, hold, earlier, offset)
   }
 
-  var fresh = Queue.group(now.seconds, hold)
-  carry_over(earlier, earlier_hold, edit fresh, hold, head_start(was, now))
+  var fresh = Queue.group(shift.seconds, hold)
+  carry_over(earlier, earlier_hold, edit fresh, hold, head_start(earlier_shift, shift))
   fresh
 }
 
-// Each answer is one that she gave to the very same seconds, whose stops and runs haven't changed.
-spec fn has_only_answers_of(
-  stoppages: [Stoppage],
-  seconds: [State],
-  hold: Int,
-  earlier: Queue,
-  offset: Int,
-) -> Bool {
-  every stop in stoppages {
-    stop.answer == :waiting or any before in earlier.stoppages {
-      is_moved(before, stop, offset)
-        and is_unchanged(before, earlier.seconds, seconds, hold, offset)
-    }
-  }
-}
-
-// Each stoppage that she answered is still there with its answer, unless it has changed.
-spec fn has_all_answers_of(
-  stoppages: [Stoppage],
-  seconds: [State],
-  hold: Int,
-  earlier: Queue,
-  offset: Int,
-) -> Bool {
-  every before in earlier.stoppages {
-    if before.answer != :waiting and is_unchanged(before, earlier.seconds, seconds, hold, offset) {
-      any stop in stoppages { is_moved(before, stop, offset) }
-    }
-  }
-}
-
-spec fn has_all_joins_of(joins: [Join], seconds: [State], earlier: Queue, offset: Int) -> Bool {
-  every join in earlier.joins { is_carried(join, joins, seconds, earlier, offset) }
-}
-
-// If each side of this join still has a stopped second, the two sides are joined at such seconds.
-spec fn is_carried(
-  join: Join,
-  joins: [Join],
-  seconds: [State],
-  earlier: Queue,
-  offset: Int,
-) -> Bool {
-  every whole in earlier.stoppages {
-    if whole.holds(join)
-        and has_same_stop(earlier.seconds, seconds, offset, whole.from, join.before + 1)
-        and has_same_stop(earlier.seconds, seconds, offset, join.after, whole.to) {
-      any now in joins {
-        stands_for(now, join, whole, earlier.seconds, seconds, offset)
-      }
-    }
-  }
-}
-
-spec fn has_same_stop(was: [State], now: [State], offset: Int, from: Int, to: Int) -> Bool {
-  any second in 0..was.size {
-    from <= second < to and is_down_in_both(was, now, offset, second)
-  }
-}
-
-spec fn stands_for(
-  later: Join,
-  join: Join,
-  whole: Stoppage,
-  was: [State],
-  now: [State],
-  offset: Int,
-) -> Bool {
-  whole.from <= later.before - offset <= join.before
-    and join.after <= later.after - offset < whole.to
-    and is_down_in_both(was, now, offset, later.before - offset)
-    and is_down_in_both(was, now, offset, later.after - offset)
-}
-
-spec fn is_down_in_both(was: [State], now: [State], offset: Int, second: Int) -> Bool {
-  0 <= second < was.size
-    and 0 <= second + offset < now.size
-    and was[second] != :running
-    and now[second + offset] != :running
-}
-
-// A stoppage begins after a run that held, or else after a cut that `earlier` had too.
-spec fn may_begin_at(from: Int, seconds: [State], hold: Int, earlier: Queue, offset: Int) -> Bool {
-  not has_downtime(seconds, from - hold, from) or any edge in from - hold..=from {
-    not has_downtime(seconds, edge, from) and is_cut_at(earlier, edge - offset, hold)
-  }
-}
-
-spec fn is_cut_at(queue: Queue, edge: Int, hold: Int) -> Bool {
-  is_amid_downtime(queue.seconds, edge, hold)
-    and every stop in queue.stoppages { not stop.can_split_at(edge) }
-}
-
-// Whether there's downtime within `hold` seconds of this edge on both sides.
-spec fn is_amid_downtime(seconds: [State], edge: Int, hold: Int) -> Bool {
-  has_downtime(seconds, edge - hold, edge) and has_downtime(seconds, edge, edge + hold)
-}
-
-spec fn has_downtime(seconds: [State], from: Int, to: Int) -> Bool {
-  any second in 0..seconds.size { from <= second < to and seconds[second] != :running }
-}
-
-spec fn is_moved(before: Stoppage, after: Stoppage, offset: Int) -> Bool {
-  after.from == before.from + offset
-    and after.to == before.to + offset
-    and after.answer == before.answer
-}
-
-// The new log has all of this stoppage, and doesn't carry it on at either end. The two agree on it,
-// and on the second to either side.
-spec fn is_unchanged(
-  stop: Stoppage,
-  old_seconds: [State],
-  new_seconds: [State],
-  hold: Int,
-  offset: Int,
-) -> Bool {
-  opaque
-
-  stop.from + offset >= 0
-    and stop.to + offset <= new_seconds.size
-    and (every edge in [stop.from, stop.to] {
-      if is_amid_downtime(new_seconds, edge + offset, hold) {
-        is_amid_downtime(old_seconds, edge, hold)
-      }
-    })
-    and every second in stop.from - 1..=stop.to {
-      if 0 <= second < old_seconds.size and 0 <= second + offset < new_seconds.size {
-        (old_seconds[second] == :running) == (new_seconds[second + offset] == :running)
-      }
-    }
-}
-
-// How many seconds before the old log the new one begins. Unless both have dates, the clock leaves
-// the day open, and it's the one on which they overlap the most.
-fn head_start(was: Shift, now: Shift) -> Int {
-  // A second keeps its time on the clock, and its date if both logs have one.
-  claim (now.start + result - was.start).floor_mod(86_400) == 0
-  claim if was.date is some(old_date) and now.date is some(new_date) {
-    Int(new_date.day_number()) * 86_400 + now.start + result
-      == Int(old_date.day_number()) * 86_400 + was.start
-  }
-
-  // An edit that leaves the log's first and last times alone moves nothing.
-  claim if was.start == now.start
-      and was.date == now.date
-      and was.seconds.size == now.seconds.size {
-    result == 0
-  }
-
-  by_clock = was.start - now.start
-  if was.date is some(old_date) and now.date is some(new_date) {
-    return by_clock + (Int(old_date.day_number()) - Int(new_date.day_number())) * 86_400
-  }
-
-  ahead = by_clock.floor_mod(86_400)
-  behind = ahead - 86_400
-  if overlap(was, now, behind) > overlap(was, now, ahead) { behind } else { ahead }
-}
-
-fn overlap(was: Shift, now: Shift, offset: Int) -> Int {
-  min(offset + was.seconds.size, now.seconds.size) - max(offset, 0)
-}
-
-// Repeats in `fresh` what she did to `earlier`. Each was grouped by the hold that follows it, and
-// the new log begins `offset` seconds before the old. A stoppage whose stops and runs have changed
-// is left for her to answer again.
+// Repeats in `fresh`, which has just been grouped, what she did to `earlier`. A stoppage whose
+// stops and runs have changed is left for her to answer again.
 fn carry_over(earlier: Queue, earlier_hold: Hold, edit fresh: Queue, hold: Hold, offset: Int) {
   proved require every stop in fresh.stoppages {
     not has_downtime(fresh.seconds, stop.from - hold, stop.from)
@@ -256,8 +57,11 @@ fn carry_over(earlier: Queue, earlier_hold: Hold, edit fresh: Queue, hold: Hold,
 
   repeat_joins(earlier, edit fresh, offset)
   spec repeated = fresh.joins.filter(it => is_moved_inside(it, earlier, offset))
+
+  // These are just as the page grouped them, so they have nothing of hers to repeat. Imposing one
+  // would keep it apart from its neighbor, though a longer hold now makes the two one stoppage.
   untouched = Queue.group(earlier.seconds, earlier_hold).stoppages
-  for at, before in earlier.stoppages {
+  for at, earlier_stop in earlier.stoppages {
     invariant every stop in fresh.stoppages {
       stop.answer == :waiting or any i in 0..at {
         is_moved(earlier.stoppages[i], stop, offset)
@@ -278,19 +82,13 @@ fn carry_over(earlier: Queue, earlier_hold: Hold, edit fresh: Queue, hold: Hold,
 
     invariant every join in repeated { fresh.joins.has(join) }
 
-    if untouched.has(before) { continue }
-    from = before.from + offset
+    if untouched.has(earlier_stop) { continue }
+    from = earlier_stop.from + offset
     if from < 0 { continue }
-    after = Stoppage { ..before, from, to: before.to + offset }
-    if looks_the_same(before, earlier.seconds, after, fresh.seconds, hold) {
-      impose(after, edit fresh)
+    moved = Stoppage { ..earlier_stop, from, to: earlier_stop.to + offset }
+    if looks_the_same(earlier_stop, earlier.seconds, moved, fresh.seconds, hold) {
+      impose(moved, edit fresh)
     }
-  }
-}
-
-spec fn is_moved_inside(join: Join, earlier: Queue, offset: Int) -> Bool {
-  any whole in earlier.stoppages {
-    whole.from <= join.before - offset and join.after - offset < whole.to
   }
 }
 
@@ -336,32 +134,35 @@ fn move_join(join: Join, earlier: Queue, seconds: [State], offset: Int) -> Join?
   Join { before: before + offset, after: after + offset }
 }
 
-fn is_still_down(was: [State], now: [State], offset: Int, second: Int) -> Bool {
-  was.get(second) is some(:stopped | :on_break)
-    and now.get(second + offset) is some(:stopped | :on_break)
+fn is_still_down(earlier_seconds: [State], seconds: [State], offset: Int, second: Int) -> Bool {
+  earlier_seconds.get(second) is some(:stopped | :on_break)
+    and seconds.get(second + offset) is some(:stopped | :on_break)
 }
 
 // This compares the second on either side too, wherever both logs have one.
 fn looks_the_same(
-  before: Stoppage,
-  old_seconds: [State],
-  after: Stoppage,
-  new_seconds: [State],
+  earlier_stop: Stoppage,
+  earlier_seconds: [State],
+  stop: Stoppage,
+  seconds: [State],
   hold: Hold,
 ) -> Bool {
-  proved require after.to - after.from == before.to - before.from
-  claim result == is_unchanged(before, old_seconds, new_seconds, hold, after.from - before.from)
-  claim if result and has_stopped_ends(before, old_seconds) { has_stopped_ends(after, new_seconds) }
-
-  if after.to > new_seconds.size { return false }
-  for step in -1..=after.to - after.from {
-    was = old_seconds.get(before.from + step) else continue
-    now = new_seconds.get(after.from + step) else continue
-    if (was == :running) != (now == :running) { return false }
+  proved require stop.to - stop.from == earlier_stop.to - earlier_stop.from
+  claim result
+    == is_unchanged(earlier_stop, earlier_seconds, seconds, hold, stop.from - earlier_stop.from)
+  claim if result and has_stopped_ends(earlier_stop, earlier_seconds) {
+    has_stopped_ends(stop, seconds)
   }
 
-  (goes_on(old_seconds, before.from, hold) or not goes_on(new_seconds, after.from, hold))
-    and (goes_on(old_seconds, before.to, hold) or not goes_on(new_seconds, after.to, hold))
+  if stop.to > seconds.size { return false }
+  for step in -1..=stop.to - stop.from {
+    earlier_state = earlier_seconds.get(earlier_stop.from + step) else continue
+    state = seconds.get(stop.from + step) else continue
+    if (earlier_state == :running) != (state == :running) { return false }
+  }
+
+  (goes_on(earlier_seconds, earlier_stop.from, hold) or not goes_on(seconds, stop.from, hold))
+    and (goes_on(earlier_seconds, earlier_stop.to, hold) or not goes_on(seconds, stop.to, hold))
 }
 
 // Whether the downtime goes on across this edge, perhaps after a restart that failed.
@@ -427,11 +228,86 @@ fn cut_at(edge: Size, edit queue: Queue) {
   if queue.stoppages.find_where(it => it.can_split_at(edge)) is some(at) { queue.split(at, edge) }
 }
 
-spec fn is_first_after(edge: Int, from: Int, seconds: [State]) -> Bool {
-  edge <= from and not has_downtime(seconds, edge, from)
+// How many seconds ahead of the earlier log the new one begins. Unless both have dates, the clock
+// leaves the day open, and it's the one on which they overlap the most.
+fn head_start(earlier_shift: Shift, shift: Shift) -> Int {
+  // A second keeps its time on the clock, and its date if both logs have one.
+  claim (shift.start + result - earlier_shift.start).floor_mod(86_400) == 0
+  claim if earlier_shift.date is some(earlier_date) and shift.date is some(date) {
+    Int(date.day_number()) * 86_400 + shift.start + result
+      == Int(earlier_date.day_number()) * 86_400 + earlier_shift.start
+  }
+
+  // An edit that leaves the log's first and last times alone moves nothing.
+  claim if earlier_shift.start == shift.start
+      and earlier_shift.date == shift.date
+      and earlier_shift.seconds.size == shift.seconds.size {
+    result == 0
+  }
+
+  by_clock = earlier_shift.start - shift.start
+  if earlier_shift.date is some(earlier_date) and shift.date is some(date) {
+    return by_clock + (Int(earlier_date.day_number()) - Int(date.day_number())) * 86_400
+  }
+
+  ahead = by_clock.floor_mod(86_400)
+  behind = ahead - 86_400
+  if overlap(earlier_shift, shift, behind) > overlap(earlier_shift, shift, ahead) {
+    behind
+  } else {
+    ahead
+  }
 }
 
-spec fn have_same_answers(these: [Stoppage], those: [Stoppage]) -> Bool {
-  (every stop in these { stop.answer == :waiting or those.has(stop) })
-    and every stop in those { stop.answer == :waiting or these.has(stop) }
+fn overlap(earlier_shift: Shift, shift: Shift, offset: Int) -> Int {
+  min(offset + earlier_shift.seconds.size, shift.seconds.size) - max(offset, 0)
+}
+
+// Takes back the stoppages that were saved. If they leave out some of the downtime, it's as if that
+// had been added to the log since, and if they don't fit at all, it's grouped afresh.
+pub fn load_queue(seconds: [State], saved: [Stoppage], saved_joins: [Join], hold: Hold) -> Queue {
+  claim result.seconds == seconds
+
+  // A queue that was saved for these seconds comes back just as it was.
+  claim if are_stoppages_of(saved, seconds) {
+    result.stoppages == saved and every join in saved_joins {
+      if is_join_in(join, saved, seconds) { result.joins.has(join) }
+    }
+  }
+
+  // Whatever was saved, an answer is only ever on the stoppage that it was saved with.
+  claim every stop in result.stoppages { stop.answer == :waiting or saved.has(stop) }
+
+  if restore(seconds, saved, saved_joins, hold) is some(queue) { return queue }
+  var fresh = Queue.group(seconds, hold)
+  if saved.is_empty() or saved.any(it => it.to > seconds.size) { return fresh }
+
+  var known = List.filled(seconds.size, State.running)
+  for stop in saved {
+    for second in stop.from..stop.to { known[second] = seconds[second] }
+  }
+
+  if restore(known, saved, saved_joins, hold) is some(earlier) {
+    carry_over(earlier, hold, edit fresh, hold, 0)
+  }
+
+  fresh
+}
+
+// Older saves don't list their joins, so a run that held inside a stoppage is taken for one.
+fn restore(seconds: [State], saved: [Stoppage], saved_joins: [Join], hold: Hold) -> Queue? {
+  var joins: List<Join> = saved_joins
+  for stop in saved {
+    var before = stop.from
+    for after in stop.from + 1..min(stop.to, seconds.size) {
+      if seconds[after] == :running { continue }
+      if after - before > hold and not joins.has(Join { before, after }) {
+        joins.push(Join { before, after })
+      }
+
+      before = after
+    }
+  }
+
+  Queue.restore(seconds, saved, joins: joins)
 }

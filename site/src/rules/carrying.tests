@@ -52,15 +52,15 @@ test "all of her saved work outlasts finding more downtime elsewhere" (
   for move in moves { play(move, edit saved) }
 
   found = Stoppage { from: seconds.size + 2, to: seconds.size + 3 }
-  expect reopen(seconds + drawn("..x"), saved.stoppages, saved.joins, 2).stoppages
+  expect load_queue(seconds + drawn("..x"), saved.stoppages, saved.joins, 2).stoppages
     == saved.stoppages + [found]
 }
 
 // Each log is given as its first time and its last.
-fn hours_ahead(old_first: Str, old_last: Str, new_first: Str, new_last: Str) -> Int {
-  was = shift_of(["{old_first} PAL RUN", "{old_last} PAL NOTE"])
-  now = shift_of(["{new_first} PAL RUN", "{new_last} PAL NOTE"])
-  head_start(was, now) / 3600
+fn hours_ahead(earlier_first: Str, earlier_last: Str, first: Str, last: Str) -> Int {
+  earlier = shift_of(["{earlier_first} PAL RUN", "{earlier_last} PAL NOTE"])
+  edited = shift_of(["{first} PAL RUN", "{last} PAL NOTE"])
+  head_start(earlier, edited) / 3600
 }
 
 test hours_ahead {
@@ -144,13 +144,13 @@ test "however often the log and the line are edited, what's left of two joined s
 
 // Draws the stoppages that are left if she joins the first two of one shift, and it's edited to
 // another. A restart has to run for two seconds.
-fn after_join(was: Str, now: Str) -> Text {
-  var earlier = Queue.group(drawn(was), 2), fresh = Queue.group(drawn(now), 2)
+fn after_join(earlier_picture: Str, picture: Str) -> Text {
+  var earlier = Queue.group(drawn(earlier_picture), 2), fresh = Queue.group(drawn(picture), 2)
   earlier.join(1)
   earlier.answer(0, :unknown)
   carry_over(earlier, 2, edit fresh, 2, 0)
   List
-    .filled_by(now.size, second => {
+    .filled_by(picture.size, second => {
       at = fresh.stoppages.find_where(it => it.covers(second)) else return "."
       if fresh.stoppages[at].answer == :waiting { "{at + 1}" } else { "A" }
     })

@@ -2,7 +2,7 @@
 // claims its own step, and these show that the steps meet.
 import time
 import ./alarm_log { AlarmLog, Entry }
-import ./carrying { reopen }
+import ./carrying { load_queue }
 import ./diagnose { are_compared, fits }
 import ./halts { are_halts_of }
 import ./kept as keeping { Kept }
@@ -111,7 +111,7 @@ pub proof fn keeping_loses_nothing(
     kept.losses.sum(it => it.lost) == time_spent(shift.seconds, :stopped)
       and kept.losses.sum(it => it.on_break) == time_spent(shift.seconds, :on_break)
       and kept.losses.sum(it => it.output) == output_between(0, shift.seconds.size, shift, line)
-      and if reopen(shift.seconds, kept.stoppages(), kept.joins, line.hold) returns again {
+      and if load_queue(shift.seconds, kept.stoppages(), kept.joins, line.hold) returns again {
         again.stoppages == queue.stoppages and every join in queue.joins { again.joins.has(join) }
       }
   }
