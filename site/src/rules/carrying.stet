@@ -197,16 +197,7 @@ fn impose(wanted: Stoppage, edit queue: Queue) {
 
   cut_at(wanted.from, edit queue)
   cut_at(wanted.to, edit queue)
-  index = queue.stoppages.find_where(it => it.covers(wanted.from))
-    else panic("that second is a stopped one")
-  while queue.stoppages[index].to < wanted.to {
-    invariant index < queue.stoppages.size and queue.stoppages[index].from == wanted.from
-    invariant every stop in queue.stoppages { not stop.can_split_at(wanted.to) }
-    invariant have_same_answers(queue.stoppages, old queue.stoppages)
-
-    queue.join(index + 1)
-  }
-
+  index = queue.make_whole(wanted.from, wanted.to - 1)
   queue.answer(index, wanted.answer)
 }
 

@@ -189,7 +189,27 @@ pub fn Queue.join(edit self, index: Size) {
   @stoppages[index - 1].to = later.to
 }
 
-// Puts two stopped seconds in one stoppage, along with any stop between them.
+// Puts two stopped seconds in one stoppage, along with any stop between them. Returns its index.
+pub fn Queue.make_whole(edit self, first: Size, last: Size) -> Size {
+  require first <= last < @seconds.size
+  require @seconds[first] != :running and @seconds[last] != :running
+  claim @seconds == old @seconds
+  claim every join in old @joins { @joins.has(join) }
+  claim begin_as_before(@stoppages, old @stoppages)
+  claim result < @stoppages.size and @stoppages[result].covers(first) and @stoppages[result].covers(last)
+  claim any stop in old @stoppages { stop.covers(last) and stop.to == @stoppages[result].to }
+
+  // The stoppages to either side are left alone.
+  claim every stop in old @stoppages { if stop.to <= first or last < stop.from { @stoppages.has(stop) } }
+  claim every i, stop in @stoppages { i == result or (old @stoppages).has(stop) }
+
+  index = @stoppages.find_where(it => it.covers(first)) else panic("that second is a stopped one")
+  while @stoppages[index].to <= last { @join(index + 1) }
+
+  index
+}
+
+// Makes a join's two sides one stoppage, and records the join even if they already are.
 pub fn Queue.join_across(edit self, join: Join) {
   require join.after < @seconds.size
   require @seconds[join.before] != :running and @seconds[join.after] != :running
@@ -197,10 +217,7 @@ pub fn Queue.join_across(edit self, join: Join) {
   claim @joins.has(join) and every other in old @joins { @joins.has(other) }
   claim begin_as_before(@stoppages, old @stoppages)
 
-  index =
-    @stoppages.find_where(it => it.covers(join.before)) else panic("that second is a stopped one")
-  while @stoppages[index].to <= join.after { @join(index + 1) }
-
+  _ = @make_whole(join.before, join.after)
   if not @joins.has(join) { @joins.push(join) }
 }
 
