@@ -1,4 +1,7 @@
 // Weighs the alarms round a stoppage by their order and the conveyor's layout, and suggests one.
+import ./fitting {
+  are_compared, explains_wait, fits, has_arrived, is_complaint, is_fitting_fault, waits_before,
+}
 import ./layout { Line, Machine, Side, Travel }
 import ./queue { is_running }
 import ./stoppage { Cause, Stoppage }
@@ -38,7 +41,7 @@ fn Clue.is_fit(self) -> Bool { @standing is :fits | :other_side }
 pub type Complaint = silent | own_fault | waiting_for(Side)
 
 // An alarm by which the palletizer said that it was waiting for this side.
-data Wait { side: Side, alarm: Alarm }
+pub data Wait { side: Side, alarm: Alarm }
 
 pub data Diagnosis { complaint: Complaint, clues: List<Clue>, suggestion: Clue? }
 
@@ -76,20 +79,6 @@ pub fn Diagnosis.of(stoppage: Stoppage, shift: Shift, line: Line) -> Diagnosis {
 
   // She's never told that the palletizer wasn't waiting, if it was.
   claim (result.complaint is :waiting_for(_)) == (awaited.size > 0)
-
-  // If the palletizer was waiting for a side and a fault there fits, such a fault is suggested.
-  claim if any alarm in shift.alarms { explains_wait(alarm, stoppage, shift, line) } {
-    result.suggestion is some(clue)
-      and clue.standing == :fits
-      and explains_wait(clue.alarm, stoppage, shift, line)
-  }
-
-  // While it was waiting, nothing else is said to fit, so nothing else is a good fit or a rival.
-  claim if awaited.size > 0 {
-    every clue in result.clues {
-      if clue.standing == :fits { explains_wait(clue.alarm, stoppage, shift, line) }
-    }
-  }
 
   // Whatever the palletizer said, if any fault fits then the earliest that does is suggested.
   claim every alarm in shift.alarms {
@@ -186,123 +175,6 @@ pub fn Diagnosis.of(stoppage: Stoppage, shift: Shift, line: Line) -> Diagnosis {
   }
 
   Diagnosis { complaint, clues, suggestion }
-}
-
-// A fault fits if it's on a side that the palletizer was waiting for. If it wasn't waiting, its own
-// alarms fit, and if it had none, a fault on any side does.
-pub spec fn fits(alarm: Alarm, stoppage: Stoppage, shift: Shift, line: Line) -> Bool {
-  opaque
-
-  waits = waits_before(stoppage, shift, line)
-  if waits.size > 0 {
-    explains_wait(alarm, stoppage, shift, line)
-  } else if any own in shift.alarms { is_complaint(own, stoppage, line) } {
-    is_complaint(alarm, stoppage, line)
-  } else {
-    any side: Side { is_fitting_fault(alarm, side, stoppage, waits, line) }
-  }
-}
-
-// Two fitting faults go by their order, unless the palletizer was waiting for each one's side in
-// turn.
-pub spec fn are_compared(
-  one: Alarm,
-  other: Alarm,
-  stoppage: Stoppage,
-  shift: Shift,
-  line: Line,
-) -> Bool {
-  line.machine(one.tag)?.side == line.machine(other.tag)?.side
-    or waits_before(stoppage, shift, line).size == 0
-}
-
-spec fn fits_complaint(
-  alarm: Alarm,
-  complaint: Complaint,
-  stoppage: Stoppage,
-  waits: [Wait],
-  line: Line,
-) -> Bool {
-  is_own_fault = is_complaint(alarm, stoppage, line) and line.waits_for(alarm.text) is none
-  match complaint {
-    :waiting_for(side) => is_fitting_fault(alarm, side, stoppage, waits, line)
-    :own_fault => is_own_fault
-    :silent => is_own_fault
-      or any side: Side { is_fitting_fault(alarm, side, stoppage, waits, line) }
-  }
-}
-
-// The spec functions from here on have README.md's thresholds, and share none with the code.
-spec fn is_complaint(alarm: Alarm, stoppage: Stoppage, line: Line) -> Bool {
-  opaque
-
-  alarm.tag == line.palletizer
-    and has_arrived(alarm, stoppage, 0)
-    and stoppage.from - alarm.began <= 60
-}
-
-// The alarm began early enough for its trouble to reach the palletizer, and wasn't cleared well
-// before the stop.
-spec fn has_arrived(alarm: Alarm, stoppage: Stoppage, travel: Int) -> Bool {
-  travel / 4 <= stoppage.from - alarm.began
-    and not (alarm.began == stoppage.from and alarm.follows_stop)
-    and stoppage.from - (alarm.cleared else stoppage.from) <= travel + 5
-}
-
-spec fn waits_before(stoppage: Stoppage, shift: Shift, line: Line) -> [Wait] {
-  opaque
-
-  shift.alarms.filter_map(it => as_wait(it, stoppage, shift, line))
-}
-
-// A wait counts if it began in the last minute, or in the last 15 with no downtime since.
-spec fn as_wait(alarm: Alarm, stoppage: Stoppage, shift: Shift, line: Line) -> Wait? {
-  lead = stoppage.from - alarm.began
-  has_run_since = every second, state in shift.seconds {
-    if alarm.began <= second < stoppage.from { state == :running }
-  }
-
-  if alarm.tag == line.palletizer
-      and has_arrived(alarm, stoppage, 0)
-      and (lead <= 60 or (lead <= 900 and has_run_since))
-      and line.waits_for(alarm.text) is some(side) {
-    Wait { side, alarm }
-  } else {
-    none
-  }
-}
-
-spec fn are_waits(waits: [Wait], stoppage: Stoppage, line: Line) -> Bool {
-  every wait in waits {
-    line.waits_for(wait.alarm.text) == wait.side and stoppage.from - wait.alarm.began <= 900
-  }
-}
-
-// Whether this is a fault whose timing fits, on a side that the palletizer was waiting for.
-pub spec fn explains_wait(alarm: Alarm, stoppage: Stoppage, shift: Shift, line: Line) -> Bool {
-  waits = waits_before(stoppage, shift, line)
-  any wait in waits { is_fitting_fault(alarm, wait.side, stoppage, waits, line) }
-}
-
-// A fault may begin twice its travel time and a minute before the stop, or before a wait for its
-// side.
-spec fn is_fitting_fault(
-  alarm: Alarm,
-  side: Side,
-  stoppage: Stoppage,
-  waits: [Wait],
-  line: Line,
-) -> Bool {
-  opaque
-
-  alarm.tag != line.palletizer
-    and line.machine(alarm.tag) is some(machine)
-    and machine.side == side
-    and line.waits_for(alarm.text) is none
-    and has_arrived(alarm, stoppage, machine.travel)
-    and (stoppage.from - alarm.began <= 2 * machine.travel + 60 or any wait in waits {
-      wait.side == side and wait.alarm.began - alarm.began <= 2 * machine.travel + 60
-    })
 }
 
 // An alarm on another machine that fits as well as the suggestion does.
@@ -490,4 +362,26 @@ fn timing(
 fn could_pass_on(side: Side, waits_for: Side?, complaint: Complaint) -> Bool {
   if waits_for is some(other) and (other == :downstream) != (side == :downstream) { return false }
   complaint == :silent or complaint == :waiting_for(side)
+}
+
+spec fn fits_complaint(
+  alarm: Alarm,
+  complaint: Complaint,
+  stoppage: Stoppage,
+  waits: [Wait],
+  line: Line,
+) -> Bool {
+  is_own_fault = is_complaint(alarm, stoppage, line) and line.waits_for(alarm.text) is none
+  match complaint {
+    :waiting_for(side) => is_fitting_fault(alarm, side, stoppage, waits, line)
+    :own_fault => is_own_fault
+    :silent => is_own_fault
+      or any side: Side { is_fitting_fault(alarm, side, stoppage, waits, line) }
+  }
+}
+
+spec fn are_waits(waits: [Wait], stoppage: Stoppage, line: Line) -> Bool {
+  every wait in waits {
+    line.waits_for(wait.alarm.text) == wait.side and stoppage.from - wait.alarm.began <= 900
+  }
 }

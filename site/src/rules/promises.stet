@@ -3,7 +3,7 @@
 import time
 import ./alarm_log { AlarmLog, Entry }
 import ./carrying { load_queue }
-import ./diagnose { are_compared, fits }
+import ./fitting { are_compared, fits }
 import ./halts { are_halts_of }
 import ./kept as keeping { Kept }
 import ./layout { Line }

@@ -196,11 +196,16 @@ pub fn Queue.make_whole(edit self, first: Size, last: Size) -> Size {
   claim @seconds == old @seconds
   claim every join in old @joins { @joins.has(join) }
   claim begin_as_before(@stoppages, old @stoppages)
-  claim result < @stoppages.size and @stoppages[result].covers(first) and @stoppages[result].covers(last)
+  claim result < @stoppages.size
+    and @stoppages[result].covers(first)
+    and @stoppages[result].covers(last)
   claim any stop in old @stoppages { stop.covers(last) and stop.to == @stoppages[result].to }
 
   // The stoppages to either side are left alone.
-  claim every stop in old @stoppages { if stop.to <= first or last < stop.from { @stoppages.has(stop) } }
+  claim every stop in old @stoppages {
+    if stop.to <= first or last < stop.from { @stoppages.has(stop) }
+  }
+
   claim every i, stop in @stoppages { i == result or (old @stoppages).has(stop) }
 
   index = @stoppages.find_where(it => it.covers(first)) else panic("that second is a stopped one")

@@ -1,5 +1,6 @@
 // Gathers all that the operator is shown about each stoppage.
-import ./diagnose { Clue, Diagnosis, explains_wait }
+import ./diagnose { Clue, Diagnosis }
+import ./fitting { explains_wait }
 import ./layout { Line }
 import ./queue { Queue, stoppages_bear_all }
 import ./stoppage { Cause, State, Stoppage, time_spent }
