@@ -1,7 +1,5 @@
 // Weighs the alarms round a stoppage by their order and the conveyor's layout, and suggests one.
-import ./fitting {
-  are_compared, explains_wait, fits, has_arrived, is_complaint, is_fitting_fault, waits_before,
-}
+import ./fitting { are_compared, fits, is_complaint, is_fitting_fault, waits_before }
 import ./layout { Line, Machine, Side, Travel }
 import ./queue { is_running }
 import ./stoppage { Cause, Stoppage }
@@ -119,23 +117,26 @@ pub fn Diagnosis.of(stoppage: Stoppage, shift: Shift, line: Line) -> Diagnosis {
     }
   }
 
-  waits = find_waits(stoppage, shift, line)
-  complaint = find_complaint(waits, stoppage, shift.alarms, line)
+  scene = Scene.of(stoppage, shift, line)
+  leading_side = scene.leading_side()
   prove every alarm in shift.alarms {
-    if complaint is :waiting_for(_) {
-      fits(alarm, stoppage, shift, line) == explains_wait(alarm, stoppage, shift, line)
-    } else {
-      fits(alarm, stoppage, shift, line) == fits_complaint(alarm, complaint, stoppage, waits, line)
+    if leading_side is some(side) and fits(alarm, stoppage, shift, line) {
+      any other in shift.alarms {
+        fits(other, stoppage, shift, line) and line.machine(other.tag)?.side == side
+      }
     }
   }
 
   var clues = List<Clue>(), suggestion: Clue? = none
   for at, alarm in shift.alarms {
-    invariant every clue in clues {
-      clue.standing == weigh_by_side(clue.alarm, stoppage, complaint, waits, line)
+    invariant every clue in clues { clue.standing == scene.weigh(clue.alarm, leading_side) }
+    invariant every clue in clues { clue.is_fit() == fits(clue.alarm, stoppage, shift, line) }
+    invariant every clue in clues { shift.alarms[..at].has(clue.alarm) }
+    invariant if suggestion is some(best) { clues.has(best) }
+    invariant every seen in shift.alarms[..at] {
+      if is_complaint(seen, stoppage, line) { suggestion is not none }
     }
 
-    invariant every clue in clues { clue.is_fit() == fits(clue.alarm, stoppage, shift, line) }
     invariant every seen in shift.alarms[..at] {
       if fits(seen, stoppage, shift, line) {
         any clue in clues { clue.alarm == seen }
@@ -143,20 +144,15 @@ pub fn Diagnosis.of(stoppage: Stoppage, shift: Shift, line: Line) -> Diagnosis {
     }
 
     invariant every seen in shift.alarms[..at] {
-      if is_complaint(seen, stoppage, line) { suggestion is not none }
-    }
-
-    invariant if suggestion is some(best) { clues.has(best) }
-    invariant every clue in clues { shift.alarms[..at].has(clue.alarm) }
-    invariant every seen in shift.alarms[..at] {
-      if fits_complaint(seen, complaint, stoppage, waits, line) {
+      if fits(seen, stoppage, shift, line)
+          and (leading_side is none or line.machine(seen.tag)?.side == leading_side) {
         suggestion is some(best)
           and best.standing == :fits
           and if are_in_log_order(shift.alarms) { best.alarm.entry <= seen.entry }
       }
     }
 
-    standing = weigh_by_side(alarm, stoppage, complaint, waits, line)
+    standing = scene.weigh(alarm, leading_side)
     if standing == :too_old or alarm.began >= stoppage.to { continue }
     clues.push(Clue { alarm, standing })
 
@@ -166,12 +162,16 @@ pub fn Diagnosis.of(stoppage: Stoppage, shift: Shift, line: Line) -> Diagnosis {
   }
 
   prove every alarm in shift.alarms {
-    if fits(alarm, stoppage, shift, line)
-        and suggestion is some(best)
-        and best.standing == :fits
-        and are_compared(alarm, best.alarm, stoppage, shift, line) {
-      fits_complaint(alarm, complaint, stoppage, waits, line)
-    }
+    if fits(alarm, stoppage, shift, line) { suggestion is some(best) and best.standing == :fits }
+  }
+
+  prove if suggestion is some(best) and best.standing == :fits and leading_side is some(side) {
+    line.machine(best.alarm.tag)?.side == side
+  }
+
+  complaint: Complaint = match leading_side {
+    some(side) => :waiting_for(side)
+    none => if scene.has_own_fault { :own_fault } else { :silent }
   }
 
   Diagnosis { complaint, clues, suggestion }
@@ -183,205 +183,163 @@ pub fn Diagnosis.rival(self) -> Clue? {
   @clues.first_where(clue => clue.is_fit() and clue.alarm.tag != best.alarm.tag)
 }
 
-// What the palletizer said it was waiting for, in the order that it said so.
-fn find_waits(stoppage: Stoppage, shift: Shift, line: Line) -> List<Wait> {
-  claim result == waits_before(stoppage, shift, line)
-  claim every alarm in shift.alarms {
-    if is_complaint(alarm, stoppage, line) and line.waits_for(alarm.text) is not none {
-      result.size > 0
+// What each alarm is weighed against.
+type Scene {
+  stoppage: Stoppage,
+  shift: read Shift,
+  line: read Line,
+  waits: List<Wait>,  // These are in the order that the palletizer raised them.
+  has_own_fault: Bool,
+}
+  claim @waits == waits_before(@stoppage, @shift, @line)
+  claim every wait in @waits {
+    wait.alarm.tag == @line.palletizer
+      and @shift.alarms.has(wait.alarm)
+      and @line.waits_for(wait.alarm.text) == wait.side
+      and @stoppage.from - wait.alarm.began <= 900
+  }
+  claim every alarm in @shift.alarms {
+    if is_complaint(alarm, @stoppage, @line) and @line.waits_for(alarm.text) is not none {
+      @waits.size > 0
     }
   }
+  claim @has_own_fault
+    == (@waits.size == 0 and any alarm in @shift.alarms { is_complaint(alarm, @stoppage, @line) })
 
-  claim are_waits(result, stoppage, line) and every wait in result {
-    shift.alarms.has(wait.alarm) and wait.alarm.tag == line.palletizer
-  }
-
-  shift.alarms.filter_map(alarm => {
-    if alarm.tag != line.palletizer { return none }
-    is_idling = 0 <= stoppage.from - alarm.began <= longest_wait
-      and is_running(shift.seconds, alarm.began, stoppage.from)
-    if timing(alarm, stoppage, 0, goes_with_wait: is_idling) != :fits { return none }
-    Wait { side: try line.waits_for(alarm.text), alarm }
+fn Scene.of(stoppage: Stoppage, shift: Shift, line: Line) -> Scene {
+  waits = shift.alarms.filter_map(alarm => {
+    if not is_own_at_stop(alarm, stoppage, line) { return none }
+    lead = stoppage.from - alarm.began
+    counts = lead <= look_back
+      or (lead <= longest_wait and is_running(shift.seconds, alarm.began, stoppage.from))
+    if counts { Wait { side: try line.waits_for(alarm.text), alarm } } else { none }
   })
+
+  // Waiting comes before a fault of its own, or a stray warning would rule out every other machine.
+  has_own_fault = waits.is_empty()
+    and shift.alarms.any(
+      it => is_own_at_stop(it, stoppage, line) and stoppage.from - it.began <= look_back
+    )
+  Scene { stoppage, shift, line, waits, has_own_fault }
 }
 
-// Waiting comes before a fault of its own, or a stray warning would rule out every other machine.
-// If it waited for several sides, the first that has a fitting fault is the one that counts.
-fn find_complaint(waits: [Wait], stoppage: Stoppage, alarms: [Alarm], line: Line) -> Complaint {
-  proved require are_waits(waits, stoppage, line)
-  claim match result {
-    :waiting_for(side) => any wait in waits { wait.side == side }
-    else => waits.size == 0
+// The side to look on, if the palletizer was waiting. If it waited for several, that's the first of
+// them that has a fitting fault.
+fn Scene.leading_side(self) -> Side? {
+  claim if result is some(side) {
+    any wait in @waits { wait.side == side }
+  } else {
+    @waits.size == 0
   }
 
-  claim every wait in waits {
-    if any alarm in alarms { is_fitting_fault(alarm, wait.side, stoppage, waits, line) } {
-      result is :waiting_for(side)
-        and any alarm in alarms { is_fitting_fault(alarm, side, stoppage, waits, line) }
+  claim every wait in @waits {
+    if any alarm in @shift.alarms { is_fitting_fault(alarm, wait.side, @stoppage, @waits, @line) } {
+      result is some(side)
+        and any alarm in @shift.alarms { is_fitting_fault(alarm, side, @stoppage, @waits, @line) }
     }
   }
 
-  claim if waits.size == 0 {
-    (result != :silent) == any alarm in alarms { is_complaint(alarm, stoppage, line) }
-  }
-
-  first = waits.first()?.side else {
-    has_own = alarms.any(it => it.tag == line.palletizer and timing(it, stoppage, 0) == :fits)
-    return if has_own { :own_fault } else { :silent }
-  }
-
-  if waits.all(it => it.side == first) { return :waiting_for(first) }
-
+  first = (try @waits.first()).side
+  if @waits.all(it => it.side == first) { return first }
   var tried = List<Side>()
-  for wait in waits {
+  for wait in @waits {
     invariant every side in tried {
-      every alarm in alarms { not is_fitting_fault(alarm, side, stoppage, waits, line) }
+      every alarm in @shift.alarms { not is_fitting_fault(alarm, side, @stoppage, @waits, @line) }
     }
 
     if tried.has(wait.side) { continue }
-    if has_fitting_fault(wait.side, stoppage, alarms, waits, line) {
-      return :waiting_for(wait.side)
-    }
-
+    if @has_fitting_fault(wait.side) { return wait.side }
     tried.push(wait.side)
   }
 
-  :waiting_for(first)
+  first
 }
 
-fn has_fitting_fault(
-  side: Side,
-  stoppage: Stoppage,
-  alarms: [Alarm],
-  waits: [Wait],
-  line: Line,
-) -> Bool {
-  proved require are_waits(waits, stoppage, line)
-  claim result == any alarm in alarms { is_fitting_fault(alarm, side, stoppage, waits, line) }
+fn Scene.has_fitting_fault(self, side: Side) -> Bool {
+  claim result
+    == any alarm in @shift.alarms { is_fitting_fault(alarm, side, @stoppage, @waits, @line) }
 
-  alarms.any(it => weigh(it, stoppage, :waiting_for(side), waits, line) == :fits)
+  @shift.alarms.any(
+    alarm => not is_after(alarm, @stoppage)
+      and @machine_of(alarm) is some(machine)
+      and machine.side == side
+      and @timing(alarm, machine) == :fits
+      and @line.waits_for(alarm.text) is none
+  )
 }
 
-// An alarm on any side that the palletizer waited for is weighed as if that were the only one. But
-// a fault that fits there comes after one on the complaint's side.
-fn weigh_by_side(
-  alarm: Alarm,
-  stoppage: Stoppage,
-  complaint: Complaint,
-  waits: [Wait],
-  line: Line,
-) -> Standing {
-  proved require are_waits(waits, stoppage, line)
-  claim (result == :fits) == fits_complaint(alarm, complaint, stoppage, waits, line)
-  claim (result is :fits | :other_side)
-    == (fits_complaint(alarm, complaint, stoppage, waits, line)
-      or any wait in waits { is_fitting_fault(alarm, wait.side, stoppage, waits, line) })
-
-  standing = weigh(alarm, stoppage, complaint, waits, line)
-  if standing != :wrong_side { return standing }
-  side = line.machine(alarm.tag)?.side else panic("only a machine in the layout has a side")
-  if not waits.any(it => it.side == side) { return standing }
-  on_own_side = weigh(alarm, stoppage, :waiting_for(side), waits, line)
-  if on_own_side == :fits { :other_side } else { on_own_side }
-}
-
-fn weigh(
-  alarm: Alarm,
-  stoppage: Stoppage,
-  complaint: Complaint,
-  waits: [Wait],
-  line: Line,
-) -> Standing {
-  proved require are_waits(waits, stoppage, line)
-  claim (result == :fits) == fits_complaint(alarm, complaint, stoppage, waits, line)
-
-  if is_after(alarm, stoppage) { return :after_stop }
-  machine = if alarm.tag == line.palletizer { none } else { line.machine(alarm.tag) }
-  travel = machine?.travel else 0
-
-  // Most of a day's alarms are far too old, and needn't be compared with each wait.
-  is_recent = stoppage.from - alarm.began <= longest_wait + reach(travel)
-  goes_with_wait = is_recent
-    and if machine is some(other) {
-      leads_to_wait(alarm, other, waits, line)
-    } else {
-      waits.any(it => it.alarm == alarm)
-    }
-
-  by_timing = timing(alarm, stoppage, travel, goes_with_wait: goes_with_wait)
-  if not by_timing.is_suspect { return by_timing }
-  if not line.knows(alarm.tag) { return :off_layout }
-
-  waits_for = line.waits_for(alarm.text)
-  if machine is some(other) and not could_pass_on(other.side, waits_for, complaint) {
-    return :wrong_side
+fn Scene.weigh(self, alarm: Alarm, leading_side: Side?) -> Standing {
+  claim if @shift.alarms.has(alarm) {
+    (result is :fits | :other_side) == fits(alarm, @stoppage, @shift, @line)
   }
 
+  claim if result is :fits | :other_side {
+    (result == :fits) == (@waits.size == 0 or @line.machine(alarm.tag)?.side == leading_side)
+  }
+
+  if is_after(alarm, @stoppage) { return :after_stop }
+  machine = @machine_of(alarm)
+  by_timing = @timing(alarm, machine)
+  if not by_timing.is_suspect { return by_timing }
+  if not @line.knows(alarm.tag) { return :off_layout }
+
+  waits_for = @line.waits_for(alarm.text)
+  if machine is some(other) and not @could_pass_on(other.side, waits_for) { return :wrong_side }
   if waits_for is not none { return :knock_on }
-  is_stray = alarm.tag == line.palletizer and complaint is :waiting_for(_)
-  if is_stray and by_timing == :fits { :stray } else { by_timing }
+  if by_timing != :fits or @waits.is_empty() { return by_timing }
+  side = machine?.side else return :stray
+  if side == leading_side { :fits } else { :other_side }
 }
 
-// Whether this is a fault that isn't too old to have begun a wait for its machine's side.
-fn leads_to_wait(alarm: Alarm, machine: Machine, waits: [Wait], line: Line) -> Bool {
-  waits.any(it => it.side == machine.side and it.alarm.began - alarm.began <= reach(machine.travel))
-    and line.waits_for(alarm.text) is none
+// Returns none for the palletizer, and for a machine that isn't in the layout.
+fn Scene.machine_of(self, alarm: Alarm) -> Machine? {
+  if alarm.tag == @line.palletizer { none } else { @line.machine(alarm.tag) }
 }
 
-fn reach(travel: Travel) -> Int { 2 * travel + look_back }
+// The standing by the clock alone of an alarm that began before the stop.
+fn Scene.timing(self, alarm: Alarm, machine: Machine?) -> Standing {
+  travel = machine?.travel else 0
+  if @is_too_old(alarm, machine) {
+    ended_during = alarm.cleared is some(end) and @stoppage.from < end <= @stoppage.to
+    return if ended_during { :long_standing } else { :too_old }
+  }
+
+  if was_cleared_early(alarm, @stoppage, travel) { return :cleared }
+  if @stoppage.from - alarm.began < travel / 4 { :too_soon } else { :fits }
+}
+
+// An alarm is timed from the stop. But a wait that counts is never too old, and a fault is timed
+// from a wait for its machine's side.
+fn Scene.is_too_old(self, alarm: Alarm, machine: Machine?) -> Bool {
+  lead = @stoppage.from - alarm.began
+  reach = 2 * (machine?.travel else 0) + look_back
+  if lead <= reach { return false }
+
+  // Most of a day's alarms are far too old, and needn't be compared with each wait.
+  if lead > longest_wait + reach { return true }
+  side = machine?.side else return not @waits.any(it => it.alarm == alarm)
+  leads_to_wait = @waits.any(it => it.side == side and it.alarm.began - alarm.began <= reach)
+  not (leads_to_wait and @line.waits_for(alarm.text) is none)
+}
+
+// Whether trouble on `side` could be what stopped the palletizer. A machine that's waiting for
+// something in the palletizer's direction is a victim of that trouble.
+fn Scene.could_pass_on(self, side: Side, waits_for: Side?) -> Bool {
+  if waits_for is some(other) and (other == :downstream) != (side == :downstream) { return false }
+  if @waits.is_empty() { not @has_own_fault } else { @waits.any(it => it.side == side) }
+}
+
+// Whether this is an alarm of the palletizer's that was on as it stopped, or all but.
+fn is_own_at_stop(alarm: Alarm, stoppage: Stoppage, line: Line) -> Bool {
+  alarm.tag == line.palletizer
+    and not is_after(alarm, stoppage)
+    and not was_cleared_early(alarm, stoppage, 0)
+}
 
 fn is_after(alarm: Alarm, stoppage: Stoppage) -> Bool {
   alarm.began + Int(alarm.follows_stop) > stoppage.from
 }
 
-// An alarm's standing by the clock alone, on a machine that's `travel` seconds away. One that goes
-// with a wait is never too old.
-fn timing(
-  alarm: Alarm,
-  stoppage: Stoppage,
-  travel: Travel,
-  goes_with_wait: Bool = false,
-) -> Standing {
-  claim (result == :fits)
-    == (has_arrived(alarm, stoppage, travel)
-      and (goes_with_wait or stoppage.from - alarm.began <= 2 * travel + 60))
-
-  if is_after(alarm, stoppage) { return :after_stop }
-  lead = stoppage.from - alarm.began
-  if lead > reach(travel) and not goes_with_wait {
-    ended_during = alarm.cleared is some(end) and stoppage.from < end <= stoppage.to
-    return if ended_during { :long_standing } else { :too_old }
-  }
-
-  if alarm.cleared is some(end) and end + travel + flicker < stoppage.from { return :cleared }
-  if lead < travel / 4 { :too_soon } else { :fits }
-}
-
-// Whether trouble on `side` could be what stopped the palletizer. A machine that's waiting for
-// something in the palletizer's direction is a victim of that trouble.
-fn could_pass_on(side: Side, waits_for: Side?, complaint: Complaint) -> Bool {
-  if waits_for is some(other) and (other == :downstream) != (side == :downstream) { return false }
-  complaint == :silent or complaint == :waiting_for(side)
-}
-
-spec fn fits_complaint(
-  alarm: Alarm,
-  complaint: Complaint,
-  stoppage: Stoppage,
-  waits: [Wait],
-  line: Line,
-) -> Bool {
-  is_own_fault = is_complaint(alarm, stoppage, line) and line.waits_for(alarm.text) is none
-  match complaint {
-    :waiting_for(side) => is_fitting_fault(alarm, side, stoppage, waits, line)
-    :own_fault => is_own_fault
-    :silent => is_own_fault
-      or any side: Side { is_fitting_fault(alarm, side, stoppage, waits, line) }
-  }
-}
-
-spec fn are_waits(waits: [Wait], stoppage: Stoppage, line: Line) -> Bool {
-  every wait in waits {
-    line.waits_for(wait.alarm.text) == wait.side and stoppage.from - wait.alarm.began <= 900
-  }
+fn was_cleared_early(alarm: Alarm, stoppage: Stoppage, travel: Travel) -> Bool {
+  alarm.cleared is some(end) and end + travel + flicker < stoppage.from
 }

@@ -44,7 +44,7 @@ pub spec fn is_complaint(alarm: Alarm, stoppage: Stoppage, line: Line) -> Bool {
 
 // The alarm began early enough for its trouble to reach the palletizer, and wasn't cleared well
 // before the stop.
-pub spec fn has_arrived(alarm: Alarm, stoppage: Stoppage, travel: Int) -> Bool {
+spec fn has_arrived(alarm: Alarm, stoppage: Stoppage, travel: Int) -> Bool {
   travel / 4 <= stoppage.from - alarm.began
     and not (alarm.began == stoppage.from and alarm.follows_stop)
     and stoppage.from - (alarm.cleared else stoppage.from) <= travel + 5
