@@ -13,6 +13,7 @@ import ./rules/causes
 import ./rules/kept as keeping { Kept }
 import ./rules/layout { Line }
 import ./rules/links as linking { Links, Named }
+import ./rules/overlaps { find_clash }
 import ./rules/queue as queues { Queue }
 import ./rules/reviews as reviewing { Review, next_waiting, review_all }
 import ./rules/stoppage { Answer, Cause, Join, Stoppage }
@@ -160,7 +161,7 @@ fn keep(given: time.Date?) {
   id = @open_id else shelf.new_id(began_on, @shift.start)
   if kept_as(id) is some(newer) { fail Refusal { why: wording.old_copy(newer) } }
   finished = Kept.of(id, began_on, @log, @line, @shift, @reviews, @queue.joins)
-  if finished.clash(@kept) is some(it) { fail Refusal { why: wording.clash(finished, it) } }
+  if find_clash(finished, @kept) is some(it) { fail Refusal { why: wording.clash(finished, it) } }
 
   @saved.set(Work { ..@saved.value, id, date: began_on })
   if @saved.has_failed { fail not_stored }

@@ -1,4 +1,5 @@
 import ./helpers { kept_of }
+import ./overlaps { find_clash }
 import ./stoppage { Answer, Cause }
 
 fn sheet_rows(shift: Kept) -> List<Text> {
@@ -23,7 +24,7 @@ test "the oldest stoppage comes first, even where two shifts overlap" {
     kept_of("07:00 PAL STOP\n07:01 PAL RUN\n14:02 PAL STOP\n14:04 PAL RUN", date: "2027-01-04"),
     kept_of("13:58 PAL STOP\n14:01 PAL RUN\n22:00 PAL NOTE", date: "2027-01-04"),
   ]
-  expect shifts[1].clash(shifts[..1]) is none
+  expect find_clash(shifts[1], shifts[..1]) is none
   expect stoppage_sheet(shifts, Links()).lines()[1..] == [
     "2027-01-04,07:00:00,Unexplained,60,0,30",
     "2027-01-04,13:58:00,Unexplained,180,0,90",

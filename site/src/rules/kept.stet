@@ -9,9 +9,6 @@ import ./reviews { Output, Review }
 import ./stoppage { Join, Stoppage }
 import ./timeline { Shift }
 
-// A panel's export is seldom cut on the hour, so two shifts' logs may both cover this long.
-pub const max_overlap_minutes = 15
-
 // What one stoppage cost. `lost` is its stopped seconds that weren't in a planned break.
 pub data Loss {
   stoppage: Stoppage,
@@ -111,59 +108,3 @@ fn Loss.spread(self) -> List<Halt> {
 pub fn Kept.begins(self) -> Int { Int(@date.day_number()) * 86_400 + @start }
 
 pub fn Kept.ends(self) -> Int { @begins() + @length }
-
-// The seconds that both logs cover.
-pub fn Kept.overlap(self, other: Kept) -> Int {
-  max(0, min(@ends(), other.ends()) - max(@begins(), other.begins()))
-}
-
-pub fn Kept.is_too_far_into(self, other: Kept) -> Bool {
-  @overlap(other) > max_overlap_minutes * 60
-}
-
-// Why a shift can't be kept beside another.
-pub type Obstacle = lies_within | encloses | long_overlap
-
-pub data Clash { other: Kept, why: Obstacle }
-
-// The earliest of `others` that this shift can't be kept beside.
-pub fn Kept.clash(self, others: [Kept]) -> Clash? {
-  claim (result is none) == every other in others { @may_be_beside(other) }
-  claim if result is some(found) {
-    others.has(found.other) and not @may_be_beside(found.other) and every other in others {
-      @may_be_beside(other) or found.other.begins() <= other.begins()
-    }
-  }
-
-  // If it may be kept, then History has no copy of it.
-  claim if result is none {
-    every other in others {
-      other.date != @date or other.start != @start or other.length != @length
-    }
-  }
-
-  // One shift may begin just as another ends.
-  claim if result is some(found) and @length > 0 and found.other.length > 0 {
-    @begins() != found.other.ends() and found.other.begins() != @ends()
-  }
-
-  other = try others.filter(it => @obstacle(it) is not none).min_by(it => it.begins())
-  Clash { other, why: try @obstacle(other) }
-}
-
-spec fn Kept.may_be_beside(self, other: Kept) -> Bool { @leads(other) or other.leads(self) }
-
-// It begins and ends before the next does, and ends at most 15 minutes after that one begins.
-spec fn Kept.leads(self, next: Kept) -> Bool {
-  @begins() < next.begins() and @ends() < next.ends() and @ends() - next.begins() <= 900
-}
-
-fn Kept.obstacle(self, other: Kept) -> Obstacle? {
-  if @lies_within(other) { return :lies_within }
-  if other.lies_within(self) { return :encloses }
-  if @is_too_far_into(other) { :long_overlap } else { none }
-}
-
-fn Kept.lies_within(self, other: Kept) -> Bool {
-  other.begins() <= @begins() and @ends() <= other.ends()
-}

@@ -4,6 +4,7 @@ import ./helpers { day, kept_of }
 import ./history { report_on }
 import ./layout { Line }
 import ./links { Links }
+import ./overlaps { find_clash }
 import ./queue { Queue }
 import ./reviews { review_all }
 import ./stoppage { Cause }
@@ -11,7 +12,7 @@ import ./timeline { Shift, clock_at }
 
 // The seconds that History leaves out of the later shift. Each may be kept beside the other.
 fn repeated(first: Kept, next: Kept) -> Int {
-  expect next.clash([first]) is none and first.clash([next]) is none
+  expect find_clash(next, [first]) is none and find_clash(first, [next]) is none
   counted = count_once([first, next])
   expect counted[0] == first
   next.downtime() - counted[1].downtime()
@@ -99,7 +100,7 @@ test "shifts that overlap are all kept, and History gives each stopped second to
     from += drawn.gap
     to = max(to, from) + drawn.more
     shift = keep_drawn(drawn, ["A", "B", "C", "D"][number], from, to)
-    expect shift.clash(shifts) is none
+    expect find_clash(shift, shifts) is none
     shifts.push(shift)
 
     for stop in shift.stoppages() {

@@ -1,7 +1,8 @@
 // Puts figures and findings into the words that the page shows.
 import time
-import ./kept { Clash, Kept, max_overlap_minutes }
+import ./kept { Kept }
 import ./layout { Line }
+import ./overlaps { Clash, is_too_long, max_overlap_minutes, overlap }
 import ./reviews { Review }
 import ./stoppage { Cause }
 import ./timeline { Shift, Unusable, clock_at }
@@ -77,8 +78,9 @@ pub fn clash(shift: Kept, found: Clash) -> Text {
   }
 
   refused = "This shift can’t be kept, since {why}"
-  if not shift.is_too_far_into(other) { return refused }
-  "{refused} The overlap is {duration(shift.overlap(other))}, and the limit is {max_overlap_minutes} minutes."
+  seconds = overlap(shift, other)
+  if not is_too_long(seconds) { return refused }
+  "{refused} The overlap is {duration(seconds)}, and the limit is {max_overlap_minutes} minutes."
 }
 
 // The parts of the setup that change the totals, for her to check before she pastes a log.
