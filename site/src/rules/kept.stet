@@ -1,11 +1,10 @@
-// A finished shift. Its figures are stored with it, and aren't worked out from its log again, so
-// neither a new setup nor a new way of reading logs can change them.
+// What's stored of a finished shift. That includes its figures, so neither a new setup nor a new
+// way of reading logs can change them.
 import json { Json }
 import time
-import ./alarm_log { AlarmLog }
-import ./halts { Halt, Spell, are_halts_of, halts_in, pack, unpack, unpacked }
 import ./layout { Line }
 import ./reviews { Output, Review }
+import ./spells { Spell, StoppedSecond, are_seconds_of, pack, seconds_in, unpacked }
 import ./stoppage { Join, Stoppage }
 import ./timeline { Shift }
 
@@ -15,14 +14,17 @@ pub data Loss {
   lost: Size,
   on_break: Size,
   output: Output,
-  spells: List<Spell> = [],
+  spells: List<Spell> = [],  // These only say which seconds the figures above are made of.
 }
 
-pub fn Loss.is_sum_of(self, halts: [Halt]) -> Bool {
-  halts.all(it => @stoppage.covers(it.second))
-    and @lost == halts.count(it => not it.is_break)
-    and @on_break == halts.count(it => it.is_break)
-    and @output == halts.sum(it => it.output)
+// A stoppage has at least one stopped second, so it has no spells only if they weren't yet stored.
+pub fn Loss.is_from_older_version(self) -> Bool { @spells.is_empty() }
+
+pub fn Loss.is_sum_of(self, seconds: [StoppedSecond]) -> Bool {
+  seconds.all(it => @stoppage.covers(it.second))
+    and @lost == seconds.count(it => not it.is_break)
+    and @on_break == seconds.count(it => it.is_break)
+    and @output == seconds.sum(it => it.output)
 }
 
 pub spec fn Loss.is_explained(self) -> Bool { @stoppage.answer is :caused_by(_) }
@@ -60,7 +62,7 @@ pub fn Kept.of(
       and loss.on_break == all[i].on_break
       and loss.output == all[i].output
       and loss.stoppage.to <= shift.seconds.size
-      and are_halts_of(unpacked(loss.spells), loss.stoppage.from, loss.stoppage.to, shift, line)
+      and are_seconds_of(unpacked(loss.spells), loss.stoppage.from, loss.stoppage.to, shift, line)
   }
 
   losses = all.map(it => Loss {
@@ -68,7 +70,7 @@ pub fn Kept.of(
     lost: it.lost,
     on_break: it.on_break,
     output: it.output,
-    spells: pack(halts_in(it.stoppage, shift, line)),
+    spells: pack(seconds_in(it.stoppage, shift, line)),
   })
 
   Kept { id, date, start: shift.start, length: shift.seconds.size, losses, log, line, joins }
@@ -77,32 +79,6 @@ pub fn Kept.of(
 pub fn Kept.stoppages(self) -> List<Stoppage> { @losses.map(it => it.stoppage) }
 
 pub fn Kept.downtime(self) -> Int { @losses.sum(it => it.lost) + @losses.sum(it => it.on_break) }
-
-// The stopped seconds of one of its stoppages. An older version didn't store them, and then the log
-// has to say which they were.
-pub fn Kept.halts(self, loss: Loss) -> List<Halt> {
-  claim every halt in result { loss.stoppage.covers(halt.second) }
-  claim if loss.is_sum_of(unpacked(loss.spells)) { result == unpacked(loss.spells) }
-
-  stored = unpack(loss.spells)
-  if loss.is_sum_of(stored) { return stored }
-  shift = Shift.replay(AlarmLog.read(@log), @line) catch _ { return loss.spread() }
-  if loss.stoppage.to > shift.seconds.size { return loss.spread() }
-  logged = halts_in(loss.stoppage, shift, @line)
-  if loss.is_sum_of(logged) { logged } else { loss.spread() }
-}
-
-// If the log no longer gives a stoppage's figures, its lost time is taken to come first, at an even
-// rate, and then its break.
-fn Loss.spread(self) -> List<Halt> {
-  List
-    .filled_by(@lost + @on_break, at => Halt {
-      second: @stoppage.from + at,
-      is_break: at >= @lost,
-      output: if at < @lost { @output * (at + 1) / @lost - @output * at / @lost } else { 0 },
-    })
-    .filter(it => @stoppage.covers(it.second))
-}
 
 // These two count seconds from the start of 1970.
 pub fn Kept.begins(self) -> Int { Int(@date.day_number()) * 86_400 + @start }

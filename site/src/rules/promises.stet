@@ -4,16 +4,17 @@ import time
 import ./alarm_log { AlarmLog, Entry }
 import ./carrying { load_queue }
 import ./fitting { are_compared, fits }
-import ./halts { are_halts_of }
 import ./kept as keeping { Kept }
 import ./layout { Line }
 import ./logged { is_halt, logged_output, second_of }
 import ./queue { Queue, stoppages_hold_all }
 import ./ranking { Report }
 import ./reasoning { strength }
+import ./recovery { seconds_of }
 import ./reviews {
   Review, is_nearest_case, long_break, output_between, review_all, reviews_hold_all_output,
 }
+import ./spells { are_seconds_of }
 import ./stoppage { time_spent }
 import ./timeline { Shift }
 
@@ -143,9 +144,9 @@ pub proof fn kept_seconds_are_the_shifts(
   claim if review_all(queue, shift, line) returns all
       and Kept.of(id, date, log, line, shift, all, queue.joins) returns kept {
     every loss in kept.losses {
-      if kept.halts(loss) returns halts {
-        loss.is_sum_of(halts)
-          and are_halts_of(halts, loss.stoppage.from, loss.stoppage.to, shift, line)
+      if seconds_of(kept, loss) returns seconds {
+        loss.is_sum_of(seconds)
+          and are_seconds_of(seconds, loss.stoppage.from, loss.stoppage.to, shift, line)
       }
     }
   }

@@ -1,7 +1,8 @@
 // Shifts may overlap, and one panel writes both logs, so a stop can be in several of them. History
 // gives each such second to the shift that began first.
-import ./halts { Halt, pack }
 import ./kept { Kept, Loss }
+import ./recovery { seconds_of }
+import ./spells { StoppedSecond, pack }
 import ./stoppage { Stoppage }
 
 // The same shifts, each with just its share of its stoppages. `shifts` has the oldest first. These
@@ -39,12 +40,12 @@ fn shares(shift: Kept, earlier: [Kept]) -> List<Loss?> {
       continue
     }
 
-    halts = shift.halts(loss)
-    var left = List<Halt>()
-    for i, halt in halts {
-      invariant left == own_halts(halts[..i], begins, earlier)
+    seconds = seconds_of(shift, loss)
+    var left = List<StoppedSecond>()
+    for i, stopped in seconds {
+      invariant left == own_seconds(seconds[..i], begins, earlier)
 
-      if not taken.has(begins + halt.second) { left.push(halt) }
+      if not taken.has(begins + stopped.second) { left.push(stopped) }
     }
 
     found.push(part_of(loss, left))
@@ -56,38 +57,39 @@ fn shares(shift: Kept, earlier: [Kept]) -> List<Loss?> {
 // A share has its stoppage's answer, and just those of its seconds that no earlier shift has as
 // stopped. It starts at the first of them.
 spec fn is_share_of(found: Loss?, loss: Loss, shift: Kept, earlier: [Kept]) -> Bool {
-  halts = shift.halts(loss)
-  (found == loss and every halt in halts { not is_down_in(earlier, shift.begins() + halt.second) })
-    or is_part_of(found, loss, own_halts(halts, shift.begins(), earlier))
+  seconds = seconds_of(shift, loss)
+  (found == loss
+      and every stopped in seconds { not is_down_in(earlier, shift.begins() + stopped.second) })
+    or is_part_of(found, loss, own_seconds(seconds, shift.begins(), earlier))
 }
 
-spec fn own_halts(halts: [Halt], begins: Int, earlier: [Kept]) -> [Halt] {
-  last = halts.last() else return []
-  rest = own_halts(halts[..halts.size - 1], begins, earlier)
+spec fn own_seconds(seconds: [StoppedSecond], begins: Int, earlier: [Kept]) -> [StoppedSecond] {
+  last = seconds.last() else return []
+  rest = own_seconds(seconds[..seconds.size - 1], begins, earlier)
   if is_down_in(earlier, begins + last.second) { rest } else { rest + [last] }
 }
 
-spec fn is_part_of(found: Loss?, loss: Loss, halts: [Halt]) -> Bool {
+spec fn is_part_of(found: Loss?, loss: Loss, seconds: [StoppedSecond]) -> Bool {
   opaque
 
-  part = found else return halts.size == 0
-  halts.size > 0
-    and part.stoppage.from == halts[0].second
+  part = found else return seconds.size == 0
+  seconds.size > 0
+    and part.stoppage.from == seconds[0].second
     and part.stoppage.answer == loss.stoppage.answer
-    and part.lost == halts.count(it => not it.is_break)
-    and part.on_break == halts.count(it => it.is_break)
-    and part.output == halts.sum(it => it.output)
+    and part.lost == seconds.count(it => not it.is_break)
+    and part.on_break == seconds.count(it => it.is_break)
+    and part.output == seconds.sum(it => it.output)
 }
 
-fn part_of(loss: Loss, halts: [Halt]) -> Loss? {
-  claim is_part_of(result, loss, halts)
+fn part_of(loss: Loss, seconds: [StoppedSecond]) -> Loss? {
+  claim is_part_of(result, loss, seconds)
 
   Loss {
-    stoppage: Stoppage { ..loss.stoppage, from: (try halts.first()).second },
-    lost: halts.count(it => not it.is_break),
-    on_break: halts.count(it => it.is_break),
-    output: halts.sum(it => it.output),
-    spells: pack(halts),
+    stoppage: Stoppage { ..loss.stoppage, from: (try seconds.first()).second },
+    lost: seconds.count(it => not it.is_break),
+    on_break: seconds.count(it => it.is_break),
+    output: seconds.sum(it => it.output),
+    spells: pack(seconds),
   }
 }
 
@@ -98,7 +100,7 @@ spec fn is_down_in(shifts: [Kept], moment: Int) -> Bool {
 
 spec fn is_down_during(shift: Kept, losses: [Loss], moment: Int) -> Bool {
   moment < shift.ends() and any loss in losses {
-    any halt in shift.halts(loss) { shift.begins() + halt.second == moment }
+    any stopped in seconds_of(shift, loss) { shift.begins() + stopped.second == moment }
   }
 }
 
@@ -132,16 +134,17 @@ fn add_stopped(shift: Kept, from: Int, to: Int, edit found: Set<Int>) {
     }
 
     if begins + loss.stoppage.to <= from or to <= begins + loss.stoppage.from { continue }
-    halts = shift.halts(loss)
+    seconds = seconds_of(shift, loss)
     spec before = found
-    for i, halt in halts {
+    for i, stopped in seconds {
       invariant every moment: Int {
         found.has(moment)
           == (before.has(moment)
-            or (from <= moment < to and any seen in halts[..i] { begins + seen.second == moment }))
+            or (from <= moment < to
+              and any seen in seconds[..i] { begins + seen.second == moment }))
       }
 
-      if from <= begins + halt.second < to { found.add(begins + halt.second) }
+      if from <= begins + stopped.second < to { found.add(begins + stopped.second) }
     }
   }
 }
