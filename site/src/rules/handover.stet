@@ -1,6 +1,6 @@
 // The ranking in the forms that leave the page: a note for the next shift, and a spreadsheet.
 import csv
-import ./history { report_on, row_of }
+import ./history { row_names, row_of }
 import ./kept { Kept }
 import ./links as linking { Links }
 import ./ranking { Report }
@@ -14,19 +14,19 @@ pub fn note(report: Report, covered: Str) -> Text {
   var lines: List<Text> = [
     "Why the palletizer stopped",
     covered,
-    "Stopped in all: {cost(report.downtime, report.cases)}",
+    "Stopped in all: {time_and_cases(report.downtime, report.cases)}",
     "",
   ]
   for i, rank in report.ranks {
-    lines.push("{i + 1}. {rank.name} ({cost(rank.seconds, rank.cases)})")
+    lines.push("{i + 1}. {rank.name} ({time_and_cases(rank.seconds, rank.cases)})")
   }
 
-  lines.push("Unexplained: {cost(report.ledger.unexplained(), report.unexplained_cases)}")
+  lines.push("Unexplained: {time_and_cases(report.ledger.unexplained(), report.unexplained_cases)}")
   lines.push("Planned breaks: {duration(report.ledger.breaks)}")
   lines.join("\n")
 }
 
-fn cost(seconds: Int, cases: Int) -> Text {
+fn time_and_cases(seconds: Int, cases: Int) -> Text {
   "{duration(seconds)}, {cases.with_noun("case", "cases")}"
 }
 
@@ -51,18 +51,20 @@ pub fn spreadsheet(report: Report) -> Text {
 // A row for each stoppage that's counted, under the name that it's ranked by. `shifts` has the
 // oldest first.
 pub fn stoppage_sheet(shifts: [Kept], links: Links) -> Text {
-  names = Map.of(report_on(shifts, links).ranks, it => (it.cause, it.name))
+  all = count_once(shifts)
+  names = row_names(all, links)
   var sheet = csv.Writer.for_people(',')
   sheet.write_row(["Date", "Start", "Cause", "Seconds lost", "Break seconds", "Cases"])
 
   // Shifts may overlap, so a later shift's stoppage can come before an earlier one's.
   var rows = List<(Int, List<Text>)>()
-  for shift in count_once(shifts) {
-    for loss in shift.losses {
-      start = shift.start + loss.stoppage.from
-      cause: Text = match row_of(loss, links) {
-        some(row) => names.get(row) else panic("the report has each of these shifts' rows")
-        none => if loss.lost == 0 { "Planned break" } else { "Unexplained" }
+  for counted in all {
+    shift = counted.shift
+    for cost in counted.costs {
+      start = shift.start + cost.stoppage.from
+      cause: Text = match row_of(cost, links) {
+        some(row) => names.get(row) else panic("each row has a name")
+        none => if cost.lost == 0 { "Planned break" } else { "Unexplained" }
       }
 
       cells: List<Text> = [
@@ -70,11 +72,11 @@ pub fn stoppage_sheet(shifts: [Kept], links: Links) -> Text {
         shift.date.plus_days(start / 86_400).map(it => "{it}") else "10000-01-01",
         clock_at(start),
         cause,
-        "{loss.lost}",
-        "{loss.on_break}",
-        "{whole_cases(loss.output)}",
+        "{cost.lost}",
+        "{cost.on_break}",
+        "{whole_cases(cost.output)}",
       ]
-      rows.push((shift.begins() + loss.stoppage.from, cells))
+      rows.push((shift.begins() + cost.stoppage.from, cells))
     }
   }
 

@@ -1,16 +1,16 @@
 // Ranks the causes of several kept shifts together.
-import ./kept { Kept, Loss }
+import ./kept { Kept }
 import ./ledger as ledgers { Ledger }
 import ./links as linking { Links }
 import ./ranking { Rank, Report }
-import ./repeats { count_once }
-import ./reviews { Output, is_nearest_case, whole_cases }
+import ./repeats { Counted, count_once }
+import ./reviews { Cost, Output, is_nearest_case, whole_cases }
 import ./stoppage { Answer, Cause }
 import ./wording { cause_name }
 
 // `shifts` has the oldest first. A row's `cause` is its key, and not as she spelled it.
 pub fn report_on(shifts: [Kept], links: Links) -> Report {
-  spec all = count_once(shifts).flat_map(it => it.losses)
+  spec all = count_once(shifts).flat_map(it => it.costs)
 
   // The five totals follow from the shifts alone, so "Count as" can't change them.
   claim result.downtime == all.sum(it => it.lost) + all.sum(it => it.on_break)
@@ -26,8 +26,8 @@ pub fn report_on(shifts: [Kept], links: Links) -> Report {
 
   // A row has the figures of just its own stoppages, and each cause that cost time has one row.
   claim every row in result.ranks { has_own_figures(row, all, links) }
-  claim every loss in all {
-    if loss.lost > 0 and loss.stoppage.answer is :caused_by(cause) {
+  claim every cost in all {
+    if cost.lost > 0 and cost.stoppage.answer is :caused_by(cause) {
       result.ranks.count(it => it.cause == links.row_of(cause.key())) == 1
     }
   }
@@ -40,13 +40,13 @@ pub fn report_on(shifts: [Kept], links: Links) -> Report {
   }))
 
   counted = count_once(shifts)
-  losses = counted.flat_map(it => it.losses)
+  costs = counted.flat_map(it => it.costs)
   Report {
-    ranks: rank(tally(losses, links), row_names(counted, links)),
-    ledger: ledger_of(losses),
-    downtime: losses.sum(it => it.lost) + losses.sum(it => it.on_break),
-    cases: whole_cases(losses.sum(it => it.output)),
-    unexplained_cases: whole_cases(losses.sum(it => if it.stoppage.cause() is none {
+    ranks: rank(tally(costs, links), row_names(counted, links)),
+    ledger: ledger_of(costs),
+    downtime: costs.sum(it => it.lost) + costs.sum(it => it.on_break),
+    cases: whole_cases(costs.sum(it => it.output)),
+    unexplained_cases: whole_cases(costs.sum(it => if it.stoppage.cause() is none {
       it.output
     } else {
       0
@@ -54,11 +54,11 @@ pub fn report_on(shifts: [Kept], links: Links) -> Report {
   }
 }
 
-spec fn is_under(loss: Loss, row: Cause, links: Links) -> Bool {
-  loss.lost > 0 and loss.stoppage.answer is :caused_by(cause) and links.row_of(cause.key()) == row
+spec fn is_under(cost: Cost, row: Cause, links: Links) -> Bool {
+  cost.lost > 0 and cost.stoppage.answer is :caused_by(cause) and links.row_of(cause.key()) == row
 }
 
-spec fn has_own_figures(row: Rank, all: [Loss], links: Links) -> Bool {
+spec fn has_own_figures(row: Rank, all: [Cost], links: Links) -> Bool {
   own = all.filter(it => is_under(it, row.cause, links))
   row.stoppages == own.size
     and row.stoppages > 0
@@ -66,27 +66,27 @@ spec fn has_own_figures(row: Rank, all: [Loss], links: Links) -> Bool {
     and is_nearest_case(row.cases, own.sum(it => it.output))
 }
 
-fn ledger_of(losses: [Loss]) -> Ledger {
-  claim result.explained() == losses.sum(it => if it.is_explained() { it.lost } else { 0 })
-  claim result.unexplained() == losses.sum(it => if it.is_explained() { 0 } else { it.lost })
-  claim result.explained() + result.unexplained() == losses.sum(it => it.lost)
-  claim result.breaks == losses.sum(it => it.on_break)
+fn ledger_of(costs: [Cost]) -> Ledger {
+  claim result.explained() == costs.sum(it => if it.is_explained() { it.lost } else { 0 })
+  claim result.unexplained() == costs.sum(it => if it.is_explained() { 0 } else { it.lost })
+  claim result.explained() + result.unexplained() == costs.sum(it => it.lost)
+  claim result.breaks == costs.sum(it => it.on_break)
 
   var ledger = Ledger {}
-  for at, loss in losses {
+  for at, cost in costs {
     invariant ledger.by_cause.values().sum()
-      == losses[..at].sum(it => if it.is_explained() { it.lost } else { 0 })
+      == costs[..at].sum(it => if it.is_explained() { it.lost } else { 0 })
     invariant ledger.waiting + ledger.unknown
-      == losses[..at].sum(it => if it.is_explained() { 0 } else { it.lost })
+      == costs[..at].sum(it => if it.is_explained() { 0 } else { it.lost })
     invariant ledger.by_cause.values().sum() + ledger.waiting + ledger.unknown
-      == losses[..at].sum(it => it.lost)
-    invariant ledger.breaks == losses[..at].sum(it => it.on_break)
+      == costs[..at].sum(it => it.lost)
+    invariant ledger.breaks == costs[..at].sum(it => it.on_break)
 
-    ledger.breaks += loss.on_break
-    match loss.stoppage.answer {
-      :waiting => ledger.waiting += loss.lost
-      :unknown => ledger.unknown += loss.lost
-      :caused_by(cause) => ledger.by_cause.get_or_insert(cause, 0) += loss.lost
+    ledger.breaks += cost.on_break
+    match cost.stoppage.answer {
+      :waiting => ledger.waiting += cost.lost
+      :unknown => ledger.unknown += cost.lost
+      :caused_by(cause) => ledger.by_cause.get_or_insert(cause, 0) += cost.lost
     }
   }
 
@@ -94,14 +94,14 @@ fn ledger_of(losses: [Loss]) -> Ledger {
 }
 
 // The row that a stoppage is counted under, unless it's unexplained or wholly in a break.
-pub fn row_of(loss: Loss, links: Links) -> Cause? {
-  if loss.lost == 0 { none } else { links.row_of((try loss.stoppage.cause()).key()) }
+pub fn row_of(cost: Cost, links: Links) -> Cause? {
+  if cost.lost == 0 { none } else { links.row_of((try cost.stoppage.cause()).key()) }
 }
 
 data Tally { seconds: Int = 0, output: Output = 0, stoppages: Int = 0 }
 
-spec fn is_tally_of(found: Tally?, row: Cause, losses: [Loss], links: Links) -> Bool {
-  own = losses.filter(it => is_under(it, row, links))
+spec fn is_tally_of(found: Tally?, row: Cause, costs: [Cost], links: Links) -> Bool {
+  own = costs.filter(it => is_under(it, row, links))
   total = found else return own.size == 0
   own.size > 0
     and total.stoppages == own.size
@@ -109,37 +109,37 @@ spec fn is_tally_of(found: Tally?, row: Cause, losses: [Loss], links: Links) -> 
     and total.output == own.sum(it => it.output)
 }
 
-spec fn have_tallies(losses: [Loss], tallies: Map<Cause, Tally>, links: Links) -> Bool {
-  every loss in losses {
-    if loss.lost > 0 and loss.stoppage.answer is :caused_by(cause) {
+spec fn have_tallies(costs: [Cost], tallies: Map<Cause, Tally>, links: Links) -> Bool {
+  every cost in costs {
+    if cost.lost > 0 and cost.stoppage.answer is :caused_by(cause) {
       tallies.has(links.row_of(cause.key()))
     }
   }
 }
 
-fn tally(losses: [Loss], links: Links) -> Map<Cause, Tally> {
+fn tally(costs: [Cost], links: Links) -> Map<Cause, Tally> {
   claim result.values().sum(it => it.seconds)
-    == losses.sum(it => if it.is_explained() { it.lost } else { 0 })
-  claim every row: Cause { is_tally_of(result.get(row), row, losses, links) }
-  claim have_tallies(losses, result, links)
+    == costs.sum(it => if it.is_explained() { it.lost } else { 0 })
+  claim every row: Cause { is_tally_of(result.get(row), row, costs, links) }
+  claim have_tallies(costs, result, links)
 
   var tallies = Map<Cause, Tally>()
-  for at, loss in losses {
+  for at, cost in costs {
     invariant tallies.values().sum(it => it.seconds)
-      == losses[..at].sum(it => if it.is_explained() { it.lost } else { 0 })
-    invariant every row: Cause { is_tally_of(tallies.get(row), row, losses[..at], links) }
-    invariant have_tallies(losses[..at], tallies, links)
+      == costs[..at].sum(it => if it.is_explained() { it.lost } else { 0 })
+    invariant every row: Cause { is_tally_of(tallies.get(row), row, costs[..at], links) }
+    invariant have_tallies(costs[..at], tallies, links)
 
     prove every other: Cause {
-      losses[..at + 1].filter(it => is_under(it, other, links))
-        == losses[..at].filter(it => is_under(it, other, links))
-          + if is_under(loss, other, links) { [loss] } else { [] }
+      costs[..at + 1].filter(it => is_under(it, other, links))
+        == costs[..at].filter(it => is_under(it, other, links))
+          + if is_under(cost, other, links) { [cost] } else { [] }
     }
 
-    row = row_of(loss, links) else continue
+    row = row_of(cost, links) else continue
     edit total = tallies.get_or_insert(row, Tally {})
-    total.seconds += loss.lost
-    total.output += loss.output
+    total.seconds += cost.lost
+    total.output += cost.output
     total.stoppages += 1
   }
 
@@ -183,14 +183,14 @@ fn rank(tallies: Map<Cause, Tally>, names: Map<Cause, Text>) -> List<Rank> {
 
 // Each cause's name, as in the latest shift in which it cost any time. A row may have only the
 // causes that are counted under it, and then keeps the name that she chose it by.
-fn row_names(shifts: [Kept], links: Links) -> Map<Cause, Text> {
+pub fn row_names(all: [Counted], links: Links) -> Map<Cause, Text> {
   var names = Map<Cause, Text>()
   for link in links.all { names[link.head.cause] = link.head.name }
 
-  for shift in shifts {
-    for loss in shift.losses {
-      cause = loss.stoppage.cause() else continue
-      if loss.lost > 0 { names[cause.key()] = cause_name(cause, shift.line) }
+  for counted in all {
+    for cost in counted.costs {
+      cause = cost.stoppage.cause() else continue
+      if cost.lost > 0 { names[cause.key()] = cause_name(cause, counted.shift.line) }
     }
   }
 

@@ -1,4 +1,5 @@
 import ./helpers { kept_of, break_shift, night_shift }
+import ./kept { Loss }
 import ./links as linking { Named }
 import ./stoppage { Answer, Stoppage }
 

@@ -3,12 +3,12 @@
 import json { Json }
 import time
 import ./layout { Line }
-import ./reviews { Output, Review }
+import ./reviews { Cost, Output, Review }
 import ./spells { Spell, StoppedSecond, are_seconds_of, pack, seconds_in, unpacked }
 import ./stoppage { Join, Stoppage }
 import ./timeline { Shift }
 
-// What one stoppage cost. `lost` is its stopped seconds that weren't in a planned break.
+// A stoppage's Cost, as it's stored.
 pub data Loss {
   stoppage: Stoppage,
   lost: Size,
@@ -27,7 +27,9 @@ pub fn Loss.is_sum_of(self, seconds: [StoppedSecond]) -> Bool {
     and @output == seconds.sum(it => it.output)
 }
 
-pub spec fn Loss.is_explained(self) -> Bool { @stoppage.answer is :caused_by(_) }
+pub fn Loss.cost(self) -> Cost {
+  Cost { stoppage: @stoppage, lost: @lost, on_break: @on_break, output: @output }
+}
 
 pub data Kept {
   key id: Text,

@@ -2,24 +2,28 @@
 // gives each such second to the shift that began first.
 import ./kept { Kept, Loss }
 import ./recovery { seconds_of }
-import ./spells { StoppedSecond, pack }
+import ./reviews { Cost }
+import ./spells { StoppedSecond }
 import ./stoppage { Stoppage }
 
-// The same shifts, each with just its share of its stoppages. `shifts` has the oldest first. These
-// are only for adding up, and are never stored.
-pub fn count_once(shifts: [Kept]) -> List<Kept> {
+// A shift, and what History counts of each of its stoppages that has anything left.
+pub data Counted { shift: read Kept, costs: List<Cost> }
+
+// `shifts` has the oldest first.
+pub fn count_once(shifts: [Kept]) -> List<Counted> {
   claim result.size == shifts.size and every at, shift in shifts {
-    result[at] == Kept { ..shift, losses: shares(shift, shifts[..at]).filter_map(it => it) }
+    result[at].shift == shift
+      and result[at].costs == shares(shift, shifts[..at]).filter_map(it => it)
   }
 
-  List.filled_by(shifts.size, at => Kept {
-    ..shifts[at],
-    losses: shares(shifts[at], shifts[..at]).filter_map(it => it),
+  List.filled_by(shifts.size, at => Counted {
+    shift: shifts[at],
+    costs: shares(shifts[at], shifts[..at]).filter_map(it => it),
   })
 }
 
 // What's left of each of a shift's stoppages, if anything.
-fn shares(shift: Kept, earlier: [Kept]) -> List<Loss?> {
+fn shares(shift: Kept, earlier: [Kept]) -> List<Cost?> {
   claim result.size == shift.losses.size
     and every i, loss in shift.losses { is_share_of(result[i], loss, shift, earlier) }
 
@@ -29,14 +33,14 @@ fn shares(shift: Kept, earlier: [Kept]) -> List<Loss?> {
     if moment >= begins { is_down_in(near, moment) == is_down_in(earlier, moment) }
   }
 
-  var found = List<Loss?>()
+  var found = List<Cost?>()
   for at, loss in shift.losses {
     invariant found.size == at
       and every i in 0..at { is_share_of(found[i], shift.losses[i], shift, earlier) }
 
     taken = stopped_between(near, begins + loss.stoppage.from, begins + loss.stoppage.to)
     if taken.is_empty() {
-      found.push(loss)
+      found.push(loss.cost())
       continue
     }
 
@@ -56,9 +60,9 @@ fn shares(shift: Kept, earlier: [Kept]) -> List<Loss?> {
 
 // A share has its stoppage's answer, and just those of its seconds that no earlier shift has as
 // stopped. It starts at the first of them.
-spec fn is_share_of(found: Loss?, loss: Loss, shift: Kept, earlier: [Kept]) -> Bool {
+spec fn is_share_of(found: Cost?, loss: Loss, shift: Kept, earlier: [Kept]) -> Bool {
   seconds = seconds_of(shift, loss)
-  (found == loss
+  (found == loss.cost()
       and every stopped in seconds { not is_down_in(earlier, shift.begins() + stopped.second) })
     or is_part_of(found, loss, own_seconds(seconds, shift.begins(), earlier))
 }
@@ -69,7 +73,7 @@ spec fn own_seconds(seconds: [StoppedSecond], begins: Int, earlier: [Kept]) -> [
   if is_down_in(earlier, begins + last.second) { rest } else { rest + [last] }
 }
 
-spec fn is_part_of(found: Loss?, loss: Loss, seconds: [StoppedSecond]) -> Bool {
+spec fn is_part_of(found: Cost?, loss: Loss, seconds: [StoppedSecond]) -> Bool {
   opaque
 
   part = found else return seconds.size == 0
@@ -81,15 +85,14 @@ spec fn is_part_of(found: Loss?, loss: Loss, seconds: [StoppedSecond]) -> Bool {
     and part.output == seconds.sum(it => it.output)
 }
 
-fn part_of(loss: Loss, seconds: [StoppedSecond]) -> Loss? {
+fn part_of(loss: Loss, seconds: [StoppedSecond]) -> Cost? {
   claim is_part_of(result, loss, seconds)
 
-  Loss {
+  Cost {
     stoppage: Stoppage { ..loss.stoppage, from: (try seconds.first()).second },
     lost: seconds.count(it => not it.is_break),
     on_break: seconds.count(it => it.is_break),
     output: seconds.sum(it => it.output),
-    spells: pack(seconds),
   }
 }
 

@@ -13,9 +13,10 @@ import ./timeline { Shift, clock_at }
 // The seconds that History leaves out of the later shift. Each may be kept beside the other.
 fn repeated(first: Kept, next: Kept) -> Int {
   expect find_clash(next, [first]) is none and find_clash(first, [next]) is none
-  counted = count_once([first, next])
-  expect counted[0] == first
-  next.downtime() - counted[1].downtime()
+  shifts = [first, next]
+  counted = count_once(shifts)
+  expect counted[0].shift == first and counted[0].costs == first.losses.map(it => it.cost())
+  next.downtime() - counted[1].costs.sum(it => it.lost + it.on_break)
 }
 
 const restarted = """

@@ -129,6 +129,11 @@ fn Review.is_long_break(self) -> Bool {
 // Lost output is counted in 3,600ths of a case, so that splitting a stoppage can't round any away.
 pub type Output = Int
 
+// What the rankings add up for one stoppage. `lost` is its stopped seconds that weren't in a break.
+pub data Cost { stoppage: Stoppage, lost: Size, on_break: Size, output: Output }
+
+pub spec fn Cost.is_explained(self) -> Bool { @stoppage.answer is :caused_by(_) }
+
 pub fn whole_cases(output: Output) -> Int {
   claim is_nearest_case(result, output)
 
