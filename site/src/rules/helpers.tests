@@ -178,3 +178,13 @@ pub fn scripted_shift(script: [(Pause, Happening)]) -> Shift {
 
   Shift.replay(AlarmLog.read(text), night_line)
 }
+
+// Three stops, of which the first is wholly in a break and the others cost the same.
+pub const tied_log = """
+  09:00 PAL STOP
+  09:05 PAL RUN
+  10:00 PAL STOP
+  10:02 PAL RUN
+  11:00 PAL STOP
+  11:02 PAL RUN
+  """

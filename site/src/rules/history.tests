@@ -1,4 +1,4 @@
-import ./helpers { kept_of, break_shift, night_shift }
+import ./helpers { break_shift, kept_of, night_shift, tied_log }
 import ./kept { Loss }
 import ./links as linking { Named }
 import ./stoppage { Answer, Stoppage }
@@ -23,6 +23,15 @@ test "half a case in each of two shifts is one case" {
   log = "06:00 PAL RUN\n06:09 PACK ALARM Carton jam\n06:10 PAL STOP\n06:10:01 PAL RUN"
   report = report_on([kept_of(log, date: "2027-01-03"), kept_of(log, date: "2027-01-04")], Links())
   expect rows(report) == ["Case packer: Carton jam, 2, 2s, 1"] and report.cases == 1
+}
+
+test "of two rows that tie, the cause that first cost any time comes first" {
+  var shift = kept_of(tied_log, date: "2027-01-04")
+  for index, what in ["Cleaning", "Changeover", "Cleaning"] {
+    shift.losses[index].stoppage.answer = :caused_by(Cause { machine: "", what })
+  }
+
+  expect rows(report_on([shift], Links())) == ["Changeover, 1, 120s, 60", "Cleaning, 1, 120s, 60"]
 }
 
 // The slow model knows a cause by its `family`, which is written out here and not worked out.

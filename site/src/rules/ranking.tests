@@ -1,4 +1,4 @@
-import ./helpers { Happening, Pause, night_line, scripted_shift, shift_of }
+import ./helpers { Happening, Pause, night_line, scripted_shift, shift_of, tied_log }
 
 test "the report agrees with a count made second by second" (script: List<(Pause, Happening)>) {
   var now = 0, is_stopped = false, cases_a_second = 1, lost = 0, breaks = 0, cases = 0
@@ -44,4 +44,15 @@ test "the same words on two machines are two rows, and of equal times the costli
   report = Report.of(answered, reviews.review_all(answered, shift, layout.example), layout.example)
   expect report.ranks.map(it => "{it.name}, {it.seconds}s, {it.cases}")
     == ["Stretch wrapper: Jam, 120s, 120", "Case packer: Jam, 120s, 60"]
+}
+
+test "of two rows that tie, the cause that she gave first comes first, even if that was in a break" {
+  shift = shift_of([tied_log])
+  var answered = Queue.group(shift.seconds, 60)
+  for index, what in ["Cleaning", "Changeover", "Cleaning"] {
+    answered.answer(index, :caused_by(Cause { machine: "", what }))
+  }
+
+  report = Report.of(answered, reviews.review_all(answered, shift, layout.example), layout.example)
+  expect report.ranks.map(it => it.name) == ["Cleaning", "Changeover"]
 }
