@@ -1,6 +1,6 @@
 // The ranking in the forms that leave the page: a note for the next shift, and a spreadsheet.
 import csv
-import ./history { row_names, row_of }
+import ./history { key_of, row_names }
 import ./kept { Kept }
 import ./links as linking { Links }
 import ./ranking { Report }
@@ -62,8 +62,8 @@ pub fn stoppage_sheet(shifts: [Kept], links: Links) -> Text {
     shift = counted.shift
     for cost in counted.costs {
       start = shift.start + cost.stoppage.from
-      cause: Text = match row_of(cost, links) {
-        some(row) => names.get(row) else panic("each row has a name")
+      cause: Text = match key_of(cost, links) {
+        some(key) => names.get(key) else panic("each row has a name")
         none => if cost.lost == 0 { "Planned break" } else { "Unexplained" }
       }
 

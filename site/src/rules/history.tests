@@ -1,6 +1,7 @@
 import ./helpers { break_shift, kept_of, night_shift, tied_log }
 import ./kept { Loss }
 import ./links as linking { Named }
+import ./ranking { Rank }
 import ./stoppage { Answer, Stoppage }
 
 fn rows(report: Report) -> List<Text> {
@@ -150,6 +151,6 @@ test "a cause that's counted as another ranks as if she had given that one, and 
   expect totals(linked) == totals(unlinked)
   for row in linked.ranks {
     expect row.name
-      == (unlinked.ranks.first_where(it => it.cause == row.cause)?.name else named(head).name)
+      == (unlinked.ranks.first_where(it => it.key == row.key)?.name else named(head).name)
   }
 }

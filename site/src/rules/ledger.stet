@@ -1,6 +1,6 @@
 // Charges every stopped second to a cause, a planned break or the unexplained total.
-import ./queue { Queue, stoppages_hold_all }
-import ./stoppage { Answer, Cause, Stoppage, time_spent }
+import ./reviews { Cost }
+import ./stoppage { Answer, Cause }
 
 // All of these are in seconds.
 pub data Ledger {
@@ -15,50 +15,50 @@ pub fn Ledger.explained(self) -> Int { @by_cause.values().sum() }
 // A suggestion explains nothing until the operator has confirmed it.
 pub fn Ledger.unexplained(self) -> Int { @waiting + @unknown }
 
-pub fn Ledger.of(queue: Queue) -> Ledger {
+pub fn Ledger.of(costs: [Cost]) -> Ledger {
   // No second is lost, and none is charged twice.
-  claim result.explained() + result.breaks + result.unexplained() == queue.downtime()
+  claim result.explained() + result.unexplained() == costs.sum(it => it.lost)
+  claim result.explained() == costs.sum(it => if it.is_explained() { it.lost } else { 0 })
+  claim result.unexplained() == costs.sum(it => if it.is_explained() { 0 } else { it.lost })
 
   // No machine is blamed for a break, whatever the operator answers.
-  claim result.breaks == time_spent(queue.seconds, :on_break)
+  claim result.breaks == costs.sum(it => it.on_break)
 
   // A cause gets the time of the stoppages that she gave it, and of no others.
   claim every cause: Cause {
-    (result.by_cause.get(cause) else 0) == time_answered(queue, queue.stoppages, :caused_by(cause))
+    (result.by_cause.get(cause) else 0) == time_lost(costs, :caused_by(cause))
   }
 
-  claim result.waiting == time_answered(queue, queue.stoppages, :waiting)
-  claim result.unknown == time_answered(queue, queue.stoppages, :unknown)
+  claim result.waiting == time_lost(costs, :waiting)
+  claim result.unknown == time_lost(costs, :unknown)
 
   var ledger = Ledger {}
-  for at, stoppage in queue.stoppages {
-    invariant ledger.breaks == queue.stoppages[..at].sum(it => it.time_in(queue.seconds, :on_break))
+  for at, cost in costs {
     invariant ledger.by_cause.values().sum() + ledger.waiting + ledger.unknown
-      == queue.stoppages[..at].sum(it => it.time_in(queue.seconds, :stopped))
+      == costs[..at].sum(it => it.lost)
+    invariant ledger.by_cause.values().sum()
+      == costs[..at].sum(it => if it.is_explained() { it.lost } else { 0 })
+    invariant ledger.waiting + ledger.unknown
+      == costs[..at].sum(it => if it.is_explained() { 0 } else { it.lost })
+    invariant ledger.breaks == costs[..at].sum(it => it.on_break)
     invariant every cause: Cause {
-      (ledger.by_cause.get(cause) else 0)
-        == time_answered(queue, queue.stoppages[..at], :caused_by(cause))
+      (ledger.by_cause.get(cause) else 0) == time_lost(costs[..at], :caused_by(cause))
     }
 
-    invariant ledger.waiting == time_answered(queue, queue.stoppages[..at], :waiting)
-    invariant ledger.unknown == time_answered(queue, queue.stoppages[..at], :unknown)
+    invariant ledger.waiting == time_lost(costs[..at], :waiting)
+    invariant ledger.unknown == time_lost(costs[..at], :unknown)
 
-    ledger.breaks += stoppage.time_in(queue.seconds, :on_break)
-    lost = stoppage.time_in(queue.seconds, :stopped)
-    match stoppage.answer {
-      :waiting => ledger.waiting += lost
-      :unknown => ledger.unknown += lost
-      :caused_by(cause) => ledger.by_cause.get_or_insert(cause, 0) += lost
+    ledger.breaks += cost.on_break
+    match cost.stoppage.answer {
+      :waiting => ledger.waiting += cost.lost
+      :unknown => ledger.unknown += cost.lost
+      :caused_by(cause) => ledger.by_cause.get_or_insert(cause, 0) += cost.lost
     }
   }
 
-  proof stoppages_hold_all(queue, :stopped)
-  proof stoppages_hold_all(queue, :on_break)
   ledger
 }
 
-pub spec fn time_answered(queue: Queue, stoppages: [Stoppage], answer: Answer) -> Int {
-  require every stoppage in stoppages { stoppage.to <= queue.seconds.size }
-
-  stoppages.sum(it => if it.answer == answer { it.time_in(queue.seconds, :stopped) } else { 0 })
+pub spec fn time_lost(costs: [Cost], answer: Answer) -> Int {
+  costs.sum(it => if it.stoppage.answer == answer { it.lost } else { 0 })
 }

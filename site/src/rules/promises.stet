@@ -6,6 +6,7 @@ import ./carrying { load_queue }
 import ./fitting { are_compared, fits }
 import ./kept as keeping { Kept }
 import ./layout { Line }
+import ./ledger { time_lost }
 import ./logged { is_halt, logged_output, second_of }
 import ./queue { Queue, stoppages_hold_all }
 import ./ranking { Report }
@@ -15,7 +16,7 @@ import ./reviews {
   Review, is_nearest_case, long_break, output_between, review_all, reviews_hold_all_output,
 }
 import ./spells { are_seconds_of }
-import ./stoppage { time_spent }
+import ./stoppage { Answer, Cause, time_spent }
 import ./timeline { Shift }
 
 // The cause that she's asked to confirm is a long break, or else an ALARM line from before the
@@ -76,6 +77,56 @@ pub proof fn a_good_fit_has_no_rival(queue: Queue, index: Size, shift: Shift, li
   }
 }
 
+// A shift's ranking has each of its queue's stopped seconds once, under the answer that she gave.
+pub proof fn the_ranking_is_the_queues(queue: Queue, shift: Shift, line: Line) {
+  claim if review_all(queue, shift, line) returns all and Report.of(all, line) returns report {
+    report.downtime == queue.downtime()
+      and report.ledger.breaks == time_spent(queue.seconds, :on_break)
+      and report.ledger.waiting == time_answered(queue, :waiting)
+      and report.ledger.unknown == time_answered(queue, :unknown)
+  }
+
+  claim if review_all(queue, shift, line) returns all and Report.of(all, line) returns report {
+    every row in report.ranks { row.seconds == time_answered(queue, :caused_by(row.key)) }
+  }
+
+  claim if review_all(queue, shift, line) returns all and Report.of(all, line) returns report {
+    every cause: Cause {
+      (report.ledger.by_cause.get(cause) else 0) == time_answered(queue, :caused_by(cause))
+        and if time_answered(queue, :caused_by(cause)) > 0 {
+          report.ranks.count(it => it.key == cause) == 1
+        }
+    }
+  }
+
+  if review_all(queue, shift, line) returns all {
+    costs = all.map(it => it.cost())
+    prove costs.map(it => it.lost) == queue.stoppages.map(it => it.time_in(queue.seconds, :stopped))
+    prove costs.map(it => it.on_break)
+      == queue.stoppages.map(it => it.time_in(queue.seconds, :on_break))
+    prove every answer: Answer {
+      costs.map(it => if it.stoppage.answer == answer { it.lost } else { 0 })
+        == queue.stoppages.map(it => if it.answer == answer {
+          it.time_in(queue.seconds, :stopped)
+        } else {
+          0
+        })
+    }
+
+    prove every answer: Answer { time_lost(costs, answer) == time_answered(queue, answer) }
+    stoppages_hold_all(queue, :stopped)
+    stoppages_hold_all(queue, :on_break)
+  }
+}
+
+spec fn time_answered(queue: Queue, answer: Answer) -> Int {
+  queue.stoppages.sum(it => if it.answer == answer {
+    it.time_in(queue.seconds, :stopped)
+  } else {
+    0
+  })
+}
+
 // The cases lost follow from the log alone. This holds for any queue of the shift's seconds, so no
 // split, join or answer can change their total.
 pub proof fn cases_lost_follow_from_the_log(log: AlarmLog, line: Line, queue: Queue) {
@@ -83,7 +134,7 @@ pub proof fn cases_lost_follow_from_the_log(log: AlarmLog, line: Line, queue: Qu
   claim if Shift.replay(log, line) returns shift
       and queue.seconds == shift.seconds
       and review_all(queue, shift, line) returns all
-      and Report.of(queue, all, line) returns report {
+      and Report.of(all, line) returns report {
     is_nearest_case(report.cases, logged_output(log.entries, line, 0, queue.seconds.size))
   }
 

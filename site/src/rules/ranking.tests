@@ -1,4 +1,5 @@
 import ./helpers { Happening, Pause, night_line, scripted_shift, shift_of, tied_log }
+import ./queue { Queue }
 
 test "the report agrees with a count made second by second" (script: List<(Pause, Happening)>) {
   var now = 0, is_stopped = false, cases_a_second = 1, lost = 0, breaks = 0, cases = 0
@@ -24,7 +25,7 @@ test "the report agrees with a count made second by second" (script: List<(Pause
     if review.proposal() is some(cause) { answered.answer(review.index, :caused_by(cause)) }
   }
 
-  report = Report.of(answered, reviews.review_all(answered, shift, night_line), night_line)
+  report = Report.of(reviews.review_all(answered, shift, night_line), night_line)
   expect (report.downtime, report.ledger.breaks, report.cases) == (lost + breaks, breaks, cases)
   expect report.ranks.sum(it => it.seconds) + report.ledger.unexplained() == lost
   expect report.ranks.sum(it => it.cases) + report.unexplained_cases == cases
@@ -41,7 +42,7 @@ test "the same words on two machines are two rows, and of equal times the costli
   }
 
   // The filler was given a stoppage that's all in a break, so it has no row.
-  report = Report.of(answered, reviews.review_all(answered, shift, layout.example), layout.example)
+  report = Report.of(reviews.review_all(answered, shift, layout.example), layout.example)
   expect report.ranks.map(it => "{it.name}, {it.seconds}s, {it.cases}")
     == ["Stretch wrapper: Jam, 120s, 120", "Case packer: Jam, 120s, 60"]
 }
@@ -53,6 +54,6 @@ test "of two rows that tie, the cause that she gave first comes first, even if t
     answered.answer(index, :caused_by(Cause { machine: "", what }))
   }
 
-  report = Report.of(answered, reviews.review_all(answered, shift, layout.example), layout.example)
+  report = Report.of(reviews.review_all(answered, shift, layout.example), layout.example)
   expect report.ranks.map(it => it.name) == ["Cleaning", "Changeover"]
 }

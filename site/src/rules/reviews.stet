@@ -132,6 +132,10 @@ pub type Output = Int
 // What the rankings add up for one stoppage. `lost` is its stopped seconds that weren't in a break.
 pub data Cost { stoppage: Stoppage, lost: Size, on_break: Size, output: Output }
 
+pub fn Review.cost(self) -> Cost {
+  Cost { stoppage: @stoppage, lost: @lost, on_break: @on_break, output: @output }
+}
+
 pub spec fn Cost.is_explained(self) -> Bool { @stoppage.answer is :caused_by(_) }
 
 pub fn whole_cases(output: Output) -> Int {

@@ -28,8 +28,8 @@ pub fn Span.of(shifts: [Kept], links: Links) -> Span {
 }
 
 // The time that a row's cause cost in these shifts, whichever span the row is from.
-pub fn Span.seconds(self, cause: Cause) -> Int {
-  @report.ranks.first_where(it => it.cause == cause)?.seconds else 0
+pub fn Span.seconds(self, key: Cause) -> Int {
+  @report.ranks.first_where(it => it.key == key)?.seconds else 0
 }
 
 pub fn Span.per_hour(self, seconds: Int) -> Int {
@@ -44,7 +44,7 @@ pub fn Span.per_hour(self, seconds: Int) -> Int {
 // Returns none if there's nothing to compare with.
 pub fn Span.trend(self, row: Rank, before: Span) -> Trend? {
   if before.logged <= 0 { return none }
-  earlier = before.seconds(row.cause)
+  earlier = before.seconds(row.key)
   if earlier == 0 { return :new }
   (now, then) = (@per_hour(row.seconds), before.per_hour(earlier))
   if now > then { :worse } else if now < then { :better } else { :same }
@@ -54,9 +54,9 @@ pub fn Span.trend(self, row: Rank, before: Span) -> Trend? {
 pub fn Span.gone(self, before: Span) -> List<Rank> {
   claim every row: Rank {
     result.has(row)
-      == (before.report.ranks.has(row) and every now in @report.ranks { now.cause != row.cause })
+      == (before.report.ranks.has(row) and every now in @report.ranks { now.key != row.key })
   }
 
-  still_here = Set.of(@report.ranks.map(it => it.cause))
-  before.report.ranks.filter(it => not still_here.has(it.cause))
+  still_here = Set.of(@report.ranks.map(it => it.key))
+  before.report.ranks.filter(it => not still_here.has(it.key))
 }

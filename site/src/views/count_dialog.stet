@@ -9,12 +9,12 @@ import ../session
 // The list draws all that it's given, so she finds any others by typing.
 const most_offered = 100
 
-fn named(row: Rank) -> Named { Named { cause: row.cause, name: row.name } }
+fn named(row: Rank) -> Named { Named { cause: row.key, name: row.name } }
 
 // `rows` has all that History shows, including `moved`.
 pub view CountDialog(moved: Rank, rows: [Rank], on.close) {
   var typed = ""
-  live found = rows.filter(it => it.cause != moved.cause and text_search.contains(it.name, @typed))
+  live found = rows.filter(it => it.key != moved.key and text_search.contains(it.name, @typed))
   live offered = @found[..min(@found.size, most_offered)].map(named)
 
   fn pick(head: Named) {
@@ -53,7 +53,7 @@ pub view CountDialog(moved: Rank, rows: [Rank], on.close) {
 
 // The causes that are counted under a row.
 pub view Members(row: Rank) {
-  for member in session.links.under(row.cause) key member.cause {
+  for member in session.links.under(row.key) key member.cause {
     <div class="member">
       <small class="muted">"Includes {member.name}"</small>
       <button

@@ -83,7 +83,7 @@ view Days(period: Period, dates: Str) {
   live now = Span.of(@shifts, session.links)
   live before = Span.of(period.before().shifts(session.kept), session.links)
   live rows = @now.report.ranks + @now.gone(@before)
-  live moved = @rows.first_where(it => it.cause == @counting)
+  live moved = @rows.first_where(it => it.key == @counting)
   live covered = "{@shifts.size.with_noun("shift", "shifts")} {dates}"
   live days_before = if period.days() == 1 {
     "the day before"

@@ -9,7 +9,7 @@ import ./line_map { LineMap }
 import ./share_buttons { ShareButtons }
 
 pub view RankingScreen() {
-  live report = Report.of(session.queue, session.reviews, session.line)
+  live report = Report.of(session.reviews, session.line)
   live covered = wording.shift_name(session.shift, session.date)
 
   fn download() {

@@ -29,7 +29,7 @@ pub view TrendTable(now: Span, before: Span, on.count: Cause) {
       match field {
         "name" => <Members row={rank}/>
         "now" => "{duration(now.per_hour(rank.seconds))}"
-        "before" => "{duration(before.per_hour(before.seconds(rank.cause)))}"
+        "before" => "{duration(before.per_hour(before.seconds(rank.key)))}"
         "trend" => if now.trend(rank, before) is some(trend) {
           <span
             class="badge"
@@ -40,7 +40,7 @@ pub view TrendTable(now: Span, before: Span, on.count: Cause) {
             {trend.label}
           </span>
         }
-        else => <CountButton row={rank} on.click={on.count(rank.cause)}/>
+        else => <CountButton row={rank} on.click={on.count(rank.key)}/>
       }
     }
   </RankTable>
@@ -69,7 +69,7 @@ pub view GoneTable(now: Span, before: Span, on.count: Cause) {
             }
             "before" => "{duration(before.per_hour(rank.seconds))}"
             "trend" => <span class="badge success">"Gone"</span>
-            else => <CountButton row={rank} on.click={on.count(rank.cause)}/>
+            else => <CountButton row={rank} on.click={on.count(rank.key)}/>
           }
         }
       </data_table.Table>
