@@ -1,6 +1,5 @@
 // The page's state. Of the open shift, only the log, the line, the stoppages and her joins are
 // saved, and the rest follows.
-import json { Json }
 import page
 import storage
 import time
@@ -16,35 +15,11 @@ import ./rules/links as linking { Links, Named }
 import ./rules/overlaps { find_clash }
 import ./rules/queue as queues { Queue }
 import ./rules/reviews as reviewing { Review, next_waiting, review_all }
-import ./rules/stoppage { Answer, Cause, Join, Stoppage }
+import ./rules/stoppage { Answer, Cause }
 import ./rules/timeline { Shift }
 import ./rules/wording
+import ./rules/work as working { Work }
 import ./shelf
-
-// What saved work means if it has no line. A saved type's default can't change, so this keeps the
-// phrases that the example line first had.
-const first_example = Line {
-  ..layout.example,
-  starved_phrases: ["starved", "waiting for", "no cases"],
-  supply_phrases: ["no pallet", "no sheet", "waiting for pallet"],
-  blocked_phrases: ["backed up", "discharge blocked", "outfeed full"],
-}
-
-data Work {
-  log: Text = "",
-  line: Line = first_example,
-  stoppages: List<Stoppage> = [],
-  joins: List<Join> = [],
-  // The shelf and this slot can't be saved together. So the open shift stands in for the file with
-  // this id and stamp, which isn't in History. A killed browser can bring back an older slot, and
-  // a file that has been written since then has another stamp.
-  id: Text? = none,
-  stamp: Text = "",
-  date: time.Date? = none,   // This stands in if the log has no dates.
-  plant_line: Line? = none,  // This waits here while a reopened shift has its own setup.
-}
-
-Work is Json
 
 // What History has under one id.
 data Entry { id: Text, shift: Kept? }
@@ -55,7 +30,7 @@ data Step { work: Work, links: Links, cursor: Int?, screen: Screen, entry: Entry
 
 // The changes that may have to wait for the shelf.
 pub type Move =
-  | start(log: Text, line: Line)
+  | start(Work)
   | keep(time.Date?)
   | reopen(id: Text)
   | remove(id: Text)
@@ -78,14 +53,14 @@ pub type Dialog = cause | split | log | line | keys | finish
 
 pub var screen = Screen.queue
 pub var dialog: Dialog? = none
-var history = undo.History<Step>.new(max_steps: 200)
+var undo_steps = undo.History<Step>.new(max_steps: 200)
 var cursor: Int? = none  // A second of the stoppage that she opened.
 pub var refusal = ""     // Why the open shift wasn't kept.
 
 live saved =
   storage.slot("palletizer", Work { line: layout.example }, on.outside_change: hear_other_tab())
 
-live linked = storage.slot("palletizer-counted-as", Links(), on.outside_change: @history.clear())
+live linked = storage.slot("palletizer-counted-as", Links(), on.outside_change: @undo_steps.clear())
 pub live links = @linked.value
 
 live shelf_watch = storage.watch(shelf.prefix, on.outside_change: hear_shelf())
@@ -96,18 +71,17 @@ pub live pasted = @unused.value
 
 pub live log = @saved.value.log
 pub live line = @saved.value.line
-pub live plant_line = @saved.value.plant_line else @line
+live plant_line = @saved.value.plant_line else @line
 live replayed: Shift? = replay(@log, @line)
 pub live has_shift = @replayed is not none
 pub live shift = @replayed else Shift.empty()
 pub live date = @shift.date else @saved.value.date
 
-live open_id = @saved.value.id
-live open_stamp = @saved.value.stamp
-pub live reopened_id = if @saved.value.plant_line is none { none } else { @open_id }
+live origin = @saved.value.origin()
+pub live reopened_id: Text? = if @origin is :reopened(file) { file.id } else { none }
 
 // The shifts in History, in no particular order.
-pub live kept = shelf.shifts.filter(it => it.id != @open_id or it.stamp != @open_stamp)
+pub live kept = shelf.shifts.filter(it => @origin.tie_to(it.edition()) != :stands_in)
 
 pub live queue = load_queue(@shift.seconds, @saved.value.stoppages, @saved.value.joins, @line.hold)
 
@@ -123,12 +97,16 @@ pub live current: Review? = @reviews.first_where(it => it.stoppage.covers(@curso
   else next_waiting(@reviews, 0)
   else @reviews.first()
 
-pub live can_undo = @history.can_undo()
-pub live can_redo = @history.can_redo()
+pub live can_undo = @undo_steps.can_undo()
+pub live can_redo = @undo_steps.can_redo()
 
 pub fn keep_pasted(text: Str) { @unused.set(text) }
 
-pub fn start_shift(new_log: Str, new_line: Line) { make(:start(new_log, new_line)) }
+pub fn start_shift(new_log: Str, new_line: Line) {
+  make(:start(Work { log: new_log, line: new_line }))
+}
+
+pub fn clear_shift() { make(:start(@saved.value.cleared())) }
 
 pub action make(move: Move) {
   queue if running
@@ -140,7 +118,7 @@ pub action make(move: Move) {
 
 fn carry_out(move: Move) {
   match move {
-    :start(new_log, new_line) => await advance(on_queue(Work { log: new_log, line: new_line }))
+    :start(work) => await advance(on_queue(work))
     :keep(given) => await keep(given)
     :reopen(id) => await take_back(id)
     :remove(id) => await remove(id)
@@ -158,21 +136,24 @@ fn keep(given: time.Date?) {
   // She may have canceled meanwhile, or another tab may have changed the shift.
   if @dialog != :finish or not @has_shift { return }
   if shelf.status != :ready { fail not_stored }
-  id = @open_id else shelf.new_id(began_on, @shift.start)
-  if kept_as(id) is some(newer) { fail Refusal { why: wording.old_copy(newer) } }
+  if @kept.first_where(it => @origin.tie_to(it.edition()) == :old_copy) is some(newer) {
+    fail Refusal { why: wording.old_copy(newer) }
+  }
+
+  id = @saved.value.id else shelf.new_id(began_on, @shift.start)
   finished = Kept.of(id, began_on, @log, @line, @shift, @reviews, @queue.joins)
   if find_clash(finished, @kept) is some(it) { fail Refusal { why: wording.clash(finished, it) } }
 
   @saved.set(Work { ..@saved.value, id, date: began_on })
   if @saved.has_failed { fail not_stored }
-  await advance(on_queue(Work { line: @plant_line }, entry: Entry { id, shift: finished }))
+  await advance(on_queue(@saved.value.cleared(), entry: Entry { id, shift: finished }))
 }
 
 // Whether the open shift has been kept since this copy of it was saved.
 pub fn is_old_copy() -> Bool {
-  id = @open_id else return false
-  found = await shelf.stamp_of(id) catch _ { return false }
-  found is not none and found != @open_stamp
+  id = @saved.value.id else return false
+  found = await shelf.edition_of(id) catch _ { return false }
+  found is some(file) and @origin.tie_to(file) == :old_copy
 }
 
 // The shift's file stays as it was until the shift is kept again or cleared.
@@ -335,25 +316,25 @@ fn change_links(change: fn(edit Links)) {
   var changed = copy @links
   change(edit changed)
   if changed == @links { return }
-  @history.record(this_step())
+  @undo_steps.record(this_step())
   @linked.set(changed)
 }
 
 fn save(work: Work) {
   close_dialog()
   if work == @saved.value { return }
-  @history.record(this_step())
+  @undo_steps.record(this_step())
   @saved.set(work)
 }
 
 // Undo would erase the other tab's work, and a dialog's stoppage may no longer be the open one.
 fn hear_other_tab() {
-  @history.clear()
+  @undo_steps.clear()
   if @dialog is some(:cause | :split | :finish) { close_dialog() }
 }
 
 fn hear_shelf() {
-  @history.clear()
+  @undo_steps.clear()
   shelf.hear_change()
 }
 
@@ -364,10 +345,10 @@ fn this_step() -> Step {
 fn advance(step: Step) {
   way_back = await go_to(step) else return
   close_dialog()
-  if way_back.work != step.work or way_back.entry is not none { @history.record(way_back) }
+  if way_back.work != step.work or way_back.entry is not none { @undo_steps.record(way_back) }
 }
 
-// Undo's history only moves on once the step has been stored.
+// Undo only moves on once the step has been stored.
 fn retrace(is_back: Bool) {
   var step = this_step()
   if not turn(edit step, is_back) { return }
@@ -378,7 +359,7 @@ fn retrace(is_back: Bool) {
 }
 
 fn turn(edit step: Step, is_back: Bool) -> ignorable Bool {
-  if is_back { @history.undo(edit step) } else { @history.redo(edit step) }
+  if is_back { @undo_steps.undo(edit step) } else { @undo_steps.redo(edit step) }
 }
 
 // Returns the step that leads back, or none if another change overtook this one. A shift's file is
@@ -388,7 +369,7 @@ fn go_to(step: Step) -> Step? {
   stamp = page.uuid()
 
   // The file may have been written again since this step was recorded.
-  if work.id == @open_id { work.stamp = @open_stamp }
+  if work.id == @saved.value.id { work.stamp = @saved.value.stamp }
   if step.entry is some(wanted) {
     found = kept_as(wanted.id)
     way_back.entry = Entry { id: wanted.id, shift: found }
@@ -402,8 +383,10 @@ fn go_to(step: Step) -> Step? {
 
   // If the open shift goes without being kept, the file that it stands in for has to go too.
   if way_back.work.id is some(id) and work.id != id and step.entry?.id != id {
-    on_file = await shelf.stamp_of(id) catch _ { fail not_stored }
-    if on_file == way_back.work.stamp { await write(id, none) }
+    found = await shelf.edition_of(id) catch _ { fail not_stored }
+    if found is some(file) and way_back.work.origin().tie_to(file) == :stands_in {
+      await write(id, none)
+    }
   }
 
   if @saved.value != way_back.work or @links != way_back.links {
@@ -428,7 +411,7 @@ fn go_to(step: Step) -> Step? {
 
 // If a step that wrote the open shift's file doesn't go through, the shift stands in for that file.
 fn stay_open(step: Step, stamp: Str) {
-  if step.entry is some(wanted) and wanted.shift is not none and wanted.id == @open_id {
+  if step.entry is some(wanted) and wanted.shift is not none and wanted.id == @saved.value.id {
     @saved.set(Work { ..@saved.value, stamp })
   }
 }

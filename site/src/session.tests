@@ -1,9 +1,9 @@
 // These follow shifts between the queue and History, which must never lose one or double it.
+import json
 import test_tabs { BrowserTab, css, open_tab }
 import ./rules/helpers as logs { kept_of, break_shift, night_shift, vacuum_shift }
 import ./views/helpers {
-  break_label, night_label, vacuum_label, clear_shift, cover, listed, open_history, paste,
-  tag_field, totals,
+  break_label, night_label, vacuum_label, cover, listed, open_history, paste, tag_field, totals,
 }
 
 with test_tabs
@@ -260,7 +260,7 @@ test "a shift can be removed from History, and brought back, while an old copy o
   expect whereabouts(tab) == "open/" and tab.stored_file("palletizer-kept/{written.id}") is none
   tab.click("Undo")
   expect whereabouts(tab) == "open/break"
-  clear_shift(tab)
+  helpers.clear_shift(tab)
   tab.click("History")
   expect whereabouts(tab) == "none/break"
   tab.click("Undo")

@@ -4,7 +4,7 @@
 import browser
 import json
 import time
-import ./rules/kept { Kept }
+import ./rules/kept { Edition, Kept }
 
 pub const prefix = "palletizer-kept/"
 
@@ -44,10 +44,10 @@ pub fn read() {
 
 pub data Refused {}
 
-// The stamp that a shift's file has now, or none if there's no such file that can be read.
-pub fn stamp_of(id: Str) -> Text? {
+// The edition of a shift's file that's on disk now, or none if there's no file that can be read.
+pub fn edition_of(id: Str) -> Edition? {
   match await Storage.get_file("{prefix}{id}") {
-    :found(file) => decode(try await Files.read_text(file))?.stamp
+    :found(file) => Edition { id, stamp: (try decode(try await Files.read_text(file))).stamp }
     :missing => none
     :failed(_) => fail Refused {}
   }

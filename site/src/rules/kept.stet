@@ -78,6 +78,11 @@ pub fn Kept.of(
   Kept { id, date, start: shift.start, length: shift.seconds.size, losses, log, line, joins }
 }
 
+// One write of a shift's file.
+pub data Edition { id: Text, stamp: Text }
+
+pub fn Kept.edition(self) -> Edition { Edition { id: @id, stamp: @stamp } }
+
 pub fn Kept.stoppages(self) -> List<Stoppage> { @losses.map(it => it.stoppage) }
 
 pub fn Kept.downtime(self) -> Int { @losses.sum(it => it.lost) + @losses.sum(it => it.on_break) }

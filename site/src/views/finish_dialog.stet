@@ -36,7 +36,7 @@ pub view FinishDialog() {
       }
       <footer>
         <button type="button" on.click={session.close_dialog()}>"Cancel"</button>
-        <button type="button" class="danger" on.click={session.start_shift("", session.plant_line)}>
+        <button type="button" class="danger" on.click={session.clear_shift()}>
           "Clear this shift"
         </button>
         <button class="primary" aria-busy={session.make.running}>"Keep this shift"</button>
