@@ -1,6 +1,5 @@
 // The page's state. Of the open shift, only the log, the line, the stoppages and her joins are
 // saved, and the rest follows.
-import page
 import storage
 import time
 import extra/undo
@@ -9,7 +8,7 @@ import widgets/toasts
 import ./rules/alarm_log { AlarmLog }
 import ./rules/carrying { load_queue, requeue }
 import ./rules/causes
-import ./rules/kept as keeping { Kept }
+import ./rules/kept as keeping { Edition, Kept }
 import ./rules/layout { Line }
 import ./rules/links as linking { Links, Named }
 import ./rules/overlaps { find_clash }
@@ -365,42 +364,20 @@ fn turn(edit step: Step, is_back: Bool) -> ignorable Bool {
 // Returns the step that leads back, or none if another change overtook this one. A shift's file is
 // written before the shift stops being open, so no failure, reload or kill can lose it.
 fn go_to(step: Step) -> Step? {
-  var way_back = this_step(), work = copy step.work
-  stamp = page.uuid()
+  way_back = way_back_from(step)
+  work = restamped(step)
+  written = await file_entry(step) catch _ { fail not_stored }
+  await drop_file_left_behind(way_back.work, step) catch _ { fail not_stored }
 
-  // The file may have been written again since this step was recorded.
-  if work.id == @saved.value.id { work.stamp = @saved.value.stamp }
-  if step.entry is some(wanted) {
-    found = kept_as(wanted.id)
-    way_back.entry = Entry { id: wanted.id, shift: found }
-    is_opening = wanted.shift is none and work.id == wanted.id and work != @saved.value
-    if not is_opening {
-      await write(wanted.id, wanted.shift.map(it => Kept { ..it, stamp }))
-    } else if found is some(opened) {
-      work.stamp = opened.stamp
+  outcome = replace_work(way_back, work, has_to_be_stored: step.entry is not none)
+  if outcome != :replaced {
+    // The open shift stays, and a new edition of its own file mustn't make it an old copy.
+    if written is some(file) and file.id == @saved.value.id {
+      @saved.set(Work { ..@saved.value, stamp: file.stamp })
     }
-  }
 
-  // If the open shift goes without being kept, the file that it stands in for has to go too.
-  if way_back.work.id is some(id) and work.id != id and step.entry?.id != id {
-    found = await shelf.edition_of(id) catch _ { fail not_stored }
-    if found is some(file) and way_back.work.origin().tie_to(file) == :stands_in {
-      await write(id, none)
-    }
-  }
-
-  if @saved.value != way_back.work or @links != way_back.links {
-    stay_open(step, stamp)
+    if outcome == :refused { fail not_stored }
     return none
-  }
-
-  if work != @saved.value {
-    @saved.set(work)
-    if @saved.has_failed and step.entry is not none {
-      @saved.set(way_back.work)
-      stay_open(step, stamp)
-      fail not_stored
-    }
   }
 
   if step.links != @links { @linked.set(step.links) }
@@ -409,13 +386,58 @@ fn go_to(step: Step) -> Step? {
   way_back
 }
 
-// If a step that wrote the open shift's file doesn't go through, the shift stands in for that file.
-fn stay_open(step: Step, stamp: Str) {
-  if step.entry is some(wanted) and wanted.shift is not none and wanted.id == @saved.value.id {
-    @saved.set(Work { ..@saved.value, stamp })
-  }
+fn way_back_from(step: Step) -> Step {
+  Step { ..this_step(), entry: step.entry.map(it => Entry { id: it.id, shift: kept_as(it.id) }) }
 }
 
-fn write(id: Str, shift: Kept?) {
-  if not await shelf.write(id, shift) { fail not_stored }
+// A step's work, with the stamp that it should have now. Its file may have been written again since
+// the step was recorded.
+fn restamped(step: Step) -> Work {
+  if is_opening(step) and step.work.id is some(id) and kept_as(id) is some(opened) {
+    return Work { ..step.work, stamp: opened.stamp }
+  }
+
+  if step.work.id != @saved.value.id { return step.work }
+  Work { ..step.work, stamp: @saved.value.stamp }
+}
+
+// Whether a step takes a shift out of History by opening it. One that removes a shift leaves the
+// open work as it is, even if that's an old copy of the same shift.
+fn is_opening(step: Step) -> Bool {
+  step.entry is some(wanted)
+    and wanted.shift is none
+    and wanted.id == step.work.id
+    and Work { ..step.work, stamp: @saved.value.stamp } != @saved.value
+}
+
+// Makes the shelf agree with a step's entry, and returns the edition if that wrote one. The file of
+// a shift that's being opened stays, for the open shift to stand in for.
+fn file_entry(step: Step) -> Edition? {
+  wanted = try step.entry
+  if wanted.shift is some(shift) { return await shelf.store(shift) }
+
+  if not is_opening(step) { await shelf.drop(wanted.id) }
+
+  none
+}
+
+// If the open shift goes without being kept, the file that it stands in for has to go too.
+fn drop_file_left_behind(leaving: Work, step: Step) {
+  id = leaving.id else return
+  if step.work.id == id or step.entry?.id == id { return }
+  file = await shelf.edition_of(id) else return
+  if leaving.origin().tie_to(file) == :stands_in { await shelf.drop(id) }
+}
+
+type Outcome = replaced | overtaken | refused
+
+// `expected` is how things stood before the wait for the shelf. Work that the browser won't store
+// is still opened, unless it `has_to_be_stored`.
+fn replace_work(expected: Step, work: Work, has_to_be_stored: Bool = false) -> Outcome {
+  if @saved.value != expected.work or @links != expected.links { return :overtaken }
+  if work == @saved.value { return :replaced }
+  @saved.set(work)
+  if not (@saved.has_failed and has_to_be_stored) { return :replaced }
+  @saved.set(expected.work)
+  :refused
 }

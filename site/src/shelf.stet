@@ -3,6 +3,7 @@
 // here says whether it was stored, which a keep has to know before it closes the shift.
 import browser
 import json
+import page
 import time
 import ./rules/kept { Edition, Kept }
 
@@ -66,12 +67,19 @@ pub fn new_id(date: time.Date, start: Int) -> Text {
   id
 }
 
-// Stores a shift, or drops it if `shift` is none. Returns true once that's on disk.
-pub fn write(id: Str, shift: Kept?) -> Bool {
+// Writes a new edition of a shift's file, and returns once that's on disk.
+pub fn store(shift: Kept) -> Edition {
+  stamped = Kept { ..shift, stamp: page.uuid() }
+  await write(shift.id, stamped)
+  stamped.edition()
+}
+
+pub fn drop(id: Str) { await write(id, none) }
+
+fn write(id: Str, shift: Kept?) {
   file = if shift is some(it) { some(File([json.encode(it)], "shift.json")) } else { none }
-  if not await Storage.set_file("{prefix}{id}", file) { return false }
+  if not await Storage.set_file("{prefix}{id}", file) { fail Refused {} }
   @version += 1
   @shifts.retain(it => it.id != id)
   if shift is some(added) { @shifts.push(added) }
-  true
 }
