@@ -2,7 +2,8 @@ import widgets/dialog
 import widgets/tabs
 import widgets/toasts
 import widgets/tooltips
-import ./session
+import ./state/questions
+import ./state/session
 import ./views/finish_dialog { FinishDialog }
 import ./views/history_screen { HistoryScreen }
 import ./views/keys { KeysDialog }
@@ -14,9 +15,9 @@ import ./views/shift_list
 import ./views/top_bar { TopBar }
 import ./views/welcome { Welcome }
 
-// Another tab may open a shift while a question waits, which session.ask looks out for. Removing a
-// kept shift leaves the open one alone.
-claim never uses dialog.confirm except [session.ask, shift_list.remove]
+// Another tab may open a shift while a question waits, which questions.ask looks out for. Removing
+// a kept shift leaves the open one alone.
+claim never uses dialog.confirm except [questions.ask, shift_list.remove]
 
 view Page() {
   <div on.keydown={keys.press(event)}>

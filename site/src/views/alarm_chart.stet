@@ -3,7 +3,7 @@ import icons { Icon }
 import ../rules/charts { Lane, Scale }
 import ../rules/reviews { Review }
 import ../rules/wording { cause_name }
-import ../session
+import ../state/session
 
 pub view AlarmChart(review: Review) {
   live scale = Scale.around(review)

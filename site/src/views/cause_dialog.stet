@@ -5,7 +5,8 @@ import ../rules/causes { Options }
 import ../rules/reviews { Review }
 import ../rules/stoppage { Cause }
 import ../rules/wording { cause_name }
-import ../session
+import ../state/edits
+import ../state/session
 import ./choice { Choice }
 
 pub view CauseDialog(review: Review) {
@@ -37,7 +38,7 @@ pub view CauseDialog(review: Review) {
 view CauseButtons(options: [Cause]) {
   <div class="options">
     for i, cause in options key i {
-      <Choice class="option" on.choose={session.blame(cause)}>
+      <Choice class="option" on.choose={edits.blame(cause)}>
         {cause_name(cause, session.line)}
       </Choice>
     }
@@ -50,7 +51,7 @@ view OwnWords() {
   live what: Text = unicode.trim(@typed)
 
   <form
-    on.submit={if not @what.is_empty() { session.blame(Cause { machine: @machine, what: @what }) }}
+    on.submit={if not @what.is_empty() { edits.blame(Cause { machine: @machine, what: @what }) }}
   >
     <div class="fields">
       <label>"In your own words" <input value={edit @typed}/></label>

@@ -4,7 +4,8 @@ import widgets/combobox { Combobox }
 import widgets/dialog { Dialog }
 import ../rules/links { Named }
 import ../rules/ranking { Rank }
-import ../session
+import ../state/edits
+import ../state/session
 
 // The list draws all that it's given, so she finds any others by typing.
 const most_offered = 100
@@ -18,7 +19,7 @@ pub view CountDialog(moved: Rank, rows: [Rank], on.close) {
   live offered = @found[..min(@found.size, most_offered)].map(named)
 
   fn pick(head: Named) {
-    session.count_as(named(moved), head)
+    edits.count_as(named(moved), head)
     on.close()
   }
 
@@ -59,7 +60,7 @@ pub view Members(row: Rank) {
       <button
         class="link screen-only"
         aria-label="Separate {member.name}"
-        on.click={session.separate(member)}
+        on.click={edits.separate(member)}
       >
         "Separate"
       </button>

@@ -1,15 +1,16 @@
 // Ends the open shift, by keeping it for History or by clearing it.
 import widgets/dialog { AlertDialog }
-import ../session
+import ../state/moves
+import ../state/session
 
 pub view FinishDialog() {
   var date = session.date
   var is_old_copy = false
 
-  task look_on_shelf { @is_old_copy = await session.is_old_copy() }
+  task look_on_shelf { @is_old_copy = await moves.is_old_copy() }
 
   <AlertDialog aria-label="Start a new shift?" on.close={session.close_dialog()}>
-    <form on.submit={session.make(:keep(@date))}>
+    <form on.submit={moves.make(:keep(@date))}>
       <h2>"Start a new shift?"</h2>
       <p>
         if @is_old_copy {
@@ -36,10 +37,10 @@ pub view FinishDialog() {
       }
       <footer>
         <button type="button" on.click={session.close_dialog()}>"Cancel"</button>
-        <button type="button" class="danger" on.click={session.clear_shift()}>
+        <button type="button" class="danger" on.click={moves.clear_shift()}>
           "Clear this shift"
         </button>
-        <button class="primary" aria-busy={session.make.running}>"Keep this shift"</button>
+        <button class="primary" aria-busy={moves.make.running}>"Keep this shift"</button>
       </footer>
     </form>
   </AlertDialog>

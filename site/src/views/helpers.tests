@@ -4,6 +4,7 @@ import ../rules/helpers as logs { kept_of, break_shift, night_shift, vacuum_shif
 import ../rules/kept { Kept }
 import ../rules/layout
 import ../rules/sample
+import ../rules/work { Work }
 
 // The labels of three fields in Line setup.
 pub const tag_field = "The palletizer’s tag"
@@ -130,4 +131,9 @@ fn rows_with(tab: BrowserTab, class: Str) -> List<Text> {
 
 pub fn listed(tab: BrowserTab) -> List<Text> {
   tab.texts(css(".about")).chunks(3).map(it => it.join(", "))
+}
+
+// Saves this as the open shift, as another tab would.
+pub fn store_work(tab: BrowserTab, work: Work, is_heard: Bool = true) {
+  tab.store(:local, "palletizer", json.encode(work), is_heard: is_heard)
 }

@@ -6,8 +6,8 @@ import ../rules/periods { Period, last_week }
 import ../rules/stoppage { Cause }
 import ../rules/trends { Span }
 import ../rules/wording { duration }
-import ../session
-import ../shelf
+import ../state/session
+import ../state/shelf
 import ./count_dialog { CountDialog }
 import ./ranking_screen { Totals }
 import ./share_buttons { ShareButtons }

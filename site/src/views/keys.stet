@@ -1,7 +1,9 @@
 // Keyboard shortcuts, for getting through the queue quickly.
 import widgets/dialog { Dialog }
 import widgets/shortcuts { Command }
-import ../session
+import ../state/edits
+import ../state/moves
+import ../state/session
 
 type Move = confirm | choose | give_up | split | join | previous | next | undo | redo | help
 
@@ -26,8 +28,8 @@ pub fn press(key: KeyEvent) {
   // A key that's held down would otherwise answer the whole queue.
   if key.repeat { return }
   match move {
-    :undo => session.go_back()
-    :redo => session.go_forward()
+    :undo => moves.go_back()
+    :redo => moves.go_forward()
     :help => session.show_dialog(:keys)
     else => if session.screen == :queue { work_the_queue(move) }
   }
@@ -37,11 +39,11 @@ fn work_the_queue(move: Move) {
   review = session.current else return
   is_waiting = review.status() == :waiting
   match move {
-    :confirm if is_waiting => session.blame(review.proposal() else return)
+    :confirm if is_waiting => edits.blame(review.proposal() else return)
     :choose if is_waiting => session.show_dialog(:cause)
-    :give_up if is_waiting => session.answer(:unknown)
+    :give_up if is_waiting => edits.answer(:unknown)
     :split if review.can_split() => session.show_dialog(:split)
-    :join => session.join()
+    :join => edits.join()
     :previous => session.open(review.index - 1)
     :next => session.open(review.index + 1)
     else => {}

@@ -2,7 +2,8 @@
 import icons { Icon }
 import widgets/dialog { AlertDialog }
 import ../rules/drafts { BreakDraft, LineDraft, MachineDraft }
-import ../session
+import ../state/edits
+import ../state/session
 
 pub view LineDialog() {
   var opened = session.line
@@ -16,7 +17,7 @@ pub view LineDialog() {
       return
     }
 
-    session.revise_line(@opened, @opened_for, line)
+    edits.revise_line(@opened, @opened_for, line)
   }
 
   <AlertDialog class="roomy" aria-label="Set up the line" on.close={session.close_dialog()}>

@@ -1,6 +1,7 @@
 // Lets the operator correct the open shift's log, or add the rest of it.
 import widgets/dialog { AlertDialog }
-import ../session
+import ../state/edits
+import ../state/session
 import ./log_form { LogForm }
 
 pub view LogDialog() {
@@ -10,7 +11,7 @@ pub view LogDialog() {
     <LogForm
       first_text={@opened}
       action="Update the queue"
-      on.accept={session.revise_log(@opened, value)}
+      on.accept={edits.revise_log(@opened, value)}
     >
       <button type="button" class="ghost" on.click={session.close_dialog()}>"Cancel"</button>
       <small class="muted end">"Stoppages that haven’t changed keep their answers."</small>

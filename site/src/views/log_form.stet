@@ -4,7 +4,7 @@ import uploads
 import extra/code_view
 import ../rules/alarm_log { Unread }
 import ../rules/previews { Preview }
-import ../session
+import ../state/session
 
 const unread_shown = 3
 

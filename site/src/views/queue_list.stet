@@ -2,7 +2,7 @@
 import icons { Icon }
 import ../rules/reviews { Review, Status }
 import ../rules/wording
-import ../session
+import ../state/session
 
 pub view QueueList() {
   live open_from = session.current?.stoppage.from

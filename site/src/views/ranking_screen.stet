@@ -4,7 +4,7 @@ import extra/data_table
 import ../rules/handover
 import ../rules/ranking { Rank, Report }
 import ../rules/wording { duration }
-import ../session
+import ../state/session
 import ./line_map { LineMap }
 import ./share_buttons { ShareButtons }
 

@@ -1,5 +1,5 @@
 // The queue, beside the stoppage that's open.
-import ../session
+import ../state/session
 import ./queue_list { QueueList }
 import ./shift_strip { Legend, ShiftStrip }
 import ./stoppage_card { StoppageCard }

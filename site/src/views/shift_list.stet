@@ -5,7 +5,9 @@ import widgets/dialog
 import ../rules/kept { Kept }
 import ../rules/timeline { minute_at }
 import ../rules/wording { duration }
-import ../session
+import ../state/moves
+import ../state/questions
+import ../state/session
 
 data Row { id: Text, date: Text, hours: Text, downtime: Text }
 Row is fields.Fields
@@ -62,7 +64,7 @@ pub view ShiftList(shifts: [Kept]) {
 action reopen(row: Row) {
   skip if running
 
-  if await session.may_clear_answers() { session.make(:reopen(row.id)) }
+  if await questions.may_clear_answers() { moves.make(:reopen(row.id)) }
 }
 
 action remove(row: Row) {
@@ -70,6 +72,6 @@ action remove(row: Row) {
 
   detail = "The shift of {row.name()} will be dropped from History, with its log and your answers."
   if await dialog.confirm("Remove this shift?", detail, accept: "Remove it", is_destructive: true) {
-    session.make(:remove(row.id))
+    moves.make(:remove(row.id))
   }
 }

@@ -1,7 +1,7 @@
 // The whole shift at a glance: a tick for each alarm, over a bar for each stoppage.
 import ../rules/charts { Scale }
 import ../rules/wording
-import ../session
+import ../state/session
 import ./alarm_chart { Standstills }
 
 pub view ShiftStrip() {

@@ -4,7 +4,8 @@ import ../rules/charts { Scale }
 import ../rules/reviews { Review }
 import ../rules/splits
 import ../rules/wording { duration, headline }
-import ../session
+import ../state/edits
+import ../state/session
 import ./alarm_chart { Standstills }
 
 pub view SplitDialog(review: Review) {
@@ -15,7 +16,7 @@ pub view SplitDialog(review: Review) {
   live parts = splits.parts(session.queue, review.index, @second, session.shift, session.line)
 
   <Dialog class="roomy" aria-label="Split this stoppage" on.close={session.close_dialog()}>
-    <form on.submit={session.split(@second)}>
+    <form on.submit={edits.split(@second)}>
       <h2>"When did one trouble give way to another?"</h2>
       <div>
         <div class="whole">

@@ -4,7 +4,8 @@ import ../rules/hints
 import ../rules/reasoning
 import ../rules/reviews { Review, whole_cases }
 import ../rules/wording { cause_name, duration }
-import ../session
+import ../state/edits
+import ../state/session
 import ./alarm_chart { AlarmChart }
 import ./cause_dialog { CauseDialog }
 import ./choice { Choice }
@@ -95,21 +96,21 @@ view Choices(review: Review) {
   <div class="row">
     if review.status() == :waiting {
       if review.proposal() is some(cause) {
-        <Choice class="primary" on.choose={session.blame(cause)}>
+        <Choice class="primary" on.choose={edits.blame(cause)}>
           <Icon name={icons.check}/>"Confirm"
         </Choice>
         <Choice on.choose={session.show_dialog(:cause)}>"Choose another"</Choice>
       } else {
         <Choice class="primary" on.choose={session.show_dialog(:cause)}>"Choose a cause"</Choice>
       }
-      <Choice on.choose={session.answer(:unknown)}>"Can’t tell"</Choice>
+      <Choice on.choose={edits.answer(:unknown)}>"Can’t tell"</Choice>
     } else if review.status() != :planned {
-      <Choice on.choose={session.answer(:waiting)}>"Change my answer"</Choice>
+      <Choice on.choose={edits.answer(:waiting)}>"Change my answer"</Choice>
     }
     <Choice class="ghost" disabled={not review.can_split()} on.choose={session.show_dialog(:split)}>
       <Icon name={icons.scissors}/>"Split"
     </Choice>
-    <Choice class="ghost" disabled={not review.can_join()} on.choose={session.join()}>
+    <Choice class="ghost" disabled={not review.can_join()} on.choose={edits.join()}>
       <Icon name={icons.merge}/>"Join to the last"
     </Choice>
   </div>

@@ -1,6 +1,8 @@
 import icons { Icon }
 import widgets/tabs { Tabs }
-import ../session { Screen }
+import ../state/moves
+import ../state/session { Screen }
+import ../state/undoing
 
 pub view TopBar() {
   live screens = Screen.all.filter(it => session.has_shift or it != :ranking)
@@ -22,14 +24,14 @@ pub view TopBar() {
     <Tool
       label="Undo"
       icon={icons.undo_2}
-      disabled={not session.can_undo}
-      on.click={session.go_back()}
+      disabled={not undoing.can_undo}
+      on.click={moves.go_back()}
     />
     <Tool
       label="Redo"
       icon={icons.redo_2}
-      disabled={not session.can_redo}
-      on.click={session.go_forward()}
+      disabled={not undoing.can_redo}
+      on.click={moves.go_forward()}
     />
     <Tool label="Line setup" icon={icons.settings_2} on.click={session.show_dialog(:line)}/>
     if session.has_shift {

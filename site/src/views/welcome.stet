@@ -3,7 +3,9 @@ import icons { Icon }
 import ../rules/layout
 import ../rules/sample
 import ../rules/wording
-import ../session
+import ../state/moves
+import ../state/questions
+import ../state/session
 import ./line_map { LineMap }
 import ./log_form { LogForm, LogGuide }
 
@@ -46,19 +48,19 @@ pub view Welcome() {
 action use_log(log: Text) {
   skip if running
 
-  if not await session.may_clear_answers() { return }
-  session.start_shift(log, session.line)
+  if not await questions.may_clear_answers() { return }
+  moves.start_shift(log, session.line)
   session.keep_pasted("")
 }
 
 action try_sample() {
   skip if running
 
-  if not await session.may_clear_answers() { return }
+  if not await questions.may_clear_answers() { return }
   if session.line != layout.example {
     detail = "The sample was logged on the example line, whose setup would take the place of yours."
-    if not await session.ask("Replace your line?", detail, "Use the example line") { return }
+    if not await questions.ask("Replace your line?", detail, "Use the example line") { return }
   }
 
-  session.start_shift(sample.log, layout.example)
+  moves.start_shift(sample.log, layout.example)
 }

@@ -5,7 +5,7 @@ import browser
 import json
 import page
 import time
-import ./rules/kept { Edition, Kept }
+import ../rules/kept { Edition, Kept }
 
 pub const prefix = "palletizer-kept/"
 
@@ -69,9 +69,9 @@ pub fn new_id(date: time.Date, start: Int) -> Text {
 
 // Writes a new edition of a shift's file, and returns once that's on disk.
 pub fn store(shift: Kept) -> Edition {
-  stamped = Kept { ..shift, stamp: page.uuid() }
-  await write(shift.id, stamped)
-  stamped.edition()
+  stamp = page.uuid()
+  await write(shift.id, Kept { ..shift, stamp })
+  Edition { id: shift.id, stamp }
 }
 
 pub fn drop(id: Str) { await write(id, none) }
