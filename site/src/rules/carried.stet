@@ -155,12 +155,6 @@ pub spec fn is_unchanged(
 }
 
 // The rest are steps on the way to those claims.
-pub spec fn is_moved_inside(join: Join, earlier: Queue, offset: Int) -> Bool {
-  any whole in earlier.stoppages {
-    whole.from <= join.before - offset and join.after - offset < whole.to
-  }
-}
-
 pub spec fn is_first_after(edge: Int, from: Int, seconds: [State]) -> Bool {
   edge <= from and not has_downtime(seconds, edge, from)
 }

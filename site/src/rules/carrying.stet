@@ -4,8 +4,8 @@
 // log begins `offset` seconds ahead of the earlier one. `before` and `after` are a join's sides.
 import ./carried {
   has_all_answers_of, has_all_joins_of, has_downtime, has_only_answers_of, has_same_stop,
-  have_same_answers, is_amid_downtime, is_carried, is_first_after, is_moved, is_moved_inside,
-  is_unchanged, may_begin_at, stands_for,
+  have_same_answers, is_amid_downtime, is_carried, is_first_after, is_moved, is_unchanged,
+  may_begin_at, stands_for,
 }
 import ./layout { Hold }
 import ./queue {
@@ -56,19 +56,11 @@ fn carry_over(earlier: Queue, earlier_hold: Hold, edit fresh: Queue, hold: Hold,
   }
 
   repeat_joins(earlier, edit fresh, offset)
-  spec repeated = fresh.joins.filter(it => is_moved_inside(it, earlier, offset))
 
   // These are just as the page grouped them, so they have nothing of hers to repeat. Imposing one
   // would keep it apart from its neighbor, though a longer hold now makes the two one stoppage.
   untouched = Queue.group(earlier.seconds, earlier_hold).stoppages
   for at, earlier_stop in earlier.stoppages {
-    invariant every stop in fresh.stoppages {
-      stop.answer == :waiting or any i in 0..at {
-        is_moved(earlier.stoppages[i], stop, offset)
-          and is_unchanged(earlier.stoppages[i], earlier.seconds, old fresh.seconds, hold, offset)
-      }
-    }
-
     invariant every done in earlier.stoppages[..at] {
       if done.answer != :waiting
           and is_unchanged(done, earlier.seconds, old fresh.seconds, hold, offset) {
@@ -79,8 +71,6 @@ fn carry_over(earlier: Queue, earlier_hold: Hold, edit fresh: Queue, hold: Hold,
     invariant every stop in fresh.stoppages {
       may_begin_at(stop.from, old fresh.seconds, hold, earlier, offset)
     }
-
-    invariant every join in repeated { fresh.joins.has(join) }
 
     if untouched.has(earlier_stop) { continue }
     from = earlier_stop.from + offset

@@ -130,13 +130,6 @@ pub fn rank(tallies: Map<Cause, Tally>, name_of: pure fn(Cause) -> Text) -> List
 
   var ranks = List<Rank>()
   for key, total in tallies {
-    invariant ranks.sum(it => it.seconds) + _rest.entry_list().sum(it => it.value.seconds)
-      == tallies.values().sum(it => it.seconds)
-    invariant every other: Cause {
-      ranks.count(it => it.key == other)
-        == if (tallies.get(other)?.seconds else 0) != 0 and not _rest.has(other) { 1 } else { 0 }
-    }
-
     if total.seconds == 0 { continue }
     ranks.push(Rank {
       id: ranks.size,

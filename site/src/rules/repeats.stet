@@ -130,6 +130,7 @@ fn add_stopped(shift: Kept, from: Int, to: Int, edit found: Set<Int>) {
   if to <= from { return }
   begins = shift.begins()
   for at, loss in shift.losses {
+    // `found` has gained just the seconds of the stoppages so far.
     invariant every moment: Int {
       found.has(moment)
         == ((old found).has(moment)
