@@ -28,6 +28,10 @@ pub fn Loss.is_sum_of(self, seconds: [StoppedSecond]) -> Bool {
 }
 
 pub fn Loss.cost(self) -> Cost {
+  // Other claims are about this result, so they would share a slip here.
+  claim result.stoppage == @stoppage and result.output == @output
+  claim result.lost == @lost and result.on_break == @on_break
+
   Cost { stoppage: @stoppage, lost: @lost, on_break: @on_break, output: @output }
 }
 

@@ -133,6 +133,10 @@ pub type Output = Int
 pub data Cost { stoppage: Stoppage, lost: Size, on_break: Size, output: Output }
 
 pub fn Review.cost(self) -> Cost {
+  // Other claims are about this result, so they would share a slip here.
+  claim result.stoppage == @stoppage and result.output == @output
+  claim result.lost == @lost and result.on_break == @on_break
+
   Cost { stoppage: @stoppage, lost: @lost, on_break: @on_break, output: @output }
 }
 
