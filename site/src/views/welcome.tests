@@ -3,11 +3,34 @@ import ../rules/helpers as logs {
   day_shift, kept_of, late_shift, short_log, two_stops, with_shared_jam,
 }
 import ./helpers {
-  answer_all, clear_shift, keep, open_history, open_log, paste, rate_field, set_up, tag_field,
-  totals,
+  answer_all, clear_shift, keep, open_history, open_log, paste, rate_field, rows, set_up, tag_field,
+  totals, verdict,
 }
 
 with test_tabs
+
+test "the log in README.md gives the suggestion and the totals that it says" {
+  set_time_limit(120s)
+  tab = open_tab("/")
+  paste(tab, """
+    06:00:00  PAL   RUN
+    06:57:36  PACK  ALARM    Carton magazine jam
+    06:58:38  PAL   ALARM    Infeed starved
+    06:58:40  PAL   STOP
+    07:03:40  PAL   RESTART  failed
+    07:05:40  PACK  CLEAR    Carton magazine jam
+    07:06:40  PAL   RUN
+    09:00:00  PAL   STOP
+    09:15:00  PAL   RUN
+    14:00:00  PAL   NOTE     End of shift
+    """)
+  expect tab.texts(css(".queue-row"))
+    == ["Case packer: Carton magazine jam? 06:58 · 8m 00s", "Planned break 09:00 · 15m 00s"]
+  expect verdict(tab) == ["Case packer: Carton magazine jam", "Good fit"]
+  tab.click("Confirm")
+  expect totals(tab) == "23m 00s, 8m 00s, 0s, 15m 00s, 240"
+  expect rows(tab) == ["Case packer: Carton magazine jam 1 8m 00s 240"]
+}
 
 test "a pasted log is still there after a look at the sample" {
   tab = open_tab("/")
